@@ -1,0 +1,92 @@
+// Finds and copies matches, which are runs of bytes that repeat earlier ones. Both coders use them.
+
+// The most that a coder takes at once. It keeps each position and distance within 32 bits.
+pub const max_block_size = 1 << 30
+
+// The shortest match that a Finder returns, which is also how many bytes it hashes.
+pub const min_length = 4
+
+// A length of 0 means that there's no match.
+pub data Match { distance: Size = 0, length: Size = 0 }
+
+// How a decoder fails on bytes that its encoder couldn't have written.
+pub data Malformed {}
+
+// Hash chains over one block. `earlier[at]` is one more than the last position before `at` whose
+// bytes have the same hash, or 0 if there's none.
+pub type Finder { block: [u8], earlier: List<u32>, max_distance: Size, max_tries: Size }
+
+pub fn Finder.new(block: [u8], max_distance: Size, max_tries: Size) -> Finder {
+  require block.size <= max_block_size
+
+  hash_bits = u64(block.size).bit_width().clamp(1, 18)
+  var latest = List.filled(1 << hash_bits, u32(0)), earlier = List.filled(block.size, u32(0))
+  for at in 0..block.size - min_length + 1 {
+    hash = (block.load_le32(at) *% 0x9e37_79b1) >> (32 - hash_bits)
+    earlier[at] = latest[hash]
+    latest[hash] = u32(at + 1)
+  }
+
+  Finder { block, earlier, max_distance, max_tries }
+}
+
+// Returns the longest match that starts at `at`, among the nearest few that have the same hash.
+pub fn Finder.longest(self, at: Size, max_length: Size) -> Match {
+  require at < @block.size
+
+  limit = min(max_length, @block.size - at)
+  var best = Match {}, to_beat = min_length - 1, candidate: Int = at
+  for _ in 0..@max_tries {
+    candidate = Int(@earlier[candidate]) - 1
+    if candidate < 0 or at - candidate > @max_distance or to_beat >= limit { break }
+
+    // Most candidates fail on the four bytes that end a longer match than the best one.
+    tail = to_beat - 3
+    if @block.load_le32(candidate + tail) != @block.load_le32(at + tail) { continue }
+    length = length_at(@block, at, at - candidate, limit)
+    if length > to_beat {
+      best = Match { distance: at - candidate, length }
+      to_beat = length
+    }
+  }
+
+  best
+}
+
+// Returns how many of the bytes from `at` on repeat those `distance` before them, up to `limit`.
+pub inline fn length_at(block: [u8], at: Size, distance: Size, limit: Size) -> Size {
+  require distance <= at, at + limit <= block.size
+
+  var length = 0
+  while length + 8 <= limit {
+    difference = block.load_le64(at + length) ^ block.load_le64(at + length - distance)
+    if difference != 0 { return length + difference.trailing_zeros() / 8 }
+    length += 8
+  }
+
+  while length < limit and block[at + length] == block[at + length - distance] { length += 1 }
+  length
+}
+
+// Writes a match at `at`. It may also overwrite the 15 bytes after it, which the decoder hasn't
+// reached yet.
+pub inline fn copy_match(edit block: [u8], at: Size, distance: Size, length: Size) {
+  require 1 <= distance <= at, at + length <= block.size
+
+  end = at + length
+  var to = at
+  if distance >= 16 and end + 16 <= block.size {
+    while to < end {
+      block.copy16(to - distance, to)
+      to += 16
+    }
+  } else {
+    // The match may overlap itself, so each pass copies only what's been written, which doubles.
+    start = at - distance
+    while to < end {
+      count = min(to - start, end - to)
+      block.copy_items(start, to, count)
+      to += count
+    }
+  }
+}

@@ -1,0 +1,73 @@
+import ./samples { Piece }
+
+fn decoded(packed: [u8], size: Size) -> List<u8>? {
+  var block = List.filled(size, u8(0))
+  decode(packed, edit block) catch _ { return none }
+  block
+}
+
+// Follows the format a byte at a time.
+fn plainly_decoded(packed: [u8], size: Size) -> List<u8>? {
+  var rest = packed.reversed(), block = List<u8>()
+  loop {
+    token = try rest.pop()
+    count = try plain_count(token / 16, edit rest)
+    for _ in 0..count { block.push(try rest.pop()) }
+    if rest.is_empty() {
+      return if block.size == size { block } else { none }
+    }
+
+    low = Int(try rest.pop())
+    distance = low + 256 * Int(try rest.pop())
+    length = 4 + (try plain_count(token % 16, edit rest))
+    for _ in 0..length { block.push(try block.get(block.size - distance)) }
+  }
+}
+
+fn plain_count(bits: u8, edit rest: List<u8>) -> Int? {
+  var count = Int(bits), has_more = bits == 15
+  while has_more {
+    byte = try rest.pop()
+    count += byte
+    has_more = byte == 255
+  }
+
+  count
+}
+
+test "the format, worked by hand" {
+  expect encode("") == [0]
+  expect encode("abcabcabcd") == [0x32, 'a', 'b', 'c', 3, 0, 0x10, 'd']
+  expect encode("z".repeat(1 + 4 + 15 + 255 + 2)) == [0x1f, 'z', 1, 0, 255, 2, 0]
+}
+
+test "decoding undoes encoding" (pieces: List<Piece>) {
+  block = samples.block_of(pieces)
+  packed = encode(block)
+  expect decoded(packed, block.size) == block
+  expect plainly_decoded(packed, block.size) == block
+}
+
+test "counts and lengths at the edges of their bytes" {
+  for size in [0, 1, 14, 15, 16, 19, 20, 21, 269, 270, 271, 274, 275, 276, 525] {
+    for block in [samples.noise(size), List.filled(size, u8(7))] {
+      expect decoded(encode(block), size) == block
+    }
+  }
+}
+
+test "a match is used only if its distance fits in two bytes" {
+  for distance in [0xffff, 0x10000] {
+    block = samples.noise(distance) + samples.noise(1000)
+    packed = encode(block)
+    expect (packed.size < block.size) == (distance == 0xffff)
+    expect decoded(packed, block.size) == block
+  }
+}
+
+test "damaged bytes are treated as the plain version treats them" (position: u16, byte: u8?) {
+  var packed = encode(samples.code(300) + List.filled(300, u8(0)) + samples.noise(20))
+  at = Int(position) % packed.size
+  if byte is some(wrong) { packed[at] = wrong } else { packed.truncate(at) }
+  expect decoded(packed, 620) == plainly_decoded(packed, 620)
+}

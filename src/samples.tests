@@ -1,0 +1,38 @@
+// Blocks of bytes for the other tests.
+import random
+
+// Random bytes seldom repeat, so a generated block is made of pieces that do.
+pub type Piece = noise(count: u8) | run(byte: u8, count: u8) | repeat(back: u8, count: u8)
+
+pub fn block_of(pieces: [Piece]) -> List<u8> {
+  var block = List<u8>(), rng = random.new(1)
+  for piece in pieces {
+    match piece {
+      :noise(count) => block.append(rng.bytes(count))
+      :run(byte, count) => block.grow_by(count, byte)
+      :repeat(back, count) => if back < block.size {
+        for _ in 0..count { block.push(block[block.size - 1 - back]) }
+      }
+    }
+  }
+
+  block
+}
+
+pub fn noise(size: Size) -> List<u8> {
+  var rng = random.new(2)
+  rng.bytes(size)
+}
+
+// Returns bytes that compress about as well as machine code does.
+pub fn code(size: Size) -> List<u8> {
+  var block = List<u8>(), rng = random.new(3)
+  phrases = List.filled_by(24, i => rng.bytes(3 + i % 7))
+  while block.size < size {
+    block.extend(phrases[rng.below(phrases.size)])
+    block.push(u8(8 * rng.below(4)))
+  }
+
+  block.truncate(size)
+  block
+}
