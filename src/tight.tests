@@ -1,0 +1,55 @@
+import ./quick
+import ./samples { Piece }
+
+fn decoded(packed: [u8], size: Size) -> List<u8>? {
+  var block = List.filled(size, u8(0))
+  decode(packed, edit block) catch _ { return none }
+  block
+}
+
+test "decoding undoes encoding" (pieces: List<Piece>) {
+  block = samples.block_of(pieces)
+  expect decoded(encode(block), block.size) == block
+}
+
+test "lengths and distances at the edges of every slot" {
+  for width in 0..30 {
+    for code in [(1 << width) - 1, 1 << width, 3 * (1 << width) / 2] {
+      length = min(min_length + code, max_length)
+      var encoder = Encoder.new(), model = Model {}
+      put_length(edit encoder, edit model.new_length, length)
+      put_distance(edit encoder, edit model, code + 1)
+      packed = encoder.finish()
+
+      var decoder = Decoder.new(packed), fresh = Model {}
+      expect read_length(edit decoder, edit fresh.new_length) == length
+      expect read_distance(edit decoder, edit fresh) == code + 1
+    }
+  }
+}
+
+test "a run that's longer than the longest match" {
+  block = List.filled(max_length + 10, u8(0))
+  packed = encode(block)
+  expect packed.size < 32 and decoded(packed, block.size) == block
+}
+
+test "it's much tighter than the quick coder" {
+  block = samples.code(16384)
+  expect encode(block).size * 5 < quick.encode(block).size * 4
+}
+
+test "the wrong size, or bytes after the end, are refused" {
+  packed = encode(samples.code(500))
+  expect decoded(packed, 499) is none and decoded(packed, 501) is none
+  expect decoded(packed + [0], 500) is none
+}
+
+test "damaged bytes never decode to the same block" (position: u16, byte: u8?) {
+  block = samples.code(600) + List.filled(300, u8(0)) + samples.noise(20)
+  packed = encode(block)
+  var damaged = copy packed
+  at = Int(position) % packed.size
+  if byte is some(wrong) { damaged[at] = wrong } else { damaged.truncate(at) }
+  expect (decoded(damaged, block.size) == block) == (damaged == packed)
+}
