@@ -1,0 +1,110 @@
+// Which pages of a program are in which group.
+
+// With these limits a group has at most 1 GiB, which is the most that a coder takes.
+pub type PageSize = Int where 1 <= it <= 1 << 21
+pub type GroupPages = Int where 1 <= it <= max_group_pages
+pub const max_group_pages = 512
+
+// How a program divides into pages. The last page may be short.
+pub data Paging { program_size: Size, page_size: PageSize }
+
+pub fn Paging.page_count(self) -> Size { @program_size.ceil_div(@page_size) }
+
+pub fn Paging.size_of(self, page: Size) -> Size {
+  require page < @page_count()
+
+  min(@page_size, @program_size - page * @page_size)
+}
+
+// A page's group, and its position among that group's pages.
+pub data Place { group: Size, slot: Size }
+
+// A group's pages are in rising order, so a short page can only be the last in its group.
+pub type Layout {
+  pub readonly paging: Paging,
+  pub readonly groups: List<List<Size>>,
+  pub readonly places: List<Place>,
+}
+  // Every page of the program is stored at its place.
+  claim @places.size == @paging.page_count()
+  claim every page in 0..@places.size { is_stored_at(@groups, @places[page], page) }
+
+  // No page is stored anywhere else.
+  claim every group in 0..@groups.size {
+    every slot in 0..@groups[group].size {
+      @groups[group][slot] < @places.size and @places[@groups[group][slot]] == Place { group, slot }
+    }
+  }
+
+spec fn is_stored_at(groups: [List<Size>], place: Place, page: Size) -> Bool {
+  place.group < groups.size
+    and place.slot < groups[place.group].size
+    and groups[place.group][place.slot] == page
+}
+
+spec fn are_placed(pages: [Size], group: Int, places: [Place]) -> Bool {
+  every slot in 0..pages.size {
+    pages[slot] < places.size
+      and places[pages[slot]].group == group
+      and places[pages[slot]].slot == slot
+  }
+}
+
+// Returns none unless the groups hold every page exactly once, and each has a possible size and is
+// in order. This is the only way to make a Layout, whether it's planned or read from an image.
+pub fn Layout.of(paging: Paging, take groups: List<List<Size>>) -> Layout? {
+  // This comes first, so that a false program size can't fill the memory.
+  if groups.sum(pages => pages.size) != paging.page_count() { return none }
+
+  var places = List.filled(paging.page_count(), Place { group: groups.size, slot: 0 })
+  for group, pages in groups {
+    invariant every p in 0..places.size {
+      places[p].group == groups.size or is_stored_at(groups, places[p], p)
+    }
+
+    invariant every earlier in 0..group { are_placed(groups[earlier], earlier, places) }
+
+    if not (1 <= pages.size <= max_group_pages and pages.is_sorted()) { return none }
+    for slot, page in pages {
+      invariant every p in 0..places.size {
+        places[p].group == groups.size or is_stored_at(groups, places[p], p)
+      }
+
+      invariant every earlier in 0..group { are_placed(groups[earlier], earlier, places) }
+      invariant are_placed(pages[..slot], group, places)
+
+      if page >= places.size or places[page].group != groups.size { return none }
+      places[page] = Place { group, slot }
+    }
+  }
+
+  if places.any(place => place.group == groups.size) { return none }
+  Layout { paging, groups, places }
+}
+
+// Returns the layout that leaves the pages in their original order.
+pub fn Layout.in_order(paging: Paging, group_pages: GroupPages) -> Layout {
+  pages: List<Size> = List.filled_by(paging.page_count(), page => page)
+  Layout.of(paging, pages.chunks(group_pages).map(chunk => copy chunk))
+    else panic("the chunks hold every page once")
+}
+
+// Returns how many bytes a group has when it's unpacked.
+pub fn Layout.group_size(self, group: Size) -> Size {
+  @groups[group].sum(page => @paging.size_of(page))
+}
+
+// Returns a group's pages from the program, end to end.
+pub fn Layout.gather(self, group: Size, program: [u8]) -> List<u8> {
+  var block = List<u8>()
+  block.reserve(@group_size(group))
+  for page in @groups[group] { block.extend(program.chunk_up_to(page, @paging.page_size)) }
+  block
+}
+
+// Returns a page from the bytes of its group.
+pub fn Layout.page_in(self, block: [u8], page: Size) -> [u8] {
+  from block
+
+  block.chunk_up_to(@places[page].slot, @paging.page_size)
+}
