@@ -1,0 +1,49 @@
+// A group's bytes as an image stores them.
+import crc
+import ./quick
+import ./tight
+
+// An image stores a coder as its position in this list. `stored` is for bytes that don't shrink.
+pub type Coder = stored | quick | tight
+
+// What an image's index says of a block. The checksum is of the unpacked bytes, so that it would
+// catch a faulty decoder too.
+pub data Entry { coder: Coder, packed_size: u32, checksum: u32 }
+
+pub data Block { coder: Coder, packed: List<u8>, checksum: u32 }
+
+pub fn Block.entry(self) -> Entry {
+  Entry { coder: @coder, packed_size: u32(@packed.size), checksum: @checksum }
+}
+
+// Packs bytes with the coder, or stores them as they are if that wouldn't make them smaller.
+pub fn pack(bytes: [u8], coder: Coder) -> Block {
+  claim result.packed.size <= bytes.size
+
+  checksum = crc.crc32c(0, bytes)
+  packed = match coder {
+    :stored => copy bytes
+    :quick => quick.encode(bytes)
+    :tight => tight.encode(bytes)
+  }
+
+  if packed.size >= bytes.size {
+    return Block { coder: :stored, packed: copy bytes, checksum }
+  }
+
+  Block { coder, packed, checksum }
+}
+
+// Returns the `size` bytes that were packed, or none if the block is damaged.
+pub fn unpack(entry: Entry, packed: [u8], size: Size) -> List<u8>? {
+  claim if result is some(bytes) { crc.crc32c(0, bytes) == entry.checksum }
+
+  var bytes = List.filled(size, u8(0))
+  match entry.coder {
+    :stored => if packed.size == size { bytes.copy_from(packed) } else { return none }
+    :quick => quick.decode(packed, edit bytes) catch _ { return none }
+    :tight => tight.decode(packed, edit bytes) catch _ { return none }
+  }
+
+  if crc.crc32c(0, bytes) == entry.checksum { bytes } else { none }
+}

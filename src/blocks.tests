@@ -1,0 +1,24 @@
+import ./samples { Piece }
+
+test "unpacking undoes packing" (pieces: List<Piece>, coder: Coder) {
+  bytes = samples.block_of(pieces)
+  block = pack(bytes, coder)
+  expect unpack(block.entry(), block.packed, bytes.size) == bytes
+}
+
+test "only bytes that don't shrink are stored as they are" {
+  coder = each(Coder.all)
+  expect pack(samples.code(1000), coder).coder == coder
+  expect pack(samples.noise(1000), coder).coder == :stored
+}
+
+test "a damaged block never gives wrong bytes" (coder: Coder, position: u16, byte: u8?) {
+  bytes = samples.code(500)
+  block = pack(bytes, coder)
+  var damaged = copy block.packed
+  at = Int(position) % damaged.size
+  if byte is some(wrong) { damaged[at] = wrong } else { damaged.truncate(at) }
+
+  // A changed distance may lead to the same bytes, which does no harm.
+  if unpack(block.entry(), damaged, bytes.size) is some(unpacked) { expect unpacked == bytes }
+}
