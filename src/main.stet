@@ -4,12 +4,19 @@ import system
 import ./image
 import ./index { Damage }
 import ./layout { GroupPages, Layout, PageSize, Paging }
+import ./report
+import ./startup { Machine }
+import ./traces { Trace }
 
 // Packs a program's pages so that it starts quickly.
 type Command =
   | pack(program: cli.File, Pack)              // write an image
   | read(image: cli.File, page: Size, Output)  // write one page, unpacking only its group
   | unpack(image: cli.File, Output)            // write the whole program
+  // print what it costs to start from an image
+  | simulate(image: cli.File, traces: TraceFiles, Machine)
+
+type TraceFiles = List<cli.File> where it.size > 0
 
 data Pack {
   out: cli.File,                 // where to write the image
@@ -44,11 +51,7 @@ fn read_page(path: Path, page: Size, out: Path?) {
   file = io.open(path)
   contents = image.read_index(file)
   page_count = contents.layout.places.size
-  if page >= page_count {
-    fail Refusal {
-      message: "there's no page {page}: the image has {page_count.with_noun("page", "pages")}, counted from 0",
-    }
-  }
+  if page >= page_count { fail Refusal { message: no_such_page(page, page_count) } }
 
   bytes = image.read_page(file, contents, page)
   io.save_or_print(out, add => add(bytes))
@@ -62,6 +65,29 @@ fn unpack(path: Path, out: Path?) {
   })
 }
 
+fn simulate(path: Path, trace_files: [cli.File], machine: Machine) {
+  contents = image.read_index(io.open(path))
+  runs = trace_files.map(file => read_trace(file, contents.layout.places.size))
+  io.write_stdout(
+    report.runs_table(contents, trace_files.map(file => copy file.text()), runs, machine)
+  )
+}
+
+fn read_trace(file: cli.File, page_count: Size) -> Trace {
+  traces.parse(io.read(file.path()), page_count) catch traces.BadLine(line) {
+    problem = match line.problem {
+      :not_a_page => "expected a page number"
+      :past_the_end(page) => no_such_page(page, page_count)
+    }
+
+    fail Refusal { message: "{file.text()}:{line.number}: {problem}" }
+  }
+}
+
+fn no_such_page(page: Size, page_count: Size) -> Text {
+  "there's no page {page}: the program has {page_count.with_noun("page", "pages")}, counted from 0"
+}
+
 fn refuse_to_overwrite(input: Path, out: Path?) {
   if out is some(output) and io.is_same_file(input, output) {
     fail Refusal { message: "the output would overwrite an input" }
@@ -73,6 +99,7 @@ fn run(command: Command) {
     :pack(program, options) => pack(program.path(), options)
     :read(file, page, output) => read_page(file.path(), page, output.out?.path())
     :unpack(file, output) => unpack(file.path(), output.out?.path())
+    :simulate(file, trace_files, machine) => simulate(file.path(), trace_files, machine)
   }
 }
 

@@ -47,7 +47,7 @@ test "pages go to standard output if no file is named" with scenarios {
     expect run_command("read image 1") == CommandResult { stdout: "two " }
     expect run_command("unpack image") == CommandResult { stdout: "one two six" }
     expect run_command("read image 3")
-      == refused("there's no page 3: the image has 3 pages, counted from 0")
+      == refused("there's no page 3: the program has 3 pages, counted from 0")
   })
 }
 
@@ -101,5 +101,27 @@ test "a page reads back while the image is being replaced" with scenarios {
   with_tool(() => {
     expect run_command("pack program -o image --page-size 512").exit_code == 0
     check_concurrent(pack_command, "read image 2 -o page")
+  })
+}
+
+test "simulate prints each run's cost, or names a trace's bad line" with scenarios {
+  with_tool(() => {
+    write_file("program", samples.noise(8192))
+    write_file("near", "0\n1\n4\n")
+    write_file("far", "31\n0\n")
+    write_file("bad", "1\n32\n")
+    expect run_command(pack_command).exit_code == 0
+
+    // The index has 137 bytes and each group has 1,024, and a byte takes a microsecond to read.
+    expect run_command("simulate image near far --latency 1003us --read-speed 1").stdout == """
+      run   pages  groups  seeks  KiB read  KiB unpacked    ms
+      near      3       2      1         2             2  3.19
+      far       2       2      3         2             2  5.19
+
+      """
+    expect run_command("simulate image near bad")
+      == refused("bad:2: there's no page 32: the program has 32 pages, counted from 0")
+    expect run_command("simulate image program").stderr.contains("expected a page number")
+    expect run_command("simulate image near --read-speed 0").exit_code == 2
   })
 }

@@ -1,0 +1,68 @@
+// Simulates what a cold start costs. It reads the index, and then fetches and unpacks each group
+// when it first needs one of its pages. Nothing overlaps, and times are in microseconds.
+import cli
+import ./blocks { Coder, Entry }
+import ./index { Index }
+import ./traces { Trace }
+
+// In megabytes a second, which is also bytes a microsecond.
+pub type Speed = Int where it >= 1, "has to be at least 1"
+pub type Latency = Duration where it >= 0s, "can't be negative"
+
+// The machine that's simulated. The coders' speeds were measured on x86-64 machine code.
+pub data Machine {
+  latency: Latency = 200us,   // the wait for a read from a new place in the image
+  read_speed: Speed = 500,    // how fast the image is read, in MB/s
+  quick_speed: Speed = 3000,  // how fast the quick coder unpacks, in MB/s
+  tight_speed: Speed = 90,    // how fast the tight coder unpacks, in MB/s
+}
+
+pub Machine is cli.Cli
+
+pub fn Machine.read_time(self, size: Size) -> F64 { F64(size) / F64(@read_speed) }
+
+pub fn Machine.unpack_time(self, coder: Coder, size: Size) -> F64 {
+  match coder {
+    :stored => 0.0
+    :quick => F64(size) / F64(@quick_speed)
+    :tight => F64(size) / F64(@tight_speed)
+  }
+}
+
+// The time to read and unpack a group that has `size` bytes, once the reader is at its start.
+pub fn Machine.load_time(self, entry: Entry, size: Size) -> F64 {
+  @read_time(entry.packed_size) + @unpack_time(entry.coder, size)
+}
+
+pub fn Machine.seek_time(self) -> F64 { F64(@latency.micros()) }
+
+pub data Cost { groups: Size, seeks: Size, bytes_read: Size, bytes_unpacked: Size, time: F64 }
+
+pub fn simulate(contents: Index, trace: Trace, machine: Machine) -> Cost {
+  var position = contents.offsets[0], is_loaded = List.filled(contents.entries.size, false)
+  var cost = Cost { groups: 0, seeks: 1, bytes_read: position, bytes_unpacked: 0, time: 0.0 }
+  for page in trace {
+    group = contents.layout.places[page].group
+    if is_loaded[group] { continue }
+    is_loaded[group] = true
+
+    // A group that's a little way ahead is reached by reading on, if that's quicker than a seek.
+    gap = contents.offsets[group] - position
+    if gap >= 0 and machine.read_time(gap) <= machine.seek_time() {
+      cost.bytes_read += gap
+    } else {
+      cost.seeks += 1
+    }
+
+    entry = contents.entries[group]
+    size = contents.layout.group_size(group)
+    cost.groups += 1
+    cost.bytes_read += entry.packed_size
+    cost.bytes_unpacked += size
+    cost.time += machine.unpack_time(entry.coder, size)
+    position = contents.offsets[group + 1]
+  }
+
+  cost.time += F64(cost.seeks) * machine.seek_time() + machine.read_time(cost.bytes_read)
+  cost
+}
