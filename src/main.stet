@@ -1,18 +1,19 @@
 import cli
 import io
 import system
+import ./grouping
 import ./image
 import ./index { Damage }
-import ./layout { GroupPages, Layout, PageSize, Paging }
+import ./layout { GroupPages, PageSize, Paging }
 import ./report
 import ./startup { Machine }
 import ./traces { Trace }
 
 // Packs a program's pages so that it starts quickly.
 type Command =
-  | pack(program: cli.File, Pack)              // write an image
+  | pack(program: cli.File, traces: List<cli.File>, Pack, Machine)  // write an image
   | read(image: cli.File, page: Size, Output)  // write one page, unpacking only its group
-  | unpack(image: cli.File, Output)            // write the whole program
+  | unpack(image: cli.File, Output)  // write the whole program
   // print what it costs to start from an image
   | simulate(image: cli.File, traces: TraceFiles, Machine)
 
@@ -35,11 +36,13 @@ Output is cli.Cli { out as "-o --out FILE" }
 // A command that can't be carried out as it was given.
 data Refusal { message: Text }
 
-fn pack(program_path: Path, options: Pack) {
+fn pack(program_path: Path, trace_files: [cli.File], options: Pack, machine: Machine) {
   refuse_to_overwrite(program_path, options.out.path())
+  for file in trace_files { refuse_to_overwrite(file.path(), options.out.path()) }
   program = io.read(program_path)
   paging = Paging { program_size: program.size, page_size: options.page_size }
-  layout = Layout.in_order(paging, options.group_pages)
+  runs = trace_files.map(file => read_trace(file, paging.page_count()))
+  layout = grouping.plan(paging, runs, options.group_pages, machine.seek_pages(paging.page_size))
   io.save(
     options.out.path(),
     image.assemble(program, layout, image.pack_groups(program, layout, :tight)),
@@ -96,7 +99,8 @@ fn refuse_to_overwrite(input: Path, out: Path?) {
 
 fn run(command: Command) {
   match command {
-    :pack(program, options) => pack(program.path(), options)
+    :pack(program, trace_files, options, machine) =>
+      pack(program.path(), trace_files, options, machine)
     :read(file, page, output) => read_page(file.path(), page, output.out?.path())
     :unpack(file, output) => unpack(file.path(), output.out?.path())
     :simulate(file, trace_files, machine) => simulate(file.path(), trace_files, machine)

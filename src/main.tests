@@ -125,3 +125,15 @@ test "simulate prints each run's cost, or names a trace's bad line" with scenari
     expect run_command("simulate image near --read-speed 0").exit_code == 2
   })
 }
+
+test "every page reads back after it's regrouped, including those that no trace touched"
+    with scenarios {
+  with_tool(() => {
+    write_file("a", "10\n3\n7\n")
+    write_file("b", "10\n0\n")
+    expect run_command("{pack_command} a b").exit_code == 0
+    expect image.unpack(contents("image")).layout.groups == [[0, 3, 7, 10], [1, 2, 4, 5], [6, 8, 9]]
+    expect_every_page(program, 256)
+    expect run_command("pack program a b -o b") == refused("the output would overwrite an input")
+  })
+}

@@ -3,6 +3,7 @@
 import cli
 import ./blocks { Coder, Entry }
 import ./index { Index }
+import ./layout { PageSize }
 import ./traces { Trace }
 
 // In megabytes a second, which is also bytes a microsecond.
@@ -35,6 +36,11 @@ pub fn Machine.load_time(self, entry: Entry, size: Size) -> F64 {
 }
 
 pub fn Machine.seek_time(self) -> F64 { F64(@latency.micros()) }
+
+// Returns about how many pages could be loaded in the time that a seek takes.
+pub fn Machine.seek_pages(self, page_size: PageSize) -> F64 {
+  @seek_time() / (@read_time(page_size) + @unpack_time(:quick, page_size))
+}
 
 pub data Cost { groups: Size, seeks: Size, bytes_read: Size, bytes_unpacked: Size, time: F64 }
 
