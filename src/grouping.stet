@@ -13,7 +13,7 @@ import ./traces { Trace }
 const search_window = 1024
 
 // How the runs use a page or a group.
-pub data Usage {
+data Usage {
   runs: List<u64>,  // A bit for each run.
   run_count: Size,
   first_use: Size,  // The fewest other pages that any run uses before it.
@@ -137,4 +137,19 @@ fn best_partner(group: Group, waiting: [Group], group_pages: GroupPages, seek_pa
   }
 
   best
+}
+
+// Returns the groups that some run uses, from the one that the most runs use. Among equals, the one
+// that's needed first comes first.
+pub fn busiest_first(layout: Layout, runs: [Trace]) -> List<Size> {
+  usage = page_usage(layout.places.size, runs)
+  var ranked = List<(Int, Size, Size)>()
+  for group, pages in layout.groups {
+    var used = pages.filter_map(page => usage[page])
+    var total = used.pop() else continue
+    for other in used { total.add(other) }
+    ranked.push((-total.run_count, total.first_use, group))
+  }
+
+  ranked.sorted().map(rank => rank.2)
 }

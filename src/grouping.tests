@@ -57,3 +57,8 @@ test "the rules hold for any runs" (records: List<List<Page>>, group_pages: Few,
   )
   expect first_uses.is_sorted()
 }
+
+test "groups are ranked by how many runs use them, and then by first use" {
+  layout = Layout.in_order(Paging { program_size: 10, page_size: 1 }, 2)
+  expect busiest_first(layout, [[8, 0, 1, 4], [2, 5], [9, 4]]) == [2, 4, 1, 0]
+}

@@ -1,19 +1,51 @@
 // Puts an image together, and reads it back.
 import io
 import parallel
-import ./blocks { Block, Coder }
+import ./blocks { Block }
 import ./index { Damage, Index }
 import ./layout { Layout }
 
-// Returns a block for each group.
-pub fn pack_groups(program: [u8], layout: Layout, coder: Coder) -> List<Block> {
-  parallel.filled_by(layout.groups.size, group => blocks.pack(layout.gather(group, program), coder))
+// An image that's being put together, with a block for each group and the size that it would have.
+pub type Draft {
+  pub readonly layout: Layout,
+  pub readonly blocks: List<Block>,
+  pub readonly size: Size,
+}
+  claim @blocks.size == @layout.groups.size
+  claim @size == index.encoded_size(@layout) + @blocks.sum(block => block.packed.size)
+
+// Packs every group with the tight coder.
+pub fn Draft.new(program: [u8], take layout: Layout) -> Draft {
+  packed = parallel.filled_by(
+    layout.groups.size,
+    group => blocks.pack(layout.gather(group, program), :tight),
+  )
+  size = index.encoded_size(layout) + packed.sum(block => block.packed.size)
+  Draft { layout, blocks: packed, size }
 }
 
-// Returns the bytes of an image, after checking that every page reads back from them.
-pub fn assemble(program: [u8], layout: Layout, packed: [Block]) -> List<u8> {
-  var image = index.encode(layout, packed.map(block => block.entry()))
-  for block in packed { image.extend(block.packed) }
+// Replaces a group's block, unless the image would then have more than `limit` bytes.
+pub fn Draft.replace_within(edit self, limit: Int, group: Size, take block: Block) {
+  require group < @blocks.size
+  claim @size <= limit or identical(self, old self)
+  claim if old @size - (old @blocks[group]).packed.size + (old block).packed.size <= limit {
+    @blocks[group] == old block
+  }
+
+  size = @size - @blocks[group].packed.size + block.packed.size
+  if size > limit { return }
+  @blocks[group] = block
+  @size = size
+}
+
+pub fn Draft.contents(self) -> Index { Index.new(@layout, @blocks.map(block => block.entry())) }
+
+// Returns the bytes of the image, after checking that every page reads back from them.
+pub fn Draft.assemble(self, program: [u8]) -> List<u8> {
+  claim result.size == @size
+
+  var image = index.encode(@layout, @blocks.map(block => block.entry()))
+  for block in @blocks { image.extend(block.packed) }
   if not holds_program(image, program) { panic("the image doesn't unpack to the program") }
   image
 }

@@ -1,10 +1,11 @@
 import cli
 import io
 import system
-import ./grouping
+import ./budget { Budget }
 import ./image
 import ./index { Damage }
 import ./layout { GroupPages, PageSize, Paging }
+import ./packing
 import ./report
 import ./startup { Machine }
 import ./traces { Trace }
@@ -20,7 +21,9 @@ type Command =
 type TraceFiles = List<cli.File> where it.size > 0
 
 data Pack {
-  out: cli.File,                 // where to write the image
+  out: cli.File,  // where to write the image
+  // the image's largest size, as bytes (30MiB) or a percentage of its size with no quick groups
+  budget: Budget = :percent(105),
   page_size: PageSize = 4096,    // the bytes in a page
   group_pages: GroupPages = 16,  // the most pages in a group
 }
@@ -30,7 +33,7 @@ data Output {
 }
 
 Command is cli.Cli
-Pack is cli.Cli { out as "-o --out IMAGE" }
+Pack is cli.Cli { out as "-o --out IMAGE", budget as "--budget SIZE" }
 Output is cli.Cli { out as "-o --out FILE" }
 
 // A command that can't be carried out as it was given.
@@ -42,11 +45,21 @@ fn pack(program_path: Path, trace_files: [cli.File], options: Pack, machine: Mac
   program = io.read(program_path)
   paging = Paging { program_size: program.size, page_size: options.page_size }
   runs = trace_files.map(file => read_trace(file, paging.page_count()))
-  layout = grouping.plan(paging, runs, options.group_pages, machine.seek_pages(paging.page_size))
-  io.save(
-    options.out.path(),
-    image.assemble(program, layout, image.pack_groups(program, layout, :tight)),
-  )
+  job = packing.Job {
+    program,
+    runs,
+    machine,
+    page_size: options.page_size,
+    group_pages: options.group_pages,
+  }
+
+  packed = job.pack(options.budget) catch e {
+    fail Refusal {
+      message: "the budget is {e.limit.with_commas()} bytes, but the image needs {e.needed.with_commas()} with no quick groups",
+    }
+  }
+
+  io.save(options.out.path(), packed.image)
 }
 
 fn read_page(path: Path, page: Size, out: Path?) {

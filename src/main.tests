@@ -137,3 +137,15 @@ test "every page reads back after it's regrouped, including those that no trace 
     expect run_command("pack program a b -o b") == refused("the output would overwrite an input")
   })
 }
+
+test "a budget that's too small leaves the old image alone" with scenarios {
+  with_tool(() => {
+    expect run_command(pack_command).exit_code == 0
+    before = contents("image")
+    expect run_command("{pack_command} --budget 100") == refused(
+      "the budget is 100 bytes, but the image needs {before.size.with_commas()} with no quick groups"
+    )
+    expect run_command("{pack_command} --budget lots").exit_code == 2
+    expect contents("image") == before
+  })
+}

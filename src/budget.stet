@@ -1,0 +1,35 @@
+// How large an image may be.
+import settings
+
+// A size in bytes, such as 30MiB, or a percentage of the size with no quick groups, such as 105%.
+pub type Budget = bytes(Size) | percent(u32)
+
+pub Budget is Shown {
+  fn text(self) -> Text {
+    match self {
+      :bytes(size) => "{size}"
+      :percent(percent) => "{percent}%"
+    }
+  }
+}
+
+pub Budget is FromText {
+  misfit = "has to be a size, such as 30MiB, or a whole percentage, such as 105%"
+
+  fn read(text: Str) -> Budget? {
+    if text.strip_suffix("%") is some(digits) {
+      return :percent(try u32.of(try digits.parse_digits(10)))
+    }
+
+    :bytes(try Size.of(try settings.SizeBase.decimal.parse_size(text)))
+  }
+}
+
+// Returns the most bytes that an image may have, if it has `tight_size` with no quick groups.
+pub fn Budget.limit(self, tight_size: Size) -> Int {
+  match self {
+    :bytes(size) => size
+    :percent(percent) =>
+      tight_size.mul_div(percent, 100, :down) else panic("an image fits in memory")
+  }
+}

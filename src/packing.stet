@@ -1,0 +1,56 @@
+// Packs a program: groups its pages, and gives the quick coder to as many busy groups as fit.
+import parallel
+import ./blocks
+import ./budget { Budget }
+import ./grouping
+import ./image { Draft }
+import ./index { Index }
+import ./layout { GroupPages, PageSize, Paging }
+import ./startup { Machine }
+import ./traces { Trace }
+
+pub data Job {
+  program: [u8],
+  runs: [Trace],
+  machine: Machine,
+  page_size: PageSize,
+  group_pages: GroupPages,
+}
+
+// `limit` is the budget in bytes.
+pub data Packed { image: List<u8>, contents: Index, limit: Int }
+
+pub data OverBudget { needed: Size, limit: Int }
+
+pub fn Job.pack(self, budget: Budget) -> Packed fails OverBudget {
+  claim if succeeds { result.image.size <= result.limit }
+  claim if succeeds and budget is :bytes(size) { result.image.size <= size }
+
+  layout = grouping.plan(@paging(), @runs, @group_pages, @machine.seek_pages(@page_size))
+  var draft = Draft.new(@program, layout)
+  limit = budget.limit(draft.size)
+  if draft.size > limit { fail OverBudget { needed: draft.size, limit } }
+  @quicken(edit draft, limit)
+  Packed { image: draft.assemble(@program), contents: draft.contents(), limit }
+}
+
+fn Job.paging(self) -> Paging {
+  Paging { program_size: @program.size, page_size: @page_size }
+}
+
+// Moves groups to the quick coder, from the busiest. One that doesn't fit is passed over, and so is
+// one whose extra bytes would take longer to read than the quick coder saves.
+fn Job.quicken(self, edit draft: Draft, limit: Int) {
+  claim draft.size <= max(limit, old draft.size)
+
+  offers = parallel.map(grouping.busiest_first(draft.layout, @runs), group => {
+    (group, blocks.pack(draft.layout.gather(group, @program), :quick))
+  })
+
+  for (group, block) in take offers {
+    size = draft.layout.group_size(group)
+    is_faster = @machine.load_time(block.entry(), size)
+      < @machine.load_time(draft.blocks[group].entry(), size)
+    if is_faster { draft.replace_within(limit, group, block) }
+  }
+}

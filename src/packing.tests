@@ -1,0 +1,62 @@
+import ./blocks { Coder }
+import ./samples { Piece }
+
+// Four pages, in a group each. Every run uses page 2, and none uses page 3. Page 1 is needed sooner
+// than page 0, so the groups are in the order 2, 1, 0, 3.
+const four_pages: List<u8> = samples.code(4000)
+const two_runs: List<Trace> = [[2, 1, 0], [2]]
+
+fn packed_within(budget: Budget, machine: Machine = Machine {}) -> Packed {
+  Job { program: four_pages, runs: two_runs, machine, page_size: 1000, group_pages: 1 }.pack(budget)
+}
+
+fn coders(packed: Packed) -> List<Coder> { packed.contents.entries.map(entry => entry.coder) }
+
+test "as the budget grows, the busiest groups move first, and an unused one never does" {
+  tight = packed_within(:percent(100))
+  quick = packed_within(:percent(1000))
+  expect coders(tight) == [:tight, :tight, :tight, :tight]
+  expect coders(quick) == [:quick, :quick, :quick, :tight]
+
+  var limit = tight.image.size
+  for group in 0..3 {
+    limit += Int(quick.contents.entries[group].packed_size)
+      - Int(tight.contents.entries[group].packed_size)
+    exact = packed_within(:bytes(limit))
+    expect exact.image.size == limit
+    expect coders(exact) == List.filled_by(4, i => if i <= group { Coder.quick } else { :tight })
+    expect coders(packed_within(:bytes(limit - 1)))[group] == :tight
+  }
+}
+
+test "a budget that even the tight image is over is refused" {
+  needed = packed_within(:percent(100)).image.size
+  expect packed_within(:bytes(needed)).image.size == needed
+  expect packed_within(:bytes(needed - 1)) fails OverBudget { .. }
+  expect packed_within(:percent(99)) fails OverBudget { .. }
+}
+
+test "on a very slow link, the tight coder is the faster one" {
+  expect not coders(packed_within(:percent(1000), Machine { read_speed: 1 })).has(:quick)
+}
+
+type Few = Int where 1 <= it <= 6
+
+test "any program reads back, within its budget" (
+  pieces: List<Piece>,
+  records: List<List<u8>>,
+  group_pages: Few,
+  spare: u8,
+) {
+  program = samples.block_of(pieces) + samples.code(150)
+  page_count = program.size.ceil_div(100)
+  runs = records.map(
+    pages => traces.parse(pages.map(page => "{Int(page) % page_count}").join("\n"), page_count)
+  )
+  job = Job { program, runs, machine: Machine {}, page_size: 100, group_pages }
+  packed = job.pack(:percent(100 + u32(spare) / 16))
+  expect packed.image.size <= packed.limit
+
+  unpacked = image.unpack(packed.image)
+  expect List.filled_by(page_count, page => copy unpacked.page(page)).flatten() == program
+}
