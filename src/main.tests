@@ -149,3 +149,41 @@ test "a budget that's too small leaves the old image alone" with scenarios {
     expect contents("image") == before
   })
 }
+
+test "the report, worked by hand" with scenarios {
+  with_tool(() => {
+    write_file("program", samples.noise(8192))
+    write_file("a", "30\n0\n17\n")
+    write_file("b", "30\n0\n17\n9\n")
+
+    // In the original order, the runs take 4 and 5 seeks of 1,003 microseconds, and read 3,209 and
+    // 4,233 bytes. Grouped, each takes one seek and reads 1,161 bytes.
+    expect run_command("{pack_command} a b --latency 1003us --read-speed 1").stdout == """
+      program  8,192 bytes in 32 pages, with 4 used by 2 runs
+      image    8,329 bytes in 8 groups: 8 stored, 0 quick, 0 tight
+      budget   8,745 bytes
+
+      mean simulated start          image bytes  groups  seeks  KiB read  KiB unpacked    ms
+      original order, all tight           8,329       4      5         4             4  8.23
+      original order, in budget           8,329       4      5         4             4  8.23
+      grouped, all tight                  8,329       1      1         1             1  2.16
+      grouped, in budget (written)        8,329       1      1         1             1  2.16
+
+      A start takes 26% of the time that it would in the original order with the same budget.
+      Runs that are faster: 2. Runs that are slower: 0.
+
+      """
+  })
+}
+
+test "the report's row for the new image is what simulating the saved file gives" with scenarios {
+  with_tool(() => {
+    write_file("a", "10\n3\n7\n1\n5\n")
+    rows = run_command("{pack_command} a --budget 200%").stdout.lines().map(line => copy line)
+    simulated = run_command("simulate image a").stdout
+    expect rows[1].contains("{contents("image").size.with_commas()} bytes")
+      and rows[1].contains("2 quick")
+    expect rows[8].words().list().last_items(5) == simulated.words().list().last_items(5)
+    expect rows[8].words().last() != rows[7].words().last()
+  })
+}

@@ -5,7 +5,7 @@ import ./budget { Budget }
 import ./grouping
 import ./image { Draft }
 import ./index { Index }
-import ./layout { GroupPages, PageSize, Paging }
+import ./layout { GroupPages, Layout, PageSize, Paging }
 import ./startup { Machine }
 import ./traces { Trace }
 
@@ -17,8 +17,11 @@ pub data Job {
   group_pages: GroupPages,
 }
 
+// One order of the pages, before and after its busy groups moved to the quick coder.
+pub data Stages { tight: Index, final: Index }
+
 // `limit` is the budget in bytes.
-pub data Packed { image: List<u8>, contents: Index, limit: Int }
+pub data Packed { image: List<u8>, stages: Stages, limit: Int }
 
 pub data OverBudget { needed: Size, limit: Int }
 
@@ -30,8 +33,14 @@ pub fn Job.pack(self, budget: Budget) -> Packed fails OverBudget {
   var draft = Draft.new(@program, layout)
   limit = budget.limit(draft.size)
   if draft.size > limit { fail OverBudget { needed: draft.size, limit } }
+  stages = @quicken(edit draft, limit)
+  Packed { image: draft.assemble(@program), stages, limit }
+}
+
+// Packs the pages in their original order for comparison, with the same coders and the same limit.
+pub fn Job.baseline(self, limit: Int) -> Stages {
+  var draft = Draft.new(@program, Layout.in_order(@paging(), @group_pages))
   @quicken(edit draft, limit)
-  Packed { image: draft.assemble(@program), contents: draft.contents(), limit }
 }
 
 fn Job.paging(self) -> Paging {
@@ -40,9 +49,10 @@ fn Job.paging(self) -> Paging {
 
 // Moves groups to the quick coder, from the busiest. One that doesn't fit is passed over, and so is
 // one whose extra bytes would take longer to read than the quick coder saves.
-fn Job.quicken(self, edit draft: Draft, limit: Int) {
+fn Job.quicken(self, edit draft: Draft, limit: Int) -> Stages {
   claim draft.size <= max(limit, old draft.size)
 
+  tight = draft.contents()
   offers = parallel.map(grouping.busiest_first(draft.layout, @runs), group => {
     (group, blocks.pack(draft.layout.gather(group, @program), :quick))
   })
@@ -53,4 +63,6 @@ fn Job.quicken(self, edit draft: Draft, limit: Int) {
       < @machine.load_time(draft.blocks[group].entry(), size)
     if is_faster { draft.replace_within(limit, group, block) }
   }
+
+  Stages { tight, final: draft.contents() }
 }

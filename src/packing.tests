@@ -10,7 +10,7 @@ fn packed_within(budget: Budget, machine: Machine = Machine {}) -> Packed {
   Job { program: four_pages, runs: two_runs, machine, page_size: 1000, group_pages: 1 }.pack(budget)
 }
 
-fn coders(packed: Packed) -> List<Coder> { packed.contents.entries.map(entry => entry.coder) }
+fn coders(packed: Packed) -> List<Coder> { packed.stages.final.entries.map(entry => entry.coder) }
 
 test "as the budget grows, the busiest groups move first, and an unused one never does" {
   tight = packed_within(:percent(100))
@@ -20,8 +20,8 @@ test "as the budget grows, the busiest groups move first, and an unused one neve
 
   var limit = tight.image.size
   for group in 0..3 {
-    limit += Int(quick.contents.entries[group].packed_size)
-      - Int(tight.contents.entries[group].packed_size)
+    limit += Int(quick.stages.final.entries[group].packed_size)
+      - Int(tight.stages.final.entries[group].packed_size)
     exact = packed_within(:bytes(limit))
     expect exact.image.size == limit
     expect coders(exact) == List.filled_by(4, i => if i <= group { Coder.quick } else { :tight })
@@ -38,6 +38,23 @@ test "a budget that even the tight image is over is refused" {
 
 test "on a very slow link, the tight coder is the faster one" {
   expect not coders(packed_within(:percent(1000), Machine { read_speed: 1 })).has(:quick)
+}
+
+test "the baseline keeps the original order, and gets the quick coder within the same limit" {
+  job = Job {
+    program: four_pages,
+    runs: two_runs,
+    machine: Machine {},
+    page_size: 1000,
+    group_pages: 2,
+  }
+
+  roomy = job.baseline(10_000)
+  expect roomy.final.layout.groups == [[0, 1], [2, 3]]
+  expect roomy.tight.entries.all(entry => entry.coder == :tight)
+  expect roomy.final.entries.all(entry => entry.coder == :quick)
+  expect job.baseline(roomy.final.image_size() - 1).final.entries.map(entry => entry.coder)
+    == [:tight, :quick]
 }
 
 type Few = Int where 1 <= it <= 6

@@ -1,10 +1,60 @@
 // Lays out simulated costs as tables.
 import unicode
+import ./blocks { Coder }
 import ./index { Index }
+import ./packing { Job, Packed, Stages }
 import ./startup { Cost, Machine }
 import ./traces { Trace }
 
 const cost_headings: List<Text> = ["groups", "seeks", "KiB read", "KiB unpacked", "ms"]
+
+// Describes a new image, and compares it with one that has the pages in their original order.
+pub fn summary(job: Job, packed: Packed, baseline: Stages) -> Text {
+  contents = packed.stages.final
+  var used = Set<Size>()
+  for run in job.runs { used.extend(run) }
+  coders =
+    Coder.all.map(coder => "{contents.entries.count(entry => entry.coder == coder)} {coder.name}")
+
+  sizes = """
+    program  {bytes_text(job.program.size)} in {contents.layout.places.size.with_noun("page", "pages")}, with {used.size} used by {job.runs.size.with_noun("run", "runs")}
+    image    {bytes_text(packed.image.size)} in {contents.entries.size.with_noun("group", "groups")}: {coders.join(", ")}
+    budget   {bytes_text(packed.limit)}
+
+    """
+  if job.runs.is_empty() { sizes } else { "{sizes}\n{comparison(job, packed.stages, baseline)}" }
+}
+
+fn comparison(job: Job, grouped: Stages, baseline: Stages) -> Text {
+  var rows: List<List<Text>> = [["mean simulated start", "image bytes"] + cost_headings]
+  _ = add_row(edit rows, "original order, all tight", baseline.tight, job)
+  before = add_row(edit rows, "original order, in budget", baseline.final, job)
+  _ = add_row(edit rows, "grouped, all tight", grouped.tight, job)
+  after = add_row(edit rows, "grouped, in budget (written)", grouped.final, job)
+
+  var faster = 0, slower = 0
+  for run, cost in after {
+    faster += Int(cost.time < before[run].time)
+    slower += Int(cost.time > before[run].time)
+  }
+
+  percent = (100.0 * mean_time(after) / mean_time(before)).to_fixed(0)
+  """
+    {format_table(rows)}
+    A start takes {percent}% of the time that it would in the original order with the same budget.
+    Runs that are faster: {faster}. Runs that are slower: {slower}.
+
+    """
+}
+
+// Adds a row with the mean cost of starting from an image, and returns each run's cost.
+fn add_row(edit rows: List<List<Text>>, name: Str, contents: Index, job: Job) -> List<Cost> {
+  costs = job.runs.map(run => startup.simulate(contents, run, job.machine))
+  rows.push([copy name, contents.image_size().with_commas()] + mean_cells(costs))
+  costs
+}
+
+fn bytes_text(size: Int) -> Text { "{size.with_commas()} bytes" }
 
 // Returns a row for each run, with what it costs to start from the image.
 pub fn runs_table(contents: Index, names: [Text], runs: [Trace], machine: Machine) -> Text {
