@@ -37,9 +37,10 @@ pub fn Machine.load_time(self, entry: Entry, size: Size) -> F64 {
 
 pub fn Machine.seek_time(self) -> F64 { F64(@latency.micros()) }
 
-// Returns about how many pages could be loaded in the time that a seek takes.
+// Returns about how many pages could be loaded in the time that a seek takes. It supposes the tight
+// coder, since groups are made before anyone knows which of them the budget has room to move.
 pub fn Machine.seek_pages(self, page_size: PageSize) -> F64 {
-  @seek_time() / (@read_time(page_size) + @unpack_time(:quick, page_size))
+  @seek_time() / (@read_time(page_size) + @unpack_time(:tight, page_size))
 }
 
 pub data Cost { groups: Size, seeks: Size, bytes_read: Size, bytes_unpacked: Size, time: F64 }
