@@ -60,7 +60,7 @@ fn pack(program_path: Path, trace_files: [cli.File], options: Pack, machine: Mac
   }
 
   io.save(options.out.path(), packed.image)
-  io.write_stdout(report.summary(job, packed, job.baseline(packed.limit)))
+  io.write_stdout(report.summary(job, packed))
 }
 
 fn read_page(path: Path, page: Size, out: Path?) {

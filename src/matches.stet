@@ -19,7 +19,7 @@ pub type Finder { block: [u8], earlier: List<u32>, max_distance: Size, max_tries
 pub fn Finder.new(block: [u8], max_distance: Size, max_tries: Size) -> Finder {
   require block.size <= max_block_size
 
-  hash_bits = u64(block.size).bit_width().clamp(1, 18)
+  hash_bits = u64(block.size).bit_width().clamp(1, 24)
   var latest = List.filled(1 << hash_bits, u32(0)), earlier = List.filled(block.size, u32(0))
   for at in 0..block.size - min_length + 1 {
     hash = (block.load_le32(at) *% 0x9e37_79b1) >> (32 - hash_bits)

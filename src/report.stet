@@ -9,7 +9,7 @@ import ./traces { Trace }
 const cost_headings: List<Text> = ["groups", "seeks", "KiB read", "KiB unpacked", "ms"]
 
 // Describes a new image, and compares it with one that has the pages in their original order.
-pub fn summary(job: Job, packed: Packed, baseline: Stages) -> Text {
+pub fn summary(job: Job, packed: Packed) -> Text {
   contents = packed.stages.final
   var used = Set<Size>()
   for run in job.runs { used.extend(run) }
@@ -22,7 +22,8 @@ pub fn summary(job: Job, packed: Packed, baseline: Stages) -> Text {
     budget   {bytes_text(packed.limit)}
 
     """
-  if job.runs.is_empty() { sizes } else { "{sizes}\n{comparison(job, packed.stages, baseline)}" }
+  if job.runs.is_empty() { return sizes }
+  "{sizes}\n{comparison(job, packed.stages, job.baseline(packed.limit))}"
 }
 
 fn comparison(job: Job, grouped: Stages, baseline: Stages) -> Text {
