@@ -45,7 +45,13 @@ pub fn Draft.assemble(self, program: [u8]) -> List<u8> {
   claim result.size == @size
 
   var image = index.encode(@layout, @blocks.map(block => block.entry()))
-  for block in @blocks { image.extend(block.packed) }
+  for group, block in @blocks {
+    invariant image.size
+      == index.encoded_size(@layout) + @blocks[..group].sum(done => done.packed.size)
+
+    image.extend(block.packed)
+  }
+
   if not holds_program(image, program) { panic("the image doesn't unpack to the program") }
   image
 }

@@ -61,7 +61,9 @@ pub fn encode(layout: Layout, entries: [Entry]) -> List<u8> {
   claim result.size == encoded_size(layout)
 
   var body = encode_layout(layout)
-  for entry in entries {
+  for group, entry in entries {
+    invariant body.size == encode_layout(layout).size + entry_size * group
+
     body.push(u8(Int(entry.coder)))
     body.put_le32(entry.packed_size)
     body.put_le32(entry.checksum)

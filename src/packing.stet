@@ -20,21 +20,25 @@ pub data Job {
 // One order of the pages, before and after its busy groups moved to the quick coder.
 pub data Stages { tight: Index, final: Index }
 
-// `limit` is the budget in bytes.
-pub data Packed { image: List<u8>, stages: Stages, limit: Int }
+// `tight_size` is the image's size before any group moved, and `limit` is the budget in bytes.
+pub data Packed { image: List<u8>, stages: Stages, tight_size: Size, limit: Int }
 
 pub data OverBudget { needed: Size, limit: Int }
 
 pub fn Job.pack(self, budget: Budget) -> Packed fails OverBudget {
   claim if succeeds { result.image.size <= result.limit }
   claim if succeeds and budget is :bytes(size) { result.image.size <= size }
+  claim if succeeds and budget is :percent(percent) {
+    100 * result.image.size <= percent * result.tight_size
+  }
 
   layout = grouping.plan(@paging(), @runs, @group_pages, @machine.seek_pages(@page_size))
   var draft = Draft.new(@program, layout)
-  limit = budget.limit(draft.size)
-  if draft.size > limit { fail OverBudget { needed: draft.size, limit } }
+  tight_size = draft.size
+  limit = budget.limit(tight_size)
+  if tight_size > limit { fail OverBudget { needed: tight_size, limit } }
   stages = @quicken(edit draft, limit)
-  Packed { image: draft.assemble(@program), stages, limit }
+  Packed { image: draft.assemble(@program), stages, tight_size, limit }
 }
 
 // Packs the pages in their original order for comparison, with the same coders and the same limit.
