@@ -65,6 +65,7 @@ fn put_excess(edit packed: List<u8>, count: Size) {
 // Fills the block, and fails unless `packed` holds exactly that many bytes.
 pub fn decode(packed: [u8], edit block: [u8]) fails Malformed {
   require block.size <= matches.max_block_size
+  claim never panics
 
   var from = 0, to = 0
   loop {

@@ -59,9 +59,9 @@ pub fn Encoder.finish(take self) -> List<u8> {
   take @packed
 }
 
-inline fn Encoder.narrow(edit self, offset: u64, range: u64) {
-  @low = @low +% offset
-  if @low < offset { carry(edit @packed) }
+inline fn Encoder.narrow(edit self, start: u64, range: u64) {
+  @low = @low +% start
+  if @low < start { carry(edit @packed) }
   @range = range
   if range < min_range {
     @packed.put_be32(u32(@low >> 32))
@@ -79,6 +79,7 @@ fn carry(edit packed: [u8]) {
 
 // `offset` is how far the fraction is above the bottom of the range.
 pub type Decoder { packed: [u8], at: Size, offset: u64, range: u64 }
+  claim @offset < @range and @range >= min_range
 
 pub inline fn Decoder.new(packed: [u8]) -> Decoder fails Malformed {
   offset = packed.be64(0) else fail Malformed {}
@@ -96,7 +97,7 @@ pub inline fn Decoder.bit(edit self, edit chance: Chance) -> Bool fails Malforme
 
 pub inline fn Decoder.number(edit self, edit tree: [Chance]) -> Size fails Malformed {
   var path = 1
-  for _ in 0..tree.size.trailing_zeros() { path = 2 * path + Int(@bit(edit tree[path])) }
+  while path < tree.size { path = 2 * path + Int(@bit(edit tree[path])) }
   path - tree.size
 }
 
@@ -111,14 +112,16 @@ pub inline fn Decoder.raw(edit self, width: RawWidth) -> Size fails Malformed {
 // Whether the bytes end here, just as an encoder would have ended them.
 pub inline fn Decoder.is_finished(self) -> Bool { @at == @packed.size and @offset == 0 }
 
-inline fn Decoder.narrow(edit self, offset: u64, range: u64) fails Malformed {
-  @offset -= offset
-  @range = range
-  if range < min_range {
+inline fn Decoder.narrow(edit self, start: u64, range: u64) fails Malformed {
+  proved require start <= @offset and @offset - start < range
+
+  offset = @offset - start
+  if range >= min_range {
+    (@offset, @range) = (offset, range)
+  } else {
     hint.cold_path()
     word = @packed.be32(@at) else fail Malformed {}
     @at += 4
-    @offset = (@offset << 32) | word
-    @range = range << 32
+    (@offset, @range) = ((offset << 32) + word, range << 32)
   }
 }

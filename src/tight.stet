@@ -18,13 +18,14 @@ const max_length = min_length + (1 << 20) - 1  // The most that 32 slots can sta
 const aligned_bits = 3  // The low bits of a distance are learned, since tables are often aligned.
 
 type Kind = literal | new_match | recent_match
+type Distance = Size where it >= 1
 type Rank = Int where 0 <= it < 4
 
 // What the encoder and the decoder both know about the steps so far.
 type Context {
   last: Kind = :literal,
   before_last: Kind = :literal,
-  recent: [Size; 4] = [1, 2, 4, 8],  // Distances, from the most recently used.
+  recent: [Distance; 4] = [1, 2, 4, 8],  // Distances, from the most recently used.
 }
 
 inline fn Context.kinds(self) -> Size { 3 * Int(@before_last) + Int(@last) }
@@ -32,7 +33,7 @@ inline fn Context.kinds(self) -> Size { 3 * Int(@before_last) + Int(@last) }
 inline fn Context.add(edit self, kind: Kind) { (@before_last, @last) = (@last, kind) }
 
 // Makes a distance the most recent one, and forgets the one at `rank`.
-inline fn Context.use_distance(edit self, distance: Size, rank: Rank) {
+inline fn Context.use_distance(edit self, distance: Distance, rank: Rank) {
   if rank >= 3 { @recent[3] = @recent[2] }
   if rank >= 2 { @recent[2] = @recent[1] }
   if rank >= 1 { @recent[1] = @recent[0] }

@@ -4,9 +4,12 @@ part of tight
 // so that the range decoder stays in registers.
 pub fn decode(packed: [u8], edit block: [u8]) fails Malformed {
   require block.size <= matches.max_block_size
+  claim never panics
 
   var decoder = Decoder.new(packed), model = Model {}, context = Context {}, at = 0
   while at < block.size {
+    invariant context.last is :literal or context.recent[0] <= at
+
     kinds = context.kinds()
     if not decoder.bit(edit model.is_match[kinds][at % 4]) {
       guess: u8? = if context.last is :literal { none } else { block[at - context.recent[0]] }
@@ -41,8 +44,10 @@ inline fn read_literal(edit decoder: Decoder, edit model: Model, context: Size, 
   byte = guess else return u8(decoder.number(edit tree))
 
   var path = 1
-  for shift in reverse 0..8 {
-    guessed = (byte >> shift) & 1
+  var rest = byte
+  while path < 256 {
+    guessed = rest >> 7
+    rest = rest <<% 1
     bit = Int(decoder.bit(edit model.guessed_literal[guessed][path]))
     path = 2 * path + bit
     if bit != guessed { break }
