@@ -1,3 +1,4 @@
+import codec
 import ./blocks { Coder }
 import ./layout { Paging }
 import ./samples
@@ -33,4 +34,18 @@ test "a flipped bit in any byte of an image is noticed" {
     damaged[at] ^= u8(1) << (at % 8)
     expect unpack(damaged) fails _
   }
+}
+
+// A round trip would still pass if a coder's two halves changed together, and old images were lost.
+test "an image from the first version still reads" {
+  hex = """
+    434f4c4450414b011c000000000000001a8a7ceff302800102010102000101350000008de14999023c00
+    0000b4f459c0ff1668616e67696e67206f6e207468652077616c6c2e203620677265656e20626f74746c
+    6573202500021f352500111f3425000d00188c04441ed7b54d0821cc0d779991a9e5fd0df5deadda4ac8
+    13ade48787768957b366adda9b12f968c965172acbe94fad549e7c1326f737a58b6352
+    """
+  image = codec.from_hex(hex.replace("\n", "")) else panic("that's hexadecimal")
+  song = List.filled_by(10, i => "{10 - i} green bottles hanging on the wall. ").join("")
+  expect index.decode(image, image.size).entries.map(entry => entry.coder) == [:quick, :tight]
+  expect holds_program(image, song)
 }

@@ -42,6 +42,10 @@ data Refusal { message: Text }
 fn pack(program_path: Path, trace_files: [cli.File], options: Pack, machine: Machine) {
   refuse_to_overwrite(program_path, options.out.path())
   for file in trace_files { refuse_to_overwrite(file.path(), options.out.path()) }
+  if io.is_same_file(options.out.path(), "/dev/stdout") {
+    fail Refusal { message: "the image can't go to standard output, since the report does" }
+  }
+
   program = io.read(program_path)
   paging = Paging { program_size: program.size, page_size: options.page_size }
   runs = trace_files.map(file => read_trace(file, paging.page_count()))

@@ -11,3 +11,7 @@ for page in 0 17 $last; do
   "$PROGRAM" read image $page > page
   dd if=program bs=4096 skip=$page count=1 2> /dev/null | cmp - page
 done
+
+# The report would land in the middle of such an image.
+if "$PROGRAM" pack program -o /dev/stdout > mixed 2> message; then exit 1; fi
+grep -q "can't go to standard output" message
