@@ -40,6 +40,11 @@ Output is cli.Cli { out as "-o --out FILE" }
 data Refusal { message: Text }
 
 fn pack(program_path: Path, trace_files: [cli.File], options: Pack, machine: Machine) {
+  // What's saved is within a budget that's given in bytes.
+  claim before io.save(_, saved) {
+    if options.budget is :bytes(size) { saved.size <= size }
+  }
+
   refuse_to_overwrite(program_path, options.out.path())
   for file in trace_files { refuse_to_overwrite(file.path(), options.out.path()) }
   if io.is_same_file(options.out.path(), "/dev/stdout") {
