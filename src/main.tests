@@ -187,3 +187,12 @@ test "the report's row for the new image is what simulating the saved file gives
     expect rows[8].words().last() != rows[7].words().last()
   })
 }
+
+test "the report says so if only the grouped pages fit in the budget" with scenarios {
+  with_tool(() => {
+    // Pages 0 and 4 are equal, and only share a group once the run has brought them together.
+    write_file("program", samples.noise(1024) + samples.noise(256))
+    write_file("a", "0\n4\n")
+    expect run_command("{pack_command} a").stdout.ends_with("doesn't fit in the budget at all.\n")
+  })
+}

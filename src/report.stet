@@ -10,20 +10,35 @@ const cost_headings: List<Text> = ["groups", "seeks", "KiB read", "KiB unpacked"
 
 // Describes a new image, and compares it with one that has the pages in their original order.
 pub fn summary(job: Job, packed: Packed) -> Text {
-  contents = packed.stages.final
+  sizes = sizes_text(job, packed)
+  if job.runs.is_empty() { return sizes }
+
+  baseline = job.baseline(packed.limit)
+  var text = "{sizes}\n{comparison(job, packed.stages, baseline)}"
+  if baseline.final.image_size() > packed.limit {
+    text.add("The original order doesn't fit in the budget at all.\n")
+  }
+
+  text
+}
+
+fn sizes_text(job: Job, packed: Packed) -> Text {
   var used = Set<Size>()
   for run in job.runs { used.extend(run) }
-  coders =
-    Coder.all.map(coder => "{contents.entries.count(entry => entry.coder == coder)} {coder.name}")
+  pages = counted(packed.stages.final.layout.places.size, "page")
+  usage = "{used.size.with_commas()} used by {counted(job.runs.size, "run")}"
 
-  sizes = """
-    program  {bytes_text(job.program.size)} in {contents.layout.places.size.with_noun("page", "pages")}, with {used.size} used by {job.runs.size.with_noun("run", "runs")}
-    image    {bytes_text(packed.image.size)} in {contents.entries.size.with_noun("group", "groups")}: {coders.join(", ")}
-    budget   {bytes_text(packed.limit)}
+  entries = packed.stages.final.entries
+  coders = Coder.all
+    .map(coder => "{entries.count(entry => entry.coder == coder).with_commas()} {coder.name}")
+    .join(", ")
+
+  """
+    program  {counted(job.program.size, "byte")} in {pages}, with {usage}
+    image    {counted(packed.image.size, "byte")} in {counted(entries.size, "group")}: {coders}
+    budget   {counted(packed.limit, "byte")}
 
     """
-  if job.runs.is_empty() { return sizes }
-  "{sizes}\n{comparison(job, packed.stages, job.baseline(packed.limit))}"
 }
 
 fn comparison(job: Job, grouped: Stages, baseline: Stages) -> Text {
@@ -55,7 +70,9 @@ fn add_row(edit rows: List<List<Text>>, name: Str, contents: Index, job: Job) ->
   costs
 }
 
-fn bytes_text(size: Int) -> Text { "{size.with_commas()} bytes" }
+fn counted(count: Int, noun: Str) -> Text {
+  if count == 1 { "1 {noun}" } else { "{count.with_commas()} {noun}s" }
+}
 
 // Returns a row for each run, with what it costs to start from the image.
 pub fn runs_table(contents: Index, names: [Text], runs: [Trace], machine: Machine) -> Text {
@@ -89,9 +106,7 @@ fn rounded(total: Size, divisor: Size) -> Text { ((total + divisor / 2) / diviso
 
 // The first column has names, and the others have numbers.
 fn format_table(rows: [List<Text>]) -> Text {
-  unicode.format_table(rows, List.filled_by(rows[0].size, column => if column == 0 {
-    unicode.Align.left
-  } else {
-    :right
-  }))
+  var alignments = List.filled(rows[0].size, unicode.Align.right)
+  alignments[0] = :left
+  unicode.format_table(rows, alignments)
 }
