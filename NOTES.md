@@ -9,6 +9,9 @@ SPEC.md is a brief, so these are our readings of it.
   says how many bytes it needs, and writes nothing.
 - **Which groups are "busy" and "urgent"?** Those that the most runs use, and among equals, those
   that are needed first.
+- **What's a group's "first use" when runs differ?** The earliest in any run, counted in pages used
+  before it. So a group that one run needs early goes between groups that every run needs, and with
+  very noisy traces that costs seeks. Putting the busy groups first would avoid them.
 - **Does "stored once" ask for equal pages to share their bytes?** We take it to mean that no page
   is copied into a second group. Two pages with the same contents are still two pages.
 
@@ -19,3 +22,20 @@ SPEC.md is a brief, so these are our readings of it.
 4. An image is never larger than its budget.
 5. A damaged image is refused. It never gives wrong bytes or crashes the reader.
 6. Packing never harms its inputs, and never leaves half an image.
+
+## Other rules
+- A trace's pages count from 0, in decimal or after `0x` in hexadecimal. Repeats, blank lines and
+  anything after `#` are ignored. Any other line, or a page past the program's end, is refused.
+- `pack` needs no traces. With none, it keeps the original order and reports only sizes.
+- Small groups whose runs are similar are merged, if the seeks that this saves outweigh the pages
+  that it wastes. So the simulated machine's options affect the image, and not just the report.
+- Pages that no run used go last, in their original order, in groups of their own, and never get the
+  quick coder.
+- A busy group stays tight if it doesn't fit, and less busy ones are still tried. It also stays tight
+  if its extra bytes would take longer to read than the quick coder saves.
+- A group that its coder can't shrink is stored as it is.
+- The budget covers the whole file, with its index. `MB` is a power of 1,000 and `MiB` of 1,024.
+- The original order is compared with the same group size, coders and budget in bytes.
+- Damage to one group leaves the other groups' pages readable. `unpack` then writes nothing.
+- `read` and `simulate` need the image in a file, not a pipe. `pack` refuses to write it to standard
+  output, where the report goes.
