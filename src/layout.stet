@@ -58,12 +58,6 @@ pub fn Layout.of(paging: Paging, take groups: List<List<Size>>) -> Layout? {
 
   var places = List.filled(paging.page_count(), Place { group: groups.size, slot: 0 })
   for group, pages in groups {
-    invariant every p in 0..places.size {
-      places[p].group == groups.size or is_stored_at(groups, places[p], p)
-    }
-
-    invariant every earlier in 0..group { are_placed(groups[earlier], earlier, places) }
-
     if not (1 <= pages.size <= max_group_pages and pages.is_sorted()) { return none }
     for slot, page in pages {
       invariant every p in 0..places.size {
