@@ -3,7 +3,6 @@
 // The output is one long fraction, highest byte first. Each choice narrows the range that the
 // fraction can be in. The range is kept in 64 bits and topped up 32 at a time, so that the test for
 // a top-up is seldom true and is well predicted.
-import hint
 import ./matches { Malformed }
 
 const chance_bits = 12
@@ -119,7 +118,6 @@ inline fn Decoder.narrow(edit self, start: u64, range: u64) fails Malformed {
   if range >= min_range {
     (@offset, @range) = (offset, range)
   } else {
-    hint.cold_path()
     word = @packed.be32(@at) else fail Malformed {}
     @at += 4
     (@offset, @range) = ((offset << 32) + word, range << 32)
