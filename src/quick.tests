@@ -1,3 +1,4 @@
+import /test/plain/coders as plain
 import ./samples { Piece }
 
 fn decoded(packed: [u8], size: Size) -> List<u8>? {
@@ -70,4 +71,9 @@ test "damaged bytes are treated as the plain version treats them" (position: u16
   at = Int(position) % packed.size
   if byte is some(wrong) { packed[at] = wrong } else { packed.truncate(at) }
   expect decoded(packed, 620) == plainly_decoded(packed, 620)
+}
+
+test "it gives the plain encoder's bytes" (pieces: List<Piece>) {
+  block = samples.block_of(pieces)
+  expect encode(block) == plain.quick(block)
 }

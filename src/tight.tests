@@ -1,3 +1,4 @@
+import /test/plain/coders as plain
 import ./quick
 import ./samples { Piece }
 
@@ -52,4 +53,9 @@ test "damaged bytes never decode to the same block" (position: u16, byte: u8?) {
   at = Int(position) % packed.size
   if byte is some(wrong) { damaged[at] = wrong } else { damaged.truncate(at) }
   expect (decoded(damaged, block.size) == block) == (damaged == packed)
+}
+
+test "it gives the plain encoder's bytes" (pieces: List<Piece>) {
+  block = samples.block_of(pieces)
+  expect encode(block) == plain.tight(block)
 }

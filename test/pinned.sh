@@ -1,0 +1,34 @@
+#!/bin/sh
+# The images and reports have to be exactly those of the first version, which gave this checksum.
+set -eu
+
+# awk's own random numbers differ between machines.
+awk 'function below(n) { seed = seed * 16807 % 2147483647; return seed % n }
+BEGIN {
+  seed = 1
+  for (line = 0; line < 900000; line++) {
+    if (line % 500 == 0) variety = 1 + below(6) * below(40) * below(200)
+    printf "%x %d\n", line - line % 7, below(variety) > "program"
+  }
+
+  for (i = 0; i < 900; i++) scattered[i] = below(1500)
+  for (run = 100; run < 170; run++) {
+    file = run ".trace"
+    for (i = 0; i < 900; i++) {
+      if (i % 50 == 0) is_used = i < 200 || below(4) == 0
+      if (is_used && below(50) > 0) print scattered[i] > file
+      if (below(300) == 0) print below(1500) > file
+    }
+    close(file)
+  }
+}'
+
+for options in '' '--budget 120%' '--group-pages 40' '--page-size 1000 --group-pages 3'; do
+  "$PROGRAM" pack program ./*.trace -o image $options
+  "$PROGRAM" simulate image 100.trace 169.trace
+  cksum < image
+  "$PROGRAM" unpack image -o whole
+  cmp whole program
+done > answers
+
+[ "$(cksum < answers)" = "749991433 3798" ] || { cat answers; exit 1; }
