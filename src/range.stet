@@ -3,17 +3,10 @@
 // The output is one long fraction, highest byte first. Each choice narrows the range that the
 // fraction can be in. The range is kept in 64 bits and topped up 32 at a time, so that the test for
 // a top-up is seldom true and is well predicted.
+import ./chances { Chance, Depth, Tree, after_one, after_zero, chance_bits }
 import ./matches { Malformed }
 
-const chance_bits = 12
-const certain = 1 << chance_bits
-const learning_shift = 4  // Blocks are short, so each choice moves its chance a 16th of the way.
 const min_range: u64 = 1 << 32
-
-// The chance that a bit is 0, in 4,096ths.
-pub type Chance = u16 where 0 < it < certain
-
-pub const even: Chance = certain / 2
 
 // The most bits that can be coded in one call as they are, with no chances.
 pub type RawWidth = Int where 0 <= it <= 30
@@ -21,29 +14,28 @@ pub type RawWidth = Int where 0 <= it <= 30
 // Returns the part of the range that stands for a 0.
 inline fn zero_part(range: u64, chance: Chance) -> u64 { (range >> chance_bits) * u64(chance) }
 
-inline fn after_zero(chance: Chance) -> Chance { chance + ((certain - chance) >> learning_shift) }
-
-inline fn after_one(chance: Chance) -> Chance { chance - (chance >> learning_shift) }
-
 pub type Encoder { packed: List<u8>, low: u64, range: u64 }
 
 pub fn Encoder.new() -> Encoder { Encoder { packed: [], low: 0, range: u64.max_value() } }
 
 pub inline fn Encoder.put_bit(edit self, edit chance: Chance, bit: Bool) {
-  zero = zero_part(@range, chance)
-  @narrow(if bit { zero } else { 0 }, if bit { @range - zero } else { zero })
+  @choose(chance, bit)
   chance = if bit { after_one(chance) } else { after_zero(chance) }
 }
 
-// Codes a number below the tree's size, which is a power of two. Each bit, from the highest, has a
-// chance of its own for each value of the bits above it.
-pub inline fn Encoder.put_number(edit self, edit tree: [Chance], number: Size) {
-  require number < tree.size
+inline fn Encoder.choose(edit self, chance: Chance, bit: Bool) {
+  zero = zero_part(@range, chance)
+  @narrow(if bit { zero } else { 0 }, if bit { @range - zero } else { zero })
+}
 
-  path = tree.size + number
-  for shift in reverse 0..tree.size.trailing_zeros() {
-    @put_bit(edit tree[path >> (shift + 1)], (path >> shift) & 1 == 1)
-  }
+// Codes a number of `depth` bits, from the highest.
+pub inline fn Encoder.put_number(edit self, edit tree: Tree, depth: Depth, number: Size) {
+  require number < 1 << depth
+
+  leaf = (1 << depth) + number
+  for shift in reverse 0..depth { @choose(tree[leaf >> (shift + 1)], (leaf >> shift) & 1 == 1) }
+
+  chances.learn(edit tree, leaf)
 }
 
 pub fn Encoder.put_raw(edit self, number: Size, width: RawWidth) {
@@ -86,35 +78,63 @@ pub inline fn Decoder.new(packed: [u8]) -> Decoder fails Malformed {
   Decoder { packed, at: 8, offset, range: u64.max_value() }
 }
 
+// This is for a bit that the caller will branch on anyway.
 pub inline fn Decoder.bit(edit self, edit chance: Chance) -> Bool fails Malformed {
   zero = zero_part(@range, chance)
-  bit = @offset >= zero
-  @narrow(if bit { zero } else { 0 }, if bit { @range - zero } else { zero })
-  chance = if bit { after_one(chance) } else { after_zero(chance) }
-  bit
+  if @offset < zero {
+    chance = after_zero(chance)
+    @narrow(@offset, zero)
+    false
+  } else {
+    chance = after_one(chance)
+    @narrow(@offset - zero, @range - zero)
+    true
+  }
 }
 
-pub inline fn Decoder.number(edit self, edit tree: [Chance]) -> Size fails Malformed {
-  var path = 1
-  while path < tree.size { path = 2 * path + Int(@bit(edit tree[path])) }
-  path - tree.size
+pub inline fn Decoder.number(edit self, edit tree: Tree, depth: Depth) -> Size fails Malformed {
+  claim if succeeds { result < 1 << depth }
+
+  var walk = Walk { node: 1, chance: tree[1] }
+  if depth > 3 { @descend(tree, edit walk) }
+  if depth > 2 { @descend(tree, edit walk) }
+  if depth > 1 { @descend(tree, edit walk) }
+  leaf = 2 * walk.node + 1 - Int(@is_zero(walk.chance))
+  chances.learn(edit tree, leaf)
+  leaf - (1 << depth)
+}
+
+type Walk { node: Int, chance: Chance }
+
+// Both children's chances are loaded before the bit is known, so the next bit needn't wait.
+inline fn Decoder.descend(edit self, tree: Tree, edit walk: Walk) fails Malformed {
+  (left, right) = (tree[2 * walk.node], tree[2 * walk.node + 1])
+  is_zero = @is_zero(walk.chance)
+  walk = Walk { node: 2 * walk.node + 1 - Int(is_zero), chance: if is_zero { left } else { right } }
+}
+
+inline fn Decoder.is_zero(edit self, chance: Chance) -> Bool fails Malformed {
+  zero = zero_part(@range, chance)
+  is_zero = @offset < zero
+  above = @range - zero
+  @narrow(if is_zero { @offset } else { @offset - zero }, if is_zero { zero } else { above })
+  is_zero
 }
 
 pub inline fn Decoder.raw(edit self, width: RawWidth) -> Size fails Malformed {
   step = @range >> width
   number = @offset / step
   if number >> width != 0 { fail Malformed {} }
-  @narrow(step * number, step)
+  @narrow(@offset % step, step)
   Int(number)
 }
 
 // Whether the bytes end here, just as an encoder would have ended them.
 pub inline fn Decoder.is_finished(self) -> Bool { @at == @packed.size and @offset == 0 }
 
-inline fn Decoder.narrow(edit self, start: u64, range: u64) fails Malformed {
-  proved require start <= @offset and @offset - start < range
+inline fn Decoder.narrow(edit self, offset: u64, range: u64) fails Malformed {
+  proved require offset < range
 
-  offset = @offset - start
   if range >= min_range {
     (@offset, @range) = (offset, range)
   } else {

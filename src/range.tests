@@ -1,13 +1,14 @@
 import random
+import ./chances { even, even_tree }
 
-type Choice = bit(Bool) | number(u8) | raw(u32, RawWidth)
+type Choice = bit(Bool) | number(u8, Depth) | raw(u32, RawWidth)
 
 fn encoded(choices: [Choice]) -> List<u8> {
-  var encoder = Encoder.new(), chance: Chance = even, tree: [Chance; 256] = [even; 256]
+  var encoder = Encoder.new(), chance: Chance = even, tree = even_tree
   for choice in choices {
     match choice {
       :bit(bit) => encoder.put_bit(edit chance, bit)
-      :number(number) => encoder.put_number(edit tree, number)
+      :number(number, depth) => encoder.put_number(edit tree, depth, Int(number) % (1 << depth))
       :raw(number, width) => encoder.put_raw(Int(number) % (1 << width), width)
     }
   }
@@ -17,11 +18,12 @@ fn encoded(choices: [Choice]) -> List<u8> {
 
 fn expect_round_trip(choices: [Choice]) {
   packed = encoded(choices)
-  var decoder = Decoder.new(packed), chance: Chance = even, tree: [Chance; 256] = [even; 256]
+  var decoder = Decoder.new(packed), chance: Chance = even, tree = even_tree
   for choice in choices {
     match choice {
       :bit(bit) => expect decoder.bit(edit chance) == bit
-      :number(number) => expect decoder.number(edit tree) == number
+      :number(number, depth) =>
+        expect decoder.number(edit tree, depth) == Int(number) % (1 << depth)
       :raw(number, width) => expect decoder.raw(width) == Int(number) % (1 << width)
     }
   }
@@ -35,7 +37,7 @@ test "a long series, which has many carries" {
   var rng = random.new(1)
   expect_round_trip(List.filled_by(20_000, i => match i % 3 {
     0 => Choice.bit(rng.chance(0.98))
-    1 => Choice.number(u8(255 - rng.below(3)))
+    1 => Choice.number(u8(255 - rng.below(3)), 4)
     else => Choice.raw(u32.max_value() - u32(rng.below(2)), rng.below(31))
   }))
 }

@@ -9,8 +9,9 @@
 // A length or a distance is a slot, which gives its rough size, and then its remaining bits.
 part tight_encoder, tight_decoder
 
+import ./chances { Chance, Guessed, Tree, even, even_tree }
 import ./matches { Finder, Malformed, Match }
-import ./range { Chance, Decoder, Encoder, even }
+import ./range { Decoder, Encoder }
 
 const min_length = 2
 const short_lengths = 16  // This many lengths have a slot each. After them, each slot doubles.
@@ -21,41 +22,58 @@ type Kind = literal | new_match | recent_match
 type Distance = Size where it >= 1
 type Rank = Int where 0 <= it < 4
 
-// What the encoder and the decoder both know about the steps so far.
-type Context {
-  last: Kind = :literal,
-  before_last: Kind = :literal,
-  recent: [Distance; 4] = [1, 2, 4, 8],  // Distances, from the most recently used.
+// The kinds of the last two steps, with the latest in the low two bits.
+type History = Int where 0 <= it < 16
+
+inline fn followed_by(history: History, kind: Kind) -> History { history % 4 * 4 + Int(kind) }
+
+inline fn ends_in_match(history: History) -> Bool { history % 4 != Int(Kind.literal) }
+
+// Distances, from the most recently used. They're fields, since an array wouldn't stay in
+// registers.
+type Recent { first: Distance = 1, second: Distance = 2, third: Distance = 4, fourth: Distance = 8 }
+
+inline fn Recent.at(self, rank: Rank) -> Distance {
+  match rank {
+    0 => @first
+    1 => @second
+    2 => @third
+    else => @fourth
+  }
 }
 
-inline fn Context.kinds(self) -> Size { 3 * Int(@before_last) + Int(@last) }
-
-inline fn Context.add(edit self, kind: Kind) { (@before_last, @last) = (@last, kind) }
-
-// Makes a distance the most recent one, and forgets the one at `rank`.
-inline fn Context.use_distance(edit self, distance: Distance, rank: Rank) {
-  if rank >= 3 { @recent[3] = @recent[2] }
-  if rank >= 2 { @recent[2] = @recent[1] }
-  if rank >= 1 { @recent[1] = @recent[0] }
-  @recent[0] = distance
+inline fn Recent.add(edit self, distance: Distance) {
+  (@first, @second, @third, @fourth) = (distance, @first, @second, @third)
 }
 
-// The chances for each choice, by the context that it's made in.
+inline fn Recent.move_to_front(edit self, rank: Rank) {
+  match rank {
+    0 => {}
+    1 => (@first, @second) = (@second, @first)
+    2 => (@first, @second, @third) = (@third, @first, @second)
+    else => @add(@fourth)
+  }
+}
+
+// The chances for each choice, by the context that it's made in. A number of more than four bits
+// has a tree for its high bits, which chooses the tree for its low four.
 type Model {
-  is_match: [[Chance; 4]; 9] = [[even; 4]; 9],  // By the last kinds, and the position's alignment.
-  is_recent: [Chance; 9] = [even; 9],
-  rank: [[Chance; 4]; 9] = [[even; 4]; 9],
-  new_length: [Chance; 32] = [even; 32],
-  recent_length: [Chance; 32] = [even; 32],
-  distance_slot: [Chance; 64] = [even; 64],
-  distance_low: [Chance; 8] = [even; 8],
-  literal: [[Chance; 256]; 8] = [[even; 256]; 8],  // By the top bits of the byte before.
+  // These are by the top bits of the byte before.
+  literal_high: [Tree; 8] = [even_tree; 8],
+  literal_low: [[Tree; 16]; 8] = [[even_tree; 16]; 8],
 
   // A literal after a match is often close to the byte that the match would have gone on with.
-  // These chances are by that byte's bit, and are used for as long as the two agree.
-  guessed_literal: [[Chance; 256]; 2] = [[even; 256]; 2],
-}
+  // These chances are used for as long as the two agree.
+  guessed_high: Guessed = Guessed {},
+  guessed_low: [Guessed; 16] = [Guessed {}; 16],
 
-inline fn literal_context(block: [u8], at: Size) -> Size {
-  if at == 0 { 0 } else { Int(block[at - 1] >> 5) }
+  rank: [Tree; 16] = [even_tree; 16],        // By the history.
+  short_length: [Tree; 3] = [even_tree; 3],  // By the kind of match.
+  long_length: [Tree; 3] = [even_tree; 3],
+  distance_slot_high: Tree = even_tree,
+  distance_slot_low: [Tree; 4] = [even_tree; 4],
+  distance_low: Tree = even_tree,
+  is_match: [[Chance; 4]; 16] = [[even; 4]; 16],  // By the history, and the position's alignment.
+  is_recent: [Chance; 16] = [even; 16],
+  is_long: [Chance; 16] = [even; 16],  // By the kind of match. The spare ones keep trees aligned.
 }

@@ -18,12 +18,12 @@ test "lengths and distances at the edges of every slot" {
     for code in [(1 << width) - 1, 1 << width, 3 * (1 << width) / 2] {
       length = min(min_length + code, max_length)
       var encoder = Encoder.new(), model = Model {}
-      put_length(edit encoder, edit model.new_length, length)
+      put_length(edit encoder, edit model, :new_match, length)
       put_distance(edit encoder, edit model, code + 1)
       packed = encoder.finish()
 
       var decoder = Decoder.new(packed), fresh = Model {}
-      expect read_length(edit decoder, edit fresh.new_length) == length
+      expect read_length(edit decoder, edit fresh, :new_match) == length
       expect read_distance(edit decoder, edit fresh) == code + 1
     }
   }

@@ -2,74 +2,99 @@ part of tight
 
 // Fills the block, and fails unless `packed` holds exactly that many bytes. The helpers are inline
 // so that the range decoder stays in registers.
-pub fn decode(packed: [u8], edit block: [u8]) fails Malformed {
+pub simd fn decode(packed: [u8], edit block: [u8]) fails Malformed {
   require block.size <= matches.max_block_size
-  claim never panics
+  tested claim never panics
 
-  var decoder = Decoder.new(packed), model = Model {}, context = Context {}, at = 0
+  var decoder = Decoder.new(packed), model = Model {}, recent = Recent {}
+  var history: History = 0, before: u8 = 0, at: Size = 0
   while at < block.size {
-    invariant context.last is :literal or context.recent[0] <= at
+    invariant not ends_in_match(history) or recent.first <= at
 
-    kinds = context.kinds()
-    if not decoder.bit(edit model.is_match[kinds][at % 4]) {
-      guess: u8? = if context.last is :literal { none } else { block[at - context.recent[0]] }
-      block[at] = read_literal(edit decoder, edit model, literal_context(block, at), guess)
-      context.add(:literal)
+    if not decoder.bit(edit model.is_match[history][at % 4]) {
+      before = if ends_in_match(history) {
+        read_guessed_literal(edit decoder, edit model, before, block[at - recent.first])
+      } else {
+        high = decoder.number(edit model.literal_high[before >> 5], 4)
+        u8(16 * high + decoder.number(edit model.literal_low[before >> 5][high], 4))
+      }
+
+      block[at] = before
+      history = followed_by(history, :literal)
       at += 1
       continue
     }
 
     var length = 0
-    if decoder.bit(edit model.is_recent[kinds]) {
-      rank = decoder.number(edit model.rank[kinds])
-      length = read_length(edit decoder, edit model.recent_length)
-      context.use_distance(context.recent[rank], rank)
-      context.add(:recent_match)
+    if decoder.bit(edit model.is_recent[history]) {
+      recent.move_to_front(decoder.number(edit model.rank[history], 2))
+      length = read_length(edit decoder, edit model, :recent_match)
+      history = followed_by(history, :recent_match)
     } else {
-      length = read_length(edit decoder, edit model.new_length)
-      context.use_distance(read_distance(edit decoder, edit model), 3)
-      context.add(:new_match)
+      length = read_length(edit decoder, edit model, :new_match)
+      recent.add(read_distance(edit decoder, edit model))
+      history = followed_by(history, :new_match)
     }
 
-    if context.recent[0] > at or length > block.size - at { fail Malformed {} }
-    matches.copy_match(edit block, at, context.recent[0], length)
+    if recent.first > at or length > block.size - at { fail Malformed {} }
+    matches.copy_match(edit block, at, recent.first, length)
     at += length
+    before = block[at - 1]
   }
 
   if not decoder.is_finished() { fail Malformed {} }
 }
 
-inline fn read_literal(edit decoder: Decoder, edit model: Model, context: Size, guess: u8?) -> u8 {
-  edit tree = model.literal[context]
-  byte = guess else return u8(decoder.number(edit tree))
-
-  var path = 1
-  var rest = byte
-  while path < 256 {
-    guessed = rest >> 7
-    rest = rest <<% 1
-    bit = Int(decoder.bit(edit model.guessed_literal[guessed][path]))
-    path = 2 * path + bit
-    if bit != guessed { break }
+inline fn read_guessed_literal(
+  edit decoder: Decoder,
+  edit model: Model,
+  before: u8,
+  guess: u8,
+) -> u8 {
+  high = read_guessed(
+    edit decoder,
+    edit model.literal_high[before >> 5],
+    edit model.guessed_high,
+    guess >> 4,
+  )
+  edit tree = model.literal_low[before >> 5][high]
+  low = if high == guess >> 4 {
+    read_guessed(edit decoder, edit tree, edit model.guessed_low[high], guess & 15)
+  } else {
+    decoder.number(edit tree, 4)
   }
 
-  while path < 256 { path = 2 * path + Int(decoder.bit(edit tree[path])) }
-  u8(path - 256)
+  u8(16 * high + low)
 }
 
-inline fn read_length(edit decoder: Decoder, edit slots: [Chance; 32]) -> Size {
-  slot = decoder.number(edit slots)
-  if slot < short_lengths { return min_length + slot }
-  width = slot - short_lengths + 4
+inline fn read_guessed(
+  edit decoder: Decoder,
+  edit tree: Tree,
+  edit guessed: Guessed,
+  guess: u8,
+) -> Size {
+  chances.swap_guessed(edit tree, edit guessed, 16 + Int(guess))
+  number = decoder.number(edit tree, 4)
+  chances.swap_guessed(edit tree, edit guessed, 16 + Int(guess))
+  number
+}
+
+inline fn read_length(edit decoder: Decoder, edit model: Model, kind: Kind) -> Size {
+  if not decoder.bit(edit model.is_long[Int(kind)]) {
+    return min_length + decoder.number(edit model.short_length[Int(kind)], 4)
+  }
+
+  width = decoder.number(edit model.long_length[Int(kind)], 4) + 4
   min_length + (1 << width) + decoder.raw(width)
 }
 
 inline fn read_distance(edit decoder: Decoder, edit model: Model) -> Size {
-  slot = decoder.number(edit model.distance_slot)
+  slot_high = decoder.number(edit model.distance_slot_high, 2)
+  slot = 16 * slot_high + decoder.number(edit model.distance_slot_low[slot_high], 4)
   if slot < 4 { return 1 + slot }
   width = slot / 2 - 1
   first = 1 + ((2 + slot % 2) << width)
   if width < aligned_bits { return first + decoder.raw(width) }
   high = decoder.raw(width - aligned_bits)
-  first + (high << aligned_bits) + decoder.number(edit model.distance_low)
+  first + (high << aligned_bits) + decoder.number(edit model.distance_low, aligned_bits)
 }
