@@ -1,6 +1,8 @@
 // A group's bytes as an image stores them.
 import crc
+import ./buckets
 import ./quick
+import ./search
 import ./tight
 
 // An image stores a coder as its position in this list. `stored` is for bytes that don't shrink.
@@ -23,7 +25,10 @@ pub fn pack(bytes: [u8], coder: Coder) -> Block {
   checksum = crc.crc32c(0, bytes)
   packed = match coder {
     :stored => copy bytes
-    :quick => quick.encode(bytes)
+    :quick => {
+      var scratch = buckets.new()
+      quick.encode(bytes, search.run(bytes, edit scratch.value, quick.parse))
+    }
     :tight => tight.encode(bytes)
   }
 

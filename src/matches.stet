@@ -12,33 +12,42 @@ pub data Match { distance: Size = 0, length: Size = 0 }
 // How a decoder fails on bytes that its encoder couldn't have written.
 pub data Malformed {}
 
+// Returns a hash of the four bytes at `at`.
+pub inline fn hash(block: [u8], at: Size, bits: Size) -> u32 {
+  require 1 <= bits <= 24
+
+  (block.load_le32(at) *% 0x9e37_79b1) >> (32 - bits)
+}
+
 // Hash chains over one block. `earlier[at]` is one more than the last position before `at` whose
 // bytes have the same hash, or 0 if there's none.
-pub type Finder { block: [u8], earlier: List<u32>, max_distance: Size, max_tries: Size }
+pub type Finder { pub readonly block: [u8], earlier: List<u32> }
 
-pub fn Finder.new(block: [u8], max_distance: Size, max_tries: Size) -> Finder {
+pub fn Finder.new(block: [u8]) -> Finder {
   require block.size <= max_block_size
 
   hash_bits = u64(block.size).bit_width().clamp(1, 24)
   var latest = List.filled(1 << hash_bits, u32(0)), earlier = List.filled(block.size, u32(0))
   for at in 0..block.size - min_length + 1 {
-    hash = (block.load_le32(at) *% 0x9e37_79b1) >> (32 - hash_bits)
-    earlier[at] = latest[hash]
-    latest[hash] = u32(at + 1)
+    edit last = latest[hash(block, at, hash_bits)]
+    earlier[at] = last
+    last = u32(at + 1)
   }
 
-  Finder { block, earlier, max_distance, max_tries }
+  Finder { block, earlier }
 }
 
+pub data Limits { tries: Size, distance: Size = max_block_size, length: Size = max_block_size }
+
 // Returns the longest match that starts at `at`, among the nearest few that have the same hash.
-pub fn Finder.longest(self, at: Size, max_length: Size) -> Match {
+pub inline fn Finder.longest(self, at: Size, limits: Limits) -> Match {
   require at < @block.size
 
-  limit = min(max_length, @block.size - at)
+  limit = min(limits.length, @block.size - at)
   var best = Match {}, to_beat = min_length - 1, candidate: Int = at
-  for _ in 0..@max_tries {
+  for _ in 0..limits.tries {
     candidate = Int(@earlier[candidate]) - 1
-    if candidate < 0 or at - candidate > @max_distance or to_beat >= limit { break }
+    if candidate < 0 or at - candidate > limits.distance or to_beat >= limit { break }
 
     // Most candidates fail on the four bytes that end a longer match than the best one.
     tail = to_beat - 3

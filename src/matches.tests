@@ -1,11 +1,12 @@
 test "the longest match wins, and the nearest among equals" {
   block = "abcdef.abcdX.abcdY.abcdef.abcd".bytes
-  finder = Finder.new(block, 100, 8)
-  expect finder.longest(0, 100) == Match {}
-  expect finder.longest(13, 100) == Match { distance: 6, length: 4 }
-  expect finder.longest(19, 100) == Match { distance: 19, length: 11 }
-  expect finder.longest(19, 5) == Match { distance: 19, length: 5 }
-  expect Finder.new(block, 18, 8).longest(19, 100) == Match { distance: 6, length: 4 }
+  finder = Finder.new(block)
+  limits = Limits { tries: 8 }
+  expect finder.longest(0, limits) == Match {}
+  expect finder.longest(13, limits) == Match { distance: 6, length: 4 }
+  expect finder.longest(19, limits) == Match { distance: 19, length: 11 }
+  expect finder.longest(19, Limits { ..limits, length: 5 }) == Match { distance: 19, length: 5 }
+  expect finder.longest(19, Limits { ..limits, distance: 18 }) == Match { distance: 6, length: 4 }
 }
 
 test "copying a match is the same as copying its bytes one at a time" {

@@ -9,50 +9,108 @@
 //   more      if the length's bits are 15, bytes to add to it in the same way
 //
 // The last step ends after its literals, which fill the block. The block's size isn't stored.
-import ./matches { Finder, Malformed, Match, min_length }
+import ./buckets { Buckets }
+import ./matches { Finder, Limits, Malformed, Match, min_length }
+import ./search { Search }
 
 const max_distance = 0xffff
 const max_tries = 32
 const long = 15  // The value of four bits that says that more bytes follow.
 
-pub fn encode(block: [u8]) -> List<u8> {
-  require block.size <= matches.max_block_size
+// A match, and the count of literals before it.
+pub type Step { literals: u32, length: u32, distance: u16 }
 
-  finder = Finder.new(block, max_distance, max_tries)
-  var packed = List<u8>(), written = 0, at = 0
-  while at < block.size {
-    var found = finder.longest(at, block.size)
-    if found.length == 0 {
-      at += 1
-      continue
-    }
+// Chooses a block's matches. One more literal is worth it if a longer match starts after it.
+pub fn parse(prepared: Search) -> List<Step> {
+  match prepared {
+    :small(table) => parse_small(table)
+    :large(finder) => parse_large(finder)
+  }
+}
 
-    // One more literal is worth it if a longer match starts after it.
-    loop {
-      next = finder.longest(at + 1, block.size)
-      if next.length <= found.length { break }
-      found = next
-      at += 1
-    }
-
-    put_step(edit packed, block[written..at], found)
-    at += found.length
-    written = at
+fn parse_large(finder: Finder) -> List<Step> {
+  limits = Limits { tries: max_tries, distance: max_distance }
+  var steps = List<Step>(), held = Match {}, written = 0, at = 0
+  while at < finder.block.size {
+    consider(finder.longest(at, limits), edit held, edit at, edit written, edit steps)
   }
 
-  put_step(edit packed, block[written..], none)
+  steps
+}
+
+simd fn parse_small(table: Buckets) -> List<Step> {
+  var steps = List<Step>(), held = Match {}, written = 0, at = 0
+  while at < table.size {
+    if held.length == 0 {
+      literals = table.have_candidates(at).trailing_zeros()
+      at += literals
+      if literals == 32 or at >= table.size { continue }
+    }
+
+    found = table.longest(at, max_tries, max(held.length, min_length - 1))
+    consider(found, edit held, edit at, edit written, edit steps)
+  }
+
+  steps
+}
+
+// `held` is the match at the position before `at`, which becomes a step unless `found` is longer.
+inline fn consider(
+  found: Match,
+  edit held: Match,
+  edit at: Int,
+  edit written: Int,
+  edit steps: List<Step>,
+) {
+  if found.length > held.length or held.length == 0 {
+    held = found
+    at += 1
+    return
+  }
+
+  steps.push(Step {
+    literals: u32(at - 1 - written),
+    length: u32(held.length),
+    distance: u16(held.distance),
+  })
+
+  at += held.length - 1
+  written = at
+  held = Match {}
+}
+
+pub fn encode(block: [u8], steps: [Step]) -> List<u8> {
+  var packed = List<u8>(), at = 0
+  packed.reserve(encoded_size(block.size, steps))
+  for step in steps {
+    length_code = Int(step.length) - min_length
+    put_literals(edit packed, block[at..at + step.literals], length_code)
+    packed.put_le16(step.distance)
+    put_excess(edit packed, length_code)
+    at += step.literals + step.length
+  }
+
+  put_literals(edit packed, block[at..], 0)
   packed
 }
 
-fn put_step(edit packed: List<u8>, literals: [u8], found: Match?) {
-  length_code = found.map(it => it.length - min_length) else 0
+// Returns the size of what `encode` would.
+pub fn encoded_size(block_size: Size, steps: [Step]) -> Size {
+  var size = 0, rest = block_size
+  for step in steps {
+    size += 3 + step.literals + excess_size(step.literals) + excess_size(step.length - min_length)
+    rest -= step.literals + step.length
+  }
+
+  size + 1 + rest + excess_size(rest)
+}
+
+fn excess_size(count: Size) -> Size { (count + 255 - long) / 255 }
+
+inline fn put_literals(edit packed: List<u8>, literals: [u8], length_code: Size) {
   packed.push(u8(min(literals.size, long) * 16 + min(length_code, long)))
   put_excess(edit packed, literals.size)
   packed.extend(literals)
-  if found is some(repeat) {
-    packed.put_le16(u16(repeat.distance))
-    put_excess(edit packed, length_code)
-  }
 }
 
 // Writes the part of a count that didn't fit in its four bits, if any.

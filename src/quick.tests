@@ -1,6 +1,14 @@
 import /test/plain/coders as plain
 import ./samples { Piece }
 
+fn encoded(block: [u8]) -> List<u8> {
+  var scratch = buckets.new()
+  steps = search.run(block, edit scratch.value, parse)
+  packed = encode(block, steps)
+  expect encoded_size(block.size, steps) == packed.size
+  packed
+}
+
 fn decoded(packed: [u8], size: Size) -> List<u8>? {
   var block = List.filled(size, u8(0))
   decode(packed, edit block) catch _ { return none }
@@ -37,14 +45,14 @@ fn plain_count(bits: u8, edit rest: List<u8>) -> Int? {
 }
 
 test "the format, worked by hand" {
-  expect encode("") == [0]
-  expect encode("abcabcabcd") == [0x32, 'a', 'b', 'c', 3, 0, 0x10, 'd']
-  expect encode("z".repeat(1 + 4 + 15 + 255 + 2)) == [0x1f, 'z', 1, 0, 255, 2, 0]
+  expect encoded("") == [0]
+  expect encoded("abcabcabcd") == [0x32, 'a', 'b', 'c', 3, 0, 0x10, 'd']
+  expect encoded("z".repeat(1 + 4 + 15 + 255 + 2)) == [0x1f, 'z', 1, 0, 255, 2, 0]
 }
 
 test "decoding undoes encoding" (pieces: List<Piece>) {
   block = samples.block_of(pieces)
-  packed = encode(block)
+  packed = encoded(block)
   expect decoded(packed, block.size) == block
   expect plainly_decoded(packed, block.size) == block
 }
@@ -52,7 +60,7 @@ test "decoding undoes encoding" (pieces: List<Piece>) {
 test "counts and lengths at the edges of their bytes" {
   for size in [0, 1, 14, 15, 16, 19, 20, 21, 269, 270, 271, 274, 275, 276, 525] {
     for block in [samples.noise(size), List.filled(size, u8(7))] {
-      expect decoded(encode(block), size) == block
+      expect decoded(encoded(block), size) == block
     }
   }
 }
@@ -60,14 +68,14 @@ test "counts and lengths at the edges of their bytes" {
 test "a match is used only if its distance fits in two bytes" {
   for distance in [0xffff, 0x10000] {
     block = samples.noise(distance) + samples.noise(1000)
-    packed = encode(block)
+    packed = encoded(block)
     expect (packed.size < block.size) == (distance == 0xffff)
     expect decoded(packed, block.size) == block
   }
 }
 
 test "damaged bytes are treated as the plain version treats them" (position: u16, byte: u8?) {
-  var packed = encode(samples.code(300) + List.filled(300, u8(0)) + samples.noise(20))
+  var packed = encoded(samples.code(300) + List.filled(300, u8(0)) + samples.noise(20))
   at = Int(position) % packed.size
   if byte is some(wrong) { packed[at] = wrong } else { packed.truncate(at) }
   expect decoded(packed, 620) == plainly_decoded(packed, 620)
@@ -75,5 +83,6 @@ test "damaged bytes are treated as the plain version treats them" (position: u16
 
 test "it gives the plain encoder's bytes" (pieces: List<Piece>) {
   block = samples.block_of(pieces)
-  expect encode(block) == plain.quick(block)
+  expect encoded(block) == plain.quick(block)
+  expect encode(block, parse(:large(Finder.new(block)))) == plain.quick(block)
 }

@@ -1,5 +1,4 @@
 import /test/plain/coders as plain
-import ./quick
 import ./samples { Piece }
 
 fn decoded(packed: [u8], size: Size) -> List<u8>? {
@@ -37,7 +36,7 @@ test "a run that's longer than the longest match" {
 
 test "it's much tighter than the quick coder" {
   block = samples.code(16384)
-  expect encode(block).size * 5 < quick.encode(block).size * 4
+  expect encode(block).size * 5 < plain.quick(block).size * 4
 }
 
 test "the wrong size, or bytes after the end, are refused" {

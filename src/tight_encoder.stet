@@ -20,7 +20,7 @@ type Writer {
 pub simd fn encode(block: [u8]) -> List<u8> {
   require block.size <= matches.max_block_size
 
-  finder = Finder.new(block, block.size, max_tries)
+  finder = Finder.new(block)
   var writer = Writer { encoder: Encoder.new() }, at = 0
   while at < block.size {
     var choice = best_choice(block, at, finder, writer.recent)
@@ -59,7 +59,7 @@ fn best_choice(block: [u8], at: Size, finder: Finder, recent: Recent) -> Choice 
     }
   }
 
-  found = finder.longest(at, limit)
+  found = finder.longest(at, matches.Limits { tries: max_tries, length: max_length })
   saving = found.length * literal_price - new_match_price - u64(found.distance).bit_width()
   if saving > best.saving { Choice { found, saving } } else { best }
 }
