@@ -23,13 +23,11 @@ pub fn pack(bytes: [u8], coder: Coder) -> Block {
   claim result.packed.size <= bytes.size
 
   checksum = crc.crc32c(0, bytes)
+  var scratch = buckets.new()
   packed = match coder {
     :stored => copy bytes
-    :quick => {
-      var scratch = buckets.new()
-      quick.encode(bytes, search.run(bytes, edit scratch.value, quick.parse))
-    }
-    :tight => tight.encode(bytes)
+    :quick => quick.encode(bytes, search.run(bytes, edit scratch.value, quick.parse))
+    :tight => tight.encode(bytes, search.run(bytes, edit scratch.value, tight.parse))
   }
 
   if packed.size >= bytes.size {

@@ -7,11 +7,13 @@
 //   1, 1, rank, length       a match at one of the four most recent distances
 //
 // A length or a distance is a slot, which gives its rough size, and then its remaining bits.
-part tight_encoder, tight_decoder
+part tight_parser, tight_encoder, tight_decoder
 
+import ./buckets { Buckets, Position }
 import ./chances { Chance, Guessed, Tree, even, even_tree }
-import ./matches { Finder, Malformed, Match }
+import ./matches { Finder, Limits, Malformed, Match }
 import ./range { Decoder, Encoder }
+import ./search { Search }
 
 const min_length = 2
 const short_lengths = 16  // This many lengths have a slot each. After them, each slot doubles.

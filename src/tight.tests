@@ -1,6 +1,11 @@
 import /test/plain/coders as plain
 import ./samples { Piece }
 
+fn encoded(block: [u8]) -> List<u8> {
+  var scratch = buckets.new()
+  encode(block, search.run(block, edit scratch.value, parse))
+}
+
 fn decoded(packed: [u8], size: Size) -> List<u8>? {
   var block = List.filled(size, u8(0))
   decode(packed, edit block) catch _ { return none }
@@ -9,7 +14,7 @@ fn decoded(packed: [u8], size: Size) -> List<u8>? {
 
 test "decoding undoes encoding" (pieces: List<Piece>) {
   block = samples.block_of(pieces)
-  expect decoded(encode(block), block.size) == block
+  expect decoded(encoded(block), block.size) == block
 }
 
 test "lengths and distances at the edges of every slot" {
@@ -30,24 +35,24 @@ test "lengths and distances at the edges of every slot" {
 
 test "a run that's longer than the longest match" {
   block = List.filled(max_length + 10, u8(0))
-  packed = encode(block)
+  packed = encoded(block)
   expect packed.size < 32 and decoded(packed, block.size) == block
 }
 
 test "it's much tighter than the quick coder" {
   block = samples.code(16384)
-  expect encode(block).size * 5 < plain.quick(block).size * 4
+  expect encoded(block).size * 5 < plain.quick(block).size * 4
 }
 
 test "the wrong size, or bytes after the end, are refused" {
-  packed = encode(samples.code(500))
+  packed = encoded(samples.code(500))
   expect decoded(packed, 499) is none and decoded(packed, 501) is none
   expect decoded(packed + [0], 500) is none
 }
 
 test "damaged bytes never decode to the same block" (position: u16, byte: u8?) {
   block = samples.code(600) + List.filled(300, u8(0)) + samples.noise(20)
-  packed = encode(block)
+  packed = encoded(block)
   var damaged = copy packed
   at = Int(position) % packed.size
   if byte is some(wrong) { damaged[at] = wrong } else { damaged.truncate(at) }
@@ -56,5 +61,6 @@ test "damaged bytes never decode to the same block" (position: u16, byte: u8?) {
 
 test "it gives the plain encoder's bytes" (pieces: List<Piece>) {
   block = samples.block_of(pieces)
-  expect encode(block) == plain.tight(block)
+  expect encoded(block) == plain.tight(block)
+  expect encode(block, parse(:large(Finder.new(block)))) == plain.tight(block)
 }

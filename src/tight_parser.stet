@@ -1,0 +1,177 @@
+part of tight
+
+const max_tries = 48
+
+// Rough prices in bits, by which the encoder chooses among matches.
+const literal_price = 6
+const match_price = 8
+
+// A match, and the position that it starts at. The bytes between two steps are literals.
+pub type Step { at: u32, length: u32, distance: u32, rank: Source }
+
+// The rank of a recent distance, or `new_distance`.
+type Source = u8 where it <= new_distance
+const new_distance = 4
+
+// A match, and about how many bits it would save. It isn't worth having unless that's above 0.
+type Choice { length: Size = 0, distance: Size = 0, rank: Int = 0, saving: Int = 0 }
+
+// `held` is the choice at the position before `at`, which is taken unless a better one starts
+// there.
+type Parser {
+  steps: List<Step> = [],
+  at: Size = 0,
+  held: Choice = Choice {},
+  recent: Recent = Recent {},
+}
+
+// Chooses a block's matches.
+pub fn parse(prepared: Search) -> List<Step> {
+  match prepared {
+    :small(table) => parse_small(table)
+    :large(finder) => parse_large(finder)
+  }
+}
+
+fn parse_large(finder: Finder) -> List<Step> {
+  var parser = Parser {}
+  while parser.at < finder.block.size {
+    at = parser.at
+    limit = min(max_length, finder.block.size - at)
+    merit = best_recent(
+      parser.recent,
+      at,
+      distance => matches.length_at(finder.block, at, distance, limit),
+    )
+    found = finder.longest(at, Limits { tries: max_tries, length: limit })
+    _ = parser.consider(better_of(recent_choice(merit), found))
+  }
+
+  take parser.steps
+}
+
+// The recent distances only change after a match, so they're compared for a window of positions at
+// once. That also shows which positions can only be literals.
+simd fn parse_small(table: Buckets) -> List<Step> {
+  var parser = Parser {}
+  while parser.at < table.size {
+    window = Window.new(table, parser.at, parser.recent)
+    while parser.at < window.end {
+      if parser.held.saving == 0 {
+        parser.at += (window.hopes >> (parser.at - window.start)).trailing_zeros()
+        if parser.at >= window.end { break }
+      }
+
+      at = parser.at
+      recent = recent_choice(window.best_recent(table, at, parser.recent))
+
+      // A new distance costs at least one bit, so a match this short couldn't be chosen.
+      too_short = u32(max(recent.saving, parser.held.saving) + match_price + 1) / literal_price
+      found = table.longest(at, max_tries, max(too_short, matches.min_length - 1))
+      if parser.consider(better_of(recent, found)) { break }
+    }
+  }
+
+  take parser.steps
+}
+
+// Moves on from `at`, where `choice` is the best, and returns whether that added a step.
+inline fn Parser.consider(edit self, choice: Choice) -> Bool {
+  if choice.saving > @held.saving {
+    @held = choice
+  } else if @held.saving > 0 {
+    if @held.rank == new_distance {
+      @recent.add(@held.distance)
+    } else {
+      @recent.move_to_front(@held.rank)
+    }
+
+    @steps.push(Step {
+      at: u32(@at - 1),
+      length: u32(@held.length),
+      distance: u32(@recent.first),
+      rank: u8(@held.rank),
+    })
+
+    @at += @held.length - 1
+    @held.saving = 0
+    return true
+  }
+
+  @at += 1
+  false
+}
+
+// A match at a recent distance is passed around as its merit, which orders such matches by length
+// and then by rank.
+inline fn merit_of(length: Size, rank: Rank) -> Size { 4 * length + 3 - rank }
+
+inline fn best_recent(recent: Recent, at: Size, length_at: fn(Distance) -> Size) -> Size {
+  var merit = 0
+  for rank in 0..4 {
+    if recent.at(rank) <= at {
+      merit = max(merit, merit_of(length_at(recent.at(rank)), rank))
+    }
+  }
+
+  merit
+}
+
+inline fn recent_choice(merit: Size) -> Choice {
+  (length, rank) = (merit / 4, 3 - merit % 4)
+  Choice { length, rank, saving: length * literal_price - match_price - rank }
+}
+
+inline fn better_of(recent: Choice, found: Match) -> Choice {
+  saving = found.length * literal_price - match_price - u64(found.distance).bit_width()
+  is_new = saving > recent.saving
+  Choice {
+    length: if is_new { found.length } else { recent.length },
+    distance: found.distance,
+    rank: if is_new { new_distance } else { recent.rank },
+    saving: max(saving, recent.saving),
+  }
+}
+
+// Up to 32 positions. Each mask has a bit for each byte from `start` on. `hopes` has the positions
+// that may have a match, and the others have the bytes that differ at each recent distance.
+type Window { start: Size, end: Size, hopes: u64, first: u64, second: u64, third: u64, fourth: u64 }
+
+inline fn Window.new(table: Buckets, start: Position, recent: Recent) -> Window {
+  // Near the block's ends no bytes are known to differ, so every length is measured in full.
+  var first: u64 = 0, second: u64 = 0, third: u64 = 0, fourth: u64 = 0
+  if 8 <= start <= table.size - 64 {
+    first = table.differences(start, start - recent.first)
+    second = table.differences(start, start - recent.second)
+    third = table.differences(start, start - recent.third)
+    fourth = table.differences(start, start - recent.fourth)
+  }
+
+  no_pairs = (first | (first >> 1))
+    & (second | (second >> 1))
+    & (third | (third >> 1))
+    & (fourth | (fourth >> 1))
+  hopes = ~no_pairs | u64(table.have_candidates(start)) | (1 << 32)
+  Window { start, end: min(start + 32, table.size), hopes, first, second, third, fourth }
+}
+
+inline fn Window.best_recent(self, table: Buckets, at: Position, recent: Recent) -> Size {
+  offset = at - @start
+  merit = max(
+    max(
+      merit_of((@first >> offset).trailing_zeros(), 0),
+      merit_of((@second >> offset).trailing_zeros(), 1),
+    ),
+    max(
+      merit_of((@third >> offset).trailing_zeros(), 2),
+      merit_of((@fourth >> offset).trailing_zeros(), 3),
+    ),
+  )
+
+  // A length of 64 means that the match goes on past the masks.
+  if merit < 4 * 64 {
+    merit
+  } else {
+    best_recent(recent, at, distance => table.length(at, at - distance))
+  }
+}
