@@ -18,18 +18,24 @@ pub fn Block.entry(self) -> Entry {
   Entry { coder: @coder, packed_size: u32(@packed.size), checksum: @checksum }
 }
 
-// Packs bytes with the coder, or stores them as they are if that wouldn't make them smaller.
-pub fn pack(bytes: [u8], coder: Coder) -> Block {
+// Packs each group's bytes with the coder. Many at once are faster than one at a time.
+pub fn pack_all(groups: [[u8]], coder: Coder) -> List<Block> {
+  var scratch = buckets.new()
+  var packed = match coder {
+    :stored => groups.map(bytes => copy bytes)
+    :quick =>
+      groups.map(bytes => quick.encode(bytes, search.run(bytes, edit scratch.value, quick.parse)))
+    :tight => tight.encode_all(groups, i => search.run(groups[i], edit scratch.value, tight.parse))
+  }
+
+  List.filled_by(groups.size, i => block_of(groups[i], coder, replace(edit packed[i], [])))
+}
+
+// Bytes are stored as they are if their coder didn't make them smaller.
+fn block_of(bytes: [u8], coder: Coder, take packed: List<u8>) -> Block {
   claim result.packed.size <= bytes.size
 
   checksum = crc.crc32c(0, bytes)
-  var scratch = buckets.new()
-  packed = match coder {
-    :stored => copy bytes
-    :quick => quick.encode(bytes, search.run(bytes, edit scratch.value, quick.parse))
-    :tight => tight.encode(bytes, search.run(bytes, edit scratch.value, tight.parse))
-  }
-
   if packed.size >= bytes.size {
     return Block { coder: :stored, packed: copy bytes, checksum }
   }

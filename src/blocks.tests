@@ -1,5 +1,7 @@
 import ./samples { Piece }
 
+fn pack(bytes: [u8], coder: Coder) -> Block { pack_all([bytes], coder)[0] }
+
 test "unpacking undoes packing" (pieces: List<Piece>, coder: Coder) {
   bytes = samples.block_of(pieces)
   block = pack(bytes, coder)

@@ -1,7 +1,7 @@
 // Puts an image together, and reads it back.
 import io
 import parallel
-import ./blocks { Block }
+import ./blocks { Block, Coder }
 import ./index { Damage, Index }
 import ./layout { Layout }
 
@@ -16,12 +16,18 @@ pub type Draft {
 
 // Packs every group with the tight coder.
 pub fn Draft.new(program: [u8], take layout: Layout) -> Draft {
-  packed = parallel.filled_by(
-    layout.groups.size,
-    group => blocks.pack(layout.gather(group, program), :tight),
-  )
+  packed = pack_groups(program, layout, layout.all_groups(), :tight)
   size = index.encoded_size(layout) + packed.sum(block => block.packed.size)
   Draft { layout, blocks: packed, size }
+}
+
+pub fn pack_groups(program: [u8], layout: Layout, groups: [Size], coder: Coder) -> List<Block> {
+  parallel
+    .map(layout.batches(groups), batch => {
+      gathered = batch.map(group => layout.gather(group, program))
+      blocks.pack_all(gathered.map(bytes => bytes[..]), coder)
+    })
+    .flatten()
 }
 
 // Replaces a group's block, unless the image would then have more than `limit` bytes.

@@ -1,5 +1,4 @@
 import codec
-import ./blocks { Coder }
 import ./layout { Paging }
 import ./samples
 
@@ -9,7 +8,7 @@ fn three_groups(program: [u8]) -> List<u8> {
   layout = Layout.of(paging, [[1, 4], [0, 3], [2]]) else panic("that's a layout")
   var draft = Draft.new(program, layout)
   for group, coder in Coder.all {
-    draft.replace_within(2000, group, blocks.pack(layout.gather(group, program), coder))
+    draft.replace_within(2000, group, pack_groups(program, layout, [group], coder)[0])
   }
 
   draft.assemble(program)

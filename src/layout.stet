@@ -88,6 +88,26 @@ pub fn Layout.group_size(self, group: Size) -> Size {
   @groups[group].sum(page => @paging.size_of(page))
 }
 
+// Cuts a list of groups into batches, each of which is a job for one core. A large batch keeps the
+// tight coder's lanes full, but there have to be enough of them to keep every core busy.
+pub fn Layout.batches(self, groups: [Size]) -> List<List<Size>> {
+  batch_size = (groups.sum(group => @group_size(group)) / 32).clamp(64 << 10, 4 << 20)
+  var batches = List<List<Size>>(), room = 0
+  for group in groups {
+    if room <= 0 {
+      batches.push([])
+      room = batch_size
+    }
+
+    batches[batches.size - 1].push(group)
+    room -= @group_size(group)
+  }
+
+  batches
+}
+
+pub fn Layout.all_groups(self) -> List<Size> { List.filled_by(@groups.size, group => group) }
+
 // Returns a group's pages from the program, end to end.
 pub fn Layout.gather(self, group: Size, program: [u8]) -> List<u8> {
   var block = List<u8>()

@@ -1,6 +1,4 @@
 // Packs a program: groups its pages, and gives the quick coder to as many busy groups as fit.
-import parallel
-import ./blocks
 import ./budget { Budget }
 import ./grouping
 import ./image { Draft }
@@ -57,11 +55,9 @@ fn Job.quicken(self, edit draft: Draft, limit: Int) -> Stages {
   claim draft.size <= max(limit, old draft.size)
 
   tight = draft.contents()
-  offers = parallel.map(grouping.busiest_first(draft.layout, @runs), group => {
-    (group, blocks.pack(draft.layout.gather(group, @program), :quick))
-  })
-
-  for (group, block) in take offers {
+  busiest = grouping.busiest_first(draft.layout, @runs)
+  for rank, block in take image.pack_groups(@program, draft.layout, busiest, :quick) {
+    group = busiest[rank]
     size = draft.layout.group_size(group)
     is_faster = @machine.load_time(block.entry(), size)
       < @machine.load_time(draft.blocks[group].entry(), size)

@@ -3,6 +3,9 @@
 // The output is one long fraction, highest byte first. Each choice narrows the range that the
 // fraction can be in. The range is kept in 64 bits and topped up 32 at a time, so that the test for
 // a top-up is seldom true and is well predicted.
+part range_encoder
+
+import masks
 import ./chances { Chance, Depth, Tree, after_one, after_zero, chance_bits }
 import ./matches { Malformed }
 
@@ -13,60 +16,6 @@ pub type RawWidth = Int where 0 <= it <= 30
 
 // Returns the part of the range that stands for a 0.
 inline fn zero_part(range: u64, chance: Chance) -> u64 { (range >> chance_bits) * u64(chance) }
-
-pub type Encoder { packed: List<u8>, low: u64, range: u64 }
-
-pub fn Encoder.new() -> Encoder { Encoder { packed: [], low: 0, range: u64.max_value() } }
-
-pub inline fn Encoder.put_bit(edit self, edit chance: Chance, bit: Bool) {
-  @choose(chance, bit)
-  chance = if bit { after_one(chance) } else { after_zero(chance) }
-}
-
-inline fn Encoder.choose(edit self, chance: Chance, bit: Bool) {
-  zero = zero_part(@range, chance)
-  @narrow(if bit { zero } else { 0 }, if bit { @range - zero } else { zero })
-}
-
-// Codes a number of `depth` bits, from the highest.
-pub inline fn Encoder.put_number(edit self, edit tree: Tree, depth: Depth, number: Size) {
-  require number < 1 << depth
-
-  leaf = (1 << depth) + number
-  for shift in reverse 0..depth { @choose(tree[leaf >> (shift + 1)], (leaf >> shift) & 1 == 1) }
-
-  chances.learn(edit tree, leaf)
-}
-
-pub fn Encoder.put_raw(edit self, number: Size, width: RawWidth) {
-  require number < 1 << width
-
-  step = @range >> width
-  @narrow(step * u64(number), step)
-}
-
-pub fn Encoder.finish(take self) -> List<u8> {
-  @packed.put_be64(@low)
-  take @packed
-}
-
-inline fn Encoder.narrow(edit self, start: u64, range: u64) {
-  @low = @low +% start
-  if @low < start { carry(edit @packed) }
-  @range = range
-  if range < min_range {
-    @packed.put_be32(u32(@low >> 32))
-    @low = @low <<% 32
-    @range = range << 32
-  }
-}
-
-// Adds one to the bytes that are already written.
-fn carry(edit packed: [u8]) {
-  last = packed.find_last_where(byte => byte < 255) else panic("the fraction stays below 1")
-  packed[last] += 1
-  packed[last + 1..].fill(0)
-}
 
 // `offset` is how far the fraction is above the bottom of the range.
 pub type Decoder { packed: [u8], at: Size, offset: u64, range: u64 }

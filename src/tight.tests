@@ -3,7 +3,7 @@ import ./samples { Piece }
 
 fn encoded(block: [u8]) -> List<u8> {
   var scratch = buckets.new()
-  encode(block, search.run(block, edit scratch.value, parse))
+  encode_all([block], _ => search.run(block, edit scratch.value, parse))[0]
 }
 
 fn decoded(packed: [u8], size: Size) -> List<u8>? {
@@ -62,5 +62,12 @@ test "damaged bytes never decode to the same block" (position: u16, byte: u8?) {
 test "it gives the plain encoder's bytes" (pieces: List<Piece>) {
   block = samples.block_of(pieces)
   expect encoded(block) == plain.tight(block)
-  expect encode(block, parse(:large(Finder.new(block)))) == plain.tight(block)
+  expect encode_all([block], _ => parse(:large(Finder.new(block))))[0] == plain.tight(block)
+}
+
+test "blocks of many sizes give the same bytes side by side as they do alone" {
+  whole = samples.code(3000) + samples.noise(500) + List.filled(500, u8(0))
+  blocks = List.filled_by(40, i => whole[i * 997 % 2000..].first_items(i * 701 % 2500))
+  packed = encode_all(blocks, i => parse(:large(Finder.new(blocks[i]))))
+  expect packed == blocks.map(block => plain.tight(block))
 }

@@ -1,44 +1,91 @@
 part of tight
 
+// How far one block has been written. `number` is its place among the blocks.
 type Writer {
-  encoder: Encoder,
   model: Model = Model {},
+  number: Size,
+  steps: List<Step>,
+  steps_done: Size = 0,
+  at: Size = 0,
   history: History = 0,
   last_distance: Distance = 1,
 }
 
-pub simd fn encode(block: [u8], steps: [Step]) -> List<u8> {
-  var writer = Writer { encoder: Encoder.new() }, at = 0
-  for step in steps {
-    for literal in at..step.at { writer.put_literal(block, literal) }
-    writer.put_match(step)
-    at = step.at + step.length
+// Encodes many blocks, which is much faster than one at a time. It calls `steps_of` for each
+// block's number in turn, but only once there's a lane for that block.
+pub fn encode_all(blocks: [[u8]], steps_of: fn(Size) -> List<Step>) -> List<List<u8>> {
+  var packed = List.filled(blocks.size, List<u8>()), started = 0, finished = 0
+  var encoders = List.filled(min(blocks.size, range.lanes), Encoder.new())
+  var writers: List<Writer?> = List.filled(encoders.size, none)
+  while finished < blocks.size {
+    for lane, edit encoder in encoders {
+      if writers[lane] is none and started < blocks.size {
+        writers[lane] = Writer { number: started, steps: steps_of(started) }
+        started += 1
+      }
+
+      if edit writers[lane] is some(writer) { writer.fill(edit encoder, blocks[writer.number]) }
+    }
+
+    range.make_room(edit encoders)
+    for lane, edit encoder in encoders {
+      if writers[lane] is some(writer) and writer.at == blocks[writer.number].size {
+        packed[writer.number] = encoder.finish()
+        writers[lane] = none
+        finished += 1
+      }
+    }
   }
 
-  for literal in at..block.size { writer.put_literal(block, literal) }
-  (take writer.encoder).finish()
+  packed
 }
 
-inline fn Writer.put_literal(edit self, block: [u8], at: Size) {
-  @encoder.put_bit(edit @model.is_match[@history][at % 4], false)
+// Goes on until the block ends or the encoder has no room.
+simd fn Writer.fill(edit self, edit encoder: Encoder, block: [u8]) {
+  var at = @at, history = @history
+  loop {
+    match_at = if @steps_done < @steps.size { Int(@steps[@steps_done].at) } else { block.size }
+    while at < match_at and encoder.has_room() {
+      @put_literal(edit encoder, block, at, history)
+      history = followed_by(history, :literal)
+      at += 1
+    }
+
+    if at == block.size or not encoder.has_room() { break }
+    step = @steps[@steps_done]
+    history = followed_by(history, put_match(edit encoder, edit @model, step, history))
+    @last_distance = step.distance
+    @steps_done += 1
+    at += step.length
+  }
+
+  (@at, @history) = (at, history)
+}
+
+inline fn Writer.put_literal(
+  edit self,
+  edit encoder: Encoder,
+  block: [u8],
+  at: Size,
+  history: History,
+) {
+  encoder.put_bit(edit @model.is_match[history][at % 4], false)
   context = if at == 0 { 0 } else { block[at - 1] >> 5 }
   (high, low) = (block[at] >> 4, block[at] & 15)
   edit high_tree = @model.literal_high[context]
   edit low_tree = @model.literal_low[context][high]
-  if ends_in_match(@history) {
+  if ends_in_match(history) {
     guess = block[at - @last_distance]
-    put_guessed(edit @encoder, edit high_tree, edit @model.guessed_high, high, guess >> 4)
+    put_guessed(edit encoder, edit high_tree, edit @model.guessed_high, high, guess >> 4)
     if high == guess >> 4 {
-      put_guessed(edit @encoder, edit low_tree, edit @model.guessed_low[high], low, guess & 15)
+      put_guessed(edit encoder, edit low_tree, edit @model.guessed_low[high], low, guess & 15)
     } else {
-      @encoder.put_number(edit low_tree, 4, low)
+      encoder.put_number(edit low_tree, 4, low)
     }
   } else {
-    @encoder.put_number(edit high_tree, 4, high)
-    @encoder.put_number(edit low_tree, 4, low)
+    encoder.put_number(edit high_tree, 4, high)
+    encoder.put_number(edit low_tree, 4, low)
   }
-
-  @history = followed_by(@history, :literal)
 }
 
 inline fn put_guessed(
@@ -53,19 +100,23 @@ inline fn put_guessed(
   chances.swap_guessed(edit tree, edit guessed, 16 + Int(guess))
 }
 
-inline fn Writer.put_match(edit self, step: Step) {
-  @encoder.put_bit(edit @model.is_match[@history][step.at % 4], true)
-  @last_distance = step.distance
+inline fn put_match(
+  edit encoder: Encoder,
+  edit model: Model,
+  step: Step,
+  history: History,
+) -> Kind {
+  encoder.put_bit(edit model.is_match[history][step.at % 4], true)
   if step.rank == new_distance {
-    @encoder.put_bit(edit @model.is_recent[@history], false)
-    put_length(edit @encoder, edit @model, :new_match, step.length)
-    put_distance(edit @encoder, edit @model, step.distance)
-    @history = followed_by(@history, :new_match)
+    encoder.put_bit(edit model.is_recent[history], false)
+    put_length(edit encoder, edit model, :new_match, step.length)
+    put_distance(edit encoder, edit model, step.distance)
+    :new_match
   } else {
-    @encoder.put_bit(edit @model.is_recent[@history], true)
-    @encoder.put_number(edit @model.rank[@history], 2, step.rank)
-    put_length(edit @encoder, edit @model, :recent_match, step.length)
-    @history = followed_by(@history, :recent_match)
+    encoder.put_bit(edit model.is_recent[history], true)
+    encoder.put_number(edit model.rank[history], 2, step.rank)
+    put_length(edit encoder, edit model, :recent_match, step.length)
+    :recent_match
   }
 }
 

@@ -8,20 +8,21 @@ fn main() {
 
   // These sizes are on both sides of 64 KiB, where the way of finding matches changes.
   for size in [1000, 65_535, 65_536, 65_537, 200_000] {
-    for block in program.chunks(size).list().last_items(if size == 65_536 { 40 } else { 4 }) {
-      check(block, :quick, coders.quick(block))
-      check(block, :tight, coders.tight(block))
-    }
+    groups = program.chunks(size).list()
+    check(groups.last_items(if size == 65_536 { 40 } else { 4 }), :quick, coders.quick)
+    check(groups.last_items(if size == 65_536 { 40 } else { 4 }), :tight, coders.tight)
   }
 }
 
-fn check(block: [u8], coder: Coder, plain: [u8]) {
-  packed = blocks.pack(block, coder)
-  if packed.packed != if plain.size < block.size { plain } else { block } {
-    panic("a coder differs from the plain one")
-  }
+fn check(groups: [[u8]], coder: Coder, plain_encode: fn([u8]) -> List<u8>) {
+  for i, block in blocks.pack_all(groups, coder) {
+    plain = plain_encode(groups[i])
+    if block.packed != if plain.size < groups[i].size { plain[..] } else { groups[i] } {
+      panic("a coder differs from the plain one")
+    }
 
-  if blocks.unpack(packed.entry(), packed.packed, block.size) != block {
-    panic("a block doesn't unpack")
+    if blocks.unpack(block.entry(), block.packed, groups[i].size) != groups[i] {
+      panic("a block doesn't unpack")
+    }
   }
 }
