@@ -1,17 +1,15 @@
-import ./samples { Piece }
-
-fn pack(bytes: [u8], coder: Coder) -> Block { pack_all([bytes], coder)[0] }
+import ./samples { Piece, pack }
 
 test "unpacking undoes packing" (pieces: List<Piece>, coder: Coder) {
   bytes = samples.block_of(pieces)
   block = pack(bytes, coder)
-  expect unpack(block.entry(), block.packed, bytes.size) == bytes
+  expect unpack(block.entry, block.packed, bytes.size) == bytes
 }
 
 test "only bytes that don't shrink are stored as they are" {
   coder = each(Coder.all)
-  expect pack(samples.code(1000), coder).coder == coder
-  expect pack(samples.noise(1000), coder).coder == :stored
+  expect pack(samples.code(1000), coder).entry.coder == coder
+  expect pack(samples.noise(1000), coder).entry.coder == :stored
 }
 
 test "a damaged block never gives wrong bytes" (coder: Coder, position: u16, byte: u8?) {
@@ -22,5 +20,5 @@ test "a damaged block never gives wrong bytes" (coder: Coder, position: u16, byt
   if byte is some(wrong) { damaged[at] = wrong } else { damaged.truncate(at) }
 
   // A changed distance may lead to the same bytes, which does no harm.
-  if unpack(block.entry(), damaged, bytes.size) is some(unpacked) { expect unpacked == bytes }
+  if unpack(block.entry, damaged, bytes.size) is some(unpacked) { expect unpacked == bytes }
 }

@@ -77,6 +77,10 @@ inline fn counts_to_starts(edit table: [u16]) {
   }
 }
 
+pub simd fn Buckets.count_novel(self, start: Size, end: Size) -> Size {
+  @earlier[start..end].count(count => count == 0)
+}
+
 // Returns a bit for each of the 32 positions from `at` on, which is 0 if it can't have a match.
 pub inline fn Buckets.have_candidates(self, at: Position) -> u32 {
   masks.bitmask_x32(k => @earlier[at + k] != 0)

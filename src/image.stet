@@ -1,7 +1,7 @@
 // Puts an image together, and reads it back.
 import io
 import parallel
-import ./blocks { Block, Coder }
+import ./blocks { Block }
 import ./index { Damage, Index }
 import ./layout { Layout }
 
@@ -12,48 +12,45 @@ pub type Draft {
   pub readonly size: Size,
 }
   claim @blocks.size == @layout.groups.size
-  claim @size == index.encoded_size(@layout) + @blocks.sum(block => block.packed.size)
+  claim @size == index.encoded_size(@layout) + @blocks.sum(block => Int(block.entry.packed_size))
 
-// Packs every group with the tight coder.
-pub fn Draft.new(program: [u8], take layout: Layout) -> Draft {
-  packed = pack_groups(program, layout, layout.all_groups(), :tight)
-  size = index.encoded_size(layout) + packed.sum(block => block.packed.size)
+pub fn Draft.new(take layout: Layout, take packed: List<Block>) -> Draft {
+  require packed.size == layout.groups.size
+
+  size = index.encoded_size(layout) + packed.sum(block => Int(block.entry.packed_size))
   Draft { layout, blocks: packed, size }
 }
 
-pub fn pack_groups(program: [u8], layout: Layout, groups: [Size], coder: Coder) -> List<Block> {
-  parallel
-    .map(layout.batches(groups), batch => {
-      gathered = batch.map(group => layout.gather(group, program))
-      blocks.pack_all(gathered.map(bytes => bytes[..]), coder)
-    })
-    .flatten()
+// Returns the most bytes that a group could take, if the image were to stay within `limit`.
+pub fn Draft.room_for(self, group: Size, limit: Int) -> Int {
+  limit - @size + @blocks[group].entry.packed_size
 }
 
 // Replaces a group's block, unless the image would then have more than `limit` bytes.
 pub fn Draft.replace_within(edit self, limit: Int, group: Size, take block: Block) {
   require group < @blocks.size
   claim @size <= limit or identical(self, old self)
-  claim if old @size - (old @blocks[group]).packed.size + (old block).packed.size <= limit {
+  claim if old @size - (old @blocks[group]).entry.packed_size + (old block).entry.packed_size
+      <= limit {
     @blocks[group] == old block
   }
 
-  size = @size - @blocks[group].packed.size + block.packed.size
+  size = @size - @blocks[group].entry.packed_size + block.entry.packed_size
   if size > limit { return }
   @blocks[group] = block
   @size = size
 }
 
-pub fn Draft.contents(self) -> Index { Index.new(@layout, @blocks.map(block => block.entry())) }
+pub fn Draft.contents(self) -> Index { Index.new(@layout, @blocks.map(block => block.entry)) }
 
 // Returns the bytes of the image, after checking that every page reads back from them.
 pub fn Draft.assemble(self, program: [u8]) -> List<u8> {
-  claim result.size == @size
+  claim result.size <= @size
 
-  var image = index.encode(@layout, @blocks.map(block => block.entry()))
+  var image = index.encode(@layout, @blocks.map(block => block.entry))
   for group, block in @blocks {
     invariant image.size
-      == index.encoded_size(@layout) + @blocks[..group].sum(done => done.packed.size)
+      <= index.encoded_size(@layout) + @blocks[..group].sum(done => Int(done.entry.packed_size))
 
     image.extend(block.packed)
   }

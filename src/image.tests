@@ -1,4 +1,5 @@
 import codec
+import ./blocks { Coder }
 import ./layout { Paging }
 import ./samples
 
@@ -6,9 +7,10 @@ import ./samples
 fn three_groups(program: [u8]) -> List<u8> {
   paging = Paging { program_size: program.size, page_size: 200 }
   layout = Layout.of(paging, [[1, 4], [0, 3], [2]]) else panic("that's a layout")
-  var draft = Draft.new(program, layout)
+  gathered = List.filled_by(3, group => layout.gather(group, program))
+  var draft = Draft.new(layout, gathered.map(bytes => samples.pack(bytes, :tight)))
   for group, coder in Coder.all {
-    draft.replace_within(2000, group, pack_groups(program, layout, [group], coder)[0])
+    draft.replace_within(2000, group, samples.pack(gathered[group], coder))
   }
 
   draft.assemble(program)

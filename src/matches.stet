@@ -37,6 +37,10 @@ pub fn Finder.new(block: [u8]) -> Finder {
   Finder { block, earlier }
 }
 
+pub fn Finder.count_novel(self, start: Size, end: Size) -> Size {
+  @earlier[start..end].count(last => last == 0)
+}
+
 pub data Limits { tries: Size, distance: Size = max_block_size, length: Size = max_block_size }
 
 // Returns the longest match that starts at `at`, among the nearest few that have the same hash.

@@ -1,4 +1,6 @@
 // Packs a program: groups its pages, and gives the quick coder to as many busy groups as fit.
+import parallel
+import ./blocks { Block, Offer }
 import ./budget { Budget }
 import ./grouping
 import ./image { Draft }
@@ -31,38 +33,131 @@ pub fn Job.pack(self, budget: Budget) -> Packed fails OverBudget {
   }
 
   layout = grouping.plan(@paging(), @runs, @group_pages, @machine.seek_pages(@page_size))
-  var draft = Draft.new(@program, layout)
+  var (draft, floors) = @tight_draft(layout, :image)
   tight_size = draft.size
   limit = budget.limit(tight_size)
   if tight_size > limit { fail OverBudget { needed: tight_size, limit } }
-  stages = @quicken(edit draft, limit)
+  stages = @quicken(edit draft, floors, limit, :image)
   Packed { image: draft.assemble(@program), stages, tight_size, limit }
 }
 
 // Packs the pages in their original order for comparison, with the same coders and the same limit.
 pub fn Job.baseline(self, limit: Int) -> Stages {
-  var draft = Draft.new(@program, Layout.in_order(@paging(), @group_pages))
-  @quicken(edit draft, limit)
+  var (draft, floors) = @tight_draft(Layout.in_order(@paging(), @group_pages), :sizes)
+  @quicken(edit draft, floors, limit, :sizes)
 }
 
 fn Job.paging(self) -> Paging {
   Paging { program_size: @program.size, page_size: @page_size }
 }
 
+// What a draft is made for. The baseline is never saved, so it needn't keep its bytes.
+type Purpose = image | sizes
+
+// Packs every group with the tight coder. It also returns a floor for each group's quick size.
+fn Job.tight_draft(self, take layout: Layout, purpose: Purpose) -> (Draft, List<Size>) {
+  results = @map_groups(layout, layout.all_groups(), (_, groups) => {
+    var packed = blocks.pack_tight(groups)
+    for edit tight in packed {
+      if purpose is :sizes { tight.block.forget_bytes() }
+    }
+
+    packed
+  })
+
+  floors = results.map(tight => tight.quick_floor)
+  var packed = List<Block>()
+  for tight in take results { packed.push(take tight.block) }
+  (Draft.new(layout, packed), floors)
+}
+
+// Passes batches of the groups to `work` on all cores, with their bytes, and joins the results.
+fn Job.map_groups<R: Owned + Copy>(
+  self,
+  layout: Layout,
+  groups: [Size],
+  work: pure fn([Size], [[u8]]) -> List<R>,
+) -> List<R> {
+  batches = parallel.map(layout.batches(groups), batch => {
+    gathered = batch.map(group => layout.gather(group, @program))
+    work(batch, gathered.map(bytes => bytes[..]))
+  })
+
+  var results = List<R>()
+  for batch in take batches { results.append(batch) }
+  results
+}
+
 // Moves groups to the quick coder, from the busiest. One that doesn't fit is passed over, and so is
 // one whose extra bytes would take longer to read than the quick coder saves.
-fn Job.quicken(self, edit draft: Draft, limit: Int) -> Stages {
+//
+// Once the budget is nearly spent, most groups are ruled out by their floors. So the quick coder
+// works a wave ahead of the choosing, and only on the groups that may still fit.
+fn Job.quicken(
+  self,
+  edit draft: Draft,
+  take floors: List<Size>,
+  limit: Int,
+  purpose: Purpose,
+) -> Stages {
   claim draft.size <= max(limit, old draft.size)
 
   tight = draft.contents()
   busiest = grouping.busiest_first(draft.layout, @runs)
-  for rank, block in take image.pack_groups(@program, draft.layout, busiest, :quick) {
-    group = busiest[rank]
+  var ready = Map<Size, Block>()
+  for rank, group in busiest {
+    may_fit = floors[group] <= draft.room_for(group, limit)
+    if may_fit and not ready.has(group) {
+      wave = next_wave(draft, limit, floors, busiest[rank..], ready)
+      for i, offer in take @quick_offers(draft, limit, wave, purpose) {
+        match take offer {
+          :packed(block) => ready[wave[i]] = block
+          :too_large(floor) => floors[wave[i]] = floor
+        }
+      }
+    }
+
+    block = ready.swap_remove(group) else continue
     size = draft.layout.group_size(group)
-    is_faster = @machine.load_time(block.entry(), size)
-      < @machine.load_time(draft.blocks[group].entry(), size)
+    is_faster =
+      @machine.load_time(block.entry, size) < @machine.load_time(draft.blocks[group].entry, size)
     if is_faster { draft.replace_within(limit, group, block) }
   }
 
   Stages { tight, final: draft.contents() }
+}
+
+// A wave has at least this many bytes and this many groups, so that it keeps every core busy.
+const wave_size = 16 << 20
+const wave_groups = 8
+
+// Returns the first of the waiting groups that may fit, and that aren't ready yet.
+fn next_wave(
+  draft: Draft,
+  limit: Int,
+  floors: [Size],
+  waiting: [Size],
+  ready: Map<Size, Block>,
+) -> List<Size> {
+  var wave = List<Size>(), size = 0
+  for group in waiting {
+    if size >= wave_size and wave.size >= wave_groups { break }
+    if floors[group] <= draft.room_for(group, limit) and not ready.has(group) {
+      wave.push(group)
+      size += draft.layout.group_size(group)
+    }
+  }
+
+  wave
+}
+
+fn Job.quick_offers(self, draft: Draft, limit: Int, wave: [Size], purpose: Purpose) -> List<Offer> {
+  @map_groups(draft.layout, wave, (batch, groups) => {
+    var offers = blocks.pack_quick(groups, i => draft.room_for(batch[i], limit))
+    for edit offer in offers {
+      if purpose is :sizes and edit offer is :packed(block) { block.forget_bytes() }
+    }
+
+    offers
+  })
 }

@@ -77,3 +77,39 @@ test "any program reads back, within its budget" (
   unpacked = image.unpack(packed.image)
   expect List.filled_by(page_count, page => copy unpacked.page(page)).flatten() == program
 }
+
+// Offers every used group to the quick coder in turn.
+fn plain_coders(job: Job, stages: Stages, limit: Int) -> List<Coder> {
+  order = stages.tight.layout
+  var entries = copy stages.tight.entries, size = stages.tight.image_size()
+  for group in grouping.busiest_first(order, job.runs) {
+    bytes = order.groups[group].flat_map(page => copy job.program.chunk_up_to(page, job.page_size))
+    offer = samples.pack(bytes, :quick).entry
+    growth = Int(offer.packed_size) - Int(entries[group].packed_size)
+    if size + growth <= limit
+        and job.machine.load_time(offer, bytes.size)
+          < job.machine.load_time(entries[group], bytes.size) {
+      entries[group] = offer
+      size += growth
+    }
+  }
+
+  entries.map(entry => entry.coder)
+}
+
+test "skipping the groups that can't fit changes nothing" (
+  pieces: List<Piece>,
+  spare: u8,
+  page_size: u8,
+) {
+  program = samples.block_of(pieces).first_items(1500) + samples.code(1500)
+  size = 20 + Int(page_size)
+  pages: Trace = List.filled_by(program.size.ceil_div(size), page => page)
+  runs: List<Trace> = [pages.reversed()]
+  job = Job { program, runs, machine: Machine {}, page_size: size, group_pages: 2 }
+  packed = job.pack(:percent(100 + u32(spare) / 32))
+  expect coders(packed) == plain_coders(job, packed.stages, packed.limit)
+  baseline = job.baseline(packed.limit)
+  expect baseline.final.entries.map(entry => entry.coder)
+    == plain_coders(job, baseline, packed.limit)
+}

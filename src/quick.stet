@@ -20,68 +20,75 @@ const long = 15  // The value of four bits that says that more bytes follow.
 // A match, and the count of literals before it.
 pub type Step { literals: u32, length: u32, distance: u16 }
 
-// Chooses a block's matches. One more literal is worth it if a longer match starts after it.
-pub fn parse(prepared: Search) -> List<Step> {
-  match prepared {
-    :small(table) => parse_small(table)
-    :large(finder) => parse_large(finder)
-  }
-}
+// Returns a size that the block can't be encoded in less than, without choosing its matches. A byte
+// that starts four bytes not seen before is either a literal or one of a match's last three, and a
+// match takes three bytes.
+pub fn size_floor(prepared: Search) -> Size { prepared.count_novel(0, prepared.size()) }
 
-fn parse_large(finder: Finder) -> List<Step> {
-  limits = Limits { tries: max_tries, distance: max_distance }
-  var steps = List<Step>(), held = Match {}, written = 0, at = 0
-  while at < finder.block.size {
-    consider(finder.longest(at, limits), edit held, edit at, edit written, edit steps)
-  }
+// The block would take at least this many bytes.
+pub data TooLarge { floor: Size }
 
-  steps
-}
-
-simd fn parse_small(table: Buckets) -> List<Step> {
-  var steps = List<Step>(), held = Match {}, written = 0, at = 0
-  while at < table.size {
-    if held.length == 0 {
-      literals = table.have_candidates(at).trailing_zeros()
-      at += literals
-      if literals == 32 or at >= table.size { continue }
+// Chooses a block's matches. It may give up, if they're sure to take more than `max_size` bytes.
+pub fn parse(prepared: Search, max_size: Int) -> List<Step> fails TooLarge {
+  var parser = Parser {}, floor = size_floor(prepared)
+  while parser.at < prepared.size() {
+    if floor > max_size { fail TooLarge { floor } }
+    (start, done) = (parser.written, parser.steps.size)
+    end = min(parser.at + 2048, prepared.size())
+    parser = match prepared {
+      :small(table) => parse_small(parser, table, end)
+      :large(finder) => parse_large(parser, finder, end)
     }
 
-    found = table.longest(at, max_tries, max(held.length, min_length - 1))
-    consider(found, edit held, edit at, edit written, edit steps)
+    floor += parser.steps[done..].sum(step => 3 + Int(step.literals))
+      - prepared.count_novel(start, parser.written)
   }
 
-  steps
+  take parser.steps
 }
 
-// `held` is the match at the position before `at`, which becomes a step unless `found` is longer.
-inline fn consider(
-  found: Match,
-  edit held: Match,
-  edit at: Int,
-  edit written: Int,
-  edit steps: List<Step>,
-) {
-  if found.length > held.length or held.length == 0 {
-    held = found
-    at += 1
+// The steps reach as far as `written`. `held` is the match at the position before `at`.
+type Parser { steps: List<Step> = [], written: Size = 0, at: Size = 0, held: Match = Match {} }
+
+fn parse_large(take parser: Parser, finder: Finder, end: Size) -> Parser {
+  limits = Limits { tries: max_tries, distance: max_distance }
+  while parser.at < end { parser.consider(finder.longest(parser.at, limits)) }
+  parser
+}
+
+simd fn parse_small(take parser: Parser, table: Buckets, end: Size) -> Parser {
+  require end <= table.size
+
+  while parser.at < end {
+    if parser.held.length == 0 {
+      literals = table.have_candidates(parser.at).trailing_zeros()
+      parser.at += literals
+      if literals == 32 or parser.at >= end { continue }
+    }
+
+    parser.consider(table.longest(parser.at, max_tries, max(parser.held.length, min_length - 1)))
+  }
+
+  parser
+}
+
+// One more literal is worth it if a longer match starts after it.
+inline fn Parser.consider(edit self, found: Match) {
+  if found.length > @held.length or @held.length == 0 {
+    @held = found
+    @at += 1
     return
   }
 
-  steps.push(Step {
-    literals: u32(at - 1 - written),
-    length: u32(held.length),
-    distance: u16(held.distance),
-  })
-
-  at += held.length - 1
-  written = at
-  held = Match {}
+  literals = u32(@at - 1 - @written)
+  @steps.push(Step { literals, length: u32(@held.length), distance: u16(@held.distance) })
+  @at += @held.length - 1
+  @written = @at
+  @held = Match {}
 }
 
 pub fn encode(block: [u8], steps: [Step]) -> List<u8> {
   var packed = List<u8>(), at = 0
-  packed.reserve(encoded_size(block.size, steps))
   for step in steps {
     length_code = Int(step.length) - min_length
     put_literals(edit packed, block[at..at + step.literals], length_code)
@@ -93,19 +100,6 @@ pub fn encode(block: [u8], steps: [Step]) -> List<u8> {
   put_literals(edit packed, block[at..], 0)
   packed
 }
-
-// Returns the size of what `encode` would.
-pub fn encoded_size(block_size: Size, steps: [Step]) -> Size {
-  var size = 0, rest = block_size
-  for step in steps {
-    size += 3 + step.literals + excess_size(step.literals) + excess_size(step.length - min_length)
-    rest -= step.literals + step.length
-  }
-
-  size + 1 + rest + excess_size(rest)
-}
-
-fn excess_size(count: Size) -> Size { (count + 255 - long) / 255 }
 
 inline fn put_literals(edit packed: List<u8>, literals: [u8], length_code: Size) {
   packed.push(u8(min(literals.size, long) * 16 + min(length_code, long)))

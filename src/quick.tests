@@ -3,9 +3,9 @@ import ./samples { Piece }
 
 fn encoded(block: [u8]) -> List<u8> {
   var scratch = buckets.new()
-  steps = search.run(block, edit scratch.value, parse)
+  steps = search.run(block, edit scratch.value, prepared => parse(prepared, block.size))
   packed = encode(block, steps)
-  expect encoded_size(block.size, steps) == packed.size
+  expect search.run(block, edit scratch.value, size_floor) <= min(packed.size, block.size)
   packed
 }
 
@@ -84,5 +84,23 @@ test "damaged bytes are treated as the plain version treats them" (position: u16
 test "it gives the plain encoder's bytes" (pieces: List<Piece>) {
   block = samples.block_of(pieces)
   expect encoded(block) == plain.quick(block)
-  expect encode(block, parse(:large(Finder.new(block)))) == plain.quick(block)
+  expect encode(block, parse(:large(Finder.new(block)), block.size)) == plain.quick(block)
+}
+
+test "the floor is the same for both kinds of search, and is close for bytes that don't repeat" {
+  block = samples.noise(1000).repeat(3)
+  var scratch = buckets.new()
+  floor = search.run(block, edit scratch.value, size_floor)
+  expect floor == size_floor(:large(Finder.new(block))) and floor > 850
+}
+
+test "a parse only gives up on a block that's too large, and soon does on one that's far too large" {
+  block = samples.code(9000)
+  prepared: Search = :large(Finder.new(block))
+  size = plain.quick(block).size
+  expect encode(block, parse(prepared, size)).size == size
+  for max_size in [0, size_floor(prepared), size * 3 / 4] {
+    expect parse(prepared, max_size) fails TooLarge { .. }
+    _ = parse(prepared, max_size) catch e { expect max_size < e.floor <= size }
+  }
 }

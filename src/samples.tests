@@ -1,5 +1,6 @@
 // Blocks of bytes for the other tests.
 import random
+import ./blocks { Block, Coder }
 
 // Random bytes seldom repeat, so a generated block is made of pieces that do.
 pub type Piece = noise(count: u8) | run(byte: u8, count: u8) | repeat(back: u8, count: u8)
@@ -35,4 +36,16 @@ pub fn code(size: Size) -> List<u8> {
 
   block.truncate(size)
   block
+}
+
+pub fn pack(bytes: [u8], coder: Coder) -> Block {
+  match coder {
+    :stored => blocks.block_of(bytes, :stored, copy bytes)
+    :tight => blocks.pack_tight([bytes])[0].block
+    :quick => {
+      :packed(block) =
+        blocks.pack_quick([bytes], _ => bytes.size)[0] else panic("no floor is above the size")
+      block
+    }
+  }
 }

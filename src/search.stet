@@ -1,12 +1,27 @@
-// A block that's ready to be searched for matches. One search serves both coders.
+// A block that's ready to be searched for matches.
 import ./buckets { Buckets }
 import ./matches { Finder }
 
 pub type Search = small(read Buckets) | large(Finder)
 
 // Passes a search of the block to `use`. A small block's is kept in `scratch`.
-pub fn run<R: Owned>(block: [u8], edit scratch: Buckets, use: fn(Search) -> R) -> R {
+pub fn run<R: Owned, E>(block: [u8], edit scratch: Buckets, use: fn(Search) -> R fails E) -> R {
   if block.size > buckets.max_size { return use(:large(Finder.new(block))) }
   scratch.load(block)
   use(:small(scratch))
+}
+
+pub fn Search.size(self) -> Size {
+  match self {
+    :small(table) => table.size
+    :large(finder) => finder.block.size
+  }
+}
+
+// Counts the positions from `start` to `end` that have no candidate for a match.
+pub fn Search.count_novel(self, start: Size, end: Size) -> Size {
+  match self {
+    :small(table) => table.count_novel(start, end)
+    :large(finder) => finder.count_novel(start, end)
+  }
 }

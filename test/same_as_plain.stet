@@ -1,6 +1,6 @@
 // Compares the coders with the plain ones on real machine code, which is the built program itself.
 import io
-import /src/blocks { Coder }
+import /src/blocks { Block }
 import ./plain/coders
 
 fn main() {
@@ -8,21 +8,25 @@ fn main() {
 
   // These sizes are on both sides of 64 KiB, where the way of finding matches changes.
   for size in [1000, 65_535, 65_536, 65_537, 200_000] {
-    groups = program.chunks(size).list()
-    check(groups.last_items(if size == 65_536 { 40 } else { 4 }), :quick, coders.quick)
-    check(groups.last_items(if size == 65_536 { 40 } else { 4 }), :tight, coders.tight)
+    all = program.chunks(size).list()
+    groups = all.last_items(if size == 65_536 { 40 } else { 4 })
+    for i, tight in blocks.pack_tight(groups) {
+      check(groups[i], tight.block, coders.tight(groups[i]))
+      quick_size = min(coders.quick(groups[i]).size, groups[i].size)
+      :packed(quick) = blocks.pack_quick([groups[i]], _ => quick_size)[0]
+        else panic("the quick coder gave up on a block that fits")
+      check(groups[i], quick, coders.quick(groups[i]))
+      if tight.quick_floor > quick_size { panic("a floor is too high") }
+    }
   }
 }
 
-fn check(groups: [[u8]], coder: Coder, plain_encode: fn([u8]) -> List<u8>) {
-  for i, block in blocks.pack_all(groups, coder) {
-    plain = plain_encode(groups[i])
-    if block.packed != if plain.size < groups[i].size { plain[..] } else { groups[i] } {
-      panic("a coder differs from the plain one")
-    }
+fn check(bytes: [u8], block: Block, plain: [u8]) {
+  if block.packed != if plain.size < bytes.size { plain } else { bytes } {
+    panic("a coder differs from the plain one")
+  }
 
-    if blocks.unpack(block.entry(), block.packed, groups[i].size) != groups[i] {
-      panic("a block doesn't unpack")
-    }
+  if blocks.unpack(block.entry, block.packed, bytes.size) != bytes {
+    panic("a block doesn't unpack")
   }
 }
