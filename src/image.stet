@@ -1,9 +1,11 @@
 // Puts an image together, and reads it back.
+import cores
 import io
 import parallel
 import ./blocks { Block }
 import ./index { Damage, Index }
 import ./layout { Layout }
+import ./source { Changed, Source }
 
 // An image that's being put together, with a block for each group and the size that it would have.
 pub type Draft {
@@ -43,28 +45,61 @@ pub fn Draft.replace_within(edit self, limit: Int, group: Size, take block: Bloc
 
 pub fn Draft.contents(self) -> Index { Index.new(@layout, @blocks.map(block => block.entry)) }
 
-// Returns the bytes of the image, after checking that every page reads back from them.
-pub fn Draft.assemble(self, program: [u8]) -> List<u8> {
-  claim result.size <= @size
+// An image's bytes, which are its header and index and then its blocks.
+pub data Image { head: List<u8>, blocks: List<Block> }
 
-  var image = index.encode(@layout, @blocks.map(block => block.entry))
-  for group, block in @blocks {
-    invariant image.size
-      <= index.encoded_size(@layout) + @blocks[..group].sum(done => Int(done.entry.packed_size))
+pub fn Image.size(self) -> Size { @head.size + @blocks.sum(block => block.packed.size) }
 
-    image.extend(block.packed)
+pub fn Image.bytes(self) -> List<u8> { @head + @blocks.flat_map(block => copy block.packed) }
+
+pub fn Image.save(self, path: Path) {
+  // A device has to be given all of its bytes at once.
+  io.save_with(path, add => {
+    add(@head)
+    for block in @blocks { add(block.packed) }
+  }) catch io.Error { reason: :invalid, .. } {
+    io.save(path, @bytes())
+  }
+}
+
+// Returns the image, after checking that every page reads back from it.
+pub fn Draft.assemble(take self, program: Source) -> Image {
+  tested claim if succeeds { result.size() <= old @size }
+
+  head = index.encode(@layout, @blocks.map(block => block.entry))
+  image = Image { head, blocks: take @blocks }
+  if not holds_program(image, program) {
+    if program is :file(_, _) { fail Changed {} }
+    panic("the image doesn't unpack to the program")
   }
 
-  if not holds_program(image, program) { panic("the image doesn't unpack to the program") }
   image
 }
 
-fn holds_program(image: [u8], program: [u8]) -> Bool {
-  unpacked = unpack(image) catch _ { return false }
-  paging = unpacked.layout.paging
-  paging.program_size == program.size and every page in 0..paging.page_count() {
-    unpacked.page(page) == program.chunk_up_to(page, paging.page_size)
+fn holds_program(image: Image, program: Source) -> Bool {
+  contents = index.decode(image.head, image.size()) catch _ { return false }
+  if contents.layout.paging.program_size != program.size()
+      or contents.offsets[0] != image.head.size
+      or contents.entries.map(entry => Int(entry.packed_size))
+        != image.blocks.map(block => block.packed.size) {
+    return false
   }
+
+  batches = contents.layout.batches(contents.layout.all_groups())
+  not cores
+    .map(batches, batch => {
+      batch.all(group => holds_group(contents, group, image.blocks[group].packed, program))
+    })
+    .has(false)
+}
+
+fn holds_group(contents: Index, group: Size, packed: [u8], program: Source) -> Bool {
+  unpacked = unpack_group(contents, group, packed) catch _ { return false }
+  paging = contents.layout.paging
+  contents.layout.groups[group].all(page => {
+    contents.layout.page_in(unpacked, page)
+      == program.part(page * paging.page_size, paging.size_of(page))
+  })
 }
 
 // A whole image, with each of its groups unpacked.

@@ -3,33 +3,43 @@ import ./blocks { Coder }
 import ./layout { Paging }
 import ./samples
 
+fn in_memory(bytes: [u8]) -> Source { :bytes(copy bytes) }
+
 // Returns an image with a group for each coder.
-fn three_groups(program: [u8]) -> List<u8> {
+fn three_groups(program: [u8]) -> Image {
   paging = Paging { program_size: program.size, page_size: 200 }
   layout = Layout.of(paging, [[1, 4], [0, 3], [2]]) else panic("that's a layout")
-  gathered = List.filled_by(3, group => layout.gather(group, program))
+  gathered = List.filled_by(3, group => layout.gather(group, in_memory(program)))
   var draft = Draft.new(layout, gathered.map(bytes => samples.pack(bytes, :tight)))
   for group, coder in Coder.all {
     draft.replace_within(2000, group, samples.pack(gathered[group], coder))
   }
 
-  draft.assemble(program)
+  draft.assemble(in_memory(program))
 }
 
 test "the check before an image is written notices a wrong program" {
   program = samples.code(900)
   image = three_groups(program)
-  expect not holds_program(image, program + [0]) and not holds_program(image, program[..899])
+  expect not holds_program(image, in_memory(program + [0]))
+  expect not holds_program(image, in_memory(program[..899]))
   for at in [0, 450, 899] {
     var other = copy program
     other[at] ^= 1
-    expect not holds_program(image, other)
+    expect not holds_program(image, in_memory(other))
   }
+}
+
+test "the check before an image is written notices a block without its bytes" {
+  program = samples.code(900)
+  var image = three_groups(program)
+  image.blocks[each(0..3)].forget_bytes()
+  expect not holds_program(image, in_memory(program))
 }
 
 test "a flipped bit in any byte of an image is noticed" {
   program = samples.code(900)
-  image = three_groups(program)
+  image = three_groups(program).bytes()
   for at in 0..image.size {
     var damaged = copy image
     damaged[at] ^= u8(1) << (at % 8)
@@ -48,5 +58,6 @@ test "an image from the first version still reads" {
   image = codec.from_hex(hex.replace("\n", "")) else panic("that's hexadecimal")
   song = List.filled_by(10, i => "{10 - i} green bottles hanging on the wall. ").join("")
   expect index.decode(image, image.size).entries.map(entry => entry.coder) == [:quick, :tight]
-  expect holds_program(image, song)
+  unpacked = unpack(image)
+  expect concat([unpacked.page(0), unpacked.page(1), unpacked.page(2)]) == song.bytes
 }

@@ -1,4 +1,5 @@
 // Which pages of a program are in which group.
+import ./source { Source }
 
 // With these limits a group has at most 1 GiB, which is the most that a coder takes.
 pub type PageSize = Int where 1 <= it <= 1 << 21
@@ -108,11 +109,18 @@ pub fn Layout.batches(self, groups: [Size]) -> List<List<Size>> {
 
 pub fn Layout.all_groups(self) -> List<Size> { List.filled_by(@groups.size, group => group) }
 
-// Returns a group's pages from the program, end to end.
-pub fn Layout.gather(self, group: Size, program: [u8]) -> List<u8> {
-  var block = List<u8>()
-  block.reserve(@group_size(group))
-  for page in @groups[group] { block.extend(program.chunk_up_to(page, @paging.page_size)) }
+// Returns a group's pages from the program, end to end. Neighbors are read together.
+pub fn Layout.gather(self, group: Size, program: Source) -> List<u8> {
+  pages = @groups[group]
+  page_size = @paging.page_size
+  var block = List.filled(@group_size(group), u8(0)), first = 0
+  for slot, page in pages {
+    if pages.get(slot + 1) == page + 1 { continue }
+    end = min((slot + 1) * page_size, block.size)
+    program.read(pages[first] * page_size, edit block[first * page_size..end])
+    first = slot + 1
+  }
+
   block
 }
 

@@ -2,9 +2,10 @@ const five_pages = Paging { program_size: 14, page_size: 3 }
 
 test "a page is found in its group, even if it's short" {
   layout = Layout.of(five_pages, [[1, 4], [0, 2, 3]]) else panic("that's a layout")
-  block = layout.gather(0, "aaabbbcccdddee")
+  block = layout.gather(0, :bytes(copy "aaabbbcccdddee".bytes))
   expect block == "bbbee".bytes and layout.group_size(0) == 5
   expect layout.page_in(block, 1) == "bbb".bytes and layout.page_in(block, 4) == "ee".bytes
+  expect layout.gather(1, :bytes(copy "aaabbbcccdddee".bytes)) == "aaacccddd".bytes
   expect layout.places[3] == Place { group: 1, slot: 2 }
 }
 

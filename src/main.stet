@@ -2,11 +2,12 @@ import cli
 import io
 import system
 import ./budget { Budget }
-import ./image
+import ./image { Image }
 import ./index { Damage }
 import ./layout { GroupPages, PageSize, Paging }
 import ./packing
 import ./report
+import ./source
 import ./startup { Machine }
 import ./traces { Trace }
 
@@ -41,8 +42,8 @@ data Refusal { message: Text }
 
 fn pack(program_path: Path, trace_files: [cli.File], options: Pack, machine: Machine) {
   // What's saved is within a budget that's given in bytes.
-  claim before io.save(_, saved) {
-    if options.budget is :bytes(size) { saved.size <= size }
+  claim before Image.save(saved, _) {
+    if options.budget is :bytes(size) { saved.size() <= size }
   }
 
   refuse_to_overwrite(program_path, options.out.path())
@@ -51,25 +52,32 @@ fn pack(program_path: Path, trace_files: [cli.File], options: Pack, machine: Mac
     fail Refusal { message: "the image can't go to standard output, since the report does" }
   }
 
-  program = io.read(program_path)
-  paging = Paging { program_size: program.size, page_size: options.page_size }
-  runs = trace_files.map(file => read_trace(file, paging.page_count()))
-  job = packing.Job {
-    program,
-    runs,
-    machine,
-    page_size: options.page_size,
-    group_pages: options.group_pages,
-  }
+  // Reading a tiny page from a file costs far more than copying it. And if a program on disk
+  // changes, the work starts again, which a trace from a pipe wouldn't allow.
+  prefer_memory =
+    options.page_size < 1024 or not trace_files.all(file => source.is_plain_file(file.path()))
+  (packed, summary) = source.using(program_path, prefer_memory, program => {
+    paging = Paging { program_size: program.size(), page_size: options.page_size }
+    runs = trace_files.map(file => read_trace(file, paging.page_count()))
+    job = packing.Job {
+      program,
+      runs,
+      machine,
+      page_size: options.page_size,
+      group_pages: options.group_pages,
+    }
 
-  packed = job.pack(options.budget) catch e {
+    packed = job.pack(options.budget)
+    summary = report.summary(job, packed)
+    (packed, summary)
+  }) catch packing.OverBudget(e) {
     fail Refusal {
       message: "the budget is {e.limit.with_commas()} bytes, but the image needs {e.needed.with_commas()} with no quick groups",
     }
   }
 
-  io.save(options.out.path(), packed.image)
-  io.write_stdout(report.summary(job, packed))
+  packed.image.save(options.out.path())
+  io.write_stdout(summary)
 }
 
 fn read_page(path: Path, page: Size, out: Path?) {

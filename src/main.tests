@@ -93,7 +93,7 @@ test "an input is never overwritten" with scenarios {
 test "whatever fails, the image is the old one or the new one" with scenarios {
   with_tool(() => {
     expect run_command("pack program -o image").exit_code == 0
-    check_all_or_nothing(pack_command)
+    check_all_or_nothing(each(pack_command, "pack program -o image --page-size 1024"))
   })
 }
 

@@ -1,16 +1,17 @@
 // Packs a program: groups its pages, and gives the quick coder to as many busy groups as fit.
-import parallel
+import cores
 import ./blocks { Block, Offer }
 import ./budget { Budget }
 import ./grouping
-import ./image { Draft }
+import ./image { Draft, Image }
 import ./index { Index }
 import ./layout { GroupPages, Layout, PageSize, Paging }
+import ./source { Source }
 import ./startup { Machine }
 import ./traces { Trace }
 
 pub data Job {
-  program: [u8],
+  program: read Source,
   runs: [Trace],
   machine: Machine,
   page_size: PageSize,
@@ -21,15 +22,15 @@ pub data Job {
 pub data Stages { tight: Index, final: Index }
 
 // `tight_size` is the image's size before any group moved, and `limit` is the budget in bytes.
-pub data Packed { image: List<u8>, stages: Stages, tight_size: Size, limit: Int }
+pub data Packed { image: Image, stages: Stages, tight_size: Size, limit: Int }
 
 pub data OverBudget { needed: Size, limit: Int }
 
-pub fn Job.pack(self, budget: Budget) -> Packed fails OverBudget {
-  claim if succeeds { result.image.size <= result.limit }
-  claim if succeeds and budget is :bytes(size) { result.image.size <= size }
+pub fn Job.pack(self, budget: Budget) -> Packed {
+  claim if succeeds { result.image.size() <= result.limit }
+  claim if succeeds and budget is :bytes(size) { result.image.size() <= size }
   claim if succeeds and budget is :percent(percent) {
-    100 * result.image.size <= percent * result.tight_size
+    100 * result.image.size() <= percent * result.tight_size
   }
 
   layout = grouping.plan(@paging(), @runs, @group_pages, @machine.seek_pages(@page_size))
@@ -48,7 +49,7 @@ pub fn Job.baseline(self, limit: Int) -> Stages {
 }
 
 fn Job.paging(self) -> Paging {
-  Paging { program_size: @program.size, page_size: @page_size }
+  Paging { program_size: @program.size(), page_size: @page_size }
 }
 
 // What a draft is made for. The baseline is never saved, so it needn't keep its bytes.
@@ -76,9 +77,9 @@ fn Job.map_groups<R: Owned + Copy>(
   self,
   layout: Layout,
   groups: [Size],
-  work: pure fn([Size], [[u8]]) -> List<R>,
+  work: concurrent fn([Size], [[u8]]) -> List<R>,
 ) -> List<R> {
-  batches = parallel.map(layout.batches(groups), batch => {
+  batches = cores.map(layout.batches(groups), batch => {
     gathered = batch.map(group => layout.gather(group, @program))
     work(batch, gathered.map(bytes => bytes[..]))
   })

@@ -3,11 +3,13 @@ import ./samples { Piece }
 
 // Four pages, in a group each. Every run uses page 2, and none uses page 3. Page 1 is needed sooner
 // than page 0, so the groups are in the order 2, 1, 0, 3.
-const four_pages: List<u8> = samples.code(4000)
+fn four_pages() -> Source { :bytes(samples.code(4000)) }
+
 const two_runs: List<Trace> = [[2, 1, 0], [2]]
 
 fn packed_within(budget: Budget, machine: Machine = Machine {}) -> Packed {
-  Job { program: four_pages, runs: two_runs, machine, page_size: 1000, group_pages: 1 }.pack(budget)
+  program = four_pages()
+  Job { program, runs: two_runs, machine, page_size: 1000, group_pages: 1 }.pack(budget)
 }
 
 fn coders(packed: Packed) -> List<Coder> { packed.stages.final.entries.map(entry => entry.coder) }
@@ -18,20 +20,20 @@ test "as the budget grows, the busiest groups move first, and an unused one neve
   expect coders(tight) == [:tight, :tight, :tight, :tight]
   expect coders(quick) == [:quick, :quick, :quick, :tight]
 
-  var limit = tight.image.size
+  var limit = tight.image.size()
   for group in 0..3 {
     limit += Int(quick.stages.final.entries[group].packed_size)
       - Int(tight.stages.final.entries[group].packed_size)
     exact = packed_within(:bytes(limit))
-    expect exact.image.size == limit
+    expect exact.image.size() == limit
     expect coders(exact) == List.filled_by(4, i => if i <= group { Coder.quick } else { :tight })
     expect coders(packed_within(:bytes(limit - 1)))[group] == :tight
   }
 }
 
 test "a budget that even the tight image is over is refused" {
-  needed = packed_within(:percent(100)).image.size
-  expect packed_within(:bytes(needed)).image.size == needed
+  needed = packed_within(:percent(100)).image.size()
+  expect packed_within(:bytes(needed)).image.size() == needed
   expect packed_within(:bytes(needed - 1)) fails OverBudget { .. }
   expect packed_within(:percent(99)) fails OverBudget { .. }
 }
@@ -41,13 +43,8 @@ test "on a very slow link, the tight coder is the faster one" {
 }
 
 test "the baseline keeps the original order, and gets the quick coder within the same limit" {
-  job = Job {
-    program: four_pages,
-    runs: two_runs,
-    machine: Machine {},
-    page_size: 1000,
-    group_pages: 2,
-  }
+  program = four_pages()
+  job = Job { program, runs: two_runs, machine: Machine {}, page_size: 1000, group_pages: 2 }
 
   roomy = job.baseline(10_000)
   expect roomy.final.layout.groups == [[0, 1], [2, 3]]
@@ -70,11 +67,12 @@ test "any program reads back, within its budget" (
   runs = records.map(
     pages => traces.parse(pages.map(page => "{Int(page) % page_count}").join("\n"), page_count)
   )
-  job = Job { program, runs, machine: Machine {}, page_size: 100, group_pages }
+  in_memory: Source = :bytes(program)
+  job = Job { program: in_memory, runs, machine: Machine {}, page_size: 100, group_pages }
   packed = job.pack(:percent(100 + u32(spare) / 16))
-  expect packed.image.size <= packed.limit
+  expect packed.image.size() <= packed.limit
 
-  unpacked = image.unpack(packed.image)
+  unpacked = image.unpack(packed.image.bytes())
   expect List.filled_by(page_count, page => copy unpacked.page(page)).flatten() == program
 }
 
@@ -83,7 +81,7 @@ fn plain_coders(job: Job, stages: Stages, limit: Int) -> List<Coder> {
   order = stages.tight.layout
   var entries = copy stages.tight.entries, size = stages.tight.image_size()
   for group in grouping.busiest_first(order, job.runs) {
-    bytes = order.groups[group].flat_map(page => copy job.program.chunk_up_to(page, job.page_size))
+    bytes = order.gather(group, job.program)
     offer = samples.pack(bytes, :quick).entry
     growth = Int(offer.packed_size) - Int(entries[group].packed_size)
     if size + growth <= limit
@@ -106,7 +104,8 @@ test "skipping the groups that can't fit changes nothing" (
   size = 20 + Int(page_size)
   pages: Trace = List.filled_by(program.size.ceil_div(size), page => page)
   runs: List<Trace> = [pages.reversed()]
-  job = Job { program, runs, machine: Machine {}, page_size: size, group_pages: 2 }
+  in_memory: Source = :bytes(program)
+  job = Job { program: in_memory, runs, machine: Machine {}, page_size: size, group_pages: 2 }
   packed = job.pack(:percent(100 + u32(spare) / 32))
   expect coders(packed) == plain_coders(job, packed.stages, packed.limit)
   baseline = job.baseline(packed.limit)

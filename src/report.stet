@@ -34,8 +34,8 @@ fn sizes_text(job: Job, packed: Packed) -> Text {
     .join(", ")
 
   """
-    program  {counted(job.program.size, "byte")} in {pages}, with {usage}
-    image    {counted(packed.image.size, "byte")} in {counted(entries.size, "group")}: {coders}
+    program  {counted(job.program.size(), "byte")} in {pages}, with {usage}
+    image    {counted(packed.image.size(), "byte")} in {counted(entries.size, "group")}: {coders}
     budget   {counted(packed.limit, "byte")}
 
     """

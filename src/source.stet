@@ -1,0 +1,63 @@
+// The bytes of an input, which several cores can read a piece at a time.
+import io
+
+pub type Source = file(file: io.File, size: Size) | bytes(List<u8>)
+
+// The file isn't what it was when it was opened.
+pub data Changed {}
+
+// Passes an input to `work`. A plain file is left on disk unless `prefer_memory` is true. If it
+// changes meanwhile, the work starts again on a copy in memory, so its result is never of a
+// mixture.
+pub fn using<R: Owned, E>(
+  path: Path,
+  prefer_memory: Bool,
+  work: fn(Source) -> R fails E | Changed | io.Error,
+) -> R {
+  if not prefer_memory and is_plain_file(path) {
+    done = from_disk(io.open(path), work) catch Changed(_) { none }
+    if take done is some(result) { return result }
+  }
+
+  work(:bytes(io.read(path))) catch Changed(_) { panic("bytes in memory can't change") }
+}
+
+// A file in /proc has a size of 0 whatever it holds. One that can't be looked at is left for a read
+// to report.
+pub fn is_plain_file(path: Path) -> Bool {
+  (io.stat(path) catch _ { none }) is some(stat) and stat.kind is :file and stat.size > 0
+}
+
+fn from_disk<R: Owned, E>(
+  take file: io.File,
+  work: fn(Source) -> R fails E | Changed | io.Error,
+) -> R? {
+  before = file.stat()
+  source: Source = :file(file, before.size)
+  result = work(source)
+  if source is :file(open, _) and open.stat() != before { fail Changed {} }
+  result
+}
+
+pub fn Source.size(self) -> Size {
+  match self {
+    :file(_, size) => size
+    :bytes(bytes) => bytes.size
+  }
+}
+
+// Fills `into` with the bytes from `at` on.
+pub fn Source.read(self, at: Size, edit into: [u8]) {
+  require at + into.size <= @size()
+
+  match self {
+    :file(file, _) => if file.read_at(at, edit into) < into.size { fail Changed {} }
+    :bytes(bytes) => into.copy_from(bytes[at..at + into.size])
+  }
+}
+
+pub fn Source.part(self, at: Size, size: Size) -> List<u8> {
+  var bytes = List.filled(size, u8(0))
+  @read(at, edit bytes)
+  bytes
+}

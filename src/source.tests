@@ -1,0 +1,24 @@
+import system { FakeDisk }
+
+with Fs, Disk, FileInfo, FileControl = FakeDisk.new()
+
+test "a file is read in pieces, or from memory" {
+  io.save("input", "abcdef")
+  prefer_memory = each(false, true)
+  (part, is_in_memory) =
+    using("input", prefer_memory, input => (input.part(2, 3), input is :bytes(_)))
+  expect part == "cde".bytes and is_in_memory == prefer_memory
+}
+
+test "if a file is cut short or grows as it's read, the work is done again on what it holds now" {
+  io.save("input", "abcdef")
+  size = each(4, 8)
+  var tries = 0
+  whole = using("input", false, input => {
+    tries += 1
+    if tries == 1 { io.open_to_write("input").resize(size) }
+    input.part(0, input.size())
+  })
+
+  expect tries == 2 and whole == io.read("input")
+}
