@@ -3,7 +3,7 @@ import cores
 import io
 import parallel
 import ./blocks { Block }
-import ./index { Damage, Index }
+import ./index { Damage, Index, Location }
 import ./layout { Layout }
 import ./source { Changed, Source }
 
@@ -130,21 +130,38 @@ pub fn read_index(file: io.File) -> Index {
   index.decode(read_part(file, 0, index.size_from_header(header, image_size)), image_size)
 }
 
-pub fn read_page(file: io.File, contents: Index, page: Size) -> List<u8> {
-  require page < contents.layout.places.size
+pub data NoSuchPage { page_count: Size }
 
+// Checks an image's index, and returns where it puts a page.
+pub fn locate(file: io.File, page: Size) -> Location {
+  image_size = file.size()
+  header = read_part(file, 0, min(index.header_size, image_size))
+  found = index.look_up(header, image_size, page, (at, edit into) => {
+    if file.read_at(at, edit into) < into.size { fail Damage.wrong_size }
+  })
+
+  if found is some(location) { return location }
+
+  // The slow way says what's wrong.
+  contents = read_index(file)
+  page_count = contents.layout.places.size
+  if page >= page_count { fail NoSuchPage { page_count } }
+  contents.locate(page)
+}
+
+pub fn read_page(file: io.File, location: Location) -> List<u8> {
   // It reads one group from the file, and unpacks only that one.
   claim read_part.calls.size <= 1 and blocks.unpack.calls.size <= 1
   claim before read_part(_, at, size) {
-    at == contents.offsets[contents.layout.places[page].group]
-      and size == contents.entries[contents.layout.places[page].group].packed_size
+    at == location.offset and size == location.entry.packed_size
   }
 
   claim never uses files except [read_part]
 
-  group = contents.layout.places[page].group
-  packed = read_part(file, contents.offsets[group], contents.entries[group].packed_size)
-  copy contents.layout.page_in(unpack_group(contents, group, packed), page)
+  packed = read_part(file, location.offset, location.entry.packed_size)
+  unpacked = blocks.unpack(location.entry, packed, location.group_size)
+    else fail Damage.bad_group(location.group)
+  copy unpacked.chunk_up_to(location.slot, location.page_size)
 }
 
 fn read_part(file: io.File, at: Size, size: Size) -> List<u8> {

@@ -10,11 +10,13 @@
 //   each group's packed bytes, in the same order
 //
 // An entry has a fixed size so that a change of coder never changes the size of the index.
+part index_lookup
+
 import crc
 import cursor { Cursor }
 import leb128
 import ./blocks { Coder, Entry }
-import ./layout { Layout, PageSize, Paging }
+import ./layout { GroupPages, Layout, PageSize, Paging, Place }
 
 const magic = "COLDPAK\u{1}"
 const entry_size = 9

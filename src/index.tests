@@ -1,3 +1,5 @@
+import random
+
 // Two groups of a program with 14 bytes, in pages of 3.
 const body: List<u8> = [14, 3, 2]
   + [2, 1, 2]
@@ -49,4 +51,93 @@ test "huge numbers are refused before memory is set aside for them" {
   leb128.put(edit huge, each(u64(1) << 40, u64(1) << 56, u64.max_value()))
   bytes = with_header(concat([body[..at], huge, body[at + 1..]]))
   expect decode(bytes, bytes.size + 4 + 7) fails :bad_index
+}
+
+// Expects `look_up` to accept just what `decode` does, and to give the same answers.
+fn expect_same_lookups(bytes: [u8], size: Size, pages: [Size]) {
+  plain = decode(bytes, size) catch _ { none }
+  for page in pages {
+    fast = look_up(
+      bytes[..header_size],
+      size,
+      page,
+      (at, edit into) => into.copy_from(bytes[at..at + into.size]),
+    )
+    expect fast
+      == if plain is some(index) and page < index.layout.places.size {
+        index.locate(page)
+      } else {
+        none
+      }
+  }
+}
+
+test "looking up a page agrees with decoding, if any byte is changed, padded or left out" {
+  at = each(0..body.size)
+  forgeries: List<List<u8>> = [
+    [],
+    [0],
+    [1],
+    [2],
+    [3],
+    [4],
+    [5],
+    [6],
+    [15],
+    [128],
+    [body[at], 0],
+    [body[at] | 128, 0],
+  ]
+  for forged in forgeries {
+    bytes = with_header(concat([body[..at], forged, body[at + 1..]]))
+    for size in image_size - 8..image_size + 9 {
+      if size >= bytes.size { expect_same_lookups(bytes, size, [0, 1, 2, 3, 4, 5]) }
+    }
+  }
+
+  var damaged = with_header(body)
+  damaged[header_size + at] ^= 1
+  expect_same_lookups(damaged, image_size, [0, 4])
+}
+
+// Deals a share of the pages into groups at random, and leaves the rest in order.
+fn scattered(page_count: Size, share: F64, group_pages: GroupPages, seed: u64) -> Index {
+  var rng = random.new(seed), dealt = List<Size>(), rest = List<Size>()
+  for page in 0..page_count {
+    if rng.chance(share) { dealt.push(page) } else { rest.push(page) }
+  }
+
+  rng.shuffle(edit dealt)
+  groups = (dealt + rest).chunks(group_pages).map(pages => pages.sorted())
+  paging = Paging { program_size: max(7 * page_count - 3, 0), page_size: 7 }
+  planned = Layout.of(paging, groups) else panic("each page is in one group")
+  Index.new(planned, groups.map(pages => Entry {
+    coder: :tight,
+    packed_size: u32(7 * pages.size - 3),
+    checksum: 5,
+  }))
+}
+
+test "looking up a page agrees with decoding, for any layout and any forgery" (
+  page_count: u8,
+  share: u8,
+  group_pages: u8,
+  position: u16,
+  forged: u8?,
+) {
+  index = scattered(Int(page_count), F64(share) / 255.0, 1 + group_pages % 40, u64(position))
+  var forgery = copy encode(index.layout, index.entries)[header_size..]
+  if forged is some(byte) { forgery[Int(position) % forgery.size] = byte }
+  expect_same_lookups(
+    with_header(forgery),
+    index.image_size(),
+    List.filled_by(Int(page_count) + 1, page => page),
+  )
+}
+
+test "an index that's larger than the window, with varints of three bytes" {
+  index = scattered(40_000, 0.3, each(2, 512), 1)
+  expect_same_lookups(encode(index.layout, index.entries), index.image_size(), [
+    0, 1, 20_001, 39_999, 40_000,
+  ])
 }

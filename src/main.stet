@@ -83,11 +83,11 @@ fn pack(program_path: Path, trace_files: [cli.File], options: Pack, machine: Mac
 fn read_page(path: Path, page: Size, out: Path?) {
   refuse_to_overwrite(path, out)
   file = io.open(path)
-  contents = image.read_index(file)
-  page_count = contents.layout.places.size
-  if page >= page_count { fail Refusal { message: no_such_page(page, page_count) } }
+  location = image.locate(file, page) catch image.NoSuchPage(e) {
+    fail Refusal { message: no_such_page(page, e.page_count) }
+  }
 
-  bytes = image.read_page(file, contents, page)
+  bytes = image.read_page(file, location)
   io.save_or_print(out, add => add(bytes))
 }
 
