@@ -1,7 +1,6 @@
 // Puts an image together, and reads it back.
 import cores
 import io
-import parallel
 import ./blocks { Block }
 import ./index { Damage, Index, Location }
 import ./layout { Layout }
@@ -102,23 +101,7 @@ fn holds_group(contents: Index, group: Size, packed: [u8], program: Source) -> B
   })
 }
 
-// A whole image, with each of its groups unpacked.
-pub type Unpacked { pub readonly layout: Layout, groups: List<List<u8>> }
-
-pub fn unpack(image: [u8]) -> Unpacked fails Damage {
-  contents = index.decode(image, image.size)
-  groups = parallel.filled_by(contents.entries.size, group => {
-    unpack_group(contents, group, image[contents.offsets[group]..contents.offsets[group + 1]])
-  })
-
-  Unpacked { layout: contents.layout, groups }
-}
-
-pub fn Unpacked.page(self, page: Size) -> [u8] {
-  @layout.page_in(@groups[@layout.places[page].group], page)
-}
-
-fn unpack_group(contents: Index, group: Size, packed: [u8]) -> List<u8> fails Damage {
+pub fn unpack_group(contents: Index, group: Size, packed: [u8]) -> List<u8> fails Damage {
   blocks.unpack(contents.entries[group], packed, contents.layout.group_size(group))
     else fail :bad_group(group)
 }

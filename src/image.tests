@@ -2,6 +2,7 @@ import codec
 import ./blocks { Coder }
 import ./layout { Paging }
 import ./samples
+import ./unpacking
 
 fn in_memory(bytes: [u8]) -> Source { :bytes(copy bytes) }
 
@@ -43,7 +44,7 @@ test "a flipped bit in any byte of an image is noticed" {
   for at in 0..image.size {
     var damaged = copy image
     damaged[at] ^= u8(1) << (at % 8)
-    expect unpack(damaged) fails _
+    expect unpacking.to_memory(:bytes(damaged)) fails _
   }
 }
 
@@ -58,6 +59,6 @@ test "an image from the first version still reads" {
   image = codec.from_hex(hex.replace("\n", "")) else panic("that's hexadecimal")
   song = List.filled_by(10, i => "{10 - i} green bottles hanging on the wall. ").join("")
   expect index.decode(image, image.size).entries.map(entry => entry.coder) == [:quick, :tight]
-  unpacked = unpack(image)
+  unpacked = unpacking.to_memory(:bytes(image))
   expect concat([unpacked.page(0), unpacked.page(1), unpacked.page(2)]) == song.bytes
 }

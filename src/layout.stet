@@ -91,8 +91,8 @@ pub fn Layout.group_size(self, group: Size) -> Size {
 
 // Cuts a list of groups into batches, each of which is a job for one core. A large batch keeps the
 // tight coder's lanes full, but there have to be enough of them to keep every core busy.
-pub fn Layout.batches(self, groups: [Size]) -> List<List<Size>> {
-  batch_size = (groups.sum(group => @group_size(group)) / 32).clamp(64 << 10, 4 << 20)
+pub fn Layout.batches(self, groups: [Size], max_size: Size = 4 << 20) -> List<List<Size>> {
+  batch_size = (groups.sum(group => @group_size(group)) / 32).clamp(64 << 10, max_size)
   var batches = List<List<Size>>(), room = 0
   for group in groups {
     if room <= 0 {

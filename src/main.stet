@@ -10,6 +10,7 @@ import ./report
 import ./source
 import ./startup { Machine }
 import ./traces { Trace }
+import ./unpacking
 
 // Packs a program's pages so that it starts quickly.
 type Command =
@@ -93,7 +94,17 @@ fn read_page(path: Path, page: Size, out: Path?) {
 
 fn unpack(path: Path, out: Path?) {
   refuse_to_overwrite(path, out)
-  unpacked = image.unpack(io.read(path))
+
+  // What can't be taken back if a group is damaged isn't written until every group has unpacked.
+  in_memory = source.using(path, false, packed => {
+    if out is some(file) and unpacking.to_file(packed, file) {
+      none
+    } else {
+      some(unpacking.to_memory(packed))
+    }
+  })
+
+  unpacked = in_memory else return
   io.save_or_print(out, add => {
     for page in 0..unpacked.layout.places.size { add(unpacked.page(page)) }
   })

@@ -132,7 +132,8 @@ test "every page reads back after it's regrouped, including those that no trace 
     write_file("a", "10\n3\n7\n")
     write_file("b", "10\n0\n")
     expect run_command("{pack_command} a b").exit_code == 0
-    expect image.unpack(contents("image")).layout.groups == [[0, 3, 7, 10], [1, 2, 4, 5], [6, 8, 9]]
+    expect unpacking.to_memory(:bytes(contents("image"))).layout.groups
+      == [[0, 3, 7, 10], [1, 2, 4, 5], [6, 8, 9]]
     expect_every_page(program, 256)
     expect run_command("pack program a b -o b") == refused("the output would overwrite an input")
   })
@@ -194,5 +195,29 @@ test "the report says so if only the grouped pages fit in the budget" with scena
     write_file("program", samples.noise(1024) + samples.noise(256))
     write_file("a", "0\n4\n")
     expect run_command("{pack_command} a").stdout.ends_with("doesn't fit in the budget at all.\n")
+  })
+}
+
+test "unpacking a damaged image names its first damaged group, and leaves the old file"
+    with scenarios {
+  with_tool(() => {
+    // Group 0 has the last page, so it's the last to be unpacked into a file.
+    write_file("a", "10\n")
+    expect run_command("{pack_command} a").exit_code == 0
+    var damaged = contents("image")
+    for offset in index.decode(damaged, damaged.size).offsets[..3] { damaged[offset + 4] ^= 1 }
+    write_file("image", damaged)
+    write_file("whole", "old")
+    expect run_command("unpack image -o whole") == refused("group 0 of the image is damaged")
+    expect run_command("unpack image -o /dev/stdout") == refused("group 0 of the image is damaged")
+    expect contents("whole") == "old".bytes
+  })
+}
+
+test "whatever fails, an unpacked file is the old one or the new one" with scenarios {
+  with_tool(() => {
+    expect run_command(pack_command).exit_code == 0
+    write_file("whole", "old")
+    check_all_or_nothing("unpack image -o whole")
   })
 }

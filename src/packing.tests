@@ -1,5 +1,6 @@
 import ./blocks { Coder }
 import ./samples { Piece }
+import ./unpacking
 
 // Four pages, in a group each. Every run uses page 2, and none uses page 3. Page 1 is needed sooner
 // than page 0, so the groups are in the order 2, 1, 0, 3.
@@ -72,7 +73,7 @@ test "any program reads back, within its budget" (
   packed = job.pack(:percent(100 + u32(spare) / 16))
   expect packed.image.size() <= packed.limit
 
-  unpacked = image.unpack(packed.image.bytes())
+  unpacked = unpacking.to_memory(:bytes(packed.image.bytes()))
   expect List.filled_by(page_count, page => copy unpacked.page(page)).flatten() == program
 }
 

@@ -34,9 +34,17 @@ fn from_disk<R: Owned, E>(
 ) -> R? {
   before = file.stat()
   source: Source = :file(file, before.size)
-  result = work(source)
-  if source is :file(open, _) and open.stat() != before { fail Changed {} }
+  result = work(source) catch e {
+    source.expect_unchanged(before)
+    fail e
+  }
+
+  source.expect_unchanged(before)
   result
+}
+
+fn Source.expect_unchanged(self, before: io.Stat) {
+  if self is :file(file, _) and file.stat() != before { fail Changed {} }
 }
 
 pub fn Source.size(self) -> Size {

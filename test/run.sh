@@ -15,3 +15,16 @@ done
 # The report would land in the middle of such an image.
 if "$PROGRAM" pack program -o /dev/stdout > mixed 2> message; then exit 1; fi
 grep -q "can't go to standard output" message
+
+# Pipes and devices can't be read or written a piece at a time in any order.
+cat program | "$PROGRAM" pack /dev/stdin -o piped > /dev/null
+cmp image piped
+cat image | "$PROGRAM" unpack /dev/stdin -o whole
+cmp whole program
+"$PROGRAM" pack program -o /dev/null > /dev/null
+"$PROGRAM" unpack image -o /dev/null
+"$PROGRAM" unpack image -o /dev/stdout | cmp - program
+mkfifo pipe
+"$PROGRAM" unpack image -o pipe &
+cmp pipe program
+wait $!
