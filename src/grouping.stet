@@ -15,6 +15,7 @@ const search_window = 1024
 // How the runs use a page or a group.
 data Usage {
   runs: List<u64>,  // A bit for each run.
+  digest: u64,      // The words of `runs`, joined by OR. Groups with no bit in common share no run.
   run_count: Size,
   first_use: Size,  // The fewest other pages that any run uses before it.
 }
@@ -22,6 +23,7 @@ data Usage {
 fn Usage.add(edit self, other: Usage) {
   @run_count += other.run_count - @shared_runs(other)
   for i, word in other.runs { @runs[i] |= word }
+  @digest |= other.digest
   @first_use = min(@first_use, other.first_use)
 }
 
@@ -39,6 +41,7 @@ fn page_usage(page_count: Size, runs: [Trace]) -> List<Usage?> {
       if usage[page] is none {
         usage[page] = Usage {
           runs: List.filled(runs.size.ceil_div(64), u64(0)),
+          digest: 0,
           run_count: 0,
           first_use: position,
         }
@@ -46,6 +49,7 @@ fn page_usage(page_count: Size, runs: [Trace]) -> List<Usage?> {
 
       edit used = usage[page] else panic("it was just set")
       used.runs[run / 64] |= u64(1) << (run % 64)
+      used.digest |= u64(1) << (run % 64)
       used.run_count += 1
       used.first_use = min(used.first_use, position)
     }
@@ -125,6 +129,7 @@ fn best_partner(group: Group, waiting: [Group], group_pages: GroupPages, seek_pa
   var best: Size? = none, best_saving = 0.0
   for at in reverse max(waiting.size - search_window, 0)..waiting.size {
     other = waiting[at]
+    if group.usage.digest & other.usage.digest == 0 { continue }
     if group.pages.size + other.pages.size > group_pages { continue }
 
     // A run that uses both saves a seek, and a run that uses one loads the other's pages for
@@ -142,14 +147,21 @@ fn best_partner(group: Group, waiting: [Group], group_pages: GroupPages, seek_pa
 // Returns the groups that some run uses, from the one that the most runs use. Among equals, the one
 // that's needed first comes first.
 pub fn busiest_first(layout: Layout, runs: [Trace]) -> List<Size> {
-  usage = page_usage(layout.places.size, runs)
-  var ranked = List<(Int, Size, Size)>()
-  for group, pages in layout.groups {
-    var used = pages.filter_map(page => usage[page])
-    var total = used.pop() else continue
-    for other in used { total.add(other) }
-    ranked.push((-total.run_count, total.first_use, group))
+  var tallies = List.filled(layout.groups.size, Tally {})
+  for run, trace in runs {
+    for position, page in trace {
+      edit tally = tallies[layout.places[page].group]
+      tally = Tally {
+        run_count: tally.run_count + Int(tally.last_run != run),
+        last_run: run,
+        first_use: min(tally.first_use, position),
+      }
+    }
   }
 
-  ranked.sorted().map(rank => rank.2)
+  layout.all_groups()
+    .filter(group => tallies[group].run_count > 0)
+    .sorted_by(group => (-tallies[group].run_count, tallies[group].first_use))
 }
+
+type Tally { run_count: Int = 0, last_run: Int = -1, first_use: Int = Int.max_value() }

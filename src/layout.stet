@@ -12,7 +12,7 @@ pub data Paging { program_size: Size, page_size: PageSize }
 pub fn Paging.page_count(self) -> Size { @program_size.ceil_div(@page_size) }
 
 pub fn Paging.size_of(self, page: Size) -> Size {
-  require page < @page_count()
+  require page * @page_size < @program_size
 
   min(@page_size, @program_size - page * @page_size)
 }
@@ -86,7 +86,8 @@ pub fn Layout.in_order(paging: Paging, group_pages: GroupPages) -> Layout {
 
 // Returns how many bytes a group has when it's unpacked.
 pub fn Layout.group_size(self, group: Size) -> Size {
-  @groups[group].sum(page => @paging.size_of(page))
+  pages = @groups[group]
+  (pages.size - 1) * @paging.page_size + @paging.size_of(pages[pages.size - 1])
 }
 
 // Cuts a list of groups into batches, each of which is a job for one core. A large batch keeps the

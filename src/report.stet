@@ -1,4 +1,5 @@
 // Lays out simulated costs as tables.
+import parallel
 import unicode
 import ./blocks { Coder }
 import ./index { Index }
@@ -23,10 +24,14 @@ pub fn summary(job: Job, packed: Packed) -> Text {
 }
 
 fn sizes_text(job: Job, packed: Packed) -> Text {
-  var used = Set<Size>()
-  for run in job.runs { used.extend(run) }
-  pages = counted(packed.stages.final.layout.places.size, "page")
-  usage = "{used.size.with_commas()} used by {counted(job.runs.size, "run")}"
+  page_count = packed.stages.final.layout.places.size
+  var is_used = List.filled(page_count, false)
+  for run in job.runs {
+    for page in run { is_used[page] = true }
+  }
+
+  pages = counted(page_count, "page")
+  usage = "{is_used.count(it => it).with_commas()} used by {counted(job.runs.size, "run")}"
 
   entries = packed.stages.final.entries
   coders = Coder.all
@@ -65,7 +70,8 @@ fn comparison(job: Job, grouped: Stages, baseline: Stages) -> Text {
 
 // Adds a row with the mean cost of starting from an image, and returns each run's cost.
 fn add_row(edit rows: List<List<Text>>, name: Str, contents: Index, job: Job) -> List<Cost> {
-  costs = job.runs.map(run => startup.simulate(contents, run, job.machine))
+  (runs, machine) = (job.runs, job.machine)
+  costs = parallel.map(runs, run => startup.simulate(contents, run, machine))
   rows.push([copy name, contents.image_size().with_commas()] + mean_cells(costs))
   costs
 }
