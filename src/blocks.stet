@@ -1,6 +1,6 @@
 // A group's bytes as an image stores them.
 import crc
-import ./buckets
+import ./buckets { Buckets }
 import ./quick
 import ./search
 import ./tight
@@ -12,64 +12,71 @@ pub type Coder = stored | quick | tight
 // catch a faulty decoder too.
 pub data Entry { coder: Coder, packed_size: u32, checksum: u32 }
 
-// `packed` is empty once it's been forgotten.
+// `packed` is empty if the block is only wanted for its size.
 pub type Block { pub readonly entry: Entry, pub readonly packed: List<u8> }
   claim @packed.size <= @entry.packed_size
 
-// Frees the bytes of a block that's only wanted for its size.
-pub fn Block.forget_bytes(edit self) { @packed = [] }
+// What blocks are made for. The report's baseline is never saved, so it needn't keep its bytes.
+pub type Purpose = image | sizes
 
 // A group's tight block, and a size that its quick one can't be less than.
 pub data Tight { block: Block, quick_floor: Size }
 
-// Packs each group's bytes with the tight coder. Many at once are faster than one at a time.
-pub fn pack_tight(groups: [[u8]]) -> List<Tight> {
-  var scratch = buckets.new(), floors = List<Size>()
-  var packed = tight.encode_all(groups, i => search.run(groups[i], edit scratch.value, prepared => {
-    floors.push(quick.size_floor(prepared))
-    tight.parse(prepared)
-  }))
+// Packs `count` groups with the tight coder. Many at once are faster than one at a time.
+pub fn pack_tight<E>(
+  count: Size,
+  purpose: Purpose,
+  bytes_of: fn(Size) -> List<u8> fails E,
+) -> List<Tight> {
+  claim if succeeds { result.size == count }
 
-  List.filled_by(groups.size, i => Tight {
-    block: block_of(groups[i], :tight, replace(edit packed[i], [])),
+  var scratch = buckets.new(), floors = List<Size>()
+  var done: List<Block?> = List.filled(count, none)
+  tight.encode_all(
+    count,
+    i => {
+      block = bytes_of(i)
+      steps = search.run(block, edit scratch.value, prepared => {
+        floors.push(quick.size_floor(prepared))
+        tight.parse(prepared)
+      })
+
+      tight.Parsed { block, steps }
+    },
+    (i, bytes, packed) => { done[i] = block_of(bytes, :tight, packed, purpose) },
+  )
+
+  List.filled_by(count, i => Tight {
+    block: done[i].take() else panic("every block is finished"),
     quick_floor: floors[i],
   })
 }
 
 pub type Offer = packed(Block) | too_large(floor: Size)
 
-// Packs each group's bytes with the quick coder. It may give up on one that's over its `max_size`.
-pub fn pack_quick(groups: [[u8]], max_size: fn(Size) -> Int) -> List<Offer> {
-  var scratch = buckets.new(), offers = List<Offer>()
-  for i, bytes in groups {
-    steps = search.run(
-      bytes,
-      edit scratch.value,
-      prepared => quick.parse(prepared, max_size(i)),
-    ) catch e {
-      offers.push(:too_large(e.floor))
-      continue
-    }
-
-    offers.push(:packed(block_of(bytes, :quick, quick.encode(bytes, steps))))
+// Packs a group with the quick coder. It may give up, if that would take more than `max_size`
+// bytes.
+pub fn pack_quick(bytes: [u8], max_size: Int, purpose: Purpose, edit scratch: Buckets) -> Offer {
+  steps = search.run(bytes, edit scratch, prepared => quick.parse(prepared, max_size)) catch e {
+    return :too_large(e.floor)
   }
 
-  offers
+  :packed(block_of(bytes, :quick, quick.encode(bytes, steps), purpose))
 }
 
 // Bytes are stored as they are if their coder didn't make them smaller.
-pub fn block_of(bytes: [u8], coder: Coder, take packed: List<u8>) -> Block {
+pub fn block_of(bytes: [u8], coder: Coder, packed: [u8], purpose: Purpose) -> Block {
   claim result.entry.packed_size <= bytes.size
 
   has_shrunk = packed.size < bytes.size
-  kept = if has_shrunk { packed } else { copy bytes }
+  kept = if has_shrunk { packed } else { bytes }
   entry = Entry {
     coder: if has_shrunk { coder } else { :stored },
     packed_size: u32(kept.size),
     checksum: crc.crc32c(0, bytes),
   }
 
-  Block { entry, packed: kept }
+  Block { entry, packed: if purpose is :image { copy kept } else { [] } }
 }
 
 // Returns the `size` bytes that were packed, or none if the block is damaged.

@@ -51,7 +51,7 @@ pub fn Image.size(self) -> Size { @head.size + @blocks.sum(block => block.packed
 
 pub fn Image.bytes(self) -> List<u8> { @head + @blocks.flat_map(block => copy block.packed) }
 
-pub fn Image.save(self, path: Path) {
+pub fn Image.save(take self, path: Path) {
   // A device has to be given all of its bytes at once.
   io.save_with(path, add => {
     add(@head)

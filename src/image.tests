@@ -34,7 +34,7 @@ test "the check before an image is written notices a wrong program" {
 test "the check before an image is written notices a block without its bytes" {
   program = samples.code(900)
   var image = three_groups(program)
-  image.blocks[each(0..3)].forget_bytes()
+  image.blocks[0] = blocks.block_of(program[200..400] + program[800..], :stored, program, :sizes)
   expect not holds_program(image, in_memory(program))
 }
 

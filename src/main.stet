@@ -47,9 +47,10 @@ fn pack(program_path: Path, trace_files: [cli.File], options: Pack, machine: Mac
     if options.budget is :bytes(size) { saved.size() <= size }
   }
 
-  refuse_to_overwrite(program_path, options.out.path())
-  for file in trace_files { refuse_to_overwrite(file.path(), options.out.path()) }
-  if io.is_same_file(options.out.path(), "/dev/stdout") {
+  out = options.out.path()
+  refuse_to_overwrite(program_path, out)
+  for file in trace_files { refuse_to_overwrite(file.path(), out) }
+  if io.is_same_file(out, "/dev/stdout") {
     fail Refusal { message: "the image can't go to standard output, since the report does" }
   }
 
@@ -57,7 +58,7 @@ fn pack(program_path: Path, trace_files: [cli.File], options: Pack, machine: Mac
   // changes, the work starts again, which a trace from a pipe wouldn't allow.
   prefer_memory =
     options.page_size < 1024 or not trace_files.all(file => source.is_plain_file(file.path()))
-  (packed, summary) = source.using(program_path, prefer_memory, program => {
+  summary = source.using(program_path, prefer_memory, program => {
     paging = Paging { program_size: program.size(), page_size: options.page_size }
     runs = trace_files.map(file => read_trace(file, paging.page_count()))
     job = packing.Job {
@@ -69,15 +70,17 @@ fn pack(program_path: Path, trace_files: [cli.File], options: Pack, machine: Mac
     }
 
     packed = job.pack(options.budget)
-    summary = report.summary(job, packed)
-    (packed, summary)
+    program.expect_unchanged()
+
+    // The image is freed before the report packs the program again.
+    (take packed.image).save(out)
+    report.summary(job, packed.stages, packed.limit)
   }) catch packing.OverBudget(e) {
     fail Refusal {
       message: "the budget is {e.limit.with_commas()} bytes, but the image needs {e.needed.with_commas()} with no quick groups",
     }
   }
 
-  packed.image.save(options.out.path())
   io.write_stdout(summary)
 }
 

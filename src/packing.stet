@@ -1,6 +1,7 @@
 // Packs a program: groups its pages, and gives the quick coder to as many busy groups as fit.
 import cores
-import ./blocks { Block, Offer }
+import ./blocks { Block, Offer, Purpose }
+import ./buckets
 import ./budget { Budget }
 import ./grouping
 import ./image { Draft, Image }
@@ -52,18 +53,10 @@ fn Job.paging(self) -> Paging {
   Paging { program_size: @program.size(), page_size: @page_size }
 }
 
-// What a draft is made for. The baseline is never saved, so it needn't keep its bytes.
-type Purpose = image | sizes
-
 // Packs every group with the tight coder. It also returns a floor for each group's quick size.
 fn Job.tight_draft(self, take layout: Layout, purpose: Purpose) -> (Draft, List<Size>) {
-  results = @map_groups(layout, layout.all_groups(), (_, groups) => {
-    var packed = blocks.pack_tight(groups)
-    for edit tight in packed {
-      if purpose is :sizes { tight.block.forget_bytes() }
-    }
-
-    packed
+  results = map_batches(layout, layout.all_groups(), batch => {
+    blocks.pack_tight(batch.size, purpose, i => layout.gather(batch[i], @program))
   })
 
   floors = results.map(tight => tight.quick_floor)
@@ -72,18 +65,13 @@ fn Job.tight_draft(self, take layout: Layout, purpose: Purpose) -> (Draft, List<
   (Draft.new(layout, packed), floors)
 }
 
-// Passes batches of the groups to `work` on all cores, with their bytes, and joins the results.
-fn Job.map_groups<R: Owned + Copy>(
-  self,
+// Passes batches of the groups to `work` on all cores, and joins the results.
+fn map_batches<R: Owned + Copy, E: Copy>(
   layout: Layout,
   groups: [Size],
-  work: concurrent fn([Size], [[u8]]) -> List<R>,
+  work: concurrent fn([Size]) -> List<R> fails E,
 ) -> List<R> {
-  batches = cores.map(layout.batches(groups), batch => {
-    gathered = batch.map(group => layout.gather(group, @program))
-    work(batch, gathered.map(bytes => bytes[..]))
-  })
-
+  batches = cores.map(layout.batches(groups), batch => work(batch))
   var results = List<R>()
   for batch in take batches { results.append(batch) }
   results
@@ -153,12 +141,11 @@ fn next_wave(
 }
 
 fn Job.quick_offers(self, draft: Draft, limit: Int, wave: [Size], purpose: Purpose) -> List<Offer> {
-  @map_groups(draft.layout, wave, (batch, groups) => {
-    var offers = blocks.pack_quick(groups, i => draft.room_for(batch[i], limit))
-    for edit offer in offers {
-      if purpose is :sizes and edit offer is :packed(block) { block.forget_bytes() }
-    }
-
-    offers
+  map_batches(draft.layout, wave, batch => {
+    var scratch = buckets.new()
+    batch.map(group => {
+      bytes = draft.layout.gather(group, @program)
+      blocks.pack_quick(bytes, draft.room_for(group, limit), purpose, edit scratch.value)
+    })
   })
 }

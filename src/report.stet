@@ -3,28 +3,28 @@ import parallel
 import unicode
 import ./blocks { Coder }
 import ./index { Index }
-import ./packing { Job, Packed, Stages }
+import ./packing { Job, Stages }
 import ./startup { Cost, Machine }
 import ./traces { Trace }
 
 const cost_headings: List<Text> = ["groups", "seeks", "KiB read", "KiB unpacked", "ms"]
 
 // Describes a new image, and compares it with one that has the pages in their original order.
-pub fn summary(job: Job, packed: Packed) -> Text {
-  sizes = sizes_text(job, packed)
+pub fn summary(job: Job, grouped: Stages, limit: Int) -> Text {
+  sizes = sizes_text(job, grouped, limit)
   if job.runs.is_empty() { return sizes }
 
-  baseline = job.baseline(packed.limit)
-  var text = "{sizes}\n{comparison(job, packed.stages, baseline)}"
-  if baseline.final.image_size() > packed.limit {
+  baseline = job.baseline(limit)
+  var text = "{sizes}\n{comparison(job, grouped, baseline)}"
+  if baseline.final.image_size() > limit {
     text.add("The original order doesn't fit in the budget at all.\n")
   }
 
   text
 }
 
-fn sizes_text(job: Job, packed: Packed) -> Text {
-  page_count = packed.stages.final.layout.places.size
+fn sizes_text(job: Job, grouped: Stages, limit: Int) -> Text {
+  page_count = grouped.final.layout.places.size
   var is_used = List.filled(page_count, false)
   for run in job.runs {
     for page in run { is_used[page] = true }
@@ -33,15 +33,15 @@ fn sizes_text(job: Job, packed: Packed) -> Text {
   pages = counted(page_count, "page")
   usage = "{is_used.count(it => it).with_commas()} used by {counted(job.runs.size, "run")}"
 
-  entries = packed.stages.final.entries
+  entries = grouped.final.entries
   coders = Coder.all
     .map(coder => "{entries.count(entry => entry.coder == coder).with_commas()} {coder.name}")
     .join(", ")
 
   """
     program  {counted(job.program.size(), "byte")} in {pages}, with {usage}
-    image    {counted(packed.image.size(), "byte")} in {counted(entries.size, "group")}: {coders}
-    budget   {counted(packed.limit, "byte")}
+    image    {counted(grouped.final.image_size(), "byte")} in {counted(entries.size, "group")}: {coders}
+    budget   {counted(limit, "byte")}
 
     """
 }

@@ -1,6 +1,7 @@
 // Blocks of bytes for the other tests.
 import random
 import ./blocks { Block, Coder }
+import ./buckets
 
 // Random bytes seldom repeat, so a generated block is made of pieces that do.
 pub type Piece = noise(count: u8) | run(byte: u8, count: u8) | repeat(back: u8, count: u8)
@@ -39,12 +40,13 @@ pub fn code(size: Size) -> List<u8> {
 }
 
 pub fn pack(bytes: [u8], coder: Coder) -> Block {
+  var scratch = buckets.new()
   match coder {
-    :stored => blocks.block_of(bytes, :stored, copy bytes)
-    :tight => blocks.pack_tight([bytes])[0].block
+    :stored => blocks.block_of(bytes, :stored, bytes, :image)
+    :tight => blocks.pack_tight(1, :image, _ => copy bytes)[0].block
     :quick => {
-      :packed(block) =
-        blocks.pack_quick([bytes], _ => bytes.size)[0] else panic("no floor is above the size")
+      :packed(block) = blocks.pack_quick(bytes, bytes.size, :image, edit scratch.value)
+        else panic("no floor is above the size")
       block
     }
   }

@@ -1,7 +1,7 @@
 // The bytes of an input, which several cores can read a piece at a time.
 import io
 
-pub type Source = file(file: io.File, size: Size) | bytes(List<u8>)
+pub type Source = file(file: io.File, opened: io.Stat) | bytes(List<u8>)
 
 // The file isn't what it was when it was opened.
 pub data Changed {}
@@ -32,24 +32,24 @@ fn from_disk<R: Owned, E>(
   take file: io.File,
   work: fn(Source) -> R fails E | Changed | io.Error,
 ) -> R? {
-  before = file.stat()
-  source: Source = :file(file, before.size)
+  opened = file.stat()
+  source: Source = :file(file, opened)
   result = work(source) catch e {
-    source.expect_unchanged(before)
+    source.expect_unchanged()
     fail e
   }
 
-  source.expect_unchanged(before)
+  source.expect_unchanged()
   result
 }
 
-fn Source.expect_unchanged(self, before: io.Stat) {
-  if self is :file(file, _) and file.stat() != before { fail Changed {} }
+pub fn Source.expect_unchanged(self) {
+  if self is :file(file, opened) and file.stat() != opened { fail Changed {} }
 }
 
 pub fn Source.size(self) -> Size {
   match self {
-    :file(_, size) => size
+    :file(_, opened) => opened.size
     :bytes(bytes) => bytes.size
   }
 }

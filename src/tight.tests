@@ -1,9 +1,21 @@
 import /test/plain/coders as plain
 import ./samples { Piece }
 
+fn all_encoded(blocks: [[u8]], steps_of: fn([u8]) -> List<Step>) -> List<List<u8>> {
+  var all = List.filled(blocks.size, List<u8>())
+  encode_all(
+    blocks.size,
+    i => Parsed { block: copy blocks[i], steps: steps_of(blocks[i]) },
+    (i, _, packed) => { all[i] = copy packed },
+  )
+  all
+}
+
+fn parse_by_chains(block: [u8]) -> List<Step> { parse(:large(Finder.new(block))) }
+
 fn encoded(block: [u8]) -> List<u8> {
   var scratch = buckets.new()
-  encode_all([block], _ => search.run(block, edit scratch.value, parse))[0]
+  all_encoded([block], _ => search.run(block, edit scratch.value, parse))[0]
 }
 
 fn decoded(packed: [u8], size: Size) -> List<u8>? {
@@ -62,12 +74,12 @@ test "damaged bytes never decode to the same block" (position: u16, byte: u8?) {
 test "it gives the plain encoder's bytes" (pieces: List<Piece>) {
   block = samples.block_of(pieces)
   expect encoded(block) == plain.tight(block)
-  expect encode_all([block], _ => parse(:large(Finder.new(block))))[0] == plain.tight(block)
+  expect all_encoded([block], parse_by_chains)[0] == plain.tight(block)
 }
 
 test "blocks of many sizes give the same bytes side by side as they do alone" {
   whole = samples.code(3000) + samples.noise(500) + List.filled(500, u8(0))
   blocks = List.filled_by(40, i => whole[i * 997 % 2000..].first_items(i * 701 % 2500))
-  packed = encode_all(blocks, i => parse(:large(Finder.new(blocks[i]))))
+  packed = all_encoded(blocks, parse_by_chains)
   expect packed == blocks.map(block => plain.tight(block))
 }

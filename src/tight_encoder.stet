@@ -1,50 +1,52 @@
 part of tight
 
+pub data Parsed { block: List<u8>, steps: List<Step> }
+
 // How far one block has been written. `number` is its place among the blocks.
 type Writer {
   model: Model = Model {},
   number: Size,
-  steps: List<Step>,
   steps_done: Size = 0,
   at: Size = 0,
   history: History = 0,
   last_distance: Distance = 1,
 }
 
-// Encodes many blocks, which is much faster than one at a time. It calls `steps_of` for each
-// block's number in turn, but only once there's a lane for that block.
-pub fn encode_all(blocks: [[u8]], steps_of: fn(Size) -> List<Step>) -> List<List<u8>> {
-  var packed = List.filled(blocks.size, List<u8>()), started = 0, finished = 0
-  var encoders = List.filled(min(blocks.size, range.lanes), Encoder.new())
+// Encodes `count` blocks, which is much faster than one at a time. It asks for each in turn once
+// there's a lane for it, and passes it to `finish` with its number and its packed bytes.
+pub fn encode_all<E>(count: Size, start: fn(Size) -> Parsed fails E, finish: fn(Size, [u8], [u8])) {
+  var encoders = List.filled(min(count, range.lanes), Encoder.new()), started = 0, finished = 0
   var writers: List<Writer?> = List.filled(encoders.size, none)
-  while finished < blocks.size {
+  var inputs = List.filled(encoders.size, Parsed { block: [], steps: [] })
+  while finished < count {
     for lane, edit encoder in encoders {
-      if writers[lane] is none and started < blocks.size {
-        writers[lane] = Writer { number: started, steps: steps_of(started) }
+      if writers[lane] is none and started < count {
+        inputs[lane] = start(started)
+        writers[lane] = Writer { number: started }
         started += 1
       }
 
-      if edit writers[lane] is some(writer) { writer.fill(edit encoder, blocks[writer.number]) }
+      if edit writers[lane] is some(writer) {
+        writer.fill(edit encoder, inputs[lane].block, inputs[lane].steps)
+      }
     }
 
     range.make_room(edit encoders)
     for lane, edit encoder in encoders {
-      if writers[lane] is some(writer) and writer.at == blocks[writer.number].size {
-        packed[writer.number] = encoder.finish()
+      if writers[lane] is some(writer) and writer.at == inputs[lane].block.size {
+        finish(writer.number, inputs[lane].block, encoder.finish())
         writers[lane] = none
         finished += 1
       }
     }
   }
-
-  packed
 }
 
 // Goes on until the block ends or the encoder has no room.
-simd fn Writer.fill(edit self, edit encoder: Encoder, block: [u8]) {
+simd fn Writer.fill(edit self, edit encoder: Encoder, block: [u8], steps: [Step]) {
   var at = @at, history = @history
   loop {
-    match_at = if @steps_done < @steps.size { Int(@steps[@steps_done].at) } else { block.size }
+    match_at = if @steps_done < steps.size { Int(steps[@steps_done].at) } else { block.size }
     while at < match_at and encoder.has_room() {
       @put_literal(edit encoder, block, at, history)
       history = followed_by(history, :literal)
@@ -52,7 +54,7 @@ simd fn Writer.fill(edit self, edit encoder: Encoder, block: [u8]) {
     }
 
     if at == block.size or not encoder.has_room() { break }
-    step = @steps[@steps_done]
+    step = steps[@steps_done]
     history = followed_by(history, put_match(edit encoder, edit @model, step, history))
     @last_distance = step.distance
     @steps_done += 1

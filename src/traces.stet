@@ -19,7 +19,7 @@ pub fn parse(text: [u8], page_count: Size) -> Trace fails BadLine {
     is_used[page] = true
   }
 
-  trace
+  copy trace  // The copy has no spare room.
 }
 
 fn parse_page(word: [u8]) -> Size? {

@@ -1,19 +1,22 @@
 // Compares the coders with the plain ones on real machine code, which is the built program itself.
 import io
 import /src/blocks { Block }
+import /src/buckets
 import ./plain/coders
 
 fn main() {
   program = io.read("{Env.get("PROGRAM") else panic("the test runner sets it")}")
 
+  var scratch = buckets.new()
+
   // These sizes are on both sides of 64 KiB, where the way of finding matches changes.
   for size in [1000, 65_535, 65_536, 65_537, 200_000] {
     all = program.chunks(size).list()
     groups = all.last_items(if size == 65_536 { 40 } else { 4 })
-    for i, tight in blocks.pack_tight(groups) {
+    for i, tight in blocks.pack_tight(groups.size, :image, i => copy groups[i]) {
       check(groups[i], tight.block, coders.tight(groups[i]))
       quick_size = min(coders.quick(groups[i]).size, groups[i].size)
-      :packed(quick) = blocks.pack_quick([groups[i]], _ => quick_size)[0]
+      :packed(quick) = blocks.pack_quick(groups[i], quick_size, :image, edit scratch.value)
         else panic("the quick coder gave up on a block that fits")
       check(groups[i], quick, coders.quick(groups[i]))
       if tight.quick_floor > quick_size { panic("a floor is too high") }
