@@ -55,21 +55,13 @@ pub fn to_file(packed: Source, path: Path) -> Bool {
 }
 
 // `held` is empty for a group that hasn't come yet, or that's been written.
-type Output { writer: Writer, held: List<List<u8>>, next_page: Size = 0, synced: Size = 0 }
-
-// Syncing as it goes keeps the disk busy while the other cores unpack.
-const sync_interval = 16 << 20
+type Output { writer: Writer, held: List<List<u8>>, next_page: Size = 0 }
 
 fn Output.write_ready_pages(edit self, layout: Layout) {
   while layout.places.get(@next_page) is some(place) and not @held[place.group].is_empty() {
     @writer.add(layout.page_in(@held[place.group], @next_page))
     if place.slot == layout.groups[place.group].size - 1 { @held[place.group] = [] }
     @next_page += 1
-  }
-
-  if @writer.position() - @synced >= sync_interval {
-    @writer.sync()
-    @synced = @writer.position()
   }
 }
 
