@@ -63,7 +63,7 @@ pub fn Image.save(take self, path: Path) {
 
 // Returns the image, after checking that every page reads back from it.
 pub fn Draft.assemble(take self, program: Source) -> Image {
-  tested claim if succeeds { result.size() <= old @size }
+  claim if succeeds { result.size() <= old @size }
 
   head = index.encode(@layout, @blocks.map(block => block.entry))
   image = Image { head, blocks: take @blocks }

@@ -72,6 +72,7 @@ inline fn Decoder.is_zero(edit self, chance: Chance) -> Bool fails Malformed {
 
 pub inline fn Decoder.raw(edit self, width: RawWidth) -> Size fails Malformed {
   step = @range >> width
+  prove step >= 4
   number = @offset / step
   if number >> width != 0 { fail Malformed {} }
   @narrow(@offset % step, step)

@@ -125,7 +125,14 @@ fn add_up(rises: [u64]) -> List<u8> {
   packed
 }
 
+// Vectors have no cheap test for overflow, so this uses wrapping operators. None of them wraps: a
+// choice counts fewer units than there are, and a span starts inside 64 bits and only shrinks.
 inline fn Span.narrowed(self, choice: Choice) -> Span {
+  claim if choice % (1 << count_bits) < 1 << (choice >> width_shift)
+      and @rise + @range <= u64.max_value() {
+    @rise <= result.rise and result.rise + result.range <= @rise + @range
+  }
+
   wide = u64(choice)
   unit = @range >> (wide >> width_shift)
   counted = unit *% (wide & ((1 << count_bits) - 1))

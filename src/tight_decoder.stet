@@ -4,7 +4,7 @@ part of tight
 // so that the range decoder stays in registers.
 pub simd fn decode(packed: [u8], edit block: [u8]) fails Malformed {
   require block.size <= matches.max_block_size
-  tested claim never panics
+  claim never panics
 
   var decoder = Decoder.new(packed), model = Model {}, recent = Recent {}
   var history: History = 0, before: u8 = 0, at: Size = 0
@@ -91,6 +91,7 @@ inline fn read_length(edit decoder: Decoder, edit model: Model, kind: Kind) -> S
 inline fn read_distance(edit decoder: Decoder, edit model: Model) -> Size {
   slot_high = decoder.number(edit model.distance_slot_high, 2)
   slot = 16 * slot_high + decoder.number(edit model.distance_slot_low[slot_high], 4)
+  prove slot < 64
   if slot < 4 { return 1 + slot }
   width = slot / 2 - 1
   first = 1 + ((2 + slot % 2) << width)
