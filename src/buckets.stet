@@ -45,19 +45,49 @@ pub simd fn Buckets.load(edit self, block: [u8]) {
   rows = max((1 << hash_bits) / stride, 1)
   @starts[..rows * stride].fill(0)
   @earlier[hashed..block.size].fill(0)
-  for at in 0..hashed {
-    hash = matches.hash(@bytes, at, hash_bits)
-    count = @starts[hash]
-    @earlier[at] = count
-    @starts[hash] = count + 1
+  whole = hashed / stride
+  for chunk in 0..whole {
+    start = chunk * stride
+    if @is_run(start) {
+      @count(start, stride, hash_bits)
+    } else {
+      for k in 0..stride { @count(start + k, 1, hash_bits) }
+    }
   }
 
+  for at in whole * stride..hashed { @count(at, 1, hash_bits) }
   counts_to_starts(edit @starts[..rows * stride])
-  for at in 0..hashed {
-    slot = @starts[matches.hash(@bytes, at, hash_bits)] + @earlier[at]
-    @slots[at] = slot
-    @sorted[margin + Int(slot)] = u16(at)
+  for chunk in 0..whole {
+    start = chunk * stride
+    if @is_run(start) {
+      @place(start, stride, hash_bits)
+    } else {
+      for k in 0..stride { @place(start + k, 1, hash_bits) }
+    }
   }
+
+  for at in whole * stride..hashed { @place(at, 1, hash_bits) }
+}
+
+// Whether the `stride` positions from `at` on hash just one repeated byte. One at a time, each
+// would have to wait for the count of the one before.
+inline fn Buckets.is_run(self, at: Position) -> Bool {
+  @differences(at + 1, at).trailing_zeros() >= stride + min_length - 2
+}
+
+// Counts `many` positions from `at` on, which have the same hash.
+inline fn Buckets.count(edit self, at: Position, many: Size, hash_bits: Size) {
+  hash = matches.hash(@bytes, at, hash_bits)
+  count = @starts[hash]
+  @starts[hash] = count + u16(many)
+  for k in 0..many { @earlier[at + k] = count + u16(k) }
+}
+
+// Gives them their slots.
+inline fn Buckets.place(edit self, at: Position, many: Size, hash_bits: Size) {
+  slot = @starts[matches.hash(@bytes, at, hash_bits)] + @earlier[at]
+  for k in 0..many { @slots[at + k] = slot + u16(k) }
+  for k in 0..many { @sorted[margin + Int(slot) + k] = u16(at + k) }
 }
 
 // The buckets may be in any order. So this takes the table as rows and goes down its columns, which
@@ -147,6 +177,7 @@ inline fn Buckets.try_four(self, at: Position, end: Size, edit best: Candidate) 
   }
 
   for slot in reverse end - 4..end {
+    if best.length >= @size - at { break }
     from = Int(@sorted[slot])
     whole = @length(at, from)
     if whole > best.length { best = Candidate { from, length: whole } }

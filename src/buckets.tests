@@ -42,3 +42,14 @@ test "the largest block, with one hash" {
   expect table.value.longest(1, 48, 3) == Match { distance: 1, length: max_size - 1 }
   expect table.value.longest(max_size - 4, 48, 3) == Match { distance: 1, length: 4 }
 }
+
+test "a run of one byte may start and end anywhere" {
+  var table = new()
+  for before in 0..=stride {
+    for length in stride..=stride + 2 * min_length {
+      run = List.filled(length, u8(7))
+      parts = [samples.noise(before), run, samples.noise(5), run.repeat(2), [1, 7, 7, 7, 1]]
+      expect_same_as_chains(edit table.value, parts.flatten(), 48, 3)
+    }
+  }
+}
