@@ -5,9 +5,16 @@ with Fs, Disk, FileInfo, FileControl = FakeDisk.new()
 test "a file is read in pieces, or from memory" {
   io.save("input", "abcdef")
   prefer_memory = each(false, true)
-  (part, is_in_memory) =
-    using("input", prefer_memory, input => (input.part(2, 3), input is :bytes(_)))
-  expect part == "cde".bytes and is_in_memory == prefer_memory
+  (part, is_in_memory) = using(
+    "input",
+    prefer_memory,
+    input => (input.part(input.size() / 3, input.size() / 2), input is :bytes(_)),
+  )
+
+  // That's "cde", unless a simulated fault has damaged the file.
+  held = io.read("input")
+  expect part == held[held.size / 3..][..held.size / 2]
+  expect is_in_memory == (prefer_memory or held.is_empty())
 }
 
 test "if a file is cut short or grows as it's read, the work is done again on what it holds now" {

@@ -21,7 +21,7 @@ cat program | "$PROGRAM" pack /dev/stdin -o piped > /dev/null
 cmp image piped
 cat image | "$PROGRAM" unpack /dev/stdin -o whole
 cmp whole program
-"$PROGRAM" pack program -o /dev/null > /dev/null
+"$PROGRAM" pack program -o /dev/null > report
 "$PROGRAM" unpack image -o /dev/null
 "$PROGRAM" unpack image -o /dev/stdout | cmp - program
 mkfifo pipe
