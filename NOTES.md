@@ -3,6 +3,9 @@
 ## Open questions
 SPEC.md is a brief, so these are our readings of it.
 
+- **May an image's bytes change, for speed?** We take it that they may not, since its size and its
+  report are answers that a user sees. So `pack` still compresses the program twice, once for the
+  report's original order, and the tight coder keeps a format that's slow to decode.
 - **What does a trace look like?** It's a text file for one run, with a page number on each line, in
   the order of use.
 - **What if the budget is too small even with no group on the quick coder?** The command refuses,
@@ -37,5 +40,8 @@ SPEC.md is a brief, so these are our readings of it.
 - The budget covers the whole file, with its index. `MB` is a power of 1,000 and `MiB` of 1,024.
 - The original order is compared with the same group size, coders and budget in bytes.
 - Damage to one group leaves the other groups' pages readable. `unpack` then writes nothing.
+- If a program's file changes while `pack` reads it, or an image's while `unpack` does, the command
+  starts again on a copy in memory. It may then replace its output twice, each time whole. A change
+  is known by the file's size and time, or by the check of each page before an image is saved.
 - `read` and `simulate` need the image in a file, not a pipe. `pack` refuses to write it to standard
   output, where the report goes.

@@ -50,20 +50,39 @@ A simulated start reads the index, and then reads and unpacks each group when it
 its pages. It pays the latency unless the group is close enough ahead to reach by reading on. These
 figures are for the runs that the image was packed for, so give `simulate` some others as well.
 
-On one core of an AMD EPYC, the quick coder unpacks machine code at about 3.8 GB/s, and the tight
-one at 80 to 100 MB/s. On four cores, packing 1 GB from 200 traces takes 25 s and 3 GB of memory,
-and reading a page of it takes 10 ms. `pack` and `unpack` hold the whole program in memory.
+The default speeds of the coders are about what the first version reached on machine code, on one
+core of an AMD EPYC.
 
 The image's format is described at the top of src/index.stet, src/quick.stet and src/tight.stet.
+
+## Speed and memory
+
+`slow/load.sh ./coldpack PROGRAM` makes up 200 traces for a large program, and times the command on
+them. These figures are for 512 MiB of machine code and data, on four shared cores of a Xeon. The
+time on the clock varied by up to half between runs.
+
+| | On the clock | CPU time | Memory |
+|-|-|-|-|
+| `pack`, to an image of 188 MB | 11 s | 32 s | 263 MB |
+| `read`, for each page | 2 ms | 1.5 ms | 2 MB |
+| `unpack -o FILE` | 2.2 s | 6 s | 215 MB |
+
+- `pack` holds the image in memory, and reads the program from its file as it goes. It holds the
+  program too if that or a trace comes from a pipe, or if a page is under 1,024 bytes.
+- `unpack -o FILE` holds a group until its last page is written, so scattered groups take more
+  memory. To standard output, a pipe or a device, it holds the whole program.
+- Packing is fastest for groups of up to 64 KiB, which is the default size.
 
 ## What's proved, checked and tested
 
 **Proved**
-- Any layout that's accepted, whether it was planned or read from an image, has every page in
-  exactly one place in one group.
-- Once the index is read, reading a page reads only that page's group, and unpacks at most one group.
-- An image that's saved is no larger than a budget that's given in bytes. A packed image is also
-  within a percentage budget, of the size that was worked out before any group moved.
+- Any layout that `pack` plans, or that `unpack` or `simulate` accepts from an image, has every page
+  in exactly one place in one group. That `read` accepts the same ones is only tested.
+- Once `read` has looked a page up, it reads only the group that it found, and unpacks at most that
+  one. Finding the right group is only tested.
+- The image that `pack` goes on to save is no larger than a budget that's given in bytes. It's also
+  within a percentage budget, of the size that was worked out before any group moved. That the file
+  then holds just those bytes is only tested.
 - A group is only unpacked successfully if its bytes match the checksum in the index.
 - No bytes can make either coder's decoder panic. That the index's reader can't is only tested.
 
@@ -72,7 +91,11 @@ The image's format is described at the top of src/index.stet, src/quick.stet and
 - The planned groups are checked to hold each page once.
 
 **Only tested**
-- Each coder undoes its own work, and `read` gives the right bytes.
+- Each coder undoes its own work, and `read` and `unpack` give the right bytes.
+- The coders give the same bytes as the plain ones in test/plain/, on real and generated input.
+  Images and reports are the same as the first version's.
+- Passing over groups that can't fit the budget changes nothing.
+- If an input changes as it's read, the work starts again.
 - The grouping, the order of the groups, which groups move to the quick coder, and the simulation.
 - Damaged images are refused. CRC-32C finds accidents, and isn't a defense against forgery.
 - A crash or a failing disk leaves the old image or the new one, and no input is overwritten.
