@@ -1,4 +1,5 @@
 import codec
+import system { FakeDisk }
 import ./blocks { Coder }
 import ./layout { Paging }
 import ./samples
@@ -61,4 +62,21 @@ test "an image from the first version still reads" {
   expect index.decode(image, image.size).entries.map(entry => entry.coder) == [:quick, :tight]
   unpacked = unpacking.to_memory(:bytes(image))
   expect concat([unpacked.page(0), unpacked.page(1), unpacked.page(2)]) == song.bytes
+}
+
+test "of several damaged groups, the first is named, whichever core fails first"
+    with Fs, Disk, FileInfo, FileControl = FakeDisk.new() {
+  // Each batch has two groups, so group 1 ends one and group 2 starts the next.
+  program = List.filled(4 << 15, u8(7))
+  layout = Layout.in_order(Paging { program_size: program.size, page_size: 1 << 15 }, 1)
+  expect layout.batches(layout.all_groups()) == [[0, 1], [2, 3]]
+
+  block = samples.pack(program[..1 << 15], :quick)
+  var image = Draft.new(layout, List.filled(4, block)).assemble(in_memory(program)).bytes()
+  for offset in index.decode(image, image.size).offsets[1..3] { image[offset + 1] ^= 1 }
+  io.save("image", image)
+  file = io.open("image")
+  opened = file.stat()
+  packed: Source = :file(file, opened)
+  simulate(only: [], () => { expect unpacking.to_memory(packed) fails Damage.bad_group(1) })
 }

@@ -12,12 +12,16 @@ pub type Unpacked { pub readonly layout: Layout, groups: List<List<u8>> }
 // If several groups are damaged, this fails with the first.
 pub fn to_memory(packed: Source) -> Unpacked {
   contents = read_index(packed)
-  batches = cores.map(
+
+  // `cores.map` would cancel an earlier batch that's still reading, and so miss its damage.
+  groups = cores.fold(
     contents.layout.batches(contents.layout.all_groups()),
+    :in_order,
+    List<List<u8>>(),
     batch => unpack_batch(contents, packed, batch),
+    (edit done, take batch) => done.append(batch),
   )
-  var groups = List<List<u8>>()
-  for batch in take batches { groups.append(batch) }
+
   Unpacked { layout: contents.layout, groups }
 }
 
