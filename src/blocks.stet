@@ -19,6 +19,11 @@ pub type Block { pub readonly entry: Entry, pub readonly packed: List<u8> }
 // What blocks are made for. The report's baseline is never saved, so it needn't keep its bytes.
 pub type Purpose = image | sizes
 
+// A block for an image has all the bytes that its entry says it has.
+pub spec fn Block.is_fit_for(self, purpose: Purpose) -> Bool {
+  purpose is :sizes or @packed.size == @entry.packed_size
+}
+
 // A group's tight block, and a size that its quick one can't be less than.
 pub data Tight { block: Block, quick_floor: Size }
 
@@ -29,6 +34,11 @@ pub fn pack_tight<E>(
   bytes_of: fn(Size) -> List<u8> fails E,
 ) -> List<Tight> {
   claim if succeeds { result.size == count }
+  claim if succeeds {
+    every made in result {
+      made.block.is_fit_for(purpose) and made.block.entry.coder != :quick
+    }
+  }
 
   var scratch = buckets.new(), floors = List<Size>()
   var done: List<Block?> = List.filled(count, none)
@@ -43,7 +53,13 @@ pub fn pack_tight<E>(
 
       tight.Parsed { block, steps }
     },
-    (i, bytes, packed) => { done[i] = block_of(bytes, :tight, packed, purpose) },
+    (i, bytes, packed) => {
+      invariant every made in done {
+        if made is some(block) { block.is_fit_for(purpose) and block.entry.coder != :quick }
+      }
+
+      done[i] = block_of(bytes, :tight, packed, purpose)
+    },
   )
 
   List.filled_by(count, i => Tight {
@@ -57,6 +73,8 @@ pub type Offer = packed(Block) | too_large(floor: Size)
 // Packs a group with the quick coder. It may give up, if that would take more than `max_size`
 // bytes.
 pub fn pack_quick(bytes: [u8], max_size: Int, purpose: Purpose, edit scratch: Buckets) -> Offer {
+  claim if result is :packed(block) { block.is_fit_for(purpose) }
+
   steps = search.run(bytes, edit scratch, prepared => quick.parse(prepared, max_size)) catch e {
     return :too_large(e.floor)
   }
@@ -66,7 +84,8 @@ pub fn pack_quick(bytes: [u8], max_size: Int, purpose: Purpose, edit scratch: Bu
 
 // Bytes are stored as they are if their coder didn't make them smaller.
 pub fn block_of(bytes: [u8], coder: Coder, packed: [u8], purpose: Purpose) -> Block {
-  claim result.entry.packed_size <= bytes.size
+  claim result.entry.packed_size <= bytes.size and result.is_fit_for(purpose)
+  claim result.entry.coder == coder or result.entry.coder == :stored
 
   has_shrunk = packed.size < bytes.size
   kept = if has_shrunk { packed } else { bytes }

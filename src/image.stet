@@ -1,7 +1,7 @@
 // Puts an image together, and reads it back.
 import cores
 import io
-import ./blocks { Block }
+import ./blocks { Block, Purpose }
 import ./index { Damage, Index, Location }
 import ./layout { Layout }
 import ./source { Changed, Source }
@@ -17,9 +17,14 @@ pub type Draft {
 
 pub fn Draft.new(take layout: Layout, take packed: List<Block>) -> Draft {
   require packed.size == layout.groups.size
+  claim result.layout == layout and result.blocks == packed
 
   size = index.encoded_size(layout) + packed.sum(block => Int(block.entry.packed_size))
   Draft { layout, blocks: packed, size }
+}
+
+pub spec fn Draft.is_fit_for(self, purpose: Purpose) -> Bool {
+  every block in @blocks { block.is_fit_for(purpose) }
 }
 
 // Returns the most bytes that a group could take, if the image were to stay within `limit`.
@@ -63,7 +68,8 @@ pub fn Image.save(take self, path: Path) {
 
 // Returns the image, after checking that every page reads back from it.
 pub fn Draft.assemble(take self, program: Source) -> Image {
-  claim if succeeds { result.size() <= old @size }
+  proved require @is_fit_for(:image)
+  claim if succeeds { result.size() == old @size and result.blocks == old @blocks }
 
   head = index.encode(@layout, @blocks.map(block => block.entry))
   image = Image { head, blocks: take @blocks }

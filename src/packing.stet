@@ -55,23 +55,47 @@ fn Job.paging(self) -> Paging {
 
 // Packs every group with the tight coder. It also returns a floor for each group's quick size.
 fn Job.tight_draft(self, take layout: Layout, purpose: Purpose) -> (Draft, List<Size>) {
-  results = map_batches(layout, layout.all_groups(), batch => {
+  claim if succeeds { result.0.layout == layout and result.0.is_fit_for(purpose) }
+  claim if succeeds {
+    every block in result.0.blocks { block.entry.coder != :quick }
+  }
+
+  batches = cores.map(layout.batches(layout.all_groups()), batch => {
     blocks.pack_tight(batch.size, purpose, i => layout.gather(batch[i], @program))
   })
 
+  prove every batch in batches {
+    every tight in batch {
+      tight.block.is_fit_for(purpose) and tight.block.entry.coder != :quick
+    }
+  }
+
+  results = joined(batches)
   floors = results.map(tight => tight.quick_floor)
   var packed = List<Block>()
-  for tight in take results { packed.push(take tight.block) }
+  spec made = results
+  prove every tight in results {
+    tight.block.is_fit_for(purpose) and tight.block.entry.coder != :quick
+  }
+
+  for i, tight in take results {
+    invariant packed == made[..i].map(each => each.block)
+
+    packed.push(take tight.block)
+  }
+
   (Draft.new(layout, packed), floors)
 }
 
-// Passes batches of the groups to `work` on all cores, and joins the results.
-fn map_batches<R: Owned + Copy, E: Copy>(
-  layout: Layout,
-  groups: [Size],
-  work: concurrent fn([Size]) -> List<R> fails E,
-) -> List<R> {
-  batches = cores.map(layout.batches(groups), batch => work(batch))
+// This moves the items, where `flatten` would copy them.
+fn joined<R: Owned + Copy>(take batches: List<List<R>>) -> List<R> {
+  claim identical(result, batches.flat_map(batch => batch))
+  claim every item in result {
+    any batch in batches {
+      any each in batch { identical(item, each) }
+    }
+  }
+
   var results = List<R>()
   for batch in take batches { results.append(batch) }
   results
@@ -89,12 +113,16 @@ fn Job.quicken(
   limit: Int,
   purpose: Purpose,
 ) -> Stages {
+  proved require draft.is_fit_for(purpose)
   claim draft.size <= max(limit, old draft.size)
+  claim draft.is_fit_for(purpose)
 
   tight = draft.contents()
   busiest = grouping.busiest_first(draft.layout, @runs)
   var ready = Map<Size, Block>()
   for rank, group in busiest {
+    invariant every _, block in ready { block.is_fit_for(purpose) }
+
     may_fit = floors[group] <= draft.room_for(group, limit)
     if may_fit and not ready.has(group) {
       wave = next_wave(draft, limit, floors, busiest[rank..], ready)
@@ -141,11 +169,25 @@ fn next_wave(
 }
 
 fn Job.quick_offers(self, draft: Draft, limit: Int, wave: [Size], purpose: Purpose) -> List<Offer> {
-  map_batches(draft.layout, wave, batch => {
+  claim if succeeds {
+    every offer in result {
+      if offer is :packed(block) { block.is_fit_for(purpose) }
+    }
+  }
+
+  batches = cores.map(draft.layout.batches(wave), batch => {
     var scratch = buckets.new()
     batch.map(group => {
       bytes = draft.layout.gather(group, @program)
       blocks.pack_quick(bytes, draft.room_for(group, limit), purpose, edit scratch.value)
     })
   })
+
+  prove every batch in batches {
+    every offer in batch {
+      if offer is :packed(block) { block.is_fit_for(purpose) }
+    }
+  }
+
+  joined(batches)
 }
