@@ -25,8 +25,18 @@ pub Budget is FromText {
   }
 }
 
-// Returns the most bytes that an image may have, if it has `tight_size` with no quick groups.
+// Whether an image may have `size` bytes, if it has `tight_size` with no quick groups.
+pub spec fn Budget.allows(self, size: Int, tight_size: Int) -> Bool {
+  match self {
+    :bytes(most) => size <= most
+    :percent(percent) => 100 * size <= percent * tight_size
+  }
+}
+
+// Returns the most bytes that such an image may have.
 pub fn Budget.limit(self, tight_size: Size) -> Int {
+  claim @allows(result, tight_size) and not @allows(result + 1, tight_size)
+
   match self {
     :bytes(size) => size
     :percent(percent) =>

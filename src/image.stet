@@ -1,5 +1,6 @@
 // Puts an image together, and reads it back.
 import cores
+import file_changes { Writer }
 import io
 import ./blocks { Block, Purpose }
 import ./index { Damage, Index, Location }
@@ -47,23 +48,67 @@ pub fn Draft.replace_within(edit self, limit: Int, group: Size, take block: Bloc
   @size = size
 }
 
-pub fn Draft.contents(self) -> Index { Index.new(@layout, @blocks.map(block => block.entry)) }
+pub fn Draft.contents(self) -> Index {
+  claim result.layout == @layout and result.entries == @blocks.map(block => block.entry)
+  claim result.image_size() == @size
+
+  Index.new(@layout, @blocks.map(block => block.entry))
+}
 
 // An image's bytes, which are its header and index and then its blocks.
 pub data Image { head: List<u8>, blocks: List<Block> }
 
 pub fn Image.size(self) -> Size { @head.size + @blocks.sum(block => block.packed.size) }
 
-pub fn Image.bytes(self) -> List<u8> { @head + @blocks.flat_map(block => copy block.packed) }
+pub fn Image.bytes(self) -> List<u8> {
+  claim result == @head + packed_bytes(@blocks)
+  claim if @size() returns size { result.size == size }
+
+  proof sizes_add_up(@blocks)
+  @head + @blocks.flat_map(block => copy block.packed)
+}
+
+pub spec fn packed_bytes(all: [Block]) -> List<u8> { all.flat_map(block => block.packed) }
+
+proof fn sizes_add_up(all: [Block]) {
+  claim packed_bytes(all).size == all.sum(block => block.packed.size)
+}
 
 pub fn Image.save(take self, path: Path) {
+  // It writes the image's bytes and nothing else, and only by calls that replace a file whole.
+  claim never uses files except [file_changes.save_by_writer, Image.write, io.save]
+  claim Image.write.calls.size <= 1
+  claim before Image.write(written, _) { written == self }
+  claim before io.save(_, whole, _) { whole == @bytes() }
+  claim if succeeds { Image.write returned _ or io.save returned _ }
+
   // A device has to be given all of its bytes at once.
-  io.save_with(path, add => {
-    add(@head)
-    for block in @blocks { add(block.packed) }
-  }) catch io.Error { reason: :invalid, .. } {
+  file_changes.save_by_writer(
+    path,
+    out => @write(edit out),
+  ) catch io.Error { reason: :invalid, .. } {
     io.save(path, @bytes())
   }
+}
+
+fn Image.write(self, edit out: Writer) {
+  // It writes the head and then each block, once and in order.
+  claim never uses files except [Writer.add]
+  claim before Writer.add(_, part) {
+    done = Writer.add.calls.size
+    if done == 0 {
+      part == @head
+    } else {
+      done <= @blocks.size and part == @blocks[done - 1].packed
+    }
+  }
+
+  claim if succeeds {
+    Writer.add.calls.size == 1 + @blocks.size and Writer.add never failed
+  }
+
+  out.add(@head)
+  for block in @blocks { out.add(block.packed) }
 }
 
 // Returns the image, after checking that every page reads back from it.

@@ -41,12 +41,26 @@ pub type Index {
   pub readonly entries: List<Entry>,
   pub readonly offsets: List<Size>,
 } where entries.size == layout.groups.size and offsets.size == entries.size + 1
+  claim every group in 0..@entries.size + 1 {
+    @offsets[group] == encoded_size(@layout) + packed_total(@entries[..group])
+  }
+
+pub spec fn packed_total(entries: [Entry]) -> Int { entries.sum(entry => Int(entry.packed_size)) }
 
 pub fn Index.new(take layout: Layout, take entries: List<Entry>) -> Index {
   require entries.size == layout.groups.size
+  claim result.layout == layout and result.entries == entries
 
   var offsets: List<Size> = [encoded_size(layout)]
-  for group, entry in entries { offsets.push(offsets[group] + entry.packed_size) }
+  for group, entry in entries {
+    invariant offsets.size == group + 1
+    invariant every g in 0..group + 1 {
+      offsets[g] == encoded_size(layout) + packed_total(entries[..g])
+    }
+
+    offsets.push(offsets[group] + entry.packed_size)
+  }
+
   Index { layout, entries, offsets }
 }
 

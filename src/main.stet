@@ -42,9 +42,12 @@ Output is cli.Cli { out as "-o --out FILE" }
 data Refusal { message: Text }
 
 fn pack(program_path: Path, trace_files: [cli.File], options: Pack, machine: Machine) {
-  // What's saved is within a budget that's given in bytes.
+  // The only file that's written is an image that's just been packed, and it's within its budget.
+  claim never uses files except [files.read, Image.save]
   claim before Image.save(saved, _) {
-    if options.budget is :bytes(size) { saved.size() <= size }
+    last packing.Job.pack returned packed
+      and saved == packed.image
+      and options.budget.allows(saved.size(), packed.stages.tight.image_size())
   }
 
   out = options.out.path()

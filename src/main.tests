@@ -139,6 +139,24 @@ test "every page reads back after it's regrouped, including those that no trace 
   })
 }
 
+test "the saved file is within a percentage budget, which is 105% unless one is given"
+    with scenarios {
+  with_tool(() => {
+    command = "pack program a -o image --page-size 512 --group-pages 1"
+    write_file("a", "0\n1\n2\n3\n4\n5\n")
+    expect run_command("{command} --budget 100%").exit_code == 0
+    tight_size = contents("image").size
+
+    expect run_command("{command} --budget 105%").exit_code == 0
+    within = contents("image")
+    expect tight_size < within.size <= tight_size * 105 / 100
+    expect run_command("{command} --budget 200%").exit_code == 0
+    expect contents("image").size > tight_size * 105 / 100
+    expect run_command(command).exit_code == 0
+    expect contents("image") == within
+  })
+}
+
 test "a budget that's too small leaves the old image alone" with scenarios {
   with_tool(() => {
     expect run_command(pack_command).exit_code == 0

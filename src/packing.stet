@@ -22,17 +22,31 @@ pub data Job {
 // One order of the pages, before and after its busy groups moved to the quick coder.
 pub data Stages { tight: Index, final: Index }
 
-// `tight_size` is the image's size before any group moved, and `limit` is the budget in bytes.
-pub data Packed { image: Image, stages: Stages, tight_size: Size, limit: Int }
+// `limit` is the budget in bytes.
+pub data Packed { image: Image, stages: Stages, limit: Int }
 
 pub data OverBudget { needed: Size, limit: Int }
 
 pub fn Job.pack(self, budget: Budget) -> Packed {
   claim if succeeds { result.image.size() <= result.limit }
-  claim if succeeds and budget is :bytes(size) { result.image.size() <= size }
-  claim if succeeds and budget is :percent(percent) {
-    100 * result.image.size() <= percent * result.tight_size
+  claim if succeeds {
+    budget.allows(result.image.size(), result.stages.tight.image_size())
   }
+
+  // A percentage is of the same groups, with none on the quick coder.
+  claim if succeeds {
+    result.stages.tight.layout == result.stages.final.layout
+      and every entry in result.stages.tight.entries { entry.coder != :quick }
+  }
+
+  // The report describes this image.
+  claim if succeeds {
+    result.stages.final.image_size() == result.image.size()
+      and result.stages.final.entries == result.image.blocks.map(block => block.entry)
+  }
+
+  // A budget is only refused if it doesn't allow even that.
+  claim if fails OverBudget(refusal) { not budget.allows(refusal.needed, refusal.needed) }
 
   layout = grouping.plan(@paging(), @runs, @group_pages, @machine.seek_pages(@page_size))
   var (draft, floors) = @tight_draft(layout, :image)
@@ -40,7 +54,7 @@ pub fn Job.pack(self, budget: Budget) -> Packed {
   limit = budget.limit(tight_size)
   if tight_size > limit { fail OverBudget { needed: tight_size, limit } }
   stages = @quicken(edit draft, floors, limit, :image)
-  Packed { image: draft.assemble(@program), stages, tight_size, limit }
+  Packed { image: draft.assemble(@program), stages, limit }
 }
 
 // Packs the pages in their original order for comparison, with the same coders and the same limit.
@@ -115,7 +129,10 @@ fn Job.quicken(
 ) -> Stages {
   proved require draft.is_fit_for(purpose)
   claim draft.size <= max(limit, old draft.size)
-  claim draft.is_fit_for(purpose)
+  claim draft.is_fit_for(purpose) and draft.layout == old draft.layout
+  claim if succeeds {
+    result.tight == (old draft).contents() and result.final == draft.contents()
+  }
 
   tight = draft.contents()
   busiest = grouping.busiest_first(draft.layout, @runs)
