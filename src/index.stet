@@ -10,7 +10,7 @@
 //   each group's packed bytes, in the same order
 //
 // An entry has a fixed size so that a change of coder never changes the size of the index.
-part index_lookup
+part index_format, index_lookup
 
 import crc
 import cursor { Cursor }
@@ -45,8 +45,6 @@ pub type Index {
     @offsets[group] == encoded_size(@layout) + packed_total(@entries[..group])
   }
 
-pub spec fn packed_total(entries: [Entry]) -> Int { entries.sum(entry => Int(entry.packed_size)) }
-
 pub fn Index.new(take layout: Layout, take entries: List<Entry>) -> Index {
   require entries.size == layout.groups.size
   claim result.layout == layout and result.entries == entries
@@ -75,10 +73,13 @@ pub fn encoded_size(layout: Layout) -> Size {
 pub fn encode(layout: Layout, entries: [Entry]) -> List<u8> {
   require entries.size == layout.groups.size
   claim result.size == encoded_size(layout)
+  claim listing_of(layout, entries).is_written_in(result)
 
   var body = encode_layout(layout)
   for group, entry in entries {
-    invariant body.size == encode_layout(layout).size + entry_size * group
+    invariant body.size == layout_bytes(layout.paging, layout.groups).size + entry_size * group
+    invariant body
+      == layout_bytes(layout.paging, layout.groups) + entries[..group].flat_map(entry_bytes)
 
     body.push(u8(Int(entry.coder)))
     body.put_le32(entry.packed_size)
@@ -89,6 +90,10 @@ pub fn encode(layout: Layout, entries: [Entry]) -> List<u8> {
 }
 
 fn with_header(body: [u8]) -> List<u8> {
+  claim result.size == header_size + body.size and result[header_size..] == body
+  claim result.starts_with(magic) and result.le64(8) == u64(body.size)
+  claim result.le32(16) == crc.crc32c_of(0, body)
+
   var bytes = copy magic.bytes
   bytes.put_le64(u64(body.size))
   bytes.put_le32(crc.crc32c(0, body))
@@ -97,20 +102,36 @@ fn with_header(body: [u8]) -> List<u8> {
 }
 
 fn encode_layout(layout: Layout) -> List<u8> {
+  claim result == layout_bytes(layout.paging, layout.groups)
+
   var bytes = List<u8>()
   leb128.put(edit bytes, u64(layout.paging.program_size))
   leb128.put(edit bytes, u64(layout.paging.page_size))
   leb128.put(edit bytes, u64(layout.groups.size))
-  for pages in layout.groups {
-    leb128.put(edit bytes, u64(pages.size))
-    var next = 0
-    for page in pages {
-      leb128.put(edit bytes, u64(page - next))
-      next = page + 1
-    }
+  for group, pages in layout.groups {
+    invariant bytes
+      == counts_bytes(layout.paging, layout.groups.size)
+        + layout.groups[..group].flat_map(group_bytes)
+
+    put_pages(edit bytes, pages)
   }
 
   bytes
+}
+
+fn put_pages(edit bytes: List<u8>, pages: [Size]) {
+  proved require layout.is_rising(pages)
+  claim bytes == old bytes + group_bytes(pages)
+
+  leb128.put(edit bytes, u64(pages.size))
+  var next = 0
+  for slot, page in pages {
+    invariant next == next_after(pages[..slot])
+    invariant bytes == old bytes + varint(pages.size) + gap_bytes(pages[..slot])
+
+    leb128.put(edit bytes, u64(page - next))
+    next = page + 1
+  }
 }
 
 // Returns the size of the header and the index together, given the image's first bytes.

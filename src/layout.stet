@@ -9,7 +9,17 @@ pub const max_group_pages = 512
 // How a program divides into pages. The last page may be short.
 pub data Paging { program_size: Size, page_size: PageSize }
 
-pub fn Paging.page_count(self) -> Size { @program_size.ceil_div(@page_size) }
+pub fn Paging.page_count(self) -> Size {
+  claim (result - 1) * @page_size < @program_size <= result * @page_size
+
+  @program_size.ceil_div(@page_size)
+}
+
+pub proof fn pages_start_inside(paging: Paging, page: Int) {
+  require 0 <= page < paging.page_count()
+  claim 0 <= page * paging.page_size < paging.program_size
+  claim page == paging.page_count() - 1 or (page + 1) * paging.page_size < paging.program_size
+}
 
 pub fn Paging.size_of(self, page: Size) -> Size {
   require page * @page_size < @program_size
@@ -20,7 +30,6 @@ pub fn Paging.size_of(self, page: Size) -> Size {
 // A page's group, and its position among that group's pages.
 pub data Place { group: Size, slot: Size }
 
-// A group's pages are in rising order, so a short page can only be the last in its group.
 pub type Layout {
   pub readonly paging: Paging,
   pub readonly groups: List<List<Size>>,
@@ -36,6 +45,46 @@ pub type Layout {
       @groups[group][slot] < @places.size and @places[@groups[group][slot]] == Place { group, slot }
     }
   }
+
+  // A group's pages are in rising order, so a short page can only be the last in its group.
+  claim every pages in @groups { is_group(pages) }
+  claim @groups.sum(pages => pages.size) == @places.size
+
+pub spec fn is_rising(pages: [Int]) -> Bool {
+  every j in 0..pages.size {
+    0 <= pages[j] and every i in 0..j { pages[i] < pages[j] }
+  }
+}
+
+pub spec fn is_group(pages: [Int]) -> Bool {
+  1 <= pages.size <= max_group_pages and is_rising(pages)
+}
+
+// Whether the groups have each of a program's pages in exactly one place, and nothing else.
+pub spec fn is_partition(groups: [List<Int>], page_count: Int) -> Bool {
+  groups.sum(pages => pages.size) == page_count
+    and (every pages in groups {
+      is_group(pages) and every page in pages { page < page_count }
+    })
+    and (every page in 0..page_count {
+      any pages in groups { pages.has(page) }
+    })
+    and are_disjoint(groups)
+}
+
+pub spec fn are_disjoint(groups: [List<Int>]) -> Bool {
+  every later in 0..groups.size {
+    every earlier in 0..later {
+      every page in groups[later] { not groups[earlier].has(page) }
+    }
+  }
+}
+
+// Returns how many bytes some pages have, if only the last can be short.
+pub spec fn Paging.size_of_group(self, pages: [Int]) -> Int {
+  last = pages.last() else return 0
+  (pages.size - 1) * @page_size + min(@page_size, @program_size - last * @page_size)
+}
 
 spec fn is_stored_at(groups: [List<Size>], place: Place, page: Size) -> Bool {
   place.group < groups.size
@@ -54,12 +103,23 @@ spec fn are_placed(pages: [Size], group: Int, places: [Place]) -> Bool {
 // Returns none unless the groups hold every page exactly once, and each has a possible size and is
 // in order. This is the only way to make a Layout, whether it's planned or read from an image.
 pub fn Layout.of(paging: Paging, take groups: List<List<Size>>) -> Layout? {
-  // This comes first, so that a false program size can't fill the memory.
+  claim (result is not none) == is_partition(groups, paging.page_count())
+  claim if result is some(layout) { layout.paging == paging and layout.groups == groups }
+  claim never panics
+
+  if not groups.all(pages => 1 <= pages.size <= max_group_pages) { return none }
+
+  // This comes before the places are made, so that a false program size can't fill the memory.
   if groups.sum(pages => pages.size) != paging.page_count() { return none }
 
   var places = List.filled(paging.page_count(), Place { group: groups.size, slot: 0 })
   for group, pages in groups {
-    if not (1 <= pages.size <= max_group_pages and pages.is_sorted()) { return none }
+    invariant every earlier in 0..group { is_group(groups[earlier]) }
+    invariant every p in 0..places.size {
+      places[p].group == groups.size or places[p].group < group
+    }
+
+    if not pages.is_sorted() { return none }
     for slot, page in pages {
       invariant every p in 0..places.size {
         places[p].group == groups.size or is_stored_at(groups, places[p], p)
@@ -67,6 +127,11 @@ pub fn Layout.of(paging: Paging, take groups: List<List<Size>>) -> Layout? {
 
       invariant every earlier in 0..group { are_placed(groups[earlier], earlier, places) }
       invariant are_placed(pages[..slot], group, places)
+      invariant every p in 0..places.size {
+        places[p].group == groups.size
+          or places[p].group < group
+          or (places[p].group == group and places[p].slot < slot)
+      }
 
       if page >= places.size or places[page].group != groups.size { return none }
       places[page] = Place { group, slot }
@@ -86,7 +151,12 @@ pub fn Layout.in_order(paging: Paging, group_pages: GroupPages) -> Layout {
 
 // Returns how many bytes a group has when it's unpacked.
 pub fn Layout.group_size(self, group: Size) -> Size {
+  require group < @groups.size
+  claim result == @paging.size_of_group(@groups[group]) and 1 <= result <= 1 << 30
+  claim never panics
+
   pages = @groups[group]
+  proof pages_start_inside(@paging, pages[pages.size - 1])
   (pages.size - 1) * @paging.page_size + @paging.size_of(pages[pages.size - 1])
 }
 
