@@ -14,7 +14,7 @@ pub type Draft {
   pub readonly size: Size,
 }
   claim @blocks.size == @layout.groups.size
-  claim @size == index.encoded_size(@layout) + @blocks.sum(block => Int(block.entry.packed_size))
+  claim @size == index.head_size(@layout) + @blocks.sum(block => Int(block.entry.packed_size))
 
 pub fn Draft.new(take layout: Layout, take packed: List<Block>) -> Draft {
   require packed.size == layout.groups.size

@@ -42,7 +42,7 @@ pub type Index {
   pub readonly offsets: List<Size>,
 } where entries.size == layout.groups.size and offsets.size == entries.size + 1
   claim every group in 0..@entries.size + 1 {
-    @offsets[group] == encoded_size(@layout) + packed_total(@entries[..group])
+    @offsets[group] == head_size(@layout) + packed_total(@entries[..group])
   }
 
 pub fn Index.new(take layout: Layout, take entries: List<Entry>) -> Index {
@@ -53,7 +53,7 @@ pub fn Index.new(take layout: Layout, take entries: List<Entry>) -> Index {
   for group, entry in entries {
     invariant offsets.size == group + 1
     invariant every g in 0..group + 1 {
-      offsets[g] == encoded_size(layout) + packed_total(entries[..g])
+      offsets[g] == head_size(layout) + packed_total(entries[..g])
     }
 
     offsets.push(offsets[group] + entry.packed_size)
@@ -66,13 +66,15 @@ pub fn Index.image_size(self) -> Size { @offsets[@entries.size] }
 
 // Returns the size of the header and the index together.
 pub fn encoded_size(layout: Layout) -> Size {
+  claim result == head_size(layout)
+
   header_size + encode_layout(layout).size + entry_size * layout.groups.size
 }
 
 // Returns the header and the index.
 pub fn encode(layout: Layout, entries: [Entry]) -> List<u8> {
   require entries.size == layout.groups.size
-  claim result.size == encoded_size(layout)
+  claim result.size == head_size(layout)
   claim listing_of(layout, entries).is_written_in(result)
 
   var body = encode_layout(layout)
@@ -110,7 +112,8 @@ fn encode_layout(layout: Layout) -> List<u8> {
   leb128.put(edit bytes, u64(layout.groups.size))
   for group, pages in layout.groups {
     invariant bytes
-      == counts_bytes(layout.paging, layout.groups.size)
+      == paging_bytes(layout.paging)
+        + varint(layout.groups.size)
         + layout.groups[..group].flat_map(group_bytes)
 
     put_pages(edit bytes, pages)
@@ -146,43 +149,206 @@ pub fn size_from_header(header: [u8], image_size: Size) -> Size fails Damage {
 
 // Reads the header and the index of an image that has `image_size` bytes in all.
 pub fn decode(bytes: [u8], image_size: Size) -> Index fails Damage {
-  body = bytes.slice(header_size, size_from_header(bytes, image_size)) else fail :wrong_size
-  if bytes.le32(header_size - 4) != crc.crc32c(0, body) { fail :bad_index }
-  index = (read_body(body) catch _ { none }) else fail :bad_index
+  claim never panics
+  claim terminates
+  claim if succeeds { result.image_size() == image_size }
 
-  // This refuses spare bytes and padded varints, which would put every group at the wrong offset.
-  if index.offsets[0] != header_size + body.size { fail :bad_index }
-  if index.image_size() != image_size { fail :wrong_size }
-  index
-}
-
-fn read_body(body: [u8]) -> Index? {
-  var input = cursor.new(body)
-  program_size = input.varint_size()
-  paging = Paging { program_size, page_size: try PageSize.of(input.varint_size()) }
-
-  var groups = List<List<Size>>()
-  for _ in 0..input.varint_size() { groups.push(try read_pages(edit input)) }
-  layout = try Layout.of(paging, groups)
-
-  var entries = List<Entry>()
-  for group in 0..layout.groups.size {
-    coder = try Coder.all.get(input.u8())
-    packed_size = input.le32()
-    if packed_size > layout.group_size(group) { return none }
-    entries.push(Entry { coder, packed_size, checksum: input.le32() })
+  // It accepts every valid index, and says what that says.
+  claim every listing: Listing {
+    if listing.is_valid() and listing.is_written_in(bytes) and listing.image_size() == image_size {
+      succeeds and result.listing() == listing
+    }
   }
 
+  body = bytes.slice(header_size, size_from_header(bytes, image_size)) else fail :wrong_size
+  if bytes.le32(header_size - 4) != crc.crc32c(0, body) { fail :bad_index }
+  (layout, entries) = (read_body(body) catch _ { none }) else fail :bad_index
+
+  prove entries.flat_map(entry_bytes).size == entry_size * entries.size by {
+    entries_have_one_size(entries)
+  }
+
+  prove every listing: Listing {
+    if listing.is_valid() and listing.is_written_in(bytes) {
+      body == listing.body() and listing_of(layout, entries) == listing
+    }
+  }
+
+  // This refuses spare bytes and padded varints, which would put every group at the wrong offset.
+  if encoded_size(layout) != header_size + body.size { fail :bad_index }
+  packed_size = entries.sum(entry => i128(entry.packed_size))
+  if packed_size != image_size - header_size - body.size { fail :wrong_size }
   Index.new(layout, entries)
 }
 
+// Decoding undoes encoding, unless a group is larger than its pages.
+pub proof fn reads_back(index: Index) {
+  require every group, entry in index.entries {
+    entry.packed_size <= index.layout.group_size(group)
+  }
+
+  claim decode(encode(index.layout, index.entries), index.image_size()).listing() == index.listing()
+
+  entries_have_one_size(index.entries)
+  prove index.listing().is_valid()
+  prove index.listing().image_size() == index.image_size()
+}
+
+fn read_body(body: [u8]) -> (Layout, List<Entry>)? {
+  claim if succeeds and result is some((layout, entries)) { entries.size == layout.groups.size }
+  claim every listing: Listing {
+    if listing.is_valid() and body == listing.body() {
+      succeeds and result is some((layout, entries)) and listing_of(layout, entries) == listing
+    }
+  }
+
+  var input = cursor.new(body)
+  paging = try read_paging(edit input)
+  prove every listing: Listing {
+    if listing.is_valid() and body == listing.body() {
+      paging == listing.paging
+        and input.rest == groups_bytes(listing.groups) + listing.entries.flat_map(entry_bytes)
+    }
+  }
+
+  groups = try read_groups(edit input)
+  prove every listing: Listing {
+    if listing.is_valid() and body == listing.body() {
+      groups == listing.groups and input.rest == listing.entries.flat_map(entry_bytes)
+    }
+  }
+
+  layout = try Layout.of(paging, groups)
+  entries = try read_entries(edit input, layout)
+  (layout, entries)
+}
+
+// Each of these readers claims that if a part's bytes come next, it returns that part and moves
+// past them.
+
+fn read_paging(edit input: Cursor) -> Paging? {
+  claim every paging: Paging {
+    if (old input.rest).starts_with(paging_bytes(paging)) {
+      succeeds and result == paging and old input.rest == paging_bytes(paging) + input.rest
+    }
+  }
+
+  program_size = read_varint(edit input)
+  Paging { program_size, page_size: try PageSize.of(read_varint(edit input)) }
+}
+
+fn read_groups(edit input: Cursor) -> List<List<Size>>? {
+  claim every groups: List<List<Size>> {
+    if (every pages in groups { layout.is_group(pages) })
+        and (old input.rest).starts_with(groups_bytes(groups)) {
+      succeeds and result == groups and old input.rest == groups_bytes(groups) + input.rest
+    }
+  }
+
+  count = read_varint(edit input)
+  var found = List<List<Size>>()
+  for group in 0..count {
+    invariant found.size == group and group + input.rest.size <= old input.rest.size
+    invariant every groups: List<List<Size>> {
+      if (every pages in groups { layout.is_group(pages) })
+          and (old input.rest).starts_with(groups_bytes(groups)) {
+        count == groups.size
+          and found == groups[..group]
+          and old input.rest == varint(count) + groups[..group].flat_map(group_bytes) + input.rest
+      }
+    }
+
+    found.push(try read_pages(edit input))
+  }
+
+  found
+}
+
 fn read_pages(edit input: Cursor) -> List<Size>? {
-  var pages = List<Size>(), next = 0
-  for _ in 0..input.varint_size() {
-    page = try Size.of(next + input.varint_size())
-    pages.push(page)
+  claim if succeeds { input.rest.size < old input.rest.size }
+  claim every pages: List<Size> {
+    if layout.is_group(pages) and (old input.rest).starts_with(group_bytes(pages)) {
+      succeeds and result == pages and old input.rest == group_bytes(pages) + input.rest
+    }
+  }
+
+  count = read_varint(edit input)
+  var found = List<Size>(), next = 0
+  for slot in 0..count {
+    invariant found.size == slot and slot + input.rest.size < old input.rest.size
+    invariant next == next_after(found)
+    invariant every pages: List<Size> {
+      if layout.is_group(pages) and (old input.rest).starts_with(group_bytes(pages)) {
+        count == pages.size
+          and found == pages[..slot]
+          and old input.rest == varint(count) + gap_bytes(pages[..slot]) + input.rest
+      }
+    }
+
+    prove every pages: List<Size> {
+      if layout.is_group(pages) and (old input.rest).starts_with(group_bytes(pages)) {
+        input.rest.starts_with(varint(pages[slot] - next))
+          and gap_bytes(pages[..slot + 1]) == gap_bytes(pages[..slot]) + varint(pages[slot] - next)
+      }
+    } by {
+      if slot < pages.size { earlier_gaps_come_first(pages, slot + 1) }
+    }
+
+    page = try Size.of(next + read_varint(edit input))
+    found.push(page)
     next = page + 1
   }
 
-  pages
+  found
+}
+
+fn read_entries(edit input: Cursor, layout: Layout) -> List<Entry>? {
+  claim if succeeds and result is some(entries) { entries.size == layout.groups.size }
+  claim every entries: List<Entry> {
+    if listing_of(layout, entries).is_valid() and old input.rest == entries.flat_map(entry_bytes) {
+      succeeds and result == entries
+    }
+  }
+
+  var found = List<Entry>()
+  for group in 0..layout.groups.size {
+    invariant found.size == group
+    invariant every entries: List<Entry> {
+      if listing_of(layout, entries).is_valid()
+          and old input.rest == entries.flat_map(entry_bytes) {
+        found == entries[..group] and input.rest == entries[group..].flat_map(entry_bytes)
+      }
+    }
+
+    entry = try parse_entry(input.bytes(entry_size))
+    if entry.packed_size > layout.group_size(group) { return none }
+    found.push(entry)
+  }
+
+  found
+}
+
+inline fn parse_entry(bytes: [u8]) -> Entry? {
+  require bytes.size == entry_size
+  claim if result is some(entry) { bytes == entry_bytes(entry) }
+  claim every entry: Entry {
+    if bytes == entry_bytes(entry) { result == entry }
+  }
+
+  Entry {
+    coder: try Coder.all.get(bytes[0]),
+    packed_size: bytes.load_le32(1),
+    checksum: bytes.load_le32(5),
+  }
+}
+
+inline fn read_varint(edit input: Cursor) -> Size {
+  claim if succeeds { input.rest.size < old input.rest.size }
+  claim every number: Size {
+    if (old input.rest).starts_with(varint(number)) {
+      succeeds and result == number and old input.rest == varint(number) + input.rest
+    }
+  }
+
+  input.varint_size()
 }

@@ -4,11 +4,13 @@ part of index
 // write it, `decode` to read it, and `look_up` to accept nothing else.
 
 // What an index says.
-pub spec data Listing { paging: Paging, groups: List<List<Int>>, entries: List<Entry> }
+pub data Listing { paging: Paging, groups: List<List<Size>>, entries: List<Entry> }
 
 pub spec fn listing_of(layout: Layout, entries: [Entry]) -> Listing {
   Listing { paging: layout.paging, groups: layout.groups, entries }
 }
+
+pub spec fn Index.listing(self) -> Listing { listing_of(@layout, @entries) }
 
 // Each page is in exactly one place, and no group takes more room than its pages would.
 pub spec fn Listing.is_valid(self) -> Bool {
@@ -32,6 +34,11 @@ pub spec fn Listing.is_written_in(self, bytes: [u8]) -> Bool {
 
 pub spec fn Listing.image_size(self) -> Int { header_size + @body().size + packed_total(@entries) }
 
+// The size of the header and the index together.
+pub spec fn head_size(layout: Layout) -> Int {
+  header_size + layout_bytes(layout.paging, layout.groups).size + entry_size * layout.groups.size
+}
+
 pub spec fn packed_total(entries: [Entry]) -> Int { entries.sum(entry => Int(entry.packed_size)) }
 
 pub spec fn Listing.body(self) -> List<u8> {
@@ -39,11 +46,15 @@ pub spec fn Listing.body(self) -> List<u8> {
 }
 
 spec fn layout_bytes(paging: Paging, groups: [List<Int>]) -> List<u8> {
-  counts_bytes(paging, groups.size) + groups.flat_map(group_bytes)
+  paging_bytes(paging) + groups_bytes(groups)
 }
 
-spec fn counts_bytes(paging: Paging, group_count: Int) -> List<u8> {
-  varint(paging.program_size) + varint(paging.page_size) + varint(group_count)
+spec fn paging_bytes(paging: Paging) -> List<u8> {
+  varint(paging.program_size) + varint(paging.page_size)
+}
+
+spec fn groups_bytes(groups: [List<Int>]) -> List<u8> {
+  varint(groups.size) + groups.flat_map(group_bytes)
 }
 
 spec fn group_bytes(pages: [Int]) -> List<u8> { varint(pages.size) + gap_bytes(pages) }
@@ -67,3 +78,12 @@ spec fn word_bytes(word: u32) -> List<u8> {
 }
 
 spec fn varint(number: Int) -> List<u8> { leb128.encoding(max(number, 0)) }
+
+proof fn earlier_gaps_come_first(pages: [Int], count: Int) {
+  require 0 <= count <= pages.size
+  claim gap_bytes(pages[..count]).is_prefix_of(gap_bytes(pages))
+}
+
+proof fn entries_have_one_size(entries: [Entry]) {
+  claim entries.flat_map(entry_bytes).size == entry_size * entries.size
+}

@@ -141,11 +141,7 @@ inline fn Window.varint(edit self) -> Size? {
 inline fn Window.entry(edit self) -> Entry? {
   bytes = try @bytes[..@size].slice(@at, @at + entry_size)
   @at += entry_size
-  Entry {
-    coder: try Coder.all.get(bytes[0]),
-    packed_size: bytes.load_le32(1),
-    checksum: bytes.load_le32(5),
-  }
+  parse_entry(bytes)
 }
 
 // Returns a varint and where it ends, unless it has more bytes than it needs.

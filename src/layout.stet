@@ -47,8 +47,7 @@ pub type Layout {
   }
 
   // A group's pages are in rising order, so a short page can only be the last in its group.
-  claim every pages in @groups { is_group(pages) }
-  claim @groups.sum(pages => pages.size) == @places.size
+  claim is_partition(@groups, @places.size)
 
 pub spec fn is_rising(pages: [Int]) -> Bool {
   every j in 0..pages.size {
