@@ -158,46 +158,37 @@ pub fn unpack_group(contents: Index, group: Size, packed: [u8]) -> List<u8> fail
 }
 
 // Reads an image's index, and none of its groups.
-pub fn read_index(file: io.File) -> Index {
-  image_size = file.size()
-  header = read_part(file, 0, min(index.header_size, image_size))
-  index.decode(read_part(file, 0, index.size_from_header(header, image_size)), image_size)
+pub fn read_index(packed: Source) -> Index {
+  header = packed.part(0, min(index.header_size, packed.size()))
+  index.decode(packed.part(0, index.size_from_header(header, packed.size())), packed.size())
 }
 
 pub data NoSuchPage { page_count: Size }
 
 // Checks an image's index, and returns where it puts a page.
-pub fn locate(file: io.File, page: Size) -> Location {
-  image_size = file.size()
-  header = read_part(file, 0, min(index.header_size, image_size))
-  found = index.look_up(header, image_size, page, (at, edit into) => {
-    if file.read_at(at, edit into) < into.size { fail Damage.wrong_size }
-  })
-
-  if found is some(location) { return location }
+fn locate(packed: Source, page: Size) -> Location {
+  if index.look_up(packed, page) is some(location) { return location }
 
   // The slow way says what's wrong.
-  contents = read_index(file)
+  contents = read_index(packed)
   page_count = contents.layout.places.size
   if page >= page_count { fail NoSuchPage { page_count } }
   contents.locate(page)
 }
 
-pub fn read_page(file: io.File, location: Location) -> List<u8> {
+pub fn read_page(packed: Source, page: Size) -> List<u8> { read_at(packed, locate(packed, page)) }
+
+fn read_at(packed: Source, location: Location) -> List<u8> {
   // It reads one group from the file, and unpacks only that one.
-  claim read_part.calls.size <= 1 and blocks.unpack.calls.size <= 1
-  claim before read_part(_, at, size) {
+  claim Source.part.calls.size <= 1 and blocks.unpack.calls.size <= 1
+  claim before Source.part(_, at, size) {
     at == location.offset and size == location.entry.packed_size
   }
 
-  claim never uses files except [read_part]
+  claim never uses files except [Source.part]
 
-  packed = read_part(file, location.offset, location.entry.packed_size)
-  unpacked = blocks.unpack(location.entry, packed, location.group_size)
+  block = packed.part(location.offset, location.entry.packed_size)
+  unpacked = blocks.unpack(location.entry, block, location.group_size)
     else fail Damage.bad_group(location.group)
   copy unpacked.chunk_up_to(location.slot, location.page_size)
-}
-
-fn read_part(file: io.File, at: Size, size: Size) -> List<u8> {
-  file.read_exact(at, size) else fail Damage.wrong_size
 }

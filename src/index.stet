@@ -17,6 +17,7 @@ import cursor { Cursor }
 import leb128
 import ./blocks { Coder, Entry }
 import ./layout { GroupPages, Layout, PageSize, Paging, Place }
+import ./source { Source }
 
 const magic = "COLDPAK\u{1}"
 const entry_size = 9

@@ -56,14 +56,11 @@ test "huge numbers are refused before memory is set aside for them" {
 // Expects `look_up` to accept just what `decode` does, and to give the same answers.
 fn expect_same_lookups(bytes: [u8], size: Size, pages: [Size]) {
   plain = decode(bytes, size) catch _ { none }
+  var padded = copy bytes
+  padded.grow_to(size, 0)
+  image: Source = :bytes(padded)
   for page in pages {
-    fast = look_up(
-      bytes[..header_size],
-      size,
-      page,
-      (at, edit into) => into.copy_from(bytes[at..at + into.size]),
-    )
-    expect fast
+    expect look_up(image, page)
       == if plain is some(index) and page < index.layout.places.size {
         index.locate(page)
       } else {

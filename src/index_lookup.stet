@@ -26,16 +26,12 @@ pub fn Index.locate(self, page: Size) -> Location {
 
 // Finds one page without building an Index, which would take far longer than unpacking its group.
 // It makes every check that `decode` does, and returns none if one fails or there's no such page.
-// `read` fills its buffer from an offset in the image.
-pub fn look_up<E>(
-  header: [u8],
-  image_size: Size,
-  page: Size,
-  read: fn(Size, edit [u8]) fails E,
-) -> Location? {
+pub fn look_up(image: Source, page: Size) -> Location? {
+  image_size = image.size()
+  header = image.part(0, min(header_size, image_size))
   index_size = size_from_header(header, image_size) catch _ { return none }
   var input = Window { unread: header_size, end: index_size }
-  input.refill(read)
+  input.refill(image)
   paging = Paging {
     program_size: try input.varint(),
     page_size: try PageSize.of(try input.varint()),
@@ -54,7 +50,7 @@ pub fn look_up<E>(
   var wanted: Place? = none, last_group = 0
   page_counts.reserve(group_count)
   for group in 0..group_count {
-    input.refill(read)
+    input.refill(image)
     count = try GroupPages.of(try input.varint())
     (end, next) = try list_pages(input.bytes[..input.size], input.at, count, edit listed)
     if next > page_count { return none }
@@ -74,7 +70,7 @@ pub fn look_up<E>(
   place = try wanted
   var offset = index_size, found: Location? = none
   for group, count in page_counts {
-    input.refill(read)
+    input.refill(image)
     entry = try input.entry()
     last_size = if group == last_group {
       paging.size_of(paging.page_count() - 1)
@@ -120,12 +116,12 @@ const max_varint_size = 9
 const max_group_record = max_varint_size * (1 + layout.max_group_pages)
 
 // Makes sure that the window has a whole group's pages, or else the rest of the index.
-inline fn Window.refill<E>(edit self, read: fn(Size, edit [u8]) fails E) {
+inline fn Window.refill(edit self, image: Source) {
   kept = @size - @at
   if kept >= max_group_record or @unread == @end { return }
   @bytes.copy_items(@at, 0, kept)
   (@at, @size) = (0, min(kept + @end - @unread, window_size))
-  read(@unread, edit @bytes[kept..@size])
+  image.read(@unread, edit @bytes[kept..@size])
   @checksum = crc.crc32c(@checksum, @bytes[kept..@size])
   @unread += @size - kept
 }

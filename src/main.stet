@@ -89,12 +89,10 @@ fn pack(program_path: Path, trace_files: [cli.File], options: Pack, machine: Mac
 
 fn read_page(path: Path, page: Size, out: Path?) {
   refuse_to_overwrite(path, out)
-  file = io.open(path)
-  location = image.locate(file, page) catch image.NoSuchPage(e) {
+  bytes = image.read_page(source.open(path), page) catch image.NoSuchPage(e) {
     fail Refusal { message: no_such_page(page, e.page_count) }
   }
 
-  bytes = image.read_page(file, location)
   io.save_or_print(out, add => add(bytes))
 }
 
@@ -117,7 +115,7 @@ fn unpack(path: Path, out: Path?) {
 }
 
 fn simulate(path: Path, trace_files: [cli.File], machine: Machine) {
-  contents = image.read_index(io.open(path))
+  contents = image.read_index(source.open(path))
   runs = trace_files.map(file => read_trace(file, contents.layout.places.size))
   io.write_stdout(
     report.runs_table(contents, trace_files.map(file => copy file.text()), runs, machine)
@@ -161,6 +159,8 @@ fn main() -> u8 {
     return match e {
       Refusal(refusal) => io.report(1, "coldpack: {system.unquoted_line(refusal.message)}")
       Damage(damage) => io.report(1, "coldpack: {damage}")
+      // The image was cut short as `read` or `simulate` was reading it.
+      source.Changed(_) => io.report(1, "coldpack: {Damage.wrong_size}")
       io.Error(error) => io.report(2, "coldpack: {error}")
     }
   }

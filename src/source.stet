@@ -43,6 +43,17 @@ fn from_disk<R: Owned, E>(
   result
 }
 
+// Opens a file that's to be read in place. It fails for a pipe.
+pub fn open(path: Path) -> Source {
+  claim every contents: List<u8> {
+    if succeeds and io.holds(path.display(), contents) { result.holds(contents) }
+  }
+
+  file = io.open(path)
+  opened = io.Stat { ..file.stat(), size: file.size() }
+  :file(file, opened)
+}
+
 pub fn Source.expect_unchanged(self) {
   if self is :file(file, opened) and file.stat() != opened { fail Changed {} }
 }
@@ -54,9 +65,22 @@ pub fn Source.size(self) -> Size {
   }
 }
 
+// Whether every read so far has agreed with `contents`. A proof can't know that a file stays as it
+// is, so this is the condition of each claim about what was read.
+pub spec fn Source.holds(self, contents: [u8]) -> Bool {
+  match self {
+    :file(file, opened) => opened.size == contents.size and io.holds(file.name, contents)
+    :bytes(bytes) => bytes == contents
+  }
+}
+
 // Fills `into` with the bytes from `at` on.
 pub fn Source.read(self, at: Size, edit into: [u8]) {
   require at + into.size <= @size()
+  claim never uses files except [files.read]
+  claim every contents: List<u8> {
+    if succeeds and @holds(contents) { into == contents[at..at + into.size] }
+  }
 
   match self {
     :file(file, _) => if file.read_at(at, edit into) < into.size { fail Changed {} }
@@ -65,6 +89,12 @@ pub fn Source.read(self, at: Size, edit into: [u8]) {
 }
 
 pub fn Source.part(self, at: Size, size: Size) -> List<u8> {
+  require at + size <= @size()
+  claim if succeeds { result.size == size }
+  claim every contents: List<u8> {
+    if succeeds and @holds(contents) { result == contents[at..at + size] }
+  }
+
   var bytes = List.filled(size, u8(0))
   @read(at, edit bytes)
   bytes

@@ -11,7 +11,7 @@ pub type Unpacked { pub readonly layout: Layout, groups: List<List<u8>> }
 
 // If several groups are damaged, this fails with the first.
 pub fn to_memory(packed: Source) -> Unpacked {
-  contents = read_index(packed)
+  contents = image.read_index(packed)
 
   // `cores.map` would cancel an earlier batch that's still reading, and so miss its damage.
   groups = cores.fold(
@@ -32,7 +32,7 @@ pub fn Unpacked.page(self, page: Size) -> [u8] {
 // Saves the program as it's unpacked, so a group is only held until its last page is written. It
 // returns false, and writes nothing, if the image is damaged or the file can't be replaced whole.
 pub fn to_file(packed: Source, path: Path) -> Bool {
-  contents = read_index(packed)
+  contents = image.read_index(packed)
   order = contents.layout.all_groups().sorted_by(group => contents.layout.groups[group][0])
   var has_begun = false
   file_changes.save_by_writer(path, out => {
@@ -67,11 +67,6 @@ fn Output.write_ready_pages(edit self, layout: Layout) {
     if place.slot == layout.groups[place.group].size - 1 { @held[place.group] = [] }
     @next_page += 1
   }
-}
-
-fn read_index(packed: Source) -> Index {
-  header = packed.part(0, min(index.header_size, packed.size()))
-  index.decode(packed.part(0, index.size_from_header(header, packed.size())), packed.size())
 }
 
 fn unpack_batch(contents: Index, packed: Source, batch: [Size]) -> List<List<u8>> {

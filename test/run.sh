@@ -28,3 +28,8 @@ mkfifo pipe
 "$PROGRAM" unpack image -o pipe &
 cmp pipe program
 wait $!
+
+status=0
+cat image | "$PROGRAM" read /dev/stdin 0 2> message || status=$?
+[ $status = 2 ]
+grep -q 'a pipe' message
