@@ -10,7 +10,7 @@
 //   each group's packed bytes, in the same order
 //
 // An entry has a fixed size so that a change of coder never changes the size of the index.
-part index_format, index_lookup
+part index_format, index_lookup, index_pages, index_window
 
 import crc
 import cursor { Cursor }

@@ -138,3 +138,19 @@ test "an index that's larger than the window, with varints of three bytes" {
     0, 1, 20_001, 39_999, 40_000,
   ])
 }
+
+// A proof says that `look_up` is right when it answers. If it gave up, `read` would only be slow.
+test "a varint of any length is read, unless it's padded or too large" {
+  for bits in 0..=57 {
+    for number in [(1 << bits) - 1, 1 << bits] {
+      var bytes = List<u8>()
+      leb128.put(edit bytes, u64(number))
+      expected = Size.of(number).map(size => (size, bytes.size))
+      expect shortest_varint(bytes, 0) == expected
+      expect shortest_varint(bytes + [1, 2, 3], 0) == expected
+
+      bytes[bytes.size - 1] |= 128
+      expect shortest_varint(bytes, 0) is none and shortest_varint(bytes + [0, 0, 0], 0) is none
+    }
+  }
+}

@@ -25,11 +25,20 @@ pub fn Index.locate(self, page: Size) -> Location {
 }
 
 // Finds one page without building an Index, which would take far longer than unpacking its group.
-// It makes every check that `decode` does, and returns none if one fails or there's no such page.
+// It returns none if the index is damaged or there's no such page.
 pub fn look_up(image: Source, page: Size) -> Location? {
-  image_size = image.size()
-  header = image.part(0, min(header_size, image_size))
-  index_size = size_from_header(header, image_size) catch _ { return none }
+  claim never panics
+
+  // It only accepts an index that `decode` does, and then it gives the same answer.
+  claim every contents: List<u8> {
+    if succeeds and result is some(location) and image.holds(contents) {
+      index = decode(contents, contents.size)
+      page < index.layout.places.size and location == index.locate(page)
+    }
+  }
+
+  header = image.part(0, min(header_size, image.size()))
+  index_size = size_from_header(header, image.size()) catch _ { return none }
   var input = Window { unread: header_size, end: index_size }
   input.refill(image)
   paging = Paging {
@@ -37,182 +46,214 @@ pub fn look_up(image: Source, page: Size) -> Location? {
     page_size: try PageSize.of(try input.varint()),
   }
 
-  group_count = try input.varint()
+  // Each page takes a byte of the index, so this keeps a false count from filling the memory.
+  if not (page < paging.page_count() <= index_size) { return none }
+  survey = try survey_groups(edit input, image, paging.page_count(), page)
+  (location, entries) = try scan_entries(edit input, image, paging, survey)
+  if not input.is_finished() or header.le32(header_size - 4) != input.checksum { return none }
 
-  // Each page takes a byte of the index, so these tests keep a false count from filling the memory.
-  if not (page < paging.page_count() <= index_size and group_count <= paging.page_count()) {
-    return none
+  spec listing = Listing { paging, groups: survey.groups, entries }
+  prove listing.is_valid()
+  prove input.seen() == listing.body()
+  prove input.checksum == crc.crc32c_of(0, input.seen())
+  prove header.le32(16) == crc.crc32c_of(0, listing.body())
+  prove header.size == header_size
+    and header.starts_with(magic)
+    and header.le64(8) == u64(listing.body().size)
+  prove listing.image_size() == image.size()
+  prove every contents: List<u8> {
+    if image.holds(contents) {
+      appears_at(contents, listing.body(), header_size) and contents[..header_size] == header
+    }
   }
 
-  // `listed` has a bit for each page. `last_group` has the last page, which may be short.
-  page_count = paging.page_count()
+  prove every contents: List<u8> {
+    if image.holds(contents) {
+      contents.le32(16) == header.le32(16) and contents.le64(8) == header.le64(8)
+    }
+  }
+
+  prove every contents: List<u8> {
+    if image.holds(contents) { listing.is_written_in(contents) }
+  }
+
+  prove every contents: List<u8> {
+    if image.holds(contents) { decode(contents, contents.size).listing() == listing }
+  }
+
+  proof entries_have_one_size(entries)
+  location
+}
+
+// What's kept of the groups' pages. `last_group` has the program's last page, which may be short.
+type Survey {
+  page_counts: List<u16>,
+  last_group: Size,
+  wanted: Place,
+  groups: ProofOnly<List<List<Size>>>,
+}
+
+spec fn Survey.is_of(self, page_count: Int) -> Bool {
+  layout.is_partition(@groups, page_count)
+    and are_counts_of(@page_counts, @groups)
+    and @last_group < @groups.size
+    and @groups[@last_group].has(page_count - 1)
+    and @wanted.group < @groups.size
+}
+
+spec fn are_counts_of(counts: [u16], groups: [List<Int>]) -> Bool {
+  counts.size == groups.size
+    and every group in 0..groups.size { counts[group] == groups[group].size }
+}
+
+// Reads every group's pages, and returns none unless they have each page exactly once.
+fn survey_groups(edit input: Window, image: Source, page_count: Size, page: Size) -> Survey? {
+  proved require input.end <= image.size() and page < page_count
+  claim if succeeds and result is some(survey) {
+    input.reads_on_from(old input, image)
+      and input.taken == old input.taken + groups_bytes(survey.groups)
+      and survey.is_of(page_count)
+      and layout.is_stored_at(survey.groups, survey.wanted, page)
+  }
+
+  group_count = try input.varint()
+  if group_count > page_count { return none }
+
+  // `listed` has a bit for each page.
   var listed = List.filled(page_count / 64 + 2, u64(0)), page_counts = List<u16>()
-  var wanted: Place? = none, last_group = 0
+  var wanted: Place? = none, last_group: Size? = none, unlisted = page_count
+  spec var groups = List<List<Size>>()
   page_counts.reserve(group_count)
   for group in 0..group_count {
-    input.refill(image)
-    count = try GroupPages.of(try input.varint())
-    (end, next) = try list_pages(input.bytes[..input.size], input.at, count, edit listed)
-    if next > page_count { return none }
-    if next == page_count { last_group = group }
-    if wanted is none and (listed[page / 64] >> (page % 64)) & 1 == 1 {
-      wanted = Place { group, slot: try slot_of(page, input.bytes[input.at..end]) }
+    invariant groups.size == group and are_counts_of(page_counts, groups)
+    invariant input.reads_on_from(old input, image)
+    invariant input.taken == old input.taken + varint(group_count) + groups.flat_map(group_bytes)
+    invariant unlisted == page_count - groups.sum(pages => pages.size)
+    invariant every pages in groups {
+      layout.is_group(pages) and every each in pages { each < page_count }
     }
 
-    input.at = end
+    invariant listed.size == page_count / 64 + 2
+    invariant every each in 0..page_count {
+      if is_listed(listed, each) {
+        any pages in groups { pages.has(each) }
+      }
+    }
+
+    invariant if wanted is some(place) { layout.is_stored_at(groups, place, page) }
+    invariant if last_group is some(last) { last < group and groups[last].has(page_count - 1) }
+
+    input.refill(image)
+    start = input.at
+    (count, first) = try shortest_varint(input.bytes[..input.size], start)
+    if not (1 <= count <= min(layout.max_group_pages, unlisted)) { return none }
+    run = try list_pages(input.bytes[..input.size], first, count, edit listed)
+    if run.next > page_count { return none }
+    if run.next == page_count { last_group = group }
+    prove input.bytes[start..run.end] == group_bytes(run.pages)
+    if wanted is none and has_page(listed, page) {
+      wanted = Place { group, slot: try slot_of(page, input.bytes[start..run.end], run.pages) }
+    }
+
+    input.move_to(run.end)
     page_counts.push(u16(count))
+    unlisted -= count
+    spec groups = groups + [run.pages]
   }
 
   // There are as many pages as there should be, and none is missing, so none is listed twice.
-  if page_counts.sum(count => Int(count)) != page_count { return none }
-  if listed.sum(word => word.count_ones()) != page_count { return none }
+  if unlisted != 0 or not has_every_page(listed, page_count) { return none }
+  proof layout.none_is_repeated(groups, page_count)
+  Survey { page_counts, last_group: try last_group, wanted: try wanted, groups: proof_only(groups) }
+}
 
-  place = try wanted
-  var offset = index_size, found: Location? = none
-  for group, count in page_counts {
-    input.refill(image)
-    entry = try input.entry()
-    last_size = if group == last_group {
-      paging.size_of(paging.page_count() - 1)
-    } else {
-      paging.page_size
+// Returns a page's place among those that a group's record lists.
+fn slot_of(page: Size, record: [u8], pages: ProofOnly<List<Size>>) -> Size? {
+  proved require layout.is_group(pages) and record == group_bytes(pages)
+  claim if result is some(slot) { slot < pages.size and pages[slot] == page }
+
+  var input = cursor.new(record)
+  (try (read_pages(edit input) catch _ { none })).find(page)
+}
+
+// Reads every group's entry, and returns none unless the groups fill the rest of the image.
+fn scan_entries(
+  edit input: Window,
+  image: Source,
+  paging: Paging,
+  survey: Survey,
+) -> (Location, ProofOnly<List<Entry>>)? {
+  proved require input.end <= image.size() and survey.is_of(paging.page_count())
+  claim if succeeds and result is some((location, entries)) {
+    input.reads_on_from(old input, image)
+      and input.taken == old input.taken + entries.flat_map(entry_bytes)
+      and entries.size == survey.groups.size
+      and are_small_enough(entries, survey.groups, paging)
+      and input.end + packed_total(entries) == image.size()
+      and is_location_of(location, survey, entries, paging, input.end)
+  }
+
+  proof layout.pages_start_inside(paging, paging.page_count() - 1)
+  short_size = paging.size_of(paging.page_count() - 1)
+  var offset = input.end, found: Location? = none
+  spec var entries = List<Entry>()
+  for group, count in survey.page_counts {
+    invariant entries.size == group and are_small_enough(entries, survey.groups, paging)
+    invariant input.reads_on_from(old input, image)
+    invariant input.taken == old input.taken + entries.flat_map(entry_bytes)
+    invariant offset == input.end + packed_total(entries) and offset <= image.size()
+    invariant if found is some(location) {
+      is_location_of(location, survey, entries, paging, input.end)
     }
 
-    group_size = (count - 1) * paging.page_size + last_size
-    if entry.packed_size > group_size { return none }
-    if group == place.group {
+    input.refill(image)
+    entry = try input.entry()
+    last_size = if group == survey.last_group { short_size } else { paging.page_size }
+    group_size = (Int(count) - 1) * paging.page_size + last_size
+    prove group_size == paging.size_of_group(survey.groups[group]) by {
+      pages = survey.groups[group]
+      prove (pages[pages.size - 1] == paging.page_count() - 1) == (group == survey.last_group)
+      layout.pages_start_inside(paging, pages[pages.size - 1])
+    }
+
+    if entry.packed_size > min(group_size, image.size() - offset) { return none }
+    if group == survey.wanted.group {
       found = Location {
         group,
         offset,
         entry,
         group_size,
         page_size: paging.page_size,
-        slot: place.slot,
+        slot: survey.wanted.slot,
       }
     }
 
     offset += entry.packed_size
+    spec entries = entries + [entry]
   }
 
-  is_whole =
-    input.is_finished() and header.le32(header_size - 4) == input.checksum and offset == image_size
-  if is_whole { found } else { none }
+  if offset != image.size() { return none }
+  (try found, proof_only(entries))
 }
 
-// The part of the index that's being read. It's small, because a short run of the command spends
-// much of its time on touching new memory.
-type Window {
-  bytes: List<u8> = List.filled(window_size, 0),
-  at: Size = 0,
-  size: Size = 0,
-  unread: Size,  // Where the bytes after these are in the image.
-  end: Size,
-  checksum: u32 = 0,
-}
-
-const window_size = 32 << 10
-const each_byte: u64 = 0x0101_0101_0101_0101
-const max_varint_size = 9
-const max_group_record = max_varint_size * (1 + layout.max_group_pages)
-
-// Makes sure that the window has a whole group's pages, or else the rest of the index.
-inline fn Window.refill(edit self, image: Source) {
-  kept = @size - @at
-  if kept >= max_group_record or @unread == @end { return }
-  @bytes.copy_items(@at, 0, kept)
-  (@at, @size) = (0, min(kept + @end - @unread, window_size))
-  image.read(@unread, edit @bytes[kept..@size])
-  @checksum = crc.crc32c(@checksum, @bytes[kept..@size])
-  @unread += @size - kept
-}
-
-fn Window.is_finished(self) -> Bool { @at == @size and @unread == @end }
-
-inline fn Window.varint(edit self) -> Size? {
-  (number, end) = try shortest_varint(@bytes[..@size], @at)
-  @at = end
-  number
-}
-
-inline fn Window.entry(edit self) -> Entry? {
-  bytes = try @bytes[..@size].slice(@at, @at + entry_size)
-  @at += entry_size
-  parse_entry(bytes)
-}
-
-// Returns a varint and where it ends, unless it has more bytes than it needs.
-inline fn shortest_varint(bytes: [u8], at: Size) -> (Size, Size)? {
-  if at + 4 <= bytes.size {
-    word = Int(bytes.load_le32(at))
-    if word & 0x80 == 0 { return (word & 0x7f, at + 1) }
-    two = (word & 0x7f) | ((word & 0x7f00) >> 1)
-    if word & 0x8000 == 0 and two >= 1 << 7 { return (two, at + 2) }
-    three = two | ((word & 0x7f_0000) >> 2)
-    if word & 0x80_8000 == 0x8000 and three >= 1 << 14 { return (three, at + 3) }
+spec fn are_small_enough(entries: [Entry], groups: [List<Int>], paging: Paging) -> Bool {
+  entries.size <= groups.size and every group in 0..entries.size {
+    entries[group].packed_size <= paging.size_of_group(groups[group])
   }
-
-  (number, size) = try any_shortest_varint(bytes[at..])
-  (number, at + size)
 }
 
-fn any_shortest_varint(bytes: [u8]) -> (Size, Size)? {
-  var number = 0
-  for i, byte in bytes.first_items(max_varint_size) {
-    number += Int(byte & 127) << (7 * i)
-    if byte == 0 and i > 0 { return none }
-    if byte < 128 { return (try Size.of(number), i + 1) }
-  }
-
-  none
-}
-
-// Sets a bit in `listed` for each of a group's pages, which are `count` gaps from `start` on. It
-// returns where those end, and one more than the last page.
-inline fn list_pages(
-  bytes: [u8],
-  start: Size,
-  count: GroupPages,
-  edit listed: [u64],
-) -> (Size, Size)? {
-  (first, after_first) = try shortest_varint(bytes, start)
-  if first >> 6 >= listed.size { return none }
-  listed[first >> 6] |= u64(1) << (first & 63)
-
-  // Pages that no run used are close together, and up to eight of those are taken at once.
-  var at = after_first, next = first + 1, left = count - 1
-  while left > 0 and at + 8 <= bytes.size and next >> 6 < listed.size - 1 {
-    taken = min(left, 8)
-    mask = u64.max_value() >> (64 - 8 * taken)
-    gaps = bytes.load_le64(at) & mask
-    if gaps & ~(7 * each_byte) != 0 { break }
-
-    // The product's low half has a running total in each byte, which is a page's offset from
-    // `next`. Any spare bytes repeat the last page.
-    offsets = (gaps + ((each_byte - 1) & mask)) *% each_byte
-    var near: u64 = 0
-    for k in 0..8 { near |= u64(1) << ((offsets >> (8 * k)) & 63) }
-    listed[next >> 6] |= near <<% (next & 63)
-    listed[(next >> 6) + 1] |= (near >> 1) >> (63 - (next & 63))
-    (at, next, left) = (at + taken, next + Int(offsets >> 56) + 1, left - taken)
-  }
-
-  for _ in 0..left {
-    (gap, end) = try shortest_varint(bytes, at)
-    page = next + gap
-    if page >> 6 >= listed.size { return none }
-    listed[page >> 6] |= u64(1) << (page & 63)
-    (at, next) = (end, page + 1)
-  }
-
-  (at, next)
-}
-
-// Returns a page's place among those that a group's gaps list.
-fn slot_of(page: Size, gaps: [u8]) -> Size? {
-  var at = 0, next = 0, slot = 0
-  loop {
-    (gap, end) = try shortest_varint(gaps, at)
-    if next + gap == page { return slot }
-    (at, next, slot) = (end, next + gap + 1, slot + 1)
-  }
+spec fn is_location_of(
+  location: Location,
+  survey: Survey,
+  entries: [Entry],
+  paging: Paging,
+  index_size: Int,
+) -> Bool {
+  group = location.group
+  Place { group, slot: location.slot } == survey.wanted
+    and group < entries.size <= survey.groups.size
+    and location.entry == entries[group]
+    and location.offset == index_size + packed_total(entries[..group])
+    and location.group_size == paging.size_of_group(survey.groups[group])
+    and location.page_size == paging.page_size
 }

@@ -79,13 +79,55 @@ pub spec fn are_disjoint(groups: [List<Int>]) -> Bool {
   }
 }
 
+// If there are only as many places as pages, and every page has one, then none has two.
+pub proof fn none_is_repeated(groups: [List<Int>], page_count: Int) {
+  require groups.sum(pages => pages.size) == page_count
+  require every page in 0..page_count {
+    any pages in groups { pages.has(page) }
+  }
+
+  claim are_disjoint(groups)
+
+  all = groups.flat_map(pages => pages)
+  sizes_add_up(groups)
+  prove every page in 0..page_count { all.has(page) }
+  pigeonhole(range_list(0, page_count), page => page, all)
+  distinct_groups_are_disjoint(groups)
+}
+
+proof fn sizes_add_up(groups: [List<Int>]) {
+  claim groups.flat_map(pages => pages).size == groups.sum(pages => pages.size)
+}
+
+proof fn distinct_groups_are_disjoint(groups: [List<Int>]) {
+  require groups.flat_map(pages => pages).all_distinct(page => page)
+  claim are_disjoint(groups)
+  decreases groups.size
+
+  last = groups.size - 1
+  if last >= 0 {
+    earlier = groups[..last].flat_map(pages => pages)
+    all = groups.flat_map(pages => pages)
+    prove all == earlier + groups[last]
+    prove every i in 0..earlier.size { earlier[i] == all[i] }
+    distinct_groups_are_disjoint(groups[..last])
+    prove every slot in 0..groups[last].size {
+      all[earlier.size + slot] == groups[last][slot] and not earlier.has(groups[last][slot])
+    }
+
+    prove every group in 0..last {
+      every page in groups[group] { earlier.has(page) }
+    }
+  }
+}
+
 // Returns how many bytes some pages have, if only the last can be short.
 pub spec fn Paging.size_of_group(self, pages: [Int]) -> Int {
   last = pages.last() else return 0
   (pages.size - 1) * @page_size + min(@page_size, @program_size - last * @page_size)
 }
 
-spec fn is_stored_at(groups: [List<Size>], place: Place, page: Size) -> Bool {
+pub spec fn is_stored_at(groups: [List<Size>], place: Place, page: Size) -> Bool {
   place.group < groups.size
     and place.slot < groups[place.group].size
     and groups[place.group][place.slot] == page

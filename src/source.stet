@@ -1,7 +1,8 @@
 // The bytes of an input, which several cores can read a piece at a time.
 import io
 
-pub type Source = file(file: io.File, opened: io.Stat) | bytes(List<u8>)
+pub type Source = file(file: io.File, opened: Opened) | bytes(List<u8>)
+type Opened = io.Stat where 0 <= it.size <= Size.largest()
 
 // The file isn't what it was when it was opened.
 pub data Changed {}
