@@ -1,6 +1,7 @@
 // A group's bytes as an image stores them.
 import crc
 import ./buckets { Buckets }
+import ./matches
 import ./quick
 import ./search
 import ./tight
@@ -100,7 +101,11 @@ pub fn block_of(bytes: [u8], coder: Coder, packed: [u8], purpose: Purpose) -> Bl
 
 // Returns the `size` bytes that were packed, or none if the block is damaged.
 pub fn unpack(entry: Entry, packed: [u8], size: Size) -> List<u8>? {
-  claim if result is some(bytes) { crc.crc32c(0, bytes) == entry.checksum }
+  require size <= matches.max_block_size
+  claim never panics
+  claim if result is some(bytes) {
+    bytes.size == size and crc.crc32c(0, bytes) == entry.checksum
+  }
 
   var bytes = List.filled(size, u8(0))
   match entry.coder {

@@ -152,6 +152,21 @@ fn holds_group(contents: Index, group: Size, packed: [u8], program: Source) -> B
   })
 }
 
+// What a group of an image unpacks to, or none if it's damaged.
+pub spec fn group_in(image: [u8], contents: Index, group: Int) -> List<u8>? {
+  if not (0 <= group < contents.entries.size) { return none }
+  packed = try image.slice(contents.offsets[group], contents.offsets[group + 1])
+  blocks.unpack(contents.entries[group], packed, contents.layout.group_size(group))
+}
+
+// Whether an image that has this index has `bytes` for a page. `pack` is proved to make this true
+// of the program's pages, and `read` and `unpack` to give the bytes that it's true of.
+pub spec fn has_page(image: [u8], contents: Index, page: Int, bytes: [u8]) -> Bool {
+  0 <= page < contents.layout.places.size
+    and group_in(image, contents, contents.layout.places[page].group) is some(unpacked)
+    and contents.layout.is_page_in(unpacked, page, bytes)
+}
+
 pub fn unpack_group(contents: Index, group: Size, packed: [u8]) -> List<u8> fails Damage {
   blocks.unpack(contents.entries[group], packed, contents.layout.group_size(group))
     else fail :bad_group(group)
@@ -159,14 +174,133 @@ pub fn unpack_group(contents: Index, group: Size, packed: [u8]) -> List<u8> fail
 
 // Reads an image's index, and none of its groups.
 pub fn read_index(packed: Source) -> Index {
+  claim never panics
+  claim every image: List<u8> {
+    if packed.holds(image) and index.decode(image, image.size) fails _ { fails }
+  }
+
+  claim every image: List<u8> {
+    if packed.holds(image) and index.decode(image, image.size) returns contents {
+      fails io.Error or (succeeds and result == contents)
+    }
+  }
+
   header = packed.part(0, min(index.header_size, packed.size()))
-  index.decode(packed.part(0, index.size_from_header(header, packed.size())), packed.size())
+  head = packed.part(0, index.size_from_header(header, packed.size()))
+  prove every image: List<u8> {
+    if packed.holds(image) {
+      head.is_prefix_of(image) and index.size_from_header(image, image.size) == head.size
+    }
+  }
+
+  prove every image: List<u8> {
+    if packed.holds(image) and index.decode(head, image.size) returns found {
+      index.decode(image, image.size) == found
+    }
+  } by {
+    index.ignores_groups(head, image, image.size)
+  }
+
+  prove every image: List<u8> {
+    if packed.holds(image) and index.decode(image, image.size) returns found {
+      index.decode(head, image.size) == found
+    }
+  } by {
+    index.ignores_groups(head, image, image.size)
+  }
+
+  prove every image: List<u8> {
+    if packed.holds(image) and index.decode(image, image.size) fails _ {
+      index.decode(head, image.size) fails _
+    }
+  } by {
+    index.ignores_groups(head, image, image.size)
+  }
+
+  index.decode(head, packed.size())
 }
 
 pub data NoSuchPage { page_count: Size }
 
+pub fn read_page(packed: Source, page: Size) -> List<u8> {
+  claim never panics
+
+  // It refuses a damaged index, and otherwise gives the page's own bytes or nothing.
+  claim every image: List<u8> {
+    if packed.holds(image) and index.decode(image, image.size) fails _ { fails }
+  }
+
+  claim every image: List<u8> {
+    if succeeds and packed.holds(image) and index.decode(image, image.size) returns contents {
+      has_page(image, contents, page, result)
+    }
+  }
+
+  // If the index and that page's group are sound, then only the disk can stop it.
+  claim every image: List<u8> {
+    if packed.holds(image)
+        and index.decode(image, image.size) returns contents
+        and page < contents.layout.places.size
+        and group_in(image, contents, contents.layout.places[page].group) is not none {
+      succeeds or fails io.Error
+    }
+  }
+
+  // Besides the index, it reads only the group that holds the page, and unpacks at most that one.
+  claim never uses files except [locate, read_group]
+  claim read_group.calls.size <= 1 and blocks.unpack.calls.size <= 1
+  claim before read_group(_, location) {
+    every image: List<u8> {
+      if packed.holds(image) and index.decode(image, image.size) returns contents {
+        page < contents.layout.places.size and location == contents.locate(page)
+      }
+    }
+  }
+
+  location = locate(packed, page)
+  prove every image: List<u8> {
+    if packed.holds(image) and index.decode(image, image.size) returns contents {
+      page < contents.layout.places.size
+        and location.group == contents.layout.places[page].group
+        and location.slot == contents.layout.places[page].slot
+        and location.page_size == contents.layout.paging.page_size
+        and location.group_size
+          == contents.layout.paging.size_of_group(contents.layout.groups[location.group])
+        and group_in(image, contents, location.group) == group_at(image, location)
+    }
+  }
+
+  unpacked = read_group(packed, location)
+  bytes = unpacked.chunk_up_to(location.slot, location.page_size)
+  prove every image: List<u8> {
+    if packed.holds(image) and index.decode(image, image.size) returns contents {
+      contents.layout.is_page_in(unpacked, page, bytes)
+    }
+  } by {
+    if index.decode(image, image.size) returns found { layout.page_fits_group(found.layout, page) }
+  }
+
+  copy bytes
+}
+
 // Checks an image's index, and returns where it puts a page.
 fn locate(packed: Source, page: Size) -> Location {
+  claim never panics
+  claim if succeeds { result.is_inside(packed.size()) }
+  claim every image: List<u8> {
+    if packed.holds(image) and index.decode(image, image.size) fails _ { fails }
+  }
+
+  claim every image: List<u8> {
+    if packed.holds(image) and index.decode(image, image.size) returns contents {
+      if succeeds {
+        page < contents.layout.places.size and result == contents.locate(page)
+      } else {
+        fails io.Error or page >= contents.layout.places.size
+      }
+    }
+  }
+
   if index.look_up(packed, page) is some(location) { return location }
 
   // The slow way says what's wrong.
@@ -176,19 +310,32 @@ fn locate(packed: Source, page: Size) -> Location {
   contents.locate(page)
 }
 
-pub fn read_page(packed: Source, page: Size) -> List<u8> { read_at(packed, locate(packed, page)) }
+spec fn group_at(image: [u8], location: Location) -> List<u8>? {
+  if location.group_size > 1 << 30 { return none }
+  packed = try image.slice(location.offset, location.offset + location.entry.packed_size)
+  blocks.unpack(location.entry, packed, location.group_size)
+}
 
-fn read_at(packed: Source, location: Location) -> List<u8> {
-  // It reads one group from the file, and unpacks only that one.
-  claim Source.part.calls.size <= 1 and blocks.unpack.calls.size <= 1
+fn read_group(packed: Source, location: Location) -> List<u8> {
+  proved require location.is_inside(packed.size())
+  claim never uses files except [Source.part]
+  claim Source.part.calls.size <= 1
   claim before Source.part(_, at, size) {
     at == location.offset and size == location.entry.packed_size
   }
 
-  claim never uses files except [Source.part]
+  claim if succeeds { result.size == location.group_size }
+  claim every image: List<u8> {
+    if packed.holds(image) {
+      if succeeds {
+        group_at(image, location) == result
+      } else {
+        fails io.Error or group_at(image, location) is none
+      }
+    }
+  }
 
   block = packed.part(location.offset, location.entry.packed_size)
-  unpacked = blocks.unpack(location.entry, block, location.group_size)
+  blocks.unpack(location.entry, block, location.group_size)
     else fail Damage.bad_group(location.group)
-  copy unpacked.chunk_up_to(location.slot, location.page_size)
 }

@@ -14,6 +14,7 @@ part index_format, index_lookup, index_pages, index_window
 
 import crc
 import cursor { Cursor }
+import io
 import leb128
 import ./blocks { Coder, Entry }
 import ./layout { GroupPages, Layout, PageSize, Paging, Place }
@@ -180,6 +181,24 @@ pub fn decode(bytes: [u8], image_size: Size) -> Index fails Damage {
   packed_size = entries.sum(entry => i128(entry.packed_size))
   if packed_size != image_size - header_size - body.size { fail :wrong_size }
   Index.new(layout, entries)
+}
+
+// It makes no difference how much of the image comes after the index.
+pub proof fn ignores_groups(head: [u8], image: [u8], image_size: Size) {
+  require head.is_prefix_of(image)
+  claim if decode(head, image_size) returns index { decode(image, image_size) == index }
+  claim if decode(image, image_size) returns index
+      and size_from_header(image, image_size) <= head.size {
+    decode(head, image_size) == index
+  }
+
+  unfold decode
+  if head.size >= header_size {
+    prove head.le64(8) == image.le64(8) and head.le32(16) == image.le32(16)
+    if size_from_header(head, image_size) returns size and size <= head.size {
+      prove head[header_size..size] == image[header_size..size]
+    }
+  }
 }
 
 // Decoding undoes encoding, unless a group is larger than its pages.

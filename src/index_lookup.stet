@@ -10,9 +10,16 @@ pub data Location {
   slot: Size,
 }
 
+// Whether its group is inside the image, and its slot inside that group.
+pub spec fn Location.is_inside(self, image_size: Int) -> Bool {
+  @offset + @entry.packed_size <= image_size and @slot * @page_size < @group_size <= 1 << 30
+}
+
 pub fn Index.locate(self, page: Size) -> Location {
   require page < @layout.places.size
+  claim result.is_inside(@image_size())
 
+  proof layout.page_fits_group(@layout, page)
   Place { group, slot } = @layout.places[page]
   Location {
     group,
@@ -28,11 +35,23 @@ pub fn Index.locate(self, page: Size) -> Location {
 // It returns none if the index is damaged or there's no such page.
 pub fn look_up(image: Source, page: Size) -> Location? {
   claim never panics
+  claim if succeeds and result is some(location) { location.is_inside(image.size()) }
+  claim every contents: List<u8> {
+    if image.holds(contents) { succeeds or fails io.Error }
+  }
 
   // It only accepts an index that `decode` does, and then it gives the same answer.
   claim every contents: List<u8> {
-    if succeeds and result is some(location) and image.holds(contents) {
-      index = decode(contents, contents.size)
+    if succeeds and result is not none and image.holds(contents) {
+      decode(contents, contents.size) succeeds
+    }
+  }
+
+  claim every contents: List<u8> {
+    if succeeds
+        and result is some(location)
+        and image.holds(contents)
+        and decode(contents, contents.size) returns index {
       page < index.layout.places.size and location == index.locate(page)
     }
   }
@@ -109,6 +128,10 @@ spec fn are_counts_of(counts: [u16], groups: [List<Int>]) -> Bool {
 // Reads every group's pages, and returns none unless they have each page exactly once.
 fn survey_groups(edit input: Window, image: Source, page_count: Size, page: Size) -> Survey? {
   proved require input.end <= image.size() and page < page_count
+  claim every contents: List<u8> {
+    if image.holds(contents) { succeeds or fails io.Error }
+  }
+
   claim if succeeds and result is some(survey) {
     input.reads_on_from(old input, image)
       and input.taken == old input.taken + groups_bytes(survey.groups)
@@ -184,6 +207,10 @@ fn scan_entries(
   survey: Survey,
 ) -> (Location, ProofOnly<List<Entry>>)? {
   proved require input.end <= image.size() and survey.is_of(paging.page_count())
+  claim every contents: List<u8> {
+    if image.holds(contents) { succeeds or fails io.Error }
+  }
+
   claim if succeeds and result is some((location, entries)) {
     input.reads_on_from(old input, image)
       and input.taken == old input.taken + entries.flat_map(entry_bytes)

@@ -35,6 +35,9 @@ spec fn Window.reads_on_from(self, earlier: Window, image: Source) -> Bool {
 inline fn Window.refill(edit self, image: Source) {
   proved require @end <= image.size()
   claim if succeeds { @taken == old @taken and @reads_on_from(old self, image) }
+  claim every contents: List<u8> {
+    if image.holds(contents) { succeeds or fails io.Error }
+  }
 
   kept = @size - @at
   if kept >= max_group_record or @unread == @end { return }

@@ -204,9 +204,13 @@ pub fn Layout.group_size(self, group: Size) -> Size {
 // Cuts a list of groups into batches, each of which is a job for one core. A large batch keeps the
 // tight coder's lanes full, but there have to be enough of them to keep every core busy.
 pub fn Layout.batches(self, groups: [Size], max_size: Size = 4 << 20) -> List<List<Size>> {
+  claim result.flat_map(batch => batch) == groups
+
   batch_size = (groups.sum(group => @group_size(group)) / 32).clamp(64 << 10, max_size)
   var batches = List<List<Size>>(), room = 0
-  for group in groups {
+  for done, group in groups {
+    invariant batches.flat_map(batch => batch) == groups[..done]
+
     if room <= 0 {
       batches.push([])
       room = batch_size
@@ -239,6 +243,35 @@ pub fn Layout.gather(self, group: Size, program: Source) -> List<u8> {
 // Returns a page from the bytes of its group.
 pub fn Layout.page_in(self, block: [u8], page: Size) -> [u8] {
   from block
+  require page < @places.size
+  claim if block.size == @paging.size_of_group(@groups[@places[page].group]) {
+    @is_page_in(block, page, result)
+  }
 
+  proof page_fits_group(self, page)
   block.chunk_up_to(@places[page].slot, @paging.page_size)
+}
+
+// Whether `bytes` are the whole of a page, from its slot among the bytes of its group.
+pub spec fn Layout.is_page_in(self, block: [u8], page: Int, bytes: [u8]) -> Bool {
+  0 <= page < @places.size
+    and bytes.size == min(@paging.page_size, @paging.program_size - page * @paging.page_size)
+    and appears_at(block, bytes, @places[page].slot * @paging.page_size)
+}
+
+// What's left of a group from a page's slot on is at least that page, and no more if it's short.
+pub proof fn page_fits_group(layout: Layout, page: Size) {
+  require page < layout.places.size
+
+  spec paging = layout.paging
+  spec place = layout.places[page]
+  spec left = paging.size_of_group(layout.groups[place.group]) - place.slot * paging.page_size
+  claim left > 0
+    and min(left, paging.page_size)
+      == min(paging.page_size, paging.program_size - page * paging.page_size)
+
+  pages = layout.groups[place.group]
+  pages_start_inside(paging, page)
+  pages_start_inside(paging, pages[pages.size - 1])
+  prove place.slot == pages.size - 1 or page < pages[pages.size - 1]
 }

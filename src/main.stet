@@ -88,13 +88,26 @@ fn pack(program_path: Path, trace_files: [cli.File], options: Pack, machine: Mac
 }
 
 fn read_page(path: Path, page: Size, out: Path?) {
+  // All that it writes is the page, as the image in that file has it.
+  claim never uses files except [files.read, write_page]
+  claim image.read_page.calls.size <= 1 and write_page.calls.size <= 1
+  claim before write_page(_, bytes) {
+    every whole: List<u8> {
+      if io.holds(path.display(), whole) and index.decode(whole, whole.size) returns contents {
+        image.has_page(whole, contents, page, bytes)
+      }
+    }
+  }
+
   refuse_to_overwrite(path, out)
   bytes = image.read_page(source.open(path), page) catch image.NoSuchPage(e) {
     fail Refusal { message: no_such_page(page, e.page_count) }
   }
 
-  io.save_or_print(out, add => add(bytes))
+  write_page(out, bytes)
 }
+
+fn write_page(out: Path?, bytes: [u8]) { io.save_or_print(out, add => add(bytes)) }
 
 fn unpack(path: Path, out: Path?) {
   refuse_to_overwrite(path, out)

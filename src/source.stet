@@ -80,7 +80,9 @@ pub fn Source.read(self, at: Size, edit into: [u8]) {
   require at + into.size <= @size()
   claim never uses files except [files.read]
   claim every contents: List<u8> {
-    if succeeds and @holds(contents) { into == contents[at..at + into.size] }
+    if @holds(contents) {
+      fails io.Error or (succeeds and into == contents[at..at + into.size])
+    }
   }
 
   match self {
@@ -93,7 +95,9 @@ pub fn Source.part(self, at: Size, size: Size) -> List<u8> {
   require at + size <= @size()
   claim if succeeds { result.size == size }
   claim every contents: List<u8> {
-    if succeeds and @holds(contents) { result == contents[at..at + size] }
+    if @holds(contents) {
+      fails io.Error or (succeeds and result == contents[at..at + size])
+    }
   }
 
   var bytes = List.filled(size, u8(0))
