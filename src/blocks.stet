@@ -99,9 +99,10 @@ pub fn block_of(bytes: [u8], coder: Coder, packed: [u8], purpose: Purpose) -> Bl
   Block { entry, packed: if purpose is :image { copy kept } else { [] } }
 }
 
+pub type GroupSize = Int where 0 <= it <= matches.max_block_size
+
 // Returns the `size` bytes that were packed, or none if the block is damaged.
-pub fn unpack(entry: Entry, packed: [u8], size: Size) -> List<u8>? {
-  require size <= matches.max_block_size
+pub fn unpack(entry: Entry, packed: [u8], size: GroupSize) -> List<u8>? {
   claim never panics
   claim if result is some(bytes) {
     bytes.size == size and crc.crc32c(0, bytes) == entry.checksum

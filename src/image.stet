@@ -1,8 +1,10 @@
 // Puts an image together, and reads it back.
+part image_check
+
 import cores
 import file_changes { Writer }
 import io
-import ./blocks { Block, Purpose }
+import ./blocks { Block, Entry, Purpose }
 import ./index { Damage, Index, Location }
 import ./layout { Layout }
 import ./source { Changed, Source }
@@ -58,11 +60,16 @@ pub fn Draft.contents(self) -> Index {
 // An image's bytes, which are its header and index and then its blocks.
 pub data Image { head: List<u8>, blocks: List<Block> }
 
-pub fn Image.size(self) -> Size { @head.size + @blocks.sum(block => block.packed.size) }
+pub fn Image.size(self) -> Size {
+  claim result == @byte_count()
+
+  @head.size + @blocks.sum(block => block.packed.size)
+}
+
+pub spec fn Image.byte_count(self) -> Int { @head.size + @blocks.sum(block => block.packed.size) }
 
 pub fn Image.bytes(self) -> List<u8> {
-  claim result == @head + packed_bytes(@blocks)
-  claim if @size() returns size { result.size == size }
+  claim result == @head + packed_bytes(@blocks) and result.size == @byte_count()
 
   proof sizes_add_up(@blocks)
   @head + @blocks.flat_map(block => copy block.packed)
@@ -114,7 +121,19 @@ fn Image.write(self, edit out: Writer) {
 // Returns the image, after checking that every page reads back from it.
 pub fn Draft.assemble(take self, program: Source) -> Image {
   proved require @is_fit_for(:image)
-  claim if succeeds { result.size() == old @size and result.blocks == old @blocks }
+  claim if succeeds {
+    result.byte_count() == old @size and result.blocks == old @blocks
+  }
+
+  claim if succeeds and result.bytes() returns whole { index.decode(whole, whole.size) succeeds }
+  claim every original: List<u8> {
+    if succeeds
+        and program.holds(original)
+        and result.bytes() returns whole
+        and index.decode(whole, whole.size) returns contents {
+      is_image_of(whole, contents, original)
+    }
+  }
 
   head = index.encode(@layout, @blocks.map(block => block.entry))
   image = Image { head, blocks: take @blocks }
@@ -126,37 +145,21 @@ pub fn Draft.assemble(take self, program: Source) -> Image {
   image
 }
 
-fn holds_program(image: Image, program: Source) -> Bool {
-  contents = index.decode(image.head, image.size()) catch _ { return false }
-  if contents.layout.paging.program_size != program.size()
-      or contents.offsets[0] != image.head.size
-      or contents.entries.map(entry => Int(entry.packed_size))
-        != image.blocks.map(block => block.packed.size) {
-    return false
-  }
-
-  batches = contents.layout.batches(contents.layout.all_groups())
-  not cores
-    .map(batches, batch => {
-      batch.all(group => holds_group(contents, group, image.blocks[group].packed, program))
-    })
-    .has(false)
-}
-
-fn holds_group(contents: Index, group: Size, packed: [u8], program: Source) -> Bool {
-  unpacked = unpack_group(contents, group, packed) catch _ { return false }
-  paging = contents.layout.paging
-  contents.layout.groups[group].all(page => {
-    contents.layout.page_in(unpacked, page)
-      == program.part(page * paging.page_size, paging.size_of(page))
-  })
+// Whether an image that has this index has every page of a program, and no others.
+pub spec fn is_image_of(image: [u8], contents: Index, program: [u8]) -> Bool {
+  opaque
+  contents.layout.paging.program_size == program.size
+    and every page in 0..contents.layout.places.size {
+      has_page(image, contents, page, contents.layout.paging.page_of(program, page))
+    }
 }
 
 // What a group of an image unpacks to, or none if it's damaged.
 pub spec fn group_in(image: [u8], contents: Index, group: Int) -> List<u8>? {
   if not (0 <= group < contents.entries.size) { return none }
-  packed = try image.slice(contents.offsets[group], contents.offsets[group + 1])
-  blocks.unpack(contents.entries[group], packed, contents.layout.group_size(group))
+  (entry, start) = (contents.entries[group], contents.offsets[group])
+  if start + entry.packed_size > image.size { return none }
+  blocks.unpack(entry, image[start..start + entry.packed_size], contents.layout.group_size(group))
 }
 
 // Whether an image that has this index has `bytes` for a page. `pack` is proved to make this true

@@ -39,6 +39,23 @@ test "the check before an image is written notices a block without its bytes" {
   expect not holds_program(image, in_memory(program))
 }
 
+test "no image is made from a file that changed after it was packed"
+    with Fs, Disk, FileInfo, FileControl = FakeDisk.new() {
+  program = samples.code(900)
+  layout = Layout.in_order(Paging { program_size: 900, page_size: 200 }, 5)
+  draft = Draft.new(layout, [samples.pack(program, :tight)])
+  io.save("program", program[..899] + [~program[899]])
+  expect draft.assemble(source.open("program")) fails Changed {}
+}
+
+test "the check before an image is written notices a block that's damaged" {
+  program = samples.code(900)
+  var image = three_groups(program)
+  size = image.blocks[2].packed.size
+  image.blocks[2] = blocks.block_of(program[400..600], :tight, samples.noise(size), :image)
+  expect not holds_program(image, in_memory(program))
+}
+
 test "a flipped bit in any byte of an image is noticed" {
   program = samples.code(900)
   image = three_groups(program).bytes()

@@ -70,7 +70,49 @@ pub fn Index.image_size(self) -> Size { @offsets[@entries.size] }
 pub fn encoded_size(layout: Layout) -> Size {
   claim result == head_size(layout)
 
-  header_size + encode_layout(layout).size + entry_size * layout.groups.size
+  paging = layout.paging
+  start = varint_size(paging.program_size)
+    + varint_size(paging.page_size)
+    + varint_size(layout.groups.size)
+  var size = 0
+  for group, pages in layout.groups {
+    invariant size == layout.groups[..group].flat_map(group_bytes).size
+    invariant size <= 18 * layout.groups[..group].sum(each => each.size)
+
+    size += record_size(pages)
+  }
+
+  header_size + start + size + entry_size * layout.groups.size
+}
+
+fn record_size(pages: [Size]) -> Size {
+  proved require layout.is_group(pages)
+  claim result == group_bytes(pages).size and result <= 18 * pages.size
+
+  var size = varint_size(pages.size), next = 0
+  for slot, page in pages {
+    invariant next == next_after(pages[..slot]) and size <= 9 * (slot + 1)
+    invariant size == varint(pages.size).size + gap_bytes(pages[..slot]).size
+
+    size += varint_size(page - next)
+    next = page + 1
+  }
+
+  size
+}
+
+inline fn varint_size(number: Size) -> Size {
+  claim result == varint(number).size and result <= max_varint_size
+
+  var size = 1, rest: Int = number
+  while rest >= 128 {
+    invariant 1 <= size <= max_varint_size and 0 <= rest <= (1 << 56) >> (7 * (size - 1))
+    invariant size - 1 + varint(rest).size == varint(number).size
+
+    (size, rest) = (size + 1, rest / 128)
+  }
+
+  size
 }
 
 // Returns the header and the index.

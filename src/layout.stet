@@ -27,6 +27,16 @@ pub fn Paging.size_of(self, page: Size) -> Size {
   min(@page_size, @program_size - page * @page_size)
 }
 
+// A page's bytes in a program.
+pub spec fn Paging.page_of(self, program: [u8], page: Int) -> [u8] {
+  start = page * @page_size
+  if 0 <= start <= program.size {
+    program[start..min(start + @page_size, program.size)]
+  } else {
+    []
+  }
+}
+
 // A page's group, and its position among that group's pages.
 pub data Place { group: Size, slot: Size }
 
@@ -223,7 +233,11 @@ pub fn Layout.batches(self, groups: [Size], max_size: Size = 4 << 20) -> List<Li
   batches
 }
 
-pub fn Layout.all_groups(self) -> List<Size> { List.filled_by(@groups.size, group => group) }
+pub fn Layout.all_groups(self) -> List<Size> {
+  claim result == range_list(0, @groups.size)
+
+  List.filled_by(@groups.size, group => group)
+}
 
 // Returns a group's pages from the program, end to end. Neighbors are read together.
 pub fn Layout.gather(self, group: Size, program: Source) -> List<u8> {

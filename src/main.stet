@@ -47,7 +47,7 @@ fn pack(program_path: Path, trace_files: [cli.File], options: Pack, machine: Mac
   claim before Image.save(saved, _) {
     last packing.Job.pack returned packed
       and saved == packed.image
-      and options.budget.allows(saved.size(), packed.stages.tight.image_size())
+      and options.budget.allows(saved.byte_count(), packed.stages.tight.image_size())
   }
 
   out = options.out.path()

@@ -28,9 +28,23 @@ pub data Packed { image: Image, stages: Stages, limit: Int }
 pub data OverBudget { needed: Size, limit: Int }
 
 pub fn Job.pack(self, budget: Budget) -> Packed {
-  claim if succeeds { result.image.size() <= result.limit }
+  claim if succeeds { result.image.byte_count() <= result.limit }
   claim if succeeds {
-    budget.allows(result.image.size(), result.stages.tight.image_size())
+    budget.allows(result.image.byte_count(), result.stages.tight.image_size())
+  }
+
+  // Every page of the program is in it.
+  claim if succeeds and result.image.bytes() returns whole {
+    index.decode(whole, whole.size) succeeds
+  }
+
+  claim every original: List<u8> {
+    if succeeds
+        and @program.holds(original)
+        and result.image.bytes() returns whole
+        and index.decode(whole, whole.size) returns contents {
+      image.is_image_of(whole, contents, original)
+    }
   }
 
   // A percentage is of the same groups, with none on the quick coder.
@@ -41,7 +55,7 @@ pub fn Job.pack(self, budget: Budget) -> Packed {
 
   // The report describes this image.
   claim if succeeds {
-    result.stages.final.image_size() == result.image.size()
+    result.stages.final.image_size() == result.image.byte_count()
       and result.stages.final.entries == result.image.blocks.map(block => block.entry)
   }
 
