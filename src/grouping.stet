@@ -12,6 +12,42 @@ import ./traces { Trace }
 // together are used at about the same time, and without a bound the search would be quadratic.
 const search_window = 1024
 
+pub spec fn is_used(runs: [Trace], page: Int) -> Bool {
+  any run in runs { run.has(page) }
+}
+
+// Whether some run uses one of the pages after no more than `count` others.
+pub spec fn is_needed_by(runs: [Trace], pages: [Int], count: Int) -> Bool {
+  any run in runs {
+    any position in 0..min(count + 1, run.size) { pages.has(run[position]) }
+  }
+}
+
+// No group is needed sooner than one that comes before it.
+pub spec fn is_in_order_of_use(groups: [List<Int>], runs: [Trace]) -> Bool {
+  every later in 0..groups.size {
+    every earlier in 0..later {
+      every count: Size {
+        if is_needed_by(runs, groups[later], count) { is_needed_by(runs, groups[earlier], count) }
+      }
+    }
+  }
+}
+
+// The pages that no run uses are in groups of their own, after the rest and in their original
+// order.
+pub spec fn has_unused_last(groups: [List<Int>], runs: [Trace]) -> Bool {
+  every first in 0..groups.size {
+    every page in groups[first] {
+      is_used(runs, page) or every later in first..groups.size {
+        every other in groups[later] {
+          not is_used(runs, other) and (later == first or page < other)
+        }
+      }
+    }
+  }
+}
+
 // How the runs use a page or a group.
 data Usage {
   runs: List<u64>,  // A bit for each run.
@@ -21,6 +57,8 @@ data Usage {
 }
 
 fn Usage.add(edit self, other: Usage) {
+  claim @first_use == min(old @first_use, other.first_use)
+
   @run_count += other.run_count - @shared_runs(other)
   for i, word in other.runs { @runs[i] |= word }
   @digest |= other.digest
@@ -35,9 +73,18 @@ inline fn Usage.shared_runs(self, other: Usage) -> Size {
 
 // Returns the usage of each page, or none for one that no run uses.
 fn page_usage(page_count: Size, runs: [Trace]) -> List<Usage?> {
+  claim result.size == page_count
+  claim every page in 0..page_count { is_usage_of(result[page], page, runs, []) }
+
   var usage: List<Usage?> = List.filled(page_count, none)
   for run, trace in runs {
+    invariant every each in 0..page_count { is_usage_of(usage[each], each, runs[..run], []) }
+
     for position, page in trace {
+      invariant every each in 0..page_count {
+        is_usage_of(usage[each], each, runs[..run], trace[..position])
+      }
+
       if usage[page] is none {
         usage[page] = Usage {
           runs: List.filled(runs.size.ceil_div(64), u64(0)),
@@ -58,17 +105,56 @@ fn page_usage(page_count: Size, runs: [Trace]) -> List<Usage?> {
   usage
 }
 
+// Whether `usage` has a page's first use in some whole runs and the start of one more.
+spec fn is_usage_of(usage: Usage?, page: Int, runs: [Trace], start: [Size]) -> Bool {
+  found = usage else return not is_used(runs, page) and not start.has(page)
+  first = found.first_use
+  (start.get(first) == page or any run in runs { run.get(first) == page })
+    and is_not_before(start, page, first)
+    and every run in runs { is_not_before(run, page, first) }
+}
+
+spec fn is_not_before(run: [Size], page: Int, position: Int) -> Bool {
+  every earlier in 0..min(position, run.size) { run[earlier] != page }
+}
+
 data Group { pages: List<Size>, usage: Usage }
 
+// Whether runs use all of its pages, and `first_use` is the earliest that any does.
+spec fn Group.is_timed_by(self, runs: [Trace]) -> Bool {
+  first = @usage.first_use
+  (any page in @pages {
+    any run in runs { run.get(first) == page }
+  })
+    and every page in @pages {
+      is_used(runs, page) and every run in runs { is_not_before(run, page, first) }
+    }
+}
+
+spec fn are_timed_by(groups: [Group], runs: [Trace]) -> Bool {
+  every group in groups { group.is_timed_by(runs) }
+}
+
 fn Group.add(edit self, other: Group) {
+  claim every runs: List<Trace> {
+    if (old self).is_timed_by(runs) and other.is_timed_by(runs) { @is_timed_by(runs) }
+  }
+
   @pages.extend(other.pages)
   @usage.add(other.usage)
 }
 
 // `seek_pages` is how many pages could be loaded in the time that a seek takes.
 pub fn plan(paging: Paging, runs: [Trace], group_pages: GroupPages, seek_pages: F64) -> Layout {
+  claim result.paging == paging
+  claim is_in_order_of_use(result.groups, runs) and has_unused_last(result.groups, runs)
+
   var used = List<Group>(), unused = List<Size>()
   for page, usage in page_usage(paging.page_count(), runs) {
+    invariant are_timed_by(used, runs)
+    invariant layout.is_rising(unused)
+      and every each in unused { each < page and not is_used(runs, each) }
+
     if usage is some(found) {
       used.push(Group { pages: [page], usage: found })
     } else {
@@ -80,15 +166,100 @@ pub fn plan(paging: Paging, runs: [Trace], group_pages: GroupPages, seek_pages: 
   var merged = merge_similar(join_equal(used, group_pages), group_pages, seek_pages)
   merged.sort_by(group => (group.usage.first_use, -group.usage.run_count))
 
-  groups =
-    merged.map(group => group.pages.sorted()) + unused.chunks(group_pages).map(pages => copy pages)
-  Layout.of(paging, groups) else panic("each page is in one group")
+  prove are_timed_by(merged, runs)
+  prove every j in 0..merged.size {
+    every i in 0..j { merged[i].usage.first_use <= merged[j].usage.first_use }
+  }
+
+  busy = merged.map(group => group.pages.sorted())
+  idle = unused.chunks(group_pages).map(pages => copy pages)
+  prove every i in 0..busy.size { Group { ..merged[i], pages: busy[i] }.is_timed_by(runs) }
+  prove every i in 0..busy.size {
+    every page in busy[i] { is_used(runs, page) }
+  }
+
+  prove every i in 0..busy.size {
+    every count: Size {
+      is_needed_by(runs, busy[i], count) == (count >= merged[i].usage.first_use)
+    }
+  } by {
+    first_use_is_when_needed(Group { ..merged[i], pages: busy[i] }, runs)
+  }
+
+  prove every pages in idle {
+    every page in pages { not is_used(runs, page) }
+  }
+
+  proof chunks_rise(unused, idle, group_pages)
+  proof used_then_unused(busy, idle, runs)
+  Layout.of(paging, busy + idle) else panic("each page is in one group")
+}
+
+proof fn first_use_is_when_needed(group: Group, runs: [Trace]) {
+  require group.is_timed_by(runs)
+  claim every count: Size {
+    is_needed_by(runs, group.pages, count) == (count >= group.usage.first_use)
+  }
+}
+
+spec fn do_not_overlap(groups: [List<Size>]) -> Bool {
+  every j in 0..groups.size {
+    every i in 0..j {
+      every page in groups[i] {
+        every other in groups[j] { page < other }
+      }
+    }
+  }
+}
+
+proof fn chunks_rise(pages: [Size], chunks: [List<Size>], size: GroupPages) {
+  require layout.is_rising(pages)
+  require every i, chunk in chunks {
+    chunk.size <= size
+      and i * size + chunk.size <= pages.size
+      and chunk == pages[i * size..i * size + chunk.size]
+  }
+
+  claim do_not_overlap(chunks)
+
+  prove every j in 0..chunks.size {
+    every i in 0..j { i * size + size <= j * size }
+  }
+
+  prove every i, chunk in chunks {
+    every k in 0..chunk.size { chunk[k] == pages[i * size + k] }
+  }
+}
+
+proof fn used_then_unused(busy: [List<Size>], idle: [List<Size>], runs: [Trace]) {
+  require is_in_order_of_use(busy, runs), do_not_overlap(idle)
+  require every pages in busy {
+    every page in pages { is_used(runs, page) }
+  }
+
+  require every pages in idle {
+    every page in pages { not is_used(runs, page) }
+  }
+
+  claim is_in_order_of_use(busy + idle, runs) and has_unused_last(busy + idle, runs)
+
+  prove every pages in idle {
+    every count: Size { not is_needed_by(runs, pages, count) }
+  }
 }
 
 // Joins pages that have the same runs. The pages and the groups are both in order of first use.
 fn join_equal(take pages: List<Group>, group_pages: GroupPages) -> List<Group> {
+  claim every runs: List<Trace> {
+    if are_timed_by(pages, runs) { are_timed_by(result, runs) }
+  }
+
   var groups = List<Group>(), latest = Map<List<u64>, Size>()
   for page in take pages {
+    invariant every runs: List<Trace> {
+      if are_timed_by(old pages, runs) { are_timed_by(groups, runs) }
+    }
+
     if latest.get(page.usage.runs) is some(at) and groups[at].pages.size < group_pages {
       groups[at].add(page)
     } else {
@@ -105,16 +276,38 @@ fn merge_similar(
   group_pages: GroupPages,
   seek_pages: F64,
 ) -> List<Group> {
+  claim every runs: List<Trace> {
+    if are_timed_by(groups, runs) { are_timed_by(result, runs) }
+  }
+
   // The earliest group is kept last, so that taking one from the window moves few others.
   var merged = List<Group>(), waiting = List<Group>()
   while groups.pop() is some(group) {
+    invariant every runs: List<Trace> {
+      if are_timed_by(old groups, runs) {
+        are_timed_by(groups, runs) and are_timed_by(merged, runs) and are_timed_by(waiting, runs)
+      }
+    }
+
     if group.pages.size == group_pages { merged.push(group) } else { waiting.push(group) }
   }
 
   merged.reverse()
   while waiting.pop() is some(earliest) {
+    invariant every runs: List<Trace> {
+      if are_timed_by(old groups, runs) {
+        are_timed_by(merged, runs) and are_timed_by(waiting, runs)
+      }
+    }
+
     var group = earliest
     while best_partner(group, waiting, group_pages, seek_pages) is some(at) {
+      invariant every runs: List<Trace> {
+        if are_timed_by(old groups, runs) {
+          group.is_timed_by(runs) and are_timed_by(waiting, runs)
+        }
+      }
+
       group.add(waiting.remove(at))
     }
 
@@ -144,12 +337,22 @@ fn best_partner(group: Group, waiting: [Group], group_pages: GroupPages, seek_pa
   best
 }
 
+pub spec fn is_group_used(layout: Layout, runs: [Trace], group: Int) -> Bool {
+  0 <= group < layout.groups.size and any page in layout.groups[group] { is_used(runs, page) }
+}
+
 // Returns the groups that some run uses, from the one that the most runs use. Among equals, the one
 // that's needed first comes first.
 pub fn busiest_first(layout: Layout, runs: [Trace]) -> List<Size> {
+  claim every group in result { is_group_used(layout, runs, group) }
+
   var tallies = List.filled(layout.groups.size, Tally {})
   for run, trace in runs {
     for position, page in trace {
+      invariant every group, each in tallies {
+        each.run_count == 0 or is_group_used(layout, runs, group)
+      }
+
       edit tally = tallies[layout.places[page].group]
       tally = Tally {
         run_count: tally.run_count + Int(tally.last_run != run),

@@ -53,10 +53,28 @@ pub fn Job.pack(self, budget: Budget) -> Packed {
       and every entry in result.stages.tight.entries { entry.coder != :quick }
   }
 
-  // The report describes this image.
+  // `final`, which the report describes, is this image's index.
+  claim if succeeds {
+    result.stages.final.listing().is_written_in(result.image.head)
+  }
+
   claim if succeeds {
     result.stages.final.image_size() == result.image.byte_count()
       and result.stages.final.entries == result.image.blocks.map(block => block.entry)
+  }
+
+  // Its groups are in the order of first use. Unused pages go last, and never get the quick coder.
+  claim if succeeds {
+    final = result.stages.final
+    grouping.is_in_order_of_use(final.layout.groups, @runs)
+      and grouping.has_unused_last(final.layout.groups, @runs)
+  }
+
+  claim if succeeds {
+    final = result.stages.final
+    every page, place in final.layout.places {
+      grouping.is_used(@runs, page) or final.entries[place.group].coder != :quick
+    }
   }
 
   // A budget is only refused if it doesn't allow even that.
@@ -68,6 +86,9 @@ pub fn Job.pack(self, budget: Budget) -> Packed {
   limit = budget.limit(tight_size)
   if tight_size > limit { fail OverBudget { needed: tight_size, limit } }
   stages = @quicken(edit draft, floors, limit, :image)
+
+  // This step makes the proof of the budget much quicker.
+  prove budget.allows(draft.size, tight_size) and stages.tight.image_size() == tight_size
   Packed { image: draft.assemble(@program), stages, limit }
 }
 
@@ -148,10 +169,20 @@ fn Job.quicken(
     result.tight == (old draft).contents() and result.final == draft.contents()
   }
 
+  // A group that no run uses keeps its block.
+  claim every group, block in draft.blocks {
+    grouping.is_group_used(draft.layout, @runs, group) or block == (old draft.blocks)[group]
+  }
+
   tight = draft.contents()
   busiest = grouping.busiest_first(draft.layout, @runs)
   var ready = Map<Size, Block>()
   for rank, group in busiest {
+    invariant draft.layout == old draft.layout
+    invariant every each, block in draft.blocks {
+      busiest.has(each) or block == (old draft.blocks)[each]
+    }
+
     invariant every _, block in ready { block.is_fit_for(purpose) }
 
     may_fit = floors[group] <= draft.room_for(group, limit)
