@@ -3,7 +3,7 @@
 // The block's positions are sorted by their hashes. So the candidates for a match are side by side,
 // just before the position's own slot, and they can be tried without waiting for one another.
 import masks
-import ./matches { Match, min_length }
+import ./matches { Match, agree, min_length }
 
 pub const max_size = 1 << 16
 pub type Position = Int where 0 <= it < max_size
@@ -32,11 +32,15 @@ pub type Buckets {
   pub readonly size: BlockSize = 0,
 }
 
+// The block that was last loaded.
+pub spec fn Buckets.block(self) -> [u8] { @bytes[..@size] }
+
 // It's costly to make, so one is used for many blocks.
 pub fn new() -> Box<Buckets> { Box.of(Buckets {}) }
 
 pub simd fn Buckets.load(edit self, block: [u8]) {
   require block.size <= max_size
+  claim @block() == block
 
   @size = block.size
   @bytes[..block.size].copy_from(block)
@@ -123,8 +127,12 @@ pub inline fn Buckets.differences(self, at: Position, from: Position) -> u64 {
 
 // Returns how many of the bytes from `at` on repeat those from `from` on.
 pub inline fn Buckets.length(self, at: Position, from: Position) -> Position {
+  claim result <= @size - at and agree(@bytes, at, from, result)
+
   var length = 0
   loop {
+    invariant 0 <= length <= max_size and agree(@bytes, at, from, length)
+
     more = @short_length(at + length, from + length)
     length += more
     if more < stride or length >= @size - at { return min(length, @size - at) }
@@ -133,6 +141,9 @@ pub inline fn Buckets.length(self, at: Position, from: Position) -> Position {
 
 // This stops at `stride` bytes, and not at the block's end.
 inline fn Buckets.short_length(self, at: Size, from: Size) -> Size {
+  proved require max(at, from) <= 2 * max_size
+  claim result <= stride and agree(@bytes, at, from, result)
+
   (~masks.bitmask_x32(k => @bytes[from + k] == @bytes[at + k])).trailing_zeros()
 }
 
@@ -140,6 +151,7 @@ inline fn Buckets.short_length(self, at: Size, from: Size) -> Size {
 // equals. It finds none unless that's longer than `to_beat`.
 pub inline fn Buckets.longest(self, at: Position, max_tries: Tries, to_beat: Position) -> Match {
   require to_beat >= min_length - 1
+  claim result.is_true_at(@block(), at)
 
   if @earlier[at] == 0 { return Match {} }
 
@@ -152,6 +164,8 @@ pub inline fn Buckets.longest(self, at: Position, max_tries: Tries, to_beat: Pos
   @try_four(at, end, edit best)
   end -= 4
   while end > start and best.length < @size - at {
+    invariant @is_candidate(best, at)
+
     end = @skip_losers(at, start, end, best.length)
     if end <= start { break }
     @try_four(at, end, edit best)
@@ -163,8 +177,17 @@ pub inline fn Buckets.longest(self, at: Position, max_tries: Tries, to_beat: Pos
 
 type Candidate { from: Position, length: Position }
 
+// Whether it stands for no match, or its bytes are the same as those at `at`.
+spec fn Buckets.is_candidate(self, best: Candidate, at: Int) -> Bool {
+  best.length >= min_length - 1
+    and (best.from == at
+      or (min_length <= best.length <= @size - at and agree(@bytes, at, best.from, best.length)))
+}
+
 // Tries the four slots before `end`. Unless one is long, that takes no branch.
 inline fn Buckets.try_four(self, at: Position, end: Size, edit best: Candidate) {
+  claim if @is_candidate(old best, at) { @is_candidate(best, at) }
+
   merit = max(
     max(@merit(at, end - 1), @merit(at, end - 2)),
     max(@merit(at, end - 3), @merit(at, end - 4)),
@@ -177,6 +200,8 @@ inline fn Buckets.try_four(self, at: Position, end: Size, edit best: Candidate) 
   }
 
   for slot in reverse end - 4..end {
+    invariant if @is_candidate(old best, at) { @is_candidate(best, at) }
+
     if best.length >= @size - at { break }
     from = Int(@sorted[slot])
     whole = @length(at, from)
@@ -186,6 +211,8 @@ inline fn Buckets.try_four(self, at: Position, end: Size, edit best: Candidate) 
 
 // Returns a number that orders candidates by their short lengths, and then by their positions.
 inline fn Buckets.merit(self, at: Position, slot: Size) -> Size {
+  claim agree(@bytes, at, result & 0xffff, result >> 16)
+
   from = Int(@sorted[slot])
   (@short_length(at, from) << 16) + from
 }

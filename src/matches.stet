@@ -9,6 +9,23 @@ pub const min_length = 4
 // A length of 0 means that there's no match.
 pub data Match { distance: Size = 0, length: Size = 0 }
 
+// Whether `length` bytes from `at` on are the same as those from `from` on.
+pub spec fn agree(block: [u8], at: Int, from: Int, length: Int) -> Bool {
+  0 <= length
+    and 0 <= min(at, from)
+    and max(at, from) + length <= block.size
+    and every k in 0..length { block[at + k] == block[from + k] }
+}
+
+pub spec fn is_match(block: [u8], at: Int, distance: Int, length: Int) -> Bool {
+  distance >= 1 and agree(block, at, at - distance, length)
+}
+
+// Whether it's no match at all, or a true one that a coder may use.
+pub spec fn Match.is_true_at(self, block: [u8], at: Int) -> Bool {
+  @length == 0 or (@length >= min_length and is_match(block, at, @distance, @length))
+}
+
 // How a decoder fails on bytes that its encoder couldn't have written.
 pub data Malformed {}
 
@@ -22,13 +39,18 @@ pub inline fn hash(block: [u8], at: Size, bits: Size) -> u32 {
 // Hash chains over one block. `earlier[at]` is one more than the last position before `at` whose
 // bytes have the same hash, or 0 if there's none.
 pub type Finder { pub readonly block: [u8], earlier: List<u32> }
+  claim @earlier.size == @block.size and every at, last in @earlier { last <= at }
 
 pub fn Finder.new(block: [u8]) -> Finder {
   require block.size <= max_block_size
+  claim result.block == block
 
   hash_bits = u64(block.size).bit_width().clamp(1, 24)
   var latest = List.filled(1 << hash_bits, u32(0)), earlier = List.filled(block.size, u32(0))
   for at in 0..block.size - min_length + 1 {
+    invariant every last in latest { last <= at }
+    invariant every position, last in earlier { last <= position }
+
     edit last = latest[hash(block, at, hash_bits)]
     earlier[at] = last
     last = u32(at + 1)
@@ -46,10 +68,14 @@ pub data Limits { tries: Size, distance: Size = max_block_size, length: Size = m
 // Returns the longest match that starts at `at`, among the nearest few that have the same hash.
 pub inline fn Finder.longest(self, at: Size, limits: Limits) -> Match {
   require at < @block.size
+  claim result.is_true_at(@block, at) and result.length <= limits.length
 
   limit = min(limits.length, @block.size - at)
   var best = Match {}, to_beat = min_length - 1, candidate: Int = at
   for _ in 0..limits.tries {
+    invariant best.is_true_at(@block, at) and best.length <= limit
+    invariant 0 <= candidate <= at and to_beat >= min_length - 1
+
     candidate = Int(@earlier[candidate]) - 1
     if candidate < 0 or at - candidate > limits.distance or to_beat >= limit { break }
 
@@ -69,27 +95,66 @@ pub inline fn Finder.longest(self, at: Size, limits: Limits) -> Match {
 // Returns how many of the bytes from `at` on repeat those `distance` before them, up to `limit`.
 pub inline fn length_at(block: [u8], at: Size, distance: Size, limit: Size) -> Size {
   require distance <= at, at + limit <= block.size
+  claim result <= limit and agree(block, at, at - distance, result)
 
   var length = 0
   while length + 8 <= limit {
+    invariant 0 <= length <= limit and agree(block, at, at - distance, length)
+
     difference = block.load_le64(at + length) ^ block.load_le64(at + length - distance)
+    proof same_low_bytes(block, at + length, at + length - distance)
     if difference != 0 { return length + difference.trailing_zeros() / 8 }
     length += 8
   }
 
-  while length < limit and block[at + length] == block[at + length - distance] { length += 1 }
+  while length < limit and block[at + length] == block[at + length - distance] {
+    invariant 0 <= length <= limit and agree(block, at, at - distance, length)
+
+    length += 1
+  }
+
   length
+}
+
+proof fn same_low_bytes(block: [u8], at: Size, from: Size) {
+  require max(at, from) + 8 <= block.size
+  claim agree(block, at, from, (block.load_le64(at) ^ block.load_le64(from)).trailing_zeros() / 8)
+
+  (first, second) = (block.load_le64(at), block.load_le64(from))
+  prove every k in 0..8 {
+    if k < (first ^ second).trailing_zeros() / 8 {
+      (first >> (8 * k)) & 255 == (second >> (8 * k)) & 255
+    }
+  } by bits
+
+  prove every k in 0..8 {
+    (first >> (8 * k)) & 255 == block[at + k] and (second >> (8 * k)) & 255 == block[from + k]
+  } by {
+    cases k
+  }
 }
 
 // Writes a match at `at`. It may also overwrite the 15 bytes after it, which the decoder hasn't
 // reached yet.
 pub inline fn copy_match(edit block: [u8], at: Size, distance: Size, length: Size) {
   require 1 <= distance <= at, at + length <= block.size
+  claim every original: List<u8> {
+    if is_match(original, at, distance, length) and are_same_up_to(old block, original, at) {
+      are_same_up_to(block, original, at + length)
+    }
+  }
 
   end = at + length
   var to = at
   if distance >= 16 and end + 16 <= block.size {
     while to < end {
+      invariant at <= to
+      invariant every original: List<u8> {
+        if is_match(original, at, distance, length) and are_same_up_to(old block, original, at) {
+          are_same_up_to(block, original, min(to, end))
+        }
+      }
+
       block.copy16(to - distance, to)
       to += 16
     }
@@ -97,9 +162,40 @@ pub inline fn copy_match(edit block: [u8], at: Size, distance: Size, length: Siz
     // The match may overlap itself, so each pass copies only what's been written, which doubles.
     start = at - distance
     while to < end {
+      invariant at <= to <= end
+      invariant every original: List<u8> {
+        if is_match(original, at, distance, length) and are_same_up_to(old block, original, at) {
+          are_same_up_to(block, original, to)
+            and (to == end or repeats(original, to, to - start, end))
+        }
+      }
+
       count = min(to - start, end - to)
       block.copy_items(start, to, count)
+      prove every original: List<u8> {
+        if repeats(original, to, to - start, end) {
+          repeats(original, to + (to - start), 2 * (to - start), end)
+        }
+      } by {
+        if repeats(original, to, to - start, end) { period_doubles(original, to, to - start, end) }
+      }
+
       to += count
     }
   }
+}
+
+pub spec fn are_same_up_to(block: [u8], other: [u8], end: Int) -> Bool {
+  end <= min(block.size, other.size) and every at in 0..end { block[at] == other[at] }
+}
+
+spec fn repeats(block: [u8], start: Int, distance: Int, end: Int) -> Bool {
+  0 <= distance <= start
+    and end <= block.size
+    and every at in start..end { block[at] == block[at - distance] }
+}
+
+proof fn period_doubles(block: [u8], start: Int, distance: Int, end: Int) {
+  require repeats(block, start, distance, end)
+  claim repeats(block, start + distance, 2 * distance, end)
 }

@@ -11,6 +11,13 @@ pub fn run<R: Owned, E>(block: [u8], edit scratch: Buckets, use: fn(Search) -> R
   use(:small(scratch))
 }
 
+pub spec fn Search.block(self) -> [u8] {
+  match self {
+    :small(table) => table.block()
+    :large(finder) => finder.block
+  }
+}
+
 pub fn Search.size(self) -> Size {
   match self {
     :small(table) => table.size
