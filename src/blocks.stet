@@ -25,6 +25,16 @@ pub spec fn Block.is_fit_for(self, purpose: Purpose) -> Bool {
   purpose is :sizes or @packed.size == @entry.packed_size
 }
 
+// Whether `packed` is in its coder's format, and stands for `bytes`. That isn't stated for the
+// tight coder.
+pub spec fn is_packing_of(entry: Entry, packed: [u8], bytes: [u8]) -> Bool {
+  entry.checksum == crc.crc32c_of(0, bytes) and match entry.coder {
+    :stored => packed == bytes
+    :quick => quick.spells(packed, 0, bytes, 0)
+    :tight => false
+  }
+}
+
 // A group's tight block, and a size that its quick one can't be less than.
 pub data Tight { block: Block, quick_floor: Size }
 
@@ -75,6 +85,9 @@ pub type Offer = packed(Block) | too_large(floor: Size)
 // bytes.
 pub fn pack_quick(bytes: [u8], max_size: Int, purpose: Purpose, edit scratch: Buckets) -> Offer {
   claim if result is :packed(block) { block.is_fit_for(purpose) }
+  claim if result is :packed(block) and purpose is :image {
+    is_packing_of(block.entry, block.packed, bytes)
+  }
 
   steps = search.run(bytes, edit scratch, prepared => quick.parse(prepared, max_size)) catch e {
     return :too_large(e.floor)
@@ -106,6 +119,10 @@ pub fn unpack(entry: Entry, packed: [u8], size: GroupSize) -> List<u8>? {
   claim never panics
   claim if result is some(bytes) {
     bytes.size == size and crc.crc32c(0, bytes) == entry.checksum
+  }
+
+  claim every original: List<u8> {
+    if original.size == size and is_packing_of(entry, packed, original) { result == original }
   }
 
   var bytes = List.filled(size, u8(0))

@@ -9,8 +9,10 @@
 //   more      if the length's bits are 15, bytes to add to it in the same way
 //
 // The last step ends after its literals, which fill the block. The block's size isn't stored.
+part quick_format
+
 import ./buckets { Buckets }
-import ./matches { Finder, Limits, Malformed, Match, min_length }
+import ./matches { Finder, Limits, Malformed, Match, are_same_up_to, is_match, min_length }
 import ./search { Search }
 
 const max_distance = 0xffff
@@ -19,6 +21,17 @@ const long = 15  // The value of four bits that says that more bytes follow.
 
 // A match, and the count of literals before it.
 pub type Step { literals: u32, length: u32, distance: u16 }
+
+// Whether it has a true match, if its literals start at `at`.
+spec fn Step.is_true_at(self, block: [u8], at: Int) -> Bool {
+  @length >= min_length and is_match(block, at + @literals, @distance, @length)
+}
+
+spec fn reach(steps: [Step]) -> Int { steps.sum(step => step.literals + step.length) }
+
+pub spec fn are_steps_of(steps: [Step], block: [u8]) -> Bool {
+  every i, step in steps { step.is_true_at(block, reach(steps[..i])) }
+}
 
 // Returns a size that the block can't be encoded in less than, without choosing its matches. A byte
 // that starts four bytes not seen before is either a literal or one of a match's last three, and a
@@ -30,8 +43,12 @@ pub data TooLarge { floor: Size }
 
 // Chooses a block's matches. It may give up, if they're sure to take more than `max_size` bytes.
 pub fn parse(prepared: Search, max_size: Int) -> List<Step> fails TooLarge {
+  claim if succeeds { are_steps_of(result, prepared.block()) }
+
   var parser = Parser {}, floor = size_floor(prepared)
   while parser.at < prepared.size() {
+    invariant parser.is_true_to(prepared.block())
+
     if floor > max_size { fail TooLarge { floor } }
     (start, done) = (parser.written, parser.steps.size)
     end = min(parser.at + 2048, prepared.size())
@@ -50,16 +67,32 @@ pub fn parse(prepared: Search, max_size: Int) -> List<Step> fails TooLarge {
 // The steps reach as far as `written`. `held` is the match at the position before `at`.
 type Parser { steps: List<Step> = [], written: Size = 0, at: Size = 0, held: Match = Match {} }
 
+spec fn Parser.is_true_to(self, block: [u8]) -> Bool {
+  are_steps_of(@steps, block) and @written == reach(@steps) and @held.is_true_at(block, @at - 1)
+}
+
 fn parse_large(take parser: Parser, finder: Finder, end: Size) -> Parser {
+  proved require parser.is_true_to(finder.block)
+  claim result.is_true_to(finder.block)
+
   limits = Limits { tries: max_tries, distance: max_distance }
-  while parser.at < end { parser.consider(finder.longest(parser.at, limits)) }
+  while parser.at < end {
+    invariant parser.is_true_to(finder.block)
+
+    parser.consider(finder.longest(parser.at, limits))
+  }
+
   parser
 }
 
 simd fn parse_small(take parser: Parser, table: Buckets, end: Size) -> Parser {
   require end <= table.size
+  proved require parser.is_true_to(table.block())
+  claim result.is_true_to(table.block())
 
   while parser.at < end {
+    invariant parser.is_true_to(table.block())
+
     if parser.held.length == 0 {
       literals = table.have_candidates(parser.at).trailing_zeros()
       parser.at += literals
@@ -74,6 +107,10 @@ simd fn parse_small(take parser: Parser, table: Buckets, end: Size) -> Parser {
 
 // One more literal is worth it if a longer match starts after it.
 inline fn Parser.consider(edit self, found: Match) {
+  claim every block: List<u8> {
+    if (old self).is_true_to(block) and found.is_true_at(block, old @at) { @is_true_to(block) }
+  }
+
   if found.length > @held.length or @held.length == 0 {
     @held = found
     @at += 1
@@ -88,20 +125,50 @@ inline fn Parser.consider(edit self, found: Match) {
 }
 
 pub fn encode(block: [u8], steps: [Step]) -> List<u8> {
+  proved require are_steps_of(steps, block)
+  claim spells(result, 0, block, 0)
+
   var packed = List<u8>(), at = 0
-  for step in steps {
+  for done, step in steps {
+    invariant at == reach(steps[..done])
+    invariant every whole: List<u8> {
+      if packed.is_prefix_of(whole) and spells(whole, packed.size, block, at) {
+        spells(whole, 0, block, 0)
+      }
+    }
+
+    spec before = packed
     length_code = Int(step.length) - min_length
     put_literals(edit packed, block[at..at + step.literals], length_code)
     packed.put_le16(step.distance)
     put_excess(edit packed, length_code)
+    prove packed == before + step_bytes(block[at..at + step.literals], step)
+    prove every whole: List<u8> {
+      if packed.is_prefix_of(whole)
+          and spells(whole, packed.size, block, at + step.literals + step.length) {
+        before.is_prefix_of(whole) and spells(whole, before.size, block, at)
+      }
+    } by {
+      if packed.is_prefix_of(whole)
+          and spells(whole, packed.size, block, at + step.literals + step.length) {
+        parts_appear(whole, before, step_bytes(block[at..at + step.literals], step), 0)
+        step_reads_back(whole, before.size, block, at, step)
+      }
+    }
+
     at += step.literals + step.length
   }
 
+  spec last_step = packed.size
   put_literals(edit packed, block[at..], 0)
+  proof literals_read_back(packed, last_step, block[at..], 0)
+  prove spells(packed, last_step, block, at)
   packed
 }
 
 inline fn put_literals(edit packed: List<u8>, literals: [u8], length_code: Size) {
+  claim packed == old packed + literal_bytes(literals, length_code)
+
   packed.push(u8(min(literals.size, long) * 16 + min(length_code, long)))
   put_excess(edit packed, literals.size)
   packed.extend(literals)
@@ -109,6 +176,8 @@ inline fn put_literals(edit packed: List<u8>, literals: [u8], length_code: Size)
 
 // Writes the part of a count that didn't fit in its four bits, if any.
 fn put_excess(edit packed: List<u8>, count: Size) {
+  claim packed == old packed + excess_bytes(count)
+
   if count < long { return }
   packed.grow_by((count - long) / 255, 255)
   packed.push(u8((count - long) % 255))
@@ -118,9 +187,22 @@ fn put_excess(edit packed: List<u8>, count: Size) {
 pub fn decode(packed: [u8], edit block: [u8]) fails Malformed {
   require block.size <= matches.max_block_size
   claim never panics
+  claim terminates
+  claim every original: List<u8> {
+    if original.size == block.size and spells(packed, 0, original, 0) {
+      succeeds and block == original
+    }
+  }
 
   var from = 0, to = 0
   loop {
+    invariant 0 <= from <= packed.size and 0 <= to <= block.size
+    invariant every original: List<u8> {
+      if original.size == block.size and spells(packed, 0, original, 0) {
+        spells(packed, from, original, to) and are_same_up_to(block, original, to)
+      }
+    }
+
     token = packed.get(from) else fail Malformed {}
     from += 1
 
@@ -151,8 +233,18 @@ pub fn decode(packed: [u8], edit block: [u8]) fails Malformed {
 }
 
 inline fn read_excess(packed: [u8], edit from: Int) -> Size {
+  claim succeeds == (old from >= 0 and excess_at(packed, old from).end <= packed.size)
+  claim if succeeds {
+    excess_at(packed, old from) == Count { value: result, end: from }
+  }
+
   var excess = 0
   loop {
+    invariant old from <= from and 0 <= excess <= 255 * (from - old from)
+    invariant from == old from or (old from >= 0 and from <= packed.size)
+    invariant excess_at(packed, old from).end == excess_at(packed, from).end
+    invariant excess_at(packed, old from).value == excess + excess_at(packed, from).value
+
     byte = packed.get(from) else fail Malformed {}
     from += 1
     excess += byte
