@@ -18,6 +18,10 @@ pub inline fn after_zero(chance: Chance) -> Chance {
 
 pub inline fn after_one(chance: Chance) -> Chance { chance - (chance >> learning_shift) }
 
+pub spec fn after(chance: Chance, bit: Bool) -> Chance {
+  if bit { after_one(chance) } else { after_zero(chance) }
+}
+
 pub type Tree = [Chance; 16]
 pub const even_tree: Tree = [even; 16]
 
@@ -51,6 +55,13 @@ pub inline fn learn(edit tree: Tree, leaf: Leaf) {
     fall = (chance >> learning_shift) & turns_to[leaf].one[node]
     tree[node] = chance + rise - fall
   }
+}
+
+pub spec fn learned(tree: Tree, leaf: Leaf) -> Tree {
+  opaque
+  var changed = tree
+  learn(edit changed, leaf)
+  changed
 }
 
 // Chances to use for as long as a number agrees with a guess, by the guess's next bit.

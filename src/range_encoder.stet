@@ -10,7 +10,7 @@ const stretch = 64             // How many choices of each tape are turned into 
 
 // A choice divides the range into `1 << width` units, and counts some of them from the bottom. A 0
 // keeps those, a 1 keeps the rest, and a raw number keeps the one after them.
-type Choice = u32
+pub type Choice = u32
 
 const count_bits = 25
 const is_above: Choice = 1 << count_bits
