@@ -3,7 +3,7 @@
 // The output is one long fraction, highest byte first. Each choice narrows the range that the
 // fraction can be in. The range is kept in 64 bits and topped up 32 at a time, so that the test for
 // a top-up is seldom true and is well predicted.
-part range_format, range_encoder
+part range_format, range_encoder, range_lanes, range_progress
 
 import masks
 import ./chances { Chance, Depth, Tree, after_one, after_zero, chance_bits }

@@ -27,16 +27,56 @@ pub type Encoder {
   count: Count = 0,
   span: Span = Span { rise: 0, range: u64.max_value() },
   rises: List<u64> = [],
+  pub readonly choices: ProofOnly<List<Choice>> = proof_only([]),  // All that have been put.
+}
+
+// Whether playing its tape would leave it where all of its choices lead.
+pub spec fn Encoder.is_sound(self) -> Bool {
+  opaque
+  @span.is_wide()
+    and are_choices(@tape[..@count])
+    and are_choices(@choices)
+    and @progress().after(@tape[..@count]) == at_start().after(@choices)
+}
+
+spec fn Encoder.progress(self) -> Progress {
+  Progress { rises: @rises, rise: @span.rise, range: @span.range }
+}
+
+// Whether it's `earlier` with some more choices.
+pub spec fn Encoder.adds(self, earlier: Encoder, more: [Choice]) -> Bool {
+  @choices == earlier.choices + more and (@is_sound() or not earlier.is_sound())
+}
+
+proof fn tape_grows(earlier: Encoder, later: Encoder, more: [Choice]) {
+  require are_choices(more), later.progress() == earlier.progress()
+  require later.tape[..later.count] == earlier.tape[..earlier.count] + more
+  require later.choices == earlier.choices + more
+  claim later.adds(earlier, more)
+
+  one_after_another(earlier.progress(), earlier.tape[..earlier.count], more)
+  one_after_another(at_start(), earlier.choices, more)
+  unfold earlier.is_sound()
+  unfold later.is_sound()
 }
 
 type Count = Int where 0 <= it <= tape_size + max_between_checks
 data Span { rise: u64, range: u64 }
 
-pub fn Encoder.new() -> Encoder { Encoder {} }
+spec fn Span.is_wide(self) -> Bool { @range >= min_range and @rise + @range <= u64.max_value() }
+
+pub fn Encoder.new() -> Encoder {
+  claim result.is_sound() and result.choices.is_empty()
+
+  Encoder {}
+}
 
 pub inline fn Encoder.has_room(self) -> Bool { @count < tape_size }
 
 pub inline fn Encoder.put_bit(edit self, edit chance: Chance, bit: Bool) {
+  claim @adds(old self, [bit_choice(old chance, bit)]) and chance == chances.after(old chance, bit)
+
+  prove (u32(chance) | if bit { one_choice } else { zero_choice }) == bit_choice(chance, bit)
   @put(u32(chance) | if bit { one_choice } else { zero_choice })
   chance = if bit { after_one(chance) } else { after_zero(chance) }
 }
@@ -44,28 +84,83 @@ pub inline fn Encoder.put_bit(edit self, edit chance: Chance, bit: Bool) {
 // Codes a number of `depth` bits, from the highest.
 pub inline fn Encoder.put_number(edit self, edit tree: Tree, depth: Depth, number: Size) {
   require number < 1 << depth
+  claim @adds(old self, walk_to(old tree, depth, number))
+  claim tree == chances.learned(old tree, (1 << depth) + number)
 
   // This writes four choices whatever the depth, and later ones overwrite the excess.
   leaf = (1 << depth) + number
-  way = way_to[leaf]
-  var pairs = [u32(0); 8], walked = [u32(0); 8]
-  for k in 0..8 { pairs[k] = u32(tree[2 * k]) | (u32(tree[2 * k + 1]) << 16) }
-  for k in 0..8 { walked[k] = (pairs[way.pairs[k]] >> way.shifts[k]) & 0xffff }
+  turns = turns_to(tree, leaf)
   at = @count
-  for k in 0..8 { @tape[at + k] = walked[k] | way.choices[k] }
+  for k in 0..8 { @tape[at + k] = turns[k] }
   @count = at + depth
+  @choices = proof_only(@choices + walk_to(tree, depth, number))
+  prove every k in 0..depth { turns[k] == walk_to(tree, depth, number)[k] } by { cases depth }
+  proof tape_grows(old self, self, walk_to(tree, depth, number))
   chances.learn(edit tree, leaf)
+}
+
+// Returns the choices on the way to a leaf, and then some that mean nothing.
+inline fn turns_to(tree: Tree, leaf: chances.Leaf) -> [Choice; 8] {
+  claim every depth in 1..5 {
+    if leaf >> depth == 1 {
+      every k in 0..depth { result[k] == turn_to(tree, leaf >> (depth - 1 - k)) }
+    }
+  }
+
+  way = way_to[leaf]
+  var pairs = [u32(0); 8], walked = [u32(0); 8], turns = [u32(0); 8]
+  for k in 0..8 { pairs[k] = u32(tree[2 * k]) | (u32(tree[2 * k + 1]) << 16) }
+  prove every k in 0..8 {
+    pairs[k] & 0xffff == tree[2 * k] and pairs[k] >> 16 == tree[2 * k + 1]
+  }
+
+  for k in 0..8 { walked[k] = (pairs[way.pairs[k]] >> way.shifts[k]) & 0xffff }
+  for k in 0..8 { turns[k] = walked[k] | way.choices[k] }
+  prove every depth in 1..5 {
+    if leaf >> depth == 1 {
+      every k in 0..depth { way.leads_to(k, leaf >> (depth - 1 - k)) }
+    }
+  } by {
+    cases leaf
+  }
+
+  prove every k in 0..4 {
+    every node in 2..32 {
+      if way.leads_to(k, node) {
+        walked[k] == tree[node / 2] and turns[k] == turn_to(tree, node)
+      }
+    }
+  }
+
+  turns
+}
+
+spec fn Way.leads_to(self, level: Int, node: Int) -> Bool {
+  0 <= level < 4
+    and 2 <= node < 32
+    and @pairs[level] == node / 4
+    and @shifts[level] == node / 2 % 2 * 16
+    and @choices[level] == if node % 2 == 0 { zero_choice } else { one_choice }
 }
 
 pub inline fn Encoder.put_raw(edit self, number: Size, width: RawWidth) {
   require number < 1 << width, number < 1 << count_bits
+  claim @adds(old self, [raw_choice(number, width)])
 
+  proof cut_by_raw(0, number, width)
+  prove ((u32(width) << width_shift) | is_raw | is_above | u32(number))
+    == raw_choice(number, width) by bits
   @put((u32(width) << width_shift) | is_raw | is_above | u32(number))
 }
 
 inline fn Encoder.put(edit self, choice: Choice) {
+  proved require is_choice(choice)
+  claim @adds(old self, [choice])
+
   @tape[@count] = choice
   @count += 1
+  @choices = proof_only(@choices + [choice])
+  proof tape_grows(old self, self, [choice])
 }
 
 // The nodes on the way to a leaf, and the choice that's made at each. A node is found as one half
@@ -92,6 +187,9 @@ fn all_ways() -> [Way; 32] {
 
 // Plays the encoders' tapes, so that each has room again.
 pub fn make_room(edit encoders: [Encoder]) {
+  proved require every encoder in encoders { encoder.is_sound() }
+  claim every lane, encoder in encoders { encoder.adds((old encoders)[lane], []) }
+
   longest = min(encoders.map(encoder => encoder.count).max() else 0, tape_size).round_up(stretch)
 
   // A lane costs about a third of what a tape does by itself, even if it's empty.
@@ -104,20 +202,49 @@ pub fn make_room(edit encoders: [Encoder]) {
 
 // Returns the bytes, and leaves the encoder ready for another stream.
 pub fn Encoder.finish(edit self) -> List<u8> {
+  claim if (old self).is_sound() {
+    are_choices(old @choices) and result == coding_of(old @choices)
+  }
+
+  claim @is_sound() and @choices.is_empty()
+
   @play()
+  proof rises_make_the_tail(at_start(), @choices)
+  prove if @is_sound() {
+    are_choices(@choices) and @progress() == at_start().after(@choices)
+  } by {
+    unfold @is_sound()
+  }
+
   @rises.push(@span.rise)
   packed = add_up(@rises)
   @rises.clear()
   @span = Span { rise: 0, range: u64.max_value() }
+  @choices = proof_only([])
   packed
 }
 
 // Each rise is 32 bits further down the fraction than the one before it.
 fn add_up(rises: [u64]) -> List<u8> {
+  claim rises.is_empty() or result == sum_of(rises).whole()
+
   var packed = List.filled(4 * rises.size + 4, u8(0)), carry: u64 = 0
   for i, rise in reverse rises {
+    invariant packed.size == 4 * rises.size + 4
+    invariant if i == rises.size {
+      carry == 0
+    } else {
+      sum_of(rises[i..]).offset >= 0
+        and carry == sum_of(rises[i..]).offset / min_range
+        and packed[4 * i + 4..] == word_of(sum_of(rises[i..]).offset) + sum_of(rises[i..]).bytes
+    }
+
+    spec later = packed[4 * i + 8..]
+    prove rises[i..][1..] == rises[i + 1..]
+    prove sum_of(rises[i..]) == Tail { offset: rise + carry, bytes: later }
     sum = (rise & 0xffff_ffff) + carry
     packed.store_be32(4 * i + 4, u32(sum & 0xffff_ffff))
+    prove packed[4 * i + 4..] == word_of(rise + carry) + later
     carry = (rise >> 32) + (sum >> 32)
   }
 
@@ -133,6 +260,11 @@ inline fn Span.narrowed(self, choice: Choice) -> Span {
     @rise <= result.rise and result.rise + result.range <= @rise + @range
   }
 
+  claim if is_choice(choice) and @is_wide() {
+    cut(@range, choice) == Cut { rise: result.rise - @rise, range: result.range }
+  }
+
+  proof unfold cut(@range, choice)
   wide = u64(choice)
   unit = @range >> (wide >> width_shift)
   counted = unit *% (wide & ((1 << count_bits) - 1))
@@ -145,8 +277,17 @@ inline fn Span.narrowed(self, choice: Choice) -> Span {
 }
 
 fn Encoder.play(edit self) {
+  claim @adds(old self, []) and @count == 0
+
+  proof unfold @is_sound()
   var span = @span
-  for choice in @tape[..@count] {
+  for done, choice in @tape[..@count] {
+    invariant if (old self).is_sound() {
+      span.is_wide()
+        and Progress { rises: @rises, rise: span.rise, range: span.range }
+          == (old self).progress().after(@tape[..done])
+    }
+
     span = span.narrowed(choice)
     if span.range < min_range {
       @rises.push(span.rise)
@@ -155,73 +296,4 @@ fn Encoder.play(edit self) {
   }
 
   (@span, @count) = (span, 0)
-}
-
-// Plays the first `count` choices of each tape.
-simd fn play_together(edit encoders: [Encoder], count: Size) {
-  require encoders.size == lanes, count <= tape_size, count % stretch == 0
-
-  var rises = [u64(0); lanes], ranges = [u64(0); lanes]
-  for lane, edit encoder in encoders {
-    encoder.tape[min(encoder.count, count)..count].fill(no_choice)
-    (rises[lane], ranges[lane]) = (encoder.span.rise, encoder.span.range)
-  }
-
-  // These have a row for each choice in a stretch, and `topped_up` has a bit for each item.
-  var choices = [[no_choice; lanes]; stretch], risen = [[u64(0); lanes]; stretch]
-  var topped_up = [u8(0); stretch * lanes / 8]
-  for start in 0..count by stretch {
-    turn_into_rows(encoders, start, edit choices)
-    for row in 0..stretch {
-      for lane in 0..lanes {
-        span = Span { rise: rises[lane], range: ranges[lane] }.narrowed(choices[row][lane])
-        (rises[lane], ranges[lane]) = (span.rise, span.range)
-      }
-
-      for lane in 0..lanes { risen[row][lane] = rises[lane] }
-      topped_up.store_le16(2 * row, masks.bitmask_x16(lane => ranges[lane] < min_range))
-      for lane in 0..lanes {
-        is_low = ranges[lane] < min_range
-        rises[lane] = if is_low { 0 } else { rises[lane] }
-        ranges[lane] = if is_low { ranges[lane] << 32 } else { ranges[lane] }
-      }
-    }
-
-    for word in 0..topped_up.size / 8 {
-      var bits = topped_up.load_le64(8 * word)
-      while bits != 0 {
-        item = 64 * word + masks.first_set_bit(bits)
-        encoders[item % lanes].rises.push(risen[item / lanes][item % lanes])
-        bits = masks.clear_first_set_bit(bits)
-      }
-    }
-  }
-
-  for lane, edit encoder in encoders {
-    encoder.span = Span { rise: rises[lane], range: ranges[lane] }
-    encoder.count = max(encoder.count - count, 0)
-    encoder.tape.copy_items(count, 0, encoder.count)
-  }
-}
-
-// Copies a stretch of each tape into a column, in tiles of eight by eight.
-inline fn turn_into_rows(encoders: [Encoder], start: Size, edit rows: [[Choice; lanes]; stretch]) {
-  require encoders.size == lanes, start + stretch <= tape_size
-
-  for left in 0..lanes by 8 {
-    for top in 0..stretch by 8 {
-      var tile = [[no_choice; 8]; 8], turned = [[no_choice; 8]; 8]
-      for lane in 0..8 {
-        for k in 0..8 { tile[lane][k] = encoders[left + lane].tape[start + top + k] }
-      }
-
-      for row in 0..8 {
-        for lane in 0..8 { turned[row][lane] = tile[lane][row] }
-      }
-
-      for row in 0..8 {
-        for lane in 0..8 { rows[top + row][left + lane] = turned[row][lane] }
-      }
-    }
-  }
 }

@@ -19,6 +19,8 @@ pub fn encode_all<E>(count: Size, start: fn(Size) -> Parsed fails E, finish: fn(
   var writers: List<Writer?> = List.filled(encoders.size, none)
   var inputs = List.filled(encoders.size, Parsed { block: [], steps: [] })
   while finished < count {
+    invariant every encoder in encoders { encoder.is_sound() }
+
     for lane, edit encoder in encoders {
       if writers[lane] is none and started < count {
         inputs[lane] = start(started)
@@ -44,6 +46,9 @@ pub fn encode_all<E>(count: Size, start: fn(Size) -> Parsed fails E, finish: fn(
 
 // Goes on until the block ends or the encoder has no room.
 simd fn Writer.fill(edit self, edit encoder: Encoder, block: [u8], steps: [Step]) {
+  proved require encoder.is_sound()
+  claim encoder.is_sound()
+
   var at = @at, history = @history
   loop {
     match_at = if @steps_done < steps.size { Int(steps[@steps_done].at) } else { block.size }
