@@ -122,12 +122,17 @@ pub inline fn Buckets.have_candidates(self, at: Position) -> u32 {
 
 // Returns a bit for each of the 64 bytes from `at` on, which is 1 if it differs from `from`'s.
 pub inline fn Buckets.differences(self, at: Position, from: Position) -> u64 {
+  claim every k in 0..min(64, @size - max(at, from)) {
+    has_bit(result, k) == (@block()[at + k] != @block()[from + k])
+  }
+
   ~masks.bitmask_x64(k => @bytes[from + k] == @bytes[at + k])
 }
 
 // Returns how many of the bytes from `at` on repeat those from `from` on.
 pub inline fn Buckets.length(self, at: Position, from: Position) -> Position {
   claim result <= @size - at and agree(@bytes, at, from, result)
+  claim from > at or agree(@block(), at, from, result)
 
   var length = 0
   loop {

@@ -11,7 +11,7 @@ part tight_parser, tight_encoder, tight_decoder
 
 import ./buckets { Buckets, Position }
 import ./chances { Chance, Guessed, Tree, even, even_tree }
-import ./matches { Finder, Limits, Malformed, Match }
+import ./matches { Finder, Limits, Malformed, Match, is_match }
 import ./range { Decoder, Encoder }
 import ./search { Search }
 

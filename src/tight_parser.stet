@@ -13,8 +13,53 @@ pub type Step { at: u32, length: u32, distance: u32, rank: Source }
 type Source = u8 where it <= new_distance
 const new_distance = 4
 
+// Whether the steps are in order, and each is a true match at the distance that its rank names.
+pub spec fn are_steps_of(steps: [Step], block: [u8]) -> Bool {
+  every i, step in steps {
+    end_of(steps[..i]) <= step.at
+      and is_codable(block, step.at, step.distance, step.length)
+      and recent_after(steps[..i]).after(step).first == step.distance
+  }
+}
+
+spec fn is_codable(block: [u8], at: Int, distance: Int, length: Int) -> Bool {
+  min_length <= length <= max_length and is_match(block, at, distance, length)
+}
+
+spec fn end_of(steps: [Step]) -> Int {
+  last = steps.last() else return 0
+  last.at + last.length
+}
+
+spec fn recent_after(steps: [Step]) -> Recent {
+  last = steps.last() else return Recent {}
+  recent_after(steps[..steps.size - 1]).after(last)
+}
+
+spec fn Recent.after(self, step: Step) -> Recent {
+  var changed = self
+  if step.rank == new_distance {
+    changed.add(max(step.distance, 1))
+  } else {
+    changed.move_to_front(step.rank)
+  }
+
+  changed
+}
+
 // A match, and about how many bits it would save. It isn't worth having unless that's above 0.
 type Choice { length: Size = 0, distance: Size = 0, rank: Int = 0, saving: Int = 0 }
+
+spec fn Choice.is_true_at(self, block: [u8], at: Int, recent: Recent) -> Bool {
+  @saving <= 0
+    or (0 <= @rank <= new_distance
+      and is_codable(
+        block,
+        at,
+        if @rank == new_distance { @distance } else { recent.at(@rank) },
+        @length,
+      ))
+}
 
 // `held` is the choice at the position before `at`, which is taken unless a better one starts
 // there.
@@ -25,8 +70,18 @@ type Parser {
   recent: Recent = Recent {},
 }
 
+spec fn Parser.is_true_to(self, block: [u8]) -> Bool {
+  are_steps_of(@steps, block)
+    and @recent == recent_after(@steps)
+    and @held.saving >= 0
+    and @held.is_true_at(block, @at - 1, @recent)
+    and end_of(@steps) <= @at - Int(@held.saving > 0)
+}
+
 // Chooses a block's matches.
 pub fn parse(prepared: Search) -> List<Step> {
+  claim are_steps_of(result, prepared.block())
+
   match prepared {
     :small(table) => parse_small(table)
     :large(finder) => parse_large(finder)
@@ -34,8 +89,12 @@ pub fn parse(prepared: Search) -> List<Step> {
 }
 
 fn parse_large(finder: Finder) -> List<Step> {
+  claim are_steps_of(result, finder.block)
+
   var parser = Parser {}
   while parser.at < finder.block.size {
+    invariant parser.is_true_to(finder.block)
+
     at = parser.at
     limit = min(max_length, finder.block.size - at)
     merit = best_recent(
@@ -43,6 +102,7 @@ fn parse_large(finder: Finder) -> List<Step> {
       at,
       distance => matches.length_at(finder.block, at, distance, limit),
     )
+    prove is_true_merit(merit, finder.block, at, parser.recent)
     found = finder.longest(at, Limits { tries: max_tries, length: limit })
     _ = parser.consider(better_of(recent_choice(merit), found))
   }
@@ -53,10 +113,17 @@ fn parse_large(finder: Finder) -> List<Step> {
 // The recent distances only change after a match, so they're compared for a window of positions at
 // once. That also shows which positions can only be literals.
 simd fn parse_small(table: Buckets) -> List<Step> {
+  claim are_steps_of(result, table.block())
+
   var parser = Parser {}
   while parser.at < table.size {
+    invariant parser.is_true_to(table.block())
+
     window = Window.new(table, parser.at, parser.recent)
     while parser.at < window.end {
+      invariant parser.is_true_to(table.block()) and window.is_true_to(table, parser.recent)
+      invariant window.start <= parser.at
+
       if parser.held.saving == 0 {
         parser.at += (window.hopes >> (parser.at - window.start)).trailing_zeros()
         if parser.at >= window.end { break }
@@ -77,6 +144,13 @@ simd fn parse_small(table: Buckets) -> List<Step> {
 
 // Moves on from `at`, where `choice` is the best, and returns whether that added a step.
 inline fn Parser.consider(edit self, choice: Choice) -> Bool {
+  claim result or (@recent == old @recent and @at == old @at + 1)
+  claim every block: List<u8> {
+    if (old self).is_true_to(block) and choice.is_true_at(block, old @at, old @recent) {
+      @is_true_to(block)
+    }
+  }
+
   if choice.saving > @held.saving {
     @held = choice
   } else if @held.saving > 0 {
@@ -93,6 +167,8 @@ inline fn Parser.consider(edit self, choice: Choice) -> Bool {
       rank: u8(@held.rank),
     })
 
+    prove @steps[..@steps.size - 1] == old @steps
+    prove every i in 0..@steps.size { @steps[..i] == (old @steps)[..i] }
     @at += @held.length - 1
     @held.saving = 0
     return true
@@ -105,6 +181,11 @@ inline fn Parser.consider(edit self, choice: Choice) -> Bool {
 // A match at a recent distance is passed around as its merit, which orders such matches by length
 // and then by rank.
 inline fn merit_of(length: Size, rank: Rank) -> Size { 4 * length + 3 - rank }
+
+spec fn is_true_merit(merit: Int, block: [u8], at: Int, recent: Recent) -> Bool {
+  0 <= merit
+    and (merit / 4 < min_length or is_codable(block, at, recent.at(3 - merit % 4), merit / 4))
+}
 
 inline fn best_recent(recent: Recent, at: Size, length_at: fn(Distance) -> Size) -> Size {
   var merit = 0
@@ -137,7 +218,37 @@ inline fn better_of(recent: Choice, found: Match) -> Choice {
 // that may have a match, and the others have the bytes that differ at each recent distance.
 type Window { start: Size, end: Size, hopes: u64, first: u64, second: u64, third: u64, fourth: u64 }
 
+spec fn Window.is_true_to(self, table: Buckets, recent: Recent) -> Bool {
+  @end <= min(@start + 32, table.size)
+    and is_true_mask(@first, table.block(), @start, recent.first)
+    and is_true_mask(@second, table.block(), @start, recent.second)
+    and is_true_mask(@third, table.block(), @start, recent.third)
+    and is_true_mask(@fourth, table.block(), @start, recent.fourth)
+}
+
+// A mask with no bits says nothing.
+spec fn is_true_mask(mask: u64, block: [u8], start: Int, distance: Int) -> Bool {
+  mask == 0
+    or (1 <= distance <= start <= block.size - 64 and every k in 0..64 {
+      has_bit(mask, k) or block[start + k] == block[start + k - distance]
+    })
+}
+
+proof fn mask_gives_a_match(mask: u64, block: [u8], start: Int, distance: Int, offset: Int) {
+  require is_true_mask(mask, block, start, distance), 0 <= offset < 32
+
+  spec length = (mask >> offset).trailing_zeros()
+  claim length == 64 or is_match(block, start + offset, distance, length)
+
+  prove length == 64 or (mask != 0 and offset + length < 64) by bits
+  prove every k in 0..64 {
+    if offset <= k < offset + length { not has_bit(mask, k) }
+  } by bits
+}
+
 inline fn Window.new(table: Buckets, start: Position, recent: Recent) -> Window {
+  claim result.start == start and result.is_true_to(table, recent)
+
   // Near the block's ends no bytes are known to differ, so every length is measured in full.
   var first: u64 = 0, second: u64 = 0, third: u64 = 0, fourth: u64 = 0
   if 8 <= start <= table.size - 64 {
@@ -156,7 +267,17 @@ inline fn Window.new(table: Buckets, start: Position, recent: Recent) -> Window 
 }
 
 inline fn Window.best_recent(self, table: Buckets, at: Position, recent: Recent) -> Size {
+  proved require @is_true_to(table, recent) and @start <= at < @end
+  claim is_true_merit(result, table.block(), at, recent)
+
   offset = at - @start
+  proof {
+    mask_gives_a_match(@first, table.block(), @start, recent.first, offset)
+    mask_gives_a_match(@second, table.block(), @start, recent.second, offset)
+    mask_gives_a_match(@third, table.block(), @start, recent.third, offset)
+    mask_gives_a_match(@fourth, table.block(), @start, recent.fourth, offset)
+  }
+
   merit = max(
     max(
       merit_of((@first >> offset).trailing_zeros(), 0),
