@@ -62,14 +62,14 @@ pub fn pack_tight<E>(
         tight.parse(prepared)
       })
 
-      tight.Parsed { block, steps }
+      tight.Parsed.new(block, steps)
     },
-    (i, bytes, packed) => {
+    (i, encoded) => {
       invariant every made in done {
         if made is some(block) { block.is_fit_for(purpose) and block.entry.coder != :quick }
       }
 
-      done[i] = block_of(bytes, :tight, packed, purpose)
+      done[i] = block_of(encoded.block, :tight, encoded.packed, purpose)
     },
   )
 

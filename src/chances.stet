@@ -67,6 +67,13 @@ pub spec fn learned(tree: Tree, leaf: Leaf) -> Tree {
 // Chances to use for as long as a number agrees with a guess, by the guess's next bit.
 pub data Guessed { zero: Tree = even_tree, one: Tree = even_tree }
 
+pub spec fn swapped(tree: Tree, guessed: Guessed, guess: Leaf) -> (Tree, Guessed) {
+  opaque
+  var new_tree = tree, new_guessed = guessed
+  swap_guessed(edit new_tree, edit new_guessed, guess)
+  (new_tree, new_guessed)
+}
+
 // Swaps the tree's chances on the way to `guess` with the guessed ones. A second call undoes it.
 pub inline fn swap_guessed(edit tree: Tree, edit guessed: Guessed, guess: Leaf) {
   var plain = even_tree, zero = even_tree, one = even_tree

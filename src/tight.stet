@@ -7,12 +7,12 @@
 //   1, 1, rank, length       a match at one of the four most recent distances
 //
 // A length or a distance is a slot, which gives its rough size, and then its remaining bits.
-part tight_parser, tight_encoder, tight_decoder
+part tight_format, tight_parser, tight_encoder, tight_decoder
 
 import ./buckets { Buckets, Position }
-import ./chances { Chance, Guessed, Tree, even, even_tree }
+import ./chances { Chance, Guessed, Tree, even, even_tree, learned }
 import ./matches { Finder, Limits, Malformed, Match, is_match }
-import ./range { Decoder, Encoder }
+import ./range { Decoder, Encoder, bit_choice, raw_choice, walk_to }
 import ./search { Search }
 
 const min_length = 2

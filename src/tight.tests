@@ -6,7 +6,7 @@ fn all_encoded(blocks: [[u8]], steps_of: fn([u8]) -> List<Step>) -> List<List<u8
   encode_all(
     blocks.size,
     i => Parsed { block: copy blocks[i], steps: steps_of(blocks[i]) },
-    (i, _, packed) => { all[i] = copy packed },
+    (i, encoded) => { all[i] = encoded.packed },
   )
   all
 }
