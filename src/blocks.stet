@@ -14,8 +14,19 @@ pub type Coder = stored | quick | tight
 pub data Entry { coder: Coder, packed_size: u32, checksum: u32 }
 
 // `packed` is empty if the block is only wanted for its size.
-pub type Block { pub readonly entry: Entry, pub readonly packed: List<u8> }
+pub type Block {
+  pub readonly entry: Entry,
+  pub readonly packed: List<u8>,
+  pub readonly original: ProofOnly<List<u8>>,  // The bytes that it was made from.
+}
   claim @packed.size <= @entry.packed_size
+  claim if @packed.size == @entry.packed_size { is_packing_of(@entry, @packed, @original) }
+
+// Whichever coder made a block, it unpacks to the bytes that it was made from.
+pub proof fn unpacks_to_original(block: Block, size: GroupSize) {
+  require block.is_fit_for(:image), size == block.original.size
+  claim unpack(block.entry, block.packed, size) == block.original
+}
 
 // What blocks are made for. The report's baseline is never saved, so it needn't keep its bytes.
 pub type Purpose = image | sizes
@@ -25,13 +36,17 @@ pub spec fn Block.is_fit_for(self, purpose: Purpose) -> Bool {
   purpose is :sizes or @packed.size == @entry.packed_size
 }
 
-// Whether `packed` is in its coder's format, and stands for `bytes`. That isn't stated for the
-// tight coder.
-pub spec fn is_packing_of(entry: Entry, packed: [u8], bytes: [u8]) -> Bool {
-  entry.checksum == crc.crc32c_of(0, bytes) and match entry.coder {
+spec fn is_packing_of(entry: Entry, packed: [u8], bytes: [u8]) -> Bool {
+  entry.checksum == crc.crc32c_of(0, bytes) and entry.coder.spells(packed, bytes)
+}
+
+// Whether `packed` is in the coder's format, and stands for `bytes`.
+pub spec fn Coder.spells(self, packed: [u8], bytes: [u8]) -> Bool {
+  opaque
+  match self {
     :stored => packed == bytes
     :quick => quick.spells(packed, 0, bytes, 0)
-    :tight => false
+    :tight => tight.spells(packed, bytes)
   }
 }
 
@@ -84,10 +99,7 @@ pub type Offer = packed(Block) | too_large(floor: Size)
 // Packs a group with the quick coder. It may give up, if that would take more than `max_size`
 // bytes.
 pub fn pack_quick(bytes: [u8], max_size: Int, purpose: Purpose, edit scratch: Buckets) -> Offer {
-  claim if result is :packed(block) { block.is_fit_for(purpose) }
-  claim if result is :packed(block) and purpose is :image {
-    is_packing_of(block.entry, block.packed, bytes)
-  }
+  claim if result is :packed(block) { block.is_fit_for(purpose) and block.original == bytes }
 
   steps = search.run(bytes, edit scratch, prepared => quick.parse(prepared, max_size)) catch e {
     return :too_large(e.floor)
@@ -98,7 +110,10 @@ pub fn pack_quick(bytes: [u8], max_size: Int, purpose: Purpose, edit scratch: Bu
 
 // Bytes are stored as they are if their coder didn't make them smaller.
 pub fn block_of(bytes: [u8], coder: Coder, packed: [u8], purpose: Purpose) -> Block {
-  claim result.entry.packed_size <= bytes.size and result.is_fit_for(purpose)
+  proved require coder.spells(packed, bytes)
+  claim result.entry.packed_size <= bytes.size
+    and result.is_fit_for(purpose)
+    and result.original == bytes
   claim result.entry.coder == coder or result.entry.coder == :stored
 
   has_shrunk = packed.size < bytes.size
@@ -109,7 +124,11 @@ pub fn block_of(bytes: [u8], coder: Coder, packed: [u8], purpose: Purpose) -> Bl
     checksum: crc.crc32c(0, bytes),
   }
 
-  Block { entry, packed: if purpose is :image { copy kept } else { [] } }
+  Block {
+    entry,
+    packed: if purpose is :image { copy kept } else { [] },
+    original: proof_only(bytes),
+  }
 }
 
 pub type GroupSize = Int where 0 <= it <= matches.max_block_size
@@ -117,6 +136,7 @@ pub type GroupSize = Int where 0 <= it <= matches.max_block_size
 // Returns the `size` bytes that were packed, or none if the block is damaged.
 pub fn unpack(entry: Entry, packed: [u8], size: GroupSize) -> List<u8>? {
   claim never panics
+  claim terminates
   claim if result is some(bytes) {
     bytes.size == size and crc.crc32c(0, bytes) == entry.checksum
   }

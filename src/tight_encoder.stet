@@ -189,8 +189,7 @@ inline fn put_match(
   step: Step,
   history: History,
 ) -> Kind {
-  proved require min_length <= step.length <= max_length
-    and 1 <= step.distance <= matches.max_block_size
+  proved require step.is_in_range()
   spec coded = match_step(old model, history, step)
   claim encoder.adds(old encoder, coded.choices) and model == coded.model and result == step.kind()
 

@@ -209,6 +209,14 @@ spec data Split { width: Int, slot: Int, rest: Int }
 
 spec fn split(distance: Int) -> Split {
   claim 0 <= result.width <= 28 and 0 <= result.slot < 60 and 0 <= result.rest < 1 << result.width
+  claim if 1 <= distance <= matches.max_block_size {
+    if result.slot < 4 {
+      distance == 1 + result.slot
+    } else {
+      result.width == result.slot / 2 - 1
+        and distance == 1 + ((2 + result.slot % 2) << result.width) + result.rest
+    }
+  }
 
   code = distance.clamp(1, matches.max_block_size) - 1
   width = max(u64(code).bit_width() - 2, 0)
@@ -250,4 +258,57 @@ proof fn next_step(parsed: Parsed, done: Int) {
   claim parsed.last_distance(done + 1) == step.distance
 
   prove parsed.steps[..done + 1][..done] == parsed.steps[..done]
+}
+
+spec fn Step.is_in_range(self) -> Bool {
+  min_length <= @length <= max_length and 1 <= @distance <= matches.max_block_size
+}
+
+// A literal, after the bit that says it's one.
+spec fn Parsed.literal_at(self, state: State) -> Coded {
+  model = is_match_flag(state.model, state.history, state.at, false).model
+  (before, byte) = (@block.get(state.at - 1) else 0, @block.get(state.at) else 0)
+  if not ends_in_match(state.history) { return plain_literal(model, before, byte) }
+  guessed_literal(
+    model,
+    before,
+    @block.get(state.at - @last_distance(state.steps_done)) else 0,
+    byte,
+  )
+}
+
+proof fn starts_with_flag(parsed: Parsed, state: State) {
+  require parsed.is_between_steps(state.at, state.steps_done), state.at < parsed.block.size
+
+  spec at_match = state.at == parsed.match_at(state.steps_done)
+  spec flag = is_match_flag(state.model, state.history, state.at, at_match)
+  spec choices = parsed.choices_from(state)
+  claim choices.first() == flag.choices[0]
+  claim if not at_match {
+    coded = parsed.literal_at(state)
+    next = State {
+      model: coded.model,
+      history: followed_by(state.history, :literal),
+      at: state.at + 1,
+      steps_done: state.steps_done,
+    }
+
+    choices[1..] == coded.choices + parsed.choices_from(next)
+  }
+
+  claim if at_match {
+    step = parsed.steps[state.steps_done]
+    coded = match_fields(flag.model, state.history, step)
+    next = State {
+      model: coded.model,
+      history: followed_by(state.history, step.kind()),
+      at: state.at + step.length,
+      steps_done: state.steps_done + 1,
+    }
+
+    step.is_in_range() and choices[1..] == coded.choices + parsed.choices_from(next)
+  }
+
+  unfold parsed.choices_from(state)
+  if at_match { next_step(parsed, state.steps_done) }
 }
