@@ -178,6 +178,7 @@ pub fn unpack_group(contents: Index, group: Size, packed: [u8]) -> List<u8> fail
 // Reads an image's index, and none of its groups.
 pub fn read_index(packed: Source) -> Index {
   claim never panics
+  claim if succeeds { result.image_size() == packed.size() }
   claim every image: List<u8> {
     if packed.holds(image) and index.decode(image, image.size) fails _ { fails }
   }
@@ -290,6 +291,17 @@ pub fn read_page(packed: Source, page: Size) -> List<u8> {
 fn locate(packed: Source, page: Size) -> Location {
   claim never panics
   claim if succeeds { result.is_inside(packed.size()) }
+
+  // It reads nothing but the header, and as much as that says the index has.
+  claim never uses files except [Source.read]
+  claim before Source.read(_, at, into) {
+    every image: List<u8> {
+      at + into.size <= index.header_size
+        or not packed.holds(image)
+        or (image.le64(8) is some(size) and at + into.size <= index.header_size + size)
+    }
+  }
+
   claim every image: List<u8> {
     if packed.holds(image) and index.decode(image, image.size) fails _ { fails }
   }

@@ -216,7 +216,8 @@ pub fn Layout.group_size(self, group: Size) -> Size {
 pub fn Layout.batches(self, groups: [Size], max_size: Size = 4 << 20) -> List<List<Size>> {
   claim result.flat_map(batch => batch) == groups
 
-  batch_size = (groups.sum(group => @group_size(group)) / 32).clamp(64 << 10, max_size)
+  total = groups.sum(group => i128(@group_size(group)))
+  batch_size = Int((total / 32).clamp(64 << 10, max_size))
   var batches = List<List<Size>>(), room = 0
   for done, group in groups {
     invariant batches.flat_map(batch => batch) == groups[..done]

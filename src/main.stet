@@ -50,6 +50,12 @@ fn pack(program_path: Path, trace_files: [cli.File], options: Pack, machine: Mac
       and options.budget.allows(saved.byte_count(), packed.stages.tight.image_size())
   }
 
+  // It's only saved once each input has been found to be another file.
+  claim before Image.save(_, path) {
+    refuse_to_overwrite(program_path, some(path)) returned _
+      and every file in trace_files { refuse_to_overwrite(file.path(), some(path)) returned _ }
+  }
+
   out = options.out.path()
   refuse_to_overwrite(program_path, out)
   for file in trace_files { refuse_to_overwrite(file.path(), out) }
@@ -98,6 +104,8 @@ fn read_page(path: Path, page: Size, out: Path?) {
       }
     }
   }
+
+  claim before write_page(to, _) { refuse_to_overwrite(path, to) returned _ }
 
   refuse_to_overwrite(path, out)
   bytes = image.read_page(source.open(path), page) catch image.NoSuchPage(e) {
@@ -151,6 +159,8 @@ fn no_such_page(page: Size, page_count: Size) -> Text {
 }
 
 fn refuse_to_overwrite(input: Path, out: Path?) {
+  claim if succeeds and out is some(output) { io.is_same_file(input, output) returned false }
+
   if out is some(output) and io.is_same_file(input, output) {
     fail Refusal { message: "the output would overwrite an input" }
   }

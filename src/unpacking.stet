@@ -26,6 +26,8 @@ pub proof fn pages_are_right(unpacked: Unpacked, whole: [u8], contents: Index, p
 
 // If several groups are damaged, this fails with the first.
 pub fn to_memory(packed: Source) -> Unpacked {
+  claim never panics
+
   // It has each group as the image does, so it refuses an image with any damage.
   claim every whole: List<u8> {
     if packed.holds(whole) and index.decode(whole, whole.size) fails _ { fails }
@@ -39,6 +41,14 @@ pub fn to_memory(packed: Source) -> Unpacked {
 
   contents = image.read_index(packed)
   batches = contents.layout.batches(contents.layout.all_groups())
+  prove every batch in batches {
+    every group in batch { batches.flat_map(each => each).has(group) }
+  }
+
+  prove every batch in batches {
+    every group in batch { group < contents.entries.size }
+  }
+
   unpacked = unpack_batches(contents, packed, batches)
   var groups = List<List<u8>>()
   for i, batch in take unpacked {
@@ -243,6 +253,10 @@ fn unpack_one(contents: Index, packed: Source, group: Size) -> List<u8> {
 
   claim every whole: List<u8> {
     if succeeds and packed.holds(whole) { image.group_in(whole, contents, group) == result }
+  }
+
+  prove if group < contents.entries.size {
+    contents.offsets[group] + contents.entries[group].packed_size <= contents.image_size()
   }
 
   bytes = packed.part(contents.offsets[group], contents.entries[group].packed_size)
