@@ -22,3 +22,12 @@ test "a damaged block never gives wrong bytes" (coder: Coder, position: u16, byt
   // A changed distance may lead to the same bytes, which does no harm.
   if unpack(block.entry, damaged, bytes.size) is some(unpacked) { expect unpacked == bytes }
 }
+
+test "the quick coder gives up on a block that can't fit, with a floor that's no more than its size" {
+  bytes = samples.code(9000)
+  size = Int(pack(bytes, :quick).entry.packed_size)
+  var scratch = buckets.new()
+  expect pack_quick(bytes, size, :sizes, edit scratch.value) is :packed(_)
+  expect pack_quick(bytes, size / 2, :sizes, edit scratch.value) is :too_large(floor)
+    and size / 2 < floor <= size
+}

@@ -97,3 +97,12 @@ test "of several damaged groups, the first is named, whichever core fails first"
   packed: Source = :file(file, opened)
   simulate(only: [], () => { expect unpacking.to_memory(packed) fails Damage.bad_group(1) })
 }
+
+test "an image that's cut short once it's open gives no page"
+    with Fs, Disk, FileInfo, FileControl = FakeDisk.new() {
+  image = three_groups(samples.code(900)).bytes()
+  io.save("image", image)
+  packed = source.open("image")
+  io.open_to_write("image").resize(each(10, 30, image.size - 1))
+  expect read_page(packed, 2) fails Changed {}
+}

@@ -2,6 +2,7 @@
 import server/scenarios {
   CommandResult, check_all_or_nothing, check_concurrent, read_file_bytes, run_command, write_file,
 }
+import crc
 import ./samples
 
 // Ten pages of 256 bytes, and a short one.
@@ -237,5 +238,55 @@ test "whatever fails, an unpacked file is the old one or the new one" with scena
     expect run_command(pack_command).exit_code == 0
     write_file("whole", "old")
     check_all_or_nothing("unpack image -o whole")
+  })
+}
+
+// `unpack -o` and `simulate` aren't proved not to panic, and a checksum stops most damage before it
+// reaches them. So this mends the checksum.
+test "a forged index gets the same verdict from every command" (position: u8, byte: u8)
+    with scenarios {
+  with_tool(() => {
+    write_file("a", "10\n3\n7\n")
+    expect run_command("{pack_command} a --budget 200%").exit_code == 0
+    var forged = contents("image")
+    end = index.size_from_header(forged, forged.size)
+    forged[index.header_size + Int(position) % (end - index.header_size)] = byte
+    checksum = crc.crc32c(0, forged[index.header_size..end])
+    forged.store_le32(index.header_size - 4, checksum)
+    write_file("image", forged)
+    write_file("none", "")
+
+    if (index.decode(forged, forged.size) catch _ { none }) is none {
+      refusal = run_command("simulate image none")
+      expect refusal.exit_code == 1
+      for command in ["read image 0", "unpack image", "unpack image -o whole"] {
+        expect run_command(command) == refusal
+      }
+
+      return
+    }
+
+    expect run_command("simulate image none").exit_code == 0
+    unpacked = unpacking.to_memory(:bytes(forged)) catch index.Damage(damage) {
+      expect run_command("unpack image -o whole") == refused("{damage}")
+      expect read_file_bytes("whole") is none
+      return
+    }
+
+    pages = List.filled_by(unpacked.layout.places.size, page => copy unpacked.page(page))
+    expect_every_page(pages.flatten(), unpacked.layout.paging.page_size)
+  })
+}
+
+test "a damaged index is named by every command" with scenarios {
+  with_tool(() => {
+    expect run_command(pack_command).exit_code == 0
+    var damaged = contents("image")
+    damaged[index.size_from_header(damaged, damaged.size) - 1] ^= 1
+    write_file("image", damaged)
+    write_file("a", "0\n")
+    for command in ["read image 0", "unpack image", "unpack image -o whole", "simulate image a"] {
+      expect run_command(command) == refused("the image's index is damaged")
+    }
   })
 }
