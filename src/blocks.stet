@@ -53,6 +53,13 @@ pub spec fn Coder.spells(self, packed: [u8], bytes: [u8]) -> Bool {
 // A group's tight block, and a size that its quick one can't be less than.
 pub data Tight { block: Block, quick_floor: Size }
 
+pub spec fn are_tight_for(all: [Tight], purpose: Purpose) -> Bool {
+  opaque
+  every made in all {
+    made.block.is_fit_for(purpose) and made.block.entry.coder != :quick
+  }
+}
+
 // Packs `count` groups with the tight coder. Many at once are faster than one at a time.
 pub fn pack_tight<E>(
   count: Size,
@@ -60,11 +67,7 @@ pub fn pack_tight<E>(
   bytes_of: fn(Size) -> List<u8> fails E,
 ) -> List<Tight> {
   claim if succeeds { result.size == count }
-  claim if succeeds {
-    every made in result {
-      made.block.is_fit_for(purpose) and made.block.entry.coder != :quick
-    }
-  }
+  claim if succeeds { are_tight_for(result, purpose) }
 
   var scratch = buckets.new(), floors = List<Size>()
   var done: List<Block?> = List.filled(count, none)

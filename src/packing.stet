@@ -109,17 +109,7 @@ fn Job.tight_draft(self, take layout: Layout, purpose: Purpose) -> (Draft, List<
     every block in result.0.blocks { block.entry.coder != :quick }
   }
 
-  batches = cores.map(layout.batches(layout.all_groups()), batch => {
-    blocks.pack_tight(batch.size, purpose, i => layout.gather(batch[i], @program))
-  })
-
-  prove every batch in batches {
-    every tight in batch {
-      tight.block.is_fit_for(purpose) and tight.block.entry.coder != :quick
-    }
-  }
-
-  results = joined(batches)
+  results = @tight_blocks(layout, purpose)
   floors = results.map(tight => tight.quick_floor)
   var packed = List<Block>()
   spec made = results
@@ -134,6 +124,17 @@ fn Job.tight_draft(self, take layout: Layout, purpose: Purpose) -> (Draft, List<
   }
 
   (Draft.new(layout, packed), floors)
+}
+
+fn Job.tight_blocks(self, layout: Layout, purpose: Purpose) -> List<blocks.Tight> {
+  claim if succeeds { blocks.are_tight_for(result, purpose) }
+
+  batches = cores.map(layout.batches(layout.all_groups()), batch => {
+    blocks.pack_tight(batch.size, purpose, i => layout.gather(batch[i], @program))
+  })
+
+  prove every i in 0..batches.size { blocks.are_tight_for(batches[i], purpose) }
+  joined(batches)
 }
 
 // This moves the items, where `flatten` would copy them.
