@@ -136,8 +136,6 @@ pub inline fn Buckets.length(self, at: Position, from: Position) -> Position {
 
   var length = 0
   loop {
-    invariant 0 <= length <= max_size and agree(@bytes, at, from, length)
-
     more = @short_length(at + length, from + length)
     length += more
     if more < stride or length >= @size - at { return min(length, @size - at) }
@@ -205,8 +203,6 @@ inline fn Buckets.try_four(self, at: Position, end: Size, edit best: Candidate) 
   }
 
   for slot in reverse end - 4..end {
-    invariant if @is_candidate(old best, at) { @is_candidate(best, at) }
-
     if best.length >= @size - at { break }
     from = Int(@sorted[slot])
     whole = @length(at, from)

@@ -221,14 +221,6 @@ proof fn chunks_rise(pages: [Size], chunks: [List<Size>], size: GroupPages) {
   }
 
   claim do_not_overlap(chunks)
-
-  prove every j in 0..chunks.size {
-    every i in 0..j { i * size + size <= j * size }
-  }
-
-  prove every i, chunk in chunks {
-    every k in 0..chunk.size { chunk[k] == pages[i * size + k] }
-  }
 }
 
 proof fn used_then_unused(busy: [List<Size>], idle: [List<Size>], runs: [Trace]) {
@@ -242,10 +234,6 @@ proof fn used_then_unused(busy: [List<Size>], idle: [List<Size>], runs: [Trace])
   }
 
   claim is_in_order_of_use(busy + idle, runs) and has_unused_last(busy + idle, runs)
-
-  prove every pages in idle {
-    every count: Size { not is_needed_by(runs, pages, count) }
-  }
 }
 
 // Joins pages that have the same runs. The pages and the groups are both in order of first use.

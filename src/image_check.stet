@@ -148,14 +148,6 @@ proof fn groups_make_an_image(image: Image, whole: [u8], contents: Index, progra
     block_is_at_its_offset(image.blocks, contents.entries, group)
   }
 
-  prove every group in 0..contents.entries.size {
-    whole[contents.offsets[group]..contents.offsets[group + 1]] == image.blocks[group].packed
-  }
-
-  prove every group in 0..contents.entries.size {
-    group_in(whole, contents, group) == unpacked_block(contents, group, image.blocks)
-  }
-
   prove every page in 0..contents.layout.places.size {
     has_page(whole, contents, page, contents.layout.paging.page_of(program, page))
   } by {
@@ -171,11 +163,4 @@ proof fn block_is_at_its_offset(all: [Block], entries: [Entry], group: Int) {
     == index.packed_total(entries[..group]) + all[group].packed.size
 
   sizes_add_up(all[..group])
-  prove every i in 0..all.size { entries[i].packed_size == all[i].packed.size }
-  prove every n in 0..all.size + 1 {
-    index.packed_total(entries[..n]) == all[..n].sum(block => block.packed.size)
-  }
-
-  prove packed_bytes(all)
-    == packed_bytes(all[..group]) + all[group].packed + packed_bytes(all[group + 1..])
 }

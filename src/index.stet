@@ -105,12 +105,7 @@ inline fn varint_size(number: Size) -> Size {
   claim result == varint(number).size and result <= max_varint_size
 
   var size = 1, rest: Int = number
-  while rest >= 128 {
-    invariant 1 <= size <= max_varint_size and 0 <= rest <= (1 << 56) >> (7 * (size - 1))
-    invariant size - 1 + varint(rest).size == varint(number).size
-
-    (size, rest) = (size + 1, rest / 128)
-  }
+  while rest >= 128 { (size, rest) = (size + 1, rest / 128) }
 
   size
 }
@@ -252,8 +247,6 @@ pub proof fn reads_back(index: Index) {
   claim decode(encode(index.layout, index.entries), index.image_size()).listing() == index.listing()
 
   entries_have_one_size(index.entries)
-  prove index.listing().is_valid()
-  prove index.listing().image_size() == index.image_size()
 }
 
 fn read_body(body: [u8]) -> (Layout, List<Entry>)? {
@@ -266,20 +259,7 @@ fn read_body(body: [u8]) -> (Layout, List<Entry>)? {
 
   var input = cursor.new(body)
   paging = try read_paging(edit input)
-  prove every listing: Listing {
-    if listing.is_valid() and body == listing.body() {
-      paging == listing.paging
-        and input.rest == groups_bytes(listing.groups) + listing.entries.flat_map(entry_bytes)
-    }
-  }
-
   groups = try read_groups(edit input)
-  prove every listing: Listing {
-    if listing.is_valid() and body == listing.body() {
-      groups == listing.groups and input.rest == listing.entries.flat_map(entry_bytes)
-    }
-  }
-
   layout = try Layout.of(paging, groups)
   entries = try read_entries(edit input, layout)
   (layout, entries)

@@ -19,7 +19,6 @@ pub fn Index.locate(self, page: Size) -> Location {
   require page < @layout.places.size
   claim result.is_inside(@image_size())
 
-  proof layout.page_fits_group(@layout, page)
   Place { group, slot } = @layout.places[page]
   Location {
     group,

@@ -87,7 +87,6 @@ inline fn list_one(bytes: [u8], start: Size, run: Run, edit listed: [u64]) -> Ru
   page = run.next + gap
   if page / 64 >= listed.size { return none }
   listed[page / 64] |= u64(1) << (page % 64)
-  prove gap_bytes(run.pages + [page]) == gap_bytes(run.pages) + varint(gap)
   Run { end, next: page + 1, pages: proof_only(run.pages + [page]) }
 }
 
@@ -178,14 +177,6 @@ inline fn set_bits(edit listed: [u64], first: Size, near: u64) {
 
   (word, shift) = (first / 64, first % 64)
   (low, high) = (near <<% shift, (near >> 1) >> (63 - shift))
-  prove every bit in 0..64 {
-    if has_bit(low, bit) { bit >= shift and has_bit(near, bit - shift) }
-  } by bits
-
-  prove every bit in 0..64 {
-    if has_bit(high, bit) { bit < shift and has_bit(near, 64 + bit - shift) }
-  } by bits
-
   listed[word] |= low
   listed[word + 1] |= high
 }
@@ -202,9 +193,5 @@ proof fn small_gaps(pages: [Int], added: [Int], gaps: [u8]) {
   decreases added.size
 
   last = added.size - 1
-  if last >= 0 {
-    small_gaps(pages, added[..last], gaps[..last])
-    prove (pages + added)[..pages.size + last] == pages + added[..last]
-    prove varint(gaps[last]) == [gaps[last]]
-  }
+  if last >= 0 { small_gaps(pages, added[..last], gaps[..last]) }
 }

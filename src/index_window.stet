@@ -55,15 +55,6 @@ inline fn Window.refill(edit self, image: Source) {
 
 proof fn checksum_goes_on(first: [u8], second: [u8]) {
   claim crc.crc32c_of(crc.crc32c_of(0, first), second) == crc.crc32c_of(0, first + second)
-
-  crc.register_after_split(~u32(0), 0x82f6_3b78, first + second, first.size, second.size)
-  register_ignores_the_rest(~u32(0), 0x82f6_3b78, first, second, first.size)
-}
-
-proof fn register_ignores_the_rest(start: u32, poly: u32, first: [u8], rest: [u8], count: Int) {
-  require 0 <= count <= first.size
-  claim crc.Crc.register_after(start, poly, first + rest, count)
-    == crc.Crc.register_after(start, poly, first, count)
 }
 
 fn Window.is_finished(self) -> Bool { @at == @size and @unread == @end }
@@ -109,17 +100,9 @@ inline fn shortest_varint(bytes: [u8], at: Size) -> (Size, Size)? {
 
   if at + 4 <= bytes.size {
     word = Int(bytes.load_le32(at))
-    if word & 0x80 == 0 {
-      prove word & 0x7f == bytes[at]
-      return (word & 0x7f, at + 1)
-    }
-
+    if word & 0x80 == 0 { return (word & 0x7f, at + 1) }
     two = (word & 0x7f) | ((word & 0x7f00) >> 1)
-    if word & 0x8000 == 0 and two >= 1 << 7 {
-      prove bytes[at] == 128 + two % 128 and bytes[at + 1] == two / 128 and two < 1 << 14
-      return (two, at + 2)
-    }
-
+    if word & 0x8000 == 0 and two >= 1 << 7 { return (two, at + 2) }
     three = two | ((word & 0x7f_0000) >> 2)
     if word & 0x80_8000 == 0x8000 and three >= 1 << 14 {
       prove bytes[at] == 128 + three % 128

@@ -100,7 +100,6 @@ pub proof fn none_is_repeated(groups: [List<Int>], page_count: Int) {
 
   all = groups.flat_map(pages => pages)
   sizes_add_up(groups)
-  prove every page in 0..page_count { all.has(page) }
   pigeonhole(range_list(0, page_count), page => page, all)
   distinct_groups_are_disjoint(groups)
 }
@@ -115,20 +114,7 @@ proof fn distinct_groups_are_disjoint(groups: [List<Int>]) {
   decreases groups.size
 
   last = groups.size - 1
-  if last >= 0 {
-    earlier = groups[..last].flat_map(pages => pages)
-    all = groups.flat_map(pages => pages)
-    prove all == earlier + groups[last]
-    prove every i in 0..earlier.size { earlier[i] == all[i] }
-    distinct_groups_are_disjoint(groups[..last])
-    prove every slot in 0..groups[last].size {
-      all[earlier.size + slot] == groups[last][slot] and not earlier.has(groups[last][slot])
-    }
-
-    prove every group in 0..last {
-      every page in groups[group] { earlier.has(page) }
-    }
-  }
+  if last >= 0 { distinct_groups_are_disjoint(groups[..last]) }
 }
 
 // Returns how many bytes some pages have, if only the last can be short.
@@ -263,7 +249,6 @@ pub fn Layout.page_in(self, block: [u8], page: Size) -> [u8] {
     @is_page_in(block, page, result)
   }
 
-  proof page_fits_group(self, page)
   block.chunk_up_to(@places[page].slot, @paging.page_size)
 }
 
@@ -284,9 +269,4 @@ pub proof fn page_fits_group(layout: Layout, page: Size) {
   claim left > 0
     and min(left, paging.page_size)
       == min(paging.page_size, paging.program_size - page * paging.page_size)
-
-  pages = layout.groups[place.group]
-  pages_start_inside(paging, page)
-  pages_start_inside(paging, pages[pages.size - 1])
-  prove place.slot == pages.size - 1 or page < pages[pages.size - 1]
 }

@@ -49,7 +49,6 @@ pub fn Finder.new(block: [u8]) -> Finder {
   var latest = List.filled(1 << hash_bits, u32(0)), earlier = List.filled(block.size, u32(0))
   for at in 0..block.size - min_length + 1 {
     invariant every last in latest { last <= at }
-    invariant every position, last in earlier { last <= position }
 
     edit last = latest[hash(block, at, hash_bits)]
     earlier[at] = last
@@ -73,7 +72,6 @@ pub inline fn Finder.longest(self, at: Size, limits: Limits) -> Match {
   limit = min(limits.length, @block.size - at)
   var best = Match {}, to_beat = min_length - 1, candidate: Int = at
   for _ in 0..limits.tries {
-    invariant best.is_true_at(@block, at) and best.length <= limit
     invariant 0 <= candidate <= at and to_beat >= min_length - 1
 
     candidate = Int(@earlier[candidate]) - 1
@@ -107,11 +105,7 @@ pub inline fn length_at(block: [u8], at: Size, distance: Size, limit: Size) -> S
     length += 8
   }
 
-  while length < limit and block[at + length] == block[at + length - distance] {
-    invariant 0 <= length <= limit and agree(block, at, at - distance, length)
-
-    length += 1
-  }
+  while length < limit and block[at + length] == block[at + length - distance] { length += 1 }
 
   length
 }
@@ -126,12 +120,6 @@ proof fn same_low_bytes(block: [u8], at: Size, from: Size) {
       (first >> (8 * k)) & 255 == (second >> (8 * k)) & 255
     }
   } by bits
-
-  prove every k in 0..8 {
-    (first >> (8 * k)) & 255 == block[at + k] and (second >> (8 * k)) & 255 == block[from + k]
-  } by {
-    cases k
-  }
 }
 
 // Writes a match at `at`. It may also overwrite the 15 bytes after it, which the decoder hasn't
@@ -148,13 +136,6 @@ pub inline fn copy_match(edit block: [u8], at: Size, distance: Size, length: Siz
   var to = at
   if distance >= 16 and end + 16 <= block.size {
     while to < end {
-      invariant at <= to
-      invariant every original: List<u8> {
-        if is_match(original, at, distance, length) and are_same_up_to(old block, original, at) {
-          are_same_up_to(block, original, min(to, end))
-        }
-      }
-
       block.copy16(to - distance, to)
       to += 16
     }
@@ -162,7 +143,6 @@ pub inline fn copy_match(edit block: [u8], at: Size, distance: Size, length: Siz
     // The match may overlap itself, so each pass copies only what's been written, which doubles.
     start = at - distance
     while to < end {
-      invariant at <= to <= end
       invariant every original: List<u8> {
         if is_match(original, at, distance, length) and are_same_up_to(old block, original, at) {
           are_same_up_to(block, original, to)
@@ -172,14 +152,6 @@ pub inline fn copy_match(edit block: [u8], at: Size, distance: Size, length: Siz
 
       count = min(to - start, end - to)
       block.copy_items(start, to, count)
-      prove every original: List<u8> {
-        if repeats(original, to, to - start, end) {
-          repeats(original, to + (to - start), 2 * (to - start), end)
-        }
-      } by {
-        if repeats(original, to, to - start, end) { period_doubles(original, to, to - start, end) }
-      }
-
       to += count
     }
   }
@@ -193,9 +165,4 @@ spec fn repeats(block: [u8], start: Int, distance: Int, end: Int) -> Bool {
   0 <= distance <= start
     and end <= block.size
     and every at in start..end { block[at] == block[at - distance] }
-}
-
-proof fn period_doubles(block: [u8], start: Int, distance: Int, end: Int) {
-  require repeats(block, start, distance, end)
-  claim repeats(block, start + distance, 2 * distance, end)
 }

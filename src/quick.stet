@@ -47,8 +47,6 @@ pub fn parse(prepared: Search, max_size: Int) -> List<Step> fails TooLarge {
 
   var parser = Parser {}, floor = size_floor(prepared)
   while parser.at < prepared.size() {
-    invariant parser.is_true_to(prepared.block())
-
     if floor > max_size { fail TooLarge { floor } }
     (start, done) = (parser.written, parser.steps.size)
     end = min(parser.at + 2048, prepared.size())
@@ -76,11 +74,7 @@ fn parse_large(take parser: Parser, finder: Finder, end: Size) -> Parser {
   claim result.is_true_to(finder.block)
 
   limits = Limits { tries: max_tries, distance: max_distance }
-  while parser.at < end {
-    invariant parser.is_true_to(finder.block)
-
-    parser.consider(finder.longest(parser.at, limits))
-  }
+  while parser.at < end { parser.consider(finder.longest(parser.at, limits)) }
 
   parser
 }
@@ -91,8 +85,6 @@ simd fn parse_small(take parser: Parser, table: Buckets, end: Size) -> Parser {
   claim result.is_true_to(table.block())
 
   while parser.at < end {
-    invariant parser.is_true_to(table.block())
-
     if parser.held.length == 0 {
       literals = table.have_candidates(parser.at).trailing_zeros()
       parser.at += literals
@@ -142,7 +134,6 @@ pub fn encode(block: [u8], steps: [Step]) -> List<u8> {
     put_literals(edit packed, block[at..at + step.literals], length_code)
     packed.put_le16(step.distance)
     put_excess(edit packed, length_code)
-    prove packed == before + step_bytes(block[at..at + step.literals], step)
     prove every whole: List<u8> {
       if packed.is_prefix_of(whole)
           and spells(whole, packed.size, block, at + step.literals + step.length) {
@@ -151,7 +142,6 @@ pub fn encode(block: [u8], steps: [Step]) -> List<u8> {
     } by {
       if packed.is_prefix_of(whole)
           and spells(whole, packed.size, block, at + step.literals + step.length) {
-        parts_appear(whole, before, step_bytes(block[at..at + step.literals], step), 0)
         step_reads_back(whole, before.size, block, at, step)
       }
     }
@@ -162,7 +152,6 @@ pub fn encode(block: [u8], steps: [Step]) -> List<u8> {
   spec last_step = packed.size
   put_literals(edit packed, block[at..], 0)
   proof literals_read_back(packed, last_step, block[at..], 0)
-  prove spells(packed, last_step, block, at)
   packed
 }
 
@@ -196,7 +185,6 @@ pub fn decode(packed: [u8], edit block: [u8]) fails Malformed {
 
   var from = 0, to = 0
   loop {
-    invariant 0 <= from <= packed.size and 0 <= to <= block.size
     invariant every original: List<u8> {
       if original.size == block.size and spells(packed, 0, original, 0) {
         spells(packed, from, original, to) and are_same_up_to(block, original, to)
@@ -240,10 +228,7 @@ inline fn read_excess(packed: [u8], edit from: Int) -> Size {
 
   var excess = 0
   loop {
-    invariant old from <= from and 0 <= excess <= 255 * (from - old from)
     invariant from == old from or (old from >= 0 and from <= packed.size)
-    invariant excess_at(packed, old from).end == excess_at(packed, from).end
-    invariant excess_at(packed, old from).value == excess + excess_at(packed, from).value
 
     byte = packed.get(from) else fail Malformed {}
     from += 1

@@ -78,18 +78,8 @@ proof fn count_reads_back(packed: [u8], at: Int, count: Int) {
 
   if count >= long {
     full = (count - long) / 255
-    prove every k in at..at + full { packed[k] == excess_bytes(count)[k - at] }
-    prove packed[at + full] == excess_bytes(count)[full]
     excess_reads_back(packed, at, full, (count - long) % 255)
   }
-}
-
-proof fn parts_appear(packed: [u8], first: [u8], second: [u8], at: Int) {
-  require appears_at(packed, first + second, at)
-  claim appears_at(packed, first, at) and appears_at(packed, second, at + first.size)
-
-  prove every k in 0..first.size { first[k] == (first + second)[k] }
-  prove every k in 0..second.size { second[k] == (first + second)[first.size + k] }
 }
 
 proof fn literals_read_back(packed: [u8], from: Int, literals: [u8], length_code: Int) {
@@ -101,10 +91,6 @@ proof fn literals_read_back(packed: [u8], from: Int, literals: [u8], length_code
     == Count { value: literals.size, end: end - literals.size }
   claim packed[end - literals.size..end] == literals
 
-  token = [u8(min(literals.size, long) * 16 + min(length_code, long))]
-  parts_appear(packed, token + excess_bytes(literals.size), literals, from)
-  parts_appear(packed, token, excess_bytes(literals.size), from)
-  prove packed[from] == token[0]
   count_reads_back(packed, from + 1, literals.size)
 }
 
@@ -124,10 +110,6 @@ proof fn step_reads_back(packed: [u8], from: Int, block: [u8], to: Int, step: St
 
   length_code = step.length - min_length
   head = literal_bytes(block[to..match_at], length_code)
-  distance = [u8(step.distance % 256), u8(step.distance / 256)]
-  parts_appear(packed, head + distance, excess_bytes(length_code), from)
-  parts_appear(packed, head, distance, from)
   literals_read_back(packed, from, block[to..match_at], length_code)
-  prove packed[from + head.size] == distance[0] and packed[from + head.size + 1] == distance[1]
   count_reads_back(packed, from + head.size + 2, length_code)
 }

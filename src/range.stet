@@ -211,7 +211,6 @@ pub inline fn Decoder.raw(edit self, width: RawWidth) -> Size fails Malformed {
 
   proof raw_comes_next(self, width)
   step = @range >> width
-  prove step >= 4
   number = @offset / step
   if number >> width != 0 { fail Malformed {} }
   @narrow(@offset % step, step)
@@ -233,7 +232,6 @@ inline fn Decoder.narrow(edit self, offset: u64, range: u64) fails Malformed {
     }
   }
 
-  proof top_up_comes_next(self, offset, range)
   if range >= min_range {
     (@offset, @range) = (offset, range)
   } else {
@@ -254,7 +252,6 @@ proof fn offset_is_in_cut(decoder: Decoder, choices: [Choice]) {
   spec kept = cut(decoder.range, choices[0])
   claim kept.rise <= decoder.offset < kept.rise + kept.range
 
-  unfold decoder.expects(choices)
   stays_in_range(
     if kept.range < min_range { kept.range * min_range } else { kept.range },
     choices[1..],
@@ -278,6 +275,7 @@ proof fn bit_comes_next(decoder: Decoder, chance: Chance) {
     if choices.size > 0 and decoder.expects(choices) { offset_is_in_cut(decoder, choices) }
   }
 
+  // The two bits keep parts of the range that don't overlap.
   cut_by_bit(decoder.range, chance, false)
   cut_by_bit(decoder.range, chance, true)
 }
@@ -293,20 +291,5 @@ proof fn raw_comes_next(decoder: Decoder, width: RawWidth) {
     }
   } by {
     if choices.size > 0 and decoder.expects(choices) { offset_is_in_cut(decoder, choices) }
-    cut_by_raw(decoder.range, number, width)
-  }
-}
-
-proof fn top_up_comes_next(decoder: Decoder, offset: u64, range: u64) {
-  claim every choices: List<Choice> {
-    if decoder.expects(choices) and decoder.is_cut_to(choices, offset, range) {
-      if range >= min_range {
-        tail_for(range, choices[1..]) == Tail { offset, bytes: decoder.packed[decoder.at..] }
-      } else {
-        decoder.packed.be32(decoder.at) is some(word)
-          and tail_for(range * min_range, choices[1..])
-            == Tail { offset: offset * min_range + word, bytes: decoder.packed[decoder.at + 4..] }
-      }
-    }
   }
 }

@@ -56,8 +56,6 @@ proof fn tape_grows(earlier: Encoder, later: Encoder, more: [Choice]) {
 
   one_after_another(earlier.progress(), earlier.tape[..earlier.count], more)
   one_after_another(at_start(), earlier.choices, more)
-  unfold earlier.is_sound()
-  unfold later.is_sound()
 }
 
 type Count = Int where 0 <= it <= tape_size + max_between_checks
@@ -76,7 +74,6 @@ pub inline fn Encoder.has_room(self) -> Bool { @count < tape_size }
 pub inline fn Encoder.put_bit(edit self, edit chance: Chance, bit: Bool) {
   claim @adds(old self, [bit_choice(old chance, bit)]) and chance == chances.after(old chance, bit)
 
-  prove (u32(chance) | if bit { one_choice } else { zero_choice }) == bit_choice(chance, bit)
   @put(u32(chance) | if bit { one_choice } else { zero_choice })
   chance = if bit { after_one(chance) } else { after_zero(chance) }
 }
@@ -94,7 +91,7 @@ pub inline fn Encoder.put_number(edit self, edit tree: Tree, depth: Depth, numbe
   for k in 0..8 { @tape[at + k] = turns[k] }
   @count = at + depth
   @choices = proof_only(@choices + walk_to(tree, depth, number))
-  prove every k in 0..depth { turns[k] == walk_to(tree, depth, number)[k] } by { cases depth }
+  prove every k in 0..depth { turns[k] == walk_to(tree, depth, number)[k] }
   proof tape_grows(old self, self, walk_to(tree, depth, number))
   chances.learn(edit tree, leaf)
 }
@@ -120,8 +117,6 @@ inline fn turns_to(tree: Tree, leaf: chances.Leaf) -> [Choice; 8] {
     if leaf >> depth == 1 {
       every k in 0..depth { way.leads_to(k, leaf >> (depth - 1 - k)) }
     }
-  } by {
-    cases leaf
   }
 
   prove every k in 0..4 {
@@ -147,9 +142,6 @@ pub inline fn Encoder.put_raw(edit self, number: Size, width: RawWidth) {
   require number < 1 << width, number < 1 << count_bits
   claim @adds(old self, [raw_choice(number, width)])
 
-  proof cut_by_raw(0, number, width)
-  prove ((u32(width) << width_shift) | is_raw | is_above | u32(number))
-    == raw_choice(number, width) by bits
   @put((u32(width) << width_shift) | is_raw | is_above | u32(number))
 }
 
@@ -160,7 +152,6 @@ inline fn Encoder.put(edit self, choice: Choice) {
   @tape[@count] = choice
   @count += 1
   @choices = proof_only(@choices + [choice])
-  proof tape_grows(old self, self, [choice])
 }
 
 // The nodes on the way to a leaf, and the choice that's made at each. A node is found as one half
@@ -212,8 +203,6 @@ pub fn Encoder.finish(edit self) -> List<u8> {
   proof rises_make_the_tail(at_start(), @choices)
   prove if @is_sound() {
     are_choices(@choices) and @progress() == at_start().after(@choices)
-  } by {
-    unfold @is_sound()
   }
 
   @rises.push(@span.rise)
@@ -239,12 +228,8 @@ fn add_up(rises: [u64]) -> List<u8> {
         and packed[4 * i + 4..] == word_of(sum_of(rises[i..]).offset) + sum_of(rises[i..]).bytes
     }
 
-    spec later = packed[4 * i + 8..]
-    prove rises[i..][1..] == rises[i + 1..]
-    prove sum_of(rises[i..]) == Tail { offset: rise + carry, bytes: later }
     sum = (rise & 0xffff_ffff) + carry
     packed.store_be32(4 * i + 4, u32(sum & 0xffff_ffff))
-    prove packed[4 * i + 4..] == word_of(rise + carry) + later
     carry = (rise >> 32) + (sum >> 32)
   }
 
@@ -264,7 +249,6 @@ inline fn Span.narrowed(self, choice: Choice) -> Span {
     cut(@range, choice) == Cut { rise: result.rise - @rise, range: result.range }
   }
 
-  proof unfold cut(@range, choice)
   wide = u64(choice)
   unit = @range >> (wide >> width_shift)
   counted = unit *% (wide & ((1 << count_bits) - 1))
@@ -279,7 +263,6 @@ inline fn Span.narrowed(self, choice: Choice) -> Span {
 fn Encoder.play(edit self) {
   claim @adds(old self, []) and @count == 0
 
-  proof unfold @is_sound()
   var span = @span
   for done, choice in @tape[..@count] {
     invariant if (old self).is_sound() {

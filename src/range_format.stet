@@ -108,20 +108,4 @@ proof fn cut_by_bit(range: u64, chance: Chance, bit: Bool) {
   spec zero = (range >> chance_bits) * chance
   claim cut(range, bit_choice(chance, bit))
     == if bit { Cut { rise: zero, range: range - zero } } else { Cut { rise: 0, range: zero } }
-
-  unfold cut(range, bit_choice(chance, bit))
-  prove bit_choice(chance, bit) >> width_shift == chance_bits
-    and bit_choice(chance, bit) % is_above == chance
-}
-
-proof fn cut_by_raw(range: u64, number: Int, width: RawWidth) {
-  require 0 <= number < 1 << width, number < 1 << count_bits
-  claim is_choice(raw_choice(number, width))
-  claim cut(range, raw_choice(number, width))
-    == Cut { rise: (range >> width) * number, range: range >> width }
-
-  unfold cut(range, raw_choice(number, width))
-  prove raw_choice(number, width) >> width_shift == width
-    and raw_choice(number, width) % is_above == number
-  prove raw_choice(number, width) / is_above % 4 == 3
 }

@@ -33,7 +33,6 @@ simd fn play_together(edit encoders: [Encoder], count: Size) {
       invariant are_lanes_at(padded, start + row, rises, ranges)
       invariant every item in 0..row * lanes { is_noted(padded, start, item, risen, topped_up) }
 
-      spec (earlier_risen, earlier_bits) = (risen, topped_up)
       mask = play_row(
         choices[row],
         edit rises,
@@ -43,23 +42,12 @@ simd fn play_together(edit encoders: [Encoder], count: Size) {
         proof_only(start + row),
       )
       note_row(edit topped_up, row, mask)
-      prove every item in 0..row * lanes {
-        risen[item / lanes][item % lanes] == earlier_risen[item / lanes][item % lanes]
-          and is_set(topped_up, item) == is_set(earlier_bits, item)
-      }
-
-      prove every lane in 0..lanes {
-        is_noted(padded, start, row * lanes + lane, risen, topped_up)
-      }
     }
 
     push_rises(edit encoders, risen, topped_up, proof_only(padded), proof_only(start))
   }
 
   for lane, edit encoder in encoders {
-    invariant every done in 0..lane { encoders[done].adds((old encoders)[done], []) }
-    invariant every later in lane..lanes { encoders[later].has_rises(padded[later], count) }
-
     span = Span { rise: rises[lane], range: ranges[lane] }
     encoder.drop_played(count, span, proof_only((old encoders)[lane]), proof_only(padded[lane]))
   }
@@ -96,7 +84,6 @@ inline fn Encoder.pad(edit self, count: Size) {
   proved require count <= tape_size and @is_sound()
   claim @is_padded(old self, count)
 
-  proof unfold @is_sound()
   @tape[min(@count, count)..count].fill(no_choice)
 }
 
@@ -114,11 +101,7 @@ inline fn Encoder.drop_played(
   spec real = min(@count, count)
   spec (front, back) = (earlier.tape[..real], earlier.tape[real..earlier.count])
   proof {
-    unfold earlier.is_sound()
-    unfold padded.played(count)
     prove padded.tape[..count] == front + padded.tape[real..count]
-    prove earlier.tape[..earlier.count] == front + back
-    one_after_another(earlier.progress(), front, padded.tape[real..count])
     one_after_another(earlier.progress(), front, back)
     stays_wide(earlier.progress(), front)
     padding_changes_nothing(earlier.progress().after(front), padded.tape[real..count])
@@ -127,8 +110,6 @@ inline fn Encoder.drop_played(
   @span = span
   @count = max(@count - count, 0)
   @tape.copy_items(count, 0, @count)
-  prove @tape[..@count] == back and @progress() == earlier.progress().after(front)
-  proof unfold @is_sound()
 }
 
 spec fn Span.is_at(self, progress: Progress) -> Bool {
@@ -168,15 +149,9 @@ inline fn play_row(
 
   prove every lane in 0..lanes {
     padded[lane].played(at + 1) == padded[lane].played(at).next(choices[lane])
-  } by {
-    plays_one_more(padded[lane], at)
   }
 
   for lane in 0..lanes {
-    invariant every later in lane..lanes {
-      rises[later] == (old rises)[later] and ranges[later] == (old ranges)[later]
-    }
-
     invariant every done in 0..lane {
       cut((old ranges)[done], choices[done])
         == Cut { rise: rises[done] - (old rises)[done], range: ranges[done] }
@@ -188,12 +163,7 @@ inline fn play_row(
 
   for lane in 0..lanes { risen[lane] = rises[lane] }
   mask = masks.bitmask_x16(lane => ranges[lane] < min_range)
-  spec narrow = ranges
   for lane in 0..lanes {
-    invariant every later in lane..lanes {
-      rises[later] == risen[later] and ranges[later] == narrow[later]
-    }
-
     invariant every done in 0..lane {
       Span { rise: rises[done], range: ranges[done] }.is_at(padded[done].played(at + 1))
     }
@@ -215,15 +185,6 @@ spec fn Encoder.rises_by(self, at: Int, is_topped_up: Bool, rise: Int) -> Bool {
   }
 }
 
-proof fn plays_one_more(encoder: Encoder, at: Int) {
-  require 0 <= at < tape_size
-  claim encoder.played(at + 1) == encoder.played(at).next(encoder.tape[at])
-
-  unfold encoder.played(at)
-  unfold encoder.played(at + 1)
-  prove encoder.tape[..at + 1][..at] == encoder.tape[..at]
-}
-
 type Rows = [[u64; lanes]; stretch]
 type Bits = [u8; stretch * lanes / 8]
 
@@ -237,9 +198,6 @@ inline fn note_row(edit bits: Bits, row: Size, mask: u16) {
   claim every lane in 0..lanes { is_set(bits, row * lanes + lane) == has_bit(u64(mask), lane) }
 
   bits.store_le16(2 * row, mask)
-  prove every lane in 0..lanes { is_set(bits, row * lanes + lane) == has_bit(u64(mask), lane) } by {
-    cases lane
-  }
 }
 
 // Whether an item of a stretch says what its choice adds to its lane's rises.
@@ -272,10 +230,7 @@ inline fn push_rises(
   claim have_rises_to(encoders, padded, (start + stretch) * lanes)
 
   for word in 0..topped_up.size / 8 {
-    invariant have_rises_to(encoders, padded, start * lanes + 64 * word)
-
     var bits = topped_up.load_le64(8 * word)
-    proof word_has_bits(topped_up, word)
     spec var done = 0
     while bits != 0 {
       invariant 0 <= done <= 64
@@ -293,15 +248,6 @@ inline fn push_rises(
     }
 
     proof pass_over(encoders, padded, start, 64 * word + done, 64 * word + 64, risen, topped_up)
-  }
-}
-
-proof fn word_has_bits(bits: Bits, word: Int) {
-  require 0 <= word < bits.size / 8
-  claim every k in 0..64 {
-    has_bit(bits.load_le64(8 * word), k) == is_set(bits, 64 * word + k)
-  } by {
-    cases k
   }
 }
 
@@ -325,7 +271,6 @@ proof fn pass_over(
 
   if from < to {
     pass_over(encoders, padded, start, from, to - 1, risen, topped_up)
-    prove is_noted(padded, start, to - 1, risen, topped_up) and not is_set(topped_up, to - 1)
   }
 }
 

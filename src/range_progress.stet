@@ -26,10 +26,7 @@ proof fn one_after_another(from: Progress, first: [Choice], second: [Choice]) {
   claim from.after(first + second) == from.after(first).after(second)
   decreases second.size
 
-  if not second.is_empty() {
-    one_after_another(from, first, second[..second.size - 1])
-    prove (first + second)[..first.size + second.size - 1] == first + second[..second.size - 1]
-  }
+  if not second.is_empty() { one_after_another(from, first, second[..second.size - 1]) }
 }
 
 // Each rise is 32 bits further down the fraction than the one before it.
@@ -52,10 +49,6 @@ proof fn rises_make_the_tail(from: Progress, choices: [Choice]) {
     one_after_another(from, [choices[0]], choices[1..])
     prove [choices[0]] + choices[1..] == choices and from.after([choices[0]]) == next
     rises_make_the_tail(next, choices[1..])
-    if next.rises.size > from.rises.size {
-      prove all[from.rises.size] == next.rises[from.rises.size]
-      prove all[from.rises.size..][1..] == all[next.rises.size..]
-    }
   }
 }
 
@@ -63,8 +56,6 @@ proof fn rises_make_the_tail(from: Progress, choices: [Choice]) {
 proof fn padding_changes_nothing(from: Progress, padding: [Choice]) {
   require from.range >= min_range, every choice in padding { choice == no_choice }
   claim from.after(padding) == from
-
-  unfold cut(from.range, no_choice)
 }
 
 proof fn stays_wide(from: Progress, choices: [Choice]) {

@@ -290,8 +290,6 @@ inline fn read_match(
             and is_next(decoder, choices[3..], rest)
         }
       }
-    } by {
-      unfold match_fields(old model, old history, step)
     }
 
     length = read_length(edit decoder, edit model, :recent_match)
@@ -305,8 +303,6 @@ inline fn read_match(
             and is_next(decoder, choices[1..], coded_length(model, :new_match, step.length))
         }
       }
-    } by {
-      unfold match_fields(old model, old history, step)
     }
 
     length = read_length(edit decoder, edit model, :new_match)
@@ -321,8 +317,6 @@ inline fn read_match(
             and is_next(decoder, choices[coded.choices.size - rest.choices.size..], rest)
         }
       }
-    } by {
-      unfold match_fields(old model, old history, step)
     }
 
     recent.add(read_distance(edit decoder, edit model))
@@ -364,7 +358,6 @@ inline fn read_distance(edit decoder: Decoder, edit model: Model) -> Size {
 
   slot_high = decoder.number(edit model.distance_slot_high, 2)
   slot = 16 * slot_high + decoder.number(edit model.distance_slot_low[slot_high], 4)
-  prove slot < 64
   if slot < 4 { return 1 + slot }
   width = slot / 2 - 1
   first = 1 + ((2 + slot % 2) << width)

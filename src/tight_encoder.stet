@@ -236,7 +236,6 @@ inline fn put_distance(edit encoder: Encoder, edit model: Model, distance: Size)
   encoder.put_number(edit model.distance_slot_low[slot / 16], 4, slot % 16)
 
   rest = code & ((1 << width) - 1)
-  prove split(distance) == Split { width, slot, rest }
   if width == 0 { return }
   if width < aligned_bits { return encoder.put_raw(rest, width) }
   encoder.put_raw(rest >> aligned_bits, width - aligned_bits)

@@ -256,8 +256,6 @@ proof fn next_step(parsed: Parsed, done: Int) {
   claim parsed.is_between_steps(step.at + step.length, done + 1)
   claim recent_after(parsed.steps[..done + 1]) == recent_after(parsed.steps[..done]).after(step)
   claim parsed.last_distance(done + 1) == step.distance
-
-  prove parsed.steps[..done + 1][..done] == parsed.steps[..done]
 }
 
 spec fn Step.is_in_range(self) -> Bool {
@@ -308,7 +306,4 @@ proof fn starts_with_flag(parsed: Parsed, state: State) {
 
     step.is_in_range() and choices[1..] == coded.choices + parsed.choices_from(next)
   }
-
-  unfold parsed.choices_from(state)
-  if at_match { next_step(parsed, state.steps_done) }
 }

@@ -121,9 +121,6 @@ simd fn parse_small(table: Buckets) -> List<Step> {
 
     window = Window.new(table, parser.at, parser.recent)
     while parser.at < window.end {
-      invariant parser.is_true_to(table.block()) and window.is_true_to(table, parser.recent)
-      invariant window.start <= parser.at
-
       if parser.held.saving == 0 {
         parser.at += (window.hopes >> (parser.at - window.start)).trailing_zeros()
         if parser.at >= window.end { break }
@@ -167,8 +164,6 @@ inline fn Parser.consider(edit self, choice: Choice) -> Bool {
       rank: u8(@held.rank),
     })
 
-    prove @steps[..@steps.size - 1] == old @steps
-    prove every i in 0..@steps.size { @steps[..i] == (old @steps)[..i] }
     @at += @held.length - 1
     @held.saving = 0
     return true
@@ -241,9 +236,6 @@ proof fn mask_gives_a_match(mask: u64, block: [u8], start: Int, distance: Int, o
   claim length == 64 or is_match(block, start + offset, distance, length)
 
   prove length == 64 or (mask != 0 and offset + length < 64) by bits
-  prove every k in 0..64 {
-    if offset <= k < offset + length { not has_bit(mask, k) }
-  } by bits
 }
 
 inline fn Window.new(table: Buckets, start: Position, recent: Recent) -> Window {
@@ -271,6 +263,8 @@ inline fn Window.best_recent(self, table: Buckets, at: Position, recent: Recent)
   claim is_true_merit(result, table.block(), at, recent)
 
   offset = at - @start
+
+  // Whichever mask has the longest run of clear bits, that run is a true match.
   proof {
     mask_gives_a_match(@first, table.block(), @start, recent.first, offset)
     mask_gives_a_match(@second, table.block(), @start, recent.second, offset)

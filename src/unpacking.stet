@@ -45,10 +45,6 @@ pub fn to_memory(packed: Source) -> Unpacked {
     every group in batch { batches.flat_map(each => each).has(group) }
   }
 
-  prove every batch in batches {
-    every group in batch { group < contents.entries.size }
-  }
-
   unpacked = unpack_batches(contents, packed, batches)
   var groups = List<List<u8>>()
   for i, batch in take unpacked {
@@ -60,8 +56,6 @@ pub fn to_memory(packed: Source) -> Unpacked {
       }
     }
 
-    prove batches[..i + 1].flat_map(each => each)
-      == batches[..i].flat_map(each => each) + batches[i]
     groups.append(batch)
   }
 
@@ -146,15 +140,6 @@ fn write_pages(contents: Index, packed: Source, edit out: Writer) -> ProofOnly<L
     }
   }
 
-  prove done.layout == contents.layout
-  prove every whole: List<u8> {
-    if packed.holds(whole) {
-      every page, written in done.written {
-        image.group_in(whole, contents, contents.layout.places[page].group) == written.group
-      }
-    }
-  }
-
   if done.next_page != contents.layout.places.size { panic("every group has come") }
   out = done.writer.take()
   done.written
@@ -201,15 +186,8 @@ fn Output.add(edit self, take batch: Batch) {
   claim @given == old @given + [batch] and @layout == old @layout
 
   @given = proof_only(@given + [batch])
-  spec whole = batch
   Batch { numbers, groups } = take batch
-  for i, bytes in take groups {
-    invariant @held.size == @layout.groups.size
-    invariant every group, each in @held { each.is_empty() or was_given(@given, group, each) }
-
-    prove @given[@given.size - 1] == whole and whole.groups[i] == bytes
-    @held[numbers[i]] = bytes
-  }
+  for i, bytes in take groups { @held[numbers[i]] = bytes }
 
   while @layout.places.get(@next_page) is some(place) and not @held[place.group].is_empty() {
     @write_next_page()
