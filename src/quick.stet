@@ -9,7 +9,7 @@
 //   more      if the length's bits are 15, bytes to add to it in the same way
 //
 // The last step ends after its literals, which fill the block. The block's size isn't stored.
-part quick_format
+part quick_format, proofs/quick_encoder
 
 import ./buckets { Buckets }
 import ./matches { Finder, Limits, Malformed, Match, are_same_up_to, is_match, min_length }
