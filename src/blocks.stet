@@ -99,10 +99,14 @@ pub fn pack_tight<E>(
 
 pub type Offer = packed(Block) | too_large(floor: Size)
 
+pub spec fn Block.is_offer_for(self, purpose: Purpose) -> Bool {
+  @is_fit_for(purpose) and @entry.coder != :tight
+}
+
 // Packs a group with the quick coder. It may give up, if that would take more than `max_size`
 // bytes.
 pub fn pack_quick(bytes: [u8], max_size: Int, purpose: Purpose, edit scratch: Buckets) -> Offer {
-  claim if result is :packed(block) { block.is_fit_for(purpose) and block.original == bytes }
+  claim if result is :packed(block) { block.is_offer_for(purpose) and block.original == bytes }
 
   steps = search.run(bytes, edit scratch, prepared => quick.parse(prepared, max_size)) catch e {
     return :too_large(e.floor)

@@ -53,6 +53,13 @@ pub fn Job.pack(self, budget: Budget) -> Packed {
       and every entry in result.stages.tight.entries { entry.coder != :quick }
   }
 
+  // And a group that's still on the tight coder has the size that it had there.
+  claim if succeeds {
+    every group, entry in result.stages.final.entries {
+      entry.coder != :tight or result.stages.tight.entries.get(group) == entry
+    }
+  }
+
   // `final`, which the report describes, is this image's index.
   claim if succeeds {
     result.stages.final.listing().is_written_in(result.image.head)
@@ -170,6 +177,10 @@ fn Job.quicken(
     result.tight == (old draft).contents() and result.final == draft.contents()
   }
 
+  claim every group, block in draft.blocks {
+    block.entry.coder != :tight or block == (old draft.blocks)[group]
+  }
+
   // A group that no run uses keeps its block.
   claim every group, block in draft.blocks {
     grouping.is_group_used(draft.layout, @runs, group) or block == (old draft.blocks)[group]
@@ -184,7 +195,11 @@ fn Job.quicken(
       busiest.has(each) or block == (old draft.blocks)[each]
     }
 
-    invariant every _, block in ready { block.is_fit_for(purpose) }
+    invariant every each, block in draft.blocks {
+      block.entry.coder != :tight or block == (old draft.blocks)[each]
+    }
+
+    invariant every _, block in ready { block.is_offer_for(purpose) }
 
     may_fit = floors[group] <= draft.room_for(group, limit)
     if may_fit and not ready.has(group) {
@@ -234,7 +249,7 @@ fn next_wave(
 fn Job.quick_offers(self, draft: Draft, limit: Int, wave: [Size], purpose: Purpose) -> List<Offer> {
   claim if succeeds {
     every offer in result {
-      if offer is :packed(block) { block.is_fit_for(purpose) }
+      if offer is :packed(block) { block.is_offer_for(purpose) }
     }
   }
 
@@ -248,7 +263,7 @@ fn Job.quick_offers(self, draft: Draft, limit: Int, wave: [Size], purpose: Purpo
 
   prove every batch in batches {
     every offer in batch {
-      if offer is :packed(block) { block.is_fit_for(purpose) }
+      if offer is :packed(block) { block.is_offer_for(purpose) }
     }
   }
 

@@ -201,6 +201,7 @@ fn Output.write_next_page(edit self) {
   claim @given == old @given and @layout == old @layout and @held == old @held
 
   // `written` has just what goes to the file.
+  claim never uses files except [Writer.add]
   claim Writer.add.calls.size == 1
   claim if succeeds {
     @written.size == old @written.size + 1
