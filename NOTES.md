@@ -39,7 +39,8 @@ SPEC.md is a brief, so these are our readings of it.
 - A group that its coder can't shrink is stored as it is.
 - The budget covers the whole file, with its index. `MB` is a power of 1,000 and `MiB` of 1,024.
 - The original order is compared with the same group size, coders and budget in bytes.
-- Damage to one group leaves the other groups' pages readable. `unpack` then writes nothing.
+- Damage to one group leaves the other groups' pages readable. `unpack` then writes nothing, and
+  names the first damaged group in the image.
 - If a program's file changes while `pack` reads it, or an image's while `unpack` does, the command
   starts again on a copy in memory. It may then replace its output twice, each time whole. A change
   is known by the file's size and time, or by the check of each page before an image is saved.

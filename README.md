@@ -54,6 +54,7 @@ The default speeds of the coders are about what the first version reached on mac
 core of an AMD EPYC.
 
 The image's format is described at the top of src/index.stet, src/quick.stet and src/tight.stet.
+The files beside them whose names end in `_format` state it exactly, for the proofs.
 
 ## Speed and memory
 
@@ -75,27 +76,55 @@ time on the clock varied by up to half between runs.
 
 ## What's proved, checked and tested
 
+`stet prove --list-claims` lists the claims. One about what a file holds supposes that nothing
+changes the file while it's read. Except under *Damage*, a claim says nothing of a call that
+panics, and none covers running out of memory.
+
 **Proved**
-- Any layout that `pack` plans, or that `unpack` or `simulate` accepts from an image, has every page
-  in exactly one place in one group. That `read` accepts the same ones is only tested.
-- Once `read` has looked a page up, it reads only the group that it found, and unpacks at most that
-  one. Finding the right group is only tested.
-- The image that `pack` goes on to save is no larger than a budget that's given in bytes. It's also
-  within a percentage budget, of the size that was worked out before any group moved. That the file
-  then holds just those bytes is only tested.
-- A group is only unpacked successfully if its bytes match the checksum in the index.
-- No bytes can make either coder's decoder panic. That the index's reader can't is only tested.
+- *Every page reads back.* An image that `pack` goes on to save has each page of the program, and
+  that's the page that `read` and `unpack` take from it. `pack`'s half rests on the check below,
+  which is proved to miss no page. If the index and a page's group are sound, then only a failing
+  disk can stop `read` from finding that page, whatever the other groups hold.
+- *Each coder undoes its own work.* Any block that either coder makes unpacks to the bytes that it
+  was made from. That covers the match finders, the parsers and the range coder's vector lanes.
+  The index reads back too.
+- *Each page is stored once.* Any layout that `pack` plans, or that any command accepts from an
+  image, has every page in exactly one place. `read`'s fast lookup only answers if the full decoder
+  would accept the index and give the same answer.
+- *Reading a page unpacks one group.* `read` reads only the index and the group that holds the page,
+  and unpacks at most that group.
+- *The budget.* The image that's saved is within its budget, in bytes or as a percentage, and has
+  exactly the size that was planned. What's written is its header, its index and each whole block,
+  once and in order.
+- *The order.* No group is first used sooner than one before it. Pages that no run uses go last, in
+  their original order and in groups of their own, and never get the quick coder.
+- *Damage.* A group is only unpacked successfully if its bytes match the checksum in the index. No
+  image, even a forged one, can make these panic: reading the index, reading a page, and unpacking
+  the whole image in memory. The full index decoder and both coders' decoders always end.
+- *Inputs.* `pack` and `read` only write after the system has said that the output isn't an input.
+
+**Where the proofs stop**
+- They end at the library's calls that write a file or print. In `read`, and in `unpack` from
+  memory, the last few lines that pass the pages to those calls are only tested.
+- For `pack` and `unpack`, they begin once the input is open and the traces are parsed. Opening the
+  right file, and passing the options on, are only tested, apart from the budget.
+- They don't show that `pack` succeeds. A mistake elsewhere in it, such as packing the wrong pages
+  into a group, would stop it at the check below.
 
 **Checked on every run**
 - Before an image is saved, it's unpacked, and each page is compared with the program.
 - The planned groups are checked to hold each page once.
+- Before `unpack -o` replaces its file, it checks that it has written every page.
 
 **Only tested**
-- Each coder undoes its own work, and `read` and `unpack` give the right bytes.
 - The coders give the same bytes as the plain ones in test/plain/, on real and generated input.
   Images and reports are the same as the first version's.
+- Which pages share a group, which of the used groups move to the quick coder, and the simulation.
 - Passing over groups that can't fit the budget changes nothing.
+- `read`'s fast lookup answers for every sound index. If it didn't, `read` would only be slower.
+- Of several damaged groups, `unpack` names the first. It accepts every sound image.
+- No image makes `unpack -o` or `simulate` panic once its index is read.
+- Flipped bits are noticed. CRC-32C finds accidents, and isn't a defense against forgery.
 - If an input changes as it's read, the work starts again.
-- The grouping, the order of the groups, which groups move to the quick coder, and the simulation.
-- Damaged images are refused. CRC-32C finds accidents, and isn't a defense against forgery.
-- A crash or a failing disk leaves the old image or the new one, and no input is overwritten.
+- A crash or a failing disk leaves the old image or the new one, and `unpack` never overwrites its
+  image.
