@@ -130,6 +130,10 @@ pub fn Draft.assemble(take self, program: Source) -> Image {
     result.byte_count() == old @size and result.blocks == old @blocks
   }
 
+  claim if succeeds {
+    index.listing_of(@layout, @blocks.map(block => block.entry)).is_written_in(result.head)
+  }
+
   claim if succeeds and result.bytes() returns whole { index.decode(whole, whole.size) succeeds }
   claim every original: List<u8> {
     if succeeds

@@ -94,7 +94,9 @@ pub fn Job.pack(self, budget: Budget) -> Packed {
   if tight_size > limit { fail OverBudget { needed: tight_size, limit } }
   stages = @quicken(edit draft, floors, limit, :image)
 
-  // This step makes the proof of the budget much quicker.
+  // These steps make the proofs of the budget and the index much quicker.
+  prove stages.final.listing()
+    == index.listing_of(draft.layout, draft.blocks.map(block => block.entry))
   prove budget.allows(draft.size, tight_size) and stages.tight.image_size() == tight_size
   Packed { image: draft.assemble(@program), stages, limit }
 }
