@@ -1,8 +1,10 @@
 // These tests run the real main on a simulated machine.
 import server/scenarios {
-  CommandResult, check_all_or_nothing, check_concurrent, read_file_bytes, run_command, write_file,
+  CommandResult, check_all_or_nothing, check_concurrent, main_host, read_file_bytes, run_command,
+  write_file,
 }
 import crc
+import sim
 import ./samples
 
 // Ten pages of 256 bytes, and a short one.
@@ -288,5 +290,55 @@ test "a damaged index is named by every command" with scenarios {
     for command in ["read image 0", "unpack image", "unpack image -o whole", "simulate image a"] {
       expect run_command(command) == refused("the image's index is damaged")
     }
+  })
+}
+
+// What a writer that hasn't finished may have left in place of the program.
+fn half_written() -> List<List<u8>> {
+  other = samples.noise(3000)
+  [[], copy other[..1500], other[..100] + program[100..], copy other, program + other[..100]]
+}
+
+// Runs a command, and overwrites a file before one of its file operations. It also returns whether
+// the command had any file open then, which is none if it ended sooner.
+fn run_overwriting(command: Str, operation: Int, name: Str, bytes: [u8]) -> (CommandResult, Bool?) {
+  sim.pause_at_file_operation(
+    operation,
+    1m,
+    () => run_command(command),
+    _ => main_host().edit_disk(disk => {
+      disk.write_file(name, bytes)
+      disk.open_count() > 0
+    }),
+  )
+}
+
+test "once pack has looked at a program, it saves an image of that program or nothing"
+    with scenarios {
+  command = "pack program a -o image --page-size {each(256, 1024)}"
+  unfinished = half_written()[each(0..5)]
+  with_tool(() => {
+    write_file("a", "0\n")
+    undisturbed = run_command(command)
+    image = contents("image")
+    changed = CommandResult { exit_code: 2, stderr: "coldpack: {io.error("program", :changed)}\n" }
+
+    var has_looked = false
+    for operation in 1..1000 {
+      write_file("program", program)
+      write_file("image", "old")
+      (outcome, some(is_open)) =
+        run_overwriting(command, operation, "program", unfinished) else break
+
+      if has_looked {
+        expect (outcome, contents("image")) == (undisturbed, image)
+          or (outcome == changed
+            and (contents("image") == image or contents("image") == "old".bytes))
+      }
+
+      has_looked = has_looked or is_open
+    }
+
+    expect has_looked
   })
 }
