@@ -25,6 +25,7 @@ SPEC.md is a brief, so these are our readings of it.
 4. An image is never larger than its budget.
 5. A damaged image is refused. It never gives wrong bytes or crashes the reader.
 6. Packing never harms its inputs, and never leaves half an image.
+7. An image is of the program as `pack` first saw it, and never of a later write to that file.
 
 ## Other rules
 - A trace's pages count from 0, in decimal or after `0x` in hexadecimal. Repeats, blank lines and
@@ -41,8 +42,10 @@ SPEC.md is a brief, so these are our readings of it.
 - The original order is compared with the same group size, coders and budget in bytes.
 - Damage to one group leaves the other groups' pages readable. `unpack` then writes nothing, and
   names the first damaged group in the image.
-- If a program's file changes while `pack` reads it, or an image's while `unpack` does, the command
-  starts again on a copy in memory. It may then replace its output twice, each time whole. A change
-  is known by the file's size and time, or by the check of each page before an image is saved.
+- If a program or a trace changes while `pack` reads it, `pack` says so, exits with 2 and keeps the
+  old image. If the program only changes once its image is saved, that image stays, and just the
+  report is lost. A change is known by the file's size and time, or by the check of each page.
+- If an image is overwritten while `unpack` reads it, that gives the program it began with, or says
+  that the file changed.
 - `read` and `simulate` need the image in a file, not a pipe. `pack` refuses to write it to standard
   output, where the report goes.

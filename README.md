@@ -27,7 +27,8 @@ each line, in the order of use. This example packs the command itself, with two 
 | `--quick-speed`, `--tight-speed` | `3000`, `90` | How fast each coder unpacks, in MB/s |
 
 `simulate` takes the last four too. The exit code is 1 for a bad trace, a damaged image or another
-request that's refused, and 2 for a wrong option or a file that can't be read or written.
+request that's refused, and 2 for a wrong option, or a file that can't be read or written or that
+changes as it's read.
 
 ## The report
 
@@ -125,6 +126,6 @@ panics, and none covers running out of memory.
 - Of several damaged groups, `unpack` names the first. It accepts every sound image.
 - No image makes `unpack -o` or `simulate` panic once its index is read.
 - Flipped bits are noticed. CRC-32C finds accidents, and isn't a defense against forgery.
-- If an input changes as it's read, the work starts again.
+- A write to the program while it's being packed never gets into the image.
 - A crash or a failing disk leaves the old image or the new one, and `unpack` never overwrites its
   image.

@@ -63,8 +63,7 @@ fn pack(program_path: Path, trace_files: [cli.File], options: Pack, machine: Mac
     fail Refusal { message: "the image can't go to standard output, since the report does" }
   }
 
-  // Reading a tiny page from a file costs far more than copying it. And if a program on disk
-  // changes, the work starts again, which a trace from a pipe wouldn't allow.
+  // Reading a tiny page from a file costs far more than copying it.
   prefer_memory =
     options.page_size < 1024 or not trace_files.all(file => source.is_plain_file(file.path()))
   summary = source.using(program_path, prefer_memory, program => {
@@ -83,7 +82,9 @@ fn pack(program_path: Path, trace_files: [cli.File], options: Pack, machine: Mac
 
     // The image is freed before the report packs the program again.
     (take packed.image).save(out)
-    report.summary(job, packed.stages, packed.limit)
+    text = report.summary(job, packed.stages, packed.limit)
+    program.expect_unchanged()
+    text
   }) catch packing.OverBudget(e) {
     fail Refusal {
       message: "the budget is {e.limit.with_commas()} bytes, but the image needs {e.needed.with_commas()} with no quick groups",
@@ -144,7 +145,7 @@ fn simulate(path: Path, trace_files: [cli.File], machine: Machine) {
 }
 
 fn read_trace(file: cli.File, page_count: Size) -> Trace {
-  traces.parse(io.read(file.path()), page_count) catch traces.BadLine(line) {
+  traces.parse(source.read_whole(file.path()), page_count) catch traces.BadLine(line) {
     problem = match line.problem {
       :not_a_page => "expected a page number"
       :past_the_end(page) => no_such_page(page, page_count)

@@ -342,3 +342,32 @@ test "once pack has looked at a program, it saves an image of that program or no
     expect has_looked
   })
 }
+
+test "an image that's overwritten as it's unpacked gives its program or nothing" with scenarios {
+  with_tool(() => {
+    expect run_command(pack_command).exit_code == 0
+    image = contents("image")
+    changed = CommandResult { exit_code: 2, stderr: "coldpack: {io.error("image", :changed)}\n" }
+
+    var has_looked = false
+    for operation in 1..1000 {
+      write_file("image", image)
+      write_file("whole", "old")
+      (outcome, some(is_open)) = run_overwriting(
+        "unpack image -o whole",
+        operation,
+        "image",
+        image[..image.size - 1],
+      ) else break
+
+      if has_looked {
+        expect (outcome == CommandResult {} and contents("whole") == program)
+          or (outcome == changed and contents("whole") == "old".bytes)
+      }
+
+      has_looked = has_looked or is_open
+    }
+
+    expect has_looked
+  })
+}

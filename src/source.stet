@@ -7,20 +7,20 @@ type Opened = io.Stat where 0 <= it.size <= Size.largest()
 // The file isn't what it was when it was opened.
 pub data Changed {}
 
-// Passes an input to `work`. A plain file is left on disk unless `prefer_memory` is true. If it
-// changes meanwhile, the work starts again on a copy in memory, so its result is never of a
-// mixture.
+// Passes an input to `work`. A plain file is left on disk unless `prefer_memory` is true, so `work`
+// should call `expect_unchanged` before it trusts what it has read.
+//
+// A file that changes is refused, and not read again, since its writer may not have finished.
 pub fn using<R: Owned, E>(
   path: Path,
   prefer_memory: Bool,
   work: fn(Source) -> R fails E | Changed | io.Error,
 ) -> R {
-  if not prefer_memory and is_plain_file(path) {
-    done = from_disk(io.open(path), work) catch Changed(_) { none }
-    if take done is some(result) { return result }
+  if prefer_memory or not is_plain_file(path) {
+    return work(:bytes(read_whole(path))) catch Changed(_) { panic("bytes in memory can't change") }
   }
 
-  work(:bytes(io.read(path))) catch Changed(_) { panic("bytes in memory can't change") }
+  on_disk(open(path), work) catch Changed(_) { fail io.error(path, :changed) }
 }
 
 // A file in /proc has a size of 0 whatever it holds. One that can't be looked at is left for a read
@@ -29,19 +29,19 @@ pub fn is_plain_file(path: Path) -> Bool {
   (io.stat(path) catch _ { none }) is some(stat) and stat.kind is :file and stat.size > 0
 }
 
-fn from_disk<R: Owned, E>(
-  take file: io.File,
-  work: fn(Source) -> R fails E | Changed | io.Error,
-) -> R? {
-  opened = file.stat()
-  source: Source = :file(file, opened)
-  result = work(source) catch e {
+// If the work fails on a file that has changed, then the change is to blame.
+fn on_disk<R: Owned, E>(source: Source, work: fn(Source) -> R fails E | Changed | io.Error) -> R {
+  work(source) catch e {
     source.expect_unchanged()
     fail e
   }
+}
 
-  source.expect_unchanged()
-  result
+// Reads a file or a pipe. `io.read` wouldn't notice that a file was overwritten by a longer one.
+pub fn read_whole(path: Path) -> List<u8> {
+  if io.stat(path)?.kind is not some(:file) { return io.read(path) }
+  file = io.open(path)
+  file.fail_if_changed(() => file.read_all())
 }
 
 // Opens a file that's to be read in place. It fails for a pipe.

@@ -17,15 +17,12 @@ test "a file is read in pieces, or from memory" {
   expect is_in_memory == (prefer_memory or held.is_empty())
 }
 
-test "if a file is cut short or grows as it's read, the work is done again on what it holds now" {
+test "a file that's cut short or grows as it's read is refused" {
   io.save("input", "abcdef")
   size = each(4, 8)
-  var tries = 0
-  whole = using("input", false, input => {
-    tries += 1
-    if tries == 1 { io.open_to_write("input").resize(size) }
-    input.part(0, input.size())
-  })
-
-  expect tries == 2 and whole == io.read("input")
+  expect using("input", false, input => {
+    io.open_to_write("input").resize(size)
+    _ = input.part(0, input.size())
+    input.expect_unchanged()
+  }) fails io.Error { reason: :changed, .. }
 }
