@@ -33,3 +33,7 @@ status=0
 cat image | "$PROGRAM" read /dev/stdin 0 2> message || status=$?
 [ $status = 2 ]
 grep -q 'a pipe' message
+
+# The report mustn't be added to the program.
+if "$PROGRAM" pack program -o image >> program 2> message; then exit 1; fi
+cmp program "$PROGRAM"
