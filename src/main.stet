@@ -44,6 +44,7 @@ data Refusal { message: Text }
 fn pack(program_path: Path, trace_files: [cli.File], options: Pack, machine: Machine) {
   // The only file that's written is an image that's just been packed, and it's within its budget.
   claim never uses files except [files.read, Image.save]
+  claim never uses Stdout except [io.write_stdout]
   claim before Image.save(saved, _) {
     last packing.Job.pack returned packed
       and saved == packed.image
@@ -56,10 +57,16 @@ fn pack(program_path: Path, trace_files: [cli.File], options: Pack, machine: Mac
       and every file in trace_files { refuse_to_overwrite(file.path(), some(path)) returned _ }
   }
 
+  // The same goes for the report.
+  claim before io.write_stdout(_) {
+    refuse_to_overwrite(program_path, none) returned _
+      and every file in trace_files { refuse_to_overwrite(file.path(), none) returned _ }
+  }
+
   out = options.out.path()
   refuse_to_overwrite(program_path, out)
   for file in trace_files { refuse_to_overwrite(file.path(), out) }
-  if io.is_same_file(out, "/dev/stdout") {
+  if io.is_same_file(out, stdout_path()) {
     fail Refusal { message: "the image can't go to standard output, since the report does" }
   }
 
@@ -97,6 +104,7 @@ fn pack(program_path: Path, trace_files: [cli.File], options: Pack, machine: Mac
 fn read_page(path: Path, page: Size, out: Path?) {
   // All that it writes is the page, as the image in that file has it.
   claim never uses files except [files.read, write_page]
+  claim never uses Stdout except [write_page]
   claim image.read_page.calls.size <= 1 and write_page.calls.size <= 1
   claim before write_page(_, bytes) {
     every whole: List<u8> {
@@ -119,6 +127,12 @@ fn read_page(path: Path, page: Size, out: Path?) {
 fn write_page(out: Path?, bytes: [u8]) { io.save_or_print(out, add => add(bytes)) }
 
 fn unpack(path: Path, out: Path?) {
+  // It only writes once its output has been found not to be the image.
+  claim never uses files except [files.read, unpacking.to_file, io.save_or_print]
+  claim never uses Stdout except [io.save_or_print]
+  claim before unpacking.to_file(_, to) { refuse_to_overwrite(path, some(to)) returned _ }
+  claim before io.save_or_print(to, _) { refuse_to_overwrite(path, to) returned _ }
+
   refuse_to_overwrite(path, out)
 
   // What can't be taken back if a group is damaged isn't written until every group has unpacked.
@@ -137,6 +151,14 @@ fn unpack(path: Path, out: Path?) {
 }
 
 fn simulate(path: Path, trace_files: [cli.File], machine: Machine) {
+  // It only prints once standard output has been found not to be an input.
+  claim never uses files except [files.read]
+  claim never uses Stdout except [io.write_stdout]
+  claim before io.write_stdout(_) {
+    refuse_to_overwrite(path, none) returned _
+      and every file in trace_files { refuse_to_overwrite(file.path(), none) returned _ }
+  }
+
   contents = image.read_index(source.open(path))
   runs = trace_files.map(file => read_trace(file, contents.layout.places.size))
   io.write_stdout(
@@ -159,13 +181,22 @@ fn no_such_page(page: Size, page_count: Size) -> Text {
   "there's no page {page}: the program has {page_count.with_noun("page", "pages")}, counted from 0"
 }
 
+// If `out` is none, the output is standard output. That may also be an input if it's a terminal, a
+// socket or /dev/null, which don't keep what's written to them.
 fn refuse_to_overwrite(input: Path, out: Path?) {
   claim if succeeds and out is some(output) { io.is_same_file(input, output) returned false }
+  claim if succeeds and out is none {
+    io.is_same_file(input, stdout_path()) returned false or any io.stat(path) returned found {
+      path == input and found?.kind is some(:char_device | :socket)
+    }
+  }
 
   if out is some(output) and io.is_same_file(input, output) {
     fail Refusal { message: "the output would overwrite an input" }
   }
 }
+
+fn stdout_path() -> Path { "/dev/stdout" }
 
 fn run(command: Command) {
   match command {
