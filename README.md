@@ -102,7 +102,8 @@ panics, and none covers running out of memory.
 - *Damage.* A group is only unpacked successfully if its bytes match the checksum in the index. No
   image, even a forged one, can make these panic: reading the index, reading a page, and unpacking
   the whole image in memory. The full index decoder and both coders' decoders always end.
-- *Inputs.* `pack` and `read` only write after the system has said that the output isn't an input.
+- *Inputs.* A command only writes to `-o` or to standard output after the system has said that it
+  isn't one of the command's input files.
 
 **Where the proofs stop**
 - They end at the library's calls that write a file or print. In `read`, and in `unpack` from
@@ -127,5 +128,4 @@ panics, and none covers running out of memory.
 - No image makes `unpack -o` or `simulate` panic once its index is read.
 - Flipped bits are noticed. CRC-32C finds accidents, and isn't a defense against forgery.
 - A write to the program while it's being packed never gets into the image.
-- A crash or a failing disk leaves the old image or the new one, and `unpack` never overwrites its
-  image.
+- A crash or a failing disk leaves the old image or the new one.

@@ -65,7 +65,12 @@ fn pack(program_path: Path, trace_files: [cli.File], options: Pack, machine: Mac
 
   out = options.out.path()
   refuse_to_overwrite(program_path, out)
-  for file in trace_files { refuse_to_overwrite(file.path(), out) }
+  refuse_to_overwrite(program_path, none)
+  for file in trace_files {
+    refuse_to_overwrite(file.path(), out)
+    refuse_to_overwrite(file.path(), none)
+  }
+
   if io.is_same_file(out, stdout_path()) {
     fail Refusal { message: "the image can't go to standard output, since the report does" }
   }
@@ -159,6 +164,9 @@ fn simulate(path: Path, trace_files: [cli.File], machine: Machine) {
       and every file in trace_files { refuse_to_overwrite(file.path(), none) returned _ }
   }
 
+  refuse_to_overwrite(path, none)
+  for file in trace_files { refuse_to_overwrite(file.path(), none) }
+
   contents = image.read_index(source.open(path))
   runs = trace_files.map(file => read_trace(file, contents.layout.places.size))
   io.write_stdout(
@@ -191,9 +199,9 @@ fn refuse_to_overwrite(input: Path, out: Path?) {
     }
   }
 
-  if out is some(output) and io.is_same_file(input, output) {
-    fail Refusal { message: "the output would overwrite an input" }
-  }
+  if not io.is_same_file(input, out else stdout_path()) { return }
+  if out is none and io.stat(input)?.kind is some(:char_device | :socket) { return }
+  fail Refusal { message: "the output would overwrite an input" }
 }
 
 fn stdout_path() -> Path { "/dev/stdout" }

@@ -34,6 +34,19 @@ cat image | "$PROGRAM" read /dev/stdin 0 2> message || status=$?
 [ $status = 2 ]
 grep -q 'a pipe' message
 
-# The report mustn't be added to the program.
-if "$PROGRAM" pack program -o image >> program 2> message; then exit 1; fi
-cmp program "$PROGRAM"
+# Standard output mustn't be an input either, unless it keeps nothing.
+echo 0 > trace
+cksum program image trace > before
+expect_refusal() {
+  if "$PROGRAM" "$@" 2> message; then exit 1; fi
+  grep -q 'would overwrite an input' message
+}
+
+expect_refusal pack program -o other >> program
+expect_refusal pack program trace -o other >> trace
+expect_refusal read image 0 >> image
+expect_refusal unpack image 1<> image
+expect_refusal simulate image trace >> image
+expect_refusal simulate image trace >> trace
+cksum program image trace | cmp - before
+"$PROGRAM" simulate image /dev/null > /dev/null
