@@ -106,3 +106,11 @@ test "an image that's cut short once it's open gives no page"
   io.open_to_write("image").resize(each(10, 30, image.size - 1))
   expect read_page(packed, 2) fails Changed {}
 }
+
+test "unpacking to a file refuses a damaged image itself, without holding the program"
+    with Fs, Disk, FileInfo, FileControl = FakeDisk.new() {
+  // Group 1 has page 0, so it's unpacked before group 0.
+  var image = three_groups(samples.code(900)).bytes()
+  for offset in index.decode(image, image.size).offsets[..2] { image[offset + 1] ^= 1 }
+  expect unpacking.to_file(in_memory(image), "whole") fails Damage.bad_group(0)
+}

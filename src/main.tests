@@ -371,3 +371,15 @@ test "an image that's overwritten as it's unpacked gives its program or nothing"
     expect has_looked
   })
 }
+
+test "an output that can't be written is reported before any group is unpacked" with scenarios {
+  with_tool(() => {
+    // Unpacking would come upon this damage.
+    expect run_command(pack_command).exit_code == 0
+    var damaged = contents("image")
+    damaged[damaged.size - 20] ^= 1
+    write_file("image", damaged)
+    expect run_command("unpack image -o x/whole")
+      == CommandResult { exit_code: 2, stderr: "coldpack: \"x/whole\": no such file or folder\n" }
+  })
+}
