@@ -101,6 +101,10 @@ fn unpack_batches(contents: Index, packed: Source, batches: [List<Size>]) -> Lis
 // Saves the program as it's unpacked, so a group is only held until its last page is written. It
 // returns false, and writes nothing, if the image is damaged or the file can't be replaced whole.
 pub fn to_file(packed: Source, path: Path) -> Bool {
+  // Once it has unpacked anything, it doesn't leave the job to `to_memory`, which holds it all.
+  claim if succeeds and not result { write_pages never called }
+  claim to_memory never called
+
   contents = image.read_index(packed)
   var has_begun = false
   file_changes.save_by_writer(path, out => {
