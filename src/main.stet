@@ -140,18 +140,15 @@ fn unpack(path: Path, out: Path?) {
 
   refuse_to_overwrite(path, out)
 
-  // What can't be taken back if a group is damaged isn't written until every group has unpacked.
-  in_memory = source.using(path, false, packed => {
-    if out is some(file) and unpacking.to_file(packed, file) {
-      none
-    } else {
-      some(unpacking.to_memory(packed))
-    }
-  })
+  source.using(path, false, packed => {
+    if out is some(file) and unpacking.to_file(packed, file) { return }
 
-  unpacked = in_memory else return
-  io.save_or_print(out, add => {
-    for page in 0..unpacked.layout.places.size { add(unpacked.page(page)) }
+    // What can't be taken back if a group is damaged isn't written until every group has unpacked.
+    // But it's opened first, so that no memory is spent on an output that can't be written.
+    io.save_or_print(out, add => {
+      unpacked = unpacking.to_memory(packed)
+      for page in 0..unpacked.layout.places.size { add(unpacked.page(page)) }
+    })
   })
 }
 

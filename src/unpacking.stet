@@ -99,7 +99,8 @@ fn unpack_batches(contents: Index, packed: Source, batches: [List<Size>]) -> Lis
 }
 
 // Saves the program as it's unpacked, so a group is only held until its last page is written. It
-// returns false, and writes nothing, if the image is damaged or the file can't be replaced whole.
+// writes nothing if the image is damaged, and fails with the first damaged group. It returns false
+// if the file can't be replaced whole.
 pub fn to_file(packed: Source, path: Path) -> Bool {
   // Once it has unpacked anything, it doesn't leave the job to `to_memory`, which holds it all.
   claim if succeeds and not result { write_pages never called }
@@ -111,11 +112,25 @@ pub fn to_file(packed: Source, path: Path) -> Bool {
     has_begun = true
     _ = write_pages(contents, packed, edit out)
   }) catch e {
-    if e is index.Damage(_) or not has_begun { return false }
+    if not has_begun { return false }
+
+    // The groups were taken in the order of their pages, so an earlier one may be damaged too.
+    if e is index.Damage(_) { check_groups(contents, packed) }
     fail e
   }
 
   true
+}
+
+// Fails with the first damaged group, if there is one. It keeps nothing that it unpacks.
+fn check_groups(contents: Index, packed: Source) {
+  _ = cores.fold(
+    contents.layout.batches(contents.layout.all_groups()),
+    :in_order,
+    0,
+    batch => unpack_batch(contents, packed, batch).size,
+    (edit sound_groups, count) => { sound_groups += count },
+  )
 }
 
 // For proofs, it returns what it wrote.
