@@ -383,3 +383,20 @@ test "an output that can't be written is reported before any group is unpacked" 
       == CommandResult { exit_code: 2, stderr: "coldpack: \"x/whole\": no such file or folder\n" }
   })
 }
+
+test "the program stays in its file, even if a trace is empty" with scenarios {
+  with_tool(() => {
+    write_file("a", each("0\n", ""))
+
+    // A copy in memory wouldn't be disturbed by a write at the last moment.
+    var last = CommandResult {}
+    for operation in 1..1000 {
+      write_file("program", program)
+      (outcome, some(_)) =
+        run_overwriting("pack program a -o image", operation, "program", "x") else break
+      last = outcome
+    }
+
+    expect last.stderr == "coldpack: {io.error("program", :changed)}\n"
+  })
+}
