@@ -63,6 +63,9 @@ fn pack(program_path: Path, trace_files: [cli.File], options: Pack, machine: Mac
       and every file in trace_files { refuse_to_overwrite(file.path(), none) returned _ }
   }
 
+  // The traces have no say in whether the program is held in memory.
+  claim before source.using(_, prefer_memory, _) { not prefer_memory or options.page_size < 1024 }
+
   out = options.out.path()
   refuse_to_overwrite(program_path, out)
   refuse_to_overwrite(program_path, none)
