@@ -70,7 +70,7 @@ time on the clock varied by up to half between runs.
 | `unpack -o FILE` | 2.2 s | 6 s | 215 MB |
 
 - `pack` holds the image in memory, and reads the program from its file as it goes. It holds the
-  program too if that or a trace comes from a pipe, or if a page is under 1,024 bytes.
+  program too if that comes from a pipe, or if a page is under 1,024 bytes.
 - `unpack -o FILE` holds a group until its last page is written, so scattered groups take more
   memory. To standard output, a pipe or a device, it holds the whole program.
 - Packing is fastest for groups of up to 64 KiB, which is the default size.

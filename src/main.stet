@@ -79,8 +79,7 @@ fn pack(program_path: Path, trace_files: [cli.File], options: Pack, machine: Mac
   }
 
   // Reading a tiny page from a file costs far more than copying it.
-  prefer_memory =
-    options.page_size < 1024 or not trace_files.all(file => source.is_plain_file(file.path()))
+  prefer_memory = options.page_size < 1024
   summary = source.using(program_path, prefer_memory, program => {
     paging = Paging { program_size: program.size(), page_size: options.page_size }
     runs = trace_files.map(file => read_trace(file, paging.page_count()))

@@ -25,7 +25,7 @@ pub fn using<R: Owned, E>(
 
 // A file in /proc has a size of 0 whatever it holds. One that can't be looked at is left for a read
 // to report.
-pub fn is_plain_file(path: Path) -> Bool {
+fn is_plain_file(path: Path) -> Bool {
   (io.stat(path) catch _ { none }) is some(stat) and stat.kind is :file and stat.size > 0
 }
 
