@@ -50,3 +50,13 @@ expect_refusal simulate image trace >> image
 expect_refusal simulate image trace >> trace
 cksum program image trace | cmp - before
 "$PROGRAM" simulate image /dev/null > /dev/null
+
+# The image and the report can go anywhere, unless they'd be mixed. /dev/null mixes nothing.
+for out in other /dev/null; do
+  "$PROGRAM" pack program trace -o $out > report
+  "$PROGRAM" pack program trace -o $out | cmp - report
+  "$PROGRAM" pack program trace -o $out > /dev/null
+done
+
+if "$PROGRAM" pack program -o mixed > mixed 2> message; then exit 1; fi
+grep -q "can't go to standard output" message
