@@ -101,7 +101,7 @@ pub fn Image.save(take self, path: Path) {
   }
 }
 
-fn is_discarded(path: Path) -> Bool { path.display() == "/dev/null" }
+pub fn is_discarded(path: Path) -> Bool { path.display() == "/dev/null" }
 
 fn Image.write(self, edit out: Writer) {
   // It writes the head and then each block, once and in order.

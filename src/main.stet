@@ -74,7 +74,7 @@ fn pack(program_path: Path, trace_files: [cli.File], options: Pack, machine: Mac
     refuse_to_overwrite(file.path(), none)
   }
 
-  if io.is_same_file(out, stdout_path()) {
+  if not image.is_discarded(out) and io.is_same_file(out, stdout_path()) {
     fail Refusal { message: "the image can't go to standard output, since the report does" }
   }
 
