@@ -3,6 +3,13 @@
 ## Open questions
 SPEC.md is a brief, so these are our readings of it.
 
+- **Should `pack` keep the original order when that would start faster?** It always regroups, as
+  SPEC.md says, and the report says when that's worse. It's worse for runs that mostly go straight
+  through the program: with 200 runs over the same 4,000 pages in a row, starts take 114% of the
+  original time if each run skips 1% of them at random, and 253% if each skips 30%.
+- **Should `pack` wait for a program that's being written?** It refuses, since it can't tell when
+  the writer has finished. A half-written file that stays still while it's read looks whole, and is
+  packed.
 - **May an image's bytes change, for speed?** We take it that they may not, since its size and its
   report are answers that a user sees. So `pack` still compresses the program twice, once for the
   report's original order, and the tight coder keeps a format that's slow to decode.
@@ -47,5 +54,7 @@ SPEC.md is a brief, so these are our readings of it.
   report is lost. A change is known by the file's size and time, or by the check of each page.
 - If an image is overwritten while `unpack` reads it, that gives the program it began with, or says
   that the file changed.
-- `read` and `simulate` need the image in a file, not a pipe. `pack` refuses to write it to standard
-  output, where the report goes.
+- `read` and `simulate` need the image in a file, not a pipe. `pack` refuses to write it to a pipe,
+  or to standard output, where the report goes. `-o /dev/null` is a dry run.
+- `simulate` reads only an image's index, so it doesn't notice a damaged group.
+- No command writes to one of its input files, whether by `-o` or by standard output.

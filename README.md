@@ -127,5 +127,6 @@ panics, and none covers running out of memory.
 - Of several damaged groups, `unpack` names the first. It accepts every sound image.
 - No image makes `unpack -o` or `simulate` panic once its index is read.
 - Flipped bits are noticed. CRC-32C finds accidents, and isn't a defense against forgery.
-- A write to the program while it's being packed never gets into the image.
+- A write to the program while it's being packed never gets into the image, if it changes the file's
+  size or time.
 - A crash or a failing disk leaves the old image or the new one.
