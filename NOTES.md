@@ -1,29 +1,10 @@
 # Notes
 
 ## Open questions
-SPEC.md is a brief, so these are our readings of it.
-
 - **Should `pack` keep the original order when that would start faster?** It always regroups, as
   SPEC.md says, and the report says when that's worse. It's worse for runs that mostly go straight
   through the program: with 200 runs over the same 4,000 pages in a row, starts take 114% of the
   original time if each run skips 1% of them at random, and 253% if each skips 30%.
-- **Should `pack` wait for a program that's being written?** It refuses, since it can't tell when
-  the writer has finished. A half-written file that stays still while it's read looks whole, and is
-  packed.
-- **May an image's bytes change, for speed?** We take it that they may not, since its size and its
-  report are answers that a user sees. So `pack` still compresses the program twice, once for the
-  report's original order, and the tight coder keeps a format that's slow to decode.
-- **What does a trace look like?** It's a text file for one run, with a page number on each line, in
-  the order of use.
-- **What if the budget is too small even with no group on the quick coder?** The command refuses,
-  says how many bytes it needs, and writes nothing.
-- **Which groups are "busy" and "urgent"?** Those that the most runs use, and among equals, those
-  that are needed first.
-- **What's a group's "first use" when runs differ?** The earliest in any run, counted in pages used
-  before it. So a group that one run needs early goes between groups that every run needs, and with
-  very noisy traces that costs seeks. Putting the busy groups first would avoid them.
-- **Does "stored once" ask for equal pages to share their bytes?** We take it to mean that no page
-  is copied into a second group. Two pages with the same contents are still two pages.
 
 ## Rules that must always hold
 1. Every page reads back exactly as it was, whether or not a trace touched it.
@@ -35,20 +16,32 @@ SPEC.md is a brief, so these are our readings of it.
 7. An image is of the program as `pack` first saw it, and never of a later write to that file.
 
 ## Other rules
-- A trace's pages count from 0, in decimal or after `0x` in hexadecimal. Repeats, blank lines and
-  anything after `#` are ignored. Any other line, or a page past the program's end, is refused.
+- A trace is a text file for one run, with a page number on each line, in the order of use. Pages
+  count from 0, in decimal or after `0x` in hexadecimal. Repeats, blank lines and anything after `#`
+  are ignored. Any other line, or a page past the program's end, is refused.
 - `pack` needs no traces. With none, it keeps the original order and reports only sizes.
+- A group's "first use" is the earliest in any run, counted in pages used before it. So a group that
+  one run needs early goes between groups that every run needs.
+- "Stored once" means that no page is copied into a second group. Two pages with the same contents
+  are still two pages.
 - Small groups whose runs are similar are merged, if the seeks that this saves outweigh the pages
   that it wastes. So the simulated machine's options affect the image, and not just the report.
 - Pages that no run used go last, in their original order, in groups of their own, and never get the
   quick coder.
+- The "busy" and "urgent" groups are those that the most runs use, and among equals, those that are
+  needed first.
 - A busy group stays tight if it doesn't fit, and less busy ones are still tried. It also stays tight
   if its extra bytes would take longer to read than the quick coder saves.
 - A group that its coder can't shrink is stored as it is.
 - The budget covers the whole file, with its index. `MB` is a power of 1,000 and `MiB` of 1,024.
+- If the budget is too small even with no group on the quick coder, `pack` refuses, says how many
+  bytes it needs, and writes nothing.
+- Making the command itself faster mustn't change an image's bytes.
 - The original order is compared with the same group size, coders and budget in bytes.
 - Damage to one group leaves the other groups' pages readable. `unpack` then writes nothing, and
   names the first damaged group in the image.
+- `pack` refuses a program that's being written, and doesn't wait for it. A half-written file that
+  stays still while it's read looks whole, and is packed.
 - If a program or a trace changes while `pack` reads it, `pack` says so, exits with 2 and keeps the
   old image. If the program only changes once its image is saved, that image stays, and just the
   report is lost. A change is known by the file's size and time, or by the check of each page.
