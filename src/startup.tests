@@ -34,3 +34,75 @@ test "a short gap is read through, and a long one or a step back is a seek" {
   back = simulate(four_groups(), [6, 4], machine)
   expect (back.seeks, back.bytes_read) == (3, 72 + 10 + 200)
 }
+
+test "a short last page costs only the bytes that it has" {
+  contents = Index.new(Layout.in_order(Paging { program_size: 130, page_size: 100 }, 2), [
+    Entry { coder: :tight, packed_size: 50, checksum: 0 },
+  ])
+
+  cost = simulate(contents, [0], machine)
+  expect cost.bytes_unpacked == 130
+  expect cost.time == 100.0 + F64(contents.image_size()) + 65.0
+}
+
+type Few = Int where 1 <= it <= 6
+
+// Follows a start a byte at a time. On `machine`, a seek takes as long as reading 100 bytes.
+fn plain_cost(contents: Index, trace: Trace) -> Cost {
+  paging = contents.layout.paging
+  var groups = List<Size>()
+  for page in trace { _ = groups.push_unique(page_group(contents, page)) }
+
+  var position = contents.offsets[0]
+  var seeks = 1, bytes_read = position, bytes_unpacked = 0, hundredths = 0
+  for group in groups {
+    start = contents.offsets[group]
+    if not (position <= start <= position + 100) { (position, seeks) = (start, seeks + 1) }
+    while position < start + contents.entries[group].packed_size {
+      (position, bytes_read) = (position + 1, bytes_read + 1)
+    }
+
+    for byte in 0..paging.program_size {
+      if page_group(contents, byte / paging.page_size) != group { continue }
+      bytes_unpacked += 1
+      hundredths += match contents.entries[group].coder {
+        :stored => 0
+        :quick => 1
+        :tight => 50
+      }
+    }
+  }
+
+  time = F64(100 * seeks + bytes_read) + F64(hundredths) / 100.0
+  Cost { groups: groups.size, seeks, bytes_read, bytes_unpacked, time }
+}
+
+fn page_group(contents: Index, page: Size) -> Size {
+  contents.layout.groups.find_where(pages => pages.has(page)) else panic("every page has a group")
+}
+
+// An index with any coders and packed sizes, whose last page is often short.
+fn index_of(last: Few, group_pages: Few, entries: [(Coder, u8)]) -> Index {
+  paging = Paging { program_size: 6 * group_pages * entries.size + last, page_size: 6 }
+  Index.new(
+    Layout.in_order(paging, group_pages),
+    (entries + [(Coder.tight, u8(3))]).map(((coder, size)) => Entry {
+      coder,
+      packed_size: size,
+      checksum: 0,
+    }),
+  )
+}
+
+test "a start costs what it does when it's followed a byte at a time" (
+  last: Few,
+  group_pages: Few,
+  entries: List<(Coder, u8)>,
+  pages: List<u8>,
+) {
+  contents = index_of(last, group_pages, entries)
+  trace: Trace = pages.map(page => Int(page) % contents.layout.places.size)
+  (cost, plain) = (simulate(contents, trace, machine), plain_cost(contents, trace))
+  expect Cost { ..cost, time: 0.0 } == Cost { ..plain, time: 0.0 }
+  expect (cost.time - plain.time).abs() < 0.001
+}
