@@ -400,3 +400,57 @@ test "the program stays in its file, even if a trace is empty" with scenarios {
     expect last.stderr == "coldpack: {io.error("program", :changed)}\n"
   })
 }
+
+// A program that's read straight through, by runs that each miss a few of its 12 pages.
+const weights_command = "pack p a b c -o image --page-size 256 --group-pages 4"
+
+fn weights() -> Text {
+  lines = List.filled_by(96, i => {
+    "weight {i.zero_pad(3)} = {(i * 37 % 101).zero_pad(3)} of layer {(i / 8).zero_pad(2)};\n"
+  })
+
+  copy lines.join("").first_bytes(2856)
+}
+
+fn with_weights(scene: fn()) {
+  with_tool(() => {
+    write_file("p", weights())
+    write_file("a", "0\n1\n2\n4\n5\n6\n7\n8\n10\n11\n")
+    write_file("b", "0\n2\n3\n4\n5\n7\n8\n9\n10\n11\n")
+    write_file("c", "0\n1\n3\n4\n6\n7\n8\n9\n11\n")
+    scene()
+  })
+}
+
+test "the original order is written if it starts faster" with scenarios {
+  with_weights(() => {
+    expect run_command(weights_command) == CommandResult {
+      stdout: """
+        program  2,856 bytes in 12 pages, with 12 used by 3 runs
+        image    664 bytes in 3 groups: 0 stored, 1 quick, 2 tight
+        budget   668 bytes
+
+        mean simulated start                 image bytes  groups  seeks  KiB read  KiB unpacked    ms
+        original order, all tight                    531       3      1         1             3  0.23
+        original order, in budget (written)          664       3      1         1             3  0.22
+        grouped, all tight                           637       3      1         1             2  0.29
+        grouped, in budget                           637       3      1         1             2  0.29
+
+        The original order is written, since a grouped start would take 131% of the time.
+
+        """,
+    }
+
+    expect contents("image").size == 664
+    expect_every_page(weights(), 256)
+
+    // The last page has only 40 bytes to unpack.
+    expect run_command("simulate image a b c --quick-speed 1 --tight-speed 1").stdout == """
+      run  pages  groups  seeks  KiB read  KiB unpacked    ms
+      a       10       3      1         1             3  3.06
+      b       10       3      1         1             3  3.06
+      c        9       3      1         1             3  3.06
+
+      """
+  })
+}
