@@ -113,3 +113,34 @@ test "skipping the groups that can't fit changes nothing" (
   expect baseline.final.entries.map(entry => entry.coder)
     == plain_coders(job, baseline, packed.limit)
 }
+
+// Its speeds are powers of two, so its times are exact.
+const exact_machine = Machine { latency: 1us, read_speed: 512, quick_speed: 2048, tight_speed: 64 }
+
+fn total_time(contents: Index, runs: [Trace]) -> F64 {
+  runs.sum(run => startup.simulate(contents, run, exact_machine).time)
+}
+
+// A run goes through 16 pages, from some page on, and misses those whose bits are set.
+data Run { first: Few, missed: u16 }
+
+fn Run.trace(self) -> Trace {
+  pages: Trace = List.filled_by(16, i => (@first - 1 + i) % 16)
+  pages.filter(page => (@missed >> page) & 1 == 0)
+}
+
+test "no image starts more slowly than the original order would in the same budget" (
+  first: Run,
+  others: List<Run>,
+  group_pages: Few,
+  spare: u8,
+) {
+  program: Source = :bytes(samples.code(3000))
+  runs = ([first] + others).map(run => run.trace())
+  job = Job { program, runs, machine: exact_machine, page_size: 190, group_pages }
+  packed = job.pack(:percent(100 + u32(spare) / 8))
+  saved = image.read_index(:bytes(packed.image.bytes()))
+  original = job.baseline(packed.limit).final
+  expect original.image_size() > packed.limit
+    or total_time(saved, runs) <= total_time(original, runs)
+}
