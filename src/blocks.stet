@@ -28,7 +28,7 @@ pub proof fn unpacks_to_original(block: Block, size: GroupSize) {
   claim unpack(block.entry, block.packed, size) == block.original
 }
 
-// What blocks are made for. The report's baseline is never saved, so it needn't keep its bytes.
+// What blocks are made for. A baseline is only for comparison, so it needn't keep its bytes.
 pub type Purpose = image | sizes
 
 // A block for an image has all the bytes that its entry says it has.

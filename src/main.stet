@@ -24,10 +24,12 @@ type TraceFiles = List<cli.File> where it.size > 0
 
 data Pack {
   out: cli.File,  // where to write the image
-  // the image's largest size, as bytes (30MiB) or a percentage of its size with no quick groups
+  // the image's largest size, as bytes (30MiB) or a percentage of its grouped size with no quick
+  // groups
   budget: Budget = :percent(105),
   page_size: PageSize = 4096,    // the bytes in a page
   group_pages: GroupPages = 16,  // the most pages in a group
+  always_group: Bool,            // never write the original order, even if it starts faster
 }
 
 data Output {
@@ -48,7 +50,7 @@ fn pack(program_path: Path, trace_files: [cli.File], options: Pack, machine: Mac
   claim before Image.save(saved, _) {
     last packing.Job.pack returned packed
       and saved == packed.image
-      and options.budget.allows(saved.byte_count(), packed.stages.tight.image_size())
+      and options.budget.allows(saved.byte_count(), packed.base_size())
   }
 
   // It's only saved once each input has been found to be another file.
@@ -91,12 +93,11 @@ fn pack(program_path: Path, trace_files: [cli.File], options: Pack, machine: Mac
       group_pages: options.group_pages,
     }
 
-    packed = job.pack(options.budget)
+    packed = job.pack(options.budget, options.always_group)
     program.expect_unchanged()
 
-    // The image is freed before the report packs the program again.
     (take packed.image).save(out)
-    text = report.summary(job, packed.stages, packed.limit)
+    text = report.summary(job, packed.stages, packed.order, packed.limit)
     program.expect_unchanged()
     text
   }) catch packing.OverBudget(e) {

@@ -1,4 +1,5 @@
-// Packs a program: groups its pages, and gives the quick coder to as many busy groups as fit.
+// Packs a program: groups its pages, and gives the quick coder to as many busy groups as fit. It
+// keeps the original order instead if that starts faster, or if only that fits.
 import cores
 import ./blocks { Block, Offer, Purpose }
 import ./buckets
@@ -22,16 +23,26 @@ pub data Job {
 // One order of the pages, before and after its busy groups moved to the quick coder.
 pub data Stages { tight: Index, final: Index }
 
+// The order that an image has, and the other one, which it was compared with. With no traces,
+// there's nothing to compare.
+pub type Order = grouped(original: Stages?) | original(grouped: Stages)
+
 // `limit` is the budget in bytes.
-pub data Packed { image: Image, stages: Stages, limit: Int }
+pub data Packed { image: Image, stages: Stages, order: Order, limit: Int }
+
+// The size that a budget's percentage is of, which is the grouped image's with no quick groups.
+pub spec fn Packed.base_size(self) -> Int {
+  match @order {
+    :grouped(_) => @stages.tight.image_size()
+    :original(grouped) => grouped.tight.image_size()
+  }
+}
 
 pub data OverBudget { needed: Size, limit: Int }
 
-pub fn Job.pack(self, budget: Budget) -> Packed {
+pub fn Job.pack(self, budget: Budget, always_group: Bool = false) -> Packed {
   claim if succeeds { result.image.byte_count() <= result.limit }
-  claim if succeeds {
-    budget.allows(result.image.byte_count(), result.stages.tight.image_size())
-  }
+  claim if succeeds { budget.allows(result.image.byte_count(), result.base_size()) }
 
   // Every page of the program is in it.
   claim if succeeds and result.image.bytes() returns whole {
@@ -70,14 +81,15 @@ pub fn Job.pack(self, budget: Budget) -> Packed {
       and result.stages.final.entries == result.image.blocks.map(block => block.entry)
   }
 
-  // Its groups are in the order of first use. Unused pages go last, and never get the quick coder.
-  claim if succeeds {
+  // A grouped image is in the order of first use. Unused pages go last, and never get the quick
+  // coder.
+  claim if succeeds and result.order is :grouped(_) {
     final = result.stages.final
     grouping.is_in_order_of_use(final.layout.groups, @runs)
       and grouping.has_unused_last(final.layout.groups, @runs)
   }
 
-  claim if succeeds {
+  claim if succeeds and result.order is :grouped(_) {
     final = result.stages.final
     every page, place in final.layout.places {
       grouping.is_used(@runs, page) or final.entries[place.group].coder != :quick
@@ -91,20 +103,50 @@ pub fn Job.pack(self, budget: Budget) -> Packed {
   var (draft, floors) = @tight_draft(layout, :image)
   tight_size = draft.size
   limit = budget.limit(tight_size)
-  if tight_size > limit { fail OverBudget { needed: tight_size, limit } }
-  stages = @quicken(edit draft, floors, limit, :image)
+  may_choose = not always_group and not @runs.is_empty()
+  if tight_size > limit and not may_choose { fail OverBudget { needed: tight_size, limit } }
 
-  // These steps make the proofs of the budget and the index much quicker.
-  prove stages.final.listing()
-    == index.listing_of(draft.layout, draft.blocks.map(block => block.entry))
-  prove budget.allows(draft.size, tight_size) and stages.tight.image_size() == tight_size
-  Packed { image: draft.assemble(@program), stages, limit }
+  grouped = if tight_size <= limit {
+    @quicken(edit draft, floors, limit, :image)
+  } else {
+    Stages { tight: draft.contents(), final: draft.contents() }
+  }
+
+  baseline: Stages? = if @runs.is_empty() { none } else { @baseline(limit) }
+  if may_choose and baseline is some(original) {
+    if @prefers_original(original.final, grouped.final, limit) {
+      drop(draft)  // Only one image is in memory at a time.
+      image = @original_image(original, limit)
+      return Packed { image, stages: original, order: :original(grouped), limit }
+    }
+
+    if tight_size > limit {
+      fail OverBudget { needed: min(tight_size, original.tight.image_size()), limit }
+    }
+  }
+
+  Packed { image: draft.assemble(@program), stages: grouped, order: :grouped(baseline), limit }
+}
+
+// A tie goes to the grouped image.
+fn Job.prefers_original(self, original: Index, grouped: Index, limit: Int) -> Bool {
+  if original.image_size() > limit { return false }
+  grouped.image_size() > limit or startup.is_faster(original, grouped, @runs, @machine)
 }
 
 // Packs the pages in their original order for comparison, with the same coders and the same limit.
-pub fn Job.baseline(self, limit: Int) -> Stages {
+fn Job.baseline(self, limit: Int) -> Stages {
   var (draft, floors) = @tight_draft(Layout.in_order(@paging(), @group_pages), :sizes)
   @quicken(edit draft, floors, limit, :sizes)
+}
+
+// Packs the baseline again, and this time keeps its bytes. Keeping them the first time would double
+// the memory that it takes to write a grouped image.
+fn Job.original_image(self, baseline: Stages, limit: Int) -> Image {
+  var (draft, floors) = @tight_draft(baseline.tight.layout, :image)
+  stages = @quicken(edit draft, floors, limit, :image)
+  if stages != baseline { fail source.Changed {} }
+  draft.assemble(@program)
 }
 
 fn Job.paging(self) -> Paging {

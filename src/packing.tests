@@ -144,3 +144,39 @@ test "no image starts more slowly than the original order would in the same budg
   expect original.image_size() > packed.limit
     or total_time(saved, runs) <= total_time(original, runs)
 }
+
+test "the image is the faster of those that fit, and reads back" (
+  first: Run,
+  others: List<Run>,
+  group_pages: Few,
+  spare: u8,
+) {
+  bytes = samples.code(3000)
+  program: Source = :bytes(bytes)
+  runs = ([first] + others).map(run => run.trace())
+  job = Job { program, runs, machine: exact_machine, page_size: 190, group_pages }
+  tight = job.pack(:percent(100), always_group: true).stages.tight
+  percent = 90 + u32(spare) % 32
+  limit = tight.image_size() * percent / 100
+  original = job.baseline(limit)
+
+  // The grouped image comes first, so it wins a tie.
+  var choices = List<(Bool, Index)>()
+  if percent >= 100 {
+    choices.push((true, job.pack(:bytes(limit), true).stages.final))
+  }
+
+  if original.final.image_size() <= limit { choices.push((false, original.final)) }
+  (is_grouped, best) = choices.min_by(choice => total_time(choice.1, runs)) else {
+    needed = min(tight.image_size(), original.tight.image_size())
+    expect job.pack(:percent(percent)) fails OverBudget { needed, limit }
+    return
+  }
+
+  packed = job.pack(:percent(percent))
+  saved: Source = :bytes(packed.image.bytes())
+  expect (packed.order is :grouped(_)) == is_grouped
+  expect image.read_index(saved) == best and packed.stages.final == best
+  unpacked = unpacking.to_memory(saved)
+  expect List.filled_by(16, page => copy unpacked.page(page)).flatten() == bytes
+}

@@ -1,30 +1,25 @@
 // Lays out simulated costs as tables.
-import parallel
 import unicode
 import ./blocks { Coder }
 import ./index { Index }
-import ./packing { Job, Stages }
-import ./startup { Cost, Machine }
+import ./packing { Job, Order, Stages }
+import ./startup { Cost, Machine, mean_time }
 import ./traces { Trace }
 
 const cost_headings: List<Text> = ["groups", "seeks", "KiB read", "KiB unpacked", "ms"]
 
-// Describes a new image, and compares it with one that has the pages in their original order.
-pub fn summary(job: Job, grouped: Stages, limit: Int) -> Text {
-  sizes = sizes_text(job, grouped, limit)
-  if job.runs.is_empty() { return sizes }
-
-  baseline = job.baseline(limit)
-  var text = "{sizes}\n{comparison(job, grouped, baseline)}"
-  if baseline.final.image_size() > limit {
-    text.add("The original order doesn't fit in the budget at all.\n")
+// Describes a new image, and compares it with one that has the pages in the other order.
+pub fn summary(job: Job, written: Stages, order: Order, limit: Int) -> Text {
+  sizes = sizes_text(job, written.final, limit)
+  match order {
+    :grouped(none) => sizes
+    :grouped(some(original)) => "{sizes}\n{comparison(job, original, written, order, limit)}"
+    :original(grouped) => "{sizes}\n{comparison(job, written, grouped, order, limit)}"
   }
-
-  text
 }
 
-fn sizes_text(job: Job, grouped: Stages, limit: Int) -> Text {
-  page_count = grouped.final.layout.places.size
+fn sizes_text(job: Job, written: Index, limit: Int) -> Text {
+  page_count = written.layout.places.size
   var is_used = List.filled(page_count, false)
   for run in job.runs {
     for page in run { is_used[page] = true }
@@ -33,35 +28,56 @@ fn sizes_text(job: Job, grouped: Stages, limit: Int) -> Text {
   pages = counted(page_count, "page")
   usage = "{is_used.count(it => it).with_commas()} used by {counted(job.runs.size, "run")}"
 
-  entries = grouped.final.entries
+  entries = written.entries
   coders = Coder.all
     .map(coder => "{entries.count(entry => entry.coder == coder).with_commas()} {coder.name}")
     .join(", ")
 
   """
     program  {counted(job.program.size(), "byte")} in {pages}, with {usage}
-    image    {counted(grouped.final.image_size(), "byte")} in {counted(entries.size, "group")}: {coders}
+    image    {counted(written.image_size(), "byte")} in {counted(entries.size, "group")}: {coders}
     budget   {counted(limit, "byte")}
 
     """
 }
 
-fn comparison(job: Job, grouped: Stages, baseline: Stages) -> Text {
-  var rows: List<List<Text>> = [["mean simulated start", "image bytes"] + cost_headings]
-  _ = add_row(edit rows, "original order, all tight", baseline.tight, job)
-  before = add_row(edit rows, "original order, in budget", baseline.final, job)
-  _ = add_row(edit rows, "grouped, all tight", grouped.tight, job)
-  after = add_row(edit rows, "grouped, in budget (written)", grouped.final, job)
+fn comparison(job: Job, original: Stages, grouped: Stages, order: Order, limit: Int) -> Text {
+  (original_mark, grouped_mark) = match order {
+    :original(_) => (" (written)", "")
+    :grouped(_) => ("", " (written)")
+  }
 
+  var rows: List<List<Text>> = [["mean simulated start", "image bytes"] + cost_headings]
+  _ = add_row(edit rows, "original order, all tight", original.tight, job)
+  before = add_row(edit rows, "original order, in budget{original_mark}", original.final, job)
+  _ = add_row(edit rows, "grouped, all tight", grouped.tight, job)
+  after = add_row(edit rows, "grouped, in budget{grouped_mark}", grouped.final, job)
+
+  percent = (100.0 * mean_time(after) / mean_time(before)).to_fixed(0)
+  verdict = match order {
+    :original(_) if grouped.final.image_size() > limit =>
+      "The original order is written, since the grouped pages don't fit in the budget.\n"
+    :original(_) =>
+      "The original order is written, since a grouped start would take {percent}% of the time.\n"
+    :grouped(_) => gain_text(before, after, percent)
+  }
+
+  var text = "{format_table(rows)}\n{verdict}"
+  if original.final.image_size() > limit {
+    text.add("The original order doesn't fit in the budget at all.\n")
+  }
+
+  text
+}
+
+fn gain_text(before: [Cost], after: [Cost], percent: Str) -> Text {
   var faster = 0, slower = 0
   for run, cost in after {
     faster += Int(cost.time < before[run].time)
     slower += Int(cost.time > before[run].time)
   }
 
-  percent = (100.0 * mean_time(after) / mean_time(before)).to_fixed(0)
   """
-    {format_table(rows)}
     A start takes {percent}% of the time that it would in the original order with the same budget.
     Runs that are faster: {faster}. Runs that are slower: {slower}.
 
@@ -70,8 +86,7 @@ fn comparison(job: Job, grouped: Stages, baseline: Stages) -> Text {
 
 // Adds a row with the mean cost of starting from an image, and returns each run's cost.
 fn add_row(edit rows: List<List<Text>>, name: Str, contents: Index, job: Job) -> List<Cost> {
-  (runs, machine) = (job.runs, job.machine)
-  costs = parallel.map(runs, run => startup.simulate(contents, run, machine))
+  costs = startup.simulate_all(contents, job.runs, job.machine)
   rows.push([copy name, contents.image_size().with_commas()] + mean_cells(costs))
   costs
 }
@@ -105,8 +120,6 @@ fn mean_cells(costs: [Cost]) -> List<Text> {
     (mean_time(costs) / 1000.0).to_fixed(2),
   ]
 }
-
-fn mean_time(costs: [Cost]) -> F64 { costs.sum(cost => cost.time) / F64(costs.size) }
 
 fn rounded(total: Size, divisor: Size) -> Text { ((total + divisor / 2) / divisor).with_commas() }
 

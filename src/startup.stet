@@ -1,6 +1,7 @@
 // Simulates what a cold start costs. It reads the index, and then fetches and unpacks each group
 // when it first needs one of its pages. Nothing overlaps, and times are in microseconds.
 import cli
+import parallel
 import ./blocks { Coder, Entry }
 import ./index { Index }
 import ./layout { PageSize }
@@ -72,4 +73,15 @@ pub fn simulate(contents: Index, trace: Trace, machine: Machine) -> Cost {
 
   cost.time += F64(cost.seeks) * machine.seek_time() + machine.read_time(cost.bytes_read)
   cost
+}
+
+pub fn simulate_all(contents: Index, runs: [Trace], machine: Machine) -> List<Cost> {
+  parallel.map(runs, run => simulate(contents, run, machine))
+}
+
+pub fn mean_time(costs: [Cost]) -> F64 { costs.sum(cost => cost.time) / F64(costs.size) }
+
+// Whether the first image has the lower mean start.
+pub fn is_faster(first: Index, second: Index, runs: [Trace], machine: Machine) -> Bool {
+  mean_time(simulate_all(first, runs, machine)) < mean_time(simulate_all(second, runs, machine))
 }
