@@ -1,5 +1,6 @@
 // Packs a program: groups its pages, and gives the quick coder to as many busy groups as fit. It
 // keeps the original order instead if that starts faster, or if only that fits.
+import big
 import cores
 import ./blocks { Block, Offer, Purpose }
 import ./buckets
@@ -131,7 +132,11 @@ pub fn Job.pack(self, budget: Budget, always_group: Bool = false) -> Packed {
 // A tie goes to the grouped image.
 fn Job.prefers_original(self, original: Index, grouped: Index, limit: Int) -> Bool {
   if original.image_size() > limit { return false }
-  grouped.image_size() > limit or startup.is_faster(original, grouped, @runs, @machine)
+  grouped.image_size() > limit or @start_time(original).compare(@start_time(grouped)) < 0
+}
+
+pub fn Job.start_time(self, contents: Index) -> big.Integer {
+  startup.exact_time(contents, @runs, @machine)
 }
 
 // Packs the pages in their original order for comparison, with the same coders and the same limit.

@@ -180,3 +180,11 @@ test "the image is the faster of those that fit, and reads back" (
   unpacked = unpacking.to_memory(saved)
   expect List.filled_by(16, page => copy unpacked.page(page)).flatten() == bytes
 }
+
+test "a tie goes to the grouped image, however its times would round" {
+  // In either order, the runs take 5 seeks and read 9 pages between them.
+  program: Source = :bytes(samples.noise(300))
+  runs: List<Trace> = [[1, 2], [0, 1], [1, 2], [1, 0]]
+  job = Job { program, runs, machine: Machine {}, page_size: 100, group_pages: 1 }
+  expect job.pack(:percent(105)).stages.final.layout.groups == [[1], [0], [2]]
+}

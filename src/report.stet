@@ -3,7 +3,7 @@ import unicode
 import ./blocks { Coder }
 import ./index { Index }
 import ./packing { Job, Order, Stages }
-import ./startup { Cost, Machine, mean_time }
+import ./startup { Cost, Machine }
 import ./traces { Trace }
 
 const cost_headings: List<Text> = ["groups", "seeks", "KiB read", "KiB unpacked", "ms"]
@@ -120,6 +120,8 @@ fn mean_cells(costs: [Cost]) -> List<Text> {
     (mean_time(costs) / 1000.0).to_fixed(2),
   ]
 }
+
+fn mean_time(costs: [Cost]) -> F64 { costs.sum(cost => cost.time) / F64(costs.size) }
 
 fn rounded(total: Size, divisor: Size) -> Text { ((total + divisor / 2) / divisor).with_commas() }
 

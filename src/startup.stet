@@ -1,5 +1,6 @@
 // Simulates what a cold start costs. It reads the index, and then fetches and unpacks each group
 // when it first needs one of its pages. Nothing overlaps, and times are in microseconds.
+import big
 import cli
 import parallel
 import ./blocks { Coder, Entry }
@@ -44,7 +45,15 @@ pub fn Machine.seek_pages(self, page_size: PageSize) -> F64 {
   @seek_time() / (@read_time(page_size) + @unpack_time(:tight, page_size))
 }
 
-pub data Cost { groups: Size, seeks: Size, bytes_read: Size, bytes_unpacked: Size, time: F64 }
+pub data Cost {
+  groups: Size,
+  seeks: Size,
+  bytes_read: Size,
+  bytes_unpacked: Size,
+  quick_bytes: Size = 0,  // Of the bytes unpacked, those from each coder. The rest were stored.
+  tight_bytes: Size = 0,
+  time: F64,
+}
 
 pub fn simulate(contents: Index, trace: Trace, machine: Machine) -> Cost {
   var position = contents.offsets[0], is_loaded = List.filled(contents.entries.size, false)
@@ -67,6 +76,8 @@ pub fn simulate(contents: Index, trace: Trace, machine: Machine) -> Cost {
     cost.groups += 1
     cost.bytes_read += entry.packed_size
     cost.bytes_unpacked += size
+    if entry.coder == :quick { cost.quick_bytes += size }
+    if entry.coder == :tight { cost.tight_bytes += size }
     cost.time += machine.unpack_time(entry.coder, size)
     position = contents.offsets[group + 1]
   }
@@ -79,9 +90,19 @@ pub fn simulate_all(contents: Index, runs: [Trace], machine: Machine) -> List<Co
   parallel.map(runs, run => simulate(contents, run, machine))
 }
 
-pub fn mean_time(costs: [Cost]) -> F64 { costs.sum(cost => cost.time) / F64(costs.size) }
+// Returns the time that the runs take in all. Floats would round two equal totals differently, so
+// this is a whole number: microseconds, multiplied by each of the machine's three speeds.
+pub fn exact_time(contents: Index, runs: [Trace], machine: Machine) -> big.Integer {
+  costs = simulate_all(contents, runs, machine)
+  (read, quick, tight) = (machine.read_speed, machine.quick_speed, machine.tight_speed)
+  product([costs.sum(cost => cost.seeks), machine.latency.micros(), read, quick, tight])
+    .add(product([costs.sum(cost => cost.bytes_read), quick, tight]))
+    .add(product([costs.sum(cost => cost.quick_bytes), read, tight]))
+    .add(product([costs.sum(cost => cost.tight_bytes), read, quick]))
+}
 
-// Whether the first image has the lower mean start.
-pub fn is_faster(first: Index, second: Index, runs: [Trace], machine: Machine) -> Bool {
-  mean_time(simulate_all(first, runs, machine)) < mean_time(simulate_all(second, runs, machine))
+fn product(factors: [Int]) -> big.Integer {
+  var total = big.Integer.from_int(1)
+  for factor in factors { total = total.mul_int(factor) }
+  total
 }

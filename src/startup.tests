@@ -22,6 +22,8 @@ test "groups that are needed in order take no more seeks, and each is loaded onc
     seeks: 1,
     bytes_read: 522,
     bytes_unpacked: 600,
+    quick_bytes: 200,
+    tight_bytes: 200,
     time: 100.0 + 522.0 + 102.0,
   }
 }
@@ -54,7 +56,7 @@ fn plain_cost(contents: Index, trace: Trace) -> Cost {
   for page in trace { _ = groups.push_unique(page_group(contents, page)) }
 
   var position = contents.offsets[0]
-  var seeks = 1, bytes_read = position, bytes_unpacked = 0, hundredths = 0
+  var seeks = 1, bytes_read = position, unpacked = List<Coder>()
   for group in groups {
     start = contents.offsets[group]
     if not (position <= start <= position + 100) { (position, seeks) = (start, seeks + 1) }
@@ -64,17 +66,22 @@ fn plain_cost(contents: Index, trace: Trace) -> Cost {
 
     for byte in 0..paging.program_size {
       if page_group(contents, byte / paging.page_size) != group { continue }
-      bytes_unpacked += 1
-      hundredths += match contents.entries[group].coder {
-        :stored => 0
-        :quick => 1
-        :tight => 50
-      }
+      unpacked.push(contents.entries[group].coder)
     }
   }
 
-  time = F64(100 * seeks + bytes_read) + F64(hundredths) / 100.0
-  Cost { groups: groups.size, seeks, bytes_read, bytes_unpacked, time }
+  quick_bytes = unpacked.count(coder => coder == :quick)
+  tight_bytes = unpacked.count(coder => coder == :tight)
+  time = F64(100 * seeks + bytes_read) + F64(quick_bytes) / 100.0 + F64(tight_bytes) / 2.0
+  Cost {
+    groups: groups.size,
+    seeks,
+    bytes_read,
+    bytes_unpacked: unpacked.size,
+    quick_bytes,
+    tight_bytes,
+    time,
+  }
 }
 
 fn page_group(contents: Index, page: Size) -> Size {
@@ -105,4 +112,22 @@ test "a start costs what it does when it's followed a byte at a time" (
   (cost, plain) = (simulate(contents, trace, machine), plain_cost(contents, trace))
   expect Cost { ..cost, time: 0.0 } == Cost { ..plain, time: 0.0 }
   expect (cost.time - plain.time).abs() < 0.001
+}
+
+test "the exact time is the sum of the runs' times, on any machine" (
+  entries: List<(Coder, u8)>,
+  records: List<List<u8>>,
+  latency: u32,
+  read_speed: Speed,
+  quick_speed: Speed,
+  tight_speed: Speed,
+) {
+  contents = index_of(1, 2, entries)
+  runs: List<Trace> =
+    records.map(pages => pages.map(page => Int(page) % contents.layout.places.size))
+  drawn = Machine { latency: 1us * latency, read_speed, quick_speed, tight_speed }
+  total = runs.sum(run => simulate(contents, run, drawn).time)
+  scaled = exact_time(contents, runs, drawn).to_float() else panic("it's under 2^400")
+  expect (scaled / F64(read_speed) / F64(quick_speed) / F64(tight_speed) - total).abs()
+    <= total / 1e12
 }
