@@ -107,13 +107,14 @@ pub fn Job.pack(self, budget: Budget, always_group: Bool = false) -> Packed {
   may_choose = not always_group and not @runs.is_empty()
   if tight_size > limit and not may_choose { fail OverBudget { needed: tight_size, limit } }
 
+  // This comes while the grouped draft is at its smallest, since both are in memory.
+  baseline: Stages? = if @runs.is_empty() { none } else { @baseline(limit) }
   grouped = if tight_size <= limit {
     @quicken(edit draft, floors, limit, :image)
   } else {
     Stages { tight: draft.contents(), final: draft.contents() }
   }
 
-  baseline: Stages? = if @runs.is_empty() { none } else { @baseline(limit) }
   if may_choose and baseline is some(original) {
     if @prefers_original(original.final, grouped.final, limit) {
       drop(draft)  // Only one image is in memory at a time.
