@@ -48,7 +48,7 @@ fn pack(program_path: Path, trace_files: [cli.File], options: Pack, machine: Mac
   claim never uses files except [files.read, Image.save]
   claim never uses Stdout except [io.write_stdout]
   claim before Image.save(saved, _) {
-    last packing.Job.pack returned packed
+    last packing.Job.pack(_, options.budget, options.always_group) returned packed
       and saved == packed.image
       and options.budget.allows(saved.byte_count(), packed.base_size())
   }

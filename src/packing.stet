@@ -31,12 +31,31 @@ pub type Order = grouped(original: Stages?) | original(grouped: Stages)
 // `limit` is the budget in bytes.
 pub data Packed { image: Image, stages: Stages, order: Order, limit: Int }
 
-// The size that a budget's percentage is of, which is the grouped image's with no quick groups.
-pub spec fn Packed.base_size(self) -> Int {
+pub spec fn Packed.grouped(self) -> Stages {
   match @order {
-    :grouped(_) => @stages.tight.image_size()
-    :original(grouped) => grouped.tight.image_size()
+    :grouped(_) => @stages
+    :original(grouped) => grouped
   }
+}
+
+spec fn Packed.original(self) -> Stages? {
+  match @order {
+    :grouped(original) => original
+    :original(_) => @stages
+  }
+}
+
+// The size that a budget's percentage is of.
+pub spec fn Packed.base_size(self) -> Int { @grouped().tight.image_size() }
+
+// Whether `final` has the same groups as `tight`, which has none on the quick coder. A group
+// that's still on the tight coder has the size that it had there.
+spec fn Stages.are_of_same_groups(self) -> Bool {
+  @tight.layout == @final.layout
+    and (every entry in @tight.entries { entry.coder != :quick })
+    and every group, entry in @final.entries {
+      entry.coder != :tight or @tight.entries.get(group) == entry
+    }
 }
 
 pub data OverBudget { needed: Size, limit: Int }
@@ -59,17 +78,9 @@ pub fn Job.pack(self, budget: Budget, always_group: Bool = false) -> Packed {
     }
   }
 
-  // A percentage is of the same groups, with none on the quick coder.
+  // A percentage is of the grouped pages, with none on the quick coder.
   claim if succeeds {
-    result.stages.tight.layout == result.stages.final.layout
-      and every entry in result.stages.tight.entries { entry.coder != :quick }
-  }
-
-  // And a group that's still on the tight coder has the size that it had there.
-  claim if succeeds {
-    every group, entry in result.stages.final.entries {
-      entry.coder != :tight or result.stages.tight.entries.get(group) == entry
-    }
+    result.stages.are_of_same_groups() and result.grouped().are_of_same_groups()
   }
 
   // `final`, which the report describes, is this image's index.
@@ -97,7 +108,28 @@ pub fn Job.pack(self, budget: Budget, always_group: Bool = false) -> Packed {
     }
   }
 
-  // A budget is only refused if it doesn't allow even that.
+  // With traces, the original order is always tried, and it gets the whole of the same budget.
+  claim if succeeds { not budget.allows(result.limit + 1, result.base_size()) }
+  claim if succeeds and not @runs.is_empty() {
+    result.original() is some(original) and Job.baseline(self, result.limit) returned original
+  }
+
+  // Neither order that fits the budget starts faster than the image does.
+  claim if succeeds and not always_group and result.original() is some(original) {
+    every choice in [original.final, result.grouped().final] {
+      choice.image_size() > result.limit
+        or @start_time(result.stages.final).value() <= @start_time(choice).value()
+    }
+  }
+
+  // The original order is only written if it's allowed, and it's faster or the only one that fits.
+  claim if succeeds and result.order is :original(grouped) {
+    not always_group
+      and (grouped.tight.image_size() > result.limit
+        or @start_time(result.stages.final).value() < @start_time(grouped.final).value())
+  }
+
+  // A budget is only refused if it doesn't allow the size that's named, which has no quick groups.
   claim if fails OverBudget(refusal) { not budget.allows(refusal.needed, refusal.needed) }
 
   layout = grouping.plan(@paging(), @runs, @group_pages, @machine.seek_pages(@page_size))
@@ -118,8 +150,12 @@ pub fn Job.pack(self, budget: Budget, always_group: Bool = false) -> Packed {
   if may_choose and baseline is some(original) {
     if @prefers_original(original.final, grouped.final, limit) {
       drop(draft)  // Only one image is in memory at a time.
-      image = @original_image(original, limit)
-      return Packed { image, stages: original, order: :original(grouped), limit }
+      return Packed {
+        image: @original_image(original, limit),
+        stages: original,
+        order: :original(grouped),
+        limit,
+      }
     }
 
     if tight_size > limit {
@@ -142,6 +178,15 @@ pub fn Job.start_time(self, contents: Index) -> big.Integer {
 
 // Packs the pages in their original order for comparison, with the same coders and the same limit.
 fn Job.baseline(self, limit: Int) -> Stages {
+  claim if succeeds {
+    Layout.in_order(@paging(), @group_pages) returned result.final.layout
+  }
+
+  claim if succeeds { result.are_of_same_groups() }
+  claim if succeeds {
+    result.final.image_size() <= max(limit, result.tight.image_size())
+  }
+
   var (draft, floors) = @tight_draft(Layout.in_order(@paging(), @group_pages), :sizes)
   @quicken(edit draft, floors, limit, :sizes)
 }
@@ -149,6 +194,22 @@ fn Job.baseline(self, limit: Int) -> Stages {
 // Packs the baseline again, and this time keeps its bytes. Keeping them the first time would double
 // the memory that it takes to write a grouped image.
 fn Job.original_image(self, baseline: Stages, limit: Int) -> Image {
+  claim if succeeds {
+    baseline.final.listing().is_written_in(result.head)
+      and baseline.final.image_size() == result.byte_count()
+      and baseline.final.entries == result.blocks.map(block => block.entry)
+  }
+
+  claim if succeeds and result.bytes() returns whole { index.decode(whole, whole.size) succeeds }
+  claim every original: List<u8> {
+    if succeeds
+        and @program.holds(original)
+        and result.bytes() returns whole
+        and index.decode(whole, whole.size) returns contents {
+      image.is_image_of(whole, contents, original)
+    }
+  }
+
   var (draft, floors) = @tight_draft(baseline.tight.layout, :image)
   stages = @quicken(edit draft, floors, limit, :image)
   if stages != baseline { fail source.Changed {} }
@@ -227,8 +288,16 @@ fn Job.quicken(
     result.tight == (old draft).contents() and result.final == draft.contents()
   }
 
+  claim if succeeds {
+    result.tight.image_size() == old draft.size and result.final.image_size() == draft.size
+  }
+
   claim every group, block in draft.blocks {
     block.entry.coder != :tight or block == (old draft.blocks)[group]
+  }
+
+  claim if succeeds and (old draft.blocks).all(block => block.entry.coder != :quick) {
+    result.are_of_same_groups()
   }
 
   // A group that no run uses keeps its block.
