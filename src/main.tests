@@ -315,11 +315,14 @@ fn run_overwriting(command: Str, operation: Int, name: Str, bytes: [u8]) -> (Com
 
 test "once pack has looked at a program, it saves an image of that program or nothing"
     with scenarios {
-  command = "pack program a -o image --page-size {each(256, 1024)}"
+  // With the smaller budget, only the original order fits, and the program is read a third time.
+  (budget, written) = each(("105%", "grouped"), ("99%", "original order"))
+  command = "pack program a -o image --page-size {each(256, 1024)} --budget {budget}"
   unfinished = half_written()[each(0..5)]
   with_tool(() => {
     write_file("a", "0\n")
     undisturbed = run_command(command)
+    expect undisturbed.stdout.contains("{written}, in budget (written)")
     image = contents("image")
     changed = CommandResult { exit_code: 2, stderr: "coldpack: {io.error("program", :changed)}\n" }
 
@@ -564,5 +567,18 @@ test "the grouped image is written if only that fits, even though it's slower" w
       """
     expect run_command("{command} --budget 200")
       == refused("the budget is 200 bytes, but the image needs 308 with no quick groups")
+  })
+}
+
+test "the original order fits if its quick groups bring it within the budget" with scenarios {
+  with_tool(() => {
+    // It has 308 bytes with none. Regrouping would part the twins.
+    write_file("p", [0, 0, 1, 1, 2, 2, 3, 3].map(i => "{twin_pages[i]}\n").join(""))
+    write_file("even", "0\n2\n4\n6\n")
+    command = "pack p even -o image --page-size 48 --group-pages 2"
+    expect run_command("{command} --budget 305").stdout.ends_with("don't fit in the budget.\n")
+    expect contents("image").size == 288
+    expect run_command("{command} --budget 280")
+      == refused("the budget is 280 bytes, but the image needs 308 with no quick groups")
   })
 }

@@ -1,5 +1,5 @@
 import ./blocks { Coder }
-import ./samples { Piece }
+import ./samples { Piece, Run }
 import ./unpacking
 
 // Four pages, in a group each. Every run uses page 2, and none uses page 3. Page 1 is needed sooner
@@ -119,14 +119,6 @@ const exact_machine = Machine { latency: 1us, read_speed: 512, quick_speed: 2048
 
 fn total_time(contents: Index, runs: [Trace]) -> F64 {
   runs.sum(run => startup.simulate(contents, run, exact_machine).time)
-}
-
-// A run goes through 16 pages, from some page on, and misses those whose bits are set.
-data Run { first: Few, missed: u16 }
-
-fn Run.trace(self) -> Trace {
-  pages: Trace = List.filled_by(16, i => (@first - 1 + i) % 16)
-  pages.filter(page => (@missed >> page) & 1 == 0)
 }
 
 test "no image starts more slowly than the original order would in the same budget" (

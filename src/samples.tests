@@ -1,7 +1,8 @@
-// Blocks of bytes for the other tests.
+// Blocks of bytes and traces for the other tests.
 import random
 import ./blocks { Block, Coder }
 import ./buckets
+import ./traces { Trace }
 
 // Random bytes seldom repeat, so a generated block is made of pieces that do.
 pub type Piece = noise(count: u8) | run(byte: u8, count: u8) | repeat(back: u8, count: u8)
@@ -50,4 +51,13 @@ pub fn pack(bytes: [u8], coder: Coder) -> Block {
       block
     }
   }
+}
+
+// A run goes through 16 pages, from some page on, and misses those whose bits are set.
+pub data Run { first: FirstPage, missed: u16 }
+type FirstPage = Int where 0 <= it <= 5
+
+pub fn Run.trace(self) -> Trace {
+  pages: Trace = List.filled_by(16, i => (@first + i) % 16)
+  pages.filter(page => (@missed >> page) & 1 == 0)
 }
