@@ -24,8 +24,7 @@ type TraceFiles = List<cli.File> where it.size > 0
 
 data Pack {
   out: cli.File,  // where to write the image
-  // the image's largest size, as bytes (30MiB) or a percentage of its grouped size with no quick
-  // groups
+  // the image's largest size, as bytes (30MiB) or a percentage of the grouped size, all tight
   budget: Budget = :percent(105),
   page_size: PageSize = 4096,    // the bytes in a page
   group_pages: GroupPages = 16,  // the most pages in a group
@@ -98,6 +97,8 @@ fn pack(program_path: Path, trace_files: [cli.File], options: Pack, machine: Mac
 
     (take packed.image).save(out)
     text = report.summary(job, packed.stages, packed.order, packed.limit)
+
+    // The image is sound by now, but exit code 0 would say that it's of the current program.
     program.expect_unchanged()
     text
   }) catch packing.OverBudget(e) {

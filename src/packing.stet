@@ -31,7 +31,7 @@ pub type Order = grouped(original: Stages?) | original(grouped: Stages)
 // `limit` is the budget in bytes.
 pub data Packed { image: Image, stages: Stages, order: Order, limit: Int }
 
-pub spec fn Packed.grouped(self) -> Stages {
+spec fn Packed.grouped(self) -> Stages {
   match @order {
     :grouped(_) => @stages
     :original(grouped) => grouped
@@ -172,7 +172,7 @@ fn Job.prefers_original(self, original: Index, grouped: Index, limit: Int) -> Bo
   grouped.image_size() > limit or @start_time(original).compare(@start_time(grouped)) < 0
 }
 
-pub fn Job.start_time(self, contents: Index) -> big.Integer {
+fn Job.start_time(self, contents: Index) -> big.Integer {
   startup.exact_time(contents, @runs, @machine)
 }
 
