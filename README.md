@@ -5,6 +5,10 @@ by which runs use them, and orders the groups by first use. The busiest groups g
 byte-aligned coder for as long as the image fits its size budget, and the rest get a tight range
 coder. It writes the image, and reports simulated startup costs against the original order.
 
+Regrouping can slow down runs that read straight through a program. So `pack` writes the original
+order if that has the lower mean simulated start, or if only that fits the budget. A tie goes to the
+grouped image.
+
 ## Using it
 
 Build it with `stet build -o coldpack`. A trace is a text file for one run, with a page number on
@@ -19,9 +23,10 @@ each line, in the order of use. This example packs the command itself, with two 
 
 | Option of `pack` | Default | Meaning |
 |-|-|-|
-| `--budget` | `105%` | The image's largest size: bytes, as in `30MiB`, or a percentage of its size with no quick groups |
+| `--budget` | `105%` | The image's largest size: bytes, as in `30MiB`, or a percentage of the grouped image's size with no quick groups |
 | `--page-size` | `4096` | The bytes in a page, up to 2 MiB. The last page may be short |
 | `--group-pages` | `16` | The most pages in a group, up to 512 |
+| `--always-group` | | Never write the original order in place of the grouped image |
 | `--latency` | `200us` | The simulated wait for a read from a new place |
 | `--read-speed` | `500` | How fast the image is read, in MB/s |
 | `--quick-speed`, `--tight-speed` | `3000`, `90` | How fast each coder unpacks, in MB/s |
@@ -47,6 +52,11 @@ This is for CPython 3.11, with traces recorded from eight short scripts, and `--
     A start takes 28% of the time that it would in the original order with the same budget.
     Runs that are faster: 8. Runs that are slower: 0.
 
+If the original order is written, "(written)" is on its row, and one of these ends the report:
+
+    The original order is written, since a grouped start would take 131% of the time.
+    The original order is written, since the grouped pages don't fit in the budget.
+
 A simulated start reads the index, and then reads and unpacks each group when it first needs one of
 its pages. It pays the latency unless the group is close enough ahead to reach by reading on. These
 figures are for the runs that the image was packed for, so give `simulate` some others as well.
@@ -71,6 +81,8 @@ time on the clock varied by up to half between runs.
 
 - `pack` holds the image in memory, and reads the program from its file as it goes. It holds the
   program too if that comes from a pipe, or if a page is under 1,024 bytes.
+- With traces, `pack` compresses the program once in each order. To write the original order, it
+  compresses it a third time, which takes about half as long again, in about the same memory.
 - `unpack -o FILE` holds a group until its last page is written, so scattered groups take more
   memory. To standard output, a pipe or a device, it holds the whole program.
 - Packing is fastest for groups of up to 64 KiB, which is the default size.
@@ -97,8 +109,13 @@ panics, and none covers running out of memory.
 - *The budget.* The image that's saved is within its budget, in bytes or as a percentage, and has
   exactly the size that was planned. What's written is its header, its index and each whole block,
   once and in order.
-- *The order.* No group is first used sooner than one before it. Pages that no run uses go last, in
-  their original order and in groups of their own, and never get the quick coder.
+- *The choice.* With traces and without `--always-group`, the image that's saved takes no longer to
+  start than either order that fits the budget. The original order is only saved if it's strictly
+  faster or the grouped pages don't fit, and never with `--always-group`. Working out those times
+  is only tested.
+- *The order.* In a grouped image, no group is first used sooner than one before it. Pages that no
+  run uses go last, in their original order and in groups of their own, and never get the quick
+  coder.
 - *Damage.* A group is only unpacked successfully if its bytes match the checksum in the index. No
   image, even a forged one, can make these panic: reading the index, reading a page, and unpacking
   the whole image in memory. The full index decoder and both coders' decoders always end.
@@ -109,19 +126,24 @@ panics, and none covers running out of memory.
 - They end at the library's calls that write a file or print. In `read`, and in `unpack` from
   memory, the last few lines that pass the pages to those calls are only tested.
 - For `pack` and `unpack`, they begin once the input is open and the traces are parsed. Opening the
-  right file, and passing the options on, are only tested, apart from the budget.
+  right file, and passing the options on, are only tested, apart from the budget and
+  `--always-group`.
 - They don't show that `pack` succeeds. A mistake elsewhere in it, such as packing the wrong pages
   into a group, would stop it at the check below.
 
 **Checked on every run**
 - Before an image is saved, it's unpacked, and each page is compared with the program.
+- Before the original order is saved, its index is checked to be the one that was compared.
 - The planned groups are checked to hold each page once.
 - Before `unpack -o` replaces its file, it checks that it has written every page.
 
 **Only tested**
 - The coders give the same bytes as the plain ones in test/plain/, on real and generated input.
-  Images and reports are the same as the first version's.
-- Which pages share a group, which of the used groups move to the quick coder, and the simulation.
+  Grouped images and their reports are the same as the first version's.
+- Which pages share a group, which of the used groups move to the quick coder, and the simulation,
+  which is compared with a plain model.
+- `pack` refuses a budget only if neither order fits, and names the smaller size.
+- The report's `image` line and its "(written)" row describe the saved file.
 - Passing over groups that can't fit the budget changes nothing.
 - `read`'s fast lookup answers for every sound index. If it didn't, `read` would only be slower.
 - Of several damaged groups, `unpack` names the first. It accepts every sound image.
