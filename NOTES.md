@@ -1,10 +1,11 @@
 # Notes
 
 ## Open questions
-- **Does an order fit if only its quick groups bring it within the budget?** On tiny groups the quick
-  coder can be the smaller one. We go by the report's "in budget" rows. So the original order fits
-  if its row does, while the grouped pages have to fit with no quick groups, as `--always-group`
-  requires.
+- **Should `serve` give up on an image whose size or time has changed?** We go by each group's
+  checksum alone, as `read` does. So a `touch`, or damage to one group, leaves the other pages
+  readable. But an overwrite with other bytes that have the same CRC-32C would go unnoticed.
+- **Is `/dev/null` "the file behind standard input or output"?** We take it that it isn't, since it
+  keeps nothing. So `--record /dev/null` is always allowed, as `-o /dev/null` is.
 
 ## Rules that must always hold
 1. Every page reads back exactly as it was, whether or not a trace touched it.
@@ -17,6 +18,9 @@
 8. Without `--always-group`, an image's mean simulated start, on the traces given, is never slower
    than that of the other order within the same budget.
 9. The report's `image` line and its "(written)" row describe the file that was written.
+10. Every `ok` reply of `serve` holds exactly the page that was asked for, whatever came before it.
+11. A request unpacks at most one group, and none if its group is kept.
+12. The kept groups never exceed the cache's limit.
 
 ## Other rules
 - A trace is a text file for one run, with a page number on each line, in the order of use. Pages
@@ -37,6 +41,8 @@
   if its extra bytes would take longer to read than the quick coder saves.
 - A group that its coder can't shrink is stored as it is.
 - The budget covers the whole file, with its index. `MB` is a power of 1,000 and `MiB` of 1,024.
+- The original order fits the budget if its "in budget" row does, even if that takes quick groups.
+  The grouped pages have to fit with none.
 - If neither order fits the budget, `pack` refuses, names the smaller of their sizes with no quick
   groups, and writes nothing. With `--always-group`, only the grouped size counts.
 - Making the command itself faster mustn't change an image's bytes.
@@ -52,7 +58,24 @@
   report is lost. A change is known by the file's size and time, or by the check of each page.
 - If an image is overwritten while `unpack` reads it, that gives the program it began with, or says
   that the file changed.
-- `read` and `simulate` need the image in a file, not a pipe. `pack` refuses to write it to a pipe,
-  or to standard output, where the report goes. `-o /dev/null` is a dry run.
+- `read`, `serve` and `simulate` need the image in a file, not a pipe. `pack` refuses to write it to
+  a pipe, or to standard output, where the report goes. `-o /dev/null` is a dry run.
 - `simulate` reads only an image's index, so it doesn't notice a damaged group.
-- No command writes to one of its input files, whether by `-o` or by standard output.
+- No command writes to one of its input files, whether by `-o`, `--record` or standard output. The
+  file behind `serve`'s standard input is one of them.
+- `serve` reads lines as a trace has them, answers repeats too, and sends each reply before it waits
+  for more. An error reply leaves the cache, the counts and the record as they were, and makes the
+  exit code 1.
+- `serve` keeps to the image that it opened. If that's overwritten or cut short, each reply is the
+  first program's page or an error. If the disk fails to read it, `serve` stops with 2.
+- To make room, the cache first drops groups whose pages have all been served, and then the others.
+  Of each kind, the one that least recently served a page goes first. A group that's larger than the
+  cache is unpacked for each request, and drops nothing.
+- `simulate --cache` charges for a group each time that `serve` would unpack it, with an empty cache
+  for each trace. The cache has no say in what `pack` writes or reports.
+- The record has each page served, once, in order of first use. A page's line is written before its
+  reply, so the last line may be of a page whose reply was lost. It survives a kill, but isn't synced
+  against a power cut.
+- An old record is emptied in place, as by a shell's `>`, once the image is accepted. So each running
+  `serve` needs its own. A record that's the image, or the file behind standard input or output, is
+  refused with 1. If the record or a reply can't be written, `serve` stops with 2.
