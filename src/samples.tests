@@ -1,7 +1,8 @@
-// Blocks of bytes and traces for the other tests.
+// Blocks of bytes, traces and a plain cache for the other tests.
 import random
 import ./blocks { Block, Coder }
 import ./buckets
+import ./layout { Layout, Paging }
 import ./traces { Trace }
 
 // Random bytes seldom repeat, so a generated block is made of pieces that do.
@@ -61,3 +62,48 @@ pub fn Run.trace(self) -> Trace {
   pages: Trace = List.filled_by(16, i => (@first + i) % 16)
   pages.filter(page => (@missed >> page) & 1 == 0)
 }
+
+// A slow and obvious cache, which works everything out from the pages served so far.
+pub data PlainCache {
+  layout: Layout,
+  limit: Size,
+  served: List<Size> = [],
+  kept: List<Size> = [],
+  unpacked: List<Size> = [],
+}
+
+pub fn PlainCache.bytes_of(self, groups: [Size]) -> Size {
+  groups.sum(group => @layout.groups[group].sum(page => @layout.paging.size_of(page)))
+}
+
+pub fn PlainCache.serve(edit self, page: Size) {
+  group = @layout.groups.find_where(pages => pages.has(page)) else panic("every page has a group")
+  if not @kept.has(group) {
+    @unpacked.push(group)
+    if @bytes_of([group]) <= @limit {
+      while @bytes_of(@kept + [group]) > @limit { @drop_one() }
+      @kept.push(group)
+    }
+  }
+
+  @served.push(page)
+}
+
+fn PlainCache.drop_one(edit self) {
+  finished = @kept.filter(group => @layout.groups[group].all(page => @served.has(page)))
+  candidates = if finished.is_empty() { copy @kept } else { finished }
+  oldest = candidates.min_by(group => {
+    @served.find_last_where(page => @layout.groups[group].has(page)) else panic("it has served")
+  }) else panic("something is kept")
+
+  @kept.retain(group => group != oldest)
+}
+
+// Twelve pages of 4 bytes and one of 1, in scattered groups of 12, 8, 4, 16, 5 and 4 bytes.
+pub fn uneven_layout() -> Layout {
+  groups: List<List<Size>> = [[0, 5, 9], [1, 4], [2], [3, 6, 8, 11], [7, 12], [10]]
+  Layout.of(Paging { program_size: 49, page_size: 4 }, groups) else panic("that's a layout")
+}
+
+pub type UnevenPage = Int where 0 <= it <= 12
+pub type UnevenLimit = Int where 0 <= it <= 50

@@ -1,0 +1,78 @@
+// Decides which unpacked groups are kept during a start.
+import sorted { SortedMap }
+import ./layout { Layout }
+
+// No program's groups add up to more.
+pub const no_limit = Size.largest()
+
+// Whether a group has pages that haven't been served, and when it last served one. The kept group
+// with the least rank is the first to be dropped.
+type Rank = (Bool, Int)
+
+pub type Kept<T: Copy> { pub readonly value: T, pub readonly size: Size, rank: Rank }
+
+// It holds a T for each kept group. `serve` keeps the bytes there, and a simulation keeps nothing.
+pub type Cache<T: Copy> {
+  pub readonly limit: Size,
+  pub readonly size: Size = 0,  // The kept groups' unpacked bytes.
+  pub readonly kept: Map<Size, Kept<T>>,
+  pub readonly is_served: List<Bool>,  // For each page.
+  unserved: List<Size>,                // For each group, how many of its pages.
+  by_rank: SortedMap<Rank, Size>,
+  clock: Int = 0,
+}
+  claim @size == @kept.values().sum(each => each.size) and @size <= @limit
+
+pub fn Cache.new<T: Copy>(layout: Layout, limit: Size) -> Cache<T> {
+  Cache {
+    limit,
+    kept: Map(),
+    is_served: List.filled(layout.places.size, false),
+    unserved: layout.groups.map(pages => pages.size),
+    by_rank: SortedMap.new(),
+  }
+}
+
+// Notes that a group has served one of its pages, whether or not it's kept.
+pub fn Cache.mark_served<T: Copy>(edit self, group: Size, page: Size) {
+  if not @is_served[page] { @unserved[group] -= 1 }
+  @is_served[page] = true
+  @clock += 1
+
+  edit kept = @kept.get(group) else return
+  _ = @by_rank.remove(kept.rank)
+  kept.rank = (@unserved[group] > 0, @clock)
+  _ = @by_rank.put(kept.rank, group)
+}
+
+// Keeps a group that has just served a page, unless it's larger than the whole cache.
+pub fn Cache.keep<T: Copy>(edit self, group: Size, size: Size, take value: T) {
+  require not @kept.has(group)
+
+  if size > @limit { return }
+  while size > @limit - @size {
+    first = @by_rank.pop_first() else panic("every kept group has a rank")
+    dropped = @kept.swap_remove(first.value) else panic("only kept groups have ranks")
+    @size -= dropped.size
+  }
+
+  @clock += 1
+  rank = (@unserved[group] > 0, @clock)
+  _ = @by_rank.put(rank, group)
+  @kept[group] = Kept { value, size, rank }
+  @size += size
+}
+
+// Returns the groups that serving some pages would unpack, in order, and as often as it would.
+pub fn groups_unpacked(layout: Layout, pages: [Size], limit: Size) -> List<Size> {
+  var cache: Cache<()> = Cache.new(layout, limit), unpacked = List<Size>()
+  for page in pages {
+    group = layout.places[page].group
+    cache.mark_served(group, page)
+    if cache.kept.has(group) { continue }
+    unpacked.push(group)
+    cache.keep(group, layout.group_size(group), ())
+  }
+
+  unpacked
+}
