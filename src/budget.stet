@@ -1,5 +1,20 @@
-// How large an image may be.
+// How large an image or a cache may be.
 import settings
+
+// A size in bytes, such as 30MiB.
+pub data ByteSize { bytes: Size }
+
+pub ByteSize is Shown {
+  fn text(self) -> Text { "{@bytes}" }
+}
+
+pub ByteSize is FromText {
+  misfit = "has to be a size, such as 30MiB"
+
+  fn read(text: Str) -> ByteSize? {
+    ByteSize { bytes: try Size.of(try settings.SizeBase.decimal.parse_size(text)) }
+  }
+}
 
 // A size in bytes, such as 30MiB, or a percentage of the size with no quick groups, such as 105%.
 pub type Budget = bytes(Size) | percent(u32)
@@ -21,7 +36,7 @@ pub Budget is FromText {
       return :percent(try u32.of(try digits.parse_digits(10)))
     }
 
-    :bytes(try Size.of(try settings.SizeBase.decimal.parse_size(text)))
+    :bytes((try ByteSize.read(text)).bytes)
   }
 }
 

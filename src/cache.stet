@@ -65,6 +65,9 @@ pub fn Cache.keep<T: Copy>(edit self, group: Size, size: Size, take value: T) {
 
 // Returns the groups that serving some pages would unpack, in order, and as often as it would.
 pub fn groups_unpacked(layout: Layout, pages: [Size], limit: Size) -> List<Size> {
+  // `pack` simulates every run many times with no limit, so that's spared the work of ranking.
+  if limit >= layout.paging.program_size { return groups_used(layout, pages) }
+
   var cache: Cache<()> = Cache.new(layout, limit), unpacked = List<Size>()
   for page in pages {
     group = layout.places[page].group
@@ -75,4 +78,15 @@ pub fn groups_unpacked(layout: Layout, pages: [Size], limit: Size) -> List<Size>
   }
 
   unpacked
+}
+
+fn groups_used(layout: Layout, pages: [Size]) -> List<Size> {
+  var is_used = List.filled(layout.groups.size, false), used = List<Size>()
+  for page in pages {
+    group = layout.places[page].group
+    if not is_used[group] { used.push(group) }
+    is_used[group] = true
+  }
+
+  used
 }

@@ -1,7 +1,8 @@
 import cli
 import io
 import system
-import ./budget { Budget }
+import ./budget { Budget, ByteSize }
+import ./cache
 import ./image { Image }
 import ./index { Damage }
 import ./layout { GroupPages, PageSize, Paging }
@@ -18,7 +19,7 @@ type Command =
   | read(image: cli.File, page: Size, Output)  // write one page, unpacking only its group
   | unpack(image: cli.File, Output)  // write the whole program
   // print what it costs to start from an image
-  | simulate(image: cli.File, traces: TraceFiles, Machine)
+  | simulate(image: cli.File, traces: TraceFiles, Machine, Caching)
 
 type TraceFiles = List<cli.File> where it.size > 0
 
@@ -35,9 +36,16 @@ data Output {
   out: cli.File?,  // where to write, in place of standard output
 }
 
+data Caching {
+  cache: ByteSize?,  // the most bytes of unpacked groups to keep, such as 30MiB, if there's a limit
+}
+
+fn Caching.limit(self) -> Size { @cache?.bytes else cache.no_limit }
+
 Command is cli.Cli
 Pack is cli.Cli { out as "-o --out IMAGE", budget as "--budget SIZE" }
 Output is cli.Cli { out as "-o --out FILE" }
+Caching is cli.Cli { cache as "--cache SIZE" }
 
 // A command that can't be carried out as it was given.
 data Refusal { message: Text }
@@ -156,7 +164,7 @@ fn unpack(path: Path, out: Path?) {
   })
 }
 
-fn simulate(path: Path, trace_files: [cli.File], machine: Machine) {
+fn simulate(path: Path, trace_files: [cli.File], machine: Machine, cache_limit: Size) {
   // It only prints once standard output has been found not to be an input.
   claim never uses files except [files.read]
   claim never uses Stdout except [io.write_stdout]
@@ -170,9 +178,8 @@ fn simulate(path: Path, trace_files: [cli.File], machine: Machine) {
 
   contents = image.read_index(source.open(path))
   runs = trace_files.map(file => read_trace(file, contents.layout.places.size))
-  io.write_stdout(
-    report.runs_table(contents, trace_files.map(file => copy file.text()), runs, machine)
-  )
+  names = trace_files.map(file => copy file.text())
+  io.write_stdout(report.runs_table(contents, names, runs, machine, cache_limit))
 }
 
 fn read_trace(file: cli.File, page_count: Size) -> Trace {
@@ -213,7 +220,8 @@ fn run(command: Command) {
       pack(program.path(), trace_files, options, machine)
     :read(file, page, output) => read_page(file.path(), page, output.out?.path())
     :unpack(file, output) => unpack(file.path(), output.out?.path())
-    :simulate(file, trace_files, machine) => simulate(file.path(), trace_files, machine)
+    :simulate(file, trace_files, machine, caching) =>
+      simulate(file.path(), trace_files, machine, caching.limit())
   }
 }
 

@@ -582,3 +582,57 @@ test "the original order fits if its quick groups bring it within the budget" wi
       == refused("the budget is 280 bytes, but the image needs 308 with no quick groups")
   })
 }
+
+fn numbered_page(page: Size) -> Text {
+  if page == 12 { "end\n" } else { "this is page {page.zero_pad(2)}\n" }
+}
+
+const numbered_command = "pack p a b -o image --page-size 16 --group-pages 3"
+
+// The image has four groups of 48 bytes, and one of 4 that has the last page.
+fn with_numbered_pages(scene: fn()) {
+  with_tool(() => {
+    write_file("p", List.filled_by(13, page => numbered_page(page)).join(""))
+    write_file("a", "0\n5\n9\n2\n7\n10\n")
+    write_file("b", "0\n5\n9\n1\n4\n11\n")
+    expect run_command(numbered_command) == CommandResult {
+      stdout: """
+        program  196 bytes in 13 pages, with 9 used by 2 runs
+        image    202 bytes in 5 groups: 1 stored, 3 quick, 1 tight
+        budget   221 bytes
+
+        mean simulated start          image bytes  groups  seeks  KiB read  KiB unpacked    ms
+        original order, all tight             207       4      2         0             0  0.30
+        original order, in budget             200       4      2         0             0  0.30
+        grouped, all tight                    211       2      1         0             0  0.20
+        grouped, in budget (written)          202       2      1         0             0  0.20
+
+        A start takes 67% of the time that it would in the original order with the same budget.
+        Runs that are faster: 2. Runs that are slower: 0.
+
+        """,
+    }
+
+    scene()
+  })
+}
+
+test "simulate charges for a group each time that the cache would miss it" with scenarios {
+  with_numbered_pages(() => {
+    write_file("seen", "0\n9\n12\n3\n")
+    write_file("mixed", "2\n0\n5\n9\n1\n7\n3\n4\n10\n")
+    command = "simulate image seen mixed --read-speed 1 --quick-speed 1 --tight-speed 2"
+    expect run_command("{command} --cache 96") == CommandResult {
+      stdout: """
+        run    pages  groups  seeks  KiB read  KiB unpacked    ms
+        seen       4       3      2         0             0  0.70
+        mixed      9       6      3         0             0  1.20
+
+        """,
+    }
+
+    expect run_command("{command} --cache 1KiB") == run_command(command)
+    expect run_command("{command} --cache 0").stdout.contains("mixed      9       9")
+    expect run_command("{command} --cache 50%").exit_code == 2
+  })
+}

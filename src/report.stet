@@ -96,14 +96,19 @@ fn counted(count: Int, noun: Str) -> Text {
 }
 
 // Returns a row for each run, with what it costs to start from the image.
-pub fn runs_table(contents: Index, names: [Text], runs: [Trace], machine: Machine) -> Text {
+pub fn runs_table(
+  contents: Index,
+  names: [Text],
+  runs: [Trace],
+  machine: Machine,
+  cache_limit: Size,
+) -> Text {
   require names.size == runs.size
 
   var rows: List<List<Text>> = [["run", "pages"] + cost_headings]
   for i, run in runs {
-    rows.push(
-      [names[i], run.size.with_commas()] + mean_cells([startup.simulate(contents, run, machine)])
-    )
+    cost = startup.simulate(contents, run, machine, cache_limit)
+    rows.push([names[i], run.size.with_commas()] + mean_cells([cost]))
   }
 
   format_table(rows)

@@ -1,9 +1,10 @@
 // Simulates what a cold start costs. It reads the index, and then fetches and unpacks each group
-// when it first needs one of its pages. Nothing overlaps, and times are in microseconds.
+// when it needs a page that isn't in the cache. Nothing overlaps, and times are in microseconds.
 import big
 import cli
 import parallel
 import ./blocks { Coder, Entry }
+import ./cache
 import ./index { Index }
 import ./layout { PageSize }
 import ./traces { Trace }
@@ -55,14 +56,15 @@ pub data Cost {
   time: F64,
 }
 
-pub fn simulate(contents: Index, trace: Trace, machine: Machine) -> Cost {
-  var position = contents.offsets[0], is_loaded = List.filled(contents.entries.size, false)
+pub fn simulate(
+  contents: Index,
+  trace: Trace,
+  machine: Machine,
+  cache_limit: Size = cache.no_limit,
+) -> Cost {
+  var position = contents.offsets[0]
   var cost = Cost { groups: 0, seeks: 1, bytes_read: position, bytes_unpacked: 0, time: 0.0 }
-  for page in trace {
-    group = contents.layout.places[page].group
-    if is_loaded[group] { continue }
-    is_loaded[group] = true
-
+  for group in cache.groups_unpacked(contents.layout, trace, cache_limit) {
     // A group that's a little way ahead is reached by reading on, if that's quicker than a seek.
     gap = contents.offsets[group] - position
     if gap >= 0 and machine.read_time(gap) <= machine.seek_time() {

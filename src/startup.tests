@@ -1,4 +1,5 @@
 import ./layout { Layout, Paging }
+import ./samples { PlainCache }
 
 const machine = Machine { latency: 100us, read_speed: 1, quick_speed: 100, tight_speed: 2 }
 
@@ -50,10 +51,11 @@ test "a short last page costs only the bytes that it has" {
 type Few = Int where 1 <= it <= 6
 
 // Follows a start a byte at a time. On `machine`, a seek takes as long as reading 100 bytes.
-fn plain_cost(contents: Index, trace: Trace) -> Cost {
+fn plain_cost(contents: Index, trace: Trace, limit: Size) -> Cost {
   paging = contents.layout.paging
-  var groups = List<Size>()
-  for page in trace { _ = groups.push_unique(page_group(contents, page)) }
+  var plain = PlainCache { layout: contents.layout, limit }
+  for page in trace { plain.serve(page) }
+  groups = plain.unpacked
 
   var position = contents.offsets[0]
   var seeks = 1, bytes_read = position, unpacked = List<Coder>()
@@ -106,10 +108,12 @@ test "a start costs what it does when it's followed a byte at a time" (
   group_pages: Few,
   entries: List<(Coder, u8)>,
   pages: List<u8>,
+  small_limit: u8,
 ) {
+  limit: Size = each(cache.no_limit, Int(small_limit))
   contents = index_of(last, group_pages, entries)
   trace: Trace = pages.map(page => Int(page) % contents.layout.places.size)
-  (cost, plain) = (simulate(contents, trace, machine), plain_cost(contents, trace))
+  (cost, plain) = (simulate(contents, trace, machine, limit), plain_cost(contents, trace, limit))
   expect Cost { ..cost, time: 0.0 } == Cost { ..plain, time: 0.0 }
   expect (cost.time - plain.time).abs() < 0.001
 }
