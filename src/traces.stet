@@ -11,7 +11,7 @@ pub fn parse(text: [u8], page_count: Size) -> Trace fails BadLine {
   var trace = List<Size>(), is_used = List.filled(page_count, false), number = 0
   for line in text.split('\n') {
     number += 1
-    word = line.cut('#').0.trim()
+    word = word_in(line)
     if word.is_empty() { continue }
     page = parse_page(word) else fail BadLine { number, problem: :not_a_page }
     if page >= page_count { fail BadLine { number, problem: :past_the_end(page) } }
@@ -22,7 +22,9 @@ pub fn parse(text: [u8], page_count: Size) -> Trace fails BadLine {
   copy trace  // The copy has no spare room.
 }
 
-fn parse_page(word: [u8]) -> Size? {
+pub fn word_in(line: [u8]) -> [u8] { line.cut('#').0.trim() }
+
+pub fn parse_page(word: [u8]) -> Size? {
   number = if word.strip_prefix("0x") is some(hex) {
     hex.parse_digits(16)
   } else {
