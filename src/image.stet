@@ -340,7 +340,7 @@ spec fn group_at(image: [u8], location: Location) -> List<u8>? {
   blocks.unpack(location.entry, packed, location.group_size)
 }
 
-fn read_group(packed: Source, location: Location) -> List<u8> {
+pub fn read_group(packed: Source, location: Location) -> List<u8> {
   proved require location.is_inside(packed.size())
   claim never uses files except [Source.part]
   claim Source.part.calls.size <= 1

@@ -8,15 +8,18 @@ import ./index { Damage }
 import ./layout { GroupPages, PageSize, Paging }
 import ./packing
 import ./report
+import ./requests { Requests }
+import ./serving { Server }
 import ./source
 import ./startup { Machine }
-import ./traces { Trace }
+import ./traces { Problem, Trace }
 import ./unpacking
 
 // Packs a program's pages so that it starts quickly.
 type Command =
   | pack(program: cli.File, traces: List<cli.File>, Pack, Machine)  // write an image
   | read(image: cli.File, page: Size, Output)  // write one page, unpacking only its group
+  | serve(image: cli.File, Caching)  // answer requests for pages from standard input
   | unpack(image: cli.File, Output)  // write the whole program
   // print what it costs to start from an image
   | simulate(image: cli.File, traces: TraceFiles, Machine, Caching)
@@ -135,13 +138,29 @@ fn read_page(path: Path, page: Size, out: Path?) {
 
   refuse_to_overwrite(path, out)
   bytes = image.read_page(source.open(path), page) catch image.NoSuchPage(e) {
-    fail Refusal { message: no_such_page(page, e.page_count) }
+    fail Refusal { message: Problem.past_the_end(page).message(e.page_count) }
   }
 
   write_page(out, bytes)
 }
 
 fn write_page(out: Path?, bytes: [u8]) { io.save_or_print(out, add => add(bytes)) }
+
+// Returns false if any reply was an error.
+fn serve(path: Path, cache_limit: Size) -> Bool {
+  refuse_to_overwrite(path, none)
+  refuse_to_overwrite(stdin_path(), none)
+
+  var server = Server.new(source.open(path), cache_limit)
+  var input = Requests.new(), is_all_ok = true
+  while input.next() is some(request) {
+    reply = server.answer(request)
+    if reply is :error(_) { is_all_ok = false }
+    io.write_stdout(reply.bytes())
+  }
+
+  is_all_ok
+}
 
 fn unpack(path: Path, out: Path?) {
   // It only writes once its output has been found not to be the image.
@@ -184,17 +203,8 @@ fn simulate(path: Path, trace_files: [cli.File], machine: Machine, cache_limit: 
 
 fn read_trace(file: cli.File, page_count: Size) -> Trace {
   traces.parse(source.read_whole(file.path()), page_count) catch traces.BadLine(line) {
-    problem = match line.problem {
-      :not_a_page => "expected a page number"
-      :past_the_end(page) => no_such_page(page, page_count)
-    }
-
-    fail Refusal { message: "{file.text()}:{line.number}: {problem}" }
+    fail Refusal { message: "{file.text()}:{line.number}: {line.problem.message(page_count)}" }
   }
-}
-
-fn no_such_page(page: Size, page_count: Size) -> Text {
-  "there's no page {page}: the program has {page_count.with_noun("page", "pages")}, counted from 0"
 }
 
 // If `out` is none, the output is standard output. That may also be an input if it's a terminal, a
@@ -212,30 +222,33 @@ fn refuse_to_overwrite(input: Path, out: Path?) {
   fail Refusal { message: "the output would overwrite an input" }
 }
 
+fn stdin_path() -> Path { "/dev/stdin" }
 fn stdout_path() -> Path { "/dev/stdout" }
 
-fn run(command: Command) {
+// Returns the exit code.
+fn run(command: Command) -> u8 {
   match command {
     :pack(program, trace_files, options, machine) =>
       pack(program.path(), trace_files, options, machine)
     :read(file, page, output) => read_page(file.path(), page, output.out?.path())
+    :serve(file, caching) => if not serve(file.path(), caching.limit()) { return 1 }
     :unpack(file, output) => unpack(file.path(), output.out?.path())
     :simulate(file, trace_files, machine, caching) =>
       simulate(file.path(), trace_files, machine, caching.limit())
   }
+
+  0
 }
 
 fn main() -> u8 {
   command = cli.read<Command>("coldpack") catch e { return cli.report(e) }
   run(command) catch e {
-    return match e {
+    match e {
       Refusal(refusal) => io.report(1, "coldpack: {system.unquoted_line(refusal.message)}")
       Damage(damage) => io.report(1, "coldpack: {damage}")
-      // The image was cut short as `read` or `simulate` was reading it.
+      // The image was cut short as `read`, `serve` or `simulate` was reading it.
       source.Changed(_) => io.report(1, "coldpack: {Damage.wrong_size}")
       io.Error(error) => io.report(2, "coldpack: {error}")
     }
   }
-
-  0
 }

@@ -3,6 +3,7 @@ import server/scenarios {
   CommandResult, check_all_or_nothing, check_concurrent, main_host, read_file_bytes, run_command,
   write_file,
 }
+import codec
 import crc
 import sim
 import ./samples
@@ -261,7 +262,7 @@ test "a forged index gets the same verdict from every command" (position: u8, by
     if (index.decode(forged, forged.size) catch _ { none }) is none {
       refusal = run_command("simulate image none")
       expect refusal.exit_code == 1
-      for command in ["read image 0", "unpack image", "unpack image -o whole"] {
+      for command in ["read image 0", "serve image", "unpack image", "unpack image -o whole"] {
         expect run_command(command) == refusal
       }
 
@@ -634,5 +635,97 @@ test "simulate charges for a group each time that the cache would miss it" with 
     expect run_command("{command} --cache 1KiB") == run_command(command)
     expect run_command("{command} --cache 0").stdout.contains("mixed      9       9")
     expect run_command("{command} --cache 50%").exit_code == 2
+  })
+}
+
+fn ok_replies(pages: [Size]) -> Text {
+  pages.map(page => "ok {page} {numbered_page(page).size}\n{numbered_page(page)}").join("")
+}
+
+test "serve answers each line, and unpacks a group once" with scenarios {
+  with_numbered_pages(() => {
+    expect run_command("serve image", input: "0\n0x9  # the same group\n\nstats\n12\n0\n3\nstats\n")
+      == CommandResult {
+        stdout: """
+          ok 0 16
+          this is page 00
+          ok 9 16
+          this is page 09
+          stats served=2 groups=1 unpacked=48 kept=48
+          ok 12 4
+          end
+          ok 0 16
+          this is page 00
+          ok 3 16
+          this is page 03
+          stats served=5 groups=3 unpacked=100 kept=100
+
+          """,
+      }
+  })
+}
+
+test "serve first drops a group whose pages have all been served" with scenarios {
+  with_numbered_pages(() => {
+    expect run_command(
+      "serve image --cache 96",
+      input: "2\n0\n5\n9\n1\n7\nstats\n3\n4\n10\nstats\n",
+    )
+      == CommandResult {
+        stdout: ok_replies([2, 0, 5, 9, 1, 7])
+          + "stats served=6 groups=3 unpacked=144 kept=96\n"
+          + ok_replies([3, 4, 10])
+          + "stats served=9 groups=6 unpacked=288 kept=96\n",
+      }
+  })
+}
+
+test "serve unpacks a group that's larger than the cache for each request" with scenarios {
+  with_numbered_pages(() => {
+    expect run_command("serve image --cache 47", input: "12\n0\n5\n12\nstats\n") == CommandResult {
+      stdout: ok_replies([12, 0, 5, 12]) + "stats served=4 groups=3 unpacked=100 kept=4\n",
+    }
+  })
+}
+
+// Three stored groups of two pages. A letter of page 3 has been changed.
+fn hurt_image() -> List<u8> {
+  hex = "434f4c4450414b01270000000000000000247723"
+    + "3008030200000202000204000010000000087b3c3d0010000000127b665a0010000000260e092d"
+  head = codec.from_hex(hex) else panic("that's hexadecimal")
+  concat([head, "page 0h\npage 1c\npage 2a\npAge 3j\npage 4i\npage 5b\n"])
+}
+
+test "serve goes on after an error, with the cache and the counts as they were" with scenarios {
+  with_tool(() => {
+    write_file("hurt", hurt_image())
+    expect run_command("serve hurt --cache 16", input: "0\n2\n1\nsix\n6\n3\nstats\n5\nstats")
+      == CommandResult {
+        exit_code: 1,
+        stdout: """
+          ok 0 8
+          page 0h
+          error group 1 of the image is damaged
+          ok 1 8
+          page 1c
+          error expected a page number
+          error there's no page 6: the program has 6 pages, counted from 0
+          error group 1 of the image is damaged
+          stats served=2 groups=1 unpacked=16 kept=16
+          ok 5 8
+          page 5b
+          stats served=3 groups=2 unpacked=32 kept=16
+
+          """,
+      }
+  })
+}
+
+test "serve answers nothing if the index is damaged" with scenarios {
+  with_tool(() => {
+    var damaged = hurt_image()
+    damaged[24] = 1
+    write_file("hurt", damaged.replace("pAge", "page"))
+    expect run_command("serve hurt", input: "stats\n0\n") == refused("the image's index is damaged")
   })
 }

@@ -7,6 +7,13 @@ pub type Trace = List<Size>
 pub type Problem = not_a_page | past_the_end(page: Size)
 pub data BadLine { number: Size, problem: Problem }
 
+pub fn Problem.message(self, page_count: Size) -> Text {
+  match self {
+    :not_a_page => "expected a page number"
+    :past_the_end(page) => "there's no page {page}: the program has {page_count.with_noun("page", "pages")}, counted from 0"
+  }
+}
+
 pub fn parse(text: [u8], page_count: Size) -> Trace fails BadLine {
   var trace = List<Size>(), is_used = List.filled(page_count, false), number = 0
   for line in text.split('\n') {
