@@ -1,7 +1,7 @@
 // These tests run the real main on a simulated machine.
 import server/scenarios {
   CommandResult, check_all_or_nothing, check_concurrent, main_host, read_file_bytes, run_command,
-  write_file,
+  HostProcess, becomes_true, start_command, write_file,
 }
 import codec
 import crc
@@ -727,5 +727,45 @@ test "serve answers nothing if the index is damaged" with scenarios {
     damaged[24] = 1
     write_file("hurt", damaged.replace("pAge", "page"))
     expect run_command("serve hurt", input: "stats\n0\n") == refused("the image's index is damaged")
+  })
+}
+
+// Sends a line, and waits for its reply with the input still open.
+fn expect_reply(server: HostProcess, line: Str, reply: Str) {
+  before = server.stdout()
+  server.type_text(line)
+  expect becomes_true(1s, () => server.stdout() == before + reply)
+}
+
+test "serve carries on with its image when pack replaces it" with scenarios {
+  with_numbered_pages(() => {
+    server = start_command("serve image --cache 0")
+    expect_reply(server, "0\n1", ok_replies([0]))
+    expect run_command(pack_command).exit_code == 0
+    expect_reply(server, "2\n0\n", ok_replies([12, 0]))
+    server.close_input()
+    expect server.wait_for_exit(1s) == 0
+  })
+}
+
+test "serve has only its kept groups once the image is cut short" with scenarios {
+  with_numbered_pages(() => {
+    server = start_command("serve image")
+    expect_reply(server, "0\n", ok_replies([0]))
+    main_host().edit_disk(disk => disk.write_file("image", ""))
+    expect_reply(server, "12\n", "error the image is cut short, or has bytes after its end\n")
+    expect_reply(server, "5\n", ok_replies([5]))
+    server.close_input()
+    expect server.wait_for_exit(1s) == 1
+  })
+}
+
+test "serve stops with 2 if a reply can't be written" with scenarios {
+  with_numbered_pages(() => {
+    server = start_command("serve image")
+    expect_reply(server, "0\n", ok_replies([0]))
+    server.close_output()
+    server.type_text("1\n")
+    expect server.wait_for_exit(1s) == 2
   })
 }
