@@ -16,8 +16,8 @@ pub type Cache<T: Copy> {
   pub readonly limit: Size,
   pub readonly size: Size = 0,  // The kept groups' unpacked bytes.
   pub readonly kept: Map<Size, Kept<T>>,
-  pub readonly is_served: List<Bool>,  // For each page.
-  unserved: List<Size>,                // For each group, how many of its pages.
+  is_served: List<Bool>,  // For each page.
+  unserved: List<Size>,   // For each group, how many of its pages.
   by_rank: SortedMap<Rank, Size>,
   clock: Int = 0,
 }

@@ -7,6 +7,7 @@ import ./image { Image }
 import ./index { Damage }
 import ./layout { GroupPages, PageSize, Paging }
 import ./packing
+import ./recording
 import ./report
 import ./requests { Requests }
 import ./serving { Server }
@@ -19,7 +20,7 @@ import ./unpacking
 type Command =
   | pack(program: cli.File, traces: List<cli.File>, Pack, Machine)  // write an image
   | read(image: cli.File, page: Size, Output)  // write one page, unpacking only its group
-  | serve(image: cli.File, Caching)  // answer requests for pages from standard input
+  | serve(image: cli.File, Caching, Recording)  // answer requests for pages from standard input
   | unpack(image: cli.File, Output)  // write the whole program
   // print what it costs to start from an image
   | simulate(image: cli.File, traces: TraceFiles, Machine, Caching)
@@ -43,12 +44,17 @@ data Caching {
   cache: ByteSize?,  // the most bytes of unpacked groups to keep, such as 30MiB, if there's a limit
 }
 
+data Recording {
+  record: cli.File?,  // where to write a trace of the pages that are served
+}
+
 fn Caching.limit(self) -> Size { @cache?.bytes else cache.no_limit }
 
 Command is cli.Cli
 Pack is cli.Cli { out as "-o --out IMAGE", budget as "--budget SIZE" }
 Output is cli.Cli { out as "-o --out FILE" }
 Caching is cli.Cli { cache as "--cache SIZE" }
+Recording is cli.Cli { record as "--record FILE" }
 
 // A command that can't be carried out as it was given.
 data Refusal { message: Text }
@@ -147,15 +153,24 @@ fn read_page(path: Path, page: Size, out: Path?) {
 fn write_page(out: Path?, bytes: [u8]) { io.save_or_print(out, add => add(bytes)) }
 
 // Returns false if any reply was an error.
-fn serve(path: Path, cache_limit: Size) -> Bool {
+fn serve(path: Path, cache_limit: Size, record_path: Path?) -> Bool {
   refuse_to_overwrite(path, none)
   refuse_to_overwrite(stdin_path(), none)
+  if record_path is some(out) and not image.is_discarded(out) {
+    refuse_to_overwrite(path, out)
+    refuse_to_overwrite(stdin_path(), out)
+    if io.is_same_file(out, stdout_path()) {
+      fail Refusal { message: "the record would overwrite the replies on standard output" }
+    }
+  }
 
   var server = Server.new(source.open(path), cache_limit)
+  var record = record_path.map(out => recording.create(out))
   var input = Requests.new(), is_all_ok = true
   while input.next() is some(request) {
     reply = server.answer(request)
     if reply is :error(_) { is_all_ok = false }
+    if reply is :page(page, _) and edit record is some(trace) { trace.add(page) }
     io.write_stdout(reply.bytes())
   }
 
@@ -231,7 +246,13 @@ fn run(command: Command) -> u8 {
     :pack(program, trace_files, options, machine) =>
       pack(program.path(), trace_files, options, machine)
     :read(file, page, output) => read_page(file.path(), page, output.out?.path())
-    :serve(file, caching) => if not serve(file.path(), caching.limit()) { return 1 }
+    :serve(file, caching, options) => if not serve(
+      file.path(),
+      caching.limit(),
+      options.record?.path(),
+    ) {
+      return 1
+    }
     :unpack(file, output) => unpack(file.path(), output.out?.path())
     :simulate(file, trace_files, machine, caching) =>
       simulate(file.path(), trace_files, machine, caching.limit())

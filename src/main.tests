@@ -1,7 +1,7 @@
 // These tests run the real main on a simulated machine.
 import server/scenarios {
   CommandResult, check_all_or_nothing, check_concurrent, main_host, read_file_bytes, run_command,
-  HostProcess, becomes_true, start_command, write_file,
+  HostProcess, becomes_true, set_disk_fault, start_command, write_file,
 }
 import codec
 import crc
@@ -642,9 +642,13 @@ fn ok_replies(pages: [Size]) -> Text {
   pages.map(page => "ok {page} {numbered_page(page).size}\n{numbered_page(page)}").join("")
 }
 
-test "serve answers each line, and unpacks a group once" with scenarios {
+test "serve answers each line, unpacks a group once and records a page once" with scenarios {
   with_numbered_pages(() => {
-    expect run_command("serve image", input: "0\n0x9  # the same group\n\nstats\n12\n0\n3\nstats\n")
+    write_file("seen", "an old record, which is longer than the new one\n")
+    expect run_command(
+      "serve image --record seen",
+      input: "0\n0x9  # the same group\n\nstats\n12\n0\n3\nstats\n",
+    )
       == CommandResult {
         stdout: """
           ok 0 16
@@ -662,6 +666,9 @@ test "serve answers each line, and unpacks a group once" with scenarios {
 
           """,
       }
+
+    expect contents("seen") == "0\n9\n12\n3\n".bytes
+    expect run_command("pack p seen -o next --page-size 16").exit_code == 0
   })
 }
 
@@ -767,5 +774,60 @@ test "serve stops with 2 if a reply can't be written" with scenarios {
     server.close_output()
     server.type_text("1\n")
     expect server.wait_for_exit(1s) == 2
+  })
+}
+
+test "a page that gets an error isn't recorded" with scenarios {
+  with_tool(() => {
+    write_file("hurt", hurt_image())
+    expect run_command("serve hurt --record seen", input: "5\n2\n6\nsix\n0x0\n").exit_code == 1
+    expect contents("seen") == "5\n0\n".bytes
+  })
+}
+
+test "the record is never the image, and an old one stays if the image is refused" with scenarios {
+  with_numbered_pages(() => {
+    before = contents("image")
+    expect run_command("serve image --record {each("image", "./image")}", input: "0\n")
+      == refused("the output would overwrite an input")
+    expect contents("image") == before
+
+    write_file("seen", "7\n")
+    expect run_command("serve p --record seen", input: "0\n")
+      == refused("it isn't an image that this version can read")
+    expect run_command("serve missing --record seen").exit_code == 2
+    expect contents("seen") == "7\n".bytes
+    expect run_command("serve image --record seen") == CommandResult {}
+    expect contents("seen").is_empty()
+  })
+}
+
+test "servers of one image each have their own cache and record, which a kill leaves whole"
+    with scenarios {
+  with_numbered_pages(() => {
+    first = start_command("serve image --record first")
+    second = start_command("serve image --record second")
+    expect_reply(first, "12\n", ok_replies([12]))
+    expect_reply(second, "9\n", ok_replies([9]))
+    expect_reply(first, "9\n", ok_replies([9]))
+    first.signal(:kill)
+    expect_reply(second, "stats\n", "stats served=1 groups=1 unpacked=48 kept=48\n")
+    second.close_input()
+    expect second.wait_for_exit(1s) == 0
+    expect contents("first") == "12\n9\n".bytes and contents("second") == "9\n".bytes
+  })
+}
+
+test "serve stops with 2, and doesn't reply, if a page can't be recorded" with scenarios {
+  with_numbered_pages(() => {
+    expect run_command("serve image --record x/seen", input: "0\n")
+      == CommandResult { exit_code: 2, stderr: "coldpack: \"x/seen\": no such file or folder\n" }
+
+    server = start_command("serve image --record seen")
+    expect_reply(server, "0\n", ok_replies([0]))
+    set_disk_fault(:full)
+    server.type_text("12\nstats\n")
+    expect server.wait_for_exit(1s) == 2
+    expect server.stdout() == ok_replies([0]) and contents("seen") == "0\n".bytes
   })
 }
