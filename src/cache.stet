@@ -11,6 +11,11 @@ type Rank = (Bool, Int)
 
 pub type Kept<T: Copy> { pub readonly value: T, pub readonly size: Size, rank: Rank }
 
+// Whether it's what was kept before, whatever its rank is now.
+pub spec fn Kept.is_same_as<T: Copy>(self, before: Kept<T>?) -> Bool {
+  before is some(kept) and identical(kept.value, @value) and kept.size == @size
+}
+
 // It holds a T for each kept group. `serve` keeps the bytes there, and a simulation keeps nothing.
 pub type Cache<T: Copy> {
   pub readonly limit: Size,
@@ -24,6 +29,8 @@ pub type Cache<T: Copy> {
   claim @size == @kept.values().sum(each => each.size) and @size <= @limit
 
 pub fn Cache.new<T: Copy>(layout: Layout, limit: Size) -> Cache<T> {
+  claim result.limit == limit and result.kept.is_empty()
+
   Cache {
     limit,
     kept: Map(),
@@ -35,6 +42,10 @@ pub fn Cache.new<T: Copy>(layout: Layout, limit: Size) -> Cache<T> {
 
 // Notes that a group has served one of its pages, whether or not it's kept.
 pub fn Cache.mark_served<T: Copy>(edit self, group: Size, page: Size) {
+  claim @limit == old @limit
+  claim every other: Size { @kept.has(other) == (old @kept).has(other) }
+  claim every other, kept in @kept { kept.is_same_as((old @kept).get(other)) }
+
   if not @is_served[page] { @unserved[group] -= 1 }
   @is_served[page] = true
   @clock += 1
@@ -48,6 +59,19 @@ pub fn Cache.mark_served<T: Copy>(edit self, group: Size, page: Size) {
 // Keeps a group that has just served a page, unless it's larger than the whole cache.
 pub fn Cache.keep<T: Copy>(edit self, group: Size, size: Size, take value: T) {
   require not @kept.has(group)
+  claim @limit == old @limit and @kept.has(group) == (size <= @limit)
+  claim every other, kept in @kept {
+    if other == group {
+      identical(kept.value, value) and kept.size == size
+    } else {
+      kept.is_same_as((old @kept).get(other))
+    }
+  }
+
+  // Nothing is dropped unless that makes room.
+  claim if size > @limit or old @size + size <= @limit {
+    every other, _ in old @kept { @kept.has(other) }
+  }
 
   if size > @limit { return }
   while size > @limit - @size {

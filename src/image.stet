@@ -2,6 +2,7 @@
 part image_check
 
 import cores
+import crc
 import file_changes { Writer }
 import io
 import ./blocks { Block, Entry, Purpose }
@@ -334,7 +335,7 @@ fn locate(packed: Source, page: Size) -> Location {
   contents.locate(page)
 }
 
-spec fn group_at(image: [u8], location: Location) -> List<u8>? {
+pub spec fn group_at(image: [u8], location: Location) -> List<u8>? {
   if location.group_size > 1 << 30 { return none }
   packed = try image.slice(location.offset, location.offset + location.entry.packed_size)
   blocks.unpack(location.entry, packed, location.group_size)
@@ -348,7 +349,10 @@ pub fn read_group(packed: Source, location: Location) -> List<u8> {
     at == location.offset and size == location.entry.packed_size
   }
 
-  claim if succeeds { result.size == location.group_size }
+  claim if succeeds {
+    result.size == location.group_size and crc.crc32c(0, result) == location.entry.checksum
+  }
+
   claim every image: List<u8> {
     if packed.holds(image) {
       if succeeds {

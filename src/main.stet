@@ -10,7 +10,7 @@ import ./packing
 import ./recording
 import ./report
 import ./requests { Requests }
-import ./serving { Server }
+import ./serving { Reply, Server }
 import ./source
 import ./startup { Machine }
 import ./traces { Problem, Trace }
@@ -154,6 +154,43 @@ fn write_page(out: Path?, bytes: [u8]) { io.save_or_print(out, add => add(bytes)
 
 // Returns false if any reply was an error.
 fn serve(path: Path, cache_limit: Size, record_path: Path?) -> Bool {
+  // It only writes replies and the record, and only once they've been found not to go to an input.
+  claim never uses files except [files.read, recording.create, recording.Record.add]
+  claim never uses Stdout except [send]
+  claim before send(_) {
+    refuse_to_overwrite(path, none) returned _
+      and refuse_to_overwrite(stdin_path(), none) returned _
+  }
+
+  claim before recording.create(out) {
+    image.is_discarded(out)
+      or (refuse_to_overwrite(path, some(out)) returned _
+        and refuse_to_overwrite(stdin_path(), some(out)) returned _
+        and io.is_same_file(out, stdout_path()) returned false)
+  }
+
+  // An old record stays until the image is accepted.
+  claim before recording.create(_) { Server.new(_, cache_limit) returned _ }
+
+  // A reply is for the latest request, and its page is recorded first.
+  claim before send(reply) {
+    if reply is :page(number, _) {
+      last Requests.next returned some(:page(number))
+        and (record_path is none or last recording.Record.add(_, number) returned _)
+    }
+  }
+
+  // Each page that it sends is as the image in that file has it.
+  claim before send(reply) {
+    every whole: List<u8> {
+      if reply is :page(number, bytes)
+          and io.holds(path.display(), whole)
+          and index.decode(whole, whole.size) returns contents {
+        image.has_page(whole, contents, number, bytes)
+      }
+    }
+  }
+
   refuse_to_overwrite(path, none)
   refuse_to_overwrite(stdin_path(), none)
   if record_path is some(out) and not image.is_discarded(out) {
@@ -168,14 +205,23 @@ fn serve(path: Path, cache_limit: Size, record_path: Path?) -> Bool {
   var record = record_path.map(out => recording.create(out))
   var input = Requests.new(), is_all_ok = true
   while input.next() is some(request) {
+    invariant (record is none) == (record_path is none)
+    invariant every whole: List<u8> {
+      if io.holds(path.display(), whole) and index.decode(whole, whole.size) returns contents {
+        server.packed.holds(whole) and server.contents == contents and server.is_from(whole)
+      }
+    }
+
     reply = server.answer(request)
     if reply is :error(_) { is_all_ok = false }
     if reply is :page(page, _) and edit record is some(trace) { trace.add(page) }
-    io.write_stdout(reply.bytes())
+    send(reply)
   }
 
   is_all_ok
 }
+
+fn send(reply: Reply) { io.write_stdout(reply.bytes()) }
 
 fn unpack(path: Path, out: Path?) {
   // It only writes once its output has been found not to be the image.
