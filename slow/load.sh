@@ -30,6 +30,8 @@ TIMEFORMAT='read    %R s'
 time for page in $(awk 'NR % 4 == 0' traces/0 | head -n 2000); do
   "$coldpack" read image "$page"
 done > pages
+TIMEFORMAT='serve   %R s'
+time "$coldpack" serve image --record record < traces/0 > replies
 TIMEFORMAT='unpack  %R s'
 time "$coldpack" unpack image -o whole
 

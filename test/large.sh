@@ -37,18 +37,3 @@ for page in $(head -n 3 traces/0) 0 $((pages - 1)); do
   "$PROGRAM" read image "$page" > page
   dd if=program bs=4096 skip="$page" count=1 2> /dev/null | cmp - page
 done
-
-# With any cache, `serve` gives a run's pages, and unpacks as many groups as `simulate` says.
-awk '!seen[$1]++' traces/0 > run
-while read -r page; do
-  echo "ok $page 4096"
-  dd if=program bs=4096 skip="$page" count=1 2> /dev/null
-done < run > expected
-
-for cache in 0 256KiB 2MB 1GiB; do
-  { cat run; echo stats; } | "$PROGRAM" serve image --cache $cache --record record > replies
-  cmp record run
-  groups=$("$PROGRAM" simulate image run --cache $cache | awk 'END { gsub(",", ""); print $3 }')
-  head -c "$(wc -c < expected)" replies | cmp - expected
-  tail -c 100 replies | grep -aq "stats served=$(wc -l < run) groups=$groups "
-done

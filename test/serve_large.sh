@@ -1,0 +1,37 @@
+#!/bin/sh
+# Serves a run from a program of 32 MiB. It has most of the traced pages, and a few others.
+set -eu
+
+pages=8192
+cp "$PROGRAM" program
+while [ "$(wc -c < program)" -lt $((pages * 4096)) ]; do
+  cat program program | head -c $((pages * 4096)) > doubled
+  mv doubled program
+done
+
+awk -v pages=$pages 'BEGIN {
+  srand(1)
+  for (i = 0; i < 1500; i++) scattered[i] = int(rand() * pages)
+  for (i = 0; i < 1500; i++) {
+    print scattered[i] > "trace"
+    print scattered[int((i + rand() * 200) % 1500)] > "asked"
+    if (rand() < 0.05) print int(rand() * pages) > "asked"
+  }
+}'
+
+"$PROGRAM" pack program trace -o image > report
+
+# With any cache, `serve` gives a run's pages, and unpacks as many groups as `simulate` says.
+awk '!seen[$1]++' asked > run
+while read -r page; do
+  echo "ok $page 4096"
+  dd if=program bs=4096 skip="$page" count=1 2> /dev/null
+done < run > expected
+
+for cache in 0 256KiB 2MB 1GiB; do
+  { cat run; echo stats; } | "$PROGRAM" serve image --cache $cache --record record > replies
+  cmp record run
+  groups=$("$PROGRAM" simulate image run --cache $cache | awk 'END { gsub(",", ""); print $3 }')
+  head -c "$(wc -c < expected)" replies | cmp - expected
+  tail -c 100 replies | grep -aq "stats served=$(wc -l < run) groups=$groups "
+done
