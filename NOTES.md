@@ -37,8 +37,8 @@
   own, and never get the quick coder.
 - The "busy" and "urgent" groups are those that the most runs use, and among equals, those that are
   needed first.
-- A busy group stays tight if it doesn't fit, and less busy ones are still tried. It also stays tight
-  if its extra bytes would take longer to read than the quick coder saves.
+- A busy group stays tight if it doesn't fit, and less busy ones are still tried. It also stays
+  tight if its extra bytes would take longer to read than the quick coder saves.
 - A group that its coder can't shrink is stored as it is.
 - The budget covers the whole file, with its index. `MB` is a power of 1,000 and `MiB` of 1,024.
 - The original order fits the budget if its "in budget" row does, even if that takes quick groups.
@@ -74,8 +74,8 @@
 - `simulate --cache` charges for a group each time that `serve` would unpack it, with an empty cache
   for each trace. The cache has no say in what `pack` writes or reports.
 - The record has each page served, once, in order of first use. A page's line is written before its
-  reply, so the last line may be of a page whose reply was lost. It survives a kill, but isn't synced
-  against a power cut.
-- An old record is emptied in place, as by a shell's `>`, once the image is accepted. So each running
-  `serve` needs its own. A record that's the image, or the file behind standard input or output, is
-  refused with 1. If the record or a reply can't be written, `serve` stops with 2.
+  reply, so the last line may be of a page whose reply was lost. It survives a kill, but isn't
+  synced against a power cut.
+- An old record is emptied in place, as by a shell's `>`, once the image is accepted. So each
+  running `serve` needs its own. A record that's the image, or the file behind standard input or
+  output, is refused with 1. If the record or a reply can't be written, `serve` stops with 2.

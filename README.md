@@ -18,6 +18,7 @@ each line, in the order of use. This example packs the command itself, with two 
     { seq 0 3 60; seq 100 2 120; } > second.trace
     ./coldpack pack coldpack first.trace second.trace -o image --budget 110%
     ./coldpack read image 42 -o page       # one page, which unpacks only its group
+    ./coldpack serve image < first.trace > replies  # a whole start's pages
     ./coldpack unpack image | cmp - coldpack
     ./coldpack simulate image first.trace  # each run's cost, and it needn't be one that was packed for
 
@@ -31,9 +32,27 @@ each line, in the order of use. This example packs the command itself, with two 
 | `--read-speed` | `500` | How fast the image is read, in MB/s |
 | `--quick-speed`, `--tight-speed` | `3000`, `90` | How fast each coder unpacks, in MB/s |
 
-`simulate` takes the last four too. The exit code is 1 for a bad trace, a damaged image or another
-request that's refused, and 2 for a wrong option, or a file that can't be read or written or that
-changes as it's read.
+`simulate` takes the last four too, and `serve`'s `--cache`. The exit code is 1 for a bad trace, a
+damaged image or another request that's refused, and 2 for a wrong option, or a file that can't be
+read or written or that changes as it's read.
+
+## Serving a start
+
+`serve IMAGE` reads the index once, and then answers each line of standard input before it waits for
+more. Lines are written as in a trace. Blank lines and comments get no reply.
+
+| Line | Reply |
+|-|-|
+| a page number | `ok PAGE SIZE` on a line, and then the page's bytes |
+| `stats` | `stats served=5 groups=3 unpacked=100 kept=100`: the `ok` replies, the times that a group was unpacked, those groups' bytes in all, and the bytes in the cache now |
+| anything else, or a page that's past the end or in a damaged group | `error` and a message, on one line |
+
+Serving goes on after an error, and the exit code is then 1.
+
+- `--cache SIZE` limits the unpacked groups that are kept, as in `8MiB` or `0`. Without it, they all
+  are. Groups whose pages have all been served are dropped first, and then the others, each kind
+  starting with the one that least recently served a page. To choose a size, try it in `simulate`.
+- `--record FILE` writes a trace for `pack`. A page's line is in the file before its reply is sent.
 
 ## The report
 
@@ -58,8 +77,9 @@ If the original order is written, "(written)" is on its row, and one of these en
     The original order is written, since the grouped pages don't fit in the budget.
 
 A simulated start reads the index, and then reads and unpacks each group when it first needs one of
-its pages. It pays the latency unless the group is close enough ahead to reach by reading on. These
-figures are for the runs that the image was packed for, so give `simulate` some others as well.
+its pages. With `--cache`, it does so each time that `serve` would. It pays the latency unless the
+group is close enough ahead to reach by reading on. These figures are for the runs that the image
+was packed for, so give `simulate` some others as well.
 
 The default speeds of the coders are about what the first version reached on machine code, on one
 core of an AMD EPYC.
@@ -77,6 +97,7 @@ time on the clock varied by up to half between runs.
 |-|-|-|-|
 | `pack`, to an image of 188 MB | 11 s | 32 s | 263 MB |
 | `read`, for each page | 2 ms | 1.5 ms | 2 MB |
+| `serve`, for a start of 14,000 pages | 0.5 s | 0.4 s | 69 MB |
 | `unpack -o FILE` | 2.2 s | 6 s | 215 MB |
 
 - `pack` holds the image in memory, and reads the program from its file as it goes. It holds the
@@ -85,6 +106,10 @@ time on the clock varied by up to half between runs.
   compresses it a third time, which takes about half as long again, in about the same memory.
 - `unpack -o FILE` holds a group until its last page is written, so scattered groups take more
   memory. To standard output, a pipe or a device, it holds the whole program.
+- `serve` holds the index, the kept groups and the group that it's unpacking. With `--cache 4MiB`,
+  that start takes 12 MB. Each kept group also takes about 150 bytes, which the limit leaves out.
+  Groups of many different sizes waste some memory: at worst, we saw a 100 MiB cache level off at
+  158 MiB.
 - Packing is fastest for groups of up to 64 KiB, which is the default size.
 
 ## What's proved, checked and tested
@@ -106,6 +131,15 @@ panics, and none covers running out of memory.
   would accept the index and give the same answer.
 - *Reading a page unpacks one group.* `read` reads only the index and the group that holds the page,
   and unpacks at most that group.
+- *Serving.* A page that `serve` sends is the one that was just asked for, as the image has it,
+  whatever came before. A page whose group is sound never gets an error. Even if the file changes, a
+  page comes from bytes that match the checksum in the first index. A request reads and unpacks at
+  most its own group, and none if that's kept. An error leaves the cache and the counts as they
+  were.
+- *The cache.* The kept groups' bytes never exceed the limit. The cache takes any group that's
+  within its limit, and drops none if there's already room. Which ones it drops is only tested.
+- *The record.* A page is passed to the record before its reply is sent, and an old record is only
+  emptied once the image is accepted. What the file then holds is only tested.
 - *The budget.* The image that's saved is within its budget, in bytes or as a percentage, and has
   exactly the size that was planned. What's written is its header, its index and each whole block,
   once and in order.
@@ -119,12 +153,15 @@ panics, and none covers running out of memory.
 - *Damage.* A group is only unpacked successfully if its bytes match the checksum in the index. No
   image, even a forged one, can make these panic: reading the index, reading a page, and unpacking
   the whole image in memory. The full index decoder and both coders' decoders always end.
-- *Inputs.* A command only writes to `-o` or to standard output after the system has said that it
-  isn't one of the command's input files.
+- *Inputs.* A command only writes to `-o`, to its record or to standard output after the system has
+  said that it isn't one of the command's input files. A record of /dev/null isn't checked.
 
 **Where the proofs stop**
 - They end at the library's calls that write a file or print. In `read`, and in `unpack` from
   memory, the last few lines that pass the pages to those calls are only tested.
+- For `serve`, they begin with a parsed request, and end with a reply that's yet to be spelled out
+  as bytes. That every request gets a reply is only tested, as are the `stats` figures, the error
+  messages, the exit code and passing the options on.
 - For `pack` and `unpack`, they begin once the input is open and the traces are parsed. Opening the
   right file, and passing the options on, are only tested, apart from the budget and
   `--always-group`.
@@ -142,6 +179,8 @@ panics, and none covers running out of memory.
   Grouped images and their reports are the same as the first version's.
 - Which pages share a group, which of the used groups move to the quick coder, and the simulation,
   which is compared with a plain model.
+- `serve` keeps and unpacks the same groups as a plain cache, and `simulate` charges for those.
+- `serve` carries on when `pack` replaces its image, and doesn't panic if it's overwritten.
 - `pack` refuses a budget only if neither order fits, and names the smaller size.
 - The report's `image` line and its "(written)" row describe the saved file.
 - Passing over groups that can't fit the budget changes nothing.
