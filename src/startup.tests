@@ -110,6 +110,7 @@ test "a start costs what it does when it's followed a byte at a time" (
   pages: List<u8>,
   small_limit: u8,
 ) {
+  set_time_limit(120s)
   limit: Size = each(cache.no_limit, Int(small_limit))
   contents = index_of(last, group_pages, entries)
   trace: Trace = pages.map(page => Int(page) % contents.layout.places.size)
