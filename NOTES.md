@@ -1,11 +1,12 @@
 # Notes
 
 ## Open questions
-- **Should `serve` give up on an image whose size or time has changed?** We go by each group's
-  checksum alone, as `read` does. So a `touch`, or damage to one group, leaves the other pages
-  readable. But an overwrite with other bytes that have the same CRC-32C would go unnoticed.
-- **Is `/dev/null` "the file behind standard input or output"?** We take it that it isn't, since it
-  keeps nothing. So `--record /dev/null` is always allowed, as `-o /dev/null` is.
+- **What if the ready groups don't all fit in `--cache`?** The ticket keeps every one, but rule 12
+  says that the limit always holds, and rule 14 that `serve` still answers. So a group that doesn't
+  fit in what's left is passed over silently, isn't counted and isn't ready. Later ones are still
+  tried. Ready groups can fill the cache, and then every other request unpacks its group.
+- **Should `--ready FILE --record FILE` bring one trace up to date?** It's refused, since no command
+  writes to one of its inputs. Record to another file, and rename that afterwards.
 
 ## Rules that must always hold
 1. Every page reads back exactly as it was, whether or not a trace touched it.
@@ -20,7 +21,10 @@
 9. The report's `image` line and its "(written)" row describe the file that was written.
 10. Every `ok` reply of `serve` holds exactly the page that was asked for, whatever came before it.
 11. A request unpacks at most one group, and none if its group is kept.
-12. The kept groups never exceed the cache's limit.
+12. The kept groups, ready ones included, never exceed the cache's limit.
+13. A ready group is never dropped, and a request for one of its pages reads and unpacks nothing.
+14. Apart from `stats`, the replies and the record for an unchanging image are the same with
+    `--ready` as without it.
 
 ## Other rules
 - A trace is a text file for one run, with a page number on each line, in the order of use. Pages
@@ -62,20 +66,30 @@
   a pipe, or to standard output, where the report goes. `-o /dev/null` is a dry run.
 - `simulate` reads only an image's index, so it doesn't notice a damaged group.
 - No command writes to one of its input files, whether by `-o`, `--record` or standard output. The
-  file behind `serve`'s standard input is one of them.
+  file behind `serve`'s standard input is one of them, and so is its `--ready` trace. But /dev/null
+  keeps nothing, so `--record /dev/null` is always allowed.
 - `serve` reads lines as a trace has them, answers repeats too, and sends each reply before it waits
   for more. An error reply leaves the cache, the counts and the record as they were, and makes the
   exit code 1.
 - `serve` keeps to the image that it opened. If that's overwritten or cut short, each reply is the
-  first program's page or an error. If the disk fails to read it, `serve` stops with 2.
-- To make room, the cache first drops groups whose pages have all been served, and then the others.
-  Of each kind, the one that least recently served a page goes first. A group that's larger than the
-  cache is unpacked for each request, and drops nothing.
+  first program's page or an error. An overwrite is known by the groups' checksums alone. If the
+  disk fails to read the image, even for a ready group that nobody has asked for, `serve` stops
+  with 2.
+- `serve --ready` unpacks its trace's groups in order of first need, before it reads any request.
+  Each counts once in `stats`, but its pages aren't served or recorded until they're asked for. A
+  damaged group is passed over silently, and takes no room.
+- A `--ready` trace is refused as `simulate` would refuse it, once the image is accepted. One that's
+  the pipe behind standard input is refused with 1, since reading it would use up the requests.
+- To make room, the cache first drops groups whose pages have all been served, and then the others,
+  but never a ready one. Of each kind, the one that least recently served a page goes first. A group
+  that's larger than what the ready groups leave of the cache is unpacked for each request, and
+  drops nothing.
 - `simulate --cache` charges for a group each time that `serve` would unpack it, with an empty cache
   for each trace. The cache has no say in what `pack` writes or reports.
 - The record has each page served, once, in order of first use. A page's line is written before its
   reply, so the last line may be of a page whose reply was lost. It survives a kill, but isn't
   synced against a power cut.
-- An old record is emptied in place, as by a shell's `>`, once the image is accepted. So each
-  running `serve` needs its own. A record that's the image, or the file behind standard input or
-  output, is refused with 1. If the record or a reply can't be written, `serve` stops with 2.
+- An old record is emptied in place, as by a shell's `>`, once the image is accepted and any
+  `--ready` groups are ready. So each running `serve` needs its own. A record that's an input, or
+  the file behind standard output, is refused with 1. If the record or a reply can't be written,
+  `serve` stops with 2.
