@@ -9,7 +9,8 @@ pub const no_limit = Size.largest()
 // with the least rank is the first to be dropped.
 type Rank = (Bool, Int)
 
-pub type Kept<T: Copy> { pub readonly value: T, pub readonly size: Size, rank: Rank }
+// A ready group has no rank, so it's never dropped.
+pub type Kept<T: Copy> { pub readonly value: T, pub readonly size: Size, rank: Rank? }
 
 // Whether it's what was kept before, whatever its rank is now.
 pub spec fn Kept.is_same_as<T: Copy>(self, before: Kept<T>?) -> Bool {
@@ -19,7 +20,8 @@ pub spec fn Kept.is_same_as<T: Copy>(self, before: Kept<T>?) -> Bool {
 // It holds a T for each kept group. `serve` keeps the bytes there, and a simulation keeps nothing.
 pub type Cache<T: Copy> {
   pub readonly limit: Size,
-  pub readonly size: Size = 0,  // The kept groups' unpacked bytes.
+  pub readonly size: Size = 0,        // The kept groups' unpacked bytes.
+  pub readonly ready_size: Size = 0,  // The ready groups' share of those.
   pub readonly kept: Map<Size, Kept<T>>,
   is_served: List<Bool>,  // For each page.
   unserved: List<Size>,   // For each group, how many of its pages.
@@ -51,15 +53,28 @@ pub fn Cache.mark_served<T: Copy>(edit self, group: Size, page: Size) {
   @clock += 1
 
   edit kept = @kept.get(group) else return
-  _ = @by_rank.remove(kept.rank)
-  kept.rank = (@unserved[group] > 0, @clock)
-  _ = @by_rank.put(kept.rank, group)
+  last_rank = kept.rank else return
+  rank = (@unserved[group] > 0, @clock)
+  _ = @by_rank.remove(last_rank)
+  _ = @by_rank.put(rank, group)
+  kept.rank = rank
 }
 
-// Keeps a group that has just served a page, unless it's larger than the whole cache.
+pub fn Cache.room<T: Copy>(self) -> Size { @limit - @size }
+
+// Keeps a group for good, though none of its pages has been served.
+pub fn Cache.keep_ready<T: Copy>(edit self, group: Size, size: Size, take value: T) {
+  require not @kept.has(group), size <= @room()
+
+  @kept[group] = Kept { value, size, rank: none }
+  @size += size
+  @ready_size += size
+}
+
+// Keeps a group that has just served a page, unless the ready groups leave too little room for it.
 pub fn Cache.keep<T: Copy>(edit self, group: Size, size: Size, take value: T) {
   require not @kept.has(group)
-  claim @limit == old @limit and @kept.has(group) == (size <= @limit)
+  claim @limit == old @limit and @kept.has(group) == (size <= @limit - @ready_size)
   claim every other, kept in @kept {
     if other == group {
       identical(kept.value, value) and kept.size == size
@@ -69,13 +84,13 @@ pub fn Cache.keep<T: Copy>(edit self, group: Size, size: Size, take value: T) {
   }
 
   // Nothing is dropped unless that makes room.
-  claim if size > @limit or old @size + size <= @limit {
+  claim if size > @limit - @ready_size or old @size + size <= @limit {
     every other, _ in old @kept { @kept.has(other) }
   }
 
-  if size > @limit { return }
-  while size > @limit - @size {
-    first = @by_rank.pop_first() else panic("every kept group has a rank")
+  if size > @limit - @ready_size { return }
+  while size > @room() {
+    first = @by_rank.pop_first() else panic("every kept group is ready or has a rank")
     dropped = @kept.swap_remove(first.value) else panic("only kept groups have ranks")
     @size -= dropped.size
   }
@@ -104,7 +119,8 @@ pub fn groups_unpacked(layout: Layout, pages: [Size], limit: Size) -> List<Size>
   unpacked
 }
 
-fn groups_used(layout: Layout, pages: [Size]) -> List<Size> {
+// Returns the groups that hold some pages, each once, in order of first need.
+pub fn groups_used(layout: Layout, pages: [Size]) -> List<Size> {
   var is_used = List.filled(layout.groups.size, false), used = List<Size>()
   for page in pages {
     group = layout.places[page].group

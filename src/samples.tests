@@ -69,6 +69,7 @@ pub data PlainCache {
   limit: Size,
   served: List<Size> = [],
   kept: List<Size> = [],
+  ready: List<Size> = [],
   unpacked: List<Size> = [],
 }
 
@@ -76,11 +77,23 @@ pub fn PlainCache.bytes_of(self, groups: [Size]) -> Size {
   groups.sum(group => @layout.groups[group].sum(page => @layout.paging.size_of(page)))
 }
 
+fn PlainCache.group_of(self, page: Size) -> Size {
+  @layout.groups.find_where(pages => pages.has(page)) else panic("every page has a group")
+}
+
+pub fn PlainCache.get_ready(edit self, page: Size) {
+  group = @group_of(page)
+  if @ready.has(group) or @bytes_of(@ready + [group]) > @limit { return }
+  @unpacked.push(group)
+  @kept.push(group)
+  @ready.push(group)
+}
+
 pub fn PlainCache.serve(edit self, page: Size) {
-  group = @layout.groups.find_where(pages => pages.has(page)) else panic("every page has a group")
+  group = @group_of(page)
   if not @kept.has(group) {
     @unpacked.push(group)
-    if @bytes_of([group]) <= @limit {
+    if @bytes_of(@ready + [group]) <= @limit {
       while @bytes_of(@kept + [group]) > @limit { @drop_one() }
       @kept.push(group)
     }
@@ -90,8 +103,9 @@ pub fn PlainCache.serve(edit self, page: Size) {
 }
 
 fn PlainCache.drop_one(edit self) {
-  finished = @kept.filter(group => @layout.groups[group].all(page => @served.has(page)))
-  candidates = if finished.is_empty() { copy @kept } else { finished }
+  others = @kept.filter(group => not @ready.has(group))
+  finished = others.filter(group => @layout.groups[group].all(page => @served.has(page)))
+  candidates = if finished.is_empty() { others } else { finished }
   oldest = candidates.min_by(group => {
     @served.find_last_where(page => @layout.groups[group].has(page)) else panic("it has served")
   }) else panic("something is kept")

@@ -7,7 +7,7 @@ import ./image
 import ./index { Damage, Index }
 import ./requests { Request }
 import ./source { Changed, Source }
-import ./traces { Problem }
+import ./traces { Problem, Trace }
 
 pub data Counts { served: Int = 0, groups: Int = 0, unpacked: Int = 0 }
 
@@ -79,6 +79,27 @@ pub fn Server.new(take packed: Source, cache_limit: Size) -> Server {
 
   contents = image.read_index(packed)
   Server { cache: Cache.new(contents.layout, cache_limit), packed, contents, counts: Counts {} }
+}
+
+// Unpacks a trace's groups before any request, and keeps them for good. It passes over one that's
+// damaged or that the cache has no room left for, and only fails if the disk does.
+pub fn Server.get_ready(edit self, trace: Trace) {
+  require @cache.kept.is_empty()
+
+  for group in cache.groups_used(@contents.layout, trace) {
+    location = @contents.locate(@contents.layout.groups[group][0])
+    if location.group_size > @cache.room() { continue }
+    unpacked = image.read_group(@packed, location) catch e {
+      match e {
+        Damage(_) | Changed(_) => continue
+        io.Error(error) => fail error
+      }
+    }
+
+    @counts.groups += 1
+    @counts.unpacked += unpacked.size
+    @cache.keep_ready(group, unpacked.size, unpacked)
+  }
 }
 
 // It only fails if the disk does.

@@ -18,11 +18,16 @@ fn image_of(bytes: [u8]) -> List<u8> {
 fn page_of(page: Size) -> [u8] { program.chunk_up_to(page, 4) }
 
 // Page 13 is past the end, and `damaged` may be a group that doesn't exist.
-fn expect_same_as_plain(pages: [Size], limit: Size, damaged: Size) {
+fn expect_same_as_plain(pages: [Size], limit: Size, damaged: Size, ready: Trace = []) {
   var bytes = image_of(program)
   if index.decode(bytes, bytes.size).offsets[..6].get(damaged) is some(at) { bytes[at] ^= 1 }
   var server = Server.new(:bytes(bytes), limit)
   var plain = PlainCache { layout: uneven_layout(), limit }
+  server.get_ready(ready)
+  for page in ready {
+    if plain.layout.places[page].group != damaged { plain.get_ready(page) }
+  }
+
   for page in pages {
     reply = server.answer(:page(page))
     if page == 13 {
@@ -44,7 +49,10 @@ fn expect_same_as_plain(pages: [Size], limit: Size, damaged: Size) {
     expect server.cache.kept.keys().sorted() == plain.kept.sorted()
   }
 
-  expect cache.groups_unpacked(plain.layout, plain.served, limit) == plain.unpacked
+  // A simulation has no ready groups.
+  if plain.ready.is_empty() {
+    expect cache.groups_unpacked(plain.layout, plain.served, limit) == plain.unpacked
+  }
 }
 
 test "it gives the program's pages, and keeps what a plain cache does" (
@@ -61,6 +69,41 @@ test "errors leave no mark on a long run, at any limit" {
       expect_same_as_plain(List.filled_by(40, _ => rng.below(14)), limit, damaged)
     }
   }
+}
+
+test "with ready groups, it gives the same replies, and keeps what a plain cache does" (
+  ready: List<UnevenPage>,
+  pages: List<UnevenPage>,
+  limit: UnevenLimit,
+) {
+  expect_same_as_plain(pages.map(page => page), limit, 6, ready.map(page => page))
+}
+
+test "ready groups last through a long run, at any limit and whichever group is damaged" {
+  var rng = random.new(6)
+  for limit in 0..=50 {
+    for damaged in 0..=6 {
+      ready: Trace = List.filled_by(1 + rng.below(5), _ => rng.below(13))
+      expect_same_as_plain(List.filled_by(40, _ => rng.below(14)), limit, damaged, ready)
+    }
+  }
+}
+
+test "a group that doesn't fit isn't ready, but a later one may be" {
+  var server = Server.new(:bytes(image_of(program)), 20)
+  server.get_ready([5, 3, 0, 4, 2])
+  expect server.cache.kept.keys() == [0, 1]
+  expect server.answer(:stats) == :stats(Counts { groups: 2, unpacked: 20 }, 20)
+}
+
+test "groups that are cut off once the index is read aren't ready"
+    with Fs, Disk, FileInfo, FileControl = FakeDisk.new() {
+  io.save("image", image_of(program))
+  var server = Server.new(source.open("image"), cache.no_limit)
+  io.open_to_write("image").resize(server.contents.offsets[1])
+  server.get_ready([1, 0, 2])
+  expect server.answer(:stats) == :stats(Counts { groups: 1, unpacked: 12 }, 12)
+  expect server.answer(:page(1)) == :error("the image is cut short, or has bytes after its end")
 }
 
 test "an image that's overwritten as far as any byte gives the first program's pages or errors"
