@@ -20,7 +20,7 @@ import ./unpacking
 type Command =
   | pack(program: cli.File, traces: List<cli.File>, Pack, Machine)  // write an image
   | read(image: cli.File, page: Size, Output)  // write one page, unpacking only its group
-  | serve(image: cli.File, Caching, Recording)  // answer requests for pages from standard input
+  | serve(image: cli.File, Caching, Serving)  // answer requests for pages from standard input
   | unpack(image: cli.File, Output)  // write the whole program
   // print what it costs to start from an image
   | simulate(image: cli.File, traces: TraceFiles, Machine, Caching)
@@ -44,7 +44,8 @@ data Caching {
   cache: ByteSize?,  // the most bytes of unpacked groups to keep, such as 30MiB, if there's a limit
 }
 
-data Recording {
+data Serving {
+  ready: cli.File?,   // a trace whose groups to unpack before any request, and never drop
   record: cli.File?,  // where to write a trace of the pages that are served
 }
 
@@ -54,7 +55,7 @@ Command is cli.Cli
 Pack is cli.Cli { out as "-o --out IMAGE", budget as "--budget SIZE" }
 Output is cli.Cli { out as "-o --out FILE" }
 Caching is cli.Cli { cache as "--cache SIZE" }
-Recording is cli.Cli { record as "--record FILE" }
+Serving is cli.Cli { ready as "--ready TRACE", record as "--record FILE" }
 
 // A command that can't be carried out as it was given.
 data Refusal { message: Text }
@@ -153,7 +154,7 @@ fn read_page(path: Path, page: Size, out: Path?) {
 fn write_page(out: Path?, bytes: [u8]) { io.save_or_print(out, add => add(bytes)) }
 
 // Returns false if any reply was an error.
-fn serve(path: Path, cache_limit: Size, record_path: Path?) -> Bool {
+fn serve(path: Path, cache_limit: Size, ready: cli.File?, record_path: Path?) -> Bool {
   // It only writes replies and the record, and only once they've been found not to go to an input.
   claim never uses files except [files.read, recording.create, recording.Record.add]
   claim never uses Stdout except [send]
@@ -202,6 +203,10 @@ fn serve(path: Path, cache_limit: Size, record_path: Path?) -> Bool {
   }
 
   var server = Server.new(source.open(path), cache_limit)
+  if ready is some(file) {
+    server.get_ready(read_ready_trace(file, server.contents.layout.places.size, record_path))
+  }
+
   var record = record_path.map(out => recording.create(out))
   var input = Requests.new(), is_all_ok = true
   while input.next() is some(request) {
@@ -219,6 +224,19 @@ fn serve(path: Path, cache_limit: Size, record_path: Path?) -> Bool {
   }
 
   is_all_ok
+}
+
+// The trace is an input too. Even comparing it with the outputs can fail, so that waits until now,
+// when a bad image has been reported.
+fn read_ready_trace(file: cli.File, page_count: Size, record_path: Path?) -> Trace {
+  path = file.path()
+  refuse_to_overwrite(path, none)
+  if record_path is some(out) and not image.is_discarded(out) { refuse_to_overwrite(path, out) }
+  if io.is_same_file(path, stdin_path()) and io.stat(path)?.kind is some(:pipe | :socket) {
+    fail Refusal { message: "the trace can't come from standard input, since the requests do" }
+  }
+
+  read_trace(file, page_count)
 }
 
 fn send(reply: Reply) { io.write_stdout(reply.bytes()) }
@@ -295,6 +313,7 @@ fn run(command: Command) -> u8 {
     :serve(file, caching, options) => if not serve(
       file.path(),
       caching.limit(),
+      options.ready,
       options.record?.path(),
     ) {
       return 1

@@ -6,6 +6,7 @@ import server/scenarios {
 import codec
 import crc
 import sim
+import tasks
 import ./samples
 
 // Ten pages of 256 bytes, and a short one.
@@ -829,5 +830,164 @@ test "serve stops with 2, and doesn't reply, if a page can't be recorded" with s
     server.type_text("12\nstats\n")
     expect server.wait_for_exit(1s) == 2
     expect server.stdout() == ok_replies([0]) and contents("seen") == "0\n".bytes
+  })
+}
+
+const usual_trace = "0\n0x2  # another group\n\n5\n0\n"
+
+test "ready groups count once, and their pages are only served and recorded when asked for"
+    with scenarios {
+  with_numbered_pages(() => {
+    write_file("usual", usual_trace)
+    expect run_command(
+      "serve image --ready usual --record seen",
+      input: "stats\n7\n9\nstats\n12\nstats\n",
+    )
+      == CommandResult {
+        stdout: "stats served=0 groups=2 unpacked=96 kept=96\n"
+          + ok_replies([7, 9])
+          + "stats served=2 groups=2 unpacked=96 kept=96\n"
+          + ok_replies([12])
+          + "stats served=3 groups=3 unpacked=100 kept=100\n",
+      }
+
+    write_file("bad", "0\n13\n")
+    expect run_command("serve image --ready bad --record seen", input: "0\n")
+      == refused("bad:2: there's no page 13: the program has 13 pages, counted from 0")
+    expect contents("seen") == "7\n9\n12\n".bytes
+    expect run_command("simulate image seen") == CommandResult {
+      stdout: """
+        run   pages  groups  seeks  KiB read  KiB unpacked    ms
+        seen      3       3      2         0             0  0.40
+
+        """,
+    }
+  })
+}
+
+test "a ready group stays once all its pages are served, while others come and go" with scenarios {
+  with_numbered_pages(() => {
+    write_file("one", "9\n")
+    expect run_command(
+      "serve image --ready one --cache 144",
+      input: "0\n5\n9\n2\n1\n3\nstats\n0\n4\nstats\n7\nstats\n",
+    )
+      == CommandResult {
+        stdout: ok_replies([0, 5, 9, 2, 1, 3])
+          + "stats served=6 groups=4 unpacked=192 kept=144\n"
+          + ok_replies([0, 4])
+          + "stats served=8 groups=4 unpacked=192 kept=144\n"
+          + ok_replies([7])
+          + "stats served=9 groups=5 unpacked=240 kept=144\n",
+      }
+  })
+}
+
+test "ready groups keep within the cache's limit, and the rest are still served" with scenarios {
+  with_numbered_pages(() => {
+    write_file("usual", "2\n0\n12\n")
+    expect run_command("serve image --ready usual --cache 95", input: "stats\n0\n5\n7\n12\nstats\n")
+      == CommandResult {
+        stdout: "stats served=0 groups=2 unpacked=52 kept=52\n"
+          + ok_replies([0, 5, 7, 12])
+          + "stats served=4 groups=4 unpacked=148 kept=52\n",
+      }
+
+    expect run_command("serve image --ready usual --cache 0", input: "2\nstats\n")
+      == CommandResult { stdout: ok_replies([2]) + "stats served=1 groups=1 unpacked=48 kept=0\n" }
+  })
+}
+
+test "an empty trace gets nothing ready" with scenarios {
+  with_numbered_pages(() => {
+    write_file("empty", "")
+    expect run_command("serve image --ready empty", input: "stats\n0\nstats\n")
+      == run_command("serve image", input: "stats\n0\nstats\n")
+  })
+}
+
+test "a damaged group is passed over, and only a request for it is an error" with scenarios {
+  with_tool(() => {
+    write_file("hurt", hurt_image())
+    write_file("usual", "2\n4\n0\n")
+    expect run_command("serve hurt --ready usual", input: "stats\n5\nstats\n") == CommandResult {
+      stdout: """
+        stats served=0 groups=2 unpacked=32 kept=32
+        ok 5 8
+        page 5b
+        stats served=1 groups=2 unpacked=32 kept=32
+
+        """,
+    }
+
+    expect run_command("serve hurt --ready usual", input: "3\n0\nstats\n") == CommandResult {
+      exit_code: 1,
+      stdout: """
+        error group 1 of the image is damaged
+        ok 0 8
+        page 0h
+        stats served=1 groups=2 unpacked=32 kept=32
+
+        """,
+    }
+  })
+}
+
+test "a trace is refused as simulate refuses it, but after a bad image" with scenarios {
+  with_numbered_pages(() => {
+    write_file("past", "0\n13\n")
+    write_file("words", "stats\n")
+    write_file("seen", "7\n")
+    (trace, exit_code) = each(("past", 1), ("words", 1), ("missing", 2), (".", 2), ("a/x", 2))
+    refusal = run_command("serve image --ready {trace} --record seen", input: "stats\n")
+    expect refusal.exit_code == exit_code and refusal.stderr.contains(trace)
+    expect refusal == run_command("simulate image {trace}")
+    expect run_command("serve p --ready {trace} --record seen")
+      == refused("it isn't an image that this version can read")
+    expect contents("seen") == "7\n".bytes
+  })
+}
+
+test "the record is never the trace that's got ready" with scenarios {
+  with_numbered_pages(() => {
+    write_file("usual", usual_trace)
+    expect run_command(
+      "serve image --ready usual --record {each("usual", "./usual")}",
+      input: "0\n",
+    ) == refused("the output would overwrite an input")
+    expect contents("usual") == usual_trace.bytes
+  })
+}
+
+test "groups get ready with no request, and then need neither the image nor the trace"
+    with scenarios {
+  with_numbered_pages(() => {
+    write_file("usual", usual_trace)
+    server = start_command("serve image --ready usual")
+    expect tasks.sleep(1s) == :woke
+    main_host().edit_disk(disk => disk.write_file("image", ""))
+    write_file("usual", "")
+    expect_reply(server, "9\n10\n", ok_replies([9, 10]))
+    expect_reply(server, "12\n", "error the image is cut short, or has bytes after its end\n")
+    server.close_input()
+    expect server.wait_for_exit(1s) == 1
+  })
+}
+
+type AskedPage = Int where 0 <= it <= 6
+type HurtPage = Int where 0 <= it <= 5
+
+test "the replies, the record and the exit code are the same with any groups ready" (
+  ready: List<HurtPage>,
+  asked: List<AskedPage>,
+  limit: samples.UnevenLimit,
+) with scenarios {
+  with_tool(() => {
+    write_file("hurt", hurt_image())
+    write_file("usual", ready.map(page => "{page}\n").join(""))
+    input = asked.map(page => "{page}\n").join("")
+    expect run_command("serve hurt --cache {limit} --ready usual --record with", input: input)
+      == run_command("serve hurt --cache {limit} --record without", input: input)
+    expect contents("with") == contents("without")
   })
 }

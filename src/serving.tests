@@ -106,6 +106,14 @@ test "groups that are cut off once the index is read aren't ready"
   expect server.answer(:page(1)) == :error("the image is cut short, or has bytes after its end")
 }
 
+test "a failing disk isn't passed over as if it were damage"
+    with Fs, Disk, FileInfo, FileControl = FakeDisk.new() {
+  io.save("image", image_of(program))
+  var server = Server.new(source.open("image"), cache.no_limit)
+  Disk.read_at.answer_next(:failed(:other))
+  expect server.get_ready([0, 1]) fails io.Error { .. }
+}
+
 test "an image that's overwritten as far as any byte gives the first program's pages or errors"
     with Fs, Disk, FileInfo, FileControl = FakeDisk.new() {
   (first, second) = (image_of(program), image_of(samples.noise(49)))
