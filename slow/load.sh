@@ -32,8 +32,11 @@ time for page in $(awk 'NR % 4 == 0' traces/0 | head -n 2000); do
 done > pages
 TIMEFORMAT='serve   %R s'
 time "$coldpack" serve image --record record < traces/0 > replies
+TIMEFORMAT='ready   %R s'
+time "$coldpack" serve image --ready traces/1 < traces/0 > ready_replies
 TIMEFORMAT='unpack  %R s'
 time "$coldpack" unpack image -o whole
 
 cmp whole "$program"
+cmp replies ready_replies
 cksum image report pages

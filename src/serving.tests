@@ -110,7 +110,7 @@ test "a failing disk isn't passed over as if it were damage"
     with Fs, Disk, FileInfo, FileControl = FakeDisk.new() {
   io.save("image", image_of(program))
   var server = Server.new(source.open("image"), cache.no_limit)
-  Disk.read_at.answer_next(:failed(:other))
+  Disk.read_at_yielding.answer_next(:failed(:other))
   expect server.get_ready([0, 1]) fails io.Error { .. }
 }
 

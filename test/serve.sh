@@ -47,11 +47,31 @@ expect_refusal image --record replies < requests >> replies
 expect_refusal image --record /dev/stdout < requests >> replies
 expect_refusal image < requests >> image
 expect_refusal image < requests >> requests
+expect_refusal image --ready replies --record replies < requests
+expect_refusal image --ready replies < requests >> replies
 cksum image requests replies | cmp - before
 
 # /dev/null keeps nothing, so it can be all three.
 expect_exit 0 image --record /dev/null < /dev/null > /dev/null
 expect_exit 0 image --record /dev/null < requests > /dev/null
+expect_exit 0 image --ready /dev/null --record /dev/null < /dev/null > /dev/null
+
+# The trace can be a pipe, or the file that has the requests, but not a pipe that has them.
+expect_exit 0 image < requests > expected
+cat requests | expect_exit 0 image --ready /dev/fd/3 3<&0 < requests > replies
+cmp expected replies
+for trace in requests /dev/stdin; do
+  expect_exit 0 image --ready $trace < requests > replies
+  cmp expected replies
+done
+
+echo 3 | expect_exit 1 image --ready /dev/stdin > replies
+grep -q 'standard input' message
+
+# A bad image is reported first, even if the trace can't be looked at.
+ln -s loop loop
+expect_exit 2 image --ready loop < requests
+expect_exit 1 program --ready loop < requests
 
 # The record can be a pipe.
 mkfifo pipe

@@ -35,3 +35,17 @@ for cache in 0 256KiB 2MB 1GiB; do
   head -c "$(wc -c < expected)" replies | cmp - expected
   tail -c 100 replies | grep -aq "stats served=$(wc -l < run) groups=$groups "
 done
+
+# Ready groups change neither the replies nor the record, and keep within the limit.
+for cache in 0 262144 2000000 1073741824; do
+  { cat run; echo stats; } |
+    "$PROGRAM" serve image --ready trace --cache $cache --record record > replies
+  cmp record run
+  head -c "$(wc -c < expected)" replies | cmp - expected
+  [ "$(tail -c 20 replies | sed 's/.*=//')" -le $cache ]
+done
+
+# If the run itself is got ready, it unpacks nothing more.
+before=$(echo stats | "$PROGRAM" serve image --ready run)
+{ cat run; echo stats; } | "$PROGRAM" serve image --ready run > replies
+{ cat expected; echo "stats served=$(wc -l < run) ${before#stats served=0 }"; } | cmp - replies
