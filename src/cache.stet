@@ -14,8 +14,13 @@ pub type Kept<T: Copy> { pub readonly value: T, pub readonly size: Size, rank: R
 
 // Whether it's what was kept before, whatever its rank is now.
 pub spec fn Kept.is_same_as<T: Copy>(self, before: Kept<T>?) -> Bool {
-  before is some(kept) and identical(kept.value, @value) and kept.size == @size
+  before is some(kept)
+    and identical(kept.value, @value)
+    and kept.size == @size
+    and kept.is_ready() == @is_ready()
 }
+
+pub spec fn Kept.is_ready<T: Copy>(self) -> Bool { @rank is none }
 
 // It holds a T for each kept group. `serve` keeps the bytes there, and a simulation keeps nothing.
 pub type Cache<T: Copy> {
@@ -29,6 +34,17 @@ pub type Cache<T: Copy> {
   clock: Int = 0,
 }
   claim @size == @kept.values().sum(each => each.size) and @size <= @limit
+  claim @ready_size == @kept.values().sum(each => if each.is_ready() { each.size } else { 0 })
+
+  // Only a group that has a rank is in line to be dropped.
+  claim @by_rank.is_valid()
+  claim every rank: Rank {
+    if @by_rank.get(rank) is some(group) { @kept.get(group) is some(each) and each.rank == rank }
+  }
+
+pub spec fn Cache.is_ready<T: Copy>(self, group: Int) -> Bool {
+  @kept.get(group) is some(kept) and kept.is_ready()
+}
 
 pub fn Cache.new<T: Copy>(layout: Layout, limit: Size) -> Cache<T> {
   claim result.limit == limit and result.kept.is_empty()
@@ -44,7 +60,7 @@ pub fn Cache.new<T: Copy>(layout: Layout, limit: Size) -> Cache<T> {
 
 // Notes that a group has served one of its pages, whether or not it's kept.
 pub fn Cache.mark_served<T: Copy>(edit self, group: Size, page: Size) {
-  claim @limit == old @limit
+  claim @limit == old @limit and @ready_size == old @ready_size
   claim every other: Size { @kept.has(other) == (old @kept).has(other) }
   claim every other, kept in @kept { kept.is_same_as((old @kept).get(other)) }
 
@@ -65,6 +81,15 @@ pub fn Cache.room<T: Copy>(self) -> Size { @limit - @size }
 // Keeps a group for good, though none of its pages has been served.
 pub fn Cache.keep_ready<T: Copy>(edit self, group: Size, size: Size, take value: T) {
   require not @kept.has(group), size <= @room()
+  claim @limit == old @limit and @size == old @size + size and @is_ready(group)
+  claim every other, _ in old @kept { @kept.has(other) }
+  claim every other, kept in @kept {
+    if other == group {
+      identical(kept.value, value) and kept.size == size
+    } else {
+      kept.is_same_as((old @kept).get(other))
+    }
+  }
 
   @kept[group] = Kept { value, size, rank: none }
   @size += size
@@ -83,13 +108,16 @@ pub fn Cache.keep<T: Copy>(edit self, group: Size, size: Size, take value: T) {
     }
   }
 
-  // Nothing is dropped unless that makes room.
+  // A ready group is never dropped, and no other is unless that makes room.
+  claim every other: Size { @is_ready(other) == (old self).is_ready(other) }
   claim if size > @limit - @ready_size or old @size + size <= @limit {
     every other, _ in old @kept { @kept.has(other) }
   }
 
   if size > @limit - @ready_size { return }
   while size > @room() {
+    invariant every other: Size { @is_ready(other) == (old self).is_ready(other) }
+
     first = @by_rank.pop_first() else panic("every kept group is ready or has a rank")
     dropped = @kept.swap_remove(first.value) else panic("only kept groups have ranks")
     @size -= dropped.size
@@ -119,8 +147,17 @@ pub fn groups_unpacked(layout: Layout, pages: [Size], limit: Size) -> List<Size>
   unpacked
 }
 
+pub spec fn is_needed(layout: Layout, pages: [Size], group: Int) -> Bool {
+  any page in pages {
+    page < layout.places.size and layout.places[page].group == group
+  }
+}
+
 // Returns the groups that hold some pages, each once, in order of first need.
 pub fn groups_used(layout: Layout, pages: [Size]) -> List<Size> {
+  claim every page in pages { result.has(layout.places[page].group) }
+  claim every group in result { is_needed(layout, pages, group) }
+
   var is_used = List.filled(layout.groups.size, false), used = List<Size>()
   for page in pages {
     group = layout.places[page].group

@@ -358,7 +358,10 @@ pub fn read_group(packed: Source, location: Location) -> List<u8> {
       if succeeds {
         group_at(image, location) == result
       } else {
-        fails io.Error or group_at(image, location) is none
+        fails io.Error
+          or (fails Damage.bad_group(group)
+            and group == location.group
+            and group_at(image, location) is none)
       }
     }
   }

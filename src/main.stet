@@ -159,6 +159,10 @@ fn serve(path: Path, cache_limit: Size, ready: cli.File?, record_path: Path?) ->
   claim never uses files except [files.read, recording.create, recording.Record.add]
   claim never uses Stdout except [send]
   claim before send(_) {
+    if ready is some(file) { read_ready_trace(file, _, record_path) returned _ }
+  }
+
+  claim before send(_) {
     refuse_to_overwrite(path, none) returned _
       and refuse_to_overwrite(stdin_path(), none) returned _
   }
@@ -170,8 +174,19 @@ fn serve(path: Path, cache_limit: Size, ready: cli.File?, record_path: Path?) ->
         and io.is_same_file(out, stdout_path()) returned false)
   }
 
-  // An old record stays until the image is accepted.
+  // An old record stays until the image and any trace are accepted.
   claim before recording.create(_) { Server.new(_, cache_limit) returned _ }
+  claim before recording.create(_) {
+    if ready is some(file) { read_ready_trace(file, _, record_path) returned _ }
+  }
+
+  // That trace's groups are got ready before any request is read, and none are without one.
+  claim before Server.get_ready(_, trace) { last read_ready_trace returned trace }
+  claim before Requests.next(_) { ready is none or Server.get_ready returned _ }
+  claim if ready is none { Server.get_ready never called }
+
+  // A page is only recorded once it's asked for.
+  claim before recording.Record.add(_, number) { last Requests.next returned some(:page(number)) }
 
   // A reply is for the latest request, and its page is recorded first.
   claim before send(reply) {
@@ -229,6 +244,11 @@ fn serve(path: Path, cache_limit: Size, ready: cli.File?, record_path: Path?) ->
 // The trace is an input too. Even comparing it with the outputs can fail, so that waits until now,
 // when a bad image has been reported.
 fn read_ready_trace(file: cli.File, page_count: Size, record_path: Path?) -> Trace {
+  claim if succeeds { refuse_to_overwrite(file.path(), none) returned _ }
+  claim if succeeds and record_path is some(out) {
+    image.is_discarded(out) or refuse_to_overwrite(file.path(), some(out)) returned _
+  }
+
   path = file.path()
   refuse_to_overwrite(path, none)
   if record_path is some(out) and not image.is_discarded(out) { refuse_to_overwrite(path, out) }

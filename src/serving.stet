@@ -57,6 +57,18 @@ spec fn Server.has_kept_group_of(self, page: Int) -> Bool {
   @contents.layout.places.get(page) is some(place) and @cache.kept.has(place.group)
 }
 
+pub spec fn Server.is_ready_for(self, page: Int) -> Bool {
+  @contents.layout.places.get(page) is some(place) and @cache.is_ready(place.group)
+}
+
+// Whether a group is ready, or is damaged, or wouldn't fit beside the others.
+spec fn Server.has_settled(self, group: Int, whole: [u8]) -> Bool {
+  @cache.is_ready(group)
+    or image.group_in(whole, @contents, group) is none
+    or @contents.layout.paging.size_of_group(@contents.layout.groups[group])
+      > @cache.limit - @cache.size
+}
+
 // Whether it has the same image and the same limit as before.
 pub spec fn Server.continues(self, before: Server) -> Bool {
   identical(@packed, before.packed)
@@ -85,21 +97,75 @@ pub fn Server.new(take packed: Source, cache_limit: Size) -> Server {
 // damaged or that the cache has no room left for, and only fails if the disk does.
 pub fn Server.get_ready(edit self, trace: Trace) {
   require @cache.kept.is_empty()
+  claim @continues(old self) and @counts.served == old @counts.served
+  claim every whole: List<u8> {
+    if @packed.holds(whole) { @is_from(whole) }
+  }
 
-  for group in cache.groups_used(@contents.layout, trace) {
-    location = @contents.locate(@contents.layout.groups[group][0])
-    if location.group_size > @cache.room() { continue }
-    unpacked = image.read_group(@packed, location) catch e {
-      match e {
-        Damage(_) | Changed(_) => continue
-        io.Error(error) => fail error
+  // Each of the trace's pages is ready, unless its group is damaged or wouldn't fit.
+  claim every whole: List<u8> {
+    if succeeds and @packed.holds(whole) {
+      every page in trace {
+        if @contents.layout.places.get(page) is some(place) { @has_settled(place.group, whole) }
+      }
+    }
+  }
+
+  // No other group is kept.
+  claim every group, _ in @cache.kept { cache.is_needed(@contents.layout, trace, group) }
+
+  groups = cache.groups_used(@contents.layout, trace)
+  for at, group in groups {
+    invariant every other, _ in @cache.kept { groups.has(other) }
+    invariant every whole: List<u8> {
+      if @packed.holds(whole) { @is_from(whole) }
+    }
+
+    invariant every whole: List<u8> {
+      if @packed.holds(whole) {
+        every done in groups[..at] { @has_settled(done, whole) }
       }
     }
 
-    @counts.groups += 1
-    @counts.unpacked += unpacked.size
-    @cache.keep_ready(group, unpacked.size, unpacked)
+    @get_group_ready(group)
   }
+}
+
+fn Server.get_group_ready(edit self, group: Size) {
+  require group < @contents.layout.groups.size, not @cache.kept.has(group)
+  claim @continues(old self) and @counts.served == old @counts.served
+  claim @cache.size >= old @cache.size
+  claim every other, _ in @cache.kept { other == group or (old @cache.kept).has(other) }
+  claim every other: Size {
+    if (old self).cache.is_ready(other) { @cache.is_ready(other) }
+  }
+
+  claim every whole: List<u8> {
+    if @packed.holds(whole) and (old self).is_from(whole) { @is_from(whole) }
+  }
+
+  claim every whole: List<u8> {
+    if succeeds and @packed.holds(whole) { @has_settled(group, whole) }
+  }
+
+  location = @contents.locate(@contents.layout.groups[group][0])
+  prove location.group == group
+  prove location.group_size == @contents.layout.paging.size_of_group(@contents.layout.groups[group])
+  if location.group_size > @cache.room() { return }
+  unpacked = image.read_group(@packed, location) catch e {
+    match e {
+      Damage(_) | Changed(_) => return
+      io.Error(error) => fail error
+    }
+  }
+
+  prove every whole: List<u8> {
+    if @packed.holds(whole) { image.group_in(whole, @contents, group) == unpacked }
+  }
+
+  @counts.groups += 1
+  @counts.unpacked += unpacked.size
+  @cache.keep_ready(group, unpacked.size, unpacked)
 }
 
 // It only fails if the disk does.
@@ -135,6 +201,25 @@ pub fn Server.answer(edit self, request: Request) -> Reply {
     }
   }
 
+  // Which error a request gets depends on the image alone.
+  claim if request is :unknown {
+    succeeds and result == :error(Problem.not_a_page.message(@contents.layout.places.size))
+  }
+
+  claim if request is :page(page) and page >= @contents.layout.places.size {
+    succeeds and result == :error(Problem.past_the_end(page).message(@contents.layout.places.size))
+  }
+
+  claim every whole: List<u8> {
+    if succeeds
+        and @packed.holds(whole)
+        and request is :page(page)
+        and @contents.layout.places.get(page) is some(place)
+        and result is not :page(..) {
+      result == :error(damage_message(:bad_group(place.group)))
+    }
+  }
+
   // It reads and unpacks at most one group, which is the page's own and isn't kept.
   claim never uses files except [image.read_group]
   claim image.read_group.calls.size <= 1 and blocks.unpack.calls.size <= 1
@@ -149,6 +234,15 @@ pub fn Server.answer(edit self, request: Request) -> Reply {
     blocks.unpack never called
   }
 
+  // A ready group stays ready, and its pages are served without reading or unpacking anything.
+  claim every group: Size { @cache.is_ready(group) == (old self).cache.is_ready(group) }
+  claim if request is :page(page) and (old self).is_ready_for(page) {
+    succeeds
+      and result is :page(..)
+      and image.read_group never called
+      and blocks.unpack never called
+  }
+
   page_count = @contents.layout.places.size
   match request {
     :stats => :stats(@counts, @cache.size)
@@ -157,8 +251,8 @@ pub fn Server.answer(edit self, request: Request) -> Reply {
     :page(page) => {
       bytes = @serve_page(page) catch e {
         match e {
-          Damage(damage) => return :error("{damage}")
-          Changed(_) => return :error("{Damage.wrong_size}")
+          Damage(damage) => return :error(damage_message(damage))
+          Changed(_) => return :error(damage_message(:wrong_size))
           io.Error(error) => fail error
         }
       }
@@ -166,6 +260,25 @@ pub fn Server.answer(edit self, request: Request) -> Reply {
       :page(page, bytes)
     }
   }
+}
+
+fn damage_message(damage: Damage) -> Text { "{damage}" }
+
+// Two servers of one image give the same reply to anything but `stats`, whatever each has ready.
+pub fn replies_agree(edit first: Server, edit second: Server, request: Request) -> Bool {
+  claim every whole: List<u8> {
+    if succeeds
+        and request != :stats
+        and first.contents == second.contents
+        and first.packed.holds(whole)
+        and second.packed.holds(whole)
+        and (old first).is_from(whole)
+        and (old second).is_from(whole) {
+      result
+    }
+  }
+
+  first.answer(request) == second.answer(request)
 }
 
 fn Server.serve_page(edit self, page: Size) -> List<u8> {
