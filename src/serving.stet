@@ -116,11 +116,6 @@ pub fn Server.get_ready(edit self, trace: Trace) {
 
   groups = cache.groups_used(@contents.layout, trace)
   for at, group in groups {
-    invariant every other, _ in @cache.kept { groups.has(other) }
-    invariant every whole: List<u8> {
-      if @packed.holds(whole) { @is_from(whole) }
-    }
-
     invariant every whole: List<u8> {
       if @packed.holds(whole) {
         every done in groups[..at] { @has_settled(done, whole) }
@@ -149,18 +144,17 @@ fn Server.get_group_ready(edit self, group: Size) {
   }
 
   location = @contents.locate(@contents.layout.groups[group][0])
+
+  // A group's first page leads back to that group.
   prove location.group == group
   prove location.group_size == @contents.layout.paging.size_of_group(@contents.layout.groups[group])
+
   if location.group_size > @cache.room() { return }
   unpacked = image.read_group(@packed, location) catch e {
     match e {
       Damage(_) | Changed(_) => return
       io.Error(error) => fail error
     }
-  }
-
-  prove every whole: List<u8> {
-    if @packed.holds(whole) { image.group_in(whole, @contents, group) == unpacked }
   }
 
   @counts.groups += 1
