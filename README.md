@@ -53,6 +53,15 @@ Serving goes on after an error, and the exit code is then 1.
   are. Groups whose pages have all been served are dropped first, and then the others, each kind
   starting with the one that least recently served a page. To choose a size, try it in `simulate`.
 - `--record FILE` writes a trace for `pack`. A page's line is in the file before its reply is sent.
+- `--ready TRACE` unpacks the groups that hold the trace's pages, in the order that it first needs
+  them, without waiting for a request and before answering any. These ready groups are never
+  dropped. Each counts once in `stats`, but a page is only served and recorded once it's asked for.
+  A damaged group is passed over silently. A bad trace is refused as by `simulate`, and leaves an
+  old record as it was. The record can't be the trace, so record to another file and rename that.
+
+Ready groups count toward `--cache`, and one that doesn't fit in what's left is passed over. So
+**leave room for the other groups:** if the ready ones fill the cache, every other request unpacks
+its group again. To see what they take, run `echo stats | ./coldpack serve image --ready TRACE`.
 
 ## The report
 
@@ -110,6 +119,9 @@ time on the clock varied by up to half between runs.
   that start takes 12 MB. Each kept group also takes about 150 bytes, which the limit leaves out.
   Groups of many different sizes waste some memory: at worst, we saw a 100 MiB cache level off at
   158 MiB.
+- `--ready` with that start's own trace takes 0.3 s before the first reply, and halves the time of
+  the start itself. With another run's trace and `--cache 4MiB`, the ready groups fill the cache, and
+  the start takes 4.4 s where it took 0.7 s with none.
 - Packing is fastest for groups of up to 64 KiB, which is the default size.
 
 ## What's proved, checked and tested
@@ -136,10 +148,17 @@ panics, and none covers running out of memory.
   page comes from bytes that match the checksum in the first index. A request reads and unpacks at
   most its own group, and none if that's kept. An error leaves the cache and the counts as they
   were.
-- *The cache.* The kept groups' bytes never exceed the limit. The cache takes any group that's
-  within its limit, and drops none if there's already room. Which ones it drops is only tested.
-- *The record.* A page is passed to the record before its reply is sent, and an old record is only
-  emptied once the image is accepted. What the file then holds is only tested.
+- *Ready groups.* Before any request is read, each of the trace's groups is ready, unless it's
+  damaged or wouldn't fit beside the others, and no other group is kept. A ready group is never
+  dropped, and a request for one of its pages gets that page without reading or unpacking anything.
+  Unless the disk fails, a request other than `stats` gets the same reply from an unchanging image,
+  whatever is ready. Which groups win if they don't all fit is only tested.
+- *The cache.* The kept groups' bytes, with the ready ones, never exceed the limit. The cache takes
+  any group that's within what the ready ones leave of it, and drops none if there's already room.
+  Which of the others it drops is only tested.
+- *The record.* A page is only passed to the record once it's asked for, and before its reply is
+  sent. An old record is only emptied once the image and any trace are accepted. What the file then
+  holds is only tested, and so is its being the same with `--ready`.
 - *The budget.* The image that's saved is within its budget, in bytes or as a percentage, and has
   exactly the size that was planned. What's written is its header, its index and each whole block,
   once and in order.
@@ -159,9 +178,9 @@ panics, and none covers running out of memory.
 **Where the proofs stop**
 - They end at the library's calls that write a file or print. In `read`, and in `unpack` from
   memory, the last few lines that pass the pages to those calls are only tested.
-- For `serve`, they begin with a parsed request, and end with a reply that's yet to be spelled out
-  as bytes. That every request gets a reply is only tested, as are the `stats` figures, the error
-  messages, the exit code and passing the options on.
+- For `serve`, they begin with a parsed trace or request, and end with a reply that's yet to be
+  spelled out as bytes. That every request gets a reply is only tested, as are the `stats` figures,
+  the errors' wording, the exit code and passing the options on.
 - For `pack` and `unpack`, they begin once the input is open and the traces are parsed. Opening the
   right file, and passing the options on, are only tested, apart from the budget and
   `--always-group`.
@@ -179,7 +198,8 @@ panics, and none covers running out of memory.
   Grouped images and their reports are the same as the first version's.
 - Which pages share a group, which of the used groups move to the quick coder, and the simulation,
   which is compared with a plain model.
-- `serve` keeps and unpacks the same groups as a plain cache, and `simulate` charges for those.
+- `serve` keeps and unpacks the same groups as a plain cache, with ready groups or without. With
+  none, `simulate` charges for those.
 - `serve` carries on when `pack` replaces its image, and doesn't panic if it's overwritten.
 - `pack` refuses a budget only if neither order fits, and names the smaller size.
 - The report's `image` line and its "(written)" row describe the saved file.
