@@ -120,8 +120,8 @@ time on the clock varied by up to half between runs.
   Groups of many different sizes waste some memory: at worst, we saw a 100 MiB cache level off at
   158 MiB.
 - `--ready` with that start's own trace takes 0.3 s before the first reply, and halves the time of
-  the start itself. With another run's trace and `--cache 4MiB`, the ready groups fill the cache, and
-  the start takes 4.4 s where it took 0.7 s with none.
+  the start itself. With another run's trace and `--cache 4MiB`, the ready groups fill the cache,
+  and the start takes 4.4 s where it took 0.7 s with none.
 - Packing is fastest for groups of up to 64 KiB, which is the default size.
 
 ## What's proved, checked and tested
