@@ -153,37 +153,41 @@ panics, and none covers running out of memory.
   dropped, and a request for one of its pages gets that page without reading or unpacking anything.
   Unless the disk fails, a request other than `stats` gets the same reply from an unchanging image,
   whatever is ready. Which groups win if they don't all fit is only tested.
-- *The cache.* The kept groups' bytes, with the ready ones, never exceed the limit. The cache takes
-  any group that's within what the ready ones leave of it, and drops none if there's already room.
-  Which of the others it drops is only tested.
+- *The cache.* The kept groups' bytes, with the ready ones, never exceed the limit. A group that's
+  handed to the cache is kept if it fits beside the ready ones, and nothing is dropped if there's
+  already room. That `serve` hands over each group that it unpacks for a request is only tested,
+  and so is which group gets dropped.
 - *The record.* A page is only passed to the record once it's asked for, and before its reply is
   sent. An old record is only emptied once the image and any trace are accepted. What the file then
   holds is only tested, and so is its being the same with `--ready`.
 - *The budget.* The image that's saved is within its budget, in bytes or as a percentage, and has
   exactly the size that was planned. What's written is its header, its index and each whole block,
   once and in order.
-- *The choice.* With traces and without `--always-group`, the image that's saved takes no longer to
-  start than either order that fits the budget. The original order is only saved if it's strictly
-  faster or the grouped pages don't fit, and never with `--always-group`. Working out those times
-  is only tested.
+- *The choice.* With traces and without `--always-group`, no order that fits the budget has a faster
+  mean simulated start, on those traces, than the image that's saved. A single run may still be
+  slower. The original order is only saved if its mean is strictly faster or the grouped pages don't
+  fit, and never with `--always-group`. Working out those times is only tested.
 - *The order.* In a grouped image, no group is first used sooner than one before it. Pages that no
   run uses go last, in their original order and in groups of their own, and never get the quick
   coder.
 - *Damage.* A group is only unpacked successfully if its bytes match the checksum in the index. No
-  image, even a forged one, can make these panic: reading the index, reading a page, and unpacking
-  the whole image in memory. The full index decoder and both coders' decoders always end.
+  image, even a forged one, can cause a panic while its index is read, while `read` gets a page, or
+  while it's unpacked whole in memory. That doesn't cover `serve`, `simulate` or `unpack -o` once
+  they have the index. The full index decoder and both coders' decoders always end.
 - *Inputs.* A command only writes to `-o`, to its record or to standard output after the system has
-  said that it isn't one of the command's input files. A record of /dev/null isn't checked.
+  said that it isn't one of the command's input files. Standard output may be an input if it's a
+  terminal, a socket or the like. A record of /dev/null isn't checked, and nor is standard error.
 
 **Where the proofs stop**
-- They end at the library's calls that write a file or print. In `read`, and in `unpack` from
-  memory, the last few lines that pass the pages to those calls are only tested.
+- They end at the library's calls that write a file or print. In `read` and `unpack`, the few lines
+  that lead to those calls are only tested, and so is that anything gets written.
 - For `serve`, they begin with a parsed trace or request, and end with a reply that's yet to be
   spelled out as bytes. That every request gets a reply is only tested, as are the `stats` figures,
-  the errors' wording, the exit code and passing the options on.
+  the errors' wording and the exit code.
 - For `pack` and `unpack`, they begin once the input is open and the traces are parsed. Opening the
-  right file, and passing the options on, are only tested, apart from the budget and
-  `--always-group`.
+  right file is only tested.
+- Reading the options, such as what `30MiB` means, is only tested. So is passing them on, apart from
+  the budget and `--always-group`.
 - They don't show that `pack` succeeds. A mistake elsewhere in it, such as packing the wrong pages
   into a group, would stop it at the check below.
 
