@@ -5,6 +5,7 @@ import server/scenarios {
 }
 import codec
 import crc
+import random
 import sim
 import tasks
 import ./samples
@@ -989,5 +990,49 @@ test "the replies, the record and the exit code are the same with any groups rea
     expect run_command("serve hurt --cache {limit} --ready usual --record with", input: input)
       == run_command("serve hurt --cache {limit} --record without", input: input)
     expect contents("with") == contents("without")
+  })
+}
+
+// 64 pages, each of which has 4,092 random bytes and then their CRC-32C.
+fn checksummed_pages(seed: u64) -> List<u8> {
+  var rng = random.new(seed), pages = List<u8>()
+  for _ in 0..64 {
+    bytes = rng.bytes(4092)
+    pages.extend(bytes)
+    pages.put_le32(crc.crc32c(0, bytes))
+  }
+
+  pages
+}
+
+fn image_of(original: [u8]) -> List<u8> {
+  write_file("program", original)
+  expect run_command("pack program -o image").exit_code == 0
+  contents("image")
+}
+
+test "swapped pages are noticed, though each ends with its own CRC-32C" with scenarios {
+  with_tool(() => {
+    var damaged = image_of(checksummed_pages(1))
+    start = index.size_from_header(damaged, damaged.size)
+    for at in start..start + 4096 { damaged.swap(at, at + 4096) }
+    write_file("image", damaged)
+    for command in ["unpack image -o whole", "read image 0 -o page", "unpack image"] {
+      expect run_command(command) == refused("group 0 of the image is damaged")
+    }
+  })
+}
+
+test "serve notices another image over its own, though each page ends with its CRC-32C"
+    with scenarios {
+  with_tool(() => {
+    other = image_of(checksummed_pages(2))
+    _ = image_of(checksummed_pages(1))
+    server = start_command("serve image")
+    expect_reply(server, "stats\n", "stats served=0 groups=0 unpacked=0 kept=0\n")
+    main_host().edit_disk(disk => disk.write_file("image", other))
+    expect_reply(server, "20\n", "error group 1 of the image is damaged\n")
+    server.close_input()
+    expect server.wait_for_exit(1s) == 1
   })
 }
