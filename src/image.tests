@@ -1,5 +1,9 @@
 import codec
+import crc
+import random
+import sha256
 import system { FakeDisk }
+import xxh
 import ./blocks { Coder }
 import ./layout { Paging }
 import ./samples
@@ -63,6 +67,77 @@ test "a flipped bit in any byte of an image is noticed" {
     var damaged = copy image
     damaged[at] ^= u8(1) << (at % 8)
     expect unpacking.to_memory(:bytes(damaged)) fails _
+  }
+}
+
+// The checksum that each page of a program ends with.
+type Seal = crc32 | crc32c | crc64 | sum | parity | xxh32 | xxh64 | short_xxh64 | sha256
+
+fn Seal.of(self, bytes: [u8]) -> List<u8> {
+  match self {
+    :crc32 => copy crc.crc32(0, bytes).le_bytes()[..]
+    :crc32c => copy crc.crc32c(0, bytes).le_bytes()[..]
+    :crc64 => copy crc.crc64(0, bytes).le_bytes()[..]
+    :sum => [u8.wrap(-bytes.sum(byte => Int(byte)))]
+    :parity => List.filled_by(8, bit => u8(bytes.count(byte => (byte >> bit) & 1 == 1) % 2))
+    :xxh32 => copy xxh.xxh32(bytes).le_bytes()[..]
+    :xxh64 => copy xxh.xxh64(bytes).le_bytes()[..]
+    :short_xxh64 => copy u32.wrap(xxh.xxh64(bytes)).le_bytes()[..]
+    :sha256 => copy sha256.sha256(bytes)[..]
+  }
+}
+
+type SealedPage = Int where 0 <= it < 8
+type SealedGroupPages = Int where 1 <= it <= 8
+
+// Returns the head and the pages of an image that stores eight random pages as they are.
+fn sealed_image(
+  seal: Seal,
+  size: Size,
+  group_pages: SealedGroupPages,
+  edit rng: random.Rng,
+) -> (List<u8>, List<List<u8>>) {
+  pages = List.filled_by(8, _ => rng.bytes(size)).map(bytes => bytes + seal.of(bytes))
+  program = in_memory(pages.flatten())
+  paging = Paging { program_size: program.size(), page_size: pages[0].size }
+  layout = Layout.in_order(paging, group_pages)
+  stored = layout.all_groups().map(group => samples.pack(layout.gather(group, program), :stored))
+  (Draft.new(layout, stored).assemble(program).head, pages)
+}
+
+// Each of these leaves every page with a checksum of its own that's right.
+type Mishap =
+  | swapped(SealedPage, SealedPage)
+  | repeated(from: SealedPage, to: SealedPage)
+  | foreign(SealedPage)
+  | overwritten_from(SealedPage)
+
+test "whole pages in the wrong place are refused, whatever checksum they have of their own" (
+  mishap: Mishap,
+  size: u8,
+  group_pages: SealedGroupPages,
+  seed: u64,
+) {
+  seal = each(Seal.all)
+  var rng = random.new(seed)
+  (head, pages) = sealed_image(seal, 8 + Int(size), group_pages, edit rng)
+  (_, others) = sealed_image(seal, 8 + Int(size), group_pages, edit rng)
+  var damaged = copy pages
+  match mishap {
+    :swapped(first, second) => damaged.swap(first, second)
+    :repeated(from, to) => damaged[to] = pages[from]
+    :foreign(page) => damaged[page] = others[page]
+    :overwritten_from(page) => damaged = pages[..page] + others[page..]
+  }
+
+  packed: Source = :bytes(head + damaged.flatten())
+  for page in 0..8 {
+    group = page / group_pages
+    if damaged.chunk_up_to(group, group_pages) == pages.chunk_up_to(group, group_pages) {
+      expect read_page(packed, page) == pages[page]
+    } else {
+      expect read_page(packed, page) fails Damage.bad_group(group)
+    }
   }
 }
 
