@@ -13,7 +13,9 @@
 2. Each page is stored once, in one group.
 3. Reading a page unpacks only one group.
 4. An image is never larger than its budget.
-5. A damaged image is refused. It never gives wrong bytes or crashes the reader.
+5. A damaged image is refused, whatever its pages hold. It never crashes the reader, and only gives
+   wrong bytes if it's forged or a checksum matches by chance. The exception is an image of
+   version 1, whose checksums can't tell apart pages that each end with their own CRC-32C.
 6. Packing never harms its inputs, and never leaves half an image.
 7. An image is of the program as `pack` first saw it, and never of a later write to that file.
 8. Without `--always-group`, an image's mean simulated start, on the traces given, is never slower
@@ -25,6 +27,7 @@
 13. A ready group is never dropped, and a request for one of its pages reads and unpacks nothing.
 14. Apart from `stats`, the replies and the record for an unchanging image are the same with
     `--ready` as without it.
+15. Every command accepts a sound image of version 1, and it reads back exactly.
 
 ## Other rules
 - A trace is a text file for one run, with a page number on each line, in the order of use. Pages
@@ -49,6 +52,7 @@
   The grouped pages have to fit with none.
 - If neither order fits the budget, `pack` refuses, names the smaller of their sizes with no quick
   groups, and writes nothing. With `--always-group`, only the grouped size counts.
+- `pack` writes version 2 of the format. Its images have the same size as version 1's would.
 - Making the command itself faster mustn't change an image's bytes.
 - The original order is compared with the same group size, coders and budget in bytes. Mean starts
   are compared exactly, so it can win though the report's figure rounds to 100%.

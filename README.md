@@ -36,6 +36,11 @@ each line, in the order of use. This example packs the command itself, with two 
 damaged image or another request that's refused, and 2 for a wrong option, or a file that can't be
 read or written or that changes as it's read.
 
+**Repack older images to be safe.** `pack` writes version 2 of the format, and every command still
+reads version 1. But if a program's pages each end with their own CRC-32C, version 1's checksums
+miss whole pages that are swapped or replaced. An image's eighth byte is its version. To repack it,
+`unpack` it and `pack` that, or better, pack the original program, in case it's already damaged.
+
 ## Serving a start
 
 `serve IMAGE` reads the index once, and then answers each line of standard input before it waits for
@@ -199,7 +204,8 @@ panics, and none covers running out of memory.
 
 **Only tested**
 - The coders give the same bytes as the plain ones in test/plain/, on real and generated input.
-  Grouped images and their reports are the same as the first version's.
+  Grouped images and their reports are the same as the first version's, apart from the version
+  and the checksums. Every command reads that version's images.
 - Which pages share a group, which of the used groups move to the quick coder, and the simulation,
   which is compared with a plain model.
 - `serve` keeps and unpacks the same groups as a plain cache, with ready groups or without. With
@@ -211,7 +217,9 @@ panics, and none covers running out of memory.
 - `read`'s fast lookup answers for every sound index. If it didn't, `read` would only be slower.
 - Of several damaged groups, `unpack` names the first. It accepts every sound image.
 - No image makes `unpack -o` or `simulate` panic once its index is read.
-- Flipped bits are noticed. CRC-32C finds accidents, and isn't a defense against forgery.
+- Flipped bits are noticed, and so are pages in the wrong place, whichever of nine common checksums
+  they end with. A group's checksum is 32 bits of XXH64, so about one accident in four billion gets
+  past it. It isn't a defense against forgery.
 - A write to the program while it's being packed never gets into the image, if it changes the file's
   size or time.
 - A crash or a failing disk leaves the old image or the new one.

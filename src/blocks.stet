@@ -1,10 +1,10 @@
 // A group's bytes as an image stores them.
-import crc
 import ./buckets { Buckets }
 import ./matches
 import ./quick
 import ./search
 import ./tight
+import ./versions { Version }
 
 // An image stores a coder as its position in this list. `stored` is for bytes that don't shrink.
 pub type Coder = stored | quick | tight
@@ -20,12 +20,14 @@ pub type Block {
   pub readonly original: ProofOnly<List<u8>>,  // The bytes that it was made from.
 }
   claim @packed.size <= @entry.packed_size
-  claim if @packed.size == @entry.packed_size { is_packing_of(@entry, @packed, @original) }
+  claim if @packed.size == @entry.packed_size {
+    is_packing_of(versions.current, @entry, @packed, @original)
+  }
 
 // Whichever coder made a block, it unpacks to the bytes that it was made from.
 pub proof fn unpacks_to_original(block: Block, size: GroupSize) {
   require block.is_fit_for(:image), size == block.original.size
-  claim unpack(block.entry, block.packed, size) == block.original
+  claim unpack(versions.current, block.entry, block.packed, size) == block.original
 }
 
 // What blocks are made for. A baseline is only for comparison, so it needn't keep its bytes.
@@ -36,8 +38,8 @@ pub spec fn Block.is_fit_for(self, purpose: Purpose) -> Bool {
   purpose is :sizes or @packed.size == @entry.packed_size
 }
 
-spec fn is_packing_of(entry: Entry, packed: [u8], bytes: [u8]) -> Bool {
-  entry.checksum == crc.crc32c_of(0, bytes) and entry.coder.spells(packed, bytes)
+spec fn is_packing_of(version: Version, entry: Entry, packed: [u8], bytes: [u8]) -> Bool {
+  entry.checksum == version.group_checksum_of(bytes) and entry.coder.spells(packed, bytes)
 }
 
 // Whether `packed` is in the coder's format, and stands for `bytes`.
@@ -128,7 +130,7 @@ pub fn block_of(bytes: [u8], coder: Coder, packed: [u8], purpose: Purpose) -> Bl
   entry = Entry {
     coder: if has_shrunk { coder } else { :stored },
     packed_size: u32(kept.size),
-    checksum: crc.crc32c(0, bytes),
+    checksum: versions.current.group_checksum(bytes),
   }
 
   Block {
@@ -141,15 +143,17 @@ pub fn block_of(bytes: [u8], coder: Coder, packed: [u8], purpose: Purpose) -> Bl
 pub type GroupSize = Int where 0 <= it <= matches.max_block_size
 
 // Returns the `size` bytes that were packed, or none if the block is damaged.
-pub fn unpack(entry: Entry, packed: [u8], size: GroupSize) -> List<u8>? {
+pub fn unpack(version: Version, entry: Entry, packed: [u8], size: GroupSize) -> List<u8>? {
   claim never panics
   claim terminates
   claim if result is some(bytes) {
-    bytes.size == size and crc.crc32c(0, bytes) == entry.checksum
+    bytes.size == size and version.group_checksum_of(bytes) == entry.checksum
   }
 
   claim every original: List<u8> {
-    if original.size == size and is_packing_of(entry, packed, original) { result == original }
+    if original.size == size and is_packing_of(version, entry, packed, original) {
+      result == original
+    }
   }
 
   var bytes = List.filled(size, u8(0))
@@ -159,5 +163,5 @@ pub fn unpack(entry: Entry, packed: [u8], size: GroupSize) -> List<u8>? {
     :tight => tight.decode(packed, edit bytes) catch _ { return none }
   }
 
-  if crc.crc32c(0, bytes) == entry.checksum { bytes } else { none }
+  if version.group_checksum(bytes) == entry.checksum { bytes } else { none }
 }

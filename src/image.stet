@@ -2,13 +2,13 @@
 part image_check
 
 import cores
-import crc
 import file_changes { Writer }
 import io
 import ./blocks { Block, Entry, Purpose }
 import ./index { Damage, Index, Location }
 import ./layout { Layout }
 import ./source { Changed, Source }
+import ./versions
 
 // An image that's being put together, with a block for each group and the size that it would have.
 pub type Draft {
@@ -53,7 +53,7 @@ pub fn Draft.replace_within(edit self, limit: Int, group: Size, take block: Bloc
 
 pub fn Draft.contents(self) -> Index {
   claim result.layout == @layout and result.entries == @blocks.map(block => block.entry)
-  claim result.image_size() == @size
+  claim result.version == versions.current and result.image_size() == @size
 
   Index.new(@layout, @blocks.map(block => block.entry))
 }
@@ -132,7 +132,8 @@ pub fn Draft.assemble(take self, program: Source) -> Image {
   }
 
   claim if succeeds {
-    index.listing_of(@layout, @blocks.map(block => block.entry)).is_written_in(result.head)
+    index.listing_of(versions.current, @layout, @blocks.map(block => block.entry))
+      .is_written_in(result.head)
   }
 
   claim if succeeds and result.bytes() returns whole { index.decode(whole, whole.size) succeeds }
@@ -169,7 +170,12 @@ pub spec fn group_in(image: [u8], contents: Index, group: Int) -> List<u8>? {
   if not (0 <= group < contents.entries.size) { return none }
   (entry, start) = (contents.entries[group], contents.offsets[group])
   if start + entry.packed_size > image.size { return none }
-  blocks.unpack(entry, image[start..start + entry.packed_size], contents.layout.group_size(group))
+  blocks.unpack(
+    contents.version,
+    entry,
+    image[start..start + entry.packed_size],
+    contents.layout.group_size(group),
+  )
 }
 
 // Whether an image that has this index has `bytes` for a page. `pack` is proved to make this true
@@ -181,8 +187,12 @@ pub spec fn has_page(image: [u8], contents: Index, page: Int, bytes: [u8]) -> Bo
 }
 
 pub fn unpack_group(contents: Index, group: Size, packed: [u8]) -> List<u8> fails Damage {
-  blocks.unpack(contents.entries[group], packed, contents.layout.group_size(group))
-    else fail :bad_group(group)
+  blocks.unpack(
+    contents.version,
+    contents.entries[group],
+    packed,
+    contents.layout.group_size(group),
+  ) else fail :bad_group(group)
 }
 
 // Reads an image's index, and none of its groups.
@@ -338,7 +348,7 @@ fn locate(packed: Source, page: Size) -> Location {
 pub spec fn group_at(image: [u8], location: Location) -> List<u8>? {
   if location.group_size > 1 << 30 { return none }
   packed = try image.slice(location.offset, location.offset + location.entry.packed_size)
-  blocks.unpack(location.entry, packed, location.group_size)
+  blocks.unpack(location.version, location.entry, packed, location.group_size)
 }
 
 pub fn read_group(packed: Source, location: Location) -> List<u8> {
@@ -350,7 +360,8 @@ pub fn read_group(packed: Source, location: Location) -> List<u8> {
   }
 
   claim if succeeds {
-    result.size == location.group_size and crc.crc32c(0, result) == location.entry.checksum
+    result.size == location.group_size
+      and location.version.group_checksum_of(result) == location.entry.checksum
   }
 
   claim every image: List<u8> {
@@ -367,6 +378,6 @@ pub fn read_group(packed: Source, location: Location) -> List<u8> {
   }
 
   block = packed.part(location.offset, location.entry.packed_size)
-  blocks.unpack(location.entry, block, location.group_size)
+  blocks.unpack(location.version, location.entry, block, location.group_size)
     else fail Damage.bad_group(location.group)
 }

@@ -47,7 +47,12 @@ fn holds_program(image: Image, program: Source) -> Bool {
 
 spec fn unpacked_block(contents: Index, group: Int, all: [Block]) -> List<u8>? {
   if not (0 <= group < min(contents.entries.size, all.size)) { return none }
-  blocks.unpack(contents.entries[group], all[group].packed, contents.layout.group_size(group))
+  blocks.unpack(
+    contents.version,
+    contents.entries[group],
+    all[group].packed,
+    contents.layout.group_size(group),
+  )
 }
 
 // Whether a group's block unpacks to its pages of the program.

@@ -1,15 +1,18 @@
 // The start of an image, which says where each page is. An image has, with the low byte first:
 //
-//   8 bytes   "COLDPAK" and the format's version, which is 1
+//   8 bytes   "COLDPAK" and the format's version, which is 2
 //   8 bytes   the size of the index
-//   4 bytes   its CRC-32C
+//   4 bytes   its CRC-32C, with every bit flipped
 //   the index
 //     varints   the program's size, the page size and the number of groups
 //     varints   for each group, its number of pages, and how many pages it skips before each
-//     9 bytes   for each group, its coder, its packed size and the CRC-32C of its unpacked bytes
+//     9 bytes   for each group, its coder, its packed size and the low half of the XXH64 of its
+//               unpacked bytes
 //   each group's packed bytes, in the same order
 //
 // An entry has a fixed size so that a change of coder never changes the size of the index.
+//
+// Version 1 is still read. It has a plain CRC-32C for the index and for each group.
 part index_format, index_lookup, index_pages, index_window
 
 import crc
@@ -19,8 +22,8 @@ import leb128
 import ./blocks { Coder, Entry }
 import ./layout { GroupPages, Layout, PageSize, Paging, Place }
 import ./source { Source }
+import ./versions { Version }
 
-const magic = "COLDPAK\u{1}"
 const entry_size = 9
 pub const header_size = 20
 
@@ -39,6 +42,7 @@ pub Damage is Shown {
 
 // `offsets` has where each group starts in the image, and then where the image ends.
 pub type Index {
+  pub readonly version: Version,
   pub readonly layout: Layout,
   pub readonly entries: List<Entry>,
   pub readonly offsets: List<Size>,
@@ -47,9 +51,13 @@ pub type Index {
     @offsets[group] == head_size(@layout) + packed_total(@entries[..group])
   }
 
-pub fn Index.new(take layout: Layout, take entries: List<Entry>) -> Index {
+pub fn Index.new(
+  take layout: Layout,
+  take entries: List<Entry>,
+  version: Version = versions.current,
+) -> Index {
   require entries.size == layout.groups.size
-  claim result.layout == layout and result.entries == entries
+  claim result.version == version and result.layout == layout and result.entries == entries
 
   var offsets: List<Size> = [encoded_size(layout)]
   for group, entry in entries {
@@ -61,7 +69,7 @@ pub fn Index.new(take layout: Layout, take entries: List<Entry>) -> Index {
     offsets.push(offsets[group] + entry.packed_size)
   }
 
-  Index { layout, entries, offsets }
+  Index { version, layout, entries, offsets }
 }
 
 pub fn Index.image_size(self) -> Size { @offsets[@entries.size] }
@@ -111,10 +119,10 @@ inline fn varint_size(number: Size) -> Size {
 }
 
 // Returns the header and the index.
-pub fn encode(layout: Layout, entries: [Entry]) -> List<u8> {
+pub fn encode(layout: Layout, entries: [Entry], version: Version = versions.current) -> List<u8> {
   require entries.size == layout.groups.size
   claim result.size == head_size(layout)
-  claim listing_of(layout, entries).is_written_in(result)
+  claim listing_of(version, layout, entries).is_written_in(result)
 
   var body = encode_layout(layout)
   for group, entry in entries {
@@ -127,17 +135,17 @@ pub fn encode(layout: Layout, entries: [Entry]) -> List<u8> {
     body.put_le32(entry.checksum)
   }
 
-  with_header(body)
+  with_header(body, version)
 }
 
-fn with_header(body: [u8]) -> List<u8> {
+fn with_header(body: [u8], version: Version = versions.current) -> List<u8> {
   claim result.size == header_size + body.size and result[header_size..] == body
-  claim result.starts_with(magic) and result.le64(8) == u64(body.size)
-  claim result.le32(16) == crc.crc32c_of(0, body)
+  claim result.starts_with(version.magic) and result.le64(8) == u64(body.size)
+  claim result.le32(16) == version.index_checksum(crc.crc32c_of(0, body))
 
-  var bytes = copy magic.bytes
+  var bytes = copy version.magic.bytes
   bytes.put_le64(u64(body.size))
-  bytes.put_le32(crc.crc32c(0, body))
+  bytes.put_le32(version.index_checksum(crc.crc32c(0, body)))
   bytes.extend(body)
   bytes
 }
@@ -176,12 +184,18 @@ fn put_pages(edit bytes: List<u8>, pages: [Size]) {
   }
 }
 
+fn version_of(header: [u8]) -> Version? {
+  claim every version: Version { (result == version) == header.starts_with(version.magic) }
+
+  Version.all.first_where(version => header.starts_with(version.magic))
+}
+
 // Returns the size of the header and the index together, given the image's first bytes.
 pub fn size_from_header(header: [u8], image_size: Size) -> Size fails Damage {
   claim if succeeds { header_size <= result <= image_size }
 
-  if not header.starts_with(magic) { fail :not_an_image }
-  body_size = header.le64(magic.size) else fail :wrong_size
+  if version_of(header) is none { fail :not_an_image }
+  body_size = header.le64(8) else fail :wrong_size
   if body_size > image_size - header_size { fail :wrong_size }
   header_size + Int(body_size)
 }
@@ -199,8 +213,9 @@ pub fn decode(bytes: [u8], image_size: Size) -> Index fails Damage {
     }
   }
 
+  version = version_of(bytes) else fail :not_an_image
   body = bytes.slice(header_size, size_from_header(bytes, image_size)) else fail :wrong_size
-  if bytes.le32(header_size - 4) != crc.crc32c(0, body) { fail :bad_index }
+  if bytes.le32(header_size - 4) != version.index_checksum(crc.crc32c(0, body)) { fail :bad_index }
   (layout, entries) = (read_body(body) catch _ { none }) else fail :bad_index
 
   prove entries.flat_map(entry_bytes).size == entry_size * entries.size by {
@@ -209,7 +224,7 @@ pub fn decode(bytes: [u8], image_size: Size) -> Index fails Damage {
 
   prove every listing: Listing {
     if listing.is_valid() and listing.is_written_in(bytes) {
-      body == listing.body() and listing_of(layout, entries) == listing
+      body == listing.body() and listing_of(version, layout, entries) == listing
     }
   }
 
@@ -217,7 +232,7 @@ pub fn decode(bytes: [u8], image_size: Size) -> Index fails Damage {
   if encoded_size(layout) != header_size + body.size { fail :bad_index }
   packed_size = entries.sum(entry => i128(entry.packed_size))
   if packed_size != image_size - header_size - body.size { fail :wrong_size }
-  Index.new(layout, entries)
+  Index.new(layout, entries, version)
 }
 
 // It makes no difference how much of the image comes after the index.
@@ -244,7 +259,8 @@ pub proof fn reads_back(index: Index) {
     entry.packed_size <= index.layout.group_size(group)
   }
 
-  claim decode(encode(index.layout, index.entries), index.image_size()).listing() == index.listing()
+  claim decode(encode(index.layout, index.entries, index.version), index.image_size()).listing()
+    == index.listing()
 
   entries_have_one_size(index.entries)
 }
@@ -253,7 +269,9 @@ fn read_body(body: [u8]) -> (Layout, List<Entry>)? {
   claim if succeeds and result is some((layout, entries)) { entries.size == layout.groups.size }
   claim every listing: Listing {
     if listing.is_valid() and body == listing.body() {
-      succeeds and result is some((layout, entries)) and listing_of(layout, entries) == listing
+      succeeds
+        and result is some((layout, entries))
+        and listing_of(listing.version, layout, entries) == listing
     }
   }
 
@@ -347,7 +365,8 @@ fn read_pages(edit input: Cursor) -> List<Size>? {
 fn read_entries(edit input: Cursor, layout: Layout) -> List<Entry>? {
   claim if succeeds and result is some(entries) { entries.size == layout.groups.size }
   claim every entries: List<Entry> {
-    if listing_of(layout, entries).is_valid() and old input.rest == entries.flat_map(entry_bytes) {
+    if are_valid(entries, layout.groups, layout.paging)
+        and old input.rest == entries.flat_map(entry_bytes) {
       succeeds and result == entries
     }
   }
@@ -356,7 +375,7 @@ fn read_entries(edit input: Cursor, layout: Layout) -> List<Entry>? {
   for group in 0..layout.groups.size {
     invariant found.size == group
     invariant every entries: List<Entry> {
-      if listing_of(layout, entries).is_valid()
+      if are_valid(entries, layout.groups, layout.paging)
           and old input.rest == entries.flat_map(entry_bytes) {
         found == entries[..group] and input.rest == entries[group..].flat_map(entry_bytes)
       }

@@ -18,7 +18,21 @@ test "the format, worked by hand" {
   expect index.offsets == [48, 52, 59]
 
   bytes = encode(index.layout, index.entries)
-  expect bytes[..16] == concat(["COLDPAK", [1], [28, 0, 0, 0, 0, 0, 0, 0]]) and bytes[20..] == body
+  expect bytes[..16] == concat(["COLDPAK", [2], [28, 0, 0, 0, 0, 0, 0, 0]]) and bytes[20..] == body
+  expect bytes.le32(16) == ~crc.crc32c(0, body)
+}
+
+test "both versions are read, and a changed version is refused" {
+  version = each(Version.all)
+  var bytes = with_header(body, version)
+  expect decode(bytes, image_size).version == version
+  written = bytes[7]
+  for number in 0..256 {
+    bytes[7] = u8(number)
+    decoded = decode(bytes, image_size) catch _ { none }
+    expect (decoded is not none) == (number == written)
+    expect_same_lookups(bytes, image_size, [0, 4])
+  }
 }
 
 test "an image of any other size is refused" {

@@ -4,30 +4,37 @@ part of index
 // write it, `decode` to read it, and `look_up` to accept nothing else.
 
 // What an index says.
-pub data Listing { paging: Paging, groups: List<List<Size>>, entries: List<Entry> }
-
-pub spec fn listing_of(layout: Layout, entries: [Entry]) -> Listing {
-  Listing { paging: layout.paging, groups: layout.groups, entries }
+pub data Listing {
+  version: Version,
+  paging: Paging,
+  groups: List<List<Size>>,
+  entries: List<Entry>,
 }
 
-pub spec fn Index.listing(self) -> Listing { listing_of(@layout, @entries) }
+pub spec fn listing_of(version: Version, layout: Layout, entries: [Entry]) -> Listing {
+  Listing { version, paging: layout.paging, groups: layout.groups, entries }
+}
+
+pub spec fn Index.listing(self) -> Listing { listing_of(@version, @layout, @entries) }
 
 // Each page is in exactly one place, and no group takes more room than its pages would.
 pub spec fn Listing.is_valid(self) -> Bool {
-  layout.is_partition(@groups, @paging.page_count())
-    and @entries.size == @groups.size
-    and every group in 0..@groups.size {
-      @entries[group].packed_size <= @paging.size_of_group(@groups[group])
-    }
+  layout.is_partition(@groups, @paging.page_count()) and are_valid(@entries, @groups, @paging)
+}
+
+spec fn are_valid(entries: [Entry], groups: [List<Int>], paging: Paging) -> Bool {
+  entries.size == groups.size and every group in 0..groups.size {
+    entries[group].packed_size <= paging.size_of_group(groups[group])
+  }
 }
 
 // Whether `bytes` start with the header and the index for this listing.
 pub spec fn Listing.is_written_in(self, bytes: [u8]) -> Bool {
   body = @body()
-  bytes.starts_with(magic)
+  bytes.starts_with(@version.magic)
     and bytes.le64(8) is some(size)
     and size == body.size
-    and bytes.le32(16) == crc.crc32c_of(0, body)
+    and bytes.le32(16) == @version.index_checksum(crc.crc32c_of(0, body))
     and header_size + body.size <= bytes.size
     and bytes[header_size..header_size + body.size] == body
 }

@@ -2,6 +2,7 @@ part of index
 
 // Where one page is, and what it takes to unpack its group.
 pub data Location {
+  version: Version,
   group: Size,
   offset: Size,  // Where the group starts in the image.
   entry: Entry,
@@ -21,6 +22,7 @@ pub fn Index.locate(self, page: Size) -> Location {
 
   Place { group, slot } = @layout.places[page]
   Location {
+    version: @version,
     group,
     offset: @offsets[group],
     entry: @entries[group],
@@ -56,6 +58,7 @@ pub fn look_up(image: Source, page: Size) -> Location? {
   }
 
   header = image.part(0, min(header_size, image.size()))
+  version = try version_of(header)
   index_size = size_from_header(header, image.size()) catch _ { return none }
   var input = Window { unread: header_size, end: index_size }
   input.refill(image)
@@ -67,16 +70,19 @@ pub fn look_up(image: Source, page: Size) -> Location? {
   // Each page takes a byte of the index, so this keeps a false count from filling the memory.
   if not (page < paging.page_count() <= index_size) { return none }
   survey = try survey_groups(edit input, image, paging.page_count(), page)
-  (location, entries) = try scan_entries(edit input, image, paging, survey)
-  if not input.is_finished() or header.le32(header_size - 4) != input.checksum { return none }
+  (location, entries) = try scan_entries(edit input, image, version, paging, survey)
+  if not input.is_finished()
+      or header.le32(header_size - 4) != version.index_checksum(input.checksum) {
+    return none
+  }
 
-  spec listing = Listing { paging, groups: survey.groups, entries }
+  spec listing = Listing { version, paging, groups: survey.groups, entries }
   prove listing.is_valid()
   prove input.seen() == listing.body()
   prove input.checksum == crc.crc32c_of(0, input.seen())
-  prove header.le32(16) == crc.crc32c_of(0, listing.body())
+  prove header.le32(16) == version.index_checksum(crc.crc32c_of(0, listing.body()))
   prove header.size == header_size
-    and header.starts_with(magic)
+    and header.starts_with(version.magic)
     and header.le64(8) == u64(listing.body().size)
   prove listing.image_size() == image.size()
   prove every contents: List<u8> {
@@ -202,6 +208,7 @@ fn slot_of(page: Size, record: [u8], pages: ProofOnly<List<Size>>) -> Size? {
 fn scan_entries(
   edit input: Window,
   image: Source,
+  version: Version,
   paging: Paging,
   survey: Survey,
 ) -> (Location, ProofOnly<List<Entry>>)? {
@@ -216,6 +223,7 @@ fn scan_entries(
       and entries.size == survey.groups.size
       and are_small_enough(entries, survey.groups, paging)
       and input.end + packed_total(entries) == image.size()
+      and location.version == version
       and is_location_of(location, survey, entries, paging, input.end)
   }
 
@@ -229,7 +237,7 @@ fn scan_entries(
     invariant input.taken == old input.taken + entries.flat_map(entry_bytes)
     invariant offset == input.end + packed_total(entries) and offset <= image.size()
     invariant if found is some(location) {
-      is_location_of(location, survey, entries, paging, input.end)
+      location.version == version and is_location_of(location, survey, entries, paging, input.end)
     }
 
     input.refill(image)
@@ -245,6 +253,7 @@ fn scan_entries(
     if entry.packed_size > min(group_size, image.size() - offset) { return none }
     if group == survey.wanted.group {
       found = Location {
+        version,
         group,
         offset,
         entry,

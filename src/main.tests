@@ -256,7 +256,7 @@ test "a forged index gets the same verdict from every command" (position: u8, by
     var forged = contents("image")
     end = index.size_from_header(forged, forged.size)
     forged[index.header_size + Int(position) % (end - index.header_size)] = byte
-    checksum = crc.crc32c(0, forged[index.header_size..end])
+    checksum = ~crc.crc32c(0, forged[index.header_size..end])
     forged.store_le32(index.header_size - 4, checksum)
     write_file("image", forged)
     write_file("none", "")
@@ -697,12 +697,25 @@ test "serve unpacks a group that's larger than the cache for each request" with 
   })
 }
 
-// Three stored groups of two pages. A letter of page 3 has been changed.
+// Three stored groups of two pages, in the first version. A letter of page 3 has been changed.
 fn hurt_image() -> List<u8> {
   hex = "434f4c4450414b01270000000000000000247723"
     + "3008030200000202000204000010000000087b3c3d0010000000127b665a0010000000260e092d"
   head = codec.from_hex(hex) else panic("that's hexadecimal")
   concat([head, "page 0h\npage 1c\npage 2a\npAge 3j\npage 4i\npage 5b\n"])
+}
+
+test "every command still takes an image of the first version" with scenarios {
+  with_tool(() => {
+    write_file("image", hurt_image().replace("pAge", "page"))
+    write_file("a", "3\n")
+    whole = "page 0h\npage 1c\npage 2a\npage 3j\npage 4i\npage 5b\n"
+    expect run_command("unpack image") == CommandResult { stdout: whole }
+    expect_every_page(whole, 8)
+    expect run_command("simulate image a").exit_code == 0
+    expect run_command("serve image --ready a", input: "3\n5\n")
+      == CommandResult { stdout: "ok 3 8\npage 3j\nok 5 8\npage 5b\n" }
+  })
 }
 
 test "serve goes on after an error, with the cache and the counts as they were" with scenarios {

@@ -1,5 +1,4 @@
 // Answers the requests of one start, from an image that stays open.
-import crc
 import io
 import ./blocks
 import ./cache { Cache }
@@ -40,7 +39,7 @@ pub type Server {
 spec fn is_sound(contents: Index, group: Int, bytes: [u8]) -> Bool {
   0 <= group < contents.entries.size
     and bytes.size == contents.layout.paging.size_of_group(contents.layout.groups[group])
-    and crc.crc32c_of(0, bytes) == contents.entries[group].checksum
+    and contents.version.group_checksum_of(bytes) == contents.entries[group].checksum
 }
 
 // The bytes that are really held are what the cache has counted, and so are within its limit.

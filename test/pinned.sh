@@ -1,5 +1,6 @@
 #!/bin/sh
-# The images and reports have to be exactly those of the first version, which gave this checksum.
+# The reports, the images' sizes and their packed groups have to be exactly those of the first
+# version, and the whole images those of the second.
 set -eu
 
 # awk's own random numbers differ between machines.
@@ -26,9 +27,12 @@ BEGIN {
 for options in '' '--budget 120%' '--group-pages 40' '--page-size 1000 --group-pages 3'; do
   "$PROGRAM" pack program ./*.trace -o image $options
   "$PROGRAM" simulate image 100.trace 169.trace
-  cksum < image
+  wc -c < image
+  tail -c +$((21 + $(od -An -tu4 -j8 -N4 image))) image | cksum
+  cksum < image >> images
   "$PROGRAM" unpack image -o whole
   cmp whole program
 done > answers
 
-[ "$(cksum < answers)" = "749991433 3798" ] || { cat answers; exit 1; }
+[ "$(cksum < answers)" = "1332326164 3830" ] || { cat answers; exit 1; }
+[ "$(cksum < images)" = "1642930594 75" ]

@@ -2,6 +2,7 @@
 import io
 import /src/blocks { Block }
 import /src/buckets
+import /src/versions
 import ./plain/coders
 
 fn main() {
@@ -29,7 +30,7 @@ fn check(bytes: [u8], block: Block, plain: [u8]) {
     panic("a coder differs from the plain one")
   }
 
-  if blocks.unpack(block.entry, block.packed, bytes.size) != bytes {
+  if blocks.unpack(versions.current, block.entry, block.packed, bytes.size) != bytes {
     panic("a block doesn't unpack")
   }
 }
