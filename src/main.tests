@@ -1049,3 +1049,20 @@ test "serve notices another image over its own, though each page ends with its C
     expect server.wait_for_exit(1s) == 1
   })
 }
+
+const record_in_use = "the record is in use by another serve"
+
+test "a second serve is refused a record that's in use, and disturbs nothing" with scenarios {
+  with_tool(() => {
+    expect run_command("pack program -o image --page-size 1").exit_code == 0
+    first = start_command("serve image --record rec")
+    first.type_text("123\n")
+    expect becomes_true(1s, () => first.stdout_bytes() == concat(["ok 123 1\n", [program[123]]]))
+    expect run_command("serve image --record rec", input: "7\n") == refused(record_in_use)
+
+    first.type_text("45\n")
+    first.close_input()
+    expect first.wait_for_exit(1s) == 0
+    expect contents("rec") == "123\n45\n".bytes
+  })
+}
