@@ -1066,3 +1066,91 @@ test "a second serve is refused a record that's in use, and disturbs nothing" wi
     expect contents("rec") == "123\n45\n".bytes
   })
 }
+
+// The first two are names of one file.
+const record_names: List<Text> = ["rec", "./rec", "other"]
+
+type RecordName = Int where 0 <= it < 3
+
+type RecordEvent =
+  | start(RecordName)
+  | ask(RecordName, samples.UnevenPage)
+  | end(RecordName, kill: Bool)
+
+type RecordEvents = List<RecordEvent> where it.size <= 12
+
+// A record's file, with the serve that has it now and the pages that its last one was asked for.
+data PlainRecord { name: Text, server: HostProcess? = none, pages: List<Size> = [] }
+
+fn PlainRecord.follow(edit self, event: RecordEvent) {
+  match (event, @server) {
+    (:start(name), some(_)) => {
+      expect run_command("serve image --record {record_names[name]}", input: "7\n")
+        == refused(record_in_use)
+    }
+    (:start(name), none) => {
+      server = start_command("serve image --record {record_names[name]}")
+      expect_reply(server, "12\n", ok_replies([12]))
+      (@server, @pages) = (server, [12])
+    }
+    (:ask(_, page), some(server)) => {
+      expect_reply(server, "{page}\n", ok_replies([page]))
+      @pages.push_unique(page)
+    }
+    (:end(_, kill), some(server)) => {
+      if kill { server.signal(:kill) } else { server.close_input() }
+      expect server.wait_for_exit(1s) is some(code) and (kill or code == 0)
+      @server = none
+    }
+    (_, none) => {}
+  }
+}
+
+test "however servers come and go, a record has just the pages that its own was asked for" (
+  events: RecordEvents,
+) with scenarios {
+  with_numbered_pages(() => {
+    var records = [PlainRecord { name: "rec" }, PlainRecord { name: "other" }]
+    for event in events {
+      name = match event {
+        :start(name) | :ask(name, _) | :end(name, _) => name
+      }
+
+      records[name / 2].follow(event)
+      for record in records {
+        expect (read_file_bytes(record.name) else [])
+          == record.pages.map(page => "{page}\n").join("").bytes
+      }
+    }
+
+    for edit record in records { record.follow(:end(0, false)) }
+  })
+}
+
+test "of servers that start together with one record, exactly one goes on" with scenarios {
+  with_numbered_pages(() => {
+    if each(false, true) { write_file("rec", "an old record\n") }
+    pages: List<Size> = [12, 7, 10]
+    servers = samples.in_any_order(() => {
+      started = pages.map(_ => start_command("serve image --record rec"))
+      for i, server in started { server.type_text("{pages[i]}\n") }
+      expect becomes_true(10m, () => {
+        started.all(server => server.exit_code() is not none or not server.stdout().is_empty())
+      })
+
+      started
+    })
+
+    expect servers.count(server => server.exit_code() is none) == 1
+    for i, server in servers {
+      if server.exit_code() is some(exit_code) {
+        expect CommandResult { exit_code, stdout: server.stdout(), stderr: server.stderr() }
+          == refused(record_in_use)
+      } else {
+        server.close_input()
+        expect server.wait_for_exit(1s) == 0
+        expect server.stdout() == ok_replies([pages[i]]) and contents("rec") == "{pages[i]}\n".bytes
+      }
+    }
+  })
+}
