@@ -5,8 +5,9 @@
   says that the limit always holds, and rule 14 that `serve` still answers. So a group that doesn't
   fit in what's left is passed over silently, isn't counted and isn't ready. Later ones are still
   tried. Ready groups can fill the cache, and then every other request unpacks its group.
-- **Should `--ready FILE --record FILE` bring one trace up to date?** It's refused, since no command
-  writes to one of its inputs. Record to another file, and rename that afterwards.
+- **Should `--ready` be refused a file that another `serve` is recording to?** The ticket refuses a
+  `serve` that "names that file", which we take to mean by `--record`. Reading it as a trace does
+  the record no harm, so that's still allowed.
 
 ## Rules that must always hold
 1. Every page reads back exactly as it was, whether or not a trace touched it.
@@ -28,6 +29,7 @@
 14. Apart from `stats`, the replies and the record for an unchanging image are the same with
     `--ready` as without it.
 15. Every command accepts a sound image of version 1, and it reads back exactly.
+16. A record lists only the pages that its own `serve` was asked for.
 
 ## Other rules
 - A trace is a text file for one run, with a page number on each line, in the order of use. Pages
@@ -70,8 +72,9 @@
   a pipe, or to standard output, where the report goes. `-o /dev/null` is a dry run.
 - `simulate` reads only an image's index, so it doesn't notice a damaged group.
 - No command writes to one of its input files, whether by `-o`, `--record` or standard output. The
-  file behind `serve`'s standard input is one of them, and so is its `--ready` trace. But /dev/null
-  keeps nothing, so `--record /dev/null` is always allowed.
+  file behind `serve`'s standard input is one of them, and so is its `--ready` trace, so
+  `--ready FILE --record FILE` is refused. But /dev/null keeps nothing, so `--record /dev/null` is
+  always allowed.
 - `serve` reads lines as a trace has them, answers repeats too, and sends each reply before it waits
   for more. An error reply leaves the cache, the counts and the record as they were, and makes the
   exit code 1.
@@ -94,6 +97,8 @@
   reply, so the last line may be of a page whose reply was lost. It survives a kill, but isn't
   synced against a power cut.
 - An old record is emptied in place, as by a shell's `>`, once the image is accepted and any
-  `--ready` groups are ready. So each running `serve` needs its own. A record that's an input, or
-  the file behind standard output, is refused with 1. If the record or a reply can't be written,
-  `serve` stops with 2.
+  `--ready` groups are ready. A record that's an input, or the file behind standard output, is
+  refused with 1. If the record or a reply can't be written, `serve` stops with 2.
+- `serve` holds an `flock` on its record from just before it empties it. So a record that's in use
+  is only refused after a bad image or trace would be, and another program's `flock` counts as use.
+  If the file can't be locked at all, `serve` stops with 2.

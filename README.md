@@ -58,6 +58,8 @@ Serving goes on after an error, and the exit code is then 1.
   are. Groups whose pages have all been served are dropped first, and then the others, each kind
   starting with the one that least recently served a page. To choose a size, try it in `simulate`.
 - `--record FILE` writes a trace for `pack`. A page's line is in the file before its reply is sent.
+  While one `serve` records to a file, another that would record to it by any name exits with 1.
+  The file is free once the first ends, even by a kill. Pipes and devices can be shared.
 - `--ready TRACE` unpacks the groups that hold the trace's pages, in the order that it first needs
   them, without waiting for a request and before answering any. These ready groups are never
   dropped. Each counts once in `stats`, but a page is only served and recorded once it's asked for.
@@ -210,6 +212,7 @@ panics, and none covers running out of memory.
   which is compared with a plain model.
 - `serve` keeps and unpacks the same groups as a plain cache, with ready groups or without. With
   none, `simulate` charges for those.
+- Of several servers with one record, only one goes on, and the record has just its pages.
 - `serve` carries on when `pack` replaces its image, and doesn't panic if it's overwritten.
 - `pack` refuses a budget only if neither order fits, and names the smaller size.
 - The report's `image` line and its "(written)" row describe the saved file.

@@ -351,6 +351,7 @@ fn main() -> u8 {
   run(command) catch e {
     match e {
       Refusal(refusal) => io.report(1, "coldpack: {system.unquoted_line(refusal.message)}")
+      recording.InUse(_) => io.report(1, "coldpack: the record is in use by another serve")
       Damage(damage) => io.report(1, "coldpack: {damage}")
       // The image was cut short as `read`, `serve` or `simulate` was reading it.
       source.Changed(_) => io.report(1, "coldpack: {Damage.wrong_size}")
