@@ -77,7 +77,7 @@ pub fn pack_tight<E>(
     count,
     i => {
       block = bytes_of(i)
-      steps = search.run(block, edit scratch.value, prepared => {
+      steps = search.run_far(block, edit scratch.value, prepared => {
         floors.push(quick.size_floor(prepared))
         tight.parse(prepared)
       })

@@ -36,11 +36,12 @@ pub inline fn hash(block: [u8], at: Size, bits: Size) -> u32 {
   (block.load_le32(at) *% 0x9e37_79b1) >> (32 - bits)
 }
 
-// Hash chains over one block. `earlier[at]` is one more than the last position before `at` whose
-// bytes have the same hash, or 0 if there's none.
+// Hash chains over one block. `earlier[at]` is one more than the position to try after `at`, or 0
+// if there's none.
 pub type Finder { pub readonly block: [u8], earlier: List<u32> }
   claim @earlier.size == @block.size and every at, last in @earlier { last <= at }
 
+// Links each position to the last one whose bytes have the same hash.
 pub fn Finder.new(block: [u8]) -> Finder {
   require block.size <= max_block_size
   claim result.block == block
@@ -58,13 +59,65 @@ pub fn Finder.new(block: [u8]) -> Finder {
   Finder { block, earlier }
 }
 
+// A sparse chain has every link of up to this distance, or else a link to a longer match. It's more
+// than the quick coder's reach, so that coder's floor still holds.
+const near_distance = 1 << 16
+const near_bits = 18
+const far_length = 6
+
+// In a huge block, four bytes often repeat by chance, and each far candidate is a wait for memory.
+// So this links a position to the last one with the same six bytes, or else to a near one with the
+// same hash of four.
+pub fn Finder.sparse(block: [u8]) -> Finder {
+  require block.size <= max_block_size
+  claim result.block == block
+
+  var earlier = far_links(block), latest = List.filled(1 << near_bits, u32(0))
+  for at in 0..block.size - min_length + 1 {
+    invariant every last in latest { last <= at }
+    invariant earlier.size == block.size and every each, link in earlier { link <= each }
+
+    edit last = latest[hash(block, at, near_bits)]
+    far = earlier[at]
+    if far == 0 or far_key(block, far - 1) != far_key(block, at) {
+      earlier[at] = if at - last < near_distance { last } else { 0 }
+    }
+
+    last = u32(at + 1)
+  }
+
+  Finder { block, earlier }
+}
+
+// Links each position to the last one whose `far_key` has the same hash. The table grows with the
+// block, so that a repeat is still found from one end to the other.
+fn far_links(block: [u8]) -> List<u32> {
+  require block.size <= max_block_size
+  claim result.size == block.size and every at, link in result { link <= at }
+
+  hash_bits = max(u64(block.size).bit_width() - 3, 22)
+  var latest = List.filled(1 << hash_bits, u32(0)), links = List.filled(block.size, u32(0))
+  for at in 0..block.size - 7 {
+    invariant every last in latest { last <= at }
+
+    edit last = latest[(far_key(block, at) *% 0x9e37_79b9_7f4a_7c15) >> (64 - hash_bits)]
+    links[at] = last
+    last = u32(at + 1)
+  }
+
+  links
+}
+
+// Returns the `far_length` bytes at `at`, as a number. It reads eight.
+inline fn far_key(block: [u8], at: Size) -> u64 { block.load_le64(at) <<% (64 - 8 * far_length) }
+
 pub fn Finder.count_novel(self, start: Size, end: Size) -> Size {
   @earlier[start..end].count(last => last == 0)
 }
 
 pub data Limits { tries: Size, distance: Size = max_block_size, length: Size = max_block_size }
 
-// Returns the longest match that starts at `at`, among the nearest few that have the same hash.
+// Returns the longest match that starts at `at`, among the first few in its chain.
 pub inline fn Finder.longest(self, at: Size, limits: Limits) -> Match {
   require at < @block.size
   claim result.is_true_at(@block, at) and result.length <= limits.length

@@ -52,7 +52,7 @@ pub fn parse(prepared: Search, max_size: Int) -> List<Step> fails TooLarge {
     end = min(parser.at + 2048, prepared.size())
     parser = match prepared {
       :small(table) => parse_small(parser, table, end)
-      :large(finder) => parse_large(parser, finder, end)
+      :large(finder) | :huge(finder) => parse_large(parser, finder, end)
     }
 
     floor += parser.steps[done..].sum(step => 3 + Int(step.literals))

@@ -94,6 +94,13 @@ test "the floor is the same for both kinds of search, and is close for bytes tha
   expect floor == size_floor(:large(Finder.new(block))) and floor > 850
 }
 
+test "the floor holds for a huge block's search, with repeats as far back as the coder reaches" {
+  // Each four bytes come again, but never with the same ones after them.
+  first = samples.noise(each(0xfffe, 0xffff, 0x10000))
+  block = first + List.filled_by(first.size, at => if at % 6 == 5 { ~first[at] } else { first[at] })
+  expect size_floor(:huge(Finder.sparse(block))) <= min(plain.quick(block).size, block.size)
+}
+
 test "a parse only gives up on a block that's too large, and soon does on one that's far too large" {
   block = samples.code(9000)
   prepared: Search = :large(Finder.new(block))

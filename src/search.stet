@@ -2,7 +2,10 @@
 import ./buckets { Buckets }
 import ./matches { Finder }
 
-pub type Search = small(read Buckets) | large(Finder)
+pub type Search = small(read Buckets) | large(Finder) | huge(Finder)
+
+// Up to this size, a block's packed bytes mustn't change.
+const max_large_size = 2 << 20
 
 // Passes a search of the block to `use`. A small block's is kept in `scratch`.
 pub fn run<R: Owned, E>(block: [u8], edit scratch: Buckets, use: fn(Search) -> R fails E) -> R {
@@ -11,17 +14,23 @@ pub fn run<R: Owned, E>(block: [u8], edit scratch: Buckets, use: fn(Search) -> R
   use(:small(scratch))
 }
 
+// Like `run`, for a coder whose matches may be any distance back.
+pub fn run_far<R: Owned, E>(block: [u8], edit scratch: Buckets, use: fn(Search) -> R fails E) -> R {
+  if block.size > max_large_size { return use(:huge(Finder.sparse(block))) }
+  run(block, edit scratch, use)
+}
+
 pub spec fn Search.block(self) -> [u8] {
   match self {
     :small(table) => table.block()
-    :large(finder) => finder.block
+    :large(finder) | :huge(finder) => finder.block
   }
 }
 
 pub fn Search.size(self) -> Size {
   match self {
     :small(table) => table.size
-    :large(finder) => finder.block.size
+    :large(finder) | :huge(finder) => finder.block.size
   }
 }
 
@@ -29,6 +38,6 @@ pub fn Search.size(self) -> Size {
 pub fn Search.count_novel(self, start: Size, end: Size) -> Size {
   match self {
     :small(table) => table.count_novel(start, end)
-    :large(finder) => finder.count_novel(start, end)
+    :large(finder) | :huge(finder) => finder.count_novel(start, end)
   }
 }

@@ -15,7 +15,7 @@ fn parse_by_chains(block: [u8]) -> List<Step> { parse(:large(Finder.new(block)))
 
 fn encoded(block: [u8]) -> List<u8> {
   var scratch = buckets.new()
-  all_encoded([block], _ => search.run(block, edit scratch.value, parse))[0]
+  all_encoded([block], _ => search.run_far(block, edit scratch.value, parse))[0]
 }
 
 fn decoded(packed: [u8], size: Size) -> List<u8>? {
@@ -75,6 +75,23 @@ test "it gives the plain encoder's bytes" (pieces: List<Piece>) {
   block = samples.block_of(pieces)
   expect encoded(block) == plain.tight(block)
   expect all_encoded([block], parse_by_chains)[0] == plain.tight(block)
+}
+
+fn parse_as_huge(block: [u8]) -> List<Step> { parse(:huge(Finder.sparse(block))) }
+
+test "a huge block's search gives the plain encoder's bytes, and they read back" (
+  pieces: List<Piece>,
+) {
+  block = samples.block_of(pieces)
+  packed = all_encoded([block], parse_as_huge)[0]
+  expect packed == plain.tight(block, is_huge: true) and decoded(packed, block.size) == block
+}
+
+test "a huge block's repeats are found from one end to the other" {
+  half = samples.noise(3 << 20)
+  var scratch = buckets.new()
+  steps = search.run_far(half + half, edit scratch.value, parse)
+  expect steps.sum(step => Int(step.length)) > half.size - 100
 }
 
 test "blocks of many sizes give the same bytes side by side as they do alone" {

@@ -1,6 +1,7 @@
 part of tight
 
 const max_tries = 48
+const max_huge_tries = 8  // In a huge block, each may be a wait for memory.
 
 // Rough prices in bits, by which the encoder chooses among matches.
 const literal_price = 6
@@ -84,11 +85,12 @@ pub fn parse(prepared: Search) -> List<Step> {
 
   match prepared {
     :small(table) => parse_small(table)
-    :large(finder) => parse_large(finder)
+    :large(finder) => parse_large(finder, max_tries)
+    :huge(finder) => parse_large(finder, max_huge_tries)
   }
 }
 
-fn parse_large(finder: Finder) -> List<Step> {
+fn parse_large(finder: Finder, tries: Size) -> List<Step> {
   claim are_steps_of(result, finder.block)
 
   var parser = Parser {}
@@ -103,7 +105,7 @@ fn parse_large(finder: Finder) -> List<Step> {
       distance => matches.length_at(finder.block, at, distance, limit),
     )
     prove is_true_merit(merit, finder.block, at, parser.recent)
-    found = finder.longest(at, Limits { tries: max_tries, length: limit })
+    found = finder.longest(at, Limits { tries, length: limit })
     _ = parser.consider(better_of(recent_choice(merit), found))
   }
 

@@ -21,6 +21,9 @@ seq 0 31 > trace
 (ulimit -t 80; "$PROGRAM" pack program trace -o image --page-size 2097152 > report)
 "$PROGRAM" unpack image | cmp - program
 
+# It may be 3% larger than the image from a full search, which had about 42.6 MB.
+[ "$(wc -c < image)" -le $((42600000 * 103 / 100)) ]
+
 # Prints the milliseconds of CPU time that it takes to pack a file, with $2 pages to a group.
 pack_time() {
   local TIMEFORMAT='%3U %3S'

@@ -15,6 +15,28 @@ fn hash_chains(block: [u8]) -> List<Int> {
   earlier
 }
 
+// For each position, the last earlier one with the same hash of six bytes, if those bytes are the
+// same. Or else it's the last with the same hash of four, if that's within 64 KiB, or -1.
+fn sparse_chains(block: [u8]) -> List<Int> {
+  far_bits = max(u64(block.size).bit_width() - 3, 22)
+  var near = Map<u32, Int>(), far = Map<u64, Int>(), earlier = List.filled(block.size, -1)
+  for at in 0..block.size - 3 {
+    hash = (block.load_le32(at) *% 0x9e37_79b1) >> 14
+    if near.get(hash) is some(from) and at - from <= 0x10000 { earlier[at] = from }
+    near[hash] = at
+
+    bytes = block.le64(at) else continue
+    far_hash = ((bytes <<% 16) *% 0x9e37_79b9_7f4a_7c15) >> (64 - far_bits)
+    if far.get(far_hash) is some(from) and block[from..from + 6] == block[at..at + 6] {
+      earlier[at] = from
+    }
+
+    far[far_hash] = at
+  }
+
+  earlier
+}
+
 fn length_at(block: [u8], at: Int, distance: Int, max_length: Int) -> Int {
   block[at..].first_items(max_length).common_prefix(block[at - distance..]).size
 }
@@ -151,8 +173,8 @@ fn RangeCoder.distance(edit self, distance: Int) {
 
 data Choice { found: Found = Found {}, rank: Int? = none, saving: Int = 0 }
 
-fn best_choice(block: [u8], earlier: [Int], at: Int, recent: [Int]) -> Choice {
-  limits = Limits { tries: 48, distance: block.size, length: (1 << 20) + 1 }
+fn best_choice(block: [u8], earlier: [Int], tries: Int, at: Int, recent: [Int]) -> Choice {
+  limits = Limits { tries, distance: block.size, length: (1 << 20) + 1 }
   var best = Choice {}
   for rank, distance in recent {
     if distance > at { continue }
@@ -168,15 +190,16 @@ fn best_choice(block: [u8], earlier: [Int], at: Int, recent: [Int]) -> Choice {
   if saving > best.saving { Choice { found, saving } } else { best }
 }
 
-pub fn tight(block: [u8]) -> List<u8> {
-  earlier = hash_chains(block)
+pub fn tight(block: [u8], is_huge: Bool = false) -> List<u8> {
+  (earlier, tries) = if is_huge { (sparse_chains(block), 8) } else { (hash_chains(block), 48) }
 
   // `kinds` has the last two steps in base 3: 0 for a literal, 1 for a new match and 2 for a
   // recent.
   var coder = RangeCoder {}, recent: List<Int> = [1, 2, 4, 8], kinds = 0, at = 0
   while at < block.size {
-    choice = best_choice(block, earlier, at, recent)
-    if choice.saving == 0 or best_choice(block, earlier, at + 1, recent).saving > choice.saving {
+    choice = best_choice(block, earlier, tries, at, recent)
+    if choice.saving == 0
+        or best_choice(block, earlier, tries, at + 1, recent).saving > choice.saving {
       coder.bit(:is_match, kinds, at % 4, 0)
       guess = if kinds % 3 == 0 { none } else { block.get(at - recent[0]) }
       coder.literal(block[at], block.get(at - 1) else 0, guess)
