@@ -1154,3 +1154,73 @@ test "of servers that start together with one record, exactly one goes on" with 
     }
   })
 }
+
+// The image has six groups of 32 bytes, and one of 4 that has the last page.
+fn with_paired_pages(scene: fn()) {
+  with_tool(() => {
+    write_file("p", List.filled_by(13, page => numbered_page(page)).join(""))
+    write_file("usual", "0\n2\n4\n6\n8\n12\n")
+    expect run_command("pack p -o image --page-size 16 --group-pages 2") == CommandResult {
+      stdout: """
+        program  196 bytes in 13 pages, with 0 used by 0 runs
+        image    279 bytes in 7 groups: 1 stored, 0 quick, 6 tight
+        budget   292 bytes
+
+        """,
+    }
+
+    scene()
+  })
+}
+
+test "ready groups take at most three quarters of a cache that's smaller than the program"
+    with scenarios {
+  with_paired_pages(() => {
+    expect run_command(
+      "serve image --ready usual --cache 160",
+      input: "stats\n10\n11\nstats\n6\n7\n0\n12\nstats\n",
+    )
+      == CommandResult {
+        stdout: "stats served=0 groups=4 unpacked=100 kept=100\n"
+          + ok_replies([10, 11])
+          + "stats served=2 groups=5 unpacked=132 kept=132\n"
+          + ok_replies([6, 7, 0, 12])
+          + "stats served=6 groups=6 unpacked=164 kept=132\n",
+      }
+  })
+}
+
+test "ready groups leave room for the image's largest group" with scenarios {
+  with_paired_pages(() => {
+    expect run_command(
+      "serve image --ready usual --cache 90 --record seen",
+      input: "stats\n2\n3\n1\n10\n11\nstats\n",
+    )
+      == CommandResult {
+        stdout: "stats served=0 groups=2 unpacked=36 kept=36\n"
+          + ok_replies([2, 3, 1, 10, 11])
+          + "stats served=5 groups=4 unpacked=100 kept=68\n",
+      }
+  })
+}
+
+test "ready groups may fill a cache that holds the whole program" with scenarios {
+  with_paired_pages(() => {
+    write_file("all", List.filled_by(13, page => "{page}\n").join(""))
+    expect run_command(
+      "serve image --ready all --cache 196 --record seen",
+      input: "stats\n11\n12\nstats\n",
+    )
+      == CommandResult {
+        stdout: "stats served=0 groups=7 unpacked=196 kept=196\n"
+          + ok_replies([11, 12])
+          + "stats served=2 groups=7 unpacked=196 kept=196\n",
+      }
+
+    expect run_command("simulate image seen").stdout == """
+      run   pages  groups  seeks  KiB read  KiB unpacked    ms
+      seen      2       2      1         0             0  0.20
+
+      """
+  })
+}
