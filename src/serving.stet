@@ -36,6 +36,15 @@ pub type Server {
     kept.size == kept.value.size and is_sound(@contents, group, kept.value)
   }
 
+  // In a cache that's smaller than the program, the ready groups leave a quarter of it, and room
+  // for any group that it could keep without them.
+  claim if @cache.limit < @contents.layout.paging.program_size {
+    4 * @cache.ready_size <= 3 * @cache.limit and every pages in @contents.layout.groups {
+      size = @contents.layout.paging.size_of_group(pages)
+      size > @cache.limit or size <= @cache.limit - @cache.ready_size
+    }
+  }
+
 spec fn is_sound(contents: Index, group: Int, bytes: [u8]) -> Bool {
   0 <= group < contents.entries.size
     and bytes.size == contents.layout.paging.size_of_group(contents.layout.groups[group])

@@ -89,6 +89,21 @@ test "ready groups last through a long run, at any limit and whichever group is 
   }
 }
 
+test "any group that's kept without ready groups is kept with them" (
+  ready: List<UnevenPage>,
+  pages: List<UnevenPage>,
+  limit: UnevenLimit,
+) {
+  var with_none = Server.new(:bytes(image_of(program)), limit)
+  var with_ready = Server.new(:bytes(image_of(program)), limit)
+  with_ready.get_ready(ready.map(page => page))
+  for page in pages {
+    expect replies_agree(edit with_none, edit with_ready, :page(page))
+    expect with_ready.cache.kept.has(uneven_layout().places[page].group)
+      == with_none.cache.kept.has(uneven_layout().places[page].group)
+  }
+}
+
 test "a group that doesn't fit isn't ready, but a later one may be" {
   var server = Server.new(:bytes(image_of(program)), 20)
   server.get_ready([5, 3, 0, 4, 2])
