@@ -1,10 +1,9 @@
 # Notes
 
 ## Open questions
-- **What if the ready groups don't all fit in `--cache`?** The ticket keeps every one, but rule 12
-  says that the limit always holds, and rule 14 that `serve` still answers. So a group that doesn't
-  fit in what's left is passed over silently, isn't counted and isn't ready. Later ones are still
-  tried. Ready groups can fill the cache, and then every other request unpacks its group.
+- **Should anything be ready if the image's largest group is larger than `--cache`?** The ticket
+  says that ready groups must leave room for that group, and no cache that small can. So nothing is
+  got ready, though smaller groups would fit.
 - **Should `--ready` be refused a file that another `serve` is recording to?** The ticket refuses a
   `serve` that "names that file", which we take to mean by `--record`. Reading it as a trace does
   the record no harm, so that's still allowed.
@@ -30,6 +29,7 @@
     `--ready` as without it.
 15. Every command accepts a sound image of version 1, and it reads back exactly.
 16. A record lists only the pages that its own `serve` was asked for.
+17. Any group that the cache could keep without `--ready` can still be kept with it.
 
 ## Other rules
 - A trace is a text file for one run, with a page number on each line, in the order of use. Pages
@@ -85,13 +85,14 @@
   with 2.
 - `serve --ready` unpacks its trace's groups in order of first need, before it reads any request.
   Each counts once in `stats`, but its pages aren't served or recorded until they're asked for. A
-  damaged group is passed over silently, and takes no room.
+  damaged group is passed over silently, and takes no room. So is one that would take the ready
+  groups past their share of the cache. The largest group that they leave room for may be one that's
+  ready or damaged.
 - A `--ready` trace is refused as `simulate` would refuse it, once the image is accepted. One that's
   the pipe behind standard input is refused with 1, since reading it would use up the requests.
 - To make room, the cache first drops groups whose pages have all been served, and then the others,
   but never a ready one. Of each kind, the one that least recently served a page goes first. A group
-  that's larger than what the ready groups leave of the cache is unpacked for each request, and
-  drops nothing.
+  that's larger than the cache is unpacked for each request, and drops nothing.
 - `simulate --cache` charges for a group each time that `serve` would unpack it, with an empty cache
   for each trace. The cache has no say in what `pack` writes or reports.
 - The record has each page served, once, in order of first use. A page's line is written before its

@@ -66,9 +66,10 @@ Serving goes on after an error, and the exit code is then 1.
   A damaged group is passed over silently. A bad trace is refused as by `simulate`, and leaves an
   old record as it was. The record can't be the trace, so record to another file and rename that.
 
-Ready groups count toward `--cache`, and one that doesn't fit in what's left is passed over. So
-**leave room for the other groups:** if the ready ones fill the cache, every other request unpacks
-its group again. To see what they take, run `echo stats | ./coldpack serve image --ready TRACE`.
+Ready groups count toward `--cache`. If that's smaller than the program, they take at most three
+quarters of it, and leave room for the image's largest group. A group that would break either rule
+is passed over, and later ones are still tried. The other groups can use all that's left. To see
+what the ready ones take, run `echo stats | ./coldpack serve image --ready TRACE`.
 
 ## The report
 

@@ -76,7 +76,28 @@ pub fn Cache.mark_served<T: Copy>(edit self, group: Size, page: Size) {
   kept.rank = rank
 }
 
-pub fn Cache.room<T: Copy>(self) -> Size { @limit - @size }
+// Whether ready groups may have `total` bytes in all, in a cache with this limit.
+pub spec fn may_be_ready(layout: Layout, limit: Int, total: Int) -> Bool {
+  if limit >= layout.paging.program_size { return total <= limit }
+  4 * total <= 3 * limit
+    and every pages in layout.groups { total + layout.paging.size_of_group(pages) <= limit }
+}
+
+// Returns the most bytes that ready groups may have in all. They're never dropped, so unless the
+// whole program fits, they have to leave room for the other groups.
+pub fn ready_limit(layout: Layout, limit: Size) -> Size {
+  claim result <= limit
+  claim every total: Size {
+    if total > 0 { (total <= result) == may_be_ready(layout, limit, total) }
+  }
+
+  if limit >= layout.paging.program_size { return limit }
+  var most = 3 * limit / 4
+  for group in 0..layout.groups.size { most = min(most, limit - layout.group_size(group)) }
+  max(most, 0)
+}
+
+fn Cache.room<T: Copy>(self) -> Size { @limit - @size }
 
 // Keeps a group for good, though none of its pages has been served.
 pub fn Cache.keep_ready<T: Copy>(edit self, group: Size, size: Size, take value: T) {

@@ -902,9 +902,9 @@ test "ready groups keep within the cache's limit, and the rest are still served"
     write_file("usual", "2\n0\n12\n")
     expect run_command("serve image --ready usual --cache 95", input: "stats\n0\n5\n7\n12\nstats\n")
       == CommandResult {
-        stdout: "stats served=0 groups=2 unpacked=52 kept=52\n"
+        stdout: "stats served=0 groups=1 unpacked=4 kept=4\n"
           + ok_replies([0, 5, 7, 12])
-          + "stats served=4 groups=4 unpacked=148 kept=52\n",
+          + "stats served=4 groups=3 unpacked=100 kept=52\n",
       }
 
     expect run_command("serve image --ready usual --cache 0", input: "2\nstats\n")

@@ -83,7 +83,13 @@ fn PlainCache.group_of(self, page: Size) -> Size {
 
 pub fn PlainCache.get_ready(edit self, page: Size) {
   group = @group_of(page)
-  if @ready.has(group) or @bytes_of(@ready + [group]) > @limit { return }
+  total = @bytes_of(@ready + [group])
+  if @ready.has(group) or total > @limit { return }
+  if @limit < @layout.paging.program_size {
+    if F64(total) > 0.75 * F64(@limit) { return }
+    if @layout.all_groups().any(other => total + @bytes_of([other]) > @limit) { return }
+  }
+
   @unpacked.push(group)
   @kept.push(group)
   @ready.push(group)

@@ -69,12 +69,12 @@ pub spec fn Server.is_ready_for(self, page: Int) -> Bool {
   @contents.layout.places.get(page) is some(place) and @cache.is_ready(place.group)
 }
 
-// Whether a group is ready, or is damaged, or wouldn't fit beside the others.
+// Whether a group is ready, or is damaged, or would give the ready groups more than their share.
 spec fn Server.has_settled(self, group: Int, whole: [u8]) -> Bool {
+  size = @contents.layout.paging.size_of_group(@contents.layout.groups[group])
   @cache.is_ready(group)
     or image.group_in(whole, @contents, group) is none
-    or @contents.layout.paging.size_of_group(@contents.layout.groups[group])
-      > @cache.limit - @cache.size
+    or not cache.may_be_ready(@contents.layout, @cache.limit, @cache.size + size)
 }
 
 // Whether it has the same image and the same limit as before.
@@ -102,7 +102,7 @@ pub fn Server.new(take packed: Source, cache_limit: Size) -> Server {
 }
 
 // Unpacks a trace's groups before any request, and keeps them for good. It passes over one that's
-// damaged or that the cache has no room left for, and only fails if the disk does.
+// damaged or that the ready groups' share has no room left for, and only fails if the disk does.
 pub fn Server.get_ready(edit self, trace: Trace) {
   require @cache.kept.is_empty()
   claim @continues(old self) and @counts.served == old @counts.served
@@ -123,6 +123,7 @@ pub fn Server.get_ready(edit self, trace: Trace) {
   claim every group, _ in @cache.kept { cache.is_needed(@contents.layout, trace, group) }
 
   groups = cache.groups_used(@contents.layout, trace)
+  ready_limit = cache.ready_limit(@contents.layout, @cache.limit)
   for at, group in groups {
     invariant every whole: List<u8> {
       if @packed.holds(whole) {
@@ -130,12 +131,13 @@ pub fn Server.get_ready(edit self, trace: Trace) {
       }
     }
 
-    @get_group_ready(group)
+    @get_group_ready(group, ready_limit)
   }
 }
 
-fn Server.get_group_ready(edit self, group: Size) {
+fn Server.get_group_ready(edit self, group: Size, ready_limit: Size) {
   require group < @contents.layout.groups.size, not @cache.kept.has(group)
+  proved require ready_limit == cache.ready_limit(@contents.layout, @cache.limit)
   claim @continues(old self) and @counts.served == old @counts.served
   claim @cache.size >= old @cache.size
   claim every other, _ in @cache.kept { other == group or (old @cache.kept).has(other) }
@@ -157,7 +159,7 @@ fn Server.get_group_ready(edit self, group: Size) {
   prove location.group == group
   prove location.group_size == @contents.layout.paging.size_of_group(@contents.layout.groups[group])
 
-  if location.group_size > @cache.room() { return }
+  if location.group_size > ready_limit - @cache.size { return }
   unpacked = image.read_group(@packed, location) catch e {
     match e {
       Damage(_) | Changed(_) => return

@@ -105,10 +105,16 @@ test "any group that's kept without ready groups is kept with them" (
 }
 
 test "a group that doesn't fit isn't ready, but a later one may be" {
-  var server = Server.new(:bytes(image_of(program)), 20)
+  var server = Server.new(:bytes(image_of(program)), 36)
   server.get_ready([5, 3, 0, 4, 2])
   expect server.cache.kept.keys() == [0, 1]
   expect server.answer(:stats) == :stats(Counts { groups: 2, unpacked: 20 }, 20)
+}
+
+test "nothing is ready if the largest group leaves no room, or is itself too large to keep" {
+  var server = Server.new(:bytes(image_of(program)), each(15, 16, 19))
+  server.get_ready([3, 2, 10])
+  expect server.cache.kept.is_empty()
 }
 
 test "groups that are cut off once the index is read aren't ready"
