@@ -1224,3 +1224,54 @@ test "ready groups may fill a cache that holds the whole program" with scenarios
       """
   })
 }
+
+test "a run that takes exactly the same time in both orders is neither faster nor slower"
+    with scenarios {
+  with_tool(() => {
+    write_file("p", List.filled(25_576, u8(0)))
+    write_file("t", "0\n2\n5\n6\n4\n1\n3\n")
+    expect run_command("pack p t -o image --group-pages 2 --budget 100%").stdout
+      .ends_with("Runs that are faster: 0. Runs that are slower: 0.\n")
+  })
+}
+
+test "a tie between quick groups is neither faster nor slower" with scenarios {
+  command = "pack p t -o image --group-pages 2 --budget 100% --latency 1us --tight-speed 3"
+  with_tool(() => {
+    write_file("p", "a".repeat(1725))
+    write_file("t", "0\n3\n1\n5\n6\n4\n2\n")
+    expect run_command("{command} --page-size 256").stdout == """
+      program  1,725 bytes in 7 pages, with 7 used by 1 run
+      image    99 bytes in 4 groups: 0 stored, 4 quick, 0 tight
+      budget   104 bytes
+
+      mean simulated start          image bytes  groups  seeks  KiB read  KiB unpacked    ms
+      original order, all tight             104       4      1         0             2  0.58
+      original order, in budget              99       4      1         0             2  0.00
+      grouped, all tight                    104       4      1         0             2  0.58
+      grouped, in budget (written)           99       4      1         0             2  0.00
+
+      A start takes 100% of the time that it would in the original order with the same budget.
+      Runs that are faster: 0. Runs that are slower: 0.
+
+      """
+
+    write_file("p", "a".repeat(662))
+    write_file("t", "0\n3\n1\n4\n5\n6\n2\n")
+    expect run_command("{command} --page-size 100").stdout == """
+      program  662 bytes in 7 pages, with 7 used by 1 run
+      image    95 bytes in 4 groups: 0 stored, 4 quick, 0 tight
+      budget   103 bytes
+
+      mean simulated start          image bytes  groups  seeks  KiB read  KiB unpacked    ms
+      original order, all tight             103       4      1         0             1  0.22
+      original order, in budget              95       4      1         0             1  0.00
+      grouped, all tight                    103       4      1         0             1  0.22
+      grouped, in budget (written)           95       4      1         0             1  0.00
+
+      A start takes 100% of the time that it would in the original order with the same budget.
+      Runs that are faster: 0. Runs that are slower: 0.
+
+      """
+  })
+}
