@@ -1,4 +1,7 @@
+import random
+import ./blocks { Entry }
 import ./image
+import ./layout { Layout, Paging }
 import ./samples { Run }
 import ./source { Source }
 
@@ -32,4 +35,61 @@ test "the image line and the written row describe the image, whichever order it 
     expect row.starts_with("grouped, in budget")
     expect saved == job.pack(:bytes(packed.limit), always_group: true).stages.final
   }
+}
+
+type FewBytes = Int where 1 <= it <= 40
+type ExtremeSpeed = Int where 1 <= it <= 1 << 30
+
+// Microseconds, multiplied by each of the machine's speeds.
+fn whole_time(contents: Index, run: Trace, machine: Machine) -> i128 {
+  cost = startup.simulate(contents, run, machine)
+  (read, quick, tight) =
+    (i128(machine.read_speed), i128(machine.quick_speed), i128(machine.tight_speed))
+  i128(cost.seeks) * machine.latency.micros() * read * quick * tight
+    + cost.bytes_read * quick * tight
+    + cost.quick_bytes * read * tight
+    + cost.tight_bytes * read * quick
+}
+
+// Each page is a group, and the last is short.
+fn stages_of(order: [Size], last: FewBytes, entries: [Entry]) -> Stages {
+  paging = Paging { program_size: 200 + last, page_size: 40 }
+  layout = Layout.of(paging, order.map(page => [page])) else panic("each page is in one group")
+  contents = Index.new(layout, order.map(page => entries[page]))
+  Stages { tight: contents, final: contents }
+}
+
+test "runs are counted by their exact times, however close or equal those are" (
+  seed: u64,
+  last: FewBytes,
+  read_speed: ExtremeSpeed,
+  quick_speed: ExtremeSpeed,
+  tight_speed: ExtremeSpeed,
+) {
+  // Beside the longest latency, a float has no room for the time that a few bytes take.
+  machine = Machine { latency: each(0us, 200us, 1h), read_speed, quick_speed, tight_speed }
+  var rng = random.new(seed), order: List<Size> = [0, 1, 2, 3, 4, 5]
+  entries = order.map(_ => Entry {
+    coder: Coder.all[rng.below(3)],
+    packed_size: u32(1 + rng.below(last)),
+    checksum: 0,
+  })
+
+  // The first run follows the original order, and the last the other. Long runs often tie.
+  original = stages_of(order, last, entries)
+  var runs: List<Trace> = [order]
+  for count in [2, 3, 4, 5, 6, 6, 6, 6] {
+    rng.shuffle(edit order)
+    runs.push(copy order[..count])
+  }
+
+  grouped = stages_of(order, last, entries)
+  program: Source = :bytes(List.filled(200 + last, u8(0)))
+  job = Job { program, runs, machine, page_size: 40, group_pages: 1 }
+  gains = runs.map(
+    run => whole_time(original.final, run, machine) - whole_time(grouped.final, run, machine)
+  )
+  expect summary(job, grouped, :grouped(original), 1000).ends_with(
+    "Runs that are faster: {gains.count(gain => gain > 0)}. Runs that are slower: {gains.count(gain => gain < 0)}.\n"
+  )
 }
