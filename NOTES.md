@@ -59,6 +59,7 @@
   larger group gets a shorter search for matches, which may cost up to 3% on weights or machine code.
 - The original order is compared with the same group size, coders and budget in bytes. Mean starts
   are compared exactly, so it can win though the report's figure rounds to 100%.
+- The report counts a run as faster or slower by its exact times too. A tie is neither.
 - If the grouped pages don't fit, both their rows in the report show them with no quick groups.
 - Damage to one group leaves the other groups' pages readable. `unpack` then writes nothing, and
   names the first damaged group in the image.

@@ -217,6 +217,7 @@ panics, and none covers running out of memory.
 - `serve` carries on when `pack` replaces its image, and doesn't panic if it's overwritten.
 - `pack` refuses a budget only if neither order fits, and names the smaller size.
 - The report's `image` line and its "(written)" row describe the saved file.
+- Its counts of faster and slower runs go by exact times, and leave out ties.
 - Passing over groups that can't fit the budget changes nothing.
 - `read`'s fast lookup answers for every sound index. If it didn't, `read` would only be slower.
 - Of several damaged groups, `unpack` names the first. It accepts every sound image.

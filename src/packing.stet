@@ -173,7 +173,7 @@ fn Job.prefers_original(self, original: Index, grouped: Index, limit: Int) -> Bo
 }
 
 fn Job.start_time(self, contents: Index) -> big.Integer {
-  startup.exact_time(contents, @runs, @machine)
+  startup.exact_time(startup.simulate_all(contents, @runs, @machine), @machine)
 }
 
 // Packs the pages in their original order for comparison, with the same coders and the same limit.

@@ -59,7 +59,7 @@ fn comparison(job: Job, original: Stages, grouped: Stages, order: Order, limit: 
       "The original order is written, since the grouped pages don't fit in the budget.\n"
     :original(_) =>
       "The original order is written, since a grouped start would take {percent}% of the time.\n"
-    :grouped(_) => gain_text(before, after, percent)
+    :grouped(_) => gain_text(before, after, job.machine, percent)
   }
 
   var text = "{format_table(rows)}\n{verdict}"
@@ -70,11 +70,12 @@ fn comparison(job: Job, original: Stages, grouped: Stages, order: Order, limit: 
   text
 }
 
-fn gain_text(before: [Cost], after: [Cost], percent: Str) -> Text {
+fn gain_text(before: [Cost], after: [Cost], machine: Machine, percent: Str) -> Text {
   var faster = 0, slower = 0
   for run, cost in after {
-    faster += Int(cost.time < before[run].time)
-    slower += Int(cost.time > before[run].time)
+    change = startup.exact_time([cost], machine).compare(startup.exact_time([before[run]], machine))
+    faster += Int(change < 0)
+    slower += Int(change > 0)
   }
 
   """

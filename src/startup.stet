@@ -53,7 +53,7 @@ pub data Cost {
   bytes_unpacked: Size,
   quick_bytes: Size = 0,  // Of the bytes unpacked, those from each coder. The rest were stored.
   tight_bytes: Size = 0,
-  time: F64,
+  time: F64,  // This is rounded, so it's only for showing. Compare by `exact_time`.
 }
 
 pub fn simulate(
@@ -92,10 +92,9 @@ pub fn simulate_all(contents: Index, runs: [Trace], machine: Machine) -> List<Co
   parallel.map(runs, run => simulate(contents, run, machine))
 }
 
-// Returns the time that the runs take in all. Floats would round two equal totals differently, so
+// Returns the time that some runs take in all. Floats would round two equal totals differently, so
 // this is a whole number: microseconds, multiplied by each of the machine's three speeds.
-pub fn exact_time(contents: Index, runs: [Trace], machine: Machine) -> big.Integer {
-  costs = simulate_all(contents, runs, machine)
+pub fn exact_time(costs: [Cost], machine: Machine) -> big.Integer {
   (read, quick, tight) = (machine.read_speed, machine.quick_speed, machine.tight_speed)
   product([costs.sum(cost => cost.seeks), machine.latency.micros(), read, quick, tight])
     .add(product([costs.sum(cost => cost.bytes_read), quick, tight]))

@@ -132,7 +132,8 @@ test "the exact time is the sum of the runs' times, on any machine" (
     records.map(pages => pages.map(page => Int(page) % contents.layout.places.size))
   drawn = Machine { latency: 1us * latency, read_speed, quick_speed, tight_speed }
   total = runs.sum(run => simulate(contents, run, drawn).time)
-  scaled = exact_time(contents, runs, drawn).to_float() else panic("it's under 2^400")
+  scaled =
+    exact_time(simulate_all(contents, runs, drawn), drawn).to_float() else panic("it's under 2^400")
   expect (scaled / F64(read_speed) / F64(quick_speed) / F64(tight_speed) - total).abs()
     <= total / 1e12
 }
