@@ -210,6 +210,12 @@ pub fn read_index(packed: Source) -> Index {
   }
 
   header = packed.part(0, min(index.header_size, packed.size()))
+  prove every image: List<u8> {
+    if packed.holds(image) {
+      index.version_of(header) == index.version_of(image) and header.le64(8) == image.le64(8)
+    }
+  }
+
   head = packed.part(0, index.size_from_header(header, packed.size()))
   prove every image: List<u8> {
     if packed.holds(image) {

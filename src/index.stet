@@ -184,7 +184,7 @@ fn put_pages(edit bytes: List<u8>, pages: [Size]) {
   }
 }
 
-fn version_of(header: [u8]) -> Version? {
+pub fn version_of(header: [u8]) -> Version? {
   claim every version: Version { (result == version) == header.starts_with(version.magic) }
 
   Version.all.first_where(version => header.starts_with(version.magic))

@@ -45,6 +45,11 @@ pub fn to_memory(packed: Source) -> Unpacked {
     every group in batch { batches.flat_map(each => each).has(group) }
   }
 
+  prove contents.image_size() == packed.size()
+  prove every batch in batches {
+    every group in batch { group < contents.entries.size }
+  }
+
   unpacked = unpack_batches(contents, packed, batches)
   var groups = List<List<u8>>()
   for i, batch in take unpacked {
