@@ -17,7 +17,8 @@
    wrong bytes if it's forged or a checksum matches by chance. The exception is an image of
    version 1, whose checksums can't tell apart pages that each end with their own CRC-32C.
 6. Packing never harms its inputs, and never leaves half an image.
-7. An image is of the program as `pack` first saw it, and never of a later write to that file.
+7. An image is of the program as `pack` first saw it, and never of a later write to that file,
+   unless that write keeps the file's size and time.
 8. Without `--always-group`, an image's mean simulated start, on the traces given, is never slower
    than that of the other order within the same budget.
 9. The report's `image` line and its "(written)" row describe the file that was written.

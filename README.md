@@ -128,9 +128,32 @@ time on the clock varied by up to half between runs.
   Groups of many different sizes waste some memory: at worst, we saw a 100 MiB cache level off at
   158 MiB.
 - `--ready` with that start's own trace takes 0.3 s before the first reply, and halves the time of
-  the start itself. With another run's trace and `--cache 4MiB`, the ready groups fill the cache,
-  and the start takes 4.4 s where it took 0.7 s with none.
-- Packing is fastest for groups of up to 64 KiB, which is the default size.
+  the start itself. With another run's trace and `--cache 4MiB`, the other groups get only 1 MiB,
+  and the start takes twice as long as with none ready.
+- Packing is fastest for groups of up to 64 KiB, which is the default size. A group of over 2 MiB
+  gets a shorter search for matches, which made machine code up to 1.3% larger. With 2 MiB pages and
+  a trace, 64 MiB of 8-bit weights take 7 s, or 17 s as one group.
+
+## Limits
+
+- **A write that keeps a program's size and time may go unnoticed,** such as one through a memory
+  mapping. If it comes while `pack` reads the program, the image can have some of the new bytes.
+- **Very large groups take much memory,** and each is packed on one core. A group of 1 GiB took
+  105 s and 6 GiB, and `pack` works on one for each core at once.
+- **`--ready` can still slow a start** if the cache is small and the trace is a poor guess. Only
+  `stats` shows it. `simulate` has no `--ready`, and ignores a trace's repeats, which `serve` may
+  have to unpack again.
+- **A repeated start can unpack far more than the first.** Once all of a group's pages have been
+  served, it's always among the first to be dropped. So in a full cache, two such groups that are
+  used in turn can drop each other at every request.
+- **Quick groups can make an image both larger and slower** than all tight, on a slow simulated
+  disk, since they lengthen the gaps that runs read through. The report's rows show it.
+- **`pack` can refuse a budget that an image it has written would meet.** The grouped pages have to
+  fit with no quick groups, even if quick ones would be smaller.
+- **Standard error isn't checked against the inputs.** `read image 0 >> image 2>&1` is refused, but
+  the message is added to the image, which every command then refuses.
+- **An interrupted `unpack -o out` leaves a hidden `.out.*.saving~` file** until `out` is next
+  saved. The old `out` is unharmed.
 
 ## What's proved, checked and tested
 
@@ -157,10 +180,12 @@ panics, and none covers running out of memory.
   most its own group, and none if that's kept. An error leaves the cache and the counts as they
   were.
 - *Ready groups.* Before any request is read, each of the trace's groups is ready, unless it's
-  damaged or wouldn't fit beside the others, and no other group is kept. A ready group is never
-  dropped, and a request for one of its pages gets that page without reading or unpacking anything.
-  Unless the disk fails, a request other than `stats` gets the same reply from an unchanging image,
-  whatever is ready. Which groups win if they don't all fit is only tested.
+  damaged or would take the ready groups past their share, and no other group is kept. In a cache
+  that's smaller than the program, they take at most three quarters, and leave room for any group
+  that it could keep without them. That a larger cache has that room is only tested. A ready group
+  is never dropped, and a request for one of its pages gets that page without reading or unpacking
+  anything. Unless the disk fails, a request other than `stats` gets the same reply from an
+  unchanging image, whatever is ready. Which groups win if they don't all fit is only tested.
 - *The cache.* The kept groups' bytes, with the ready ones, never exceed the limit. A group that's
   handed to the cache is kept if it fits beside the ready ones, and nothing is dropped if there's
   already room. That `serve` hands over each group that it unpacks for a request is only tested,
@@ -207,8 +232,11 @@ panics, and none covers running out of memory.
 
 **Only tested**
 - The coders give the same bytes as the plain ones in test/plain/, on real and generated input.
-  Grouped images and their reports are the same as the first version's, apart from the version
-  and the checksums. Every command reads that version's images.
+  Grouped images and their reports are the same as the first version's, apart from the version,
+  the checksums, groups of over 2 MiB and the count of tied runs. Every command reads that
+  version's images.
+- A group of over 2 MiB takes about as long for each byte as a 2 MiB one, and grows by 3% at most.
+  That's tried on weights, and for size, on the command's own machine code too.
 - Which pages share a group, which of the used groups move to the quick coder, and the simulation,
   which is compared with a plain model.
 - `serve` keeps and unpacks the same groups as a plain cache, with ready groups or without. With
@@ -217,7 +245,7 @@ panics, and none covers running out of memory.
 - `serve` carries on when `pack` replaces its image, and doesn't panic if it's overwritten.
 - `pack` refuses a budget only if neither order fits, and names the smaller size.
 - The report's `image` line and its "(written)" row describe the saved file.
-- Its counts of faster and slower runs go by exact times, and leave out ties.
+- The report's counts of faster and slower runs go by exact times, and leave out ties.
 - Passing over groups that can't fit the budget changes nothing.
 - `read`'s fast lookup answers for every sound index. If it didn't, `read` would only be slower.
 - Of several damaged groups, `unpack` names the first. It accepts every sound image.
