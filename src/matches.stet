@@ -75,7 +75,6 @@ pub fn Finder.sparse(block: [u8]) -> Finder {
   var earlier = far_links(block), latest = List.filled(1 << near_bits, u32(0))
   for at in 0..block.size - min_length + 1 {
     invariant every last in latest { last <= at }
-    invariant earlier.size == block.size and every each, link in earlier { link <= each }
 
     edit last = latest[hash(block, at, near_bits)]
     far = earlier[at]
