@@ -57,7 +57,8 @@
   groups, and writes nothing. With `--always-group`, only the grouped size counts.
 - `pack` writes version 2 of the format. Its images have the same size as version 1's would.
 - Making the command itself faster mustn't change the packed bytes of a group of up to 2 MiB. A
-  larger group gets a shorter search for matches, which may cost up to 3% on weights or machine code.
+  larger group gets a shorter search for matches, which may cost up to 3% on weights or machine
+  code.
 - The original order is compared with the same group size, coders and budget in bytes. Mean starts
   are compared exactly, so it can win though the report's figure rounds to 100%.
 - The report counts a run as faster or slower by its exact times too. A tie is neither.
