@@ -1,3 +1,5 @@
+import ./samples { Few }
+
 fn groups_of(
   page_count: Size,
   runs: List<Trace>,
@@ -38,7 +40,6 @@ test "runs are told apart past the first 64" {
 }
 
 type Page = Int where 0 <= it < 20
-type Few = Int where 1 <= it <= 6
 
 test "the rules hold for any runs" (records: List<List<Page>>, group_pages: Few, seek_pages: u8) {
   runs = records.map(pages => traces.parse(pages.map(page => "{page}").join("\n"), 20))

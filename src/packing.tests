@@ -1,5 +1,5 @@
 import ./blocks { Coder }
-import ./samples { Piece, Run }
+import ./samples { Few, Piece, Run }
 import ./unpacking
 
 // Four pages, in a group each. Every run uses page 2, and none uses page 3. Page 1 is needed sooner
@@ -54,8 +54,6 @@ test "the baseline keeps the original order, and gets the quick coder within the
   expect job.baseline(roomy.final.image_size() - 1).final.entries.map(entry => entry.coder)
     == [:tight, :quick]
 }
-
-type Few = Int where 1 <= it <= 6
 
 test "any program reads back, within its budget" (
   pieces: List<Piece>,

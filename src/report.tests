@@ -2,15 +2,13 @@ import random
 import ./blocks { Entry }
 import ./image
 import ./layout { Layout, Paging }
-import ./samples { Run }
+import ./samples { Few, Run }
 import ./source { Source }
-
-type GroupPages = Int where 1 <= it <= 6
 
 test "the image line and the written row describe the image, whichever order it has" (
   first: Run,
   others: List<Run>,
-  group_pages: GroupPages,
+  group_pages: Few,
   spare: u8,
 ) {
   program: Source = :bytes(samples.code(3000))

@@ -5,6 +5,9 @@ import ./buckets
 import ./layout { Layout, Paging }
 import ./traces { Trace }
 
+// A small count, such as of the pages in a group.
+pub type Few = Int where 1 <= it <= 6
+
 // Random bytes seldom repeat, so a generated block is made of pieces that do.
 pub type Piece = noise(count: u8) | run(byte: u8, count: u8) | repeat(back: u8, count: u8)
 

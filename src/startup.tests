@@ -1,5 +1,5 @@
 import ./layout { Layout, Paging }
-import ./samples { PlainCache }
+import ./samples { Few, PlainCache }
 
 const machine = Machine { latency: 100us, read_speed: 1, quick_speed: 100, tight_speed: 2 }
 
@@ -47,8 +47,6 @@ test "a short last page costs only the bytes that it has" {
   expect cost.bytes_unpacked == 130
   expect cost.time == 100.0 + F64(contents.image_size()) + 65.0
 }
-
-type Few = Int where 1 <= it <= 6
 
 // Follows a start a byte at a time. On `machine`, a seek takes as long as reading 100 bytes.
 fn plain_cost(contents: Index, trace: Trace, limit: Size) -> Cost {
