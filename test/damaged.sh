@@ -2,6 +2,7 @@
 # Of several damaged groups, `unpack` has to name the first, though a core may reach a later one
 # sooner. This damages two neighbors, at each place in turn, so some pair straddles two batches.
 set -eu
+. "$(dirname "$0")/helpers.sh"
 
 awk 'BEGIN { for (line = 0; line < 400000; line++) print line * line % 1000003 }' > program
 "$PROGRAM" pack program -o image --page-size 1024 > report
@@ -12,9 +13,8 @@ flip() {
   printf "\\$(printf %o $((byte ^ 1)))" | dd of=damaged bs=1 seek="$1" conv=notrunc 2> /dev/null
 }
 
-expect_refusal() {
-  if "$PROGRAM" unpack damaged "$@" > output 2> message; then exit 1; fi
-  grep -q 'group .* is damaged' message
+expect_damage() {
+  expect_refusal 'group .* is damaged' unpack damaged "$@" > output
   [ ! -s output ] && [ ! -e whole ] || exit 1
 }
 
@@ -22,11 +22,11 @@ expect_refusal() {
 for at in $(seq $((size / 10)) 7000 $((size / 10 + 140000))); do
   cp image damaged
   flip "$at"
-  expect_refusal
+  expect_damage
   mv message first
   flip $((at + 7500))
-  expect_refusal
+  expect_damage
   cmp message first
-  expect_refusal -o whole
+  expect_damage -o whole
   cmp message first
 done

@@ -1,13 +1,10 @@
 #!/bin/sh
 # Packs a program of 128 MiB from 100 noisy runs, and checks the budget, the gain and the pages.
 set -eu
+. "$(dirname "$0")/helpers.sh"
 
 pages=32768
-cp "$PROGRAM" program
-while [ "$(wc -c < program)" -lt $((pages * 4096)) ]; do
-  cat program program | head -c $((pages * 4096)) > doubled
-  mv doubled program
-done
+make_program $((pages * 4096))
 
 # Each run uses a core of 1,000 scattered pages and some of 20 features. It misses a few of those
 # pages, and strays onto a few others.

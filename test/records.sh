@@ -1,6 +1,7 @@
 #!/bin/sh
 # Tries several of `serve` on one record, with real links, locks and signals.
 set -eu
+. "$(dirname "$0")/helpers.sh"
 
 seq 1000 > program
 "$PROGRAM" pack program -o image --page-size 16 > report
@@ -24,11 +25,8 @@ finish() {
 }
 
 expect_in_use() {
-  status=0
-  echo 7 | "$PROGRAM" serve image --record "$1" > replies 2> message || status=$?
-  [ $status = 1 ]
+  echo 7 | expect_refusal 'record is in use' serve image --record "$1" > replies
   [ ! -s replies ]
-  grep -q 'record is in use' message
 }
 
 # The record is made through a link, and is refused by any name.

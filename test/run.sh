@@ -1,6 +1,7 @@
 #!/bin/sh
 # Packs real machine code, which is the built program itself, and reads it back.
 set -eu
+. "$(dirname "$0")/helpers.sh"
 
 cp "$PROGRAM" program
 "$PROGRAM" pack program -o image
@@ -13,8 +14,7 @@ for page in 0 17 $last; do
 done
 
 # The report would land in the middle of such an image.
-if "$PROGRAM" pack program -o /dev/stdout > mixed 2> message; then exit 1; fi
-grep -q "can't go to standard output" message
+expect_refusal "can't go to standard output" pack program -o /dev/stdout > mixed
 
 # Pipes and devices can't be read or written a piece at a time in any order.
 cat program | "$PROGRAM" pack /dev/stdin -o piped > /dev/null
@@ -29,25 +29,19 @@ mkfifo pipe
 cmp pipe program
 wait $!
 
-status=0
-cat image | "$PROGRAM" read /dev/stdin 0 2> message || status=$?
-[ $status = 2 ]
+cat image | expect_exit 2 read /dev/stdin 0
 grep -q 'a pipe' message
 
 # Standard output mustn't be an input either, unless it keeps nothing.
 echo 0 > trace
 cksum program image trace > before
-expect_refusal() {
-  if "$PROGRAM" "$@" 2> message; then exit 1; fi
-  grep -q 'would overwrite an input' message
-}
-
-expect_refusal pack program -o other >> program
-expect_refusal pack program trace -o other >> trace
-expect_refusal read image 0 >> image
-expect_refusal unpack image 1<> image
-expect_refusal simulate image trace >> image
-expect_refusal simulate image trace >> trace
+overwrite='would overwrite an input'
+expect_refusal "$overwrite" pack program -o other >> program
+expect_refusal "$overwrite" pack program trace -o other >> trace
+expect_refusal "$overwrite" read image 0 >> image
+expect_refusal "$overwrite" unpack image 1<> image
+expect_refusal "$overwrite" simulate image trace >> image
+expect_refusal "$overwrite" simulate image trace >> trace
 cksum program image trace | cmp - before
 "$PROGRAM" simulate image /dev/null > /dev/null
 
@@ -58,5 +52,4 @@ for out in other /dev/null; do
   "$PROGRAM" pack program trace -o $out > /dev/null
 done
 
-if "$PROGRAM" pack program -o mixed > mixed 2> message; then exit 1; fi
-grep -q "can't go to standard output" message
+expect_refusal "can't go to standard output" pack program -o mixed > mixed

@@ -1,18 +1,11 @@
 #!/bin/sh
 # Tries `serve` with real pipes, devices and redirections, which the simulated machine lacks.
 set -eu
+. "$(dirname "$0")/helpers.sh"
 
 cp "$PROGRAM" program
 "$PROGRAM" pack program -o image --page-size 512 > report
 reply() { echo "ok $1 512"; dd if=program bs=512 skip="$1" count=1 2> /dev/null; }
-
-expect_exit() {
-  expected=$1
-  shift
-  status=0
-  "$PROGRAM" serve "$@" 2> message || status=$?
-  [ $status = "$expected" ]
-}
 
 # Each reply comes while the input is open, and the record has its page by then.
 mkfifo asks answers
@@ -35,43 +28,37 @@ cp seen requests
 cp seen replies
 ln image link
 cksum image requests replies > before
-expect_refusal() {
-  expect_exit 1 "$@"
-  grep -q 'would overwrite' message
-}
-
-expect_refusal image --record link < requests
-expect_refusal image --record requests < requests
-expect_refusal image --record /dev/stdin < requests
-expect_refusal image --record replies < requests >> replies
-expect_refusal image --record /dev/stdout < requests >> replies
-expect_refusal image < requests >> image
-expect_refusal image < requests >> requests
-expect_refusal image --ready replies --record replies < requests
-expect_refusal image --ready replies < requests >> replies
+expect_refusal 'would overwrite' serve image --record link < requests
+expect_refusal 'would overwrite' serve image --record requests < requests
+expect_refusal 'would overwrite' serve image --record /dev/stdin < requests
+expect_refusal 'would overwrite' serve image --record replies < requests >> replies
+expect_refusal 'would overwrite' serve image --record /dev/stdout < requests >> replies
+expect_refusal 'would overwrite' serve image < requests >> image
+expect_refusal 'would overwrite' serve image < requests >> requests
+expect_refusal 'would overwrite' serve image --ready replies --record replies < requests
+expect_refusal 'would overwrite' serve image --ready replies < requests >> replies
 cksum image requests replies | cmp - before
 
 # /dev/null keeps nothing, so it can be all three.
-expect_exit 0 image --record /dev/null < /dev/null > /dev/null
-expect_exit 0 image --record /dev/null < requests > /dev/null
-expect_exit 0 image --ready /dev/null --record /dev/null < /dev/null > /dev/null
+expect_exit 0 serve image --record /dev/null < /dev/null > /dev/null
+expect_exit 0 serve image --record /dev/null < requests > /dev/null
+expect_exit 0 serve image --ready /dev/null --record /dev/null < /dev/null > /dev/null
 
 # The trace can be a pipe, or the file that has the requests, but not a pipe that has them.
-expect_exit 0 image < requests > expected
-cat requests | expect_exit 0 image --ready /dev/fd/3 3<&0 < requests > replies
+expect_exit 0 serve image < requests > expected
+cat requests | expect_exit 0 serve image --ready /dev/fd/3 3<&0 < requests > replies
 cmp expected replies
 for trace in requests /dev/stdin; do
-  expect_exit 0 image --ready $trace < requests > replies
+  expect_exit 0 serve image --ready $trace < requests > replies
   cmp expected replies
 done
 
-echo 3 | expect_exit 1 image --ready /dev/stdin > replies
-grep -q 'standard input' message
+echo 3 | expect_refusal 'standard input' serve image --ready /dev/stdin > replies
 
 # A bad image is reported first, even if the trace can't be looked at.
 ln -s loop loop
-expect_exit 2 image --ready loop < requests
-expect_exit 1 program --ready loop < requests
+expect_exit 2 serve image --ready loop < requests
+expect_exit 1 serve program --ready loop < requests
 
 # The record can be a pipe.
 mkfifo pipe
@@ -80,11 +67,11 @@ cmp pipe requests
 wait $!
 
 # What can't be written stops it, and leaves no part of a line in the record.
-expect_exit 2 image < requests > /dev/full
-expect_exit 2 image --record /dev/full < requests > replies
+expect_exit 2 serve image < requests > /dev/full
+expect_exit 2 serve image --record /dev/full < requests > replies
 [ ! -s replies ]
 
 seq 9 400 > requests
-(trap '' XFSZ; ulimit -f 1; expect_exit 2 image --record seen < requests > /dev/null)
+(trap '' XFSZ; ulimit -f 1; expect_exit 2 serve image --record seen < requests > /dev/null)
 [ -s seen ]
 head -n "$(wc -l < seen)" requests | cmp - seen

@@ -1,13 +1,10 @@
 #!/bin/sh
 # Serves a run from a program of 32 MiB. It has most of the traced pages, and a few others.
 set -eu
+. "$(dirname "$0")/helpers.sh"
 
 pages=8192
-cp "$PROGRAM" program
-while [ "$(wc -c < program)" -lt $((pages * 4096)) ]; do
-  cat program program | head -c $((pages * 4096)) > doubled
-  mv doubled program
-done
+make_program $((pages * 4096))
 
 awk -v pages=$pages 'BEGIN {
   srand(1)

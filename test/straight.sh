@@ -1,12 +1,9 @@
 #!/bin/sh
 # Packs a program of 33 MB whose runs read straight through 4,000 pages, and each miss 30% of them.
 set -eu
+. "$(dirname "$0")/helpers.sh"
 
-cp "$PROGRAM" program
-while [ "$(wc -c < program)" -lt 33000000 ]; do
-  cat program program | head -c 33000000 > doubled
-  mv doubled program
-done
+make_program 33000000
 
 mkdir traces
 awk 'BEGIN {
