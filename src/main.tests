@@ -8,6 +8,7 @@ import crc
 import random
 import sim
 import tasks
+import ./index { Index }
 import ./samples
 
 // Ten pages of 256 bytes, and a short one.
@@ -21,10 +22,106 @@ fn with_tool(scene: fn()) {
   })
 }
 
+// The file "image" has the program in three groups.
+fn with_image(scene: fn()) {
+  with_tool(() => {
+    expect run_command(pack_command).exit_code == 0
+    scene()
+  })
+}
+
+fn numbered_page(page: Size) -> Text {
+  if page == 12 { "end\n" } else { "this is page {page.zero_pad(2)}\n" }
+}
+
+fn numbered_program() -> Text { List.filled_by(13, page => numbered_page(page)).join("") }
+
+// The image has four groups of 48 bytes, and one of 4 that has the last page.
+fn with_numbered_pages(scene: fn()) {
+  with_tool(() => {
+    write_file("p", numbered_program())
+    write_trace("a", [0, 5, 9, 2, 7, 10])
+    write_trace("b", [0, 5, 9, 1, 4, 11])
+    expect run_command("pack p a b -o image --page-size 16 --group-pages 3") == CommandResult {
+      stdout: """
+        program  196 bytes in 13 pages, with 9 used by 2 runs
+        image    202 bytes in 5 groups: 1 stored, 3 quick, 1 tight
+        budget   221 bytes
+
+        mean simulated start          image bytes  groups  seeks  KiB read  KiB unpacked    ms
+        original order, all tight             207       4      2         0             0  0.30
+        original order, in budget             200       4      2         0             0  0.30
+        grouped, all tight                    211       2      1         0             0  0.20
+        grouped, in budget (written)          202       2      1         0             0  0.20
+
+        A start takes 67% of the time that it would in the original order with the same budget.
+        Runs that are faster: 2. Runs that are slower: 0.
+
+        """,
+    }
+
+    scene()
+  })
+}
+
+// Three stored groups of two pages, in format version 1. A letter of page 3 has been changed.
+fn hurt_image() -> List<u8> {
+  hex = "434f4c4450414b01270000000000000000247723"
+    + "3008030200000202000204000010000000087b3c3d0010000000127b665a0010000000260e092d"
+  head = codec.from_hex(hex) else panic("that's hexadecimal")
+  concat([head, "page 0h\npage 1c\npage 2a\npAge 3j\npage 4i\npage 5b\n"])
+}
+
+fn with_hurt_image(scene: fn()) {
+  with_tool(() => {
+    write_file("hurt", hurt_image())
+    scene()
+  })
+}
+
 fn contents(name: Str) -> List<u8> { read_file_bytes(name) else panic("the file is missing") }
+
+fn trace_text(pages: [Size]) -> Text { pages.map(page => "{page}\n").join("") }
+
+fn write_trace(name: Str, pages: [Size]) { write_file(name, trace_text(pages)) }
+
+fn image_index() -> Index { image.read_index(:bytes(contents("image"))) }
+
+fn flip_bit(at: Size) {
+  var damaged = contents("image")
+  damaged[at] ^= 1
+  write_file("image", damaged)
+}
+
+fn damage_group(group: Size) { flip_bit(image_index().offsets[group] + 4) }
+
+// This writes in place, so a command that has the image open sees the change.
+fn overwrite_image(bytes: [u8]) {
+  main_host().edit_disk(disk => disk.write_file("image", bytes))
+}
 
 fn refused(message: Str) -> CommandResult {
   CommandResult { exit_code: 1, stderr: "coldpack: {message}\n" }
+}
+
+// What a command gives if it can't read or write a file.
+fn failed(message: Str) -> CommandResult { CommandResult { ..refused(message), exit_code: 2 } }
+
+fn ok_replies(pages: [Size]) -> Text {
+  pages.map(page => "ok {page} {numbered_page(page).size}\n{numbered_page(page)}").join("")
+}
+
+// Sends a line, and waits for its reply with the input still open.
+fn expect_reply(server: HostProcess, line: Str, reply: Str) {
+  before = server.stdout()
+  server.type_text(line)
+  expect becomes_true(1s, () => server.stdout() == before + reply)
+}
+
+// Ends a server's input, and returns its exit code.
+fn finish(server: HostProcess) -> Int? {
+  server.close_input()
+  server.wait_for_exit(1s)
 }
 
 fn expect_every_page(original: [u8], page_size: PageSize) {
@@ -58,11 +155,8 @@ test "pages go to standard output if no file is named" with scenarios {
 }
 
 test "damage to one group leaves the others readable" with scenarios {
-  with_tool(() => {
-    expect run_command(pack_command).exit_code == 0
-    var damaged = contents("image")
-    damaged[damaged.size - 20] ^= 1
-    write_file("image", damaged)
+  with_image(() => {
+    damage_group(2)
     expect run_command("read image 10") == refused("group 2 of the image is damaged")
     expect run_command("unpack image") == refused("group 2 of the image is damaged")
     expect run_command("read image 7 -o page") == CommandResult {}
@@ -72,8 +166,7 @@ test "damage to one group leaves the others readable" with scenarios {
 
 test "a file that's missing, cut short or not an image" with scenarios {
   with_tool(() => {
-    expect run_command("pack x -o image")
-      == CommandResult { exit_code: 2, stderr: "coldpack: \"x\": no such file or folder\n" }
+    expect run_command("pack x -o image") == failed("\"x\": no such file or folder")
     expect run_command("read program 0") == refused("it isn't an image that this version can read")
     expect run_command(pack_command).exit_code == 0
     whole = contents("image")
@@ -86,8 +179,7 @@ test "a file that's missing, cut short or not an image" with scenarios {
 }
 
 test "an input is never overwritten" with scenarios {
-  with_tool(() => {
-    expect run_command(pack_command).exit_code == 0
+  with_image(() => {
     for command in ["pack program -o ./program", "read image 0 -o image", "unpack image -o image"] {
       expect run_command(command) == refused("the output would overwrite an input")
     }
@@ -113,9 +205,9 @@ test "a page reads back while the image is being replaced" with scenarios {
 test "simulate prints each run's cost, or names a trace's bad line" with scenarios {
   with_tool(() => {
     write_file("program", samples.noise(8192))
-    write_file("near", "0\n1\n4\n")
-    write_file("far", "31\n0\n")
-    write_file("bad", "1\n32\n")
+    write_trace("near", [0, 1, 4])
+    write_trace("far", [31, 0])
+    write_trace("bad", [1, 32])
     expect run_command(pack_command).exit_code == 0
 
     // The index has 137 bytes and each group has 1,024, and a byte takes a microsecond to read.
@@ -135,8 +227,8 @@ test "simulate prints each run's cost, or names a trace's bad line" with scenari
 test "every page reads back after it's regrouped, including those that no trace touched"
     with scenarios {
   with_tool(() => {
-    write_file("a", "10\n3\n7\n")
-    write_file("b", "10\n0\n")
+    write_trace("a", [10, 3, 7])
+    write_trace("b", [10, 0])
     expect run_command("{pack_command} a b").exit_code == 0
     expect unpacking.to_memory(:bytes(contents("image"))).layout.groups
       == [[0, 3, 7, 10], [1, 2, 4, 5], [6, 8, 9]]
@@ -149,7 +241,7 @@ test "the saved file is within a percentage budget, which is 105% unless one is 
     with scenarios {
   with_tool(() => {
     command = "pack program a -o image --page-size 512 --group-pages 1"
-    write_file("a", "0\n1\n2\n3\n4\n5\n")
+    write_trace("a", [0, 1, 2, 3, 4, 5])
     expect run_command("{command} --budget 100%").exit_code == 0
     tight_size = contents("image").size
 
@@ -164,8 +256,7 @@ test "the saved file is within a percentage budget, which is 105% unless one is 
 }
 
 test "a budget that's too small leaves the old image alone" with scenarios {
-  with_tool(() => {
-    expect run_command(pack_command).exit_code == 0
+  with_image(() => {
     before = contents("image")
     expect run_command("{pack_command} --budget 100") == refused(
       "the budget is 100 bytes, but the image needs {before.size.with_commas()} with no quick groups"
@@ -178,8 +269,8 @@ test "a budget that's too small leaves the old image alone" with scenarios {
 test "the report, worked by hand" with scenarios {
   with_tool(() => {
     write_file("program", samples.noise(8192))
-    write_file("a", "30\n0\n17\n")
-    write_file("b", "30\n0\n17\n9\n")
+    write_trace("a", [30, 0, 17])
+    write_trace("b", [30, 0, 17, 9])
 
     // In the original order, the runs take 4 and 5 seeks of 1,003 microseconds, and read 3,209 and
     // 4,233 bytes. Grouped, each takes one seek and reads 1,161 bytes.
@@ -203,7 +294,7 @@ test "the report, worked by hand" with scenarios {
 
 test "the report's row for the new image is what simulating the saved file gives" with scenarios {
   with_tool(() => {
-    write_file("a", "10\n3\n7\n1\n5\n")
+    write_trace("a", [10, 3, 7, 1, 5])
     rows = run_command("{pack_command} a --budget 200%").stdout.lines().map(line => copy line)
     simulated = run_command("simulate image a").stdout
     expect rows[1].contains("{contents("image").size.with_commas()} bytes")
@@ -217,7 +308,7 @@ test "the report says so if only the grouped pages fit in the budget" with scena
   with_tool(() => {
     // Pages 0 and 4 are equal, and only share a group once the run has brought them together.
     write_file("program", samples.noise(1024) + samples.noise(256))
-    write_file("a", "0\n4\n")
+    write_trace("a", [0, 4])
     expect run_command("{pack_command} a").stdout.ends_with("doesn't fit in the budget at all.\n")
   })
 }
@@ -226,11 +317,9 @@ test "unpacking a damaged image names its first damaged group, and leaves the ol
     with scenarios {
   with_tool(() => {
     // Group 0 has the last page, so it's the last to be unpacked into a file.
-    write_file("a", "10\n")
+    write_trace("a", [10])
     expect run_command("{pack_command} a").exit_code == 0
-    var damaged = contents("image")
-    for offset in index.decode(damaged, damaged.size).offsets[..3] { damaged[offset + 4] ^= 1 }
-    write_file("image", damaged)
+    for group in 0..3 { damage_group(group) }
     write_file("whole", "old")
     expect run_command("unpack image -o whole") == refused("group 0 of the image is damaged")
     expect run_command("unpack image -o /dev/stdout") == refused("group 0 of the image is damaged")
@@ -239,8 +328,7 @@ test "unpacking a damaged image names its first damaged group, and leaves the ol
 }
 
 test "whatever fails, an unpacked file is the old one or the new one" with scenarios {
-  with_tool(() => {
-    expect run_command(pack_command).exit_code == 0
+  with_image(() => {
     write_file("whole", "old")
     check_all_or_nothing("unpack image -o whole")
   })
@@ -251,7 +339,7 @@ test "whatever fails, an unpacked file is the old one or the new one" with scena
 test "a forged index gets the same verdict from every command" (position: u8, byte: u8)
     with scenarios {
   with_tool(() => {
-    write_file("a", "10\n3\n7\n")
+    write_trace("a", [10, 3, 7])
     expect run_command("{pack_command} a --budget 200%").exit_code == 0
     var forged = contents("image")
     end = index.size_from_header(forged, forged.size)
@@ -259,7 +347,7 @@ test "a forged index gets the same verdict from every command" (position: u8, by
     checksum = ~crc.crc32c(0, forged[index.header_size..end])
     forged.store_le32(index.header_size - 4, checksum)
     write_file("image", forged)
-    write_file("none", "")
+    write_trace("none", [])
 
     if (index.decode(forged, forged.size) catch _ { none }) is none {
       refusal = run_command("simulate image none")
@@ -284,12 +372,9 @@ test "a forged index gets the same verdict from every command" (position: u8, by
 }
 
 test "a damaged index is named by every command" with scenarios {
-  with_tool(() => {
-    expect run_command(pack_command).exit_code == 0
-    var damaged = contents("image")
-    damaged[index.size_from_header(damaged, damaged.size) - 1] ^= 1
-    write_file("image", damaged)
-    write_file("a", "0\n")
+  with_image(() => {
+    flip_bit(image_index().offsets[0] - 1)
+    write_trace("a", [0])
     for command in ["read image 0", "unpack image", "unpack image -o whole", "simulate image a"] {
       expect run_command(command) == refused("the image's index is damaged")
     }
@@ -323,11 +408,11 @@ test "once pack has looked at a program, it saves an image of that program or no
   command = "pack program a -o image --page-size {each(256, 1024)} --budget {budget}"
   unfinished = half_written()[each(0..5)]
   with_tool(() => {
-    write_file("a", "0\n")
+    write_trace("a", [0])
     undisturbed = run_command(command)
     expect undisturbed.stdout.contains("{written}, in budget (written)")
     image = contents("image")
-    changed = CommandResult { exit_code: 2, stderr: "coldpack: {io.error("program", :changed)}\n" }
+    changed = failed("{io.error("program", :changed)}")
 
     var has_looked = false
     for operation in 1..1000 {
@@ -350,10 +435,9 @@ test "once pack has looked at a program, it saves an image of that program or no
 }
 
 test "an image that's overwritten as it's unpacked gives its program or nothing" with scenarios {
-  with_tool(() => {
-    expect run_command(pack_command).exit_code == 0
+  with_image(() => {
     image = contents("image")
-    changed = CommandResult { exit_code: 2, stderr: "coldpack: {io.error("image", :changed)}\n" }
+    changed = failed("{io.error("image", :changed)}")
 
     var has_looked = false
     for operation in 1..1000 {
@@ -379,14 +463,10 @@ test "an image that's overwritten as it's unpacked gives its program or nothing"
 }
 
 test "an output that can't be written is reported before any group is unpacked" with scenarios {
-  with_tool(() => {
+  with_image(() => {
     // Unpacking would come upon this damage.
-    expect run_command(pack_command).exit_code == 0
-    var damaged = contents("image")
-    damaged[damaged.size - 20] ^= 1
-    write_file("image", damaged)
-    expect run_command("unpack image -o x/whole")
-      == CommandResult { exit_code: 2, stderr: "coldpack: \"x/whole\": no such file or folder\n" }
+    damage_group(2)
+    expect run_command("unpack image -o x/whole") == failed("\"x/whole\": no such file or folder")
   })
 }
 
@@ -421,9 +501,9 @@ fn weights() -> Text {
 fn with_weights(scene: fn()) {
   with_tool(() => {
     write_file("p", weights())
-    write_file("a", "0\n1\n2\n4\n5\n6\n7\n8\n10\n11\n")
-    write_file("b", "0\n2\n3\n4\n5\n7\n8\n9\n10\n11\n")
-    write_file("c", "0\n1\n3\n4\n6\n7\n8\n9\n11\n")
+    write_trace("a", [0, 1, 2, 4, 5, 6, 7, 8, 10, 11])
+    write_trace("b", [0, 2, 3, 4, 5, 7, 8, 9, 10, 11])
+    write_trace("c", [0, 1, 3, 4, 6, 7, 8, 9, 11])
     scene()
   })
 }
@@ -518,7 +598,7 @@ test "if neither order fits, the refusal names the smaller" with scenarios {
 
 test "a tie goes to the grouped image" with scenarios {
   with_weights(() => {
-    write_file("all", "0\n1\n2\n3\n4\n5\n6\n7\n8\n9\n10\n11\n")
+    write_trace("all", [0, 1, 2, 3, 4, 5, 6, 7, 8, 9, 10, 11])
     command = "pack p all -o image --page-size 256 --group-pages 4 --budget 100%"
     expect run_command(command).stdout == """
       program  2,856 bytes in 12 pages, with 12 used by 1 run
@@ -549,8 +629,8 @@ const twin_pages: List<Text> = [
 test "the grouped image is written if only that fits, even though it's slower" with scenarios {
   with_tool(() => {
     write_file("p", [0, 1, 0, 1, 2, 3, 2, 3].map(i => "{twin_pages[i]}\n").join(""))
-    write_file("all", "0\n1\n2\n3\n4\n5\n6\n7\n")
-    write_file("even", "0\n2\n4\n6\n")
+    write_trace("all", [0, 1, 2, 3, 4, 5, 6, 7])
+    write_trace("even", [0, 2, 4, 6])
     command = "pack p all even -o image --page-size 48 --group-pages 2"
     expect run_command("{command} --budget 100% --quick-speed 1 --tight-speed 1").stdout == """
       program  384 bytes in 8 pages, with 8 used by 2 runs
@@ -577,7 +657,7 @@ test "the original order fits if its quick groups bring it within the budget" wi
   with_tool(() => {
     // It has 308 bytes with none. Regrouping would part the twins.
     write_file("p", [0, 0, 1, 1, 2, 2, 3, 3].map(i => "{twin_pages[i]}\n").join(""))
-    write_file("even", "0\n2\n4\n6\n")
+    write_trace("even", [0, 2, 4, 6])
     command = "pack p even -o image --page-size 48 --group-pages 2"
     expect run_command("{command} --budget 305").stdout.ends_with("don't fit in the budget.\n")
     expect contents("image").size == 288
@@ -586,44 +666,10 @@ test "the original order fits if its quick groups bring it within the budget" wi
   })
 }
 
-fn numbered_page(page: Size) -> Text {
-  if page == 12 { "end\n" } else { "this is page {page.zero_pad(2)}\n" }
-}
-
-const numbered_command = "pack p a b -o image --page-size 16 --group-pages 3"
-
-// The image has four groups of 48 bytes, and one of 4 that has the last page.
-fn with_numbered_pages(scene: fn()) {
-  with_tool(() => {
-    write_file("p", List.filled_by(13, page => numbered_page(page)).join(""))
-    write_file("a", "0\n5\n9\n2\n7\n10\n")
-    write_file("b", "0\n5\n9\n1\n4\n11\n")
-    expect run_command(numbered_command) == CommandResult {
-      stdout: """
-        program  196 bytes in 13 pages, with 9 used by 2 runs
-        image    202 bytes in 5 groups: 1 stored, 3 quick, 1 tight
-        budget   221 bytes
-
-        mean simulated start          image bytes  groups  seeks  KiB read  KiB unpacked    ms
-        original order, all tight             207       4      2         0             0  0.30
-        original order, in budget             200       4      2         0             0  0.30
-        grouped, all tight                    211       2      1         0             0  0.20
-        grouped, in budget (written)          202       2      1         0             0  0.20
-
-        A start takes 67% of the time that it would in the original order with the same budget.
-        Runs that are faster: 2. Runs that are slower: 0.
-
-        """,
-    }
-
-    scene()
-  })
-}
-
 test "simulate charges for a group each time that the cache would miss it" with scenarios {
   with_numbered_pages(() => {
-    write_file("seen", "0\n9\n12\n3\n")
-    write_file("mixed", "2\n0\n5\n9\n1\n7\n3\n4\n10\n")
+    write_trace("seen", [0, 9, 12, 3])
+    write_trace("mixed", [2, 0, 5, 9, 1, 7, 3, 4, 10])
     command = "simulate image seen mixed --read-speed 1 --quick-speed 1 --tight-speed 2"
     expect run_command("{command} --cache 96") == CommandResult {
       stdout: """
@@ -638,10 +684,6 @@ test "simulate charges for a group each time that the cache would miss it" with 
     expect run_command("{command} --cache 0").stdout.contains("mixed      9       9")
     expect run_command("{command} --cache 50%").exit_code == 2
   })
-}
-
-fn ok_replies(pages: [Size]) -> Text {
-  pages.map(page => "ok {page} {numbered_page(page).size}\n{numbered_page(page)}").join("")
 }
 
 test "serve answers each line, unpacks a group once and records a page once" with scenarios {
@@ -697,18 +739,10 @@ test "serve unpacks a group that's larger than the cache for each request" with 
   })
 }
 
-// Three stored groups of two pages, in the first version. A letter of page 3 has been changed.
-fn hurt_image() -> List<u8> {
-  hex = "434f4c4450414b01270000000000000000247723"
-    + "3008030200000202000204000010000000087b3c3d0010000000127b665a0010000000260e092d"
-  head = codec.from_hex(hex) else panic("that's hexadecimal")
-  concat([head, "page 0h\npage 1c\npage 2a\npAge 3j\npage 4i\npage 5b\n"])
-}
-
-test "every command still takes an image of the first version" with scenarios {
+test "every command still takes an image of format version 1" with scenarios {
   with_tool(() => {
     write_file("image", hurt_image().replace("pAge", "page"))
-    write_file("a", "3\n")
+    write_trace("a", [3])
     whole = "page 0h\npage 1c\npage 2a\npage 3j\npage 4i\npage 5b\n"
     expect run_command("unpack image") == CommandResult { stdout: whole }
     expect_every_page(whole, 8)
@@ -719,8 +753,7 @@ test "every command still takes an image of the first version" with scenarios {
 }
 
 test "serve goes on after an error, with the cache and the counts as they were" with scenarios {
-  with_tool(() => {
-    write_file("hurt", hurt_image())
+  with_hurt_image(() => {
     expect run_command("serve hurt --cache 16", input: "0\n2\n1\nsix\n6\n3\nstats\n5\nstats")
       == CommandResult {
         exit_code: 1,
@@ -752,21 +785,13 @@ test "serve answers nothing if the index is damaged" with scenarios {
   })
 }
 
-// Sends a line, and waits for its reply with the input still open.
-fn expect_reply(server: HostProcess, line: Str, reply: Str) {
-  before = server.stdout()
-  server.type_text(line)
-  expect becomes_true(1s, () => server.stdout() == before + reply)
-}
-
 test "serve carries on with its image when pack replaces it" with scenarios {
   with_numbered_pages(() => {
     server = start_command("serve image --cache 0")
     expect_reply(server, "0\n1", ok_replies([0]))
     expect run_command(pack_command).exit_code == 0
     expect_reply(server, "2\n0\n", ok_replies([12, 0]))
-    server.close_input()
-    expect server.wait_for_exit(1s) == 0
+    expect finish(server) == 0
   })
 }
 
@@ -774,11 +799,10 @@ test "serve has only its kept groups once the image is cut short" with scenarios
   with_numbered_pages(() => {
     server = start_command("serve image")
     expect_reply(server, "0\n", ok_replies([0]))
-    main_host().edit_disk(disk => disk.write_file("image", ""))
+    overwrite_image("")
     expect_reply(server, "12\n", "error the image is cut short, or has bytes after its end\n")
     expect_reply(server, "5\n", ok_replies([5]))
-    server.close_input()
-    expect server.wait_for_exit(1s) == 1
+    expect finish(server) == 1
   })
 }
 
@@ -793,8 +817,7 @@ test "serve stops with 2 if a reply can't be written" with scenarios {
 }
 
 test "a page that gets an error isn't recorded" with scenarios {
-  with_tool(() => {
-    write_file("hurt", hurt_image())
+  with_hurt_image(() => {
     expect run_command("serve hurt --record seen", input: "5\n2\n6\nsix\n0x0\n").exit_code == 1
     expect contents("seen") == "5\n0\n".bytes
   })
@@ -807,7 +830,7 @@ test "the record is never the image, and an old one stays if the image is refuse
       == refused("the output would overwrite an input")
     expect contents("image") == before
 
-    write_file("seen", "7\n")
+    write_trace("seen", [7])
     expect run_command("serve p --record seen", input: "0\n")
       == refused("it isn't an image that this version can read")
     expect run_command("serve missing --record seen").exit_code == 2
@@ -827,8 +850,7 @@ test "servers of one image each have their own cache and record, which a kill le
     expect_reply(first, "9\n", ok_replies([9]))
     first.signal(:kill)
     expect_reply(second, "stats\n", "stats served=1 groups=1 unpacked=48 kept=48\n")
-    second.close_input()
-    expect second.wait_for_exit(1s) == 0
+    expect finish(second) == 0
     expect contents("first") == "12\n9\n".bytes and contents("second") == "9\n".bytes
   })
 }
@@ -836,7 +858,7 @@ test "servers of one image each have their own cache and record, which a kill le
 test "serve stops with 2, and doesn't reply, if a page can't be recorded" with scenarios {
   with_numbered_pages(() => {
     expect run_command("serve image --record x/seen", input: "0\n")
-      == CommandResult { exit_code: 2, stderr: "coldpack: \"x/seen\": no such file or folder\n" }
+      == failed("\"x/seen\": no such file or folder")
 
     server = start_command("serve image --record seen")
     expect_reply(server, "0\n", ok_replies([0]))
@@ -865,7 +887,7 @@ test "ready groups count once, and their pages are only served and recorded when
           + "stats served=3 groups=3 unpacked=100 kept=100\n",
       }
 
-    write_file("bad", "0\n13\n")
+    write_trace("bad", [0, 13])
     expect run_command("serve image --ready bad --record seen", input: "0\n")
       == refused("bad:2: there's no page 13: the program has 13 pages, counted from 0")
     expect contents("seen") == "7\n9\n12\n".bytes
@@ -881,7 +903,7 @@ test "ready groups count once, and their pages are only served and recorded when
 
 test "a ready group stays once all its pages are served, while others come and go" with scenarios {
   with_numbered_pages(() => {
-    write_file("one", "9\n")
+    write_trace("one", [9])
     expect run_command(
       "serve image --ready one --cache 144",
       input: "0\n5\n9\n2\n1\n3\nstats\n0\n4\nstats\n7\nstats\n",
@@ -899,7 +921,7 @@ test "a ready group stays once all its pages are served, while others come and g
 
 test "ready groups keep within the cache's limit, and the rest are still served" with scenarios {
   with_numbered_pages(() => {
-    write_file("usual", "2\n0\n12\n")
+    write_trace("usual", [2, 0, 12])
     expect run_command("serve image --ready usual --cache 95", input: "stats\n0\n5\n7\n12\nstats\n")
       == CommandResult {
         stdout: "stats served=0 groups=1 unpacked=4 kept=4\n"
@@ -914,16 +936,15 @@ test "ready groups keep within the cache's limit, and the rest are still served"
 
 test "an empty trace gets nothing ready" with scenarios {
   with_numbered_pages(() => {
-    write_file("empty", "")
+    write_trace("empty", [])
     expect run_command("serve image --ready empty", input: "stats\n0\nstats\n")
       == run_command("serve image", input: "stats\n0\nstats\n")
   })
 }
 
 test "a damaged group is passed over, and only a request for it is an error" with scenarios {
-  with_tool(() => {
-    write_file("hurt", hurt_image())
-    write_file("usual", "2\n4\n0\n")
+  with_hurt_image(() => {
+    write_trace("usual", [2, 4, 0])
     expect run_command("serve hurt --ready usual", input: "stats\n5\nstats\n") == CommandResult {
       stdout: """
         stats served=0 groups=2 unpacked=32 kept=32
@@ -949,9 +970,9 @@ test "a damaged group is passed over, and only a request for it is an error" wit
 
 test "a trace is refused as simulate refuses it, but after a bad image" with scenarios {
   with_numbered_pages(() => {
-    write_file("past", "0\n13\n")
+    write_trace("past", [0, 13])
     write_file("words", "stats\n")
-    write_file("seen", "7\n")
+    write_trace("seen", [7])
     (trace, exit_code) = each(("past", 1), ("words", 1), ("missing", 2), (".", 2), ("a/x", 2))
     refusal = run_command("serve image --ready {trace} --record seen", input: "stats\n")
     expect refusal.exit_code == exit_code and refusal.stderr.contains(trace)
@@ -979,12 +1000,11 @@ test "groups get ready with no request, and then need neither the image nor the 
     write_file("usual", usual_trace)
     server = start_command("serve image --ready usual")
     expect tasks.sleep(1s) == :woke
-    main_host().edit_disk(disk => disk.write_file("image", ""))
+    overwrite_image("")
     write_file("usual", "")
     expect_reply(server, "9\n10\n", ok_replies([9, 10]))
     expect_reply(server, "12\n", "error the image is cut short, or has bytes after its end\n")
-    server.close_input()
-    expect server.wait_for_exit(1s) == 1
+    expect finish(server) == 1
   })
 }
 
@@ -996,10 +1016,9 @@ test "the replies, the record and the exit code are the same with any groups rea
   asked: List<AskedPage>,
   limit: samples.UnevenLimit,
 ) with scenarios {
-  with_tool(() => {
-    write_file("hurt", hurt_image())
-    write_file("usual", ready.map(page => "{page}\n").join(""))
-    input = asked.map(page => "{page}\n").join("")
+  with_hurt_image(() => {
+    write_trace("usual", ready.map(page => page))
+    input = trace_text(asked.map(page => page))
     expect run_command("serve hurt --cache {limit} --ready usual --record with", input: input)
       == run_command("serve hurt --cache {limit} --record without", input: input)
     expect contents("with") == contents("without")
@@ -1043,10 +1062,9 @@ test "serve notices another image over its own, though each page ends with its C
     _ = image_of(checksummed_pages(1))
     server = start_command("serve image")
     expect_reply(server, "stats\n", "stats served=0 groups=0 unpacked=0 kept=0\n")
-    main_host().edit_disk(disk => disk.write_file("image", other))
+    overwrite_image(other)
     expect_reply(server, "20\n", "error group 1 of the image is damaged\n")
-    server.close_input()
-    expect server.wait_for_exit(1s) == 1
+    expect finish(server) == 1
   })
 }
 
@@ -1061,8 +1079,7 @@ test "a second serve is refused a record that's in use, and disturbs nothing" wi
     expect run_command("serve image --record rec", input: "7\n") == refused(record_in_use)
 
     first.type_text("45\n")
-    first.close_input()
-    expect first.wait_for_exit(1s) == 0
+    expect finish(first) == 0
     expect contents("rec") == "123\n45\n".bytes
   })
 }
@@ -1118,8 +1135,7 @@ test "however servers come and go, a record has just the pages that its own was 
 
       records[name / 2].follow(event)
       for record in records {
-        expect (read_file_bytes(record.name) else [])
-          == record.pages.map(page => "{page}\n").join("").bytes
+        expect (read_file_bytes(record.name) else []) == trace_text(record.pages).bytes
       }
     }
 
@@ -1147,8 +1163,7 @@ test "of servers that start together with one record, exactly one goes on" with 
         expect CommandResult { exit_code, stdout: server.stdout(), stderr: server.stderr() }
           == refused(record_in_use)
       } else {
-        server.close_input()
-        expect server.wait_for_exit(1s) == 0
+        expect finish(server) == 0
         expect server.stdout() == ok_replies([pages[i]]) and contents("rec") == "{pages[i]}\n".bytes
       }
     }
@@ -1158,8 +1173,8 @@ test "of servers that start together with one record, exactly one goes on" with 
 // The image has six groups of 32 bytes, and one of 4 that has the last page.
 fn with_paired_pages(scene: fn()) {
   with_tool(() => {
-    write_file("p", List.filled_by(13, page => numbered_page(page)).join(""))
-    write_file("usual", "0\n2\n4\n6\n8\n12\n")
+    write_file("p", numbered_program())
+    write_trace("usual", [0, 2, 4, 6, 8, 12])
     expect run_command("pack p -o image --page-size 16 --group-pages 2") == CommandResult {
       stdout: """
         program  196 bytes in 13 pages, with 0 used by 0 runs
@@ -1206,7 +1221,7 @@ test "ready groups leave room for the image's largest group" with scenarios {
 
 test "ready groups may fill a cache that holds the whole program" with scenarios {
   with_paired_pages(() => {
-    write_file("all", List.filled_by(13, page => "{page}\n").join(""))
+    write_trace("all", List.filled_by(13, page => page))
     expect run_command(
       "serve image --ready all --cache 196 --record seen",
       input: "stats\n11\n12\nstats\n",
@@ -1229,7 +1244,7 @@ test "a run that takes exactly the same time in both orders is neither faster no
     with scenarios {
   with_tool(() => {
     write_file("p", List.filled(25_576, u8(0)))
-    write_file("t", "0\n2\n5\n6\n4\n1\n3\n")
+    write_trace("t", [0, 2, 5, 6, 4, 1, 3])
     expect run_command("pack p t -o image --group-pages 2 --budget 100%").stdout
       .ends_with("Runs that are faster: 0. Runs that are slower: 0.\n")
   })
@@ -1239,7 +1254,7 @@ test "a tie between quick groups is neither faster nor slower" with scenarios {
   command = "pack p t -o image --group-pages 2 --budget 100% --latency 1us --tight-speed 3"
   with_tool(() => {
     write_file("p", "a".repeat(1725))
-    write_file("t", "0\n3\n1\n5\n6\n4\n2\n")
+    write_trace("t", [0, 3, 1, 5, 6, 4, 2])
     expect run_command("{command} --page-size 256").stdout == """
       program  1,725 bytes in 7 pages, with 7 used by 1 run
       image    99 bytes in 4 groups: 0 stored, 4 quick, 0 tight
@@ -1257,7 +1272,7 @@ test "a tie between quick groups is neither faster nor slower" with scenarios {
       """
 
     write_file("p", "a".repeat(662))
-    write_file("t", "0\n3\n1\n4\n5\n6\n2\n")
+    write_trace("t", [0, 3, 1, 4, 5, 6, 2])
     expect run_command("{command} --page-size 100").stdout == """
       program  662 bytes in 7 pages, with 7 used by 1 run
       image    95 bytes in 4 groups: 0 stored, 4 quick, 0 tight
