@@ -1,21 +1,19 @@
-// These tests run the real main on a simulated machine.
-import server/scenarios {
-  CommandResult, check_all_or_nothing, check_concurrent, main_host, read_file_bytes, run_command,
-  HostProcess, becomes_true, set_disk_fault, start_command, write_file,
-}
+// Fixtures for the tests in command_tests/, which run the real main on a simulated machine. One
+// that only a single file needs is at the top of that file.
 import codec
-import crc
-import random
-import sim
 import tasks
+import server/scenarios {
+  CommandResult, HostProcess, becomes_true, main_host, read_file_bytes, run_command, set_disk_fault,
+  start_command, write_file,
+}
 import ./index { Index }
 import ./samples
 
 // Ten pages of 256 bytes, and a short one.
-const program: List<u8> = samples.code(2600)
-const pack_command = "pack program -o image --page-size 256 --group-pages 4"
+pub const program: List<u8> = samples.code(2600)
+pub const pack_command = "pack program -o image --page-size 256 --group-pages 4"
 
-fn with_tool(scene: fn()) {
+pub fn with_tool(scene: fn()) {
   scenarios.run(main, autostart: false, files: [], () => {
     write_file("program", program)
     scene()
@@ -23,7 +21,7 @@ fn with_tool(scene: fn()) {
 }
 
 // The file "image" has the program in three groups.
-fn with_image(scene: fn()) {
+pub fn with_image(scene: fn()) {
   with_tool(() => {
     expect run_command(pack_command).exit_code == 0
     scene()
@@ -34,10 +32,10 @@ fn numbered_page(page: Size) -> Text {
   if page == 12 { "end\n" } else { "this is page {page.zero_pad(2)}\n" }
 }
 
-fn numbered_program() -> Text { List.filled_by(13, page => numbered_page(page)).join("") }
+pub fn numbered_program() -> Text { List.filled_by(13, page => numbered_page(page)).join("") }
 
 // The image has four groups of 48 bytes, and one of 4 that has the last page.
-fn with_numbered_pages(scene: fn()) {
+pub fn with_numbered_pages(scene: fn()) {
   with_tool(() => {
     write_file("p", numbered_program())
     write_trace("a", [0, 5, 9, 2, 7, 10])
@@ -65,66 +63,66 @@ fn with_numbered_pages(scene: fn()) {
 }
 
 // Three stored groups of two pages, in format version 1. A letter of page 3 has been changed.
-fn hurt_image() -> List<u8> {
+pub fn hurt_image() -> List<u8> {
   hex = "434f4c4450414b01270000000000000000247723"
     + "3008030200000202000204000010000000087b3c3d0010000000127b665a0010000000260e092d"
   head = codec.from_hex(hex) else panic("that's hexadecimal")
   concat([head, "page 0h\npage 1c\npage 2a\npAge 3j\npage 4i\npage 5b\n"])
 }
 
-fn with_hurt_image(scene: fn()) {
+pub fn with_hurt_image(scene: fn()) {
   with_tool(() => {
     write_file("hurt", hurt_image())
     scene()
   })
 }
 
-fn contents(name: Str) -> List<u8> { read_file_bytes(name) else panic("the file is missing") }
+pub fn contents(name: Str) -> List<u8> { read_file_bytes(name) else panic("the file is missing") }
 
-fn trace_text(pages: [Size]) -> Text { pages.map(page => "{page}\n").join("") }
+pub fn trace_text(pages: [Size]) -> Text { pages.map(page => "{page}\n").join("") }
 
-fn write_trace(name: Str, pages: [Size]) { write_file(name, trace_text(pages)) }
+pub fn write_trace(name: Str, pages: [Size]) { write_file(name, trace_text(pages)) }
 
-fn image_index() -> Index { image.read_index(:bytes(contents("image"))) }
+pub fn image_index() -> Index { image.read_index(:bytes(contents("image"))) }
 
-fn flip_bit(at: Size) {
+pub fn flip_bit(at: Size) {
   var damaged = contents("image")
   damaged[at] ^= 1
   write_file("image", damaged)
 }
 
-fn damage_group(group: Size) { flip_bit(image_index().offsets[group] + 4) }
+pub fn damage_group(group: Size) { flip_bit(image_index().offsets[group] + 4) }
 
 // This writes in place, so a command that has the image open sees the change.
-fn overwrite_image(bytes: [u8]) {
+pub fn overwrite_image(bytes: [u8]) {
   main_host().edit_disk(disk => disk.write_file("image", bytes))
 }
 
-fn refused(message: Str) -> CommandResult {
+pub fn refused(message: Str) -> CommandResult {
   CommandResult { exit_code: 1, stderr: "coldpack: {message}\n" }
 }
 
 // What a command gives if it can't read or write a file.
-fn failed(message: Str) -> CommandResult { CommandResult { ..refused(message), exit_code: 2 } }
+pub fn failed(message: Str) -> CommandResult { CommandResult { ..refused(message), exit_code: 2 } }
 
-fn ok_replies(pages: [Size]) -> Text {
+pub fn ok_replies(pages: [Size]) -> Text {
   pages.map(page => "ok {page} {numbered_page(page).size}\n{numbered_page(page)}").join("")
 }
 
 // Sends a line, and waits for its reply with the input still open.
-fn expect_reply(server: HostProcess, line: Str, reply: Str) {
+pub fn expect_reply(server: HostProcess, line: Str, reply: Str) {
   before = server.stdout()
   server.type_text(line)
   expect becomes_true(1s, () => server.stdout() == before + reply)
 }
 
 // Ends a server's input, and returns its exit code.
-fn finish(server: HostProcess) -> Int? {
+pub fn finish(server: HostProcess) -> Int? {
   server.close_input()
   server.wait_for_exit(1s)
 }
 
-fn expect_every_page(original: [u8], page_size: PageSize) {
+pub fn expect_every_page(original: [u8], page_size: PageSize) {
   expect run_command("unpack image -o whole") == CommandResult {}
   expect contents("whole") == original
   for page in 0..original.size.ceil_div(page_size) {
@@ -132,74 +130,6 @@ fn expect_every_page(original: [u8], page_size: PageSize) {
     expect contents("page")
       == original[page * page_size..min((page + 1) * page_size, original.size)]
   }
-}
-
-test "every page reads back, whatever the program's size" with scenarios {
-  size = each(0, 1, 256, 1024, 2600)
-  with_tool(() => {
-    write_file("program", program[..size])
-    expect run_command(pack_command).exit_code == 0
-    expect_every_page(program[..size], 256)
-  })
-}
-
-test "pages go to standard output if no file is named" with scenarios {
-  with_tool(() => {
-    write_file("program", "one two six")
-    expect run_command("pack program -o image --page-size 4").exit_code == 0
-    expect run_command("read image 1") == CommandResult { stdout: "two " }
-    expect run_command("unpack image") == CommandResult { stdout: "one two six" }
-    expect run_command("read image 3")
-      == refused("there's no page 3: the program has 3 pages, counted from 0")
-  })
-}
-
-test "damage to one group leaves the others readable" with scenarios {
-  with_image(() => {
-    damage_group(2)
-    expect run_command("read image 10") == refused("group 2 of the image is damaged")
-    expect run_command("unpack image") == refused("group 2 of the image is damaged")
-    expect run_command("read image 7 -o page") == CommandResult {}
-    expect contents("page") == program[7 * 256..8 * 256]
-  })
-}
-
-test "a file that's missing, cut short or not an image" with scenarios {
-  with_tool(() => {
-    expect run_command("pack x -o image") == failed("\"x\": no such file or folder")
-    expect run_command("read program 0") == refused("it isn't an image that this version can read")
-    expect run_command(pack_command).exit_code == 0
-    whole = contents("image")
-    for size in [10, 19, 30, whole.size - 1] {
-      write_file("image", whole[..size])
-      expect run_command("read image 0")
-        == refused("the image is cut short, or has bytes after its end")
-    }
-  })
-}
-
-test "an input is never overwritten" with scenarios {
-  with_image(() => {
-    for command in ["pack program -o ./program", "read image 0 -o image", "unpack image -o image"] {
-      expect run_command(command) == refused("the output would overwrite an input")
-    }
-
-    expect contents("program") == program
-  })
-}
-
-test "whatever fails, the image is the old one or the new one" with scenarios {
-  with_tool(() => {
-    expect run_command("pack program -o image").exit_code == 0
-    check_all_or_nothing(each(pack_command, "pack program -o image --page-size 1024"))
-  })
-}
-
-test "a page reads back while the image is being replaced" with scenarios {
-  with_tool(() => {
-    expect run_command("pack program -o image --page-size 512").exit_code == 0
-    check_concurrent(pack_command, "read image 2 -o page")
-  })
 }
 
 test "simulate prints each run's cost, or names a trace's bad line" with scenarios {
@@ -221,19 +151,6 @@ test "simulate prints each run's cost, or names a trace's bad line" with scenari
       == refused("bad:2: there's no page 32: the program has 32 pages, counted from 0")
     expect run_command("simulate image program").stderr.contains("expected a page number")
     expect run_command("simulate image near --read-speed 0").exit_code == 2
-  })
-}
-
-test "every page reads back after it's regrouped, including those that no trace touched"
-    with scenarios {
-  with_tool(() => {
-    write_trace("a", [10, 3, 7])
-    write_trace("b", [10, 0])
-    expect run_command("{pack_command} a b").exit_code == 0
-    expect unpacking.to_memory(:bytes(contents("image"))).layout.groups
-      == [[0, 3, 7, 10], [1, 2, 4, 5], [6, 8, 9]]
-    expect_every_page(program, 256)
-    expect run_command("pack program a b -o b") == refused("the output would overwrite an input")
   })
 }
 
@@ -310,180 +227,6 @@ test "the report says so if only the grouped pages fit in the budget" with scena
     write_file("program", samples.noise(1024) + samples.noise(256))
     write_trace("a", [0, 4])
     expect run_command("{pack_command} a").stdout.ends_with("doesn't fit in the budget at all.\n")
-  })
-}
-
-test "unpacking a damaged image names its first damaged group, and leaves the old file"
-    with scenarios {
-  with_tool(() => {
-    // Group 0 has the last page, so it's the last to be unpacked into a file.
-    write_trace("a", [10])
-    expect run_command("{pack_command} a").exit_code == 0
-    for group in 0..3 { damage_group(group) }
-    write_file("whole", "old")
-    expect run_command("unpack image -o whole") == refused("group 0 of the image is damaged")
-    expect run_command("unpack image -o /dev/stdout") == refused("group 0 of the image is damaged")
-    expect contents("whole") == "old".bytes
-  })
-}
-
-test "whatever fails, an unpacked file is the old one or the new one" with scenarios {
-  with_image(() => {
-    write_file("whole", "old")
-    check_all_or_nothing("unpack image -o whole")
-  })
-}
-
-// `unpack -o` and `simulate` aren't proved not to panic, and a checksum stops most damage before it
-// reaches them. So this mends the checksum.
-test "a forged index gets the same verdict from every command" (position: u8, byte: u8)
-    with scenarios {
-  with_tool(() => {
-    write_trace("a", [10, 3, 7])
-    expect run_command("{pack_command} a --budget 200%").exit_code == 0
-    var forged = contents("image")
-    end = index.size_from_header(forged, forged.size)
-    forged[index.header_size + Int(position) % (end - index.header_size)] = byte
-    checksum = ~crc.crc32c(0, forged[index.header_size..end])
-    forged.store_le32(index.header_size - 4, checksum)
-    write_file("image", forged)
-    write_trace("none", [])
-
-    if (index.decode(forged, forged.size) catch _ { none }) is none {
-      refusal = run_command("simulate image none")
-      expect refusal.exit_code == 1
-      for command in ["read image 0", "serve image", "unpack image", "unpack image -o whole"] {
-        expect run_command(command) == refusal
-      }
-
-      return
-    }
-
-    expect run_command("simulate image none").exit_code == 0
-    unpacked = unpacking.to_memory(:bytes(forged)) catch index.Damage(damage) {
-      expect run_command("unpack image -o whole") == refused("{damage}")
-      expect read_file_bytes("whole") is none
-      return
-    }
-
-    pages = List.filled_by(unpacked.layout.places.size, page => copy unpacked.page(page))
-    expect_every_page(pages.flatten(), unpacked.layout.paging.page_size)
-  })
-}
-
-test "a damaged index is named by every command" with scenarios {
-  with_image(() => {
-    flip_bit(image_index().offsets[0] - 1)
-    write_trace("a", [0])
-    for command in ["read image 0", "unpack image", "unpack image -o whole", "simulate image a"] {
-      expect run_command(command) == refused("the image's index is damaged")
-    }
-  })
-}
-
-// What a writer that hasn't finished may have left in place of the program.
-fn half_written() -> List<List<u8>> {
-  other = samples.noise(3000)
-  [[], copy other[..1500], other[..100] + program[100..], copy other, program + other[..100]]
-}
-
-// Runs a command, and overwrites a file before one of its file operations. It also returns whether
-// the command had any file open then, which is none if it ended sooner.
-fn run_overwriting(command: Str, operation: Int, name: Str, bytes: [u8]) -> (CommandResult, Bool?) {
-  sim.pause_at_file_operation(
-    operation,
-    1m,
-    () => run_command(command),
-    _ => main_host().edit_disk(disk => {
-      disk.write_file(name, bytes)
-      disk.open_count() > 0
-    }),
-  )
-}
-
-test "once pack has looked at a program, it saves an image of that program or nothing"
-    with scenarios {
-  // With the smaller budget, only the original order fits, and the program is read a third time.
-  (budget, written) = each(("105%", "grouped"), ("99%", "original order"))
-  command = "pack program a -o image --page-size {each(256, 1024)} --budget {budget}"
-  unfinished = half_written()[each(0..5)]
-  with_tool(() => {
-    write_trace("a", [0])
-    undisturbed = run_command(command)
-    expect undisturbed.stdout.contains("{written}, in budget (written)")
-    image = contents("image")
-    changed = failed("{io.error("program", :changed)}")
-
-    var has_looked = false
-    for operation in 1..1000 {
-      write_file("program", program)
-      write_file("image", "old")
-      (outcome, some(is_open)) =
-        run_overwriting(command, operation, "program", unfinished) else break
-
-      if has_looked {
-        expect (outcome, contents("image")) == (undisturbed, image)
-          or (outcome == changed
-            and (contents("image") == image or contents("image") == "old".bytes))
-      }
-
-      has_looked = has_looked or is_open
-    }
-
-    expect has_looked
-  })
-}
-
-test "an image that's overwritten as it's unpacked gives its program or nothing" with scenarios {
-  with_image(() => {
-    image = contents("image")
-    changed = failed("{io.error("image", :changed)}")
-
-    var has_looked = false
-    for operation in 1..1000 {
-      write_file("image", image)
-      write_file("whole", "old")
-      (outcome, some(is_open)) = run_overwriting(
-        "unpack image -o whole",
-        operation,
-        "image",
-        image[..image.size - 1],
-      ) else break
-
-      if has_looked {
-        expect (outcome == CommandResult {} and contents("whole") == program)
-          or (outcome == changed and contents("whole") == "old".bytes)
-      }
-
-      has_looked = has_looked or is_open
-    }
-
-    expect has_looked
-  })
-}
-
-test "an output that can't be written is reported before any group is unpacked" with scenarios {
-  with_image(() => {
-    // Unpacking would come upon this damage.
-    damage_group(2)
-    expect run_command("unpack image -o x/whole") == failed("\"x/whole\": no such file or folder")
-  })
-}
-
-test "the program stays in its file, even if a trace is empty" with scenarios {
-  with_tool(() => {
-    write_file("a", each("0\n", ""))
-
-    // A copy in memory wouldn't be disturbed by a write at the last moment.
-    var last = CommandResult {}
-    for operation in 1..1000 {
-      write_file("program", program)
-      (outcome, some(_)) =
-        run_overwriting("pack program a -o image", operation, "program", "x") else break
-      last = outcome
-    }
-
-    expect last.stderr == "coldpack: {io.error("program", :changed)}\n"
   })
 }
 
@@ -739,52 +482,6 @@ test "serve unpacks a group that's larger than the cache for each request" with 
   })
 }
 
-test "every command still takes an image of format version 1" with scenarios {
-  with_tool(() => {
-    write_file("image", hurt_image().replace("pAge", "page"))
-    write_trace("a", [3])
-    whole = "page 0h\npage 1c\npage 2a\npage 3j\npage 4i\npage 5b\n"
-    expect run_command("unpack image") == CommandResult { stdout: whole }
-    expect_every_page(whole, 8)
-    expect run_command("simulate image a").exit_code == 0
-    expect run_command("serve image --ready a", input: "3\n5\n")
-      == CommandResult { stdout: "ok 3 8\npage 3j\nok 5 8\npage 5b\n" }
-  })
-}
-
-test "serve goes on after an error, with the cache and the counts as they were" with scenarios {
-  with_hurt_image(() => {
-    expect run_command("serve hurt --cache 16", input: "0\n2\n1\nsix\n6\n3\nstats\n5\nstats")
-      == CommandResult {
-        exit_code: 1,
-        stdout: """
-          ok 0 8
-          page 0h
-          error group 1 of the image is damaged
-          ok 1 8
-          page 1c
-          error expected a page number
-          error there's no page 6: the program has 6 pages, counted from 0
-          error group 1 of the image is damaged
-          stats served=2 groups=1 unpacked=16 kept=16
-          ok 5 8
-          page 5b
-          stats served=3 groups=2 unpacked=32 kept=16
-
-          """,
-      }
-  })
-}
-
-test "serve answers nothing if the index is damaged" with scenarios {
-  with_tool(() => {
-    var damaged = hurt_image()
-    damaged[24] = 1
-    write_file("hurt", damaged.replace("pAge", "page"))
-    expect run_command("serve hurt", input: "stats\n0\n") == refused("the image's index is damaged")
-  })
-}
-
 test "serve carries on with its image when pack replaces it" with scenarios {
   with_numbered_pages(() => {
     server = start_command("serve image --cache 0")
@@ -792,17 +489,6 @@ test "serve carries on with its image when pack replaces it" with scenarios {
     expect run_command(pack_command).exit_code == 0
     expect_reply(server, "2\n0\n", ok_replies([12, 0]))
     expect finish(server) == 0
-  })
-}
-
-test "serve has only its kept groups once the image is cut short" with scenarios {
-  with_numbered_pages(() => {
-    server = start_command("serve image")
-    expect_reply(server, "0\n", ok_replies([0]))
-    overwrite_image("")
-    expect_reply(server, "12\n", "error the image is cut short, or has bytes after its end\n")
-    expect_reply(server, "5\n", ok_replies([5]))
-    expect finish(server) == 1
   })
 }
 
@@ -942,32 +628,6 @@ test "an empty trace gets nothing ready" with scenarios {
   })
 }
 
-test "a damaged group is passed over, and only a request for it is an error" with scenarios {
-  with_hurt_image(() => {
-    write_trace("usual", [2, 4, 0])
-    expect run_command("serve hurt --ready usual", input: "stats\n5\nstats\n") == CommandResult {
-      stdout: """
-        stats served=0 groups=2 unpacked=32 kept=32
-        ok 5 8
-        page 5b
-        stats served=1 groups=2 unpacked=32 kept=32
-
-        """,
-    }
-
-    expect run_command("serve hurt --ready usual", input: "3\n0\nstats\n") == CommandResult {
-      exit_code: 1,
-      stdout: """
-        error group 1 of the image is damaged
-        ok 0 8
-        page 0h
-        stats served=1 groups=2 unpacked=32 kept=32
-
-        """,
-    }
-  })
-}
-
 test "a trace is refused as simulate refuses it, but after a bad image" with scenarios {
   with_numbered_pages(() => {
     write_trace("past", [0, 13])
@@ -1022,49 +682,6 @@ test "the replies, the record and the exit code are the same with any groups rea
     expect run_command("serve hurt --cache {limit} --ready usual --record with", input: input)
       == run_command("serve hurt --cache {limit} --record without", input: input)
     expect contents("with") == contents("without")
-  })
-}
-
-// 64 pages, each of which has 4,092 random bytes and then their CRC-32C.
-fn checksummed_pages(seed: u64) -> List<u8> {
-  var rng = random.new(seed), pages = List<u8>()
-  for _ in 0..64 {
-    bytes = rng.bytes(4092)
-    pages.extend(bytes)
-    pages.put_le32(crc.crc32c(0, bytes))
-  }
-
-  pages
-}
-
-fn image_of(original: [u8]) -> List<u8> {
-  write_file("program", original)
-  expect run_command("pack program -o image").exit_code == 0
-  contents("image")
-}
-
-test "swapped pages are noticed, though each ends with its own CRC-32C" with scenarios {
-  with_tool(() => {
-    var damaged = image_of(checksummed_pages(1))
-    start = index.size_from_header(damaged, damaged.size)
-    for at in start..start + 4096 { damaged.swap(at, at + 4096) }
-    write_file("image", damaged)
-    for command in ["unpack image -o whole", "read image 0 -o page", "unpack image"] {
-      expect run_command(command) == refused("group 0 of the image is damaged")
-    }
-  })
-}
-
-test "serve notices another image over its own, though each page ends with its CRC-32C"
-    with scenarios {
-  with_tool(() => {
-    other = image_of(checksummed_pages(2))
-    _ = image_of(checksummed_pages(1))
-    server = start_command("serve image")
-    expect_reply(server, "stats\n", "stats served=0 groups=0 unpacked=0 kept=0\n")
-    overwrite_image(other)
-    expect_reply(server, "20\n", "error group 1 of the image is damaged\n")
-    expect finish(server) == 1
   })
 }
 
