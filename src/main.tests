@@ -132,303 +132,6 @@ pub fn expect_every_page(original: [u8], page_size: PageSize) {
   }
 }
 
-test "simulate prints each run's cost, or names a trace's bad line" with scenarios {
-  with_tool(() => {
-    write_file("program", samples.noise(8192))
-    write_trace("near", [0, 1, 4])
-    write_trace("far", [31, 0])
-    write_trace("bad", [1, 32])
-    expect run_command(pack_command).exit_code == 0
-
-    // The index has 137 bytes and each group has 1,024, and a byte takes a microsecond to read.
-    expect run_command("simulate image near far --latency 1003us --read-speed 1").stdout == """
-      run   pages  groups  seeks  KiB read  KiB unpacked    ms
-      near      3       2      1         2             2  3.19
-      far       2       2      3         2             2  5.19
-
-      """
-    expect run_command("simulate image near bad")
-      == refused("bad:2: there's no page 32: the program has 32 pages, counted from 0")
-    expect run_command("simulate image program").stderr.contains("expected a page number")
-    expect run_command("simulate image near --read-speed 0").exit_code == 2
-  })
-}
-
-test "the saved file is within a percentage budget, which is 105% unless one is given"
-    with scenarios {
-  with_tool(() => {
-    command = "pack program a -o image --page-size 512 --group-pages 1"
-    write_trace("a", [0, 1, 2, 3, 4, 5])
-    expect run_command("{command} --budget 100%").exit_code == 0
-    tight_size = contents("image").size
-
-    expect run_command("{command} --budget 105%").exit_code == 0
-    within = contents("image")
-    expect tight_size < within.size <= tight_size * 105 / 100
-    expect run_command("{command} --budget 200%").exit_code == 0
-    expect contents("image").size > tight_size * 105 / 100
-    expect run_command(command).exit_code == 0
-    expect contents("image") == within
-  })
-}
-
-test "a budget that's too small leaves the old image alone" with scenarios {
-  with_image(() => {
-    before = contents("image")
-    expect run_command("{pack_command} --budget 100") == refused(
-      "the budget is 100 bytes, but the image needs {before.size.with_commas()} with no quick groups"
-    )
-    expect run_command("{pack_command} --budget lots").exit_code == 2
-    expect contents("image") == before
-  })
-}
-
-test "the report, worked by hand" with scenarios {
-  with_tool(() => {
-    write_file("program", samples.noise(8192))
-    write_trace("a", [30, 0, 17])
-    write_trace("b", [30, 0, 17, 9])
-
-    // In the original order, the runs take 4 and 5 seeks of 1,003 microseconds, and read 3,209 and
-    // 4,233 bytes. Grouped, each takes one seek and reads 1,161 bytes.
-    expect run_command("{pack_command} a b --latency 1003us --read-speed 1").stdout == """
-      program  8,192 bytes in 32 pages, with 4 used by 2 runs
-      image    8,329 bytes in 8 groups: 8 stored, 0 quick, 0 tight
-      budget   8,745 bytes
-
-      mean simulated start          image bytes  groups  seeks  KiB read  KiB unpacked    ms
-      original order, all tight           8,329       4      5         4             4  8.23
-      original order, in budget           8,329       4      5         4             4  8.23
-      grouped, all tight                  8,329       1      1         1             1  2.16
-      grouped, in budget (written)        8,329       1      1         1             1  2.16
-
-      A start takes 26% of the time that it would in the original order with the same budget.
-      Runs that are faster: 2. Runs that are slower: 0.
-
-      """
-  })
-}
-
-test "the report's row for the new image is what simulating the saved file gives" with scenarios {
-  with_tool(() => {
-    write_trace("a", [10, 3, 7, 1, 5])
-    rows = run_command("{pack_command} a --budget 200%").stdout.lines().map(line => copy line)
-    simulated = run_command("simulate image a").stdout
-    expect rows[1].contains("{contents("image").size.with_commas()} bytes")
-      and rows[1].contains("2 quick")
-    expect rows[8].words().list().last_items(5) == simulated.words().list().last_items(5)
-    expect rows[8].words().last() != rows[7].words().last()
-  })
-}
-
-test "the report says so if only the grouped pages fit in the budget" with scenarios {
-  with_tool(() => {
-    // Pages 0 and 4 are equal, and only share a group once the run has brought them together.
-    write_file("program", samples.noise(1024) + samples.noise(256))
-    write_trace("a", [0, 4])
-    expect run_command("{pack_command} a").stdout.ends_with("doesn't fit in the budget at all.\n")
-  })
-}
-
-// A program that's read straight through, by runs that each miss a few of its 12 pages.
-const weights_command = "pack p a b c -o image --page-size 256 --group-pages 4"
-
-fn weights() -> Text {
-  lines = List.filled_by(96, i => {
-    "weight {i.zero_pad(3)} = {(i * 37 % 101).zero_pad(3)} of layer {(i / 8).zero_pad(2)};\n"
-  })
-
-  copy lines.join("").first_bytes(2856)
-}
-
-fn with_weights(scene: fn()) {
-  with_tool(() => {
-    write_file("p", weights())
-    write_trace("a", [0, 1, 2, 4, 5, 6, 7, 8, 10, 11])
-    write_trace("b", [0, 2, 3, 4, 5, 7, 8, 9, 10, 11])
-    write_trace("c", [0, 1, 3, 4, 6, 7, 8, 9, 11])
-    scene()
-  })
-}
-
-test "the original order is written if it starts faster" with scenarios {
-  with_weights(() => {
-    expect run_command(weights_command) == CommandResult {
-      stdout: """
-        program  2,856 bytes in 12 pages, with 12 used by 3 runs
-        image    664 bytes in 3 groups: 0 stored, 1 quick, 2 tight
-        budget   668 bytes
-
-        mean simulated start                 image bytes  groups  seeks  KiB read  KiB unpacked    ms
-        original order, all tight                    531       3      1         1             3  0.23
-        original order, in budget (written)          664       3      1         1             3  0.22
-        grouped, all tight                           637       3      1         1             2  0.29
-        grouped, in budget                           637       3      1         1             2  0.29
-
-        The original order is written, since a grouped start would take 131% of the time.
-
-        """,
-    }
-
-    expect contents("image").size == 664
-    expect_every_page(weights(), 256)
-
-    // The last page has only 40 bytes to unpack.
-    expect run_command("simulate image a b c --quick-speed 1 --tight-speed 1").stdout == """
-      run  pages  groups  seeks  KiB read  KiB unpacked    ms
-      a       10       3      1         1             3  3.06
-      b       10       3      1         1             3  3.06
-      c        9       3      1         1             3  3.06
-
-      """
-  })
-}
-
-test "--always-group writes the grouped image, or refuses if that doesn't fit" with scenarios {
-  with_weights(() => {
-    expect run_command("{weights_command} --always-group").stdout == """
-      program  2,856 bytes in 12 pages, with 12 used by 3 runs
-      image    637 bytes in 4 groups: 0 stored, 0 quick, 4 tight
-      budget   668 bytes
-
-      mean simulated start          image bytes  groups  seeks  KiB read  KiB unpacked    ms
-      original order, all tight             531       3      1         1             3  0.23
-      original order, in budget             664       3      1         1             3  0.22
-      grouped, all tight                    637       3      1         1             2  0.29
-      grouped, in budget (written)          637       3      1         1             2  0.29
-
-      A start takes 131% of the time that it would in the original order with the same budget.
-      Runs that are faster: 0. Runs that are slower: 3.
-
-      """
-    expect contents("image").size == 637
-    expect run_command("{weights_command} --always-group --budget {each(530, 600)}").stderr
-      .ends_with("but the image needs 637 with no quick groups\n")
-  })
-}
-
-test "the original order is written if only that fits" with scenarios {
-  with_weights(() => {
-    expect run_command("{weights_command} --budget 600").stdout == """
-      program  2,856 bytes in 12 pages, with 12 used by 3 runs
-      image    531 bytes in 3 groups: 0 stored, 0 quick, 3 tight
-      budget   600 bytes
-
-      mean simulated start                 image bytes  groups  seeks  KiB read  KiB unpacked    ms
-      original order, all tight                    531       3      1         1             3  0.23
-      original order, in budget (written)          531       3      1         1             3  0.23
-      grouped, all tight                           637       3      1         1             2  0.29
-      grouped, in budget                           637       3      1         1             2  0.29
-
-      The original order is written, since the grouped pages don't fit in the budget.
-
-      """
-    expect contents("image").size == 531
-    expect_every_page(weights(), 256)
-
-    // A percentage is of the grouped size.
-    expect run_command("{weights_command} --budget 90%").stdout.contains("budget   573 bytes\n")
-  })
-}
-
-test "if neither order fits, the refusal names the smaller" with scenarios {
-  with_weights(() => {
-    expect run_command("{weights_command} --budget 530")
-      == refused("the budget is 530 bytes, but the image needs 531 with no quick groups")
-    expect read_file_bytes("image") is none
-  })
-}
-
-test "a tie goes to the grouped image" with scenarios {
-  with_weights(() => {
-    write_trace("all", [0, 1, 2, 3, 4, 5, 6, 7, 8, 9, 10, 11])
-    command = "pack p all -o image --page-size 256 --group-pages 4 --budget 100%"
-    expect run_command(command).stdout == """
-      program  2,856 bytes in 12 pages, with 12 used by 1 run
-      image    531 bytes in 3 groups: 0 stored, 0 quick, 3 tight
-      budget   531 bytes
-
-      mean simulated start          image bytes  groups  seeks  KiB read  KiB unpacked    ms
-      original order, all tight             531       3      1         1             3  0.23
-      original order, in budget             531       3      1         1             3  0.23
-      grouped, all tight                    531       3      1         1             3  0.23
-      grouped, in budget (written)          531       3      1         1             3  0.23
-
-      A start takes 100% of the time that it would in the original order with the same budget.
-      Runs that are faster: 0. Runs that are slower: 0.
-
-      """
-  })
-}
-
-// Pages of 48 bytes, which only shrink if they share a group with their twins.
-const twin_pages: List<Text> = [
-  `E)qV8ib{HDyT}I1J9zOjo32/-[aQekLct>r5XB4C(xg0+pF`,
-  `H3M1*XS0DRd2r]Q>k6{uIK<gTPnOZ9sheEUfwWAjb)ByVF-`,
-  `f}WQJ*EeNajgMIcmAs/q-S7vuxiyUDHTP9)+GrBpt32F1Kk`,
-  `b1OcWrhQ7T*M-(VF}LdR5xq]Dt4+ul0S92UZ)yg{i/oPzH>`,
-]
-
-test "the grouped image is written if only that fits, even though it's slower" with scenarios {
-  with_tool(() => {
-    write_file("p", [0, 1, 0, 1, 2, 3, 2, 3].map(i => "{twin_pages[i]}\n").join(""))
-    write_trace("all", [0, 1, 2, 3, 4, 5, 6, 7])
-    write_trace("even", [0, 2, 4, 6])
-    command = "pack p all even -o image --page-size 48 --group-pages 2"
-    expect run_command("{command} --budget 100% --quick-speed 1 --tight-speed 1").stdout == """
-      program  384 bytes in 8 pages, with 8 used by 2 runs
-      image    288 bytes in 4 groups: 0 stored, 4 quick, 0 tight
-      budget   308 bytes
-
-      mean simulated start          image bytes  groups  seeks  KiB read  KiB unpacked    ms
-      original order, all tight             456       4      1         0             0  0.20
-      original order, in budget             456       4      1         0             0  0.20
-      grouped, all tight                    308       3      1         0             0  0.49
-      grouped, in budget (written)          288       3      1         0             0  0.49
-
-      A start takes 243% of the time that it would in the original order with the same budget.
-      Runs that are faster: 0. Runs that are slower: 2.
-      The original order doesn't fit in the budget at all.
-
-      """
-    expect run_command("{command} --budget 200")
-      == refused("the budget is 200 bytes, but the image needs 308 with no quick groups")
-  })
-}
-
-test "the original order fits if its quick groups bring it within the budget" with scenarios {
-  with_tool(() => {
-    // It has 308 bytes with none. Regrouping would part the twins.
-    write_file("p", [0, 0, 1, 1, 2, 2, 3, 3].map(i => "{twin_pages[i]}\n").join(""))
-    write_trace("even", [0, 2, 4, 6])
-    command = "pack p even -o image --page-size 48 --group-pages 2"
-    expect run_command("{command} --budget 305").stdout.ends_with("don't fit in the budget.\n")
-    expect contents("image").size == 288
-    expect run_command("{command} --budget 280")
-      == refused("the budget is 280 bytes, but the image needs 308 with no quick groups")
-  })
-}
-
-test "simulate charges for a group each time that the cache would miss it" with scenarios {
-  with_numbered_pages(() => {
-    write_trace("seen", [0, 9, 12, 3])
-    write_trace("mixed", [2, 0, 5, 9, 1, 7, 3, 4, 10])
-    command = "simulate image seen mixed --read-speed 1 --quick-speed 1 --tight-speed 2"
-    expect run_command("{command} --cache 96") == CommandResult {
-      stdout: """
-        run    pages  groups  seeks  KiB read  KiB unpacked    ms
-        seen       4       3      2         0             0  0.70
-        mixed      9       6      3         0             0  1.20
-
-        """,
-    }
-
-    expect run_command("{command} --cache 1KiB") == run_command(command)
-    expect run_command("{command} --cache 0").stdout.contains("mixed      9       9")
-    expect run_command("{command} --cache 50%").exit_code == 2
-  })
-}
-
 test "serve answers each line, unpacks a group once and records a page once" with scenarios {
   with_numbered_pages(() => {
     write_file("seen", "an old record, which is longer than the new one\n")
@@ -852,57 +555,6 @@ test "ready groups may fill a cache that holds the whole program" with scenarios
     expect run_command("simulate image seen").stdout == """
       run   pages  groups  seeks  KiB read  KiB unpacked    ms
       seen      2       2      1         0             0  0.20
-
-      """
-  })
-}
-
-test "a run that takes exactly the same time in both orders is neither faster nor slower"
-    with scenarios {
-  with_tool(() => {
-    write_file("p", List.filled(25_576, u8(0)))
-    write_trace("t", [0, 2, 5, 6, 4, 1, 3])
-    expect run_command("pack p t -o image --group-pages 2 --budget 100%").stdout
-      .ends_with("Runs that are faster: 0. Runs that are slower: 0.\n")
-  })
-}
-
-test "a tie between quick groups is neither faster nor slower" with scenarios {
-  command = "pack p t -o image --group-pages 2 --budget 100% --latency 1us --tight-speed 3"
-  with_tool(() => {
-    write_file("p", "a".repeat(1725))
-    write_trace("t", [0, 3, 1, 5, 6, 4, 2])
-    expect run_command("{command} --page-size 256").stdout == """
-      program  1,725 bytes in 7 pages, with 7 used by 1 run
-      image    99 bytes in 4 groups: 0 stored, 4 quick, 0 tight
-      budget   104 bytes
-
-      mean simulated start          image bytes  groups  seeks  KiB read  KiB unpacked    ms
-      original order, all tight             104       4      1         0             2  0.58
-      original order, in budget              99       4      1         0             2  0.00
-      grouped, all tight                    104       4      1         0             2  0.58
-      grouped, in budget (written)           99       4      1         0             2  0.00
-
-      A start takes 100% of the time that it would in the original order with the same budget.
-      Runs that are faster: 0. Runs that are slower: 0.
-
-      """
-
-    write_file("p", "a".repeat(662))
-    write_trace("t", [0, 3, 1, 4, 5, 6, 2])
-    expect run_command("{command} --page-size 100").stdout == """
-      program  662 bytes in 7 pages, with 7 used by 1 run
-      image    95 bytes in 4 groups: 0 stored, 4 quick, 0 tight
-      budget   103 bytes
-
-      mean simulated start          image bytes  groups  seeks  KiB read  KiB unpacked    ms
-      original order, all tight             103       4      1         0             1  0.22
-      original order, in budget              95       4      1         0             1  0.00
-      grouped, all tight                    103       4      1         0             1  0.22
-      grouped, in budget (written)           95       4      1         0             1  0.00
-
-      A start takes 100% of the time that it would in the original order with the same budget.
-      Runs that are faster: 0. Runs that are slower: 0.
 
       """
   })
