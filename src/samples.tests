@@ -130,6 +130,3 @@ pub fn uneven_layout() -> Layout {
 
 pub type UnevenPage = Int where 0 <= it <= 12
 pub type UnevenLimit = Int where 0 <= it <= 50
-
-// This is for main.tests, where `simulate` names the command.
-pub fn in_any_order<T>(work: fn() -> T) -> T { simulate(only: [], work) }
