@@ -75,6 +75,24 @@ pub fn with_hurt_image(scene: fn()) {
   })
 }
 
+// The program "one two six" is in a group of 8 bytes and one of 3. "last" names its last page.
+pub fn with_three_words(scene: fn()) {
+  with_tool(() => {
+    write_file("p", "one two six")
+    write_trace("last", [2])
+    expect run_command("pack p -o image --page-size 4 --group-pages 2") == CommandResult {
+      stdout: """
+        program  11 bytes in 3 pages, with 0 used by 0 runs
+        image    57 bytes in 2 groups: 2 stored, 0 quick, 0 tight
+        budget   59 bytes
+
+        """,
+    }
+
+    scene()
+  })
+}
+
 pub fn contents(name: Str) -> List<u8> { read_file_bytes(name) else panic("the file is missing") }
 
 pub fn trace_text(pages: [Size]) -> Text { pages.map(page => "{page}\n").join("") }
@@ -102,6 +120,15 @@ pub fn refused(message: Str) -> CommandResult {
 
 // What a command gives if it can't read or write a file.
 pub fn failed(message: Str) -> CommandResult { CommandResult { ..refused(message), exit_code: 2 } }
+
+// Expects a command to be refused, and to leave every file as it was.
+pub fn expect_harmless_refusal(command: Str, message: Str, input: [u8] = []) {
+  before = all_files()
+  expect run_command(command, input: input) == refused(message)
+  expect all_files() == before
+}
+
+fn all_files() -> Map<Text, List<u8>> { main_host().edit_disk(disk => copy disk.files) }
 
 pub fn ok_replies(pages: [Size]) -> Text {
   pages.map(page => "ok {page} {numbered_page(page).size}\n{numbered_page(page)}").join("")

@@ -45,6 +45,9 @@ expect_refusal "$overwrite" simulate image trace >> trace
 cksum program image trace | cmp - before
 "$PROGRAM" simulate image /dev/null > /dev/null
 
+# What -o names is never an input, even if it keeps nothing.
+expect_refusal "$overwrite" pack program /dev/null -o /dev/null
+
 # The image and the report can go anywhere, unless they'd be mixed. /dev/null mixes nothing.
 for out in other /dev/null; do
   "$PROGRAM" pack program trace -o $out > report

@@ -1,5 +1,5 @@
 // The budget that `pack` keeps to.
-import server/scenarios { run_command }
+import server/scenarios { CommandResult, run_command, write_file }
 import ../main { contents, pack_command, refused, with_image, with_tool, write_trace }
 
 test "the saved file is within a percentage budget, which is 105% unless one is given"
@@ -28,5 +28,19 @@ test "a budget that's too small leaves the old image alone" with scenarios {
     )
     expect run_command("{pack_command} --budget lots").exit_code == 2
     expect contents("image") == before
+  })
+}
+
+test "an empty program's image is only an index, and has a budget too" with scenarios {
+  with_tool(() => {
+    write_file("empty", "")
+    expect run_command("pack empty -o image") == CommandResult {
+      stdout: """
+        program  0 bytes in 0 pages, with 0 used by 0 runs
+        image    24 bytes in 0 groups: 0 stored, 0 quick, 0 tight
+        budget   25 bytes
+
+        """,
+    }
   })
 }

@@ -1,8 +1,6 @@
 // The simulated costs in `pack`'s report, and from `simulate`.
 import server/scenarios { CommandResult, run_command, write_file }
-import ../main {
-  contents, pack_command, program, refused, with_numbered_pages, with_tool, write_trace,
-}
+import ../main { contents, pack_command, refused, with_numbered_pages, with_tool, write_trace }
 import ../samples
 
 test "the report, worked by hand" with scenarios {

@@ -4,9 +4,9 @@ import random
 import server/scenarios { CommandResult, read_file_bytes, run_command, start_command, write_file }
 import ../index
 import ../main {
-  contents, damage_group, expect_every_page, expect_reply, failed, finish, flip_bit, hurt_image,
-  image_index, ok_replies, overwrite_image, pack_command, program, refused, with_hurt_image,
-  with_image, with_numbered_pages, with_tool, write_trace,
+  contents, damage_group, expect_every_page, expect_harmless_refusal, expect_reply, failed, finish,
+  flip_bit, hurt_image, image_index, ok_replies, overwrite_image, pack_command, program, refused,
+  with_hurt_image, with_image, with_numbered_pages, with_tool, write_trace,
 }
 import ../unpacking
 
@@ -119,6 +119,13 @@ test "unpacking a damaged image names its first damaged group, and leaves the ol
     expect run_command("unpack image -o whole") == refused("group 0 of the image is damaged")
     expect run_command("unpack image -o /dev/stdout") == refused("group 0 of the image is damaged")
     expect contents("whole") == "old".bytes
+  })
+}
+
+test "unpacking a damaged image of format version 1 makes no file" with scenarios {
+  with_hurt_image(() => {
+    expect_harmless_refusal("unpack hurt -o whole", "group 1 of the image is damaged")
+    expect read_file_bytes("whole") is none
   })
 }
 

@@ -5,7 +5,8 @@ import server/scenarios {
   CommandResult, check_all_or_nothing, check_concurrent, main_host, run_command, write_file,
 }
 import ../main {
-  contents, failed, pack_command, program, refused, with_image, with_tool, write_trace,
+  contents, expect_harmless_refusal, failed, pack_command, program, refused, with_image,
+  with_three_words, with_tool, write_trace,
 }
 import ../samples
 
@@ -135,5 +136,15 @@ test "an image that's overwritten as it's unpacked gives its program or nothing"
     }
 
     expect has_looked
+  })
+}
+
+test "pack names a bad trace's line, and keeps the old image" with scenarios {
+  with_three_words(() => {
+    write_file("bad", "# a start\n0x1\n\n3\n")
+    expect_harmless_refusal(
+      "pack p last bad -o image --page-size 4",
+      "bad:4: there's no page 3: the program has 3 pages, counted from 0",
+    )
   })
 }

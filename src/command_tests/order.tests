@@ -1,6 +1,6 @@
 // Which order of the pages `pack` writes.
 import server/scenarios { CommandResult, read_file_bytes, run_command, write_file }
-import ../main { contents, expect_every_page, program, refused, with_tool, write_trace }
+import ../main { contents, expect_every_page, refused, with_tool, write_trace }
 
 // A program that's read straight through, by runs that each miss a few of its 12 pages.
 const weights_command = "pack p a b c -o image --page-size 256 --group-pages 4"

@@ -1,7 +1,8 @@
 // Getting a program back with `read` and `unpack`.
 import server/scenarios { CommandResult, run_command, write_file }
 import ../main {
-  contents, expect_every_page, hurt_image, pack_command, program, refused, with_tool, write_trace,
+  contents, expect_every_page, expect_harmless_refusal, hurt_image, pack_command, program, refused,
+  with_three_words, with_tool, write_trace,
 }
 import ../unpacking
 
@@ -48,5 +49,15 @@ test "every command still takes an image of format version 1" with scenarios {
     expect run_command("simulate image a").exit_code == 0
     expect run_command("serve image --ready a", input: "3\n5\n")
       == CommandResult { stdout: "ok 3 8\npage 3j\nok 5 8\npage 5b\n" }
+  })
+}
+
+test "a short last page reads back, and the page after it is refused" with scenarios {
+  with_three_words(() => {
+    expect run_command("read image 2") == CommandResult { stdout: "six" }
+    expect_harmless_refusal(
+      "read image 3",
+      "there's no page 3: the program has 3 pages, counted from 0",
+    )
   })
 }

@@ -2,8 +2,9 @@
 import tasks
 import server/scenarios { CommandResult, run_command, start_command, write_file }
 import ../main {
-  contents, expect_reply, finish, numbered_program, ok_replies, overwrite_image, program, refused,
-  trace_text, with_hurt_image, with_numbered_pages, with_tool, write_trace,
+  contents, expect_harmless_refusal, expect_reply, finish, numbered_program, ok_replies,
+  overwrite_image, refused, trace_text, with_hurt_image, with_numbered_pages, with_three_words,
+  with_tool, write_trace,
 }
 import ../samples
 
@@ -153,6 +154,27 @@ test "ready groups may fill a cache that holds the whole program" with scenarios
   })
 }
 
+test "nothing is ready if the largest group is larger than the cache" with scenarios {
+  with_three_words(() => {
+    expect run_command("serve image --ready last --cache 7", input: "stats\n2\n0\n2\nstats\n")
+      == CommandResult {
+        stdout: "stats served=0 groups=0 unpacked=0 kept=0\n"
+          + "ok 2 3\nsixok 0 4\none ok 2 3\nsix"
+          + "stats served=3 groups=2 unpacked=11 kept=3\n",
+      }
+  })
+}
+
+test "a trace may be the record of another serve that's still running" with scenarios {
+  with_numbered_pages(() => {
+    recorder = start_command("serve image --record seen")
+    expect_reply(recorder, "12\n", ok_replies([12]))
+    expect run_command("serve image --ready seen", input: "stats\n")
+      == CommandResult { stdout: "stats served=0 groups=1 unpacked=4 kept=4\n" }
+    expect finish(recorder) == 0 and contents("seen") == "12\n".bytes
+  })
+}
+
 test "groups get ready with no request, and then need neither the image nor the trace"
     with scenarios {
   with_numbered_pages(() => {
@@ -204,5 +226,15 @@ test "the record is never the trace that's got ready" with scenarios {
       input: "0\n",
     ) == refused("the output would overwrite an input")
     expect contents("usual") == usual_trace.bytes
+  })
+}
+
+test "a record that's the trace is refused before any file is touched" with scenarios {
+  with_three_words(() => {
+    expect_harmless_refusal(
+      "serve image --ready last --record last",
+      "the output would overwrite an input",
+      input: "0\n",
+    )
   })
 }
