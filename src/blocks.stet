@@ -1,4 +1,6 @@
 // A group's bytes as an image stores them.
+part proofs/blocks
+
 import ./buckets { Buckets }
 import ./matches
 import ./quick
@@ -23,12 +25,6 @@ pub type Block {
   claim if @packed.size == @entry.packed_size {
     is_packing_of(versions.current, @entry, @packed, @original)
   }
-
-// Whichever coder made a block, it unpacks to the bytes that it was made from.
-pub proof fn unpacks_to_original(block: Block, size: GroupSize) {
-  require block.is_fit_for(:image), size == block.original.size
-  claim unpack(versions.current, block.entry, block.packed, size) == block.original
-}
 
 // What blocks are made for. A baseline is only for comparison, so it needn't keep its bytes.
 pub type Purpose = image | sizes

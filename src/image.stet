@@ -1,5 +1,5 @@
 // Puts an image together, and reads it back.
-part image_check
+part image_check, proofs/image
 
 import cores
 import file_changes { Writer }
@@ -77,10 +77,6 @@ pub fn Image.bytes(self) -> List<u8> {
 }
 
 pub spec fn packed_bytes(all: [Block]) -> List<u8> { all.flat_map(block => block.packed) }
-
-proof fn sizes_add_up(all: [Block]) {
-  claim packed_bytes(all).size == all.sum(block => block.packed.size)
-}
 
 pub fn Image.save(take self, path: Path) {
   // It writes the image's bytes and nothing else, and only by calls that replace a file whole.

@@ -13,7 +13,7 @@
 // An entry has a fixed size so that a change of coder never changes the size of the index.
 //
 // Version 1 is still read. It has a plain CRC-32C for the index and for each group.
-part index_format, index_lookup, index_pages, index_window
+part index_format, index_lookup, index_pages, index_window, proofs/index
 
 import crc
 import cursor { Cursor }
@@ -233,36 +233,6 @@ pub fn decode(bytes: [u8], image_size: Size) -> Index fails Damage {
   packed_size = entries.sum(entry => i128(entry.packed_size))
   if packed_size != image_size - header_size - body.size { fail :wrong_size }
   Index.new(layout, entries, version)
-}
-
-// It makes no difference how much of the image comes after the index.
-pub proof fn ignores_groups(head: [u8], image: [u8], image_size: Size) {
-  require head.is_prefix_of(image)
-  claim if decode(head, image_size) returns index { decode(image, image_size) == index }
-  claim if decode(image, image_size) returns index
-      and size_from_header(image, image_size) <= head.size {
-    decode(head, image_size) == index
-  }
-
-  unfold decode
-  if head.size >= header_size {
-    prove head.le64(8) == image.le64(8) and head.le32(16) == image.le32(16)
-    if size_from_header(head, image_size) returns size and size <= head.size {
-      prove head[header_size..size] == image[header_size..size]
-    }
-  }
-}
-
-// Decoding undoes encoding, unless a group is larger than its pages.
-pub proof fn reads_back(index: Index) {
-  require every group, entry in index.entries {
-    entry.packed_size <= index.layout.group_size(group)
-  }
-
-  claim decode(encode(index.layout, index.entries, index.version), index.image_size()).listing()
-    == index.listing()
-
-  entries_have_one_size(index.entries)
 }
 
 fn read_body(body: [u8]) -> (Layout, List<Entry>)? {

@@ -85,12 +85,3 @@ spec fn word_bytes(word: u32) -> List<u8> {
 }
 
 spec fn varint(number: Int) -> List<u8> { leb128.encoding(max(number, 0)) }
-
-proof fn earlier_gaps_come_first(pages: [Int], count: Int) {
-  require 0 <= count <= pages.size
-  claim gap_bytes(pages[..count]).is_prefix_of(gap_bytes(pages))
-}
-
-proof fn entries_have_one_size(entries: [Entry]) {
-  claim entries.flat_map(entry_bytes).size == entry_size * entries.size
-}

@@ -180,18 +180,3 @@ inline fn set_bits(edit listed: [u64], first: Size, near: u64) {
   listed[word] |= low
   listed[word + 1] |= high
 }
-
-// A gap that's under 128 is its own varint.
-proof fn small_gaps(pages: [Int], added: [Int], gaps: [u8]) {
-  require layout.is_rising(pages), added.size == gaps.size
-  require every k in 0..added.size {
-    gaps[k] < 128
-      and added[k] == gaps[k] + if k == 0 { next_after(pages) } else { added[k - 1] + 1 }
-  }
-
-  claim gap_bytes(pages + added) == gap_bytes(pages) + gaps and layout.is_rising(pages + added)
-  decreases added.size
-
-  last = added.size - 1
-  if last >= 0 { small_gaps(pages, added[..last], gaps[..last]) }
-}

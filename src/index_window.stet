@@ -53,10 +53,6 @@ inline fn Window.refill(edit self, image: Source) {
   @size = size
 }
 
-proof fn checksum_goes_on(first: [u8], second: [u8]) {
-  claim crc.crc32c_of(crc.crc32c_of(0, first), second) == crc.crc32c_of(0, first + second)
-}
-
 fn Window.is_finished(self) -> Bool { @at == @size and @unread == @end }
 
 inline fn Window.move_to(edit self, end: Size) {

@@ -1,4 +1,5 @@
 // Finds and copies matches, which are runs of bytes that repeat earlier ones. Both coders use them.
+part proofs/matches
 
 // The most that a coder takes at once. It keeps each position and distance within 32 bits.
 pub const max_block_size = 1 << 30
@@ -160,18 +161,6 @@ pub inline fn length_at(block: [u8], at: Size, distance: Size, limit: Size) -> S
   while length < limit and block[at + length] == block[at + length - distance] { length += 1 }
 
   length
-}
-
-proof fn same_low_bytes(block: [u8], at: Size, from: Size) {
-  require max(at, from) + 8 <= block.size
-  claim agree(block, at, from, (block.load_le64(at) ^ block.load_le64(from)).trailing_zeros() / 8)
-
-  (first, second) = (block.load_le64(at), block.load_le64(from))
-  prove every k in 0..8 {
-    if k < (first ^ second).trailing_zeros() / 8 {
-      (first >> (8 * k)) & 255 == (second >> (8 * k)) & 255
-    }
-  } by bits
 }
 
 // Writes a match at `at`. It may also overwrite the 15 bytes after it, which the decoder hasn't

@@ -48,16 +48,6 @@ pub spec fn Encoder.adds(self, earlier: Encoder, more: [Choice]) -> Bool {
   @choices == earlier.choices + more and (@is_sound() or not earlier.is_sound())
 }
 
-proof fn tape_grows(earlier: Encoder, later: Encoder, more: [Choice]) {
-  require are_choices(more), later.progress() == earlier.progress()
-  require later.tape[..later.count] == earlier.tape[..earlier.count] + more
-  require later.choices == earlier.choices + more
-  claim later.adds(earlier, more)
-
-  one_after_another(earlier.progress(), earlier.tape[..earlier.count], more)
-  one_after_another(at_start(), earlier.choices, more)
-}
-
 type Count = Int where 0 <= it <= tape_size + max_between_checks
 data Span { rise: u64, range: u64 }
 

@@ -89,23 +89,3 @@ pub spec fn is_choice(choice: Choice) -> Bool {
 pub spec fn are_choices(choices: [Choice]) -> Bool {
   every choice in choices { is_choice(choice) }
 }
-
-proof fn stays_in_range(range: Int, choices: [Choice]) {
-  require range >= min_range, are_choices(choices)
-  claim tail_for(range, choices).offset < range
-  decreases choices.size
-
-  if not choices.is_empty() {
-    kept = cut(range, choices[0])
-    stays_in_range(
-      if kept.range < min_range { kept.range * min_range } else { kept.range },
-      choices[1..],
-    )
-  }
-}
-
-proof fn cut_by_bit(range: u64, chance: Chance, bit: Bool) {
-  spec zero = (range >> chance_bits) * chance
-  claim cut(range, bit_choice(chance, bit))
-    == if bit { Cut { rise: zero, range: range - zero } } else { Cut { rise: 0, range: zero } }
-}

@@ -251,29 +251,6 @@ inline fn push_rises(
   }
 }
 
-// Items whose bits aren't set add no rises.
-proof fn pass_over(
-  encoders: [Encoder],
-  padded: [Encoder],
-  start: Int,
-  from: Int,
-  to: Int,
-  risen: Rows,
-  topped_up: Bits,
-) {
-  require start >= 0, 0 <= from <= to, have_rises_to(encoders, padded, start * lanes + from)
-  require every item in from..to {
-    is_noted(padded, start, item, risen, topped_up) and not is_set(topped_up, item)
-  }
-
-  claim have_rises_to(encoders, padded, start * lanes + to)
-  decreases to - from
-
-  if from < to {
-    pass_over(encoders, padded, start, from, to - 1, risen, topped_up)
-  }
-}
-
 // Copies a stretch of each tape into a column, in tiles of eight by eight.
 inline fn turn_into_rows(encoders: [Encoder], start: Size, edit rows: [[Choice; lanes]; stretch]) {
   require encoders.size == lanes, start + stretch <= tape_size

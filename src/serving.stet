@@ -1,4 +1,6 @@
 // Answers the requests of one start, from an image that stays open.
+part proofs/serving
+
 import io
 import ./blocks
 import ./cache { Cache }
@@ -49,11 +51,6 @@ spec fn is_sound(contents: Index, group: Int, bytes: [u8]) -> Bool {
   0 <= group < contents.entries.size
     and bytes.size == contents.layout.paging.size_of_group(contents.layout.groups[group])
     and contents.version.group_checksum_of(bytes) == contents.entries[group].checksum
-}
-
-// The bytes that are really held are what the cache has counted, and so are within its limit.
-pub proof fn stays_within_limit(server: Server) {
-  claim server.cache.kept.values().sum(kept => kept.value.size) <= server.cache.limit
 }
 
 // Whether each kept group is as an image has it.
@@ -267,23 +264,6 @@ pub fn Server.answer(edit self, request: Request) -> Reply {
 }
 
 fn damage_message(damage: Damage) -> Text { "{damage}" }
-
-// Two servers of one image give the same reply to anything but `stats`, whatever each has ready.
-pub fn replies_agree(edit first: Server, edit second: Server, request: Request) -> Bool {
-  claim every whole: List<u8> {
-    if succeeds
-        and request != :stats
-        and first.contents == second.contents
-        and first.packed.holds(whole)
-        and second.packed.holds(whole)
-        and (old first).is_from(whole)
-        and (old second).is_from(whole) {
-      result
-    }
-  }
-
-  first.answer(request) == second.answer(request)
-}
 
 fn Server.serve_page(edit self, page: Size) -> List<u8> {
   require page < @contents.layout.places.size

@@ -7,7 +7,12 @@
 //   1, 1, rank, length       a match at one of the four most recent distances
 //
 // A length or a distance is a slot, which gives its rough size, and then its remaining bits.
-part tight_format, tight_parser, tight_encoder, tight_decoder
+part tight_format
+part tight_parser
+part tight_encoder
+part tight_decoder
+part proofs/tight_parser
+part proofs/tight_steps
 
 import ./buckets { Buckets, Position }
 import ./chances { Chance, Guessed, Tree, even, even_tree, learned }

@@ -231,15 +231,6 @@ spec fn is_true_mask(mask: u64, block: [u8], start: Int, distance: Int) -> Bool 
     })
 }
 
-proof fn mask_gives_a_match(mask: u64, block: [u8], start: Int, distance: Int, offset: Int) {
-  require is_true_mask(mask, block, start, distance), 0 <= offset < 32
-
-  spec length = (mask >> offset).trailing_zeros()
-  claim length == 64 or is_match(block, start + offset, distance, length)
-
-  prove length == 64 or (mask != 0 and offset + length < 64) by bits
-}
-
 inline fn Window.new(table: Buckets, start: Position, recent: Recent) -> Window {
   claim result.start == start and result.is_true_to(table, recent)
 

@@ -1,4 +1,6 @@
 // Unpacks a whole image, on all cores.
+part proofs/unpacking
+
 import cores
 import file_changes { Writer }
 import ./image
@@ -16,12 +18,6 @@ pub type Unpacked { pub readonly layout: Layout, groups: List<List<u8>> }
 pub spec fn Unpacked.is_from(self, whole: [u8], contents: Index) -> Bool {
   @layout == contents.layout
     and every group in 0..@groups.size { image.group_in(whole, contents, group) == @groups[group] }
-}
-
-// Each page that it gives is the one that the image has.
-pub proof fn pages_are_right(unpacked: Unpacked, whole: [u8], contents: Index, page: Size) {
-  require unpacked.is_from(whole, contents), page < unpacked.layout.places.size
-  claim image.has_page(whole, contents, page, unpacked.page(page))
 }
 
 // If several groups are damaged, this fails with the first.

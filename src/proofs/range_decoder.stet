@@ -50,3 +50,23 @@ proof fn raw_comes_next(decoder: Decoder, width: RawWidth) {
     if choices.size > 0 and decoder.expects(choices) { offset_is_in_cut(decoder, choices) }
   }
 }
+
+proof fn stays_in_range(range: Int, choices: [Choice]) {
+  require range >= min_range, are_choices(choices)
+  claim tail_for(range, choices).offset < range
+  decreases choices.size
+
+  if not choices.is_empty() {
+    kept = cut(range, choices[0])
+    stays_in_range(
+      if kept.range < min_range { kept.range * min_range } else { kept.range },
+      choices[1..],
+    )
+  }
+}
+
+proof fn cut_by_bit(range: u64, chance: Chance, bit: Bool) {
+  spec zero = (range >> chance_bits) * chance
+  claim cut(range, bit_choice(chance, bit))
+    == if bit { Cut { rise: zero, range: range - zero } } else { Cut { rise: 0, range: zero } }
+}

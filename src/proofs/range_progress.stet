@@ -62,3 +62,36 @@ proof fn stays_wide(from: Progress, choices: [Choice]) {
   require from.range >= min_range, are_choices(choices)
   claim from.after(choices).range >= min_range
 }
+
+proof fn tape_grows(earlier: Encoder, later: Encoder, more: [Choice]) {
+  require are_choices(more), later.progress() == earlier.progress()
+  require later.tape[..later.count] == earlier.tape[..earlier.count] + more
+  require later.choices == earlier.choices + more
+  claim later.adds(earlier, more)
+
+  one_after_another(earlier.progress(), earlier.tape[..earlier.count], more)
+  one_after_another(at_start(), earlier.choices, more)
+}
+
+// Items whose bits aren't set add no rises.
+proof fn pass_over(
+  encoders: [Encoder],
+  padded: [Encoder],
+  start: Int,
+  from: Int,
+  to: Int,
+  risen: Rows,
+  topped_up: Bits,
+) {
+  require start >= 0, 0 <= from <= to, have_rises_to(encoders, padded, start * lanes + from)
+  require every item in from..to {
+    is_noted(padded, start, item, risen, topped_up) and not is_set(topped_up, item)
+  }
+
+  claim have_rises_to(encoders, padded, start * lanes + to)
+  decreases to - from
+
+  if from < to {
+    pass_over(encoders, padded, start, from, to - 1, risen, topped_up)
+  }
+}
