@@ -84,10 +84,7 @@ pub fn Image.save(take self, path: Path) {
   claim Image.write.calls.size <= 1
   claim before Image.write(written, _) { written == self }
   claim before io.save(_, whole, _) { whole == @bytes() }
-  claim if succeeds and not is_discarded(path) { Image.write returned _ or io.save returned _ }
-
-  // This spares a dry run the copy that any other device needs.
-  if is_discarded(path) { return }
+  claim if succeeds { Image.write returned _ or io.save returned _ }
 
   // A device has to be given all of its bytes at once.
   file_changes.save_by_writer(
@@ -97,8 +94,6 @@ pub fn Image.save(take self, path: Path) {
     io.save(path, @bytes())
   }
 }
-
-pub fn is_discarded(path: Path) -> Bool { path.display() == "/dev/null" }
 
 fn Image.write(self, edit out: Writer) {
   // It writes the head and then each block, once and in order.

@@ -3,6 +3,8 @@ import io
 import system
 import ./budget { Budget, ByteSize }
 import ./cache
+import ./commands/outputs { Output, is_safe_from }
+import ./commands/refusal { Refusal }
 import ./image { Image }
 import ./index { Damage }
 import ./layout { GroupPages, PageSize, Paging }
@@ -19,9 +21,9 @@ import ./unpacking
 // Packs a program's pages so that it starts quickly.
 type Command =
   | pack(program: cli.File, traces: List<cli.File>, Pack, Machine)  // write an image
-  | read(image: cli.File, page: Size, Output)  // write one page, unpacking only its group
+  | read(image: cli.File, page: Size, Destination)  // write one page, unpacking only its group
   | serve(image: cli.File, Caching, Serving)  // answer requests for pages from standard input
-  | unpack(image: cli.File, Output)  // write the whole program
+  | unpack(image: cli.File, Destination)  // write the whole program
   // print what it costs to start from an image
   | simulate(image: cli.File, traces: TraceFiles, Machine, Caching)
 
@@ -36,7 +38,7 @@ data Pack {
   always_group: Bool,            // never write the original order, even if it starts faster
 }
 
-data Output {
+data Destination {
   out: cli.File?,  // where to write, in place of standard output
 }
 
@@ -53,12 +55,9 @@ fn Caching.limit(self) -> Size { @cache?.bytes else cache.no_limit }
 
 Command is cli.Cli
 Pack is cli.Cli { out as "-o --out IMAGE", budget as "--budget SIZE" }
-Output is cli.Cli { out as "-o --out FILE" }
+Destination is cli.Cli { out as "-o --out FILE" }
 Caching is cli.Cli { cache as "--cache SIZE" }
 Serving is cli.Cli { ready as "--ready TRACE", record as "--record FILE" }
-
-// A command that can't be carried out as it was given.
-data Refusal { message: Text }
 
 fn pack(program_path: Path, trace_files: [cli.File], options: Pack, machine: Machine) {
   // The only file that's written is an image that's just been packed, and it's within its budget.
@@ -72,28 +71,26 @@ fn pack(program_path: Path, trace_files: [cli.File], options: Pack, machine: Mac
 
   // It's only saved once each input has been found to be another file.
   claim before Image.save(_, path) {
-    refuse_to_overwrite(program_path, some(path)) returned _
-      and every file in trace_files { refuse_to_overwrite(file.path(), some(path)) returned _ }
+    is_safe_from(program_path, :file(path))
+      and every file in trace_files { is_safe_from(file.path(), :file(path)) }
   }
 
   // The same goes for the report.
   claim before io.write_stdout(_) {
-    refuse_to_overwrite(program_path, none) returned _
-      and every file in trace_files { refuse_to_overwrite(file.path(), none) returned _ }
+    is_safe_from(program_path, :stdout)
+      and every file in trace_files { is_safe_from(file.path(), :stdout) }
   }
 
   // The traces have no say in whether the program is held in memory.
   claim before source.using(_, prefer_memory, _) { not prefer_memory or options.page_size < 1024 }
 
   out = options.out.path()
-  refuse_to_overwrite(program_path, out)
-  refuse_to_overwrite(program_path, none)
-  for file in trace_files {
-    refuse_to_overwrite(file.path(), out)
-    refuse_to_overwrite(file.path(), none)
-  }
-
-  if not image.is_discarded(out) and io.is_same_file(out, stdout_path()) {
+  outputs.refuse_to_overwrite([program_path] + trace_files.map(file => file.path()), [
+    :file(out),
+    :stdout,
+  ])
+  image_path = outputs.unless_discarded(out)
+  if image_path is some(path) and outputs.is_stdout(path) {
     fail Refusal { message: "the image can't go to standard output, since the report does" }
   }
 
@@ -113,7 +110,7 @@ fn pack(program_path: Path, trace_files: [cli.File], options: Pack, machine: Mac
     packed = job.pack(options.budget, options.always_group)
     program.expect_unchanged()
 
-    (take packed.image).save(out)
+    if image_path is some(path) { (take packed.image).save(path) }
     text = report.summary(job, packed.stages, packed.order, packed.limit)
 
     // The image is sound by now, but exit code 0 would say that it's of the current program.
@@ -128,7 +125,7 @@ fn pack(program_path: Path, trace_files: [cli.File], options: Pack, machine: Mac
   io.write_stdout(summary)
 }
 
-fn read_page(path: Path, page: Size, out: Path?) {
+fn read_page(path: Path, page: Size, out: Output) {
   // All that it writes is the page, as the image in that file has it.
   claim never uses files except [files.read, write_page]
   claim never uses Stdout except [write_page]
@@ -141,9 +138,9 @@ fn read_page(path: Path, page: Size, out: Path?) {
     }
   }
 
-  claim before write_page(to, _) { refuse_to_overwrite(path, to) returned _ }
+  claim before write_page(to, _) { is_safe_from(path, to) }
 
-  refuse_to_overwrite(path, out)
+  outputs.refuse_to_overwrite([path], [out])
   bytes = image.read_page(source.open(path), page) catch image.NoSuchPage(e) {
     fail Refusal { message: Problem.past_the_end(page).message(e.page_count) }
   }
@@ -151,33 +148,22 @@ fn read_page(path: Path, page: Size, out: Path?) {
   write_page(out, bytes)
 }
 
-fn write_page(out: Path?, bytes: [u8]) { io.save_or_print(out, add => add(bytes)) }
+fn write_page(out: Output, bytes: [u8]) { out.write(add => add(bytes)) }
 
 // Returns false if any reply was an error.
 fn serve(path: Path, cache_limit: Size, ready: cli.File?, record_path: Path?) -> Bool {
   // It only writes replies and the record, and only once they've been found not to go to an input.
   claim never uses files except [files.read, recording.create, recording.Record.add]
   claim never uses Stdout except [send]
-  claim before send(_) {
-    if ready is some(file) { read_ready_trace(file, _, record_path) returned _ }
-  }
-
-  claim before send(_) {
-    refuse_to_overwrite(path, none) returned _
-      and refuse_to_overwrite(stdin_path(), none) returned _
-  }
-
+  claim before send(_) { spares_inputs(:stdout, path, ready) }
   claim before recording.create(out) {
-    image.is_discarded(out)
-      or (refuse_to_overwrite(path, some(out)) returned _
-        and refuse_to_overwrite(stdin_path(), some(out)) returned _
-        and io.is_same_file(out, stdout_path()) returned false)
+    spares_inputs(:file(out), path, ready) and outputs.is_stdout(out) returned false
   }
 
   // An old record stays until the image and any trace are accepted.
   claim before recording.create(_) { Server.new(_, cache_limit) returned _ }
   claim before recording.create(_) {
-    if ready is some(file) { read_ready_trace(file, _, record_path) returned _ }
+    if ready is some(file) { read_ready_trace(file, _) returned _ }
   }
 
   // That trace's groups are got ready before any request is read, and none are without one.
@@ -207,19 +193,16 @@ fn serve(path: Path, cache_limit: Size, ready: cli.File?, record_path: Path?) ->
     }
   }
 
-  refuse_to_overwrite(path, none)
-  refuse_to_overwrite(stdin_path(), none)
-  if record_path is some(out) and not image.is_discarded(out) {
-    refuse_to_overwrite(path, out)
-    refuse_to_overwrite(stdin_path(), out)
-    if io.is_same_file(out, stdout_path()) {
-      fail Refusal { message: "the record would overwrite the replies on standard output" }
-    }
+  refuse_to_overwrite([path, stdin_path()], record_path)
+  if record_path is some(out) and outputs.is_stdout(out) {
+    fail Refusal { message: "the record would overwrite the replies on standard output" }
   }
 
   var server = Server.new(source.open(path), cache_limit)
   if ready is some(file) {
-    server.get_ready(read_ready_trace(file, server.contents.layout.places.size, record_path))
+    // Even comparing the trace with the outputs can fail, so a bad image is reported before that.
+    refuse_to_overwrite([file.path()], record_path)
+    server.get_ready(read_ready_trace(file, server.contents.layout.places.size))
   }
 
   var record = record_path.map(out => recording.create(out))
@@ -241,17 +224,20 @@ fn serve(path: Path, cache_limit: Size, ready: cli.File?, record_path: Path?) ->
   is_all_ok
 }
 
-// The trace is an input too. Even comparing it with the outputs can fail, so that waits until now,
-// when a bad image has been reported.
-fn read_ready_trace(file: cli.File, page_count: Size, record_path: Path?) -> Trace {
-  claim if succeeds { refuse_to_overwrite(file.path(), none) returned _ }
-  claim if succeeds and record_path is some(out) {
-    image.is_discarded(out) or refuse_to_overwrite(file.path(), some(out)) returned _
-  }
+spec fn spares_inputs(output: Output, image_path: Path, ready: cli.File?) -> Bool {
+  is_safe_from(image_path, output)
+    and is_safe_from(stdin_path(), output)
+    and if ready is some(file) { is_safe_from(file.path(), output) }
+}
 
+// Refuses to send the replies or the record to any of these inputs.
+fn refuse_to_overwrite(inputs: [Path], record_path: Path?) {
+  outputs.refuse_to_overwrite(inputs, [:stdout])
+  if record_path is some(out) { outputs.refuse_to_overwrite(inputs, [:file(out)]) }
+}
+
+fn read_ready_trace(file: cli.File, page_count: Size) -> Trace {
   path = file.path()
-  refuse_to_overwrite(path, none)
-  if record_path is some(out) and not image.is_discarded(out) { refuse_to_overwrite(path, out) }
   if io.is_same_file(path, stdin_path()) and io.stat(path)?.kind is some(:pipe | :socket) {
     fail Refusal { message: "the trace can't come from standard input, since the requests do" }
   }
@@ -261,21 +247,20 @@ fn read_ready_trace(file: cli.File, page_count: Size, record_path: Path?) -> Tra
 
 fn send(reply: Reply) { io.write_stdout(reply.bytes()) }
 
-fn unpack(path: Path, out: Path?) {
+fn unpack(path: Path, out: Output) {
   // It only writes once its output has been found not to be the image.
-  claim never uses files except [files.read, unpacking.to_file, io.save_or_print]
-  claim never uses Stdout except [io.save_or_print]
-  claim before unpacking.to_file(_, to) { refuse_to_overwrite(path, some(to)) returned _ }
-  claim before io.save_or_print(to, _) { refuse_to_overwrite(path, to) returned _ }
+  claim never uses files except [files.read, unpacking.to_file, Output.write]
+  claim never uses Stdout except [Output.write]
+  claim before unpacking.to_file(_, to) { is_safe_from(path, :file(to)) }
+  claim before Output.write(to, _) { is_safe_from(path, to) }
 
-  refuse_to_overwrite(path, out)
-
+  outputs.refuse_to_overwrite([path], [out])
   source.using(path, false, packed => {
-    if out is some(file) and unpacking.to_file(packed, file) { return }
+    if out is :file(file) and unpacking.to_file(packed, file) { return }
 
     // What can't be taken back if a group is damaged isn't written until every group has unpacked.
     // But it's opened first, so that no memory is spent on an output that can't be written.
-    io.save_or_print(out, add => {
+    out.write(add => {
       unpacked = unpacking.to_memory(packed)
       for page in 0..unpacked.layout.places.size { add(unpacked.page(page)) }
     })
@@ -287,13 +272,10 @@ fn simulate(path: Path, trace_files: [cli.File], machine: Machine, cache_limit: 
   claim never uses files except [files.read]
   claim never uses Stdout except [io.write_stdout]
   claim before io.write_stdout(_) {
-    refuse_to_overwrite(path, none) returned _
-      and every file in trace_files { refuse_to_overwrite(file.path(), none) returned _ }
+    is_safe_from(path, :stdout) and every file in trace_files { is_safe_from(file.path(), :stdout) }
   }
 
-  refuse_to_overwrite(path, none)
-  for file in trace_files { refuse_to_overwrite(file.path(), none) }
-
+  outputs.refuse_to_overwrite([path] + trace_files.map(file => file.path()), [:stdout])
   contents = image.read_index(source.open(path))
   runs = trace_files.map(file => read_trace(file, contents.layout.places.size))
   names = trace_files.map(file => copy file.text())
@@ -306,39 +288,23 @@ fn read_trace(file: cli.File, page_count: Size) -> Trace {
   }
 }
 
-// If `out` is none, the output is standard output. That may also be an input if it's a terminal, a
-// socket or /dev/null, which don't keep what's written to them.
-fn refuse_to_overwrite(input: Path, out: Path?) {
-  claim if succeeds and out is some(output) { io.is_same_file(input, output) returned false }
-  claim if succeeds and out is none {
-    io.is_same_file(input, stdout_path()) returned false or any io.stat(path) returned found {
-      path == input and found?.kind is some(:char_device | :socket)
-    }
-  }
-
-  if not io.is_same_file(input, out else stdout_path()) { return }
-  if out is none and io.stat(input)?.kind is some(:char_device | :socket) { return }
-  fail Refusal { message: "the output would overwrite an input" }
-}
-
 fn stdin_path() -> Path { "/dev/stdin" }
-fn stdout_path() -> Path { "/dev/stdout" }
 
 // Returns the exit code.
 fn run(command: Command) -> u8 {
   match command {
     :pack(program, trace_files, options, machine) =>
       pack(program.path(), trace_files, options, machine)
-    :read(file, page, output) => read_page(file.path(), page, output.out?.path())
+    :read(file, page, destination) => read_page(file.path(), page, Output.of(destination.out))
     :serve(file, caching, options) => if not serve(
       file.path(),
       caching.limit(),
       options.ready,
-      options.record?.path(),
+      if options.record is some(record) { outputs.unless_discarded(record.path()) } else { none },
     ) {
       return 1
     }
-    :unpack(file, output) => unpack(file.path(), output.out?.path())
+    :unpack(file, destination) => unpack(file.path(), Output.of(destination.out))
     :simulate(file, trace_files, machine, caching) =>
       simulate(file.path(), trace_files, machine, caching.limit())
   }
