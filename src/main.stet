@@ -82,7 +82,7 @@ fn pack(program_path: Path, trace_files: [cli.File], options: Pack, machine: Mac
   }
 
   // The traces have no say in whether the program is held in memory.
-  claim before source.using(_, prefer_memory, _) { not prefer_memory or options.page_size < 1024 }
+  claim before source.using(_, holding, _) { holding is :on_disk or options.page_size < 1024 }
 
   out = options.out.path()
   outputs.refuse_to_overwrite([program_path] + trace_files.map(file => file.path()), [
@@ -95,8 +95,8 @@ fn pack(program_path: Path, trace_files: [cli.File], options: Pack, machine: Mac
   }
 
   // Reading a tiny page from a file costs far more than copying it.
-  prefer_memory = options.page_size < 1024
-  summary = source.using(program_path, prefer_memory, program => {
+  holding: source.Holding = if options.page_size < 1024 { :in_memory } else { :on_disk }
+  summary = source.using(program_path, holding, program => {
     paging = Paging { program_size: program.size(), page_size: options.page_size }
     runs = trace_files.map(file => read_trace(file, paging.page_count()))
     job = packing.Job {
@@ -255,7 +255,7 @@ fn unpack(path: Path, out: Output) {
   claim before Output.write(to, _) { is_safe_from(path, to) }
 
   outputs.refuse_to_overwrite([path], [out])
-  source.using(path, false, packed => {
+  source.using(path, :on_disk, packed => {
     if out is :file(file) and unpacking.to_file(packed, file) { return }
 
     // What can't be taken back if a group is damaged isn't written until every group has unpacked.

@@ -7,16 +7,19 @@ type Opened = io.Stat where 0 <= it.size <= Size.largest()
 // The file isn't what it was when it was opened.
 pub data Changed {}
 
-// Passes an input to `work`. A plain file is left on disk unless `prefer_memory` is true, so `work`
-// should call `expect_unchanged` before it trusts what it has read.
+// Whether a plain file is read a piece at a time, or copied whole. Anything else is always copied.
+pub type Holding = on_disk | in_memory
+
+// Passes an input to `work`. If it may be left on disk, `work` should call `expect_unchanged`
+// before it trusts what it has read.
 //
 // A file that changes is refused, and not read again, since its writer may not have finished.
 pub fn using<R: Owned, E>(
   path: Path,
-  prefer_memory: Bool,
+  holding: Holding,
   work: fn(Source) -> R fails E | Changed | io.Error,
 ) -> R {
-  if prefer_memory or not is_plain_file(path) {
+  if holding is :in_memory or not is_plain_file(path) {
     return work(:bytes(read_whole(path))) catch Changed(_) { panic("bytes in memory can't change") }
   }
 
