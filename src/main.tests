@@ -4,7 +4,9 @@ import codec
 import server/scenarios {
   CommandResult, HostProcess, becomes_true, main_host, read_file_bytes, run_command, write_file,
 }
+import ./image
 import ./index { Index }
+import ./layout { PageSize }
 import ./samples
 
 // Ten pages of 256 bytes, and a short one.
