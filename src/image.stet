@@ -55,7 +55,7 @@ pub fn Draft.contents(self) -> Index {
   claim result.layout == @layout and result.entries == @blocks.map(block => block.entry)
   claim result.version == versions.current and result.image_size() == @size
 
-  Index.new(@layout, @blocks.map(block => block.entry))
+  Index.new(versions.current, @layout, @blocks.map(block => block.entry))
 }
 
 // An image's bytes, which are its header and index and then its blocks.
@@ -137,7 +137,7 @@ pub fn Draft.assemble(take self, program: Source) -> Image {
     }
   }
 
-  head = index.encode(@layout, @blocks.map(block => block.entry))
+  head = index.encode(versions.current, @layout, @blocks.map(block => block.entry))
   image = Image { head, blocks: take @blocks }
   if not holds_program(image, program) {
     if program is :file(_, _) { fail Changed {} }

@@ -142,7 +142,7 @@ test "whole pages in the wrong place are refused, whatever checksum they have of
 }
 
 // A round trip would still pass if a coder's two halves changed together, and old images were lost.
-test "an image from the first version still reads" {
+test "an image of format version 1 still reads" {
   hex = """
     434f4c4450414b011c000000000000001a8a7ceff302800102010102000101350000008de14999023c00
     0000b4f459c0ff1668616e67696e67206f6e207468652077616c6c2e203620677265656e20626f74746c

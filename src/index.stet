@@ -51,11 +51,7 @@ pub type Index {
     @offsets[group] == head_size(@layout) + packed_total(@entries[..group])
   }
 
-pub fn Index.new(
-  take layout: Layout,
-  take entries: List<Entry>,
-  version: Version = versions.current,
-) -> Index {
+pub fn Index.new(version: Version, take layout: Layout, take entries: List<Entry>) -> Index {
   require entries.size == layout.groups.size
   claim result.version == version and result.layout == layout and result.entries == entries
 
@@ -119,7 +115,7 @@ inline fn varint_size(number: Size) -> Size {
 }
 
 // Returns the header and the index.
-pub fn encode(layout: Layout, entries: [Entry], version: Version = versions.current) -> List<u8> {
+pub fn encode(version: Version, layout: Layout, entries: [Entry]) -> List<u8> {
   require entries.size == layout.groups.size
   claim result.size == head_size(layout)
   claim listing_of(version, layout, entries).is_written_in(result)
@@ -135,10 +131,10 @@ pub fn encode(layout: Layout, entries: [Entry], version: Version = versions.curr
     body.put_le32(entry.checksum)
   }
 
-  with_header(body, version)
+  with_header(version, body)
 }
 
-fn with_header(body: [u8], version: Version = versions.current) -> List<u8> {
+fn with_header(version: Version, body: [u8]) -> List<u8> {
   claim result.size == header_size + body.size and result[header_size..] == body
   claim result.starts_with(version.magic) and result.le64(8) == u64(body.size)
   claim result.le32(16) == version.index_checksum(crc.crc32c_of(0, body))
@@ -232,7 +228,7 @@ pub fn decode(bytes: [u8], image_size: Size) -> Index fails Damage {
   if encoded_size(layout) != header_size + body.size { fail :bad_index }
   packed_size = entries.sum(entry => i128(entry.packed_size))
   if packed_size != image_size - header_size - body.size { fail :wrong_size }
-  Index.new(layout, entries, version)
+  Index.new(version, layout, entries)
 }
 
 fn read_body(body: [u8]) -> (Layout, List<Entry>)? {

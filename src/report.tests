@@ -4,6 +4,7 @@ import ./image
 import ./layout { Layout, Paging }
 import ./samples { Few, Run }
 import ./source { Source }
+import ./versions
 
 test "the image line and the written row describe the image, whichever order it has" (
   first: Run,
@@ -53,7 +54,7 @@ fn whole_time(contents: Index, run: Trace, machine: Machine) -> i128 {
 fn stages_of(order: [Size], last: FewBytes, entries: [Entry]) -> Stages {
   paging = Paging { program_size: 200 + last, page_size: 40 }
   layout = Layout.of(paging, order.map(page => [page])) else panic("each page is in one group")
-  contents = Index.new(layout, order.map(page => entries[page]))
+  contents = Index.new(versions.current, layout, order.map(page => entries[page]))
   Stages { tight: contents, final: contents }
 }
 

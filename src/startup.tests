@@ -1,5 +1,6 @@
 import ./layout { Layout, Paging }
 import ./samples { Few, PlainCache }
+import ./versions
 
 const machine = Machine { latency: 100us, read_speed: 1, quick_speed: 100, tight_speed: 2 }
 
@@ -7,6 +8,7 @@ const machine = Machine { latency: 100us, read_speed: 1, quick_speed: 100, tight
 fn four_groups() -> Index {
   sizes: List<(Coder, u32)> = [(:quick, 150), (:tight, 100), (:stored, 200), (:tight, 10)]
   Index.new(
+    versions.current,
     Layout.in_order(Paging { program_size: 800, page_size: 100 }, 2),
     sizes.map(((coder, packed_size)) => Entry { coder, packed_size, checksum: 0 }),
   )
@@ -39,9 +41,11 @@ test "a short gap is read through, and a long one or a step back is a seek" {
 }
 
 test "a short last page costs only the bytes that it has" {
-  contents = Index.new(Layout.in_order(Paging { program_size: 130, page_size: 100 }, 2), [
-    Entry { coder: :tight, packed_size: 50, checksum: 0 },
-  ])
+  contents = Index.new(
+    versions.current,
+    Layout.in_order(Paging { program_size: 130, page_size: 100 }, 2),
+    [Entry { coder: :tight, packed_size: 50, checksum: 0 }],
+  )
 
   cost = simulate(contents, [0], machine)
   expect cost.bytes_unpacked == 130
@@ -92,6 +96,7 @@ fn page_group(contents: Index, page: Size) -> Size {
 fn index_of(last: Few, group_pages: Few, entries: [(Coder, u8)]) -> Index {
   paging = Paging { program_size: 6 * group_pages * entries.size + last, page_size: 6 }
   Index.new(
+    versions.current,
     Layout.in_order(paging, group_pages),
     (entries + [(Coder.tight, u8(3))]).map(((coder, size)) => Entry {
       coder,

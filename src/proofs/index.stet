@@ -8,7 +8,7 @@ pub proof fn reads_back(index: Index) {
     entry.packed_size <= index.layout.group_size(group)
   }
 
-  claim decode(encode(index.layout, index.entries, index.version), index.image_size()).listing()
+  claim decode(encode(index.version, index.layout, index.entries), index.image_size()).listing()
     == index.listing()
 
   entries_have_one_size(index.entries)
