@@ -5,7 +5,7 @@ import cores
 import file_changes { Writer }
 import io
 import ./blocks { Block, Entry, Purpose }
-import ./index { Damage, Index, Location }
+import ./index { Damage, Group, Index, Location }
 import ./layout { Layout }
 import ./source { Changed, Source }
 import ./versions
@@ -177,15 +177,6 @@ pub spec fn has_page(image: [u8], contents: Index, page: Int, bytes: [u8]) -> Bo
     and contents.layout.is_page_in(unpacked, page, bytes)
 }
 
-pub fn unpack_group(contents: Index, group: Size, packed: [u8]) -> List<u8> fails Damage {
-  blocks.unpack(
-    contents.version,
-    contents.entries[group],
-    packed,
-    contents.layout.group_size(group),
-  ) else fail :bad_group(group)
-}
-
 // Reads an image's index, and none of its groups.
 pub fn read_index(packed: Source) -> Index {
   claim never panics
@@ -270,28 +261,16 @@ pub fn read_page(packed: Source, page: Size) -> List<u8> {
   // Besides the index, it reads only the group that holds the page, and unpacks at most that one.
   claim never uses files except [locate, read_group]
   claim read_group.calls.size <= 1 and blocks.unpack.calls.size <= 1
-  claim before read_group(_, location) {
+  claim before read_group(_, group) {
     every image: List<u8> {
       if packed.holds(image) and index.decode(image, image.size) returns contents {
-        page < contents.layout.places.size and location == contents.locate(page)
+        page < contents.layout.places.size and group == contents.locate(page).group
       }
     }
   }
 
   location = locate(packed, page)
-  prove every image: List<u8> {
-    if packed.holds(image) and index.decode(image, image.size) returns contents {
-      page < contents.layout.places.size
-        and location.group == contents.layout.places[page].group
-        and location.slot == contents.layout.places[page].slot
-        and location.page_size == contents.layout.paging.page_size
-        and location.group_size
-          == contents.layout.paging.size_of_group(contents.layout.groups[location.group])
-        and group_in(image, contents, location.group) == group_at(image, location)
-    }
-  }
-
-  unpacked = read_group(packed, location)
+  unpacked = read_group(packed, location.group)
   bytes = unpacked.chunk_up_to(location.slot, location.page_size)
   prove every image: List<u8> {
     if packed.holds(image) and index.decode(image, image.size) returns contents {
@@ -342,39 +321,39 @@ fn locate(packed: Source, page: Size) -> Location {
   contents.locate(page)
 }
 
-pub spec fn group_at(image: [u8], location: Location) -> List<u8>? {
-  if location.group_size > 1 << 30 { return none }
-  packed = try image.slice(location.offset, location.offset + location.entry.packed_size)
-  blocks.unpack(location.version, location.entry, packed, location.group_size)
-}
-
-pub fn read_group(packed: Source, location: Location) -> List<u8> {
-  proved require location.is_inside(packed.size())
+// Reads one group of an image, and unpacks it.
+pub fn read_group(packed: Source, group: Group) -> List<u8> {
+  proved require group.is_inside(packed.size())
   claim never uses files except [Source.part]
   claim Source.part.calls.size <= 1
-  claim before Source.part(_, at, size) {
-    at == location.offset and size == location.entry.packed_size
-  }
-
+  claim before Source.part(_, at, size) { at == group.offset and size == group.entry.packed_size }
   claim if succeeds {
-    result.size == location.group_size
-      and location.version.group_checksum_of(result) == location.entry.checksum
+    result.size == group.unpacked_size
+      and group.version.group_checksum_of(result) == group.entry.checksum
   }
 
   claim every image: List<u8> {
     if packed.holds(image) {
       if succeeds {
-        group_at(image, location) == result
+        group_at(image, group) == result
       } else {
         fails io.Error
-          or (fails Damage.bad_group(group)
-            and group == location.group
-            and group_at(image, location) is none)
+          or (fails Damage.bad_group(number)
+            and number == group.number
+            and group_at(image, group) is none)
       }
     }
   }
 
-  block = packed.part(location.offset, location.entry.packed_size)
-  blocks.unpack(location.version, location.entry, block, location.group_size)
-    else fail Damage.bad_group(location.group)
+  unpack_group(group, packed.part(group.offset, group.entry.packed_size))
+}
+
+fn unpack_group(group: Group, block: [u8]) -> List<u8> fails Damage {
+  blocks.unpack(group.version, group.entry, block, group.unpacked_size)
+    else fail :bad_group(group.number)
+}
+
+pub spec fn group_at(image: [u8], group: Group) -> List<u8>? {
+  block = try image.slice(group.offset, group.offset + group.entry.packed_size)
+  blocks.unpack(group.version, group.entry, block, group.unpacked_size)
 }

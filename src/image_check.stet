@@ -115,7 +115,7 @@ fn holds_group(contents: Index, group: Size, all: [Block], program: Source) -> B
     }
   }
 
-  unpacked = unpack_group(contents, group, all[group].packed) catch _ { return false }
+  unpacked = unpack_group(contents.group(group), all[group].packed) catch _ { return false }
   paging = contents.layout.paging
   pages = contents.layout.groups[group]
   for slot, page in pages {

@@ -19,7 +19,7 @@ import crc
 import cursor { Cursor }
 import io
 import leb128
-import ./blocks { Coder, Entry }
+import ./blocks { Coder, Entry, GroupSize }
 import ./layout { GroupPages, Layout, PageSize, Paging, Place }
 import ./source { Source }
 import ./versions { Version }
@@ -69,6 +69,48 @@ pub fn Index.new(version: Version, take layout: Layout, take entries: List<Entry
 }
 
 pub fn Index.image_size(self) -> Size { @offsets[@entries.size] }
+
+// Where one group is in an image, and all that it takes to unpack it.
+pub data Group {
+  version: Version,
+  number: Size,
+  offset: Size,
+  entry: Entry,
+  unpacked_size: GroupSize,
+}
+
+pub spec fn Group.is_inside(self, image_size: Int) -> Bool {
+  @offset + @entry.packed_size <= image_size
+}
+
+pub fn Index.group(self, number: Size) -> Group {
+  require number < @entries.size
+  claim result.is_inside(@image_size())
+
+  Group {
+    version: @version,
+    number,
+    offset: @offsets[number],
+    entry: @entries[number],
+    unpacked_size: @layout.group_size(number),
+  }
+}
+
+// Where one page is.
+pub data Location { group: Group, slot: Size, page_size: PageSize }
+
+// Whether its group is inside the image, and its slot inside that group.
+pub spec fn Location.is_inside(self, image_size: Int) -> Bool {
+  @group.is_inside(image_size) and @slot * @page_size < @group.unpacked_size
+}
+
+pub fn Index.locate(self, page: Size) -> Location {
+  require page < @layout.places.size
+  claim result.is_inside(@image_size())
+
+  Place { group, slot } = @layout.places[page]
+  Location { group: @group(group), slot, page_size: @layout.paging.page_size }
+}
 
 // Returns the size of the header and the index together.
 pub fn encoded_size(layout: Layout) -> Size {

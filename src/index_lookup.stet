@@ -1,37 +1,5 @@
 part of index
 
-// Where one page is, and what it takes to unpack its group.
-pub data Location {
-  version: Version,
-  group: Size,
-  offset: Size,  // Where the group starts in the image.
-  entry: Entry,
-  group_size: Size,
-  page_size: PageSize,
-  slot: Size,
-}
-
-// Whether its group is inside the image, and its slot inside that group.
-pub spec fn Location.is_inside(self, image_size: Int) -> Bool {
-  @offset + @entry.packed_size <= image_size and @slot * @page_size < @group_size <= 1 << 30
-}
-
-pub fn Index.locate(self, page: Size) -> Location {
-  require page < @layout.places.size
-  claim result.is_inside(@image_size())
-
-  Place { group, slot } = @layout.places[page]
-  Location {
-    version: @version,
-    group,
-    offset: @offsets[group],
-    entry: @entries[group],
-    group_size: @layout.group_size(group),
-    page_size: @layout.paging.page_size,
-    slot,
-  }
-}
-
 // Finds one page without building an Index, which would take far longer than unpacking its group.
 // It returns none if the index is damaged or there's no such page.
 pub fn look_up(image: Source, page: Size) -> Location? {
@@ -223,7 +191,7 @@ fn scan_entries(
       and entries.size == survey.groups.size
       and are_small_enough(entries, survey.groups, paging)
       and input.end + packed_total(entries) == image.size()
-      and location.version == version
+      and location.group.version == version
       and is_location_of(location, survey, entries, paging, input.end)
   }
 
@@ -237,7 +205,8 @@ fn scan_entries(
     invariant input.taken == old input.taken + entries.flat_map(entry_bytes)
     invariant offset == input.end + packed_total(entries) and offset <= image.size()
     invariant if found is some(location) {
-      location.version == version and is_location_of(location, survey, entries, paging, input.end)
+      location.group.version == version
+        and is_location_of(location, survey, entries, paging, input.end)
     }
 
     input.refill(image)
@@ -253,13 +222,9 @@ fn scan_entries(
     if entry.packed_size > min(group_size, image.size() - offset) { return none }
     if group == survey.wanted.group {
       found = Location {
-        version,
-        group,
-        offset,
-        entry,
-        group_size,
-        page_size: paging.page_size,
+        group: Group { version, number: group, offset, entry, unpacked_size: group_size },
         slot: survey.wanted.slot,
+        page_size: paging.page_size,
       }
     }
 
@@ -284,11 +249,11 @@ spec fn is_location_of(
   paging: Paging,
   index_size: Int,
 ) -> Bool {
-  group = location.group
+  group = location.group.number
   Place { group, slot: location.slot } == survey.wanted
     and group < entries.size <= survey.groups.size
-    and location.entry == entries[group]
-    and location.offset == index_size + packed_total(entries[..group])
-    and location.group_size == paging.size_of_group(survey.groups[group])
+    and location.group.entry == entries[group]
+    and location.group.offset == index_size + packed_total(entries[..group])
+    and location.group.unpacked_size == paging.size_of_group(survey.groups[group])
     and location.page_size == paging.page_size
 }

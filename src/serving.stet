@@ -150,22 +150,14 @@ fn Server.get_group_ready(edit self, group: Size, ready_limit: Size) {
     if succeeds and @packed.holds(whole) { @has_settled(group, whole) }
   }
 
-  location = @contents.locate(@contents.layout.groups[group][0])
-
-  // A group's first page leads back to that group.
-  prove location.group == group
-  prove location.group_size == @contents.layout.paging.size_of_group(@contents.layout.groups[group])
-
-  if location.group_size > ready_limit - @cache.size { return }
-  unpacked = image.read_group(@packed, location) catch e {
+  if @contents.layout.group_size(group) > ready_limit - @cache.size { return }
+  unpacked = @unpack(group) catch e {
     match e {
       Damage(_) | Changed(_) => return
       io.Error(error) => fail error
     }
   }
 
-  @counts.groups += 1
-  @counts.unpacked += unpacked.size
   @cache.keep_ready(group, unpacked.size, unpacked)
 }
 
@@ -224,11 +216,11 @@ pub fn Server.answer(edit self, request: Request) -> Reply {
   // It reads and unpacks at most one group, which is the page's own and isn't kept.
   claim never uses files except [image.read_group]
   claim image.read_group.calls.size <= 1 and blocks.unpack.calls.size <= 1
-  claim before image.read_group(_, location) {
+  claim before image.read_group(_, group) {
     request is :page(page)
       and page < old @contents.layout.places.size
-      and location == (old @contents).locate(page)
-      and not (old @cache.kept).has(location.group)
+      and group == (old @contents).locate(page).group
+      and not (old @cache.kept).has(group.number)
   }
 
   claim if request is :page(page) and (old self).has_kept_group_of(page) {
@@ -277,16 +269,23 @@ fn Server.serve_page(edit self, page: Size) -> List<u8> {
   }
 
   // Nothing is dropped or counted until the group has turned out to be sound.
-  unpacked = image.read_group(@packed, @contents.locate(page))
-  prove every whole: List<u8> {
-    if @packed.holds(whole) { image.group_in(whole, @contents, group) == unpacked }
-  }
-
+  unpacked = @unpack(group)
   bytes = copy @contents.layout.page_in(unpacked, page)
   @counts.served += 1
-  @counts.groups += 1
-  @counts.unpacked += unpacked.size
   @cache.mark_served(group, page)
   @cache.keep(group, unpacked.size, unpacked)
   bytes
+}
+
+// Reads a group from the image, and counts it if it's sound.
+fn Server.unpack(edit self, group: Size) -> List<u8> {
+  claim if succeeds { is_sound(@contents, group, result) }
+  claim every whole: List<u8> {
+    if succeeds and @packed.holds(whole) { image.group_in(whole, @contents, group) == result }
+  }
+
+  unpacked = image.read_group(@packed, @contents.group(group))
+  @counts.groups += 1
+  @counts.unpacked += unpacked.size
+  unpacked
 }

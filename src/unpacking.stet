@@ -78,6 +78,7 @@ pub fn Unpacked.page(self, page: Size) -> [u8] {
 }
 
 fn unpack_batches(contents: Index, packed: Source, batches: [List<Size>]) -> List<List<List<u8>>> {
+  proved require contents.image_size() == packed.size()
   claim if succeeds {
     result.size == batches.size
       and every i in 0..batches.size { are_sizes_right(contents, batches[i], result[i]) }
@@ -125,6 +126,8 @@ pub fn to_file(packed: Source, path: Path) -> Bool {
 
 // Fails with the first damaged group, if there is one. It keeps nothing that it unpacks.
 fn check_groups(contents: Index, packed: Source) {
+  proved require contents.image_size() == packed.size()
+
   _ = cores.fold(
     contents.layout.batches(contents.layout.all_groups()),
     :in_order,
@@ -136,6 +139,7 @@ fn check_groups(contents: Index, packed: Source) {
 
 // For proofs, it returns what it wrote.
 fn write_pages(contents: Index, packed: Source, edit out: Writer) -> ProofOnly<List<Written>> {
+  proved require contents.image_size() == packed.size()
   claim never uses files except [files.read, Writer.take, Output.write_next_page]
   claim if succeeds { result.size == contents.layout.places.size }
   claim every whole: List<u8> {
@@ -237,29 +241,20 @@ fn Output.write_next_page(edit self) {
 }
 
 fn unpack_batch(contents: Index, packed: Source, batch: [Size]) -> List<List<u8>> {
+  proved require contents.image_size() == packed.size()
   claim if succeeds { are_sizes_right(contents, batch, result) }
   claim every whole: List<u8> {
     if succeeds and packed.holds(whole) { are_groups_in(whole, contents, batch, result) }
   }
 
-  batch.map(group => unpack_one(contents, packed, group))
-}
+  batch.map(number => {
+    group = contents.group(number)
+    prove every whole: List<u8> {
+      image.group_at(whole, group) == image.group_in(whole, contents, number)
+    }
 
-fn unpack_one(contents: Index, packed: Source, group: Size) -> List<u8> {
-  claim if succeeds {
-    group < contents.entries.size and result.size == contents.layout.group_size(group)
-  }
-
-  claim every whole: List<u8> {
-    if succeeds and packed.holds(whole) { image.group_in(whole, contents, group) == result }
-  }
-
-  prove if group < contents.entries.size {
-    contents.offsets[group] + contents.entries[group].packed_size <= contents.image_size()
-  }
-
-  bytes = packed.part(contents.offsets[group], contents.entries[group].packed_size)
-  image.unpack_group(contents, group, bytes)
+    image.read_group(packed, group)
+  })
 }
 
 spec fn are_groups_in(whole: [u8], contents: Index, numbers: [Size], groups: [List<u8>]) -> Bool {
