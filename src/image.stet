@@ -191,6 +191,28 @@ pub fn read_index(packed: Source) -> Index {
     }
   }
 
+  head = read_head(packed)
+  prove every image: List<u8> {
+    if packed.holds(image) { index.decodes_like(head, image) }
+  } by {
+    index.head_is_enough(head, image)
+  }
+
+  index.decode(head, packed.size())
+}
+
+// Reads an image's header and index.
+fn read_head(packed: Source) -> List<u8> {
+  claim every image: List<u8> {
+    if packed.holds(image) and index.size_from_header(image, image.size) returns size {
+      fails io.Error or (succeeds and result.is_prefix_of(image) and result.size == size)
+    }
+  }
+
+  claim every image: List<u8> {
+    if packed.holds(image) and index.size_from_header(image, image.size) fails _ { fails }
+  }
+
   header = packed.part(0, min(index.header_size, packed.size()))
   prove every image: List<u8> {
     if packed.holds(image) {
@@ -198,38 +220,7 @@ pub fn read_index(packed: Source) -> Index {
     }
   }
 
-  head = packed.part(0, index.size_from_header(header, packed.size()))
-  prove every image: List<u8> {
-    if packed.holds(image) {
-      head.is_prefix_of(image) and index.size_from_header(image, image.size) == head.size
-    }
-  }
-
-  prove every image: List<u8> {
-    if packed.holds(image) and index.decode(head, image.size) returns found {
-      index.decode(image, image.size) == found
-    }
-  } by {
-    index.ignores_groups(head, image, image.size)
-  }
-
-  prove every image: List<u8> {
-    if packed.holds(image) and index.decode(image, image.size) returns found {
-      index.decode(head, image.size) == found
-    }
-  } by {
-    index.ignores_groups(head, image, image.size)
-  }
-
-  prove every image: List<u8> {
-    if packed.holds(image) and index.decode(image, image.size) fails _ {
-      index.decode(head, image.size) fails _
-    }
-  } by {
-    index.ignores_groups(head, image, image.size)
-  }
-
-  index.decode(head, packed.size())
+  packed.part(0, index.size_from_header(header, packed.size()))
 }
 
 pub data NoSuchPage { page_count: Size }

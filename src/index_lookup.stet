@@ -44,36 +44,17 @@ pub fn look_up(image: Source, page: Size) -> Location? {
     return none
   }
 
+  // What it has read is a valid listing, which `decode` is proved to accept.
   spec listing = Listing { version, paging, groups: survey.groups, entries }
-  prove listing.is_valid()
-  prove input.seen() == listing.body()
-  prove input.checksum == crc.crc32c_of(0, input.seen())
-  prove header.le32(16) == version.index_checksum(crc.crc32c_of(0, listing.body()))
-  prove header.size == header_size
-    and header.starts_with(version.magic)
-    and header.le64(8) == u64(listing.body().size)
-  prove listing.image_size() == image.size()
-  prove every contents: List<u8> {
-    if image.holds(contents) {
-      appears_at(contents, listing.body(), header_size) and contents[..header_size] == header
-    }
-  }
-
-  prove every contents: List<u8> {
-    if image.holds(contents) {
-      contents.le32(16) == header.le32(16) and contents.le64(8) == header.le64(8)
-    }
-  }
-
-  prove every contents: List<u8> {
-    if image.holds(contents) { listing.is_written_in(contents) }
-  }
-
-  prove every contents: List<u8> {
-    if image.holds(contents) { decode(contents, contents.size).listing() == listing }
-  }
-
   proof entries_have_one_size(entries)
+  proof listing_is_written(listing, header, input)
+  prove listing.is_valid() and listing.image_size() == image.size()
+  prove every contents: List<u8> {
+    if image.holds(contents) {
+      input.is_from(header, contents) and listing.is_written_in(contents)
+    }
+  }
+
   location
 }
 

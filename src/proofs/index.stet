@@ -14,6 +14,23 @@ pub proof fn reads_back(index: Index) {
   entries_have_one_size(index.entries)
 }
 
+// Whether the start of an image gives the same index as the whole, or is refused as that is.
+pub spec fn decodes_like(head: [u8], image: [u8]) -> Bool {
+  (if decode(head, image.size) returns index {
+    decode(image, image.size) returns whole and whole == index
+  })
+    and (if decode(image, image.size) returns index {
+      decode(head, image.size) returns start and start == index
+    })
+}
+
+pub proof fn head_is_enough(head: [u8], image: [u8]) {
+  require head.is_prefix_of(image), size_from_header(image, image.size) == head.size
+  claim decodes_like(head, image)
+
+  ignores_groups(head, image, image.size)
+}
+
 // It makes no difference how much of the image comes after the index.
 pub proof fn ignores_groups(head: [u8], image: [u8], image_size: Size) {
   require head.is_prefix_of(image)
@@ -28,6 +45,31 @@ pub proof fn ignores_groups(head: [u8], image: [u8], image_size: Size) {
     prove head.le64(8) == image.le64(8) and head.le32(16) == image.le32(16)
     if size_from_header(head, image_size) returns size and size <= head.size {
       prove head[header_size..size] == image[header_size..size]
+    }
+  }
+}
+
+// Whether an image starts with this header, and then with what the window has read.
+spec fn Window.is_from(self, header: [u8], contents: [u8]) -> Bool {
+  header.is_prefix_of(contents) and appears_at(contents, @seen(), header_size)
+}
+
+// An image has a listing written in it, if a window has read the whole of that from the image, and
+// the header has its size and checksum.
+proof fn listing_is_written(listing: Listing, header: [u8], input: Window) {
+  require input.is_finished(), input.taken == listing.body()
+  require header.size == header_size, header.starts_with(listing.version.magic)
+  require header.le64(8) == u64(input.end - header_size)
+  require header.le32(16) == listing.version.index_checksum(input.checksum)
+  claim every contents: List<u8> {
+    if input.is_from(header, contents) { listing.is_written_in(contents) }
+  }
+
+  prove input.seen() == listing.body()
+  prove input.checksum == crc.crc32c_of(0, listing.body())
+  prove every contents: List<u8> {
+    if input.is_from(header, contents) {
+      contents.le32(16) == header.le32(16) and contents.le64(8) == header.le64(8)
     }
   }
 }
