@@ -27,138 +27,25 @@ inline fn decode_steps(packed: [u8], edit block: [u8]) fails Malformed {
   var history: History = 0, before: u8 = 0, at: Size = 0
   spec var steps_done = 0
   while at < block.size {
-    spec state = State { model, history, at, steps_done }
-
     invariant not ends_in_match(history) or recent.first <= at
     invariant at <= block.size and before == (block.get(at - 1) else 0)
     invariant every parsed: Parsed {
       if parsed.is_in(packed, block.size) {
-        parsed.is_between_steps(at, steps_done)
+        parsed.is_reached(State { model, history, at, steps_done }, decoder)
           and recent == recent_after(parsed.steps[..steps_done])
           and matches.are_same_up_to(block, parsed.block, at)
-          and decoder.expects(parsed.choices_from(state))
       }
     }
 
-    spec start = State { model, history, at, steps_done }
-    prove every parsed: Parsed {
-      if parsed.is_in(packed, block.size) {
-        parsed.choices_from(start).first()
-          == bit_choice(model.is_match[history][at % 4], at == parsed.match_at(steps_done))
-      }
-    } by {
-      if parsed.is_between_steps(at, steps_done) and at < parsed.block.size {
-        starts_with_flag(parsed, start)
-      }
-    }
-
-    if not decoder.bit(edit model.is_match[history][at % 4]) {
-      prove every parsed: Parsed {
-        if parsed.is_in(packed, block.size) {
-          at < parsed.match_at(steps_done)
-            and is_next(decoder, parsed.choices_from(start)[1..], parsed.literal_at(start))
-        }
-      } by {
-        if parsed.is_between_steps(at, steps_done) and at < parsed.block.size {
-          starts_with_flag(parsed, start)
-        }
-      }
-
-      prove every parsed: Parsed {
-        if parsed.is_in(packed, block.size) {
-          before == (parsed.block.get(at - 1) else 0)
-            and recent.first == parsed.last_distance(steps_done)
-            and model == is_match_flag(start.model, history, at, false).model
-        }
-      }
-
-      if ends_in_match(history) {
-        guess = block[at - recent.first]
-        prove every parsed: Parsed {
-          if parsed.is_in(packed, block.size) {
-            parsed.literal_at(start) == guessed_literal(model, before, guess, parsed.block[at])
-          }
-        }
-
-        before = read_guessed_literal(edit decoder, edit model, before, guess)
-      } else {
-        prove every parsed: Parsed {
-          if parsed.is_in(packed, block.size) {
-            parsed.literal_at(start) == plain_literal(model, before, parsed.block[at])
-          }
-        }
-
-        before = read_literal(edit decoder, edit model, before)
-      }
-
-      prove every parsed: Parsed {
-        if parsed.is_in(packed, block.size) {
-          before == parsed.block[at]
-            and is_past(decoder, model, parsed.choices_from(start)[1..], parsed.literal_at(start))
-        }
-      }
-
-      prove every parsed: Parsed {
-        if parsed.is_in(packed, block.size) {
-          before == parsed.block[at]
-            and model == parsed.literal_at(start).model
-            and decoder.expects(parsed.choices_from(State {
-              model,
-              history: followed_by(history, :literal),
-              at: at + 1,
-              steps_done,
-            }))
-        }
-      } by {
-        if parsed.is_between_steps(at, steps_done) and at < parsed.block.size {
-          starts_with_flag(parsed, start)
-        }
-      }
-
+    if not read_flag(edit decoder, edit model, history, at) {
+      before = read_literal(edit decoder, edit model, history, block, at, before, recent.first)
       block[at] = before
       history = followed_by(history, :literal)
       at += 1
       continue
     }
 
-    prove every parsed: Parsed {
-      if parsed.is_in(packed, block.size) {
-        steps_done < parsed.steps.size
-          and parsed.steps[steps_done].at == at
-          and parsed.steps[steps_done].is_in_range()
-          and is_next(
-            decoder,
-            parsed.choices_from(start)[1..],
-            match_fields(model, history, parsed.steps[steps_done]),
-          )
-      }
-    } by {
-      if parsed.is_between_steps(at, steps_done) and at < parsed.block.size {
-        starts_with_flag(parsed, start)
-      }
-    }
-
     length = read_match(edit decoder, edit model, edit recent, edit history)
-    prove every parsed: Parsed {
-      if parsed.is_in(packed, block.size) {
-        is_match(parsed.block, at, recent.first, length)
-          and parsed.is_between_steps(at + length, steps_done + 1)
-          and recent == recent_after(parsed.steps[..steps_done + 1])
-          and decoder.expects(parsed.choices_from(State {
-            model,
-            history,
-            at: at + length,
-            steps_done: steps_done + 1,
-          }))
-      }
-    } by {
-      if parsed.is_between_steps(at, steps_done) and at < parsed.block.size {
-        starts_with_flag(parsed, start)
-      }
-
-      if 0 <= steps_done < parsed.steps.size { next_step(parsed, steps_done) }
-    }
-
     if recent.first > at or length > block.size - at { fail Malformed {} }
     matches.copy_match(edit block, at, recent.first, length)
     at += length
@@ -182,7 +69,50 @@ spec fn is_past(decoder: Decoder, model: Model, choices: [range.Choice], coded: 
     and model == coded.model
 }
 
-inline fn read_literal(edit decoder: Decoder, edit model: Model, before: u8) -> u8 {
+// Returns whether the next step is a match.
+inline fn read_flag(edit decoder: Decoder, edit model: Model, history: History, at: Size) -> Bool {
+  claim every parsed: Parsed {
+    every steps_done: Int {
+      state = State { model: old model, history, at, steps_done }
+      if parsed.is_reached(state, old decoder) and at < parsed.block.size {
+        succeeds and parsed.is_past_flag(state, decoder, model, result)
+      }
+    }
+  }
+
+  decoder.bit(edit model.is_match[history][at % 4])
+}
+
+// Returns the byte for `at`. After a match, the byte that's `distance` back is a guess at it.
+inline fn read_literal(
+  edit decoder: Decoder,
+  edit model: Model,
+  history: History,
+  block: [u8],
+  at: Size,
+  before: u8,
+  distance: Size,
+) -> u8 {
+  require at < block.size, not ends_in_match(history) or 1 <= distance <= at
+  claim every parsed: Parsed {
+    every state: State {
+      if parsed.is_past_flag(state, old decoder, old model, false)
+          and (state.history, state.at) == (history, at)
+          and matches.are_same_up_to(block, parsed.block, at)
+          and before == (block.get(at - 1) else 0)
+          and distance == parsed.last_distance(state.steps_done) {
+        succeeds
+          and result == parsed.block[at]
+          and parsed.is_reached(state.after_literal(model), decoder)
+      }
+    }
+  }
+
+  if not ends_in_match(history) { return read_plain_literal(edit decoder, edit model, before) }
+  read_guessed_literal(edit decoder, edit model, before, block[at - distance])
+}
+
+inline fn read_plain_literal(edit decoder: Decoder, edit model: Model, before: u8) -> u8 {
   claim every choices: List<range.Choice> {
     every byte: u8 {
       coded = plain_literal(old model, before, byte)
@@ -275,54 +205,58 @@ inline fn read_match(
     }
   }
 
-  var length = 0
   if decoder.bit(edit model.is_recent[history]) {
-    recent.move_to_front(decoder.number(edit model.rank[history], 2))
-    prove every choices: List<range.Choice> {
-      every step: Step {
-        coded = match_fields(old model, old history, step)
-        if step.is_in_range() and is_next(old decoder, choices, coded) {
-          rest = coded_length(model, :recent_match, step.length)
-          step.rank != new_distance
-            and recent == (old recent).after(step)
-            and coded.model == rest.model
-            and coded.choices.size == 3 + rest.choices.size
-            and is_next(decoder, choices[3..], rest)
-        }
-      }
-    }
-
-    length = read_length(edit decoder, edit model, :recent_match)
+    length = read_recent_match(edit decoder, edit model, edit recent, history)
     history = followed_by(history, :recent_match)
+    length
   } else {
-    prove every choices: List<range.Choice> {
-      every step: Step {
-        coded = match_fields(old model, old history, step)
-        if step.is_in_range() and is_next(old decoder, choices, coded) {
-          step.rank == new_distance
-            and is_next(decoder, choices[1..], coded_length(model, :new_match, step.length))
-        }
-      }
-    }
-
-    length = read_length(edit decoder, edit model, :new_match)
-    prove every choices: List<range.Choice> {
-      every step: Step {
-        coded = match_fields(old model, old history, step)
-        if step.is_in_range() and is_next(old decoder, choices, coded) {
-          rest = coded_distance(model, step.distance)
-          length == step.length
-            and coded.model == rest.model
-            and rest.choices.size <= coded.choices.size
-            and is_next(decoder, choices[coded.choices.size - rest.choices.size..], rest)
-        }
-      }
-    }
-
-    recent.add(read_distance(edit decoder, edit model))
+    length = read_new_match(edit decoder, edit model, edit recent)
     history = followed_by(history, :new_match)
+    length
+  }
+}
+
+// Reads a rank, and then a length.
+inline fn read_recent_match(
+  edit decoder: Decoder,
+  edit model: Model,
+  edit recent: Recent,
+  history: History,
+) -> Size {
+  claim if succeeds { result >= min_length }
+  claim every choices: List<range.Choice> {
+    every step: Step {
+      coded = recent_fields(old model, history, step)
+      if step.is_in_range() and step.rank != new_distance and is_next(old decoder, choices, coded) {
+        succeeds
+          and result == step.length
+          and is_past(decoder, model, choices, coded)
+          and recent == (old recent).after(step)
+      }
+    }
   }
 
+  recent.move_to_front(decoder.number(edit model.rank[history], 2))
+  read_length(edit decoder, edit model, :recent_match)
+}
+
+// Reads a length, and then a distance.
+inline fn read_new_match(edit decoder: Decoder, edit model: Model, edit recent: Recent) -> Size {
+  claim if succeeds { result >= min_length }
+  claim every choices: List<range.Choice> {
+    every step: Step {
+      coded = new_fields(old model, step)
+      if step.is_in_range() and step.rank == new_distance and is_next(old decoder, choices, coded) {
+        succeeds
+          and result == step.length
+          and is_past(decoder, model, choices, coded)
+          and recent == (old recent).after(step)
+      }
+    }
+  }
+
+  length = read_length(edit decoder, edit model, :new_match)
+  recent.add(read_distance(edit decoder, edit model))
   length
 }
 

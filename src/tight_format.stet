@@ -166,18 +166,22 @@ spec fn match_fields(model: Model, history: History, step: Step) -> Coded {
   flag = [bit_choice(model.is_recent[history], is_recent)]
   var next = model
   next.is_recent[history] = chances.after(model.is_recent[history], is_recent)
-  if is_recent {
-    next.rank[history] = learned(model.rank[history], 4 + step.rank)
-    length = coded_length(next, :recent_match, step.length)
-    return Coded {
-      choices: flag + walk_to(model.rank[history], 2, step.rank) + length.choices,
-      model: length.model,
-    }
-  }
+  rest = if is_recent { recent_fields(next, history, step) } else { new_fields(next, step) }
+  Coded { choices: flag + rest.choices, model: rest.model }
+}
 
-  length = coded_length(next, :new_match, step.length)
+spec fn recent_fields(model: Model, history: History, step: Step) -> Coded {
+  rank = min(step.rank, 3)
+  var next = model
+  next.rank[history] = learned(model.rank[history], 4 + rank)
+  length = coded_length(next, :recent_match, step.length)
+  Coded { choices: walk_to(model.rank[history], 2, rank) + length.choices, model: length.model }
+}
+
+spec fn new_fields(model: Model, step: Step) -> Coded {
+  length = coded_length(model, :new_match, step.length)
   distance = coded_distance(length.model, step.distance)
-  Coded { choices: flag + length.choices + distance.choices, model: distance.model }
+  Coded { choices: length.choices + distance.choices, model: distance.model }
 }
 
 spec fn coded_length(model: Model, kind: Kind, length: Int) -> Coded {
