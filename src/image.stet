@@ -52,10 +52,17 @@ pub fn Draft.replace_within(edit self, limit: Int, group: Size, take block: Bloc
 }
 
 pub fn Draft.contents(self) -> Index {
-  claim result.layout == @layout and result.entries == @blocks.map(block => block.entry)
-  claim result.version == versions.current and result.image_size() == @size
+  claim @has_index(result)
 
   Index.new(versions.current, @layout, @blocks.map(block => block.entry))
+}
+
+// Whether this is the index that its image would have.
+pub spec fn Draft.has_index(self, contents: Index) -> Bool {
+  contents.version == versions.current
+    and contents.layout == @layout
+    and contents.entries == @blocks.map(block => block.entry)
+    and contents.image_size() == @size
 }
 
 // An image's bytes, which are its header and index and then its blocks.
@@ -68,6 +75,13 @@ pub fn Image.size(self) -> Size {
 }
 
 pub spec fn Image.byte_count(self) -> Int { @head.size + @blocks.sum(block => block.packed.size) }
+
+// Whether this is the image's index, and describes its blocks.
+pub spec fn Image.has_index(self, contents: Index) -> Bool {
+  contents.listing().is_written_in(@head)
+    and contents.image_size() == @byte_count()
+    and contents.entries == @blocks.map(block => block.entry)
+}
 
 pub fn Image.bytes(self) -> List<u8> {
   claim result == @head + packed_bytes(@blocks) and result.size == @byte_count()

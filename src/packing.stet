@@ -24,29 +24,24 @@ pub data Job {
 // One order of the pages, before and after its busy groups moved to the quick coder.
 pub data Stages { tight: Index, final: Index }
 
-// The order that an image has, and the other one, which it was compared with. With no traces,
-// there's nothing to compare.
-pub type Order = grouped(original: Stages?) | original(grouped: Stages)
+pub type Order = grouped | original
 
-// `limit` is the budget in bytes.
-pub data Packed { image: Image, stages: Stages, order: Order, limit: Int }
+// The pages in both orders, each packed for a budget of `limit` bytes. With no traces, there's no
+// original order to compare with.
+pub data Orders { grouped: Stages, original: Stages?, limit: Int }
 
-spec fn Packed.grouped(self) -> Stages {
-  match @order {
-    :grouped(_) => @stages
-    :original(grouped) => grouped
-  }
-}
-
-spec fn Packed.original(self) -> Stages? {
-  match @order {
-    :grouped(original) => original
-    :original(_) => @stages
+pub fn Orders.stages(self, order: Order) -> read Stages {
+  match order {
+    :grouped => @grouped
+    :original => @original else panic("an order is only chosen if it's been packed")
   }
 }
 
 // The size that a budget's percentage is of.
-pub spec fn Packed.base_size(self) -> Int { @grouped().tight.image_size() }
+pub spec fn Orders.base_size(self) -> Int { @grouped.tight.image_size() }
+
+// `order` is the one that the image has.
+pub data Packed { image: Image, order: Order, orders: Orders }
 
 // Whether `final` has the same groups as `tight`, which has none on the quick coder. A group
 // that's still on the tight coder has the size that it had there.
@@ -61,8 +56,19 @@ spec fn Stages.are_of_same_groups(self) -> Bool {
 pub data OverBudget { needed: Size, limit: Int }
 
 pub fn Job.pack(self, budget: Budget, always_group: Bool = false) -> Packed {
-  claim if succeeds { result.image.byte_count() <= result.limit }
-  claim if succeeds { budget.allows(result.image.byte_count(), result.base_size()) }
+  // The image has the order that `choose` picked, and the index that the report gives for that.
+  claim if succeeds {
+    last Job.pack_both(self, budget, always_group) returned both
+      and both.1 == result.orders
+      and Job.choose(self, result.orders, always_group) returned result.order
+      and result.image.has_index(result.orders.stages(result.order).final)
+  }
+
+  // It's within the budget.
+  claim if succeeds {
+    result.image.byte_count() <= result.orders.limit
+      and budget.allows(result.image.byte_count(), result.orders.base_size())
+  }
 
   // Every page of the program is in it.
   claim if succeeds and result.image.bytes() returns whole {
@@ -78,92 +84,114 @@ pub fn Job.pack(self, budget: Budget, always_group: Bool = false) -> Packed {
     }
   }
 
-  // A percentage is of the grouped pages, with none on the quick coder.
-  claim if succeeds {
-    result.stages.are_of_same_groups() and result.grouped().are_of_same_groups()
-  }
-
-  // `final`, which the report describes, is this image's index.
-  claim if succeeds {
-    result.stages.final.listing().is_written_in(result.image.head)
-  }
-
-  claim if succeeds {
-    result.stages.final.image_size() == result.image.byte_count()
-      and result.stages.final.entries == result.image.blocks.map(block => block.entry)
-  }
-
-  // A grouped image is in the order of first use. Unused pages go last, and never get the quick
-  // coder.
-  claim if succeeds and result.order is :grouped(_) {
-    final = result.stages.final
-    grouping.is_in_order_of_use(final.layout.groups, @runs)
-      and grouping.has_unused_last(final.layout.groups, @runs)
-  }
-
-  claim if succeeds and result.order is :grouped(_) {
-    final = result.stages.final
-    every page, place in final.layout.places {
-      grouping.is_used(@runs, page) or final.entries[place.group].coder != :quick
-    }
-  }
-
-  // With traces, the original order is always tried, and it gets the whole of the same budget.
-  claim if succeeds { not budget.allows(result.limit + 1, result.base_size()) }
-  claim if succeeds and not @runs.is_empty() {
-    result.original() is some(original) and Job.baseline(self, result.limit) returned original
-  }
-
-  // Neither order that fits the budget starts faster than the image does.
-  claim if succeeds and not always_group and result.original() is some(original) {
-    every choice in [original.final, result.grouped().final] {
-      choice.image_size() > result.limit
-        or @start_time(result.stages.final).value() <= @start_time(choice).value()
-    }
-  }
-
-  // The original order is only written if it's allowed, and it's faster or the only one that fits.
-  claim if succeeds and result.order is :original(grouped) {
-    not always_group
-      and (grouped.tight.image_size() > result.limit
-        or @start_time(result.stages.final).value() < @start_time(grouped.final).value())
-  }
-
   // A budget is only refused if it doesn't allow the size that's named, which has no quick groups.
   claim if fails OverBudget(refusal) { not budget.allows(refusal.needed, refusal.needed) }
 
+  (draft, orders) = @pack_both(budget, always_group)
+  order = @choose(orders, always_group)
+  match order {
+    :grouped => Packed { image: draft.assemble(@program), order, orders }
+    :original => {
+      drop(draft)  // Only one image is in memory at a time.
+      Packed { image: @original_image(orders.stages(order), orders.limit), order, orders }
+    }
+  }
+}
+
+// Packs the pages in both orders, and keeps the bytes of the grouped one. If that doesn't fit with
+// no quick groups, it's left with none.
+fn Job.pack_both(self, budget: Budget, always_group: Bool) -> (Draft, Orders) {
+  claim if succeeds {
+    (draft, orders) = result
+    draft.is_fit_for(:image) and draft.has_index(orders.grouped.final)
+  }
+
+  // The limit is the whole of the budget, and a percentage is of the grouped pages with none on the
+  // quick coder.
+  claim if succeeds {
+    (draft, orders) = result
+    budget.allows(orders.limit, orders.base_size())
+      and not budget.allows(orders.limit + 1, orders.base_size())
+      and orders.grouped.are_of_same_groups()
+      and if orders.base_size() <= orders.limit {
+        draft.size <= orders.limit
+      } else {
+        draft.size == orders.base_size()
+      }
+  }
+
+  claim if succeeds { follows_use(result.1.grouped.final, @runs) }
+
+  // With traces, the original order gets the same limit, unless the budget is sure to be refused.
+  claim if succeeds and not @runs.is_empty() {
+    orders = result.1
+    if orders.original is some(original) {
+      Job.baseline(self, orders.limit) returned original and original.are_of_same_groups()
+    } else {
+      always_group and orders.base_size() > orders.limit
+    }
+  }
+
   layout = grouping.plan(@paging(), @runs, @group_pages, @machine.seek_pages(@page_size))
   var (draft, floors) = @tight_draft(layout, :image)
-  tight_size = draft.size
-  limit = budget.limit(tight_size)
-  may_choose = not always_group and not @runs.is_empty()
-  if tight_size > limit and not may_choose { fail OverBudget { needed: tight_size, limit } }
+  limit = budget.limit(draft.size)
+  fits = draft.size <= limit
 
   // This comes while the grouped draft is at its smallest, since both are in memory.
-  baseline: Stages? = if @runs.is_empty() { none } else { @baseline(limit) }
-  grouped = if tight_size <= limit {
+  original: Stages? = if @runs.is_empty() or (always_group and not fits) {
+    none
+  } else {
+    @baseline(limit)
+  }
+
+  grouped = if fits {
     @quicken(edit draft, floors, limit, :image)
   } else {
     Stages { tight: draft.contents(), final: draft.contents() }
   }
 
-  if may_choose and baseline is some(original) {
-    if @prefers_original(original.final, grouped.final, limit) {
-      drop(draft)  // Only one image is in memory at a time.
-      return Packed {
-        image: @original_image(original, limit),
-        stages: original,
-        order: :original(grouped),
-        limit,
-      }
-    }
+  (draft, Orders { grouped, original, limit })
+}
 
-    if tight_size > limit {
-      fail OverBudget { needed: min(tight_size, original.tight.image_size()), limit }
+// Whether the groups are in the order of first use, and unused pages go last and don't have the
+// quick coder.
+spec fn follows_use(contents: Index, runs: [Trace]) -> Bool {
+  grouping.is_in_order_of_use(contents.layout.groups, runs)
+    and grouping.has_unused_last(contents.layout.groups, runs)
+    and every page, place in contents.layout.places {
+      grouping.is_used(runs, page) or contents.entries[place.group].coder != :quick
+    }
+}
+
+// Returns the order to write, or fails if no order that's allowed fits the budget.
+fn Job.choose(self, orders: Orders, always_group: Bool) -> Order fails OverBudget {
+  // Neither order that fits the budget starts faster than the chosen one.
+  claim if succeeds and not always_group and orders.original is some(original) {
+    every other in [original.final, orders.grouped.final] {
+      other.image_size() > orders.limit
+        or @start_time(orders.stages(result).final).value() <= @start_time(other).value()
     }
   }
 
-  Packed { image: draft.assemble(@program), stages: grouped, order: :grouped(baseline), limit }
+  // The original order is only chosen if it's allowed, and it's faster or the only one that fits.
+  claim if succeeds and result is :original {
+    not always_group
+      and orders.original is some(original)
+      and original.final.image_size() <= orders.limit
+      and (orders.grouped.final.image_size() > orders.limit
+        or @start_time(original.final).value() < @start_time(orders.grouped.final).value())
+  }
+
+  grouped = orders.grouped
+  limit = orders.limit
+  var needed = grouped.tight.image_size()
+  if not always_group and orders.original is some(original) {
+    if @prefers_original(original.final, grouped.final, limit) { return :original }
+    needed = min(needed, original.tight.image_size())
+  }
+
+  if grouped.tight.image_size() > limit { fail OverBudget { needed, limit } }
+  :grouped
 }
 
 // A tie goes to the grouped image.
@@ -194,12 +222,7 @@ fn Job.baseline(self, limit: Int) -> Stages {
 // Packs the baseline again, and this time keeps its bytes. Keeping them the first time would double
 // the memory that it takes to write a grouped image.
 fn Job.original_image(self, baseline: Stages, limit: Int) -> Image {
-  claim if succeeds {
-    baseline.final.listing().is_written_in(result.head)
-      and baseline.final.image_size() == result.byte_count()
-      and baseline.final.entries == result.blocks.map(block => block.entry)
-  }
-
+  claim if succeeds { result.has_index(baseline.final) }
   claim if succeeds and result.bytes() returns whole { index.decode(whole, whole.size) succeeds }
   claim every original: List<u8> {
     if succeeds

@@ -13,7 +13,11 @@ fn packed_within(budget: Budget, machine: Machine = Machine {}) -> Packed {
   Job { program, runs: two_runs, machine, page_size: 1000, group_pages: 1 }.pack(budget)
 }
 
-fn coders(packed: Packed) -> List<Coder> { packed.stages.final.entries.map(entry => entry.coder) }
+fn Packed.written(self) -> Stages { @orders.stages(@order) }
+
+fn coders(packed: Packed) -> List<Coder> {
+  packed.written().final.entries.map(entry => entry.coder)
+}
 
 test "as the budget grows, the busiest groups move first, and an unused one never does" {
   tight = packed_within(:percent(100))
@@ -23,8 +27,8 @@ test "as the budget grows, the busiest groups move first, and an unused one neve
 
   var limit = tight.image.size()
   for group in 0..3 {
-    limit += Int(quick.stages.final.entries[group].packed_size)
-      - Int(tight.stages.final.entries[group].packed_size)
+    limit += Int(quick.written().final.entries[group].packed_size)
+      - Int(tight.written().final.entries[group].packed_size)
     exact = packed_within(:bytes(limit))
     expect exact.image.size() == limit
     expect coders(exact) == List.filled_by(4, i => if i <= group { Coder.quick } else { :tight })
@@ -69,7 +73,7 @@ test "any program reads back, within its budget" (
   in_memory: Source = :bytes(program)
   job = Job { program: in_memory, runs, machine: Machine {}, page_size: 100, group_pages }
   packed = job.pack(:percent(100 + u32(spare) / 16))
-  expect packed.image.size() <= packed.limit
+  expect packed.image.size() <= packed.orders.limit
 
   unpacked = unpacking.to_memory(:bytes(packed.image.bytes()))
   expect List.filled_by(page_count, page => copy unpacked.page(page)).flatten() == program
@@ -106,10 +110,10 @@ test "skipping the groups that can't fit changes nothing" (
   in_memory: Source = :bytes(program)
   job = Job { program: in_memory, runs, machine: Machine {}, page_size: size, group_pages: 2 }
   packed = job.pack(:percent(100 + u32(spare) / 32))
-  expect coders(packed) == plain_coders(job, packed.stages, packed.limit)
-  baseline = job.baseline(packed.limit)
+  expect coders(packed) == plain_coders(job, packed.written(), packed.orders.limit)
+  baseline = job.baseline(packed.orders.limit)
   expect baseline.final.entries.map(entry => entry.coder)
-    == plain_coders(job, baseline, packed.limit)
+    == plain_coders(job, baseline, packed.orders.limit)
 }
 
 // Its speeds are powers of two, so its times are exact.
@@ -130,8 +134,8 @@ test "no image starts more slowly than the original order would in the same budg
   job = Job { program, runs, machine: exact_machine, page_size: 190, group_pages }
   packed = job.pack(:percent(100 + u32(spare) / 8))
   saved = image.read_index(:bytes(packed.image.bytes()))
-  original = job.baseline(packed.limit).final
-  expect original.image_size() > packed.limit
+  original = job.baseline(packed.orders.limit).final
+  expect original.image_size() > packed.orders.limit
     or total_time(saved, runs) <= total_time(original, runs)
 }
 
@@ -145,7 +149,7 @@ test "the image is the faster of those that fit, and reads back" (
   program: Source = :bytes(bytes)
   runs = ([first] + others).map(run => run.trace())
   job = Job { program, runs, machine: exact_machine, page_size: 190, group_pages }
-  tight = job.pack(:percent(100), always_group: true).stages.tight
+  tight = job.pack(:percent(100), always_group: true).written().tight
   percent = 90 + u32(spare) % 32
   limit = tight.image_size() * percent / 100
   original = job.baseline(limit)
@@ -153,7 +157,7 @@ test "the image is the faster of those that fit, and reads back" (
   // The grouped image comes first, so it wins a tie.
   var choices = List<(Bool, Index)>()
   if percent >= 100 {
-    choices.push((true, job.pack(:bytes(limit), true).stages.final))
+    choices.push((true, job.pack(:bytes(limit), true).written().final))
   }
 
   if original.final.image_size() <= limit { choices.push((false, original.final)) }
@@ -165,8 +169,8 @@ test "the image is the faster of those that fit, and reads back" (
 
   packed = job.pack(:percent(percent))
   saved: Source = :bytes(packed.image.bytes())
-  expect (packed.order is :grouped(_)) == is_grouped
-  expect image.read_index(saved) == best and packed.stages.final == best
+  expect (packed.order is :grouped) == is_grouped
+  expect image.read_index(saved) == best and packed.written().final == best
   unpacked = unpacking.to_memory(saved)
   expect List.filled_by(16, page => copy unpacked.page(page)).flatten() == bytes
 }
@@ -176,5 +180,5 @@ test "a tie goes to the grouped image, however its times would round" {
   program: Source = :bytes(samples.noise(300))
   runs: List<Trace> = [[1, 2], [0, 1], [1, 2], [1, 0]]
   job = Job { program, runs, machine: Machine {}, page_size: 100, group_pages: 1 }
-  expect job.pack(:percent(105)).stages.final.layout.groups == [[1], [0], [2]]
+  expect job.pack(:percent(105)).written().final.layout.groups == [[1], [0], [2]]
 }

@@ -2,20 +2,17 @@
 import unicode
 import ./blocks { Coder }
 import ./index { Index }
-import ./packing { Job, Order, Stages }
+import ./packing { Job, Order, Orders, Stages }
 import ./startup { Cost, Machine }
 import ./traces { Trace }
 
 const cost_headings: List<Text> = ["groups", "seeks", "KiB read", "KiB unpacked", "ms"]
 
-// Describes a new image, and compares it with one that has the pages in the other order.
-pub fn summary(job: Job, written: Stages, order: Order, limit: Int) -> Text {
-  sizes = sizes_text(job, written.final, limit)
-  match order {
-    :grouped(none) => sizes
-    :grouped(some(original)) => "{sizes}\n{comparison(job, original, written, order, limit)}"
-    :original(grouped) => "{sizes}\n{comparison(job, written, grouped, order, limit)}"
-  }
+// Describes a new image, which has the `written` order, and compares the two orders.
+pub fn summary(job: Job, orders: Orders, written: Order) -> Text {
+  sizes = sizes_text(job, orders.stages(written).final, orders.limit)
+  original = orders.original else return sizes
+  "{sizes}\n{comparison(job, original, orders.grouped, written, orders.limit)}"
 }
 
 fn sizes_text(job: Job, written: Index, limit: Int) -> Text {
@@ -41,10 +38,10 @@ fn sizes_text(job: Job, written: Index, limit: Int) -> Text {
     """
 }
 
-fn comparison(job: Job, original: Stages, grouped: Stages, order: Order, limit: Int) -> Text {
-  (original_mark, grouped_mark) = match order {
-    :original(_) => (" (written)", "")
-    :grouped(_) => ("", " (written)")
+fn comparison(job: Job, original: Stages, grouped: Stages, written: Order, limit: Int) -> Text {
+  (original_mark, grouped_mark) = match written {
+    :original => (" (written)", "")
+    :grouped => ("", " (written)")
   }
 
   var rows: List<List<Text>> = [["mean simulated start", "image bytes"] + cost_headings]
@@ -54,12 +51,12 @@ fn comparison(job: Job, original: Stages, grouped: Stages, order: Order, limit: 
   after = add_row(edit rows, "grouped, in budget{grouped_mark}", grouped.final, job)
 
   percent = (100.0 * mean_time(after) / mean_time(before)).to_fixed(0)
-  verdict = match order {
-    :original(_) if grouped.final.image_size() > limit =>
+  verdict = match written {
+    :original if grouped.final.image_size() > limit =>
       "The original order is written, since the grouped pages don't fit in the budget.\n"
-    :original(_) =>
+    :original =>
       "The original order is written, since a grouped start would take {percent}% of the time.\n"
-    :grouped(_) => gain_text(before, after, job.machine, percent)
+    :grouped => gain_text(before, after, job.machine, percent)
   }
 
   var text = "{format_table(rows)}\n{verdict}"

@@ -16,7 +16,7 @@ test "the image line and the written row describe the image, whichever order it 
   runs = ([first] + others).map(run => run.trace())
   job = Job { program, runs, machine: Machine { tight_speed: 1 }, page_size: 190, group_pages }
   packed = job.pack(:percent(95 + u32(spare) % 32)) catch packing.OverBudget(_) { return }
-  text = summary(job, packed.stages, packed.order, packed.limit)
+  text = summary(job, packed.orders, packed.order)
 
   bytes = packed.image.bytes()
   saved = image.read_index(:bytes(bytes))
@@ -32,7 +32,7 @@ test "the image line and the written row describe the image, whichever order it 
     expect saved.layout.groups.flatten() == List.filled_by(16, page => page)
   } else {
     expect row.starts_with("grouped, in budget")
-    expect saved == job.pack(:bytes(packed.limit), always_group: true).stages.final
+    expect saved == job.pack(:bytes(packed.orders.limit), always_group: true).orders.grouped.final
   }
 }
 
@@ -88,7 +88,7 @@ test "runs are counted by their exact times, however close or equal those are" (
   gains = runs.map(
     run => whole_time(original.final, run, machine) - whole_time(grouped.final, run, machine)
   )
-  expect summary(job, grouped, :grouped(original), 1000).ends_with(
+  expect summary(job, Orders { grouped, original, limit: 1000 }, :grouped).ends_with(
     "Runs that are faster: {gains.count(gain => gain > 0)}. Runs that are slower: {gains.count(gain => gain < 0)}.\n"
   )
 }

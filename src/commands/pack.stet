@@ -30,7 +30,7 @@ pub fn run(program_path: Path, traces: [cli.File], options: Options, machine: Ma
   claim before Image.save(saved, _) {
     last packing.Job.pack(_, options.budget, options.always_group) returned packed
       and saved == packed.image
-      and options.budget.allows(saved.byte_count(), packed.base_size())
+      and options.budget.allows(saved.byte_count(), packed.orders.base_size())
   }
 
   // It's only saved once each input has been found to be another file.
@@ -73,7 +73,7 @@ pub fn run(program_path: Path, traces: [cli.File], options: Options, machine: Ma
     program.expect_unchanged()
 
     if image_path is some(path) { (take packed.image).save(path) }
-    text = report.summary(job, packed.stages, packed.order, packed.limit)
+    text = report.summary(job, packed.orders, packed.order)
 
     // The image is sound by now, but exit code 0 would say that it's of the current program.
     program.expect_unchanged()
