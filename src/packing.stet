@@ -1,8 +1,10 @@
 // Packs a program: groups its pages, and gives the quick coder to as many busy groups as fit. It
 // keeps the original order instead if that starts faster, or if only that fits.
+part packing_coders
+
 import big
 import cores
-import ./blocks { Block, Offer, Purpose }
+import ./blocks { Block, Entry, Offer, Purpose }
 import ./buckets
 import ./budget { Budget }
 import ./grouping
@@ -241,173 +243,4 @@ fn Job.original_image(self, baseline: Stages, limit: Int) -> Image {
 
 fn Job.paging(self) -> Paging {
   Paging { program_size: @program.size(), page_size: @page_size }
-}
-
-// Packs every group with the tight coder. It also returns a floor for each group's quick size.
-fn Job.tight_draft(self, take layout: Layout, purpose: Purpose) -> (Draft, List<Size>) {
-  claim if succeeds { result.0.layout == layout and result.0.is_fit_for(purpose) }
-  claim if succeeds {
-    every block in result.0.blocks { block.entry.coder != :quick }
-  }
-
-  results = @tight_blocks(layout, purpose)
-  floors = results.map(tight => tight.quick_floor)
-  var packed = List<Block>()
-  spec made = results
-  prove every tight in results {
-    tight.block.is_fit_for(purpose) and tight.block.entry.coder != :quick
-  }
-
-  for i, tight in take results {
-    invariant packed == made[..i].map(each => each.block)
-
-    packed.push(take tight.block)
-  }
-
-  (Draft.new(layout, packed), floors)
-}
-
-fn Job.tight_blocks(self, layout: Layout, purpose: Purpose) -> List<blocks.Tight> {
-  claim if succeeds { blocks.are_tight_for(result, purpose) }
-
-  batches = cores.map(layout.batches(layout.all_groups()), batch => {
-    blocks.pack_tight(batch.size, purpose, i => layout.gather(batch[i], @program))
-  })
-
-  prove every i in 0..batches.size { blocks.are_tight_for(batches[i], purpose) }
-  joined(batches)
-}
-
-// This moves the items, where `flatten` would copy them.
-fn joined<R: Owned + Copy>(take batches: List<List<R>>) -> List<R> {
-  claim identical(result, batches.flat_map(batch => batch))
-  claim every item in result {
-    any batch in batches {
-      any each in batch { identical(item, each) }
-    }
-  }
-
-  var results = List<R>()
-  for batch in take batches { results.append(batch) }
-  results
-}
-
-// Moves groups to the quick coder, from the busiest. One that doesn't fit is passed over, and so is
-// one whose extra bytes would take longer to read than the quick coder saves.
-//
-// Once the budget is nearly spent, most groups are ruled out by their floors. So the quick coder
-// works a wave ahead of the choosing, and only on the groups that may still fit.
-fn Job.quicken(
-  self,
-  edit draft: Draft,
-  take floors: List<Size>,
-  limit: Int,
-  purpose: Purpose,
-) -> Stages {
-  proved require draft.is_fit_for(purpose)
-  claim draft.size <= max(limit, old draft.size)
-  claim draft.is_fit_for(purpose) and draft.layout == old draft.layout
-  claim if succeeds {
-    result.tight == (old draft).contents() and result.final == draft.contents()
-  }
-
-  claim if succeeds {
-    result.tight.image_size() == old draft.size and result.final.image_size() == draft.size
-  }
-
-  claim every group, block in draft.blocks {
-    block.entry.coder != :tight or block == (old draft.blocks)[group]
-  }
-
-  claim if succeeds and (old draft.blocks).all(block => block.entry.coder != :quick) {
-    result.are_of_same_groups()
-  }
-
-  // A group that no run uses keeps its block.
-  claim every group, block in draft.blocks {
-    grouping.is_group_used(draft.layout, @runs, group) or block == (old draft.blocks)[group]
-  }
-
-  tight = draft.contents()
-  busiest = grouping.busiest_first(draft.layout, @runs)
-  var ready = Map<Size, Block>()
-  for rank, group in busiest {
-    invariant draft.layout == old draft.layout
-    invariant every each, block in draft.blocks {
-      busiest.has(each) or block == (old draft.blocks)[each]
-    }
-
-    invariant every each, block in draft.blocks {
-      block.entry.coder != :tight or block == (old draft.blocks)[each]
-    }
-
-    invariant every _, block in ready { block.is_offer_for(purpose) }
-
-    may_fit = floors[group] <= draft.room_for(group, limit)
-    if may_fit and not ready.has(group) {
-      wave = next_wave(draft, limit, floors, busiest[rank..], ready)
-      for i, offer in take @quick_offers(draft, limit, wave, purpose) {
-        match take offer {
-          :packed(block) => ready[wave[i]] = block
-          :too_large(floor) => floors[wave[i]] = floor
-        }
-      }
-    }
-
-    block = ready.swap_remove(group) else continue
-    size = draft.layout.group_size(group)
-    is_faster =
-      @machine.load_time(block.entry, size) < @machine.load_time(draft.blocks[group].entry, size)
-    if is_faster { draft.replace_within(limit, group, block) }
-  }
-
-  Stages { tight, final: draft.contents() }
-}
-
-// A wave has at least this many bytes and this many groups, so that it keeps every core busy.
-const wave_size = 16 << 20
-const wave_groups = 8
-
-// Returns the first of the waiting groups that may fit, and that aren't ready yet.
-fn next_wave(
-  draft: Draft,
-  limit: Int,
-  floors: [Size],
-  waiting: [Size],
-  ready: Map<Size, Block>,
-) -> List<Size> {
-  var wave = List<Size>(), size = 0
-  for group in waiting {
-    if size >= wave_size and wave.size >= wave_groups { break }
-    if floors[group] <= draft.room_for(group, limit) and not ready.has(group) {
-      wave.push(group)
-      size += draft.layout.group_size(group)
-    }
-  }
-
-  wave
-}
-
-fn Job.quick_offers(self, draft: Draft, limit: Int, wave: [Size], purpose: Purpose) -> List<Offer> {
-  claim if succeeds {
-    every offer in result {
-      if offer is :packed(block) { block.is_offer_for(purpose) }
-    }
-  }
-
-  batches = cores.map(draft.layout.batches(wave), batch => {
-    var scratch = buckets.new()
-    batch.map(group => {
-      bytes = draft.layout.gather(group, @program)
-      blocks.pack_quick(bytes, draft.room_for(group, limit), purpose, edit scratch.value)
-    })
-  })
-
-  prove every batch in batches {
-    every offer in batch {
-      if offer is :packed(block) { block.is_offer_for(purpose) }
-    }
-  }
-
-  joined(batches)
 }

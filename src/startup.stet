@@ -53,7 +53,7 @@ pub data Cost {
   bytes_unpacked: Size,
   quick_bytes: Size = 0,  // Of the bytes unpacked, those from each coder. The rest were stored.
   tight_bytes: Size = 0,
-  time: F64,  // This is rounded, so it's only for showing. Compare by `exact_time`.
+  time: F64,  // This is rounded, so it's only for showing. Compare runs by `exact_time`.
 }
 
 pub fn simulate(
