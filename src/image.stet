@@ -5,7 +5,7 @@ import cores
 import file_changes { Writer }
 import io
 import ./blocks { Block, Entry, Purpose }
-import ./index { Damage, Group, Index, Location }
+import ./index { Damage, PackedGroup, Index, Location }
 import ./layout { Layout }
 import ./source { Changed, Source }
 import ./versions
@@ -327,7 +327,7 @@ fn locate(packed: Source, page: Size) -> Location {
 }
 
 // Reads one group of an image, and unpacks it.
-pub fn read_group(packed: Source, group: Group) -> List<u8> {
+pub fn read_group(packed: Source, group: PackedGroup) -> List<u8> {
   proved require group.is_inside(packed.size())
   claim never uses files except [Source.part]
   claim Source.part.calls.size <= 1
@@ -353,12 +353,12 @@ pub fn read_group(packed: Source, group: Group) -> List<u8> {
   unpack_group(group, packed.part(group.offset, group.entry.packed_size))
 }
 
-fn unpack_group(group: Group, block: [u8]) -> List<u8> fails Damage {
+fn unpack_group(group: PackedGroup, block: [u8]) -> List<u8> fails Damage {
   blocks.unpack(group.version, group.entry, block, group.unpacked_size)
     else fail :bad_group(group.number)
 }
 
-pub spec fn group_at(image: [u8], group: Group) -> List<u8>? {
+pub spec fn group_at(image: [u8], group: PackedGroup) -> List<u8>? {
   block = try image.slice(group.offset, group.offset + group.entry.packed_size)
   blocks.unpack(group.version, group.entry, block, group.unpacked_size)
 }

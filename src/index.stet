@@ -71,7 +71,7 @@ pub fn Index.new(version: Version, take layout: Layout, take entries: List<Entry
 pub fn Index.image_size(self) -> Size { @offsets[@entries.size] }
 
 // Where one group is in an image, and all that it takes to unpack it.
-pub data Group {
+pub data PackedGroup {
   version: Version,
   number: Size,
   offset: Size,
@@ -79,15 +79,15 @@ pub data Group {
   unpacked_size: GroupSize,
 }
 
-pub spec fn Group.is_inside(self, image_size: Int) -> Bool {
+pub spec fn PackedGroup.is_inside(self, image_size: Int) -> Bool {
   @offset + @entry.packed_size <= image_size
 }
 
-pub fn Index.group(self, number: Size) -> Group {
+pub fn Index.group(self, number: Size) -> PackedGroup {
   require number < @entries.size
   claim result.is_inside(@image_size())
 
-  Group {
+  PackedGroup {
     version: @version,
     number,
     offset: @offsets[number],
@@ -97,7 +97,7 @@ pub fn Index.group(self, number: Size) -> Group {
 }
 
 // Where one page is.
-pub data Location { group: Group, slot: Size, page_size: PageSize }
+pub data Location { group: PackedGroup, slot: Size, page_size: PageSize }
 
 // Whether its group is inside the image, and its slot inside that group.
 pub spec fn Location.is_inside(self, image_size: Int) -> Bool {

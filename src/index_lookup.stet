@@ -128,7 +128,7 @@ fn survey_groups(edit input: Window, image: Source, page_count: Size, page: Size
     if run.next > page_count { return none }
     if run.next == page_count { last_group = group }
     prove input.bytes[start..run.end] == group_bytes(run.pages)
-    if wanted is none and has_page(listed, page) {
+    if wanted is none and bit_is_set(listed, page) {
       wanted = Place { group, slot: try slot_of(page, input.bytes[start..run.end], run.pages) }
     }
 
@@ -139,7 +139,7 @@ fn survey_groups(edit input: Window, image: Source, page_count: Size, page: Size
   }
 
   // There are as many pages as there should be, and none is missing, so none is listed twice.
-  if unlisted != 0 or not has_every_page(listed, page_count) { return none }
+  if unlisted != 0 or not lists_every_page(listed, page_count) { return none }
   proof layout.none_is_repeated(groups, page_count)
   Survey { page_counts, last_group: try last_group, wanted: try wanted, groups: proof_only(groups) }
 }
@@ -203,7 +203,7 @@ fn scan_entries(
     if entry.packed_size > min(group_size, image.size() - offset) { return none }
     if group == survey.wanted.group {
       found = Location {
-        group: Group { version, number: group, offset, entry, unpacked_size: group_size },
+        group: PackedGroup { version, number: group, offset, entry, unpacked_size: group_size },
         slot: survey.wanted.slot,
         page_size: paging.page_size,
       }

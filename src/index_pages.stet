@@ -6,11 +6,11 @@ spec fn is_listed(listed: [u64], page: Int) -> Bool {
   0 <= page < 64 * listed.size and has_bit(listed[page / 64], page % 64)
 }
 
-inline fn has_page(listed: [u64], page: Size) -> Bool {
+inline fn bit_is_set(listed: [u64], page: Size) -> Bool {
   (listed[page / 64] >> (page % 64)) & 1 == 1
 }
 
-fn has_every_page(listed: [u64], page_count: Size) -> Bool {
+fn lists_every_page(listed: [u64], page_count: Size) -> Bool {
   proved require page_count / 64 < listed.size
   claim if result {
     every page in 0..page_count { is_listed(listed, page) }
@@ -18,7 +18,7 @@ fn has_every_page(listed: [u64], page_count: Size) -> Bool {
 
   whole = page_count / 64
   listed[..whole].all(word => word == u64.max_value())
-    and every page in 64 * whole..page_count { has_page(listed, page) }
+    and every page in 64 * whole..page_count { bit_is_set(listed, page) }
 }
 
 // Some pages whose gaps have been read. Those end at `end`, and `next` is one more than the last

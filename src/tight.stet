@@ -17,7 +17,7 @@ part proofs/tight_steps
 import ./buckets { Buckets, Position }
 import ./chances { Chance, Guessed, Tree, even, even_tree, learned }
 import ./matches { Finder, Limits, Malformed, Match, is_match }
-import ./range { Decoder, Encoder, bit_choice, raw_choice, walk_to }
+import ./range { Choice, Decoder, Encoder, bit_choice, raw_choice, walk_to }
 import ./search { Search }
 
 const min_length = 2

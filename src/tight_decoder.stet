@@ -59,11 +59,11 @@ inline fn decode_steps(packed: [u8], edit block: [u8]) fails Malformed {
 // Each of these readers claims that if something's choices come next, it returns that, moves past
 // them and learns what the encoder did.
 
-spec fn is_next(decoder: Decoder, choices: [range.Choice], coded: Coded) -> Bool {
+spec fn is_next(decoder: Decoder, choices: [Choice], coded: Coded) -> Bool {
   decoder.expects(choices) and coded.choices.is_prefix_of(choices)
 }
 
-spec fn is_past(decoder: Decoder, model: Model, choices: [range.Choice], coded: Coded) -> Bool {
+spec fn is_past(decoder: Decoder, model: Model, choices: [Choice], coded: Coded) -> Bool {
   coded.choices.size <= choices.size
     and decoder.expects(choices[coded.choices.size..])
     and model == coded.model
@@ -113,7 +113,7 @@ inline fn read_literal(
 }
 
 inline fn read_plain_literal(edit decoder: Decoder, edit model: Model, before: u8) -> u8 {
-  claim every choices: List<range.Choice> {
+  claim every choices: List<Choice> {
     every byte: u8 {
       coded = plain_literal(old model, before, byte)
       if is_next(old decoder, choices, coded) {
@@ -132,7 +132,7 @@ inline fn read_guessed_literal(
   before: u8,
   guess: u8,
 ) -> u8 {
-  claim every choices: List<range.Choice> {
+  claim every choices: List<Choice> {
     every byte: u8 {
       coded = guessed_literal(old model, before, guess, byte)
       if is_next(old decoder, choices, coded) {
@@ -165,7 +165,7 @@ inline fn read_guessed(
 ) -> Size {
   proved require guess < 16
   claim if succeeds { result < 16 }
-  claim every choices: List<range.Choice> {
+  claim every choices: List<Choice> {
     every number: u8 {
       coded = guessed_number(old tree, old guessed, number, guess)
       if number < 16 and (old decoder).expects(choices) and coded.choices.is_prefix_of(choices) {
@@ -192,7 +192,7 @@ inline fn read_match(
   edit history: History,
 ) -> Size {
   claim if succeeds { result >= min_length }
-  claim every choices: List<range.Choice> {
+  claim every choices: List<Choice> {
     every step: Step {
       coded = match_fields(old model, old history, step)
       if step.is_in_range() and is_next(old decoder, choices, coded) {
@@ -224,7 +224,7 @@ inline fn read_recent_match(
   history: History,
 ) -> Size {
   claim if succeeds { result >= min_length }
-  claim every choices: List<range.Choice> {
+  claim every choices: List<Choice> {
     every step: Step {
       coded = recent_fields(old model, history, step)
       if step.is_in_range() and step.rank != new_distance and is_next(old decoder, choices, coded) {
@@ -243,7 +243,7 @@ inline fn read_recent_match(
 // Reads a length, and then a distance.
 inline fn read_new_match(edit decoder: Decoder, edit model: Model, edit recent: Recent) -> Size {
   claim if succeeds { result >= min_length }
-  claim every choices: List<range.Choice> {
+  claim every choices: List<Choice> {
     every step: Step {
       coded = new_fields(old model, step)
       if step.is_in_range() and step.rank == new_distance and is_next(old decoder, choices, coded) {
@@ -262,7 +262,7 @@ inline fn read_new_match(edit decoder: Decoder, edit model: Model, edit recent: 
 
 inline fn read_length(edit decoder: Decoder, edit model: Model, kind: Kind) -> Size {
   claim if succeeds { result >= min_length }
-  claim every choices: List<range.Choice> {
+  claim every choices: List<Choice> {
     every length in min_length..max_length + 1 {
       coded = coded_length(old model, kind, length)
       if is_next(old decoder, choices, coded) {
@@ -281,7 +281,7 @@ inline fn read_length(edit decoder: Decoder, edit model: Model, kind: Kind) -> S
 
 inline fn read_distance(edit decoder: Decoder, edit model: Model) -> Size {
   claim if succeeds { result >= 1 }
-  claim every choices: List<range.Choice> {
+  claim every choices: List<Choice> {
     every distance in 1..matches.max_block_size + 1 {
       coded = coded_distance(old model, distance)
       if is_next(old decoder, choices, coded) {

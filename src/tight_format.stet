@@ -12,7 +12,7 @@ spec fn Parsed.is_coded_as(self, packed: [u8]) -> Bool {
   range.are_choices(@all_choices()) and packed == range.coding_of(@all_choices())
 }
 
-spec fn Parsed.all_choices(self) -> List<range.Choice> {
+spec fn Parsed.all_choices(self) -> List<Choice> {
   @choices_from(State { model: Model {}, history: 0, at: 0, steps_done: 0 })
 }
 
@@ -32,7 +32,7 @@ spec fn Parsed.last_distance(self, steps_done: Int) -> Int {
   recent_after(@steps[..steps_done.clamp(0, @steps.size)]).first
 }
 
-spec fn Parsed.choices_from(self, state: State) -> List<range.Choice> {
+spec fn Parsed.choices_from(self, state: State) -> List<Choice> {
   opaque
 
   decreases @block.size - state.at
@@ -67,7 +67,7 @@ spec fn Step.kind(self) -> Kind {
 }
 
 // The choices that stand for something, and the model that's left once it has learned from them.
-spec data Coded { choices: List<range.Choice>, model: Model }
+spec data Coded { choices: List<Choice>, model: Model }
 
 spec fn literal_step(
   model: Model,
@@ -134,7 +134,7 @@ spec fn guessed_literal(model: Model, before: u8, guess: u8, byte: u8) -> Coded 
   Coded { choices: first.choices + second.choices, model: next }
 }
 
-spec data Guess { choices: List<range.Choice>, tree: Tree, guessed: Guessed }
+spec data Guess { choices: List<Choice>, tree: Tree, guessed: Guessed }
 
 spec fn guessed_number(tree: Tree, guessed: Guessed, number: u8, guess: u8) -> Guess {
   opaque

@@ -8,10 +8,10 @@ const literal_price = 6
 const match_price = 8
 
 // A match, and the position that it starts at. The bytes between two steps are literals.
-pub type Step { at: u32, length: u32, distance: u32, rank: Source }
+pub type Step { at: u32, length: u32, distance: u32, rank: RankOrNew }
 
 // The rank of a recent distance, or `new_distance`.
-type Source = u8 where it <= new_distance
+type RankOrNew = u8 where it <= new_distance
 const new_distance = 4
 
 // Whether the steps are in order, and each is a true match at the distance that its rank names.
@@ -49,9 +49,9 @@ spec fn Recent.after(self, step: Step) -> Recent {
 }
 
 // A match, and about how many bits it would save. It isn't worth having unless that's above 0.
-type Choice { length: Size = 0, distance: Size = 0, rank: Int = 0, saving: Int = 0 }
+type PricedMatch { length: Size = 0, distance: Size = 0, rank: Int = 0, saving: Int = 0 }
 
-spec fn Choice.is_true_at(self, block: [u8], at: Int, recent: Recent) -> Bool {
+spec fn PricedMatch.is_true_at(self, block: [u8], at: Int, recent: Recent) -> Bool {
   @saving <= 0
     or (0 <= @rank <= new_distance
       and is_codable(
@@ -62,12 +62,12 @@ spec fn Choice.is_true_at(self, block: [u8], at: Int, recent: Recent) -> Bool {
       ))
 }
 
-// `held` is the choice at the position before `at`, which is taken unless a better one starts
+// `held` is the best match at the position before `at`, which is taken unless a better one starts
 // there.
 type Parser {
   steps: List<Step> = [],
   at: Size = 0,
-  held: Choice = Choice {},
+  held: PricedMatch = PricedMatch {},
   recent: Recent = Recent {},
 }
 
@@ -106,7 +106,7 @@ fn parse_large(finder: Finder, tries: Size) -> List<Step> {
     )
     prove is_true_merit(merit, finder.block, at, parser.recent)
     found = finder.longest(at, Limits { tries, length: limit })
-    _ = parser.consider(better_of(recent_choice(merit), found))
+    _ = parser.consider(better_of(priced_recent(merit), found))
   }
 
   take parser.steps
@@ -129,7 +129,7 @@ simd fn parse_small(table: Buckets) -> List<Step> {
       }
 
       at = parser.at
-      recent = recent_choice(window.best_recent(table, at, parser.recent))
+      recent = priced_recent(window.best_recent(table, at, parser.recent))
 
       // A new distance costs at least one bit, so a match this short couldn't be chosen.
       too_short = u32(max(recent.saving, parser.held.saving) + match_price + 1) / literal_price
@@ -141,17 +141,17 @@ simd fn parse_small(table: Buckets) -> List<Step> {
   take parser.steps
 }
 
-// Moves on from `at`, where `choice` is the best, and returns whether that added a step.
-inline fn Parser.consider(edit self, choice: Choice) -> Bool {
+// Moves on from `at`, where `priced` is the best, and returns whether that added a step.
+inline fn Parser.consider(edit self, priced: PricedMatch) -> Bool {
   claim result or (@recent == old @recent and @at == old @at + 1)
   claim every block: List<u8> {
-    if (old self).is_true_to(block) and choice.is_true_at(block, old @at, old @recent) {
+    if (old self).is_true_to(block) and priced.is_true_at(block, old @at, old @recent) {
       @is_true_to(block)
     }
   }
 
-  if choice.saving > @held.saving {
-    @held = choice
+  if priced.saving > @held.saving {
+    @held = priced
   } else if @held.saving > 0 {
     if @held.rank == new_distance {
       @recent.add(@held.distance)
@@ -195,15 +195,15 @@ inline fn best_recent(recent: Recent, at: Size, length_at: fn(Distance) -> Size)
   merit
 }
 
-inline fn recent_choice(merit: Size) -> Choice {
+inline fn priced_recent(merit: Size) -> PricedMatch {
   (length, rank) = (merit / 4, 3 - merit % 4)
-  Choice { length, rank, saving: length * literal_price - match_price - rank }
+  PricedMatch { length, rank, saving: length * literal_price - match_price - rank }
 }
 
-inline fn better_of(recent: Choice, found: Match) -> Choice {
+inline fn better_of(recent: PricedMatch, found: Match) -> PricedMatch {
   saving = found.length * literal_price - match_price - u64(found.distance).bit_width()
   is_new = saving > recent.saving
-  Choice {
+  PricedMatch {
     length: if is_new { found.length } else { recent.length },
     distance: found.distance,
     rank: if is_new { new_distance } else { recent.rank },

@@ -140,7 +140,7 @@ fn check_groups(contents: Index, packed: Source) {
 // For proofs, it returns what it wrote.
 fn write_pages(contents: Index, packed: Source, edit out: Writer) -> ProofOnly<List<Written>> {
   proved require contents.image_size() == packed.size()
-  claim never uses files except [files.read, Writer.take, Output.write_next_page]
+  claim never uses files except [files.read, Writer.take, PageWriter.write_next_page]
   claim if succeeds { result.size == contents.layout.places.size }
   claim every whole: List<u8> {
     if succeeds and packed.holds(whole) {
@@ -153,7 +153,7 @@ fn write_pages(contents: Index, packed: Source, edit out: Writer) -> ProofOnly<L
   var done = cores.fold(
     batches,
     :in_order,
-    Output { writer: out.take(), layout: contents.layout, held: List.filled(order.size, []) },
+    PageWriter { writer: out.take(), layout: contents.layout, held: List.filled(order.size, []) },
     batch => Batch { numbers: copy batch, groups: unpack_batch(contents, packed, batch) },
     (edit output, take batch) => output.add(batch),
   )
@@ -172,7 +172,7 @@ fn write_pages(contents: Index, packed: Source, edit out: Writer) -> ProofOnly<L
 type Batch { numbers: List<Size>, groups: List<List<u8>> }
 
 // `held` is empty for a group that hasn't come yet, or that's been written.
-type Output {
+type PageWriter {
   writer: Writer,
   layout: Layout,
   held: List<List<u8>>,
@@ -206,7 +206,7 @@ spec fn was_given(given: [Batch], group: Int, bytes: [u8]) -> Bool {
   }
 }
 
-fn Output.add(edit self, take batch: Batch) {
+fn PageWriter.add(edit self, take batch: Batch) {
   claim @given == old @given + [batch] and @layout == old @layout
 
   @given = proof_only(@given + [batch])
@@ -219,7 +219,7 @@ fn Output.add(edit self, take batch: Batch) {
   }
 }
 
-fn Output.write_next_page(edit self) {
+fn PageWriter.write_next_page(edit self) {
   proved require @next_page < @layout.places.size
     and not @held[@layout.places[@next_page].group].is_empty()
   claim @given == old @given and @layout == old @layout and @held == old @held

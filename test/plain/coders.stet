@@ -171,23 +171,23 @@ fn RangeCoder.distance(edit self, distance: Int) {
   @number(:distance_low, 0, rest % 8, 3)
 }
 
-data Choice { found: Found = Found {}, rank: Int? = none, saving: Int = 0 }
+data PricedMatch { found: Found = Found {}, rank: Int? = none, saving: Int = 0 }
 
-fn best_choice(block: [u8], earlier: [Int], tries: Int, at: Int, recent: [Int]) -> Choice {
+fn best_match(block: [u8], earlier: [Int], tries: Int, at: Int, recent: [Int]) -> PricedMatch {
   limits = Limits { tries, distance: block.size, length: (1 << 20) + 1 }
-  var best = Choice {}
+  var best = PricedMatch {}
   for rank, distance in recent {
     if distance > at { continue }
     length = length_at(block, at, distance, limits.length)
     saving = 6 * length - 8 - rank
     if saving > best.saving {
-      best = Choice { found: Found { length, distance }, rank, saving }
+      best = PricedMatch { found: Found { length, distance }, rank, saving }
     }
   }
 
   found = longest(block, earlier, at, limits)
   saving = 6 * found.length - 8 - found.distance.bit_width()
-  if saving > best.saving { Choice { found, saving } } else { best }
+  if saving > best.saving { PricedMatch { found, saving } } else { best }
 }
 
 pub fn tight(block: [u8], is_huge: Bool = false) -> List<u8> {
@@ -197,9 +197,9 @@ pub fn tight(block: [u8], is_huge: Bool = false) -> List<u8> {
   // recent.
   var coder = RangeCoder {}, recent: List<Int> = [1, 2, 4, 8], kinds = 0, at = 0
   while at < block.size {
-    choice = best_choice(block, earlier, tries, at, recent)
-    if choice.saving == 0
-        or best_choice(block, earlier, tries, at + 1, recent).saving > choice.saving {
+    priced = best_match(block, earlier, tries, at, recent)
+    if priced.saving == 0
+        or best_match(block, earlier, tries, at + 1, recent).saving > priced.saving {
       coder.bit(:is_match, kinds, at % 4, 0)
       guess = if kinds % 3 == 0 { none } else { block.get(at - recent[0]) }
       coder.literal(block[at], block.get(at - 1) else 0, guess)
@@ -209,20 +209,20 @@ pub fn tight(block: [u8], is_huge: Bool = false) -> List<u8> {
     }
 
     coder.bit(:is_match, kinds, at % 4, 1)
-    coder.bit(:is_recent, kinds, 0, Int(choice.rank is not none))
-    if choice.rank is some(rank) {
+    coder.bit(:is_recent, kinds, 0, Int(priced.rank is not none))
+    if priced.rank is some(rank) {
       coder.number(:rank, kinds, rank, 2)
-      coder.length(:recent_length, choice.found.length)
+      coder.length(:recent_length, priced.found.length)
       kinds = kinds % 3 * 3 + 2
     } else {
-      coder.length(:new_length, choice.found.length)
-      coder.distance(choice.found.distance)
+      coder.length(:new_length, priced.found.length)
+      coder.distance(priced.found.distance)
       kinds = kinds % 3 * 3 + 1
     }
 
-    _ = recent.remove(choice.rank else 3)
-    recent.insert(0, choice.found.distance)
-    at += choice.found.length
+    _ = recent.remove(priced.rank else 3)
+    recent.insert(0, priced.found.distance)
+    at += priced.found.length
   }
 
   coder.packed + coder.low.be_bytes()
