@@ -4,7 +4,9 @@ import ./matches { Finder }
 
 pub type Search = small(read Buckets) | large(Finder) | huge(Finder)
 
-// Up to this size, a block's packed bytes mustn't change.
+// Up to this size, a block gets the full search. Above it, that can take minutes, so it gets a
+// shorter one, which finds other matches. So a lower limit would change the bytes that a group of
+// up to 2 MiB packs to, and NOTES.md promises that a faster build keeps those.
 const max_large_size = 2 << 20
 
 // Passes a search of the block to `use`. A small block's is kept in `scratch`.

@@ -208,7 +208,8 @@ spec fn coded_length(model: Model, kind: Kind, length: Int) -> Coded {
   }
 }
 
-// A distance less 1 is `top` followed by `width` more bits, which are `rest`.
+// A distance less 1, in two parts. `slot` stands for its two highest bits and their place, and
+// `rest` is the `width` bits below those.
 spec data Split { width: Int, slot: Int, rest: Int }
 
 spec fn split(distance: Int) -> Split {
