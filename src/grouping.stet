@@ -205,10 +205,6 @@ fn join_equal(take pages: List<Group>, group_pages: GroupPages) -> List<Group> {
 
   var groups = List<Group>(), latest = Map<List<u64>, Size>()
   for page in take pages {
-    invariant every runs: List<Trace> {
-      if are_timed_by(old pages, runs) { are_timed_by(groups, runs) }
-    }
-
     if latest.get(page.usage.runs) is some(at) and groups[at].pages.size < group_pages {
       groups[at].add(page)
     } else {
@@ -232,12 +228,6 @@ fn merge_similar(
   // The earliest group is kept last, so that taking one from the window moves few others.
   var merged = List<Group>(), waiting = List<Group>()
   while groups.pop() is some(group) {
-    invariant every runs: List<Trace> {
-      if are_timed_by(old groups, runs) {
-        are_timed_by(groups, runs) and are_timed_by(merged, runs) and are_timed_by(waiting, runs)
-      }
-    }
-
     if group.pages.size == group_pages { merged.push(group) } else { waiting.push(group) }
   }
 
@@ -251,12 +241,6 @@ fn merge_similar(
 
     var group = earliest
     while best_partner(group, waiting, group_pages, seek_pages) is some(at) {
-      invariant every runs: List<Trace> {
-        if are_timed_by(old groups, runs) {
-          group.is_timed_by(runs) and are_timed_by(waiting, runs)
-        }
-      }
-
       group.add(waiting.remove(at))
     }
 

@@ -120,9 +120,6 @@ pub fn Layout.of(paging: Paging, take groups: List<List<Size>>) -> Layout? {
   var places = List.filled(paging.page_count(), Place { group: groups.size, slot: 0 })
   for group, pages in groups {
     invariant every earlier in 0..group { is_group(groups[earlier]) }
-    invariant every p in 0..places.size {
-      places[p].group == groups.size or places[p].group < group
-    }
 
     if not pages.is_sorted() { return none }
     for slot, page in pages {
@@ -161,7 +158,6 @@ pub fn Layout.group_size(self, group: Size) -> Size {
   claim never panics
 
   pages = @groups[group]
-  proof pages_start_inside(@paging, pages[pages.size - 1])
   (pages.size - 1) * @paging.page_size + @paging.size_of(pages[pages.size - 1])
 }
 

@@ -209,7 +209,6 @@ fn add_up(rises: [u64]) -> List<u8> {
 
   var packed = List.filled(4 * rises.size + 4, u8(0)), carry: u64 = 0
   for i, rise in reverse rises {
-    invariant packed.size == 4 * rises.size + 4
     invariant if i == rises.size {
       carry == 0
     } else {

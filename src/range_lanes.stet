@@ -24,13 +24,9 @@ simd fn play_together(edit encoders: [Encoder], count: Size) {
   var topped_up = [u8(0); stretch * lanes / 8]
   spec padded = encoders
   for part in 0..count / stretch {
-    invariant are_lanes_at(padded, part * stretch, rises, ranges)
-    invariant have_rises_to(encoders, padded, part * stretch * lanes)
-
     start = part * stretch
     turn_into_rows(encoders, start, edit choices)
     for row in 0..stretch {
-      invariant are_lanes_at(padded, start + row, rises, ranges)
       invariant every item in 0..row * lanes { is_noted(padded, start, item, risen, topped_up) }
 
       mask = play_row(

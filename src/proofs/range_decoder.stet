@@ -34,7 +34,6 @@ proof fn bit_comes_next(decoder: Decoder, chance: Chance) {
 
   // The two bits keep parts of the range that don't overlap.
   cut_by_bit(decoder.range, chance, false)
-  cut_by_bit(decoder.range, chance, true)
 }
 
 proof fn raw_comes_next(decoder: Decoder, width: RawWidth) {

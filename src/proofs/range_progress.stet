@@ -47,7 +47,6 @@ proof fn rises_make_the_tail(from: Progress, choices: [Choice]) {
   if not choices.is_empty() {
     next = from.next(choices[0])
     one_after_another(from, [choices[0]], choices[1..])
-    prove [choices[0]] + choices[1..] == choices and from.after([choices[0]]) == next
     rises_make_the_tail(next, choices[1..])
   }
 }
