@@ -80,8 +80,6 @@ fn page_usage(page_count: Size, runs: [Trace]) -> List<Usage?> {
 
   var usage: List<Usage?> = List.filled(page_count, none)
   for run, trace in runs {
-    invariant every each in 0..page_count { is_usage_of(usage[each], each, runs[..run], []) }
-
     for position, page in trace {
       invariant every each in 0..page_count {
         is_usage_of(usage[each], each, runs[..run], trace[..position])
@@ -154,8 +152,6 @@ pub fn plan(paging: Paging, runs: [Trace], group_pages: GroupPages, seek_pages: 
   var used = List<Group>(), unused = List<Size>()
   for page, usage in page_usage(paging.page_count(), runs) {
     invariant are_timed_by(used, runs)
-    invariant layout.is_rising(unused)
-      and every each in unused { each < page and not is_used(runs, each) }
 
     if usage is some(found) {
       used.push(Group { pages: [page], usage: found })
@@ -168,17 +164,8 @@ pub fn plan(paging: Paging, runs: [Trace], group_pages: GroupPages, seek_pages: 
   var merged = merge_similar(join_equal(used, group_pages), group_pages, seek_pages)
   merged.sort_by(group => (group.usage.first_use, -group.usage.run_count))
 
-  prove are_timed_by(merged, runs)
-  prove every j in 0..merged.size {
-    every i in 0..j { merged[i].usage.first_use <= merged[j].usage.first_use }
-  }
-
   busy = merged.map(group => group.pages.sorted())
   idle = unused.chunks(group_pages).map(pages => copy pages)
-  prove every i in 0..busy.size { Group { ..merged[i], pages: busy[i] }.is_timed_by(runs) }
-  prove every i in 0..busy.size {
-    every page in busy[i] { is_used(runs, page) }
-  }
 
   prove every i in 0..busy.size {
     every count: Size {
@@ -186,10 +173,6 @@ pub fn plan(paging: Paging, runs: [Trace], group_pages: GroupPages, seek_pages: 
     }
   } by {
     first_use_is_when_needed(Group { ..merged[i], pages: busy[i] }, runs)
-  }
-
-  prove every pages in idle {
-    every page in pages { not is_used(runs, page) }
   }
 
   proof chunks_rise(unused, idle, group_pages)

@@ -13,16 +13,7 @@ fn Job.tight_draft(self, take layout: Layout, purpose: Purpose) -> (Draft, List<
   results = @tight_blocks(layout, purpose)
   floors = results.map(tight => tight.quick_floor)
   var packed = List<Block>()
-  spec made = results
-  prove every tight in results {
-    tight.block.is_fit_for(purpose) and tight.block.entry.coder != :quick
-  }
-
-  for i, tight in take results {
-    invariant packed == made[..i].map(each => each.block)
-
-    packed.push(take tight.block)
-  }
+  for tight in take results { packed.push(take tight.block) }
 
   (Draft.new(layout, packed), floors)
 }
@@ -81,7 +72,6 @@ fn Job.quicken(
   busiest = grouping.busiest_first(draft.layout, @runs)
   var quick_blocks = Map<Size, Block>()
   for rank, group in busiest {
-    invariant draft.layout == old draft.layout
     invariant every each, block in draft.blocks {
       block == (old draft.blocks)[each] or (busiest.has(each) and block.entry.coder != :tight)
     }

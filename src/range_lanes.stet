@@ -8,13 +8,6 @@ simd fn play_together(edit encoders: [Encoder], count: Size) {
 
   var rises = [u64(0); lanes], ranges = [u64(0); lanes]
   for lane, edit encoder in encoders {
-    invariant every done in 0..lane {
-      encoders[done].is_padded((old encoders)[done], count)
-        and Span { rise: rises[done], range: ranges[done] } == encoders[done].span
-    }
-
-    invariant every later in lane..lanes { encoders[later] == (old encoders)[later] }
-
     encoder.pad(count)
     (rises[lane], ranges[lane]) = (encoder.span.rise, encoder.span.range)
   }

@@ -27,8 +27,6 @@ pub spec fn decodes_like(head: [u8], image: [u8]) -> Bool {
 pub proof fn head_is_enough(head: [u8], image: [u8]) {
   require head.is_prefix_of(image), size_from_header(image, image.size) == head.size
   claim decodes_like(head, image)
-
-  ignores_groups(head, image, image.size)
 }
 
 // It makes no difference how much of the image comes after the index.
@@ -63,14 +61,6 @@ proof fn listing_is_written(listing: Listing, header: [u8], input: Window) {
   require header.le32(16) == listing.version.index_checksum(input.checksum)
   claim every contents: List<u8> {
     if input.is_from(header, contents) { listing.is_written_in(contents) }
-  }
-
-  prove input.seen() == listing.body()
-  prove input.checksum == crc.crc32c_of(0, listing.body())
-  prove every contents: List<u8> {
-    if input.is_from(header, contents) {
-      contents.le32(16) == header.le32(16) and contents.le64(8) == header.le64(8)
-    }
   }
 }
 

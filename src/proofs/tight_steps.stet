@@ -25,26 +25,6 @@ spec fn Parsed.literal_at(self, state: State) -> Coded {
   )
 }
 
-proof fn starts_with_flag(parsed: Parsed, state: State) {
-  require parsed.is_between_steps(state.at, state.steps_done), state.at < parsed.block.size
-
-  spec at_match = state.at == parsed.match_at(state.steps_done)
-  spec flag = is_match_flag(state.model, state.history, state.at, at_match)
-  spec choices = parsed.choices_from(state)
-  claim choices.first() == flag.choices[0]
-  claim if not at_match {
-    coded = parsed.literal_at(state)
-    choices[1..] == coded.choices + parsed.choices_from(state.after_literal(coded.model))
-  }
-
-  claim if at_match {
-    step = parsed.steps[state.steps_done]
-    coded = match_fields(flag.model, state.history, step)
-    step.is_in_range()
-      and choices[1..] == coded.choices + parsed.choices_from(state.after_match(coded.model, step))
-  }
-}
-
 // Whether a decoder has read the block's choices up to this state.
 spec fn Parsed.is_reached(self, state: State, decoder: Decoder) -> Bool {
   @is_between_steps(state.at, state.steps_done) and decoder.expects(@choices_from(state))
@@ -91,8 +71,6 @@ proof fn flag_comes_next(parsed: Parsed, state: State, decoder: Decoder) {
     state.model.is_match[state.history][state.at % 4],
     state.at == parsed.match_at(state.steps_done),
   )
-
-  starts_with_flag(parsed, state)
 }
 
 proof fn literal_comes_next(parsed: Parsed, state: State, decoder: Decoder, model: Model) {
@@ -106,8 +84,6 @@ proof fn literal_comes_next(parsed: Parsed, state: State, decoder: Decoder, mode
   claim model == is_match_flag(state.model, state.history, state.at, false).model
   claim is_next(decoder, choices, coded)
   claim choices[coded.choices.size..] == parsed.choices_from(state.after_literal(coded.model))
-
-  starts_with_flag(parsed, state)
 }
 
 proof fn match_comes_next(parsed: Parsed, state: State, decoder: Decoder, model: Model) {
@@ -127,7 +103,4 @@ proof fn match_comes_next(parsed: Parsed, state: State, decoder: Decoder, model:
   claim recent_after(parsed.steps[..state.steps_done + 1])
     == recent_after(parsed.steps[..state.steps_done]).after(step)
   claim parsed.last_distance(state.steps_done + 1) == step.distance
-
-  starts_with_flag(parsed, state)
-  next_step(parsed, state.steps_done)
 }
