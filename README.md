@@ -1,26 +1,97 @@
 # coldpack
 
-Compresses a program image so that it starts quickly. From traces of earlier starts, it groups pages
-by which runs use them, and orders the groups by first use. The busiest groups get a quick
-byte-aligned coder for as long as the image fits its size budget, and the rest get a tight range
-coder. It writes the image, and reports simulated startup costs against the original order.
+coldpack compresses a program so that it starts quickly. It's for platforms, such as serverless
+ones, that start programs from compressed images. Each start touches only a scattered few of a
+program's pages, and an ordinary image makes it unpack much that it never uses.
+
+coldpack studies recordings of earlier starts, which are called traces. It puts pages that are used
+together into the same group, and compresses each group by itself. A start then reads and unpacks
+just a few groups. Every page can still be read, even one that no trace touched.
+
+## A first example
+
+Build the command with `stet build -o coldpack`, and run these steps in the folder that has it.
+
+**Pack a program.** Any file can be a program. It's cut into pages of 4,096 bytes, which are counted
+from 0. A trace is a text file for one run, with a page number on each line, in the order of use.
+These commands make up a program and two traces, and pack them into the file `image`.
+
+```sh
+seq 200000 > program
+seq 0 7 300 > first.trace
+{ seq 0 7 200; seq 250 5 310; } > second.trace
+./coldpack pack program first.trace second.trace -o image
+```
+
+`pack` prints a report, which compares the image with one that has the pages in their original
+order.
+
+```text
+program  1,288,895 bytes in 315 pages, with 55 used by 2 runs
+image    24,071 bytes in 21 groups: 0 stored, 0 quick, 21 tight
+budget   25,274 bytes
+
+mean simulated start          image bytes  groups  seeks  KiB read  KiB unpacked     ms
+original order, all tight          20,997      19      1        20         1,173  13.59
+original order, in budget          20,997      19      1        20         1,173  13.59
+grouped, all tight                 24,071       3      1         7           170   2.15
+grouped, in budget (written)       24,071       3      1         7           170   2.15
+
+A start takes 16% of the time that it would in the original order with the same budget.
+Runs that are faster: 2. Runs that are slower: 0.
+```
+
+**Serve a start.** `serve` reads page numbers from standard input, and writes each page to standard
+output. Here it answers the first run's requests, and records them as a new trace. `simulate` then
+says what that start costs.
+
+```sh
+./coldpack serve image --record third.trace < first.trace > replies
+head -n 3 replies
+./coldpack simulate image third.trace
+```
+
+The first reply has a line that names the page and its size, and then the page's bytes.
+
+```text
+ok 0 4096
+1
+2
+run          pages  groups  seeks  KiB read  KiB unpacked    ms
+third.trace     43       3      1         6           172  2.17
+```
+
+**Get the program back.** `read` writes one page, and `unpack` writes them all. Both write to
+standard output unless `-o` names a file.
+
+```sh
+./coldpack read image 42 -o page
+./coldpack unpack image | cmp - program
+```
+
+Every command exits with 1 for a bad trace, a damaged image or another request that it refuses. It
+exits with 2 for a wrong option, or a file that can't be read or written or that changes as it's
+read.
+
+**Repack older images to be safe.** `pack` writes version 2 of the format, and every command still
+reads version 1. But if a program's pages each end with their own CRC-32C, version 1's checksums
+miss whole pages that are swapped or replaced. An image's eighth byte is its version. To repack it,
+`unpack` it and `pack` that, or better, pack the original program, in case it's already damaged.
+
+## Packing
+
+`pack` groups pages by which runs use them, and orders the groups by first use. Pages that no run
+uses go last, in their original order and in groups of their own.
+
+It has two coders. The tight one makes smaller groups, and the quick one's groups unpack much
+faster. Every group starts out tight. Then the busiest groups move to the quick coder, for as long
+as the image fits its size budget. A group that no run uses never moves. For CPython 3.11, with
+traces of eight short scripts and `--budget 130%`, 61 of 113 groups moved, and a simulated start
+took 4.7 ms, against 16.7 ms in the original order.
 
 Regrouping can slow down runs that read straight through a program. So `pack` writes the original
-order if that has the lower mean simulated start, or if only that fits the budget. A tie goes to the
-grouped image.
-
-## Using it
-
-Build it with `stet build -o coldpack`. A trace is a text file for one run, with a page number on
-each line, in the order of use. This example packs the command itself, with two made-up traces:
-
-    seq 0 3 90 > first.trace
-    { seq 0 3 60; seq 100 2 120; } > second.trace
-    ./coldpack pack coldpack first.trace second.trace -o image --budget 110%
-    ./coldpack read image 42 -o page       # one page, which unpacks only its group
-    ./coldpack serve image < first.trace > replies  # a whole start's pages
-    ./coldpack unpack image | cmp - coldpack
-    ./coldpack simulate image first.trace  # each run's cost, and it needn't be one that was packed for
+order if that has the lower mean simulated start, or if only that fits the budget. The report then
+marks that row as "(written)", and says why. A tie goes to the grouped image.
 
 | Option of `pack` | Default | Meaning |
 |-|-|-|
@@ -32,19 +103,19 @@ each line, in the order of use. This example packs the command itself, with two 
 | `--read-speed` | `500` | How fast the image is read, in MB/s |
 | `--quick-speed`, `--tight-speed` | `3000`, `90` | How fast each coder unpacks, in MB/s |
 
-`simulate` takes the last four too, and `serve`'s `--cache`. The exit code is 1 for a bad trace, a
-damaged image or another request that's refused, and 2 for a wrong option, or a file that can't be
-read or written or that changes as it's read.
+A simulated start reads the image's index, and then reads and unpacks each group when it first needs
+one of its pages. It pays the latency unless the group is close enough ahead to reach by reading on.
+The coders' default speeds were measured with an early build of coldpack, on machine code, on one
+core of an AMD EPYC.
 
-**Repack older images to be safe.** `pack` writes version 2 of the format, and every command still
-reads version 1. But if a program's pages each end with their own CRC-32C, version 1's checksums
-miss whole pages that are swapped or replaced. An image's eighth byte is its version. To repack it,
-`unpack` it and `pack` that, or better, pack the original program, in case it's already damaged.
+The report's figures are for the runs that the image was packed for, so give `simulate` some others
+as well. It takes the last four options above, and `serve`'s `--cache`. With that, it charges for a
+group each time that `serve` would unpack it.
 
-## Serving a start
+## Serving
 
 `serve IMAGE` reads the index once, and then answers each line of standard input before it waits for
-more. Lines are written as in a trace. Blank lines and comments get no reply.
+more. Lines are written as in a trace. Blank lines and comments, which begin with `#`, get no reply.
 
 | Line | Reply |
 |-|-|
@@ -70,39 +141,6 @@ Ready groups count toward `--cache`. If that's smaller than the program, they ta
 quarters of it, and leave room for the image's largest group. A group that would break either rule
 is passed over, and later ones are still tried. The other groups can use all that's left. To see
 what the ready ones take, run `echo stats | ./coldpack serve image --ready TRACE`.
-
-## The report
-
-This is for CPython 3.11, with traces recorded from eight short scripts, and `--budget 130%`:
-
-    program  6,831,736 bytes in 1,668 pages, with 845 used by 8 runs
-    image    2,914,927 bytes in 113 groups: 0 stored, 61 quick, 52 tight
-    budget   3,218,161 bytes
-
-    mean simulated start          image bytes  groups  seeks  KiB read  KiB unpacked     ms
-    original order, all tight       2,407,918      70     52     1,705         4,400  63.97
-    original order, in budget       3,143,846      70     53     2,222         4,400  16.68
-    grouped, all tight              2,475,509      48      3     1,088         2,974  36.74
-    grouped, in budget (written)    2,914,927      48      4     1,437         2,974   4.68
-
-    A start takes 28% of the time that it would in the original order with the same budget.
-    Runs that are faster: 8. Runs that are slower: 0.
-
-If the original order is written, "(written)" is on its row, and one of these ends the report:
-
-    The original order is written, since a grouped start would take 131% of the time.
-    The original order is written, since the grouped pages don't fit in the budget.
-
-A simulated start reads the index, and then reads and unpacks each group when it first needs one of
-its pages. With `--cache`, it does so each time that `serve` would. It pays the latency unless the
-group is close enough ahead to reach by reading on. These figures are for the runs that the image
-was packed for, so give `simulate` some others as well.
-
-The default speeds of the coders are about what the first version reached on machine code, on one
-core of an AMD EPYC.
-
-The image's format is described at the top of src/index.stet, src/quick.stet and src/tight.stet.
-The files beside them whose names end in `_format` state it exactly, for the proofs.
 
 ## Speed and memory
 
@@ -155,104 +193,54 @@ time on the clock varied by up to half between runs.
 - **An interrupted `unpack -o out` leaves a hidden `.out.*.saving~` file** until `out` is next
   saved. The old `out` is unharmed.
 
-## What's proved, checked and tested
+## What's proved, and what's only tested
 
-`stet prove --list-claims` lists the claims. One about what a file holds supposes that nothing
-changes the file while it's read. Except under *Damage*, a claim says nothing of a call that
-panics, and none covers running out of memory.
+A proved rule holds for every input, while a tested one has only been tried on some. The exact
+claims are listed by `stet prove --list-claims`. They suppose that a file doesn't change while it's
+read and that memory doesn't run out, and most say nothing about a call that crashes.
 
-**Proved**
-- *Every page reads back.* An image that `pack` goes on to save has each page of the program, and
-  that's the page that `read` and `unpack` take from it. `pack`'s half rests on the check below,
-  which is proved to miss no page. If the index and a page's group are sound, then only a failing
-  disk can stop `read` from finding that page, whatever the other groups hold.
-- *Each coder undoes its own work.* Any block that either coder makes unpacks to the bytes that it
-  was made from. That covers the match finders, the parsers and the range coder's vector lanes.
-  The index reads back too.
-- *Each page is stored once.* Any layout that `pack` plans, or that any command accepts from an
-  image, has every page in exactly one place. `read`'s fast lookup only answers if the full decoder
-  would accept the index and give the same answer.
-- *Reading a page unpacks one group.* `read` reads only the index and the group that holds the page,
-  and unpacks at most that group.
-- *Serving.* A page that `serve` sends is the one that was just asked for, as the image has it,
-  whatever came before. A page whose group is sound never gets an error. Even if the file changes, a
-  page comes from bytes that match the checksum in the first index. A request reads and unpacks at
-  most its own group, and none if that's kept. An error leaves the cache and the counts as they
-  were.
-- *Ready groups.* Before any request is read, each of the trace's groups is ready, unless it's
-  damaged or would take the ready groups past their share, and no other group is kept. In a cache
-  that's smaller than the program, they take at most three quarters, and leave room for any group
-  that it could keep without them. That a larger cache has that room is only tested. A ready group
-  is never dropped, and a request for one of its pages gets that page without reading or unpacking
-  anything. Unless the disk fails, a request other than `stats` gets the same reply from an
-  unchanging image, whatever is ready. Which groups win if they don't all fit is only tested.
-- *The cache.* The kept groups' bytes, with the ready ones, never exceed the limit. A group that's
-  handed to the cache is kept if it fits beside the ready ones, and nothing is dropped if there's
-  already room. That `serve` hands over each group that it unpacks for a request is only tested,
-  and so is which group gets dropped.
-- *The record.* A page is only passed to the record once it's asked for, and before its reply is
-  sent. An old record is only emptied once the image and any trace are accepted. What the file then
-  holds is only tested, and so is its being the same with `--ready`.
-- *The budget.* The image that's saved is within its budget, in bytes or as a percentage, and has
-  exactly the size that was planned. What's written is its header, its index and each whole block,
-  once and in order.
-- *The choice.* With traces and without `--always-group`, no order that fits the budget has a faster
-  mean simulated start, on those traces, than the image that's saved. A single run may still be
-  slower. The original order is only saved if its mean is strictly faster or the grouped pages don't
-  fit, and never with `--always-group`. Working out those times is only tested.
-- *The order.* In a grouped image, no group is first used sooner than one before it. Pages that no
-  run uses go last, in their original order and in groups of their own, and never get the quick
-  coder.
-- *Damage.* A group is only unpacked successfully if its bytes match the checksum in the index. No
-  image, even a forged one, can cause a panic while its index is read, while `read` gets a page, or
-  while it's unpacked whole in memory. That doesn't cover `serve`, `simulate` or `unpack -o` once
-  they have the index. The full index decoder and both coders' decoders always end.
-- *Inputs.* A command only writes to `-o`, to its record or to standard output after the system has
-  said that it isn't one of the command's input files. Standard output may be an input if it's a
-  terminal, a socket or the like. A record of /dev/null isn't checked, and nor is standard error.
+**These rules are proved.**
 
-**Where the proofs stop**
-- They end at the library's calls that write a file or print. In `read` and `unpack`, the few lines
-  that lead to those calls are only tested, and so is that anything gets written.
-- For `serve`, they begin with a parsed trace or request, and end with a reply that's yet to be
-  spelled out as bytes. That every request gets a reply is only tested, as are the `stats` figures,
-  the errors' wording and the exit code.
-- For `pack` and `unpack`, they begin once the input is open and the traces are parsed. Opening the
-  right file is only tested.
-- Reading the options, such as what `30MiB` means, is only tested. So is passing them on, apart from
-  the budget and `--always-group`.
-- They don't show that `pack` succeeds. A mistake elsewhere in it, such as packing the wrong pages
-  into a group, would stop it at the check below.
+- **Every page reads back.** A saved image has each of the program's pages exactly once, and that's
+  the page that `read`, `unpack` and `serve` take from it. Each coder undoes its own work.
+- **A page costs one group.** `read` and `serve` unpack at most the page's own group, and `serve`
+  unpacks nothing if that group is kept. Damage to other groups can't stop either.
+- **The image is within its budget,** and a grouped one has its groups in order of first use. Its
+  unused pages go last, and never get the quick coder.
+- **The faster order is written.** Without `--always-group`, no order that fits the budget has a
+  lower mean simulated start on the traces given. A single run may still be slower.
+- **The cache keeps to its limit.** Ready groups keep to their share, and are never dropped. They
+  change no reply but `stats`, unless the disk fails. An error leaves the cache as it was.
+- **A group has to match its checksum** to be used. No image, even a forged one, can crash the
+  reading of an index, the reading of one page by `read`, or unpacking in memory.
+- **Inputs aren't overwritten.** A command only writes once the system has said that its output
+  isn't one of its input files. Standard output may be one if it's a terminal, a socket or the like.
+- **A page is only recorded once it's asked for,** and before its reply is sent.
 
-**Checked on every run**
-- Before an image is saved, it's unpacked, and each page is compared with the program.
-- Before the original order is saved, its index is checked to be the one that was compared.
-- The planned groups are checked to hold each page once.
-- Before `unpack -o` replaces its file, it checks that it has written every page.
+**Some rules are checked on every run.** Before `pack` saves an image, it unpacks it and compares
+each page with the program. The proof that pages read back rests on that check, so it doesn't show
+that `pack` succeeds. `pack` also checks that its plan has each page once, and that the original
+order is the one that it compared. `unpack -o` checks that it has written every page.
 
-**Only tested**
-- The coders give the same bytes as the plain ones in test/plain/, on real and generated input.
-  Grouped images and their reports are the same as the first version's, apart from the version,
-  the checksums, groups of over 2 MiB and the count of tied runs. Every command reads that
-  version's images.
-- A group of over 2 MiB takes about as long for each byte as a 2 MiB one, and grows by 3% at most.
-  That's tried on weights, and for size, on the command's own machine code too.
-- Which pages share a group, which of the used groups move to the quick coder, and the simulation,
-  which is compared with a plain model.
-- `serve` keeps and unpacks the same groups as a plain cache, with ready groups or without. With
-  none, `simulate` charges for those.
-- Of several servers with one record, only one goes on, and the record has just its pages.
-- `serve` carries on when `pack` replaces its image, and doesn't panic if it's overwritten.
-- `pack` refuses a budget only if neither order fits, and names the smaller size.
-- The report's `image` line and its "(written)" row describe the saved file.
-- The report's counts of faster and slower runs go by exact times, and leave out ties.
-- Passing over groups that can't fit the budget changes nothing.
-- `read`'s fast lookup answers for every sound index. If it didn't, `read` would only be slower.
-- Of several damaged groups, `unpack` names the first. It accepts every sound image.
-- No image makes `unpack -o` or `simulate` panic once its index is read.
-- Flipped bits are noticed, and so are pages in the wrong place, whichever of nine common checksums
-  they end with. A group's checksum is 32 bits of XXH64, so about one accident in four billion gets
+**The rest is only tested.**
+
+- The proofs leave out reading options, traces and requests, and opening the right files. They also
+  leave out the last steps that write a page or a reply, the messages and the exit codes.
+- Tests cover which pages share a group, which busy groups get the quick coder, when a budget is
+  refused, the simulated times and the report.
+- They cover which groups the cache keeps and drops, which ready groups win if they don't all fit,
+  the `stats` figures, what a record's file holds, and several servers with one record.
+- They try flipped bits, misplaced pages and forged indexes, which mustn't crash `serve`, `simulate`
+  or `unpack -o` either. A group's checksum has 32 bits, so about one accident in four billion gets
   past it. It isn't a defense against forgery.
-- A write to the program while it's being packed never gets into the image, if it changes the file's
-  size or time.
-- A crash or a failing disk leaves the old image or the new one.
+- They check that a crash or a failing disk leaves the old image or the new one, and that a write
+  that changes a program's size or time while it's packed doesn't get into the image.
+- They compare the coders, the cache and the simulation with slow, plain models. They also pin the
+  bytes of some images, read images of format version 1, and time the packing of huge groups.
+
+## Working on it
+
+`stet prove --thorough` runs the proofs, and `stet test --thorough --scripts` runs the tests, which
+include the example above. AGENTS.md says where the code is, and NOTES.md has the finer rules. The
+image's format is described at the top of src/index.stet, src/quick.stet and src/tight.stet. The
+files beside them whose names end in `_format` state it exactly, for the proofs.
