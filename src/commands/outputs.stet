@@ -12,6 +12,8 @@ pub fn Output.of(option: cli.File?) -> Output {
 
 // Writes what `fill` adds. A plain file is replaced whole or not at all.
 pub fn Output.write<E>(self, fill: fn(fn([u8]) fails io.Error) fails E | io.Error) {
+  claim never uses files except [files.read, io.save_or_print]
+  claim never uses Stdout except [io.save_or_print]
   claim before io.save_or_print(out, _) {
     match self {
       :file(path) => out == path
