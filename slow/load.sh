@@ -1,9 +1,9 @@
 #!/bin/bash
 # Usage: slow/load.sh COLDPACK PROGRAM, where PROGRAM is a large file of real machine code.
 #
-# Makes up 200 traces, each with a shared core of pages and a quarter of the optional ones, and times
-# each command on them. It prints checksums of the image, the report and the pages that were read,
-# for comparing two builds.
+# Makes up 200 traces, each with a shared core of pages and a quarter of the optional ones, and
+# times each command on them. It prints checksums of the image, the report and the pages that were
+# read, for comparing two builds.
 set -eu
 
 coldpack=$(realpath "$1")

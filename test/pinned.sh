@@ -1,7 +1,7 @@
 #!/bin/sh
 # A new build has to pack a program just as earlier ones did. The checksum of `answers` pins the
-# reports, the images' sizes and their packed groups, which don't depend on the format's version. The
-# checksum of `images` pins the whole images, in format version 2.
+# reports, the images' sizes and their packed groups, which don't depend on the format's version.
+# The checksum of `images` pins the whole images, in format version 2.
 set -eu
 
 # awk's own random numbers differ between machines.
